@@ -1,0 +1,1 @@
+# src/fods.py needs only Python's standard library.

@@ -1,0 +1,98 @@
+const namespaces = `
+  xmlns:office="urn:oasis:names:tc:opendocument:xmlns:office:1.0"
+  xmlns:table="urn:oasis:names:tc:opendocument:xmlns:table:1.0"
+  xmlns:text="urn:oasis:names:tc:opendocument:xmlns:text:1.0"
+  xmlns:style="urn:oasis:names:tc:opendocument:xmlns:style:1.0"
+  xmlns:fo="urn:oasis:names:tc:opendocument:xmlns:xsl-fo-compatible:1.0"
+  `
+
+const styles = `
+  <office:automatic-styles><style:style style:name="strong">
+  <style:text-properties fo:font-weight="bold"/></style:style></office:automatic-styles>
+  `
+
+fn document(rows: Str) -> Text {
+  sheet = "<table:table table:name='Count'>{rows}</table:table>"
+  body = "<office:body><office:spreadsheet>{sheet}</office:spreadsheet></office:body>"
+  "<office:document {namespaces}>{styles}{body}</office:document>"
+}
+
+fn cells_of(rows: Str) -> List<Cell> { Fods.parse(document(rows))[0].cells }
+
+fn row(cells: Str, attributes: Str = "") -> Text {
+  "<table:table-row {attributes}>{cells}</table:table-row>"
+}
+
+fn cell(shown: Str, attributes: Str = "") -> Text {
+  "<table:table-cell {attributes}><text:p>{shown}</text:p></table:table-cell>"
+}
+
+fn float(stored: Str) -> Text { "office:value-type='float' office:value='{stored}'" }
+
+fn content(shown: Str, attributes: Str = "") -> List<(Kind, Text)> {
+  cells_of(row(cell(shown, attributes))).map(each => (each.kind, each.text))
+}
+
+fn places(rows: Str) -> Text {
+  cells_of(rows).map(each => "{each.text}@{each.row},{each.column}").join(" ")
+}
+
+test "a number is read as it's stored, and anything else as it's shown" {
+  expect content("1,235", float("1234.5")) == [(:number, "1234.5")]
+  expect content("0", float("0")) == [(:number, "0")]
+  expect content("", float("7")) == [(:number, "7")]
+  expect content("Glue<text:s/><text:span>sticks</text:span> ") == [(:words, "Glue sticks")]
+  expect content("03/04", "office:value-type='date' office:date-value='2027-03-04'")
+    == [(:formatted, "03/04")]
+}
+
+test "what looks blank, or has failed, isn't read as zero" {
+  expect content(" \u{a0}").is_empty()
+  expect content("", float("0")).is_empty()
+  expect content("", "office:value-type='float'").is_empty()
+  expect content("#REF!", float("0")) == [(:error, "#REF!")]
+}
+
+test "repeated, grouped and merged cells keep their places" {
+  gap = "<table:table-cell table:number-columns-repeated='3'/>"
+  covered = "<table:covered-table-cell><text:p>hidden</text:p></table:covered-table-cell>"
+  merged = row(cell("a", "table:number-columns-spanned='2'") + covered + cell("b"))
+  twice =
+    row(gap + cell("c", "table:number-columns-repeated='2'"), "table:number-rows-repeated='2'")
+  rest = row(gap, "table:number-rows-repeated='1048570'")
+  rows = "{merged}<table:table-row-group>{twice}</table:table-row-group>{rest}{row(cell("d"))}"
+  expect places(rows) == "a@0,0 b@0,2 c@1,3 c@1,4 c@2,3 c@2,4 d@1048573,0"
+  expect cells_of(rows)[0].width == 2
+}
+
+test "a comment isn't part of its cell" {
+  comment = "<office:annotation><text:p>12</text:p></office:annotation>"
+  expect cells_of(row("<table:table-cell>{comment}</table:table-cell>")).is_empty()
+  expect content("a{comment}b") == [(:words, "ab")]
+}
+
+test "formulas and bold type are kept" {
+  cells =
+    cells_of(row(cell("", "table:formula='of:=[.B1]'") + cell("x", "table:style-name='strong'")))
+  expect cells.map(each => (each.formula, each.is_bold)) == [("of:=[.B1]", false), ("", true)]
+}
+
+test "a file that isn't a flat spreadsheet is unreadable" {
+  expect Fods.parse(
+    each("", "PK..", "<a/>", "<?xml version='1.0' encoding='x'?><a/>")
+  ) fails Unreadable { .. }
+}
+
+test "a file that would take all the memory or stack is unreadable" {
+  wide = cell("0", "table:number-columns-repeated='16384'")
+  expect cells_of(row(wide, "table:number-rows-repeated='1048576'")) fails Unreadable { .. }
+  expect content("<text:span>".repeat(5000) + "</text:span>".repeat(5000)) fails Unreadable { .. }
+  expect content("x", "table:number-columns-repeated='0'") fails Unreadable { .. }
+}
+
+test "a damaged file is read or refused, and never crashes the reader" (position: u16, byte: u8) {
+  var bytes = document(row(cell("Glue") + cell("3", float("3")))).into_bytes()
+  index = Int(position) % bytes.size
+  bytes[index] = byte
+  _ = Fods.parse(bytes) catch _ { [] }
+}
