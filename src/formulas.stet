@@ -1,0 +1,86 @@
+// Finds which cells a formula draws on. Nothing is recalculated: the file holds each result.
+import ./areas { Area }
+
+pub data Inputs {
+  areas: List<Area> = [],    // On the formula's own sheet.
+  has_others: Bool = false,  // It also uses another sheet, a named range or a whole column.
+}
+
+pub fn Inputs.transposed(self) -> Inputs {
+  Inputs { areas: @areas.map(area => area.transposed()), has_others: @has_others }
+}
+
+// OpenDocument puts each reference in brackets, as in "of:=SUM([.B2:.B5])+[$Art.B9]".
+pub fn inputs(formula: Str, sheet: Str) -> Inputs {
+  var found = Inputs {}, rest = formula.cut('=').1 else formula
+  while rest.find('[') is some(start) {
+    if mentions_name(rest[..start]) { found.has_others = true }
+    (reference, after) = rest[start + 1..].cut(']')
+    match parse_reference(reference, sheet) {
+      some(area) => found.areas.push(area)
+      none => found.has_others = true
+    }
+
+    rest = after else ""
+  }
+
+  if mentions_name(rest) { found.has_others = true }
+  found
+}
+
+// Whether there's a word, outside quotes, that isn't the name of a function.
+fn mentions_name(part: Str) -> Bool {
+  var in_word = false, in_quotes = false
+  for byte in part.bytes {
+    if byte == '"' { in_quotes = not in_quotes }
+    if in_quotes { continue }
+    if byte.is_letter() or byte >= 0x80 or (in_word and byte is '0'..='9' | '_' | '.') {
+      in_word = true
+    } else if in_word and byte != '(' {
+      return true
+    } else {
+      in_word = false
+    }
+  }
+
+  in_word
+}
+
+fn parse_reference(reference: Str, sheet: Str) -> Area? {
+  (from, to) = reference.cut(':')
+  first = try parse_corner(from, sheet)
+  last = try parse_corner(to else from, sheet)
+  Area {
+    top: min(first.0, last.0),
+    left: min(first.1, last.1),
+    bottom: max(first.0, last.0),
+    right: max(first.1, last.1),
+  }
+}
+
+fn parse_corner(corner: Str, sheet: Str) -> (Int, Int)? {
+  (prefix, address) = corner.cut_last('.')
+  name = prefix.trim_prefix("$")
+  if name != "" and name != sheet and name != "'{sheet.replace("'", "''")}'" { return none }
+  (row, column) = try areas.parse_address(try address)
+  (row, column)
+}
+
+const b2_to_b5 = Area { top: 1, left: 1, bottom: 4, right: 1 }
+const c2 = Area { top: 1, left: 2, bottom: 1, right: 2 }
+
+test "references to the formula's own sheet are found" {
+  expect inputs(each("", "of:=12*3"), "Count") == Inputs {}
+  expect inputs("of:=SUM([.B2:.B5])-[.$C$2]", "Count") == Inputs { areas: [b2_to_b5, c2] }
+  expect inputs("of:=SUM([$'My art'.B5:.B2])", "My art") == Inputs { areas: [b2_to_b5] }
+  expect inputs(`of:=IF([.C2]>0;"yes";"no")`, "Count") == Inputs { areas: [c2] }
+}
+
+test "any other reference is noticed" {
+  expect inputs("of:=[$Art.B2]+[.C2]", "Count") == Inputs { areas: [c2], has_others: true }
+  expect inputs(each("of:=SUM(paper)", "of:=SUM([.B:.B])"), "Count") == Inputs { has_others: true }
+}
+
+test "any text can be read as a formula" (formula: Text) {
+  expect inputs(formula, "Count").areas.size <= formula.count("[")
+}

@@ -1,0 +1,44 @@
+// Lets a test write a sheet as lines of text, with "|" between the cells.
+import ./fods { Cell, Kind, Sheet }
+
+// A cell that reads as a number is one. Otherwise:
+//   12 =SUM([.B2:.B3])  is a formula and its result,
+//   *Paper              is in bold,
+//   <  and  ^           are merged into the cell to the left and the cell above, and
+//   '12, @3/4 and #REF! are a number typed as text, a date and an error.
+pub fn sheet(name: Str, picture: Str) -> Sheet {
+  table = picture.lines().map(line => line.split('|').map(part => "{part.trim()}"))
+  var cells = List<Cell>()
+  for row, texts in table {
+    for column, text in texts {
+      if text is "" | "<" | "^" { continue }
+      var cell = parse_cell(row, column, text)
+      while texts.get(column + cell.width) is some(next) and next == "<" { cell.width += 1 }
+      while table.get(row + cell.height)?.get(column) is some(below) and below == "^" {
+        cell.height += 1
+      }
+
+      cells.push(cell)
+    }
+  }
+
+  Sheet { name, cells }
+}
+
+fn parse_cell(row: Int, column: Int, written: Str) -> Cell {
+  (shown, formula) = written.cut('=')
+  kind: Kind = match shown.get(0) else ' ' {
+    '@' => :formatted
+    '#' => :error
+    else => if shown.trim().to_float() is none { :words } else { :number }
+  }
+
+  Cell {
+    row,
+    column,
+    kind,
+    text: shown.trim().trim_prefix("*").trim_prefix("'").trim_prefix("@"),
+    formula: if formula is some(expression) { "of:={expression}" } else { "" },
+    is_bold: written.starts_with("*"),
+  }
+}
