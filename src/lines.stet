@@ -1,0 +1,41 @@
+// The labelled rows of a table. Its columns are the lines of the transposed grid.
+import ./areas { Area }
+import ./fods { Cell }
+import ./grid { Grid, Spot }
+import ./labels { Label }
+
+pub data Line {
+  row: Int,
+  label: Label,       // Empty if the line has none.
+  heading: Spot?,     // The cell that holds the label.
+  spots: List<Spot>,  // The others that are filled.
+}
+
+// Returns the rows that have anything inside `bounds`.
+pub fn within(grid: Grid, bounds: Area, label_column: Int) -> List<Line> {
+  var found = List<Line>(), heading: Spot? = none
+  for row, spots in grid.rows {
+    // A label that's merged down over several rows is the label of each.
+    if heading is some(above) and not above.area.has_row(row) { heading = none }
+    if grid.at(row, label_column) is some(own) and own.is_filled() { heading = own }
+    if not bounds.has_row(row) { continue }
+
+    filled = spots.filter(spot => spot.is_filled() and bounds.has_column(spot.column()))
+    if filled.is_empty() { continue }
+    found.push(Line {
+      row,
+      label: Label(heading?.cell.text else ""),
+      heading,
+      spots: filled.filter(spot => spot.column() != label_column),
+    })
+  }
+
+  found
+}
+
+// The cell to point someone to: its label, or else the first thing in it.
+pub fn Line.first_cell(self) -> Cell {
+  if @heading is some(heading) { heading.cell } else { @spots[0].cell }
+}
+
+pub fn Line.is_bold(self) -> Bool { @heading is some(heading) and heading.cell.is_bold }

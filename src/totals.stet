@@ -1,0 +1,70 @@
+// Recognizes a homemade subtotal by its label, by its formula or by its arithmetic.
+import ./grid { Spot }
+import ./labels { Label }
+import ./lines { Line }
+
+const total_words: List<Text> = ["total", "subtotal", "sum"]
+
+pub fn mentions_total(label: Label) -> Bool { total_words.any(word => label.has_word(word)) }
+
+// "Grand total" and "Paper subtotal" can only be totals, but "Total students" could be an item.
+pub fn is_only_total(label: Label) -> Bool {
+  label.has_word("subtotal") or label.has_only_words(total_words + ["sub", "grand"])
+}
+
+// Whether the line says that it's a total, in words or in a formula.
+pub fn is_declared(line: Line) -> Bool {
+  mentions_total(line.label) or line.spots.any(spot => sums_its_column(spot))
+}
+
+pub fn sums_its_column(spot: Spot) -> Bool {
+  in_column = spot.inputs.areas.filter(area => area.has_column(spot.column()))
+  in_column.sum(area => area.bottom - area.top + 1) >= 2
+}
+
+// If each number in a line is the sum of those in the two or more lines just above it, or just
+// below it, returns those lines' indexes. That can be chance, so it's only a reason to ask.
+pub fn addends(lines: [Line], index: Size) -> List<Size>? {
+  require index < lines.size
+
+  addends_toward(lines, index, -1) else addends_toward(lines, index, 1)
+}
+
+fn addends_toward(lines: [Line], index: Size, step: Int) -> List<Size>? {
+  targets = numbers(lines[index])
+  var sums = List.filled(targets.size, 0.0), found = List<Size>(), next = index + step
+  while lines.get(next) is some(line) {
+    terms = targets.map(((column, _)) => number_in(line, column))
+    if terms.any(term => term is some(number) and number != 0.0) and not is_declared(line) {
+      found.push(next)
+      var is_reached = true, is_passed = false
+      for at, (_, target) in targets {
+        if terms[at] is some(number) { sums[at] += number }
+        if (sums[at] - target).abs() > target.abs() * 1e-9 {
+          is_reached = false
+          if sums[at].abs() > target.abs() { is_passed = true }
+        }
+      }
+
+      if is_reached and found.size >= 2 { return found }
+      if is_passed { return none }
+    }
+
+    next += step
+  }
+
+  none
+}
+
+fn numbers(line: Line) -> List<(Int, F64)> {
+  line.spots.filter_map(spot => number_of(spot).map(number => (spot.column(), number)))
+}
+
+fn number_in(line: Line, column: Int) -> F64? {
+  spot = try line.spots.get(line.spots.partition_point(each => each.column() < column))
+  if spot.column() == column { number_of(spot) } else { none }
+}
+
+fn number_of(spot: Spot) -> F64? {
+  if spot.cell.kind is :number { spot.cell.text.to_float() } else { none }
+}

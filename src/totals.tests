@@ -1,0 +1,45 @@
+import ./areas { Area }
+import ./grid { Grid }
+import ./lines
+import ./samples
+
+fn lines_of(picture: Str) -> List<Line> {
+  lines.within(Grid.of(samples.sheet("Count", picture)), Area.below(-1), 0)
+}
+
+test "a total is declared by a word, or by a formula over its own column" {
+  table = lines_of("""
+    Pens      | 2
+    Glue      | 3 =1+2
+    Sub-total | 9
+    Writing   | 5 =SUM([.B1:.B2])
+              | 5 =[.B1]+[.B2]
+    Tape      | 4 | 1 | 3 =[.B6]-[.C6]
+    Summary   | 1
+    """)
+  expect table.map(line => is_declared(line)) == [false, false, true, true, true, false, false]
+}
+
+test "a typed subtotal is found below or above what it adds up" {
+  table = lines_of("""
+    Pens   | 0.1 | 1
+    Total  | 0.1 | 1
+    Glue   | 0.2 |
+    Office | 0.3 | 1
+    Art    | 12  | 7
+    Paint  | 4   | 7
+    Clay   | 8   | n/a
+    """)
+  expect addends(table, 3) == [2, 0] and addends(table, 4) == [5, 6]
+  expect addends(table, each(0, 2, 5, 6)) is none
+}
+
+test "a repeated number, a row of zeros and a near miss aren't sums" {
+  expect addends(lines_of("a | 0\nb | 5\nc | 5"), 2) is none
+  expect addends(lines_of("a | 0\nb | 0\nc | 0"), 2) is none
+  expect addends(lines_of("a | 2 | 1\nb | 3 | 1\nc | 5 | 1"), 2) is none
+}
+
+test "a merged label labels each row that it covers" {
+  expect lines_of("Pens | 1\n^ | 2\n | 3").map(line => line.label.text) == ["Pens", "Pens", ""]
+}
