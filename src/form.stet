@@ -1,0 +1,153 @@
+// What the blank asks for: a table of items and fields on each sheet that has one.
+import ./areas { Area }
+import ./fods { Sheet }
+import ./grid { Grid, Spot }
+import ./labels { Label }
+import ./lines { Line }
+import ./totals
+
+pub data Form {
+  tables: List<Table>,
+  texts: Set<Text>,  // Everything that's printed on the blank, including its titles and notes.
+}
+
+pub data Table {
+  sheet: Text,
+  corner: Label,  // The heading above the items.
+  items: List<Label>,
+  fields: List<Label>,
+  slots: List<List<Slot>>,  // By item, and then by field.
+}
+
+pub type Slot =
+  | required
+  | optional
+  | printed(Text)  // The district filled it in, as with a unit.
+  | calculated
+
+pub fn Slot.is_asked(self) -> Bool { self is :required | :optional }
+
+pub type Flaw = no_table | repeated_label(sheet: Text, label: Text)
+
+pub fn Flaw.message(self) -> Text {
+  match self {
+    :no_table => "it has no table with headings, labelled rows and empty cells to fill in"
+    :repeated_label(sheet, label) =>
+      "sheet \"{sheet}\" has the label \"{label}\" twice, so those answers can't be told apart"
+  }
+}
+
+const optional_words: List<Text> = ["note", "comment", "remark", "optional"]
+
+pub fn Form.of(sheets: [Sheet]) -> Form {
+  tables = sheets.filter_map(sheet => find_table(Grid.of(sheet)))
+  if tables.is_empty() { fail Flaw.no_table }
+  for table in tables {
+    if (repeated(table.items) else repeated(table.fields)) is some(label) {
+      fail Flaw.repeated_label(table.sheet, label)
+    }
+  }
+
+  Form { tables, texts: Set.of(sheets.flat_map(sheet => sheet.cells.map(cell => cell.text))) }
+}
+
+fn repeated(all: [Label]) -> Text? {
+  for index, label in all {
+    if all[..index].any(earlier => labels.likeness(earlier, label) is :same) { return label.text }
+  }
+
+  none
+}
+
+fn find_table(grid: Grid) -> Table? {
+  columns = grid.transposed()
+  heading_row = try find_heading_row(grid, columns)
+  label_column = try find_label_column(columns, heading_row)
+  items = item_lines(grid, lines.within(grid, Area.below(heading_row), label_column))
+  headings =
+    grid.rows[heading_row].filter(spot => spot.is_filled() and spot.column() != label_column)
+
+  by_field = headings.map(heading => slots_under(grid, heading, items))
+  if not by_field.any(slots => slots.any(slot => slot.is_asked())) { return none }
+  Table {
+    sheet: grid.sheet,
+    corner: Label(grid.at(heading_row, label_column)?.cell.text else ""),
+    items: items.map(item => item.label),
+    fields: headings.map(heading => Label(heading.cell.text)),
+    slots: List.filled_by(items.size, item => by_field.map(slots => slots[item])),
+  }
+}
+
+// It's the row with the most headings, and of those, the one with the most room to write below.
+fn find_heading_row(grid: Grid, columns: Grid) -> Int? {
+  rows = grid.rows.keys()
+  var best: Int? = none, best_score = (0, 0)
+  for index in 1..rows.size {
+    (spots, below) = (grid.rows[rows[index - 1]], grid.rows[rows[index]])
+    if is_prompt(spots[0].cell.text) { continue }
+    headings = spots.filter(spot => spot.is_filled() and spot.column() > below[0].column())
+    score =
+      (headings.size, headings.sum(heading => room_below(columns, heading, rows[rows.size - 1])))
+    if score > best_score {
+      best = rows[index - 1]
+      best_score = score
+    }
+  }
+
+  best
+}
+
+fn room_below(columns: Grid, heading: Spot, last_row: Int) -> Int {
+  next = columns.rows[heading.column()].first_where(spot => {
+    spot.column() > heading.row() and spot.cell.kind is :words and spot.cell.formula.is_empty()
+  })
+
+  (next?.column() else last_row + 1) - heading.row()
+}
+
+// It's the first column that's mostly different names, which passes over codes and categories.
+fn find_label_column(columns: Grid, heading_row: Int) -> Int? {
+  name_counts = columns.rows.filter_map((column, spots) => {
+    texts = spots.filter(spot => spot.column() > heading_row).map(spot => spot.cell.text)
+    if texts.is_empty() { return none }
+    (column, Set.of(texts).count(text => Label(text).is_name()))
+  })
+
+  most = try name_counts.map(((_, count)) => count).max()
+  name_counts.first_where(((_, count)) => 4 * count >= 3 * most)?.0
+}
+
+// As in "School:" or "Signature:".
+fn is_prompt(text: Str) -> Bool { text.ends_with(":") }
+
+// Leaves out the blank's own totals, its section titles, and notes that stand apart from the table.
+fn item_lines(grid: Grid, all: [Line]) -> List<Line> {
+  is_bold_rare = 2 * all.count(line => line.is_bold()) <= all.size
+  is_merging_rare = 2 * all.count(line => is_merged_across(line)) <= all.size
+  has_adjacent_rows = all.any(line => not stands_alone(grid, line))
+  all.filter(line => {
+    heading = line.heading else return false
+    is_title = (is_bold_rare and line.is_bold()) or (is_merging_rare and is_merged_across(line))
+    is_note = is_prompt(heading.cell.text) or (has_adjacent_rows and stands_alone(grid, line))
+    is_total = totals.is_only_total(line.label)
+      or grid.rows[line.row].any(spot => totals.sums_its_column(spot))
+    heading.row() == line.row and not is_title and not is_note and not is_total
+  })
+}
+
+fn is_merged_across(line: Line) -> Bool { line.heading is some(heading) and heading.cell.width > 1 }
+
+fn stands_alone(grid: Grid, line: Line) -> Bool {
+  not grid.rows.has(line.row - 1) and not grid.rows.has(line.row + 1)
+}
+
+fn slots_under(grid: Grid, heading: Spot, items: [Line]) -> List<Slot> {
+  is_optional = optional_words.any(word => Label(heading.cell.text).has_word(word))
+  filled_count = items.count(item => grid.at(item.row, heading.column()) is not none)
+  items.map(item => match grid.at(item.row, heading.column()) {
+    some(spot) if not spot.cell.formula.is_empty() => Slot.calculated
+    some(spot) => :printed(spot.cell.text)
+    none if 2 * filled_count > items.size => :printed("")  // A gap in a column of the district's.
+    none => if is_optional { :optional } else { :required }
+  })
+}

@@ -1,0 +1,69 @@
+import ./samples
+
+fn table_in(picture: Str) -> Table { Form.of([samples.sheet("Count", picture)]).tables[0] }
+
+fn outline(picture: Str) -> Text {
+  table = table_in(picture)
+  "{table.items.map(item => item.text).join(", ")} by {table.fields.map(each => each.text).join(", ")}"
+}
+
+test "titles, prompts, sections, totals and footnotes aren't items" {
+  expect outline("""
+    Supply count | 2027
+    School:      |         | Date: | Room:
+
+    Item         | On hand
+    Writing      | <
+    Pens
+    Pencils
+    Subtotal
+    *Art
+    Paint
+    Everything   | 0 =SUM([.B6:.B10])
+    Signature:
+
+    Return this by Friday
+    """)
+    == "Pens, Pencils, Paint by On hand"
+}
+
+test "labels that are all bold, or all merged, are still items" {
+  expect outline("Item | < | On hand\n*Pens | <\n*Glue | <") == "Pens, Glue by On hand"
+}
+
+test "the corner may be empty, and the headings may be numbers" {
+  expect outline("Count\n | 2026 | 2027\nPens\nGlue") == "Pens, Glue by 2026, 2027"
+}
+
+test "the items are the names, and not the codes or categories" {
+  expect outline("""
+    Code | Kind   | Item  | Count
+    A-1  | Office | Pens
+    A-2  | Office | Tape
+    B-1  | Art    | Paint
+    """)
+    == "Pens, Tape, Paint by Code, Kind, Count"
+}
+
+test "only the empty cells are asked for" {
+  table = table_in("""
+    Item  | Unit | On hand | Cost       | Notes
+    Pens  | box  |         | 0 =[.C2]*2
+    Glue  | each |         | =[.C3]*3
+    Paint |      |         | =[.C4]*4
+    """)
+  expect table.slots[0] == [:printed("box"), :required, :calculated, :optional]
+  expect table.slots[2] == [:printed(""), :required, :calculated, :optional]
+}
+
+test "a sheet of instructions is passed over" {
+  help = samples.sheet("Help", "Count each item.\nDue | Friday\nSend to | The office")
+  form = Form.of([help, samples.sheet("Count", "Item | On hand\nPens")])
+  expect form.tables.map(table => table.sheet) == ["Count"]
+}
+
+test "a blank that asks nothing, or asks the same thing twice, is refused" {
+  expect table_in(each("", "Item | On hand", "Item | On hand\nPens | 3\nGlue | 4")) fails :no_table
+  expect table_in("Item | On hand\nPens\npen") fails :repeated_label("Count", "pen")
+  expect table_in("Item | Count | Count\nPens") fails :repeated_label("Count", "Count")
+}
