@@ -1,0 +1,193 @@
+// Finds the blank's tables on a school's sheets: which way round they are, and where the labels
+// are.
+import ./areas { Area }
+import ./fods { Sheet }
+import ./form { Form, Table }
+import ./grid { Grid, Spot }
+import ./labels { Label, Likeness }
+
+pub data Layout {
+  table: Size,  // Which of the blank's tables this is.
+  grid: Grid,   // Turned so that the items run down it.
+  label_column: Int,
+  heading_rows: List<Int>,  // A school may start again below, with its columns in another order.
+  item_score: Int,
+  heading_score: Int,
+  has_required_field: Bool,
+}
+
+// Returns the area that each row of headings applies to, which begins just below it.
+pub fn Layout.bodies(self) -> List<Area> {
+  List.filled_by(@heading_rows.size, index => {
+    below = Area.below(@heading_rows[index])
+    if @heading_rows.get(index + 1) is some(next) {
+      Area { ..below, bottom: next - 1 }
+    } else {
+      below
+    }
+  })
+}
+
+// Returns a layout for each sheet, or none for one that can't be taken for one of the tables.
+pub fn locate(form: Form, sheets: [Sheet]) -> List<Layout?> {
+  found = sheets.map(sheet => locate_on(form, sheet))
+
+  // A price list has the same items, but it's no rival to a sheet with the right headings.
+  answered = found.filter_map(each => {
+    if each is some(layout) and layout.has_required_field { layout.table } else { none }
+  })
+
+  found.map(each => {
+    layout = try each
+    if layout.has_required_field or not answered.has(layout.table) { layout } else { none }
+  })
+}
+
+fn locate_on(form: Form, sheet: Sheet) -> Layout? {
+  upright = Grid.of(sheet)
+  transposed = upright.transposed()
+  var layouts = List<Layout>()
+  for index, table in form.tables {
+    items = item_likenesses(table, sheet)
+    both_ways = [
+      find_layout(index, table, items, upright, transposed),
+      find_layout(index, table, items, transposed, upright),
+    ]
+
+    found = both_ways.filter_map(each => each)
+    if found.min_by(layout => -(layout.item_score + layout.heading_score)) is some(best) {
+      layouts.push(best)
+    }
+  }
+
+  // Tables with much the same items, as for two terms, can only be told apart by the sheet's name.
+  best_score = try layouts.map(layout => layout.item_score).max()
+  layouts.retain(layout => 2 * layout.item_score > best_score)
+  best_name = try layouts.map(layout => name_score(form, layout)).max()
+  layouts.retain(layout => name_score(form, layout) == best_name)
+  if layouts.size == 1 { layouts.pop() } else { none }
+}
+
+fn name_score(form: Form, layout: Layout) -> Int {
+  Int(labels.likeness(Label(form.tables[layout.table].sheet), Label(layout.grid.sheet)))
+}
+
+// How much each text on the sheet is like one of the table's items.
+fn item_likenesses(table: Table, sheet: Sheet) -> Map<Text, Likeness> {
+  var found = Map.of(table.items, item => (item.text, Likeness.same))
+  for cell in sheet.cells {
+    if found.has(cell.text) { continue }
+    found[cell.text] = if cell.kind is :words {
+      best_likeness(table.items, cell.text)
+    } else {
+      :unlike
+    }
+  }
+
+  found
+}
+
+fn best_likeness(wanted: [Label], text: Str) -> Likeness {
+  label = Label(text)
+  var best = Likeness.unlike
+  for each in wanted {
+    likeness = labels.likeness(each, label)
+    if Int(likeness) > Int(best) { best = likeness }
+  }
+
+  best
+}
+
+fn find_layout(
+  index: Size,
+  table: Table,
+  items: Map<Text, Likeness>,
+  grid: Grid,
+  columns: Grid,
+) -> Layout? {
+  label_column = try columns.rows.keys().min_by(column => -item_score(items, columns.rows[column]))
+  alike = columns.rows[label_column].filter(spot => items[spot.cell.text] is not :unlike)
+  first_sure = alike.first_where(spot => items[spot.cell.text].is_sure)
+  first_item_row = (try (first_sure else alike.first())).column()
+
+  // If every heading has been renamed, go by the fullest row of words above the items.
+  heading_row = try grid.rows.keys()
+    .filter(row => row < first_item_row and not headings(grid, row, label_column).is_empty())
+    .max_by(row => {
+      spots = headings(grid, row, label_column)
+      (heading_score(table, spots), spots.count(spot => spot.cell.kind is :words), row)
+    })
+
+  spots = headings(grid, heading_row, label_column)
+  score = heading_score(table, spots)
+  is_recognized = (first_sure is not none and score > 0) or 2 * alike.size >= table.items.size
+  if not is_recognized or has_items_beside(items, columns, label_column, heading_row) {
+    return none
+  }
+
+  required = List
+    .filled_by(table.fields.size, field => field)
+    .filter(field => table.slots.any(slots => slots[field] is :required))
+    .map(field => table.fields[field])
+
+  Layout {
+    table: index,
+    grid,
+    label_column,
+    heading_rows: grid.rows.keys().filter(row => {
+      row == heading_row
+        or (row > heading_row and repeats_headings(table, items, grid, row, label_column))
+    }),
+    item_score: item_score(items, alike),
+    heading_score: score,
+    has_required_field: spots.any(spot => best_likeness(required, spot.cell.text) is not :unlike),
+  }
+}
+
+fn headings(grid: Grid, row: Int, label_column: Int) -> List<Spot> {
+  grid.rows[row].filter(spot => spot.is_filled() and spot.column() != label_column)
+}
+
+fn distinct_texts(spots: [Spot]) -> List<Text> { Set.of(spots.map(spot => spot.cell.text)).keys() }
+
+fn item_score(items: Map<Text, Likeness>, spots: [Spot]) -> Int {
+  distinct_texts(spots).sum(text => Int(items[text]))
+}
+
+fn heading_score(table: Table, spots: [Spot]) -> Int {
+  distinct_texts(spots).sum(text => Int(best_likeness(table.fields, text)))
+}
+
+// With two lists side by side, a heading might belong to the other list's items.
+fn has_items_beside(
+  items: Map<Text, Likeness>,
+  columns: Grid,
+  label_column: Int,
+  heading_row: Int,
+) -> Bool {
+  listed = Set.of(columns.rows[label_column].map(spot => spot.cell.text))
+  columns.rows.any((_, spots) => spots.any(spot => {
+    is_item = spot.cell.kind is :words and items[spot.cell.text].is_sure
+    is_item and spot.column() > heading_row and not listed.has(spot.cell.text)
+  }))
+}
+
+fn repeats_headings(
+  table: Table,
+  items: Map<Text, Likeness>,
+  grid: Grid,
+  row: Int,
+  label_column: Int,
+) -> Bool {
+  spots = headings(grid, row, label_column)
+  if spots.is_empty() { return false }
+  if grid.at(row, label_column) is some(first) {
+    if items[first.cell.text].is_sure { return false }
+    if labels.likeness(table.corner, Label(first.cell.text)).is_sure { return true }
+  }
+
+  // A count can happen to equal a heading such as the grade 3, so a row with numbers isn't trusted.
+  spots.all(spot => spot.cell.kind is :words)
+    and 2 * spots.count(spot => best_likeness(table.fields, spot.cell.text).is_sure)
+      >= table.fields.size
+}

@@ -1,0 +1,67 @@
+import ./samples { sheet }
+
+const blank = "Item | On hand | To order\nPens\nGlue\nTape\nPaint"
+
+// Says where the table is on each sheet, counting from 0.
+fn outline(blanks: [Sheet], sheets: [Sheet]) -> List<Text> {
+  locate(Form.of(blanks), sheets).map(found => {
+    layout = found else return "nothing"
+    way = if layout.grid.is_transposed { "transposed" } else { "upright" }
+    "table {layout.table}, {way}, labels {layout.label_column}, headings {layout.heading_rows}"
+  })
+}
+
+fn find_in(picture: Str) -> Text {
+  outline([sheet("Count", blank)], [sheet("Mine", picture)])[0]
+}
+
+test "a table that has moved is found, under any title" {
+  expect find_in("""
+    Pens and things on hand
+
+      | Room | Item | To order | On hand
+      | 12   | Glue | 1        | 2
+    """)
+    == "table 0, upright, labels 2, headings [2]"
+}
+
+test "a transposed table is found" {
+  expect find_in("Lincoln\n | Pens | Glue\nOn hand | 1 | 2\nTo order | 3 | 4")
+    == "table 0, transposed, labels 1, headings [0]"
+}
+
+test "a table is found by its items if every heading has changed" {
+  expect find_in("Lincoln | 2027\nThing | Now | Later\nClay | 1 | 2\nPens | 1 | 2\nGlue | 3 | 4")
+    == "table 0, upright, labels 0, headings [1]"
+}
+
+test "headings may start again further down" {
+  expect find_in("""
+    Item | On hand  | To order
+    Pens | 1        | on hand
+    Art  | To order | On hand
+    Glue | 1        | 2
+    Item | Old      | New
+    Tape | 1        | 2
+    """)
+    == "table 0, upright, labels 0, headings [0, 2, 4]"
+}
+
+test "other sheets, and lists that stand side by side, aren't taken for the table" {
+  expect find_in(each("", "Staff | Room\nAnn | 12", "Pens | 1\nGlue | 2")) == "nothing"
+  expect find_in("Item | On hand | Item | Left\nPens | 1 | Glue | 2\n | | Tape | 3") == "nothing"
+}
+
+test "a list of the same items with other headings is no rival" {
+  prices = sheet("Prices", "Item | Price\nPens | 2\nGlue | 3")
+  expect outline([sheet("Count", blank)], [prices, sheet("Count", blank)])
+    == ["nothing", "table 0, upright, labels 0, headings [0]"]
+}
+
+test "tables are told apart by their items, or else by their sheets' names" {
+  art = "Item | On hand\nPaint\nClay\nBrushes"
+  blanks = [sheet("Fall", blank), sheet("Spring", blank), sheet("Art", art)]
+  found =
+    outline(blanks, [sheet("Sheet1", art), sheet("Spring 2027", blank), sheet("Sheet3", blank)])
+  expect found.map(text => text.first_bytes(7)) == ["table 2", "table 1", "nothing"]
+}
