@@ -38,10 +38,11 @@ pub fn Label.new(text: Str) -> Label {
   }
 }
 
+pub fn Label.has_words(self) -> Bool { not @words.is_empty() }
 pub fn Label.has_word(self, word: Str) -> Bool { @words.any(each => each == word) }
 
 pub fn Label.has_only_words(self, allowed: [Text]) -> Bool {
-  not @words.is_empty() and @words.all(word => allowed.has(word))
+  @has_words() and @words.all(word => allowed.has(word))
 }
 
 // Unlike a code such as "A-104", a name has a real word in it.
