@@ -1,0 +1,170 @@
+// A school's copy of one of the blank's tables, lined up with it.
+import ./alignment { Alignment, Match }
+import ./answers { Answer, Crossing, Origin, Source }
+import ./areas { Area }
+import ./fods { Cell }
+import ./form { Table }
+import ./grid { Grid, Spot }
+import ./labels { Label }
+import ./layout { Layout }
+import ./lines { Line }
+import ./totals
+
+// One row of headings, and what's under it. A school may split a table into several.
+pub data Block {
+  grid: Frozen<Grid>,
+  columns: List<Line>,
+  is_count: List<Bool>,  // For each column.
+  fields: Alignment,
+}
+
+pub type TableCopy {
+  pub readonly table: Table,
+  pub readonly blocks: List<Block>,
+  // Those of all the blocks, so that an item can only be found once.
+  pub readonly rows: List<Line>,
+  block_indexes: List<Size>,  // For each row.
+  pub readonly items: Alignment,
+}
+
+pub fn TableCopy.new(table: Table, layouts: [Layout], printed: Set<Text>) -> TableCopy {
+  var blocks = List<Block>(), rows = List<Line>(), block_indexes = List<Size>()
+  for layout in layouts {
+    grid = Frozen.of(layout.grid)
+    transposed = layout.grid.transposed()
+    for body in layout.bodies() {
+      heading_row = body.top - 1
+      columns = lines.within(
+        transposed,
+        Area { ..body, top: heading_row }.transposed(),
+        heading_row,
+      ).filter(column => column.row != layout.label_column)
+
+      rows.append(lines.within(layout.grid, body, layout.label_column))
+      block_indexes.grow_to(rows.size, blocks.size)
+      blocks.push(Block {
+        grid,
+        columns,
+        is_count: columns.map(column => column.spots.any(spot => looks_counted(spot.cell))),
+        fields: alignment.align(table.fields, columns, printed),
+      })
+    }
+  }
+
+  TableCopy {
+    table,
+    blocks,
+    rows,
+    block_indexes,
+    items: alignment.align(table.items, rows, printed),
+  }
+}
+
+fn looks_counted(cell: Cell) -> Bool {
+  cell.kind is :number or (cell.kind is :words and cell.text[0].is_digit())
+}
+
+pub fn TableCopy.block_of(self, row: Size) -> read Block { @blocks[@block_indexes[row]] }
+
+pub fn TableCopy.answer(self, file: Str, item: Size, field: Size) -> Answer {
+  row_match = @items.matches[item]
+  row = row_match.line() else return unmatched(row_match)
+  block = @block_of(row)
+  column_match = block.fields.matches[field]
+  column = column_match.line() else return unmatched(column_match)
+
+  (down, across) = (@rows[row].row, block.columns[column].row)
+  spot = block.grid.at(down, across)
+  Answer.at(Crossing {
+    place: Source {
+      file,
+      sheet: block.grid.sheet,
+      row: if block.grid.is_transposed { across } else { down },
+      column: if block.grid.is_transposed { down } else { across },
+    },
+    cell: spot?.cell,
+    origin: if spot is some(found) { @origin(row, found) } else { :direct },
+    is_match_sure: row_match is :sure(_) and column_match is :sure(_) and @changes(item).is_empty(),
+    is_count: block.is_count[column] and @table.slots[item][field] is :required,
+  })
+}
+
+fn unmatched(found: Match) -> Answer {
+  if found is :tied(_) { Answer.tied() } else { Answer.missing() }
+}
+
+// Something that the district printed beside an item, such as its unit, and the school has altered.
+pub data Change { field: Size, printed: Text, cell: Cell }
+
+pub fn TableCopy.changes(self, item: Size) -> List<Change> {
+  row = @items.matches[item].line() else return []
+  block = @block_of(row)
+  var changes = List<Change>()
+  for field, slot in @table.slots[item] {
+    :printed(printed) = slot else continue
+    :sure(column) = block.fields.matches[field] else continue
+    spot = block.grid.at(@rows[row].row, block.columns[column].row) else continue
+    if spot.is_filled() and not labels.likeness(Label(printed), Label(spot.cell.text)).is_sure {
+      changes.push(Change { field, printed, cell: spot.cell })
+    }
+  }
+
+  changes
+}
+
+fn TableCopy.origin(self, row: Size, spot: Spot) -> Origin {
+  block = @block_of(row)
+  if @is_merged(row, spot) { return :merged }
+  if @is_typed_subtotal(row) { return :subtotal }
+
+  outside = spot.inputs.areas.filter(area => area.top != spot.row() or area.bottom != spot.row())
+  if outside.any(area => @takes_in_other_items(row, area)) { return :subtotal }
+  if spot.inputs.has_others or not outside.is_empty() { return :elsewhere }
+
+  var origin = Origin.direct
+  for area in spot.inputs.areas {
+    inputs = block.grid.rows[spot.row()].filter(
+      each => each.is_filled() and area.has_column(each.column())
+    )
+    if inputs.is_empty() { return :from_blank }
+    if inputs.any(input => input.cell.kind is not :number or not input.cell.formula.is_empty()) {
+      origin = :elsewhere
+    }
+  }
+
+  origin
+}
+
+fn TableCopy.is_merged(self, row: Size, spot: Spot) -> Bool {
+  @rows.get(row + 1) is some(next)
+      and @is_on_same_sheet(row, row + 1)
+      and spot.area.has_row(next.row)
+    or @block_of(row).columns
+      .any(column => column.row != spot.column() and spot.area.has_column(column.row))
+}
+
+fn TableCopy.is_on_same_sheet(self, a: Size, b: Size) -> Bool {
+  @block_of(a).grid.sheet == @block_of(b).grid.sheet
+}
+
+fn TableCopy.takes_in_other_items(self, row: Size, area: Area) -> Bool {
+  for other, line in @rows {
+    if other != row and area.has_row(line.row) and @is_on_same_sheet(row, other) {
+      if @is_item(other) or totals.is_declared(line) { return true }
+    }
+  }
+
+  false
+}
+
+fn TableCopy.is_item(self, row: Size) -> Bool { @items.matches.any(each => each.lines().has(row)) }
+
+// A school may use the name of an item, such as "Paper", for a subtotal. Small counts often add up
+// by chance, so the row has to look the part too: by its bold type, or by naming what it adds up.
+fn TableCopy.is_typed_subtotal(self, row: Size) -> Bool {
+  addends = totals.addends(@rows, row) else return false
+  line = @rows[row]
+  is_emphasized = line.is_bold() and not addends.any(other => @rows[other].is_bold())
+  names_them = addends.any(other => labels.likeness(line.label, @rows[other].label) is :containing)
+  (is_emphasized or names_them) and addends.any(other => @is_item(other))
+}

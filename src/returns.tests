@@ -1,0 +1,95 @@
+import ./areas
+import ./samples { sheet }
+
+const two_by_two = "Item | On hand | To order\nPens\nGlue"
+const papers = "Item | On hand\nCopy paper\nCardstock\nPaper"
+
+// Gives each answer as its value, its cell and, unless it was collected, its status.
+fn answers_in(sheets: [Sheet], blank: Str) -> Text {
+  Return.of(Form.of([sheet("Count", blank)]), "lincoln.fods", sheets).entries
+    .map(entry => {
+      var parts = List<Text>()
+      if entry.answer.value is some(value) { parts.push(value) }
+      if entry.answer.source is some(source) {
+        parts.push(areas.address(source.row, source.column))
+      }
+
+      if entry.answer.status is not :collected { parts.push(entry.answer.status.name) }
+      parts.join(" ")
+    })
+    .join(", ")
+}
+
+fn answers(picture: Str, blank: Str = two_by_two) -> Text {
+  answers_in([sheet("Count", picture)], blank)
+}
+
+test "a zero is collected, and a blank isn't" {
+  expect answers("Item | On hand | To order\nPens | 0 |\nGlue | | 4")
+    == "0 B2, C2 blank, B3 blank, 4 C3"
+}
+
+test "a transposed table cites the cells of the file" {
+  expect answers("Item | Glue | Clay | Pens\nTo order | 1 | 2 | 7\nOn hand | 4 | 5")
+    == "D3 blank, 7 D2, 4 B3, 1 B2"
+}
+
+test "two equally plausible columns give no value, even if one is empty" {
+  for headings in ["On hand | On hand", "On hand | <", "On hand (fall) | On hand (spring)"] {
+    expect answers("Item | {headings} | To order\nPens | 1 | 2 | 7\nGlue | 4 | 5 | 6")
+      == "tied, 7 D2, tied, 6 D3"
+  }
+
+  expect answers("Item | On hand | On hand\nPens | 1\nGlue | 4") == "tied, missing, tied, missing"
+}
+
+test "a table may be split, with other columns in each part" {
+  top = "Item | On hand | To order\nPens | 1 | 2"
+  bottom = "Item | To order | On hand\nGlue | 3 | 4"
+  expect answers("{top}\n{bottom}") == "1 B2, 2 C2, 4 C4, 3 B4"
+  expect answers_in([sheet("A", top), sheet("B", bottom)], two_by_two) == "1 B2, 2 C2, 4 C2, 3 B2"
+  expect answers_in([sheet("A", top), sheet("B", top)], two_by_two)
+    == "tied, tied, missing, missing"
+}
+
+test "a subtotal isn't collected, even under the very name of an item" {
+  for last in ["Paper | 5 =SUM([.B2:.B3])", "Paper | 5", "*Paper | 5"] {
+    expect answers("Item | On hand\nCopy paper | 2\nCardstock | 3\n{last}", papers)
+      == "2 B2, 3 B3, B4 subtotal"
+  }
+
+  expect answers("Item | Copy paper | Cardstock | Paper\nOn hand | 2 | 3 | 5 =[.B2]+[.C2]", papers)
+    == "2 B2, 3 C2, D2 subtotal"
+}
+
+test "an item that adds up the school's own breakdown is kept for confirming" {
+  breakdown = "Item | On hand\nRoom 1 | 2\nRoom 2 | 3\nPaper | 5 =SUM([.B2:.B3])"
+  expect answers("{breakdown}\nCopy paper | 9\nCardstock | 8", papers)
+    == "9 B5, 8 B6, 5 B4 calculated"
+
+  // Here the rooms stand just where two items are missing, so they may be those items.
+  expect answers(breakdown, papers) == "2 B2 doubtful_match, 3 B3 doubtful_match, B4 subtotal"
+}
+
+test "a formula may use the item's other numbers, but not its blanks" {
+  expect answers("Item | On hand | To order\nPens | 4 | 6 =10-[.B2]\nGlue | | 10 =10-[.B3]")
+    == "4 B2, 6 C2, B3 blank, C3 from_blank"
+}
+
+test "one number that's merged over two answers is neither" {
+  expect answers("Item | On hand | To order\nPens | 9 | <\nGlue | 1 | 2")
+    == "B2 merged, C2 blank, 1 B3, 2 C3"
+  expect answers("Item | On hand | To order\nPens | 9 | 1\nGlue | ^ | 2")
+    == "B2 merged, 1 C2, B3 blank, 2 C3"
+}
+
+test "merging that only widens a column changes nothing" {
+  expect answers("Item | On hand | < | To order\nPens | 1 | < | 2\nGlue | 3 | < | 4")
+    == "1 B2, 2 D2, 3 B3, 4 D3"
+}
+
+test "a count in another unit is uncertain" {
+  blank = "Item | Unit | On hand\nPens | box\nGlue | each"
+  expect answers("Item | Unit | On hand\nPens | each | 240\nGlue | EACH | 3", blank)
+    == "240 C2 doubtful_match, 3 C3"
+}
