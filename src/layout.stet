@@ -108,7 +108,7 @@ fn find_layout(
   label_column = try columns.rows.keys().min_by(column => -item_score(items, columns.rows[column]))
   alike = columns.rows[label_column].filter(spot => items[spot.cell.text] is not :unlike)
   first_sure = alike.first_where(spot => items[spot.cell.text].is_sure)
-  first_item_row = (try (first_sure else alike.first())).column()
+  first_item_row = try (first_sure?.column() else alike.first()?.column())
 
   // If every heading has been renamed, go by the fullest row of words above the items.
   heading_row = try grid.rows.keys()

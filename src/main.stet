@@ -1,20 +1,97 @@
+// collect BLANK RETURNED... --out FOLDER
 import cli
+import file_trees
 import io
 import system
+import ./combined { Combined }
 import ./fods { Fods }
+import ./form { Form }
+import ./returns { Return }
+import ./schools
 
-// Lists the sheets of a flat OpenDocument spreadsheet.
-data Options { blank: cli.File }
+// Gathers schools' copies of one spreadsheet into a table, with questions for each school.
+data Options {
+  blank: cli.File,  // the spreadsheet that was sent out, as a .fods file
+  returned: Files,  // the copies that came back, each named after its school
+  out: cli.File,    // a new folder for the results
+}
 
-Options is cli.Cli { blank as "BLANK" }
+type Files = List<cli.File> where it.size > 0
+
+Options is cli.Cli {
+  blank as "BLANK", returned as "RETURNED", out as "-o --out FOLDER"
+}
+
+// Nothing was written.
+type Failure { message: Text }
+
+data Output { name: Text, text: Text }
+
+// A file that the disk won't give us is no fault of the school's, so that stops the whole run.
+fn read_document(file: cli.File) -> List<u8> {
+  io.read(file.path()) catch e { fail Failure { message: e.unquoted() } }
+}
+
+fn read_form(blank: cli.File) -> Form {
+  document = read_document(blank)
+  sheets = Fods.parse(document) catch e { fail Failure { message: "{blank.text()}: {e.reason}" } }
+  Form.of(sheets) catch flaw { fail Failure { message: "{blank.text()}: {flaw.message()}" } }
+}
+
+fn name_schools(files: [cli.File]) -> List<Text> {
+  paths = files.map(file => "{file.text()}")
+  names = schools.names(paths)
+  if schools.clash(names) is some((a, b)) {
+    fail Failure { message: "{paths[a]} and {paths[b]} would both be the school {names[a]}" }
+  }
+
+  names
+}
+
+// The folder appears whole or not at all, and never in place of one that has anything in it.
+fn save(folder: cli.File, outputs: [Output]) {
+  options = system.TreeOptions {
+    max_total_bytes: Size.largest(),
+    mode: 0o666,
+    allow_empty_target: true,
+  }
+
+  file_trees.save_tree_with(folder.path(), options, (edit tree) => {
+    for output in outputs { tree.add_file(output.name, fill: add => add(output.text)) }
+  }) catch e {
+    fail Failure { message: "can't make the new folder {folder.text()}: {e}" }
+  }
+}
+
+fn warn(message: Str) { Log.line("collect: {system.unquoted_line(message)}") }
+
+// Returns whether every returned file could be read.
+fn run(options: Options) -> Bool {
+  names = name_schools(options.returned)
+  form = read_form(options.blank)
+  var table = Combined.new(), is_complete = true
+  for index, file in options.returned {
+    document = read_document(file)
+    sheets = Fods.parse(document) catch e {
+      warn("{file.text()}: {e.reason}")
+      table.add(form, names[index], returns.unreadable_entries(form))
+      is_complete = false
+      continue
+    }
+
+    table.add(form, names[index], Return.of(form, file.text(), sheets).entries)
+  }
+
+  save(options.out, [Output { name: "combined.csv", text: table.into_text() }])
+  is_complete
+}
 
 fn main() -> u8 {
   options = cli.read<Options>("collect") catch e { return cli.report(e) }
-  document = io.read(options.blank.path()) catch e { return io.report(2, "collect: {e}") }
-  sheets = Fods.parse(document) catch e {
-    return io.report(2, "collect: {options.blank}: {system.unquoted_line(e.reason)}")
+  is_complete = run(options) catch failure {
+    warn(failure.message)
+    return 2
   }
 
-  for sheet in sheets { Console.print("{sheet.name}: {sheet.cells.size} cells") }
-  0
+  if is_complete { 0 } else { 1 }
 }

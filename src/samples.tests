@@ -42,3 +42,32 @@ fn parse_cell(row: Int, column: Int, written: Str) -> Cell {
     is_bold: written.starts_with("*"),
   }
 }
+
+// Writes sheets as a flat OpenDocument file. Only their texts, numbers and formulas are kept.
+pub fn document(sheets: [Sheet]) -> Text {
+  namespaces = ["office", "table", "text"].map(
+    name => "xmlns:{name}='urn:oasis:names:tc:opendocument:xmlns:{name}:1.0'"
+  )
+  tables = sheets.map(each => table_xml(each)).join("")
+  body = "<office:body><office:spreadsheet>{tables}</office:spreadsheet></office:body>"
+  "<office:document {namespaces.join(" ")}>{body}</office:document>"
+}
+
+fn table_xml(written: Sheet) -> Text {
+  var xml = "<table:table table:name='{written.name}'><table:table-row>", row = 0, column = 0
+  for cell in written.cells {
+    if cell.row > row { column = 0 }
+    xml += "</table:table-row><table:table-row>".repeat(cell.row - row)
+    xml += "<table:table-cell/>".repeat(cell.column - column)
+    xml += "<table:table-cell table:formula='{cell.formula}'"
+    if cell.kind is :number {
+      xml += " office:value-type='float' office:value='{cell.text}'"
+    }
+
+    xml += "><text:p>{cell.text}</text:p></table:table-cell>"
+    row = cell.row
+    column = cell.column + 1
+  }
+
+  xml + "</table:table-row></table:table>"
+}

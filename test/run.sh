@@ -3,5 +3,5 @@
 set -eu
 
 echo 'Item,Count' > plain.csv
-if "$PROGRAM" plain.csv 2> err; then exit 1; fi
+if "$PROGRAM" plain.csv oak.fods --out out 2> err; then exit 1; fi
 grep -q "isn't well-formed XML" err

@@ -1,0 +1,89 @@
+// These tests run the real main, and the real Python reader, on a simulated machine.
+import server/scenarios {
+  CommandResult, check_all_or_nothing, check_concurrent, read_file, read_file_bytes, run_command,
+  write_file,
+}
+import ./samples
+
+fn fods(picture: Str) -> Text { samples.document([samples.sheet("Count", picture)]) }
+
+fn with_returns(scene: fn()) {
+  scenarios.run(main, autostart: false, () => {
+    write_file("blank.fods", fods("Item | On hand\nPens\nGlue"))
+    write_file("oak.fods", fods("Item | On hand\nGlue | 0\nPens | 12"))
+    write_file("elm.fods", fods("Item | Pens (boxes) | Glue\nOn hand | 3"))
+    write_file("ash.fods", "PK")
+    scene()
+  })
+}
+
+fn rows_of(path: Str) -> List<Text> {
+  (read_file(path) else panic("it was written")).lines().map(line => "{line}")
+}
+
+test "the combined table cites a cell for each value" with scenarios {
+  with_returns(() => {
+    expect run_command("blank.fods oak.fods elm.fods --out out").exit_code == 0
+    expect read_file_bytes("out/combined.csv") is some([0xef, 0xbb, 0xbf, ..])
+    expect rows_of("out/combined.csv") == [
+      "school,table,item,field,value,unconfirmed value,status,file,sheet,cell",
+      "oak,Count,Pens,On hand,12,,collected,oak.fods,Count,B3",
+      "oak,Count,Glue,On hand,0,,collected,oak.fods,Count,B2",
+      "elm,Count,Pens,On hand,,3,uncertain match,elm.fods,Count,B2",
+      "elm,Count,Glue,On hand,,,blank,elm.fods,Count,C2",
+    ]
+  })
+}
+
+test "an unreadable file doesn't hold up the others" with scenarios {
+  with_returns(() => {
+    result = run_command("blank.fods ash.fods oak.fods --out out")
+    expect result.exit_code == 1
+    expect result.stderr == """
+      collect: ash.fods: it's a zipped file, such as .ods or .xlsx, and not a flat .fods one
+
+      """
+    rows = rows_of("out/combined.csv")
+    expect rows[1] == "ash,Count,Pens,On hand,,,file unreadable,,,"
+    expect rows[3] == "oak,Count,Pens,On hand,12,,collected,oak.fods,Count,B3"
+  })
+}
+
+test "a bad blank, a missing file or one that's given twice writes nothing" with scenarios {
+  with_returns(() => {
+    expect run_command("oak.fods elm.fods --out out").stderr.contains("oak.fods: it has no table")
+    expect run_command("blank.fods oak.fods oak.fods --out out") == CommandResult {
+      exit_code: 2,
+      stderr: "collect: oak.fods and oak.fods would both be the school oak\n",
+    }
+
+    expect run_command("blank.fods oak.fods gone.fods --out out")
+      == CommandResult { exit_code: 2, stderr: "collect: gone.fods: no such file or folder\n" }
+    expect run_command("blank.fods --out out").exit_code == 2
+    expect read_file("out/combined.csv") is none
+  })
+}
+
+test "an earlier result or an input is never overwritten" with scenarios {
+  with_returns(() => {
+    expect run_command("blank.fods oak.fods --out out").exit_code == 0
+    before = [read_file("out/combined.csv"), read_file("elm.fods")]
+    for out in ["out", "elm.fods", "."] {
+      expect run_command("blank.fods elm.fods --out {out}").exit_code == 2
+    }
+
+    expect [read_file("out/combined.csv"), read_file("elm.fods")] == before
+  })
+}
+
+test "whatever fails, the results are all there or not there at all" with scenarios {
+  with_returns(() => check_all_or_nothing("blank.fods oak.fods elm.fods --out out"))
+}
+
+test "of two runs into one folder, only one writes" with scenarios {
+  with_returns(
+    () => check_concurrent("blank.fods oak.fods --out out", "blank.fods elm.fods --out out", busy: [
+      "busy",
+    ])
+  )
+}
