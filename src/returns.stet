@@ -12,6 +12,7 @@ pub data Return {
   copies: List<TableCopy>,  // One for each of the blank's tables, even if it wasn't found.
   entries: List<Entry>,
   unread_sheets: List<Text>,  // The school wrote on these, but no table was found there.
+  sheet_count: Size,
 }
 
 pub fn Return.of(form: Form, file: Str, sheets: [Sheet]) -> Return {
@@ -29,7 +30,7 @@ pub fn Return.of(form: Form, file: Str, sheets: [Sheet]) -> Return {
   }
 
   entries = entries_for(form, (table, item, field) => copies[table].answer(file, item, field))
-  Return { copies, entries, unread_sheets }
+  Return { copies, entries, unread_sheets, sheet_count: sheets.size }
 }
 
 pub fn unreadable_entries(form: Form) -> List<Entry> {

@@ -1,0 +1,154 @@
+// Goes over a school's return, and works out what to ask about it.
+import ./alignment { Alignment, Match }
+import ./answers { Status }
+import ./areas
+import ./copies { Block, TableCopy }
+import ./fods { Cell }
+import ./form { Form }
+import ./labels { Label }
+import ./lines { Line }
+import ./questions { Questions, Topic }
+import ./returns { Entry, Return }
+
+// The most values that are quoted from a row or a column that the school added.
+const quoted_values = 4
+
+type Review { printed: Set<Text>, names_sheets: Bool, questions: Questions = Questions {} }
+
+pub fn review(form: Form, returned: Return) -> Questions {
+  var review = Review { printed: form.texts, names_sheets: returned.sheet_count > 1 }
+  for sheet in returned.unread_sheets { review.questions.ask(:unread_sheet, quoted(sheet)) }
+  for index, table_copy in returned.copies {
+    if table_copy.blocks.is_empty() {
+      review.questions.ask(:missing, "everything on our sheet {quoted(table_copy.table.sheet)}")
+      continue
+    }
+
+    review.check_items(table_copy)
+    for block in table_copy.blocks { review.check_fields(table_copy, block) }
+    review.check_answers(table_copy, returned.entries.filter(entry => entry.table == index))
+  }
+
+  take review.questions
+}
+
+fn quoted(text: Str) -> Text { "\"{text}\"" }
+
+fn Review.place(self, sheet: Str, row: Int, column: Int) -> Text {
+  address = areas.address(row, column)
+  if @names_sheets { "{address} on {sheet}" } else { address }
+}
+
+fn Review.cite(self, sheet: Str, cell: Cell) -> Text {
+  "{quoted(cell.text)} ({@place(sheet, cell.row, cell.column)})"
+}
+
+fn Review.check_items(edit self, table_copy: TableCopy) {
+  table = table_copy.table
+  names = List.filled_by(table_copy.rows.size, row => {
+    @cite(table_copy.block_of(row).grid.sheet, table_copy.rows[row].first_cell())
+  })
+
+  for item, found in table_copy.items.matches {
+    @check_match(table.items[item], found, names)
+    if found is :missing and table.slots[item].has(:required) {
+      @questions.ask(:missing, quoted(table.items[item].text))
+    }
+
+    row = found.line() else continue
+    for change in table_copy.changes(item) {
+      now = @cite(table_copy.block_of(row).grid.sheet, change.cell)
+      name = "{table.items[item].text}, {table.fields[change.field].text}"
+      @questions.ask(:changed, "{name}: {now}, where we had {quoted(change.printed)}")
+    }
+  }
+
+  @check_leftovers(table_copy.items, table_copy.rows, names)
+}
+
+fn Review.check_fields(edit self, table_copy: TableCopy, block: Block) {
+  table = table_copy.table
+  names = block.columns.map(column => @cite(block.grid.sheet, column.first_cell()))
+  for field, found in block.fields.matches {
+    @check_match(table.fields[field], found, names)
+    if found is :missing and table.slots.any(slots => slots[field] is :required) {
+      near = if table_copy.blocks.size > 1 and names.first() is some(name) {
+        ", beside {name}"
+      } else {
+        ""
+      }
+
+      @questions.ask(:missing, "{quoted(table.fields[field].text)}{near}")
+    }
+  }
+
+  @check_leftovers(block.fields, block.columns, names)
+}
+
+fn Review.check_match(edit self, label: Label, found: Match, names: [Text]) {
+  ours = quoted(label.text)
+  match found {
+    :doubtful(line) => @questions.ask(:doubtful, "your {names[line]} and our {ours}")
+    :tied([line]) =>
+      @questions.ask(:tied, "{ours}: {names[line]}, which could also be another of ours")
+    :tied(lines) => @questions.ask(:tied, "{ours}: {lines.map(line => names[line]).join(" or ")}")
+    :sure(_) | :missing => {}
+  }
+}
+
+fn Review.check_leftovers(edit self, alignment: Alignment, lines: [Line], names: [Text]) {
+  for (index, role) in alignment.leftovers {
+    line = lines[index]
+    is_ours = line.heading is none or @printed.has(line.label.text)
+    if is_ours
+        and line.spots.all(spot => spot.cell.kind is :words and @printed.has(spot.cell.text)) {
+      continue
+    }
+
+    match role {
+      :total => if not @printed.has(line.label.text) { @questions.passed_over.push(names[index]) }
+      :possible_total => @questions.ask(:sum, with_values(line, names[index]))
+      :printed | :other if line.spots.is_empty() => @questions.passed_over.push(names[index])
+      :printed | :other => @questions.ask(:addition, with_values(line, names[index]))
+    }
+  }
+}
+
+fn with_values(line: Line, name: Str) -> Text {
+  values = line.spots.first_items(quoted_values)
+    .map(spot => "{spot.cell.text} in {areas.address(spot.cell.row, spot.cell.column)}")
+  rest = line.spots.size - values.size
+  more = if rest > 0 { ", and {rest} more" } else { "" }
+  "{if line.heading is none { "no label" } else { name }}: {values.join(", ")}{more}"
+}
+
+// The other statuses come from a row or a column, which is asked about once as a whole.
+table cell_topic(status: Status) -> Topic? {
+  :blank                               => :blank
+  :unclear                             => :unclear
+  :subtotal or :merged                 => :mixed
+  :calculated or :from_blank or :error => :formula
+  :collected or :doubtful_match or :tied or :missing or :unreadable => none
+}
+
+fn Review.check_answers(edit self, table_copy: TableCopy, entries: [Entry]) {
+  table = table_copy.table
+  for field, heading in table.fields {
+    found = entries.filter(entry => entry.field == field and entry.answer.source is not none)
+    is_all_blank = found.size > 2 and found.all(entry => entry.answer.status is :blank)
+    for entry in found {
+      topic = cell_topic(entry.answer.status) else continue
+      if topic is :blank and table.slots[entry.item][field] is :optional { continue }
+
+      source = entry.answer.source else panic("these entries were chosen for having one")
+      if is_all_blank {
+        sheet = if @names_sheets { " on {source.sheet}" } else { "" }
+        @questions.ask(:blank, "all of {quoted(heading.text)}{sheet}")
+      } else {
+        name = "{table.items[entry.item].text}, {heading.text}"
+        value = if entry.answer.value is some(text) { ": {quoted(text)}" } else { "" }
+        @questions.ask(topic, "{name}{value} ({@place(source.sheet, source.row, source.column)})")
+      }
+    }
+  }
+}
