@@ -27,6 +27,21 @@ pub type Slot =
 
 pub fn Slot.is_asked(self) -> Bool { self is :required | :optional }
 
+pub fn Table.requires(self, field: Size) -> Bool { @slots.any(slots => slots[field] is :required) }
+
+pub fn Table.fields_where(self, keep: fn(Size) -> Bool) -> List<Label> {
+  var kept = List<Label>()
+  for index, field in @fields {
+    if keep(index) { kept.push(field) }
+  }
+
+  kept
+}
+
+pub fn Table.asked_fields(self) -> List<Label> {
+  @fields_where(field => @slots.any(slots => slots[field].is_asked()))
+}
+
 pub type Flaw = no_table | repeated_label(sheet: Text, label: Text)
 
 pub fn Flaw.message(self) -> Text {

@@ -125,11 +125,7 @@ fn find_layout(
     return none
   }
 
-  required = List
-    .filled_by(table.fields.size, field => field)
-    .filter(field => table.slots.any(slots => slots[field] is :required))
-    .map(field => table.fields[field])
-
+  required = table.fields_where(field => table.requires(field))
   Layout {
     table: index,
     grid,

@@ -2,11 +2,14 @@
 import cli
 import file_trees
 import io
+import printf
 import system
 import ./combined { Combined }
 import ./fods { Fods }
-import ./form { Form }
-import ./returns { Return }
+import ./form { Form, Table }
+import ./questions { Questions }
+import ./returns { Entry, Return }
+import ./review
 import ./schools
 
 // Gathers schools' copies of one spreadsheet into a table, with questions for each school.
@@ -38,6 +41,11 @@ fn read_form(blank: cli.File) -> Form {
   Form.of(sheets) catch flaw { fail Failure { message: "{blank.text()}: {flaw.message()}" } }
 }
 
+fn examine(form: Form, file: Str, document: [u8]) -> (List<Entry>, Questions) {
+  returned = Return.of(form, file, Fods.parse(document))
+  (returned.entries, review.review(form, returned))
+}
+
 fn name_schools(files: [cli.File]) -> List<Text> {
   paths = files.map(file => "{file.text()}")
   names = schools.names(paths)
@@ -65,24 +73,39 @@ fn save(folder: cli.File, outputs: [Output]) {
 
 fn warn(message: Str) { Log.line("collect: {system.unquoted_line(message)}") }
 
+fn describe(table: Table) -> Text {
+  fields = table.asked_fields().map(field => field.text).join(", ")
+  "The blank's sheet \"{table.sheet}\" asks about {table.items.size.with_noun("item", "items")}: {fields}"
+}
+
+fn tally(school: Str, entries: [Entry], questions: Questions) -> Text {
+  collected = entries.count(entry => entry.answer.status is :collected)
+  "{school}: {collected} of {entries.size} collected, {questions.topics().size.with_noun("question", "questions")}"
+}
+
 // Returns whether every returned file could be read.
 fn run(options: Options) -> Bool {
   names = name_schools(options.returned)
   form = read_form(options.blank)
-  var table = Combined.new(), is_complete = true
+  var table = Combined.new(), outputs = List<Output>(), is_complete = true
+  var summary = form.tables.map(each => describe(each))
   for index, file in options.returned {
+    school = names[index]
     document = read_document(file)
-    sheets = Fods.parse(document) catch e {
+    (entries, questions) = examine(form, file.text(), document) catch e {
       warn("{file.text()}: {e.reason}")
-      table.add(form, names[index], returns.unreadable_entries(form))
       is_complete = false
-      continue
+      (returns.unreadable_entries(form), Questions.about_unreadable(e.reason))
     }
 
-    table.add(form, names[index], Return.of(form, file.text(), sheets).entries)
+    table.add(form, school, entries)
+    outputs.push(Output { name: "questions/{school}.txt", text: questions.letter(school) })
+    summary.push(tally(school, entries, questions))
   }
 
-  save(options.out, [Output { name: "combined.csv", text: table.into_text() }])
+  outputs.push(Output { name: "combined.csv", text: table.into_text() })
+  save(options.out, outputs)
+  for line in summary { Console.print(printf.replace_control_chars(line)) }
   is_complete
 }
 

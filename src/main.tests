@@ -35,6 +35,21 @@ test "the combined table cites a cell for each value" with scenarios {
   })
 }
 
+test "each school gets its own questions" with scenarios {
+  with_returns(() => {
+    expect run_command("blank.fods oak.fods elm.fods --out out").stdout == """
+      The blank's sheet "Count" asks about 2 items: On hand
+      oak: 2 of 2 collected, 0 questions
+      elm: 0 of 2 collected, 2 questions
+
+      """
+    expect rows_of("out/questions/oak.txt")
+      == ["Questions for oak", "", "There are none. Thank you!"]
+    expect rows_of("out/questions/elm.txt").filter(line => line.starts_with("   - "))
+      == [`   - your "Pens (boxes)" (B1) and our "Pens"`, "   - Glue, On hand (C2)"]
+  })
+}
+
 test "an unreadable file doesn't hold up the others" with scenarios {
   with_returns(() => {
     result = run_command("blank.fods ash.fods oak.fods --out out")
@@ -43,6 +58,7 @@ test "an unreadable file doesn't hold up the others" with scenarios {
       collect: ash.fods: it's a zipped file, such as .ods or .xlsx, and not a flat .fods one
 
       """
+    expect rows_of("out/questions/ash.txt")[2].contains("couldn't open your file")
     rows = rows_of("out/combined.csv")
     expect rows[1] == "ash,Count,Pens,On hand,,,file unreadable,,,"
     expect rows[3] == "oak,Count,Pens,On hand,12,,collected,oak.fods,Count,B3"

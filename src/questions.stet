@@ -23,6 +23,10 @@ pub data Questions {
   passed_over: List<Text> = [],  // Totals and titles, which need no answer.
 }
 
+pub fn Questions.about_unreadable(reason: Str) -> Questions {
+  Questions { asked: Set.of([Question { topic: :unreadable, case: reason }]) }
+}
+
 pub fn Questions.ask(edit self, topic: Topic, take case: Text) {
   _ = @asked.add(Question { topic, case })
 }

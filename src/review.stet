@@ -71,7 +71,7 @@ fn Review.check_fields(edit self, table_copy: TableCopy, block: Block) {
   names = block.columns.map(column => @cite(block.grid.sheet, column.first_cell()))
   for field, found in block.fields.matches {
     @check_match(table.fields[field], found, names)
-    if found is :missing and table.slots.any(slots => slots[field] is :required) {
+    if found is :missing and table.requires(field) {
       near = if table_copy.blocks.size > 1 and names.first() is some(name) {
         ", beside {name}"
       } else {
