@@ -160,11 +160,11 @@ fn TableCopy.takes_in_other_items(self, row: Size, area: Area) -> Bool {
 fn TableCopy.is_item(self, row: Size) -> Bool { @items.matches.any(each => each.lines().has(row)) }
 
 // A school may use the name of an item, such as "Paper", for a subtotal. Small counts often add up
-// by chance, so the row has to look the part too: by its bold type, or by naming what it adds up.
+// by chance, so the row has to look the part too: by its bold type, or by naming all it adds up.
 fn TableCopy.is_typed_subtotal(self, row: Size) -> Bool {
   addends = totals.addends(@rows, row) else return false
   line = @rows[row]
   is_emphasized = line.is_bold() and not addends.any(other => @rows[other].is_bold())
-  names_them = addends.any(other => labels.likeness(line.label, @rows[other].label) is :containing)
+  names_them = addends.all(other => labels.likeness(line.label, @rows[other].label) is :containing)
   (is_emphasized or names_them) and addends.any(other => @is_item(other))
 }

@@ -53,13 +53,22 @@ test "a table may be split, with other columns in each part" {
 }
 
 test "a subtotal isn't collected, even under the very name of an item" {
-  for last in ["Paper | 5 =SUM([.B2:.B3])", "Paper | 5", "*Paper | 5"] {
+  for last in ["Paper | 5 =SUM([.B2:.B3])", "*Paper | 5"] {
     expect answers("Item | On hand\nCopy paper | 2\nCardstock | 3\n{last}", papers)
       == "2 B2, 3 B3, B4 subtotal"
   }
 
   expect answers("Item | Copy paper | Cardstock | Paper\nOn hand | 2 | 3 | 5 =[.B2]+[.C2]", papers)
     == "2 B2, 3 C2, D2 subtotal"
+}
+
+test "a plain row that adds up its neighbors is a subtotal only if it names them all" {
+  expect answers(
+    "Item | On hand\nCopy paper | 2\nArt paper | 3\nPaper | 5",
+    "Item | On hand\nPaper\nCopy paper\nArt paper",
+  ) == "B4 subtotal, 2 B2, 3 B3"
+  expect answers("Item | On hand\nCopy paper | 2\nCardstock | 3\nPaper | 5", papers)
+    == "2 B2, 3 B3, 5 B4"
 }
 
 test "an item that adds up the school's own breakdown is kept for confirming" {
