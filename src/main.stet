@@ -78,9 +78,12 @@ fn describe(table: Table) -> Text {
   "The blank's sheet \"{table.sheet}\" asks about {table.items.size.with_noun("item", "items")}: {fields}"
 }
 
-fn tally(school: Str, entries: [Entry], questions: Questions) -> Text {
-  collected = entries.count(entry => entry.answer.status is :collected)
-  "{school}: {collected} of {entries.size} collected, {questions.topics().size.with_noun("question", "questions")}"
+fn tally(form: Form, school: Str, entries: [Entry], questions: Questions) -> Text {
+  required =
+    entries.filter(entry => form.tables[entry.table].slots[entry.item][entry.field] is :required)
+  collected = required.count(entry => entry.answer.status is :collected)
+  asked = questions.topics().size.with_noun("question", "questions")
+  "{school}: {collected} of {required.size} collected, {asked}"
 }
 
 // Returns whether every returned file could be read.
@@ -100,7 +103,7 @@ fn run(options: Options) -> Bool {
 
     table.add(form, school, entries)
     outputs.push(Output { name: "questions/{school}.txt", text: questions.letter(school) })
-    summary.push(tally(school, entries, questions))
+    summary.push(tally(form, school, entries, questions))
   }
 
   outputs.push(Output { name: "combined.csv", text: table.into_text() })
