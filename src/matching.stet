@@ -41,21 +41,24 @@ fn plausible_lines(scores: Scores, label: Size) -> List<Size> {
 
   claim every i in 1..result.size { result[i - 1] < result[i] }
 
+  // Only the best lines are worth the full test, which reads a whole row and a whole column.
+  best = scores.rows[label].max() else return []
   var lines = List<Size>()
   for line in 0..scores.line_count {
-    if is_plausible(scores, label, line) { lines.push(line) }
+    if scores.rows[label][line] == best and is_plausible(scores, label, line) { lines.push(line) }
   }
 
   lines
 }
 
 fn has_rival(scores: Scores, label: Size, line: Size) -> Bool {
-  require line < scores.line_count
+  proved require plausible(scores, label, line)
   claim result
     == any other in 0..scores.rows.size { other != label and plausible(scores, other, line) }
 
   for other in 0..scores.rows.size {
-    if other != label and is_plausible(scores, other, line) { return true }
+    is_level = scores.rows[other][line] == scores.rows[label][line]
+    if other != label and is_level and is_plausible(scores, other, line) { return true }
   }
 
   false
