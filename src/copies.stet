@@ -34,11 +34,15 @@ pub fn TableCopy.new(table: Table, layouts: [Layout], printed: Set<Text>) -> Tab
     transposed = layout.grid.transposed()
     for body in layout.bodies() {
       heading_row = body.top - 1
-      columns = lines.within(
+      var columns = lines.within(
         transposed,
         Area { ..body, top: heading_row }.transposed(),
         heading_row,
       ).filter(column => column.row != layout.label_column)
+
+      if layout.grid.at(body.top, layout.label_column) is none {
+        share_split_headings(edit columns, body.top)
+      }
 
       rows.append(lines.within(layout.grid, body, layout.label_column))
       block_indexes.grow_to(rows.size, blocks.size)
@@ -57,6 +61,21 @@ pub fn TableCopy.new(table: Table, layouts: [Layout], printed: Set<Text>) -> Tab
     rows,
     block_indexes,
     items: alignment.align(table.items, rows, printed),
+  }
+}
+
+// A school may split "On hand" into "New" and "Used" on the row below, without merging the heading
+// over both. It's then the heading of both, or the first would be taken for the whole count.
+fn share_split_headings(edit columns: [Line], row_below: Int) {
+  for index in 1..columns.size {
+    is_adjacent = columns[index].row == columns[index - 1].row + 1
+    is_split = columns[index - 1..index + 1].all(column => {
+      column.spots.first() is some(top) and top.column() == row_below
+    })
+
+    if columns[index].heading is none and is_adjacent and is_split {
+      columns[index].label = columns[index - 1].label
+    }
   }
 }
 
@@ -83,7 +102,7 @@ pub fn TableCopy.answer(self, file: Str, item: Size, field: Size) -> Answer {
       column: if block.grid.is_transposed { down } else { across },
     },
     cell: spot?.cell,
-    origin: if spot is some(found) { @origin(row, found) } else { :direct },
+    origin: if spot is some(found) { @origin(row, field, found) } else { :direct },
     is_match_sure: row_match is :sure(_) and column_match is :sure(_) and @changes(item).is_empty(),
     is_count: block.is_count[column] and @table.slots[item][field] is :required,
   })
@@ -112,7 +131,7 @@ pub fn TableCopy.changes(self, item: Size) -> List<Change> {
   changes
 }
 
-fn TableCopy.origin(self, row: Size, spot: Spot) -> Origin {
+fn TableCopy.origin(self, row: Size, field: Size, spot: Spot) -> Origin {
   block = @block_of(row)
   if @is_merged(row, spot) { return :merged }
   if @is_typed_subtotal(row) { return :subtotal }
@@ -132,7 +151,18 @@ fn TableCopy.origin(self, row: Size, spot: Spot) -> Origin {
     }
   }
 
-  origin
+  if @adds_up_other_fields(block, field, spot) { :elsewhere } else { origin }
+}
+
+// The blank may list its items across the top, so a sum along a row can be a subtotal too.
+fn TableCopy.adds_up_other_fields(self, block: Block, field: Size, spot: Spot) -> Bool {
+  is_sum = not spot.cell.formula.bytes.any(byte => byte is '-' | '*' | '/')
+  taken_in = block.fields.matches.count(each => {
+    each.line() is some(column)
+      and spot.inputs.areas.any(area => area.has_column(block.columns[column].row))
+  })
+
+  is_sum and taken_in >= 2 and not totals.mentions_total(@table.fields[field])
 }
 
 fn TableCopy.is_merged(self, row: Size, spot: Spot) -> Bool {

@@ -43,6 +43,19 @@ test "two equally plausible columns give no value, even if one is empty" {
   expect answers("Item | On hand | On hand\nPens | 1\nGlue | 4") == "tied, missing, tied, missing"
 }
 
+test "a column that's split in two under one heading gives no value" {
+  expect answers("Item | On hand | | To order\n | New | Used\nPens | 1 | 2 | 7\nGlue | 4 | 5 | 6")
+    == "tied, 7 D3, tied, 6 D4"
+}
+
+test "a sum of the other columns is only collected if the blank asked for a total" {
+  for (heading, last) in [("Paper", "5 D2 calculated"), ("Total", "5 D2")] {
+    headings = "Room | Card | Tissue | {heading}"
+    expect answers("{headings}\nOffice | 2 | 3 | 5 =SUM([.B2:.C2])", "{headings}\nOffice")
+      == "2 B2, 3 C2, {last}"
+  }
+}
+
 test "a table may be split, with other columns in each part" {
   top = "Item | On hand | To order\nPens | 1 | 2"
   bottom = "Item | To order | On hand\nGlue | 3 | 4"
