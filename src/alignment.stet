@@ -30,10 +30,27 @@ pub data Alignment {
   leftovers: List<(Size, Role)>,  // The lines that no label has a use for.
 }
 
+// No line is used for two labels.
+spec fn is_one_to_one(matches: [Match]) -> Bool {
+  every a in 0..matches.size {
+    every b in 0..a {
+      matches[a].line() is none or matches[a].line() != matches[b].line()
+    }
+  }
+}
+
 // Standing in the right place counts for less than any likeness.
 const position_score: u8 = 1
 
 pub fn align(wanted: [Label], lines: [Line], printed: Set<Text>) -> Alignment {
+  claim result.matches.size == wanted.size
+  claim is_one_to_one(result.matches)
+
+  // A line that says it's a total only stands for a label that it surely has.
+  claim every each in result.matches {
+    if each is :doubtful(line) { not totals.is_declared(lines[line]) }
+  }
+
   roles = List.filled_by(lines.size, index => role(lines, index, printed))
   var rows = wanted.map(label => {
     List.filled_by(lines.size, index => score(label, lines[index], roles[index]))
@@ -41,6 +58,13 @@ pub fn align(wanted: [Label], lines: [Line], printed: Set<Text>) -> Alignment {
 
   by_label = decide(wanted, lines, Scores { rows, line_count: lines.size })
   for (label, line) in guesses_by_position(by_label, lines, roles) {
+    invariant rows.size == wanted.size
+    invariant every i in 0..rows.size {
+      rows[i].size == lines.size and every j in 0..lines.size {
+        rows[i][j] == 0 or roles[j] is :other or labels.likeness(wanted[i], lines[j].label).is_sure
+      }
+    }
+
     rows[label][line] = position_score
   }
 
@@ -54,12 +78,16 @@ pub fn align(wanted: [Label], lines: [Line], printed: Set<Text>) -> Alignment {
 }
 
 fn role(lines: [Line], index: Size, printed: Set<Text>) -> Role {
+  claim if result is :other { not totals.is_declared(lines[index]) }
+
   if totals.is_declared(lines[index]) { return :total }
   if totals.addends(lines, index) is not none { return :possible_total }
   if printed.has(lines[index].label.text) { :printed } else { :other }
 }
 
 fn score(label: Label, line: Line, line_role: Role) -> u8 {
+  claim result == 0 or line_role is :other or labels.likeness(label, line.label).is_sure
+
   likeness = labels.likeness(label, line.label)
 
   // "Paper subtotal" is much like "Paper", and mustn't stand in for it.
@@ -79,6 +107,8 @@ fn decide(wanted: [Label], lines: [Line], scores: Scores) -> List<Match> {
 // Where some labels are missing, and just as many unknown lines stand between the same neighbors,
 // they've probably been renamed.
 fn guesses_by_position(matches: [Match], lines: [Line], roles: [Role]) -> List<(Size, Size)> {
+  claim every guess in result { guess.1 < roles.size and roles[guess.1] is :other }
+
   used = Set.of(matches.flat_map(each => each.lines()))
   var guesses = List<(Size, Size)>(), gap = List<Size>(), previous: Int? = -1
   for label in 0..=matches.size {
