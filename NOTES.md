@@ -15,3 +15,56 @@
 5. No row or column of a school's is counted for two of the district's.
 6. Every answer that the blank asks for is either collected or asked about.
 7. No spreadsheet, and no earlier result, is ever overwritten.
+
+## Other rules
+
+### The blank
+- Each sheet holds at most one table, with one row of headings and one column of item names. A sheet
+  with nothing to fill in is passed over.
+- A row isn't an item if it's a total, ends in a colon, stands alone between empty rows, or is bold
+  or merged across when most aren't.
+- Only empty cells are asked for, and none in a column that's mostly filled in already.
+- A field with "note", "comment", "remark" or "optional" in its heading may be left blank or removed.
+- A blank that has the same item or heading twice in one table is refused. The office can rename one
+  in its own copy.
+
+### Labels
+- A match is sure if the labels differ only in case, accents, spacing, punctuation, plurals, word
+  order, "of", "the" and "and", or the abbreviations qty, amt and pkg. The word lists are English.
+- It's uncertain for a typo, a shortened word, added or shared words, a common synonym such as
+  "In stock", or an unknown label that stands just where a missing one stood.
+- Labels with different numbers are never alike. A better match wins: beside "Pens", "Red pens" is an
+  addition.
+- If a school changes something that the district printed beside an item, such as its unit, that
+  item's answers are uncertain.
+
+### Tables
+- A table may be split over several sheets, or under repeated headings. An item that's found twice
+  is a tie, even if one copy is empty.
+- Lists that stand side by side aren't read, and the school is asked about that sheet.
+- Whatever is above a table's headings, and comments on cells, are ignored. Hidden rows, columns
+  and sheets are read like any others.
+
+### Subtotals
+- A row or column is a subtotal if its label has "total", "subtotal" or "sum", or its formula adds up
+  others. It's listed at the foot of the school's questions. If it only equals the sum of its
+  neighbors, it's left out and asked about.
+- One with an item's exact name is withheld if its formula takes in other items, or if it equals
+  their sum and is either bold or named after them all, as "Paper" is under two kinds of paper.
+  Otherwise it can't be told from the item, and is collected.
+
+### Values
+- A number is copied as it's stored, not as it's displayed. A zero that's displayed as nothing is blank.
+- In a column that has any numbers, words such as "a few", "-" or "3 boxes" are unconfirmed.
+- A formula's saved result is collected if it uses only numbers that were typed for the same item.
+  If it uses other cells, or adds up other fields where no total was asked for, it's unconfirmed. It
+  has no value if it failed, refers to an empty cell of that item, or draws 0 from elsewhere.
+- A cell that's merged over two answers gives a value to neither.
+- In combined.csv, text that a spreadsheet would run as a formula gets a ' in front.
+
+### Files
+- A school is named after its file, and its folder too if files share a name. If two still clash,
+  nothing is written.
+- The `--out` folder has to be new or empty. It appears whole or not at all.
+- A file that's missing, or that the disk won't read, stops the run, since that isn't the school's fault.
+- A file that expands to over a million filled cells, or 100 million characters, counts as unreadable.
