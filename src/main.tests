@@ -103,3 +103,85 @@ test "of two runs into one folder, only one writes" with scenarios {
     ])
   )
 }
+
+// Writes the blank and each school's copy, and returns what's printed when they're collected.
+fn collect(blank: Str, returned: [(Text, Text)], out: Str = "out") -> Text {
+  write_file("blank.fods", fods(blank))
+  for (school, picture) in returned { write_file("{school}.fods", fods(picture)) }
+  files = returned.map(((school, _)) => "{school}.fods").join(" ")
+  result = run_command("blank.fods {files} --out {out}")
+  expect result.exit_code == 0
+  result.stdout
+}
+
+fn cases_for(school: Str, out: Str = "out") -> List<Text> {
+  rows_of("{out}/questions/{school}.txt")
+    .filter_map(line => { line.strip_prefix("   - ").map(case => "{case}") })
+}
+
+// Takes a comma-separated list for each column, and joins them side by side.
+fn columns(lists: [Text]) -> Text {
+  cells = lists.map(list => list.split(',').map(text => "{text}"))
+  List
+    .filled_by(cells[0].size, row => cells.map(texts => texts.get(row) else "").join("|"))
+    .join("\n")
+}
+
+const six_items = "Item,Pencils,Pens,Markers,Copy paper,Cardstock,Envelopes"
+const six_counts = "On hand,1,3,9,27,81,0"
+
+test "a category that's merged down beside its items isn't asked for" with scenarios {
+  categories = "Category,Writing,^,^,Paper,^,^"
+  scenarios.run(main, autostart: false, () => {
+    expect collect(columns([categories, six_items, "On hand"]), [
+      ("Oak", columns([categories, six_items, six_counts])),
+    ]) == """
+      The blank's sheet "Count" asks about 6 items: On hand
+      Oak: 6 of 6 collected, 0 questions
+
+      """
+    expect not rows_of("out/combined.csv").any(row => row.contains("Category"))
+  })
+}
+
+test "a school may repeat or delete the categories, but is asked if it changes one" with scenarios {
+  categories = "Category,Writing,,,Paper,,"
+  scenarios.run(main, autostart: false, () => {
+    expect collect(columns([categories, six_items, "On hand"]), [
+      ("Oak", columns([categories, six_items, six_counts])),
+      (
+        "Elm",
+        columns(["Category,Writing,Writing,Writing,Paper,Paper,Paper", six_items, six_counts]),
+      ),
+      ("Ash", columns([six_items, "On hand,1,,9,27,81,0"])),
+      ("Fir", columns(["Category,Writing,,Art,Paper,,", six_items, six_counts])),
+    ]) == """
+      The blank's sheet "Count" asks about 6 items: On hand
+      Oak: 6 of 6 collected, 0 questions
+      Elm: 6 of 6 collected, 0 questions
+      Ash: 5 of 6 collected, 1 question
+      Fir: 5 of 6 collected, 1 question
+
+      """
+    expect cases_for("Ash") == ["Pens, On hand (B3)"]
+    expect cases_for("Fir") == [`Markers, Category: "Art" (A4), where we had "Writing"`]
+    expect rows_of("out/combined.csv")
+      .has("Fir,Count,Markers,On hand,,9,uncertain match,Fir.fods,Count,C4")
+  })
+}
+
+const four_items = "Item,Pencils,Pens,Glue sticks,Copy paper"
+const on_hand = "On hand,10,20,35,47"
+const to_order = "To order,1,2,4,9"
+
+test "an empty column to the left of the names is asked for" with scenarios {
+  scenarios.run(main, autostart: false, () => {
+    expect collect("On hand | Item | To order\n| Pencils\n| Pens\n| Glue sticks\n| Copy paper", [
+      ("Oak", columns([on_hand, four_items, to_order])),
+    ]) == """
+      The blank's sheet "Count" asks about 4 items: On hand, To order
+      Oak: 8 of 8 collected, 0 questions
+
+      """
+  })
+}

@@ -43,7 +43,7 @@ fn parse_cell(row: Int, column: Int, written: Str) -> Cell {
   }
 }
 
-// Writes sheets as a flat OpenDocument file. Only their texts, numbers and formulas are kept.
+// Writes sheets as a flat OpenDocument file. Only texts, numbers, formulas and merges are kept.
 pub fn document(sheets: [Sheet]) -> Text {
   namespaces = ["office", "table", "text"].map(
     name => "xmlns:{name}='urn:oasis:names:tc:opendocument:xmlns:{name}:1.0'"
@@ -60,6 +60,7 @@ fn table_xml(written: Sheet) -> Text {
     xml += "</table:table-row><table:table-row>".repeat(cell.row - row)
     xml += "<table:table-cell/>".repeat(cell.column - column)
     xml += "<table:table-cell table:formula='{cell.formula}'"
+    xml += " table:number-rows-spanned='{cell.height}' table:number-columns-spanned='{cell.width}'"
     if cell.kind is :number {
       xml += " office:value-type='float' office:value='{cell.text}'"
     }
