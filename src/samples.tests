@@ -25,6 +25,16 @@ pub fn sheet(name: Str, picture: Str) -> Sheet {
   Sheet { name, cells }
 }
 
+// Writes rows of equal length as `sheet` reads them, or turned on their side.
+pub fn picture(rows: [List<Text>], is_transposed: Bool = false) -> Text {
+  if not is_transposed { return rows.map(row => row.join("|")).join("\n") }
+  picture(List.filled_by(rows[0].size, column => rows.map(row => match row[column] {
+    "<" => "^"
+    "^" => "<"
+    else => row[column]
+  })))
+}
+
 fn parse_cell(row: Int, column: Int, written: Str) -> Cell {
   (shown, formula) = written.cut('=')
   kind: Kind = match shown.get(0) else ' ' {
