@@ -15,6 +15,8 @@
 5. No row or column of a school's is counted for two of the district's.
 6. Every answer that the blank asks for is either collected or asked about.
 7. No spreadsheet, and no earlier result, is ever overwritten.
+8. A school that fills in just what was asked for, with plain counts, gets no questions. Where a row
+   looks like a subtotal by the rules below, rule 2 comes first.
 
 ## Other rules
 
@@ -23,7 +25,13 @@
   with nothing to fill in is passed over.
 - A row isn't an item if it's a total, ends in a colon, stands alone between empty rows, or is bold
   or merged across when most aren't.
-- Only empty cells are asked for, and none in a column that's mostly filled in already.
+- The names are in the first column that has nearly as many different names as any, or in such a
+  column that's headed "Item".
+- Only empty cells are asked for. None is asked for under a filled, merged cell, or in a column
+  that's mostly filled in already, where a merged cell counts once.
+- A column to the left of the names that has words beside any item holds the district's categories,
+  and nothing in it is asked for. An item's category is the nearest one at or above it. A column
+  there with no words, but only numbers or nothing, is like any other.
 - A field with "note", "comment", "remark" or "optional" in its heading may be left blank or removed.
 - A blank that has the same item or heading twice in one table is refused. The office can rename one
   in its own copy.
@@ -35,8 +43,11 @@
   "In stock", or an unknown label that stands just where a missing one stood.
 - Labels with different numbers are never alike. A better match wins: beside "Pens", "Red pens" is an
   addition.
-- If a school changes something that the district printed beside an item, such as its unit, that
-  item's answers are uncertain.
+- If a school changes something that the district printed beside an item, such as its unit or its
+  category, that item's answers are uncertain. A cell that's merged down is beside each of its
+  items. Repeating a category, or deleting the column, changes nothing.
+- A column of categories with no heading is called by its letter in the blank, as in "column A". In
+  a school's copy, it's the column without a heading, left of the names, that has any of its words.
 
 ### Tables
 - A table may be split over several sheets, or under repeated headings. An item that's found twice

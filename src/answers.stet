@@ -99,10 +99,8 @@ fn judge(cell: Cell, crossing: Crossing) -> Status {
 const evasions: List<Text> = ["n", "a", "na", "tbd", "unknown", "same", "ditto"]
 
 fn is_plain(cell: Cell, is_count: Bool) -> Bool {
-  if cell.kind is :number { return true }
-  if is_count {
-    return cell.kind is :words and cell.text.bytes.all(byte => byte.is_digit())
-  }
+  if cell.is_number() { return true }
+  if is_count { return false }
 
   label = Label(cell.text)
   label.has_words() and not label.has_only_words(evasions)

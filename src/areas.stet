@@ -16,14 +16,16 @@ pub fn Area.transposed(self) -> Area {
 pub fn Area.has_row(self, row: Int) -> Bool { @top <= row <= @bottom }
 pub fn Area.has_column(self, column: Int) -> Bool { @left <= column <= @right }
 
-pub fn address(row: Position, column: Position) -> Text {
+pub fn address(row: Position, column: Position) -> Text { "{column_letters(column)}{row + 1}" }
+
+pub fn column_letters(column: Position) -> Text {
   var letters = "", rest: Int = column
   while rest >= 0 {
     letters.insert(0, "{Char(u8('A') + u8(rest % 26))}")
     rest = rest / 26 - 1
   }
 
-  "{letters}{row + 1}"
+  letters
 }
 
 // Reads an address such as B7 or $B$7 as its row and column.

@@ -44,6 +44,7 @@ pub fn TableCopy.new(table: Table, layouts: [Layout], printed: Set<Text>) -> Tab
         share_split_headings(edit columns, body.top)
       }
 
+      name_unheaded_columns(edit columns, table, layout.label_column)
       rows.append(lines.within(layout.grid, body, layout.label_column))
       block_indexes.grow_to(rows.size, blocks.size)
       blocks.push(Block {
@@ -76,6 +77,20 @@ fn share_split_headings(edit columns: [Line], row_below: Int) {
     if columns[index].heading is none and is_adjacent and is_split {
       columns[index].label = columns[index - 1].label
     }
+  }
+}
+
+// A column of categories that has no heading in the blank is known by what's in it.
+fn name_unheaded_columns(edit columns: [Line], table: Table, label_column: Int) {
+  var unfound = copy table.unheaded
+  for edit column in columns {
+    if column.row > label_column or column.heading?.row() == column.row { continue }
+    at = unfound.find_where(field => {
+      printed = table.printed_under(field)
+      column.spots.any(spot => printed.has(spot.cell.text))
+    }) else continue
+
+    column.label = table.fields[unfound.remove(at)]
   }
 }
 
@@ -122,8 +137,8 @@ pub fn TableCopy.changes(self, item: Size) -> List<Change> {
   for field, slot in @table.slots[item] {
     :printed(printed) = slot else continue
     :sure(column) = block.fields.matches[field] else continue
-    spot = block.grid.at(@rows[row].row, block.columns[column].row) else continue
-    if spot.is_filled() and not labels.likeness(Label(printed), Label(spot.cell.text)).is_sure {
+    spot = block.columns[column].covering(@rows[row].row) else continue
+    if not labels.likeness(Label(printed), Label(spot.cell.text)).is_sure {
       changes.push(Change { field, printed, cell: spot.cell })
     }
   }

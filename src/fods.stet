@@ -21,6 +21,11 @@ pub data Cell {
   is_bold: Bool = false,
 }
 
+// Whether it's stored as a number, or was typed as plain digits.
+pub fn Cell.is_number(self) -> Bool {
+  @kind is :number or (@kind is :words and @text.bytes.all(byte => byte.is_digit()))
+}
+
 pub data Sheet { name: Text, cells: List<Cell> }
 pub data Unreadable { reason: Text }
 

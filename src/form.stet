@@ -16,13 +16,14 @@ pub data Table {
   corner: Label,  // The heading above the items.
   items: List<Label>,
   fields: List<Label>,
+  unheaded: List<Size>,  // Fields of categories that have no heading, and so are named "column A".
   slots: List<List<Slot>>,  // By item, and then by field.
 }
 
 pub type Slot =
   | required
   | optional
-  | printed(Text)  // The district filled it in, as with a unit.
+  | printed(Text)  // The district filled it in, as with a unit or a category.
   | calculated
 
 pub fn Slot.is_asked(self) -> Bool { self is :required | :optional }
@@ -40,6 +41,10 @@ pub fn Table.fields_where(self, keep: fn(Size) -> Bool) -> List<Label> {
 
 pub fn Table.asked_fields(self) -> List<Label> {
   @fields_where(field => @slots.any(slots => slots[field].is_asked()))
+}
+
+pub fn Table.printed_under(self, field: Size) -> Set<Text> {
+  Set.of(@slots.filter_map(slots => if slots[field] is :printed(text) { "{text}" } else { none }))
 }
 
 pub type Flaw = no_table | repeated_label(sheet: Text, label: Text)
@@ -79,30 +84,47 @@ fn find_table(grid: Grid) -> Table? {
   heading_row = try find_heading_row(grid, columns)
   label_column = try find_label_column(columns, heading_row)
   items = item_lines(grid, lines.within(grid, Area.below(heading_row), label_column))
-  headings =
-    grid.rows[heading_row].filter(spot => spot.is_filled() and spot.column() != label_column)
+  var fields = List<Label>(), unheaded = List<Size>(), by_field = List<List<Slot>>()
+  for column, spots in columns.rows {
+    heading = grid.at(heading_row, column)?.cell.text else ""
+    below = spots.filter(spot => spot.column() > heading_row)
+    if column < label_column and has_words_beside(below, items) {
+      if heading.is_empty() { unheaded.push(fields.size) }
+      fields.push(
+        Label(if heading.is_empty() { "column {areas.column_letters(column)}" } else { heading })
+      )
+      by_field.push(items.map(item => category_of(item, below)))
+    } else if column != label_column and not heading.is_empty() {
+      fields.push(Label(heading))
+      by_field.push(slots_under(grid, column, Label(heading), items))
+    }
+  }
 
-  by_field = headings.map(heading => slots_under(grid, heading, items))
   if not by_field.any(slots => slots.any(slot => slot.is_asked())) { return none }
   Table {
     sheet: grid.sheet,
     corner: Label(grid.at(heading_row, label_column)?.cell.text else ""),
     items: items.map(item => item.label),
-    fields: headings.map(heading => Label(heading.cell.text)),
+    fields,
+    unheaded,
     slots: List.filled_by(items.size, item => by_field.map(slots => slots[item])),
   }
 }
 
-// It's the row with the most headings, and of those, the one with the most room to write below.
+fn is_item_heading(spot: Spot) -> Bool { Label(spot.cell.text).has_only_words(["item"]) }
+
+// It's the row with the most headings. Of those, it's one that says "Item", since an item with
+// words beside it can look just like headings, and then the one with the most room to write below.
 fn find_heading_row(grid: Grid, columns: Grid) -> Int? {
   rows = grid.rows.keys()
-  var best: Int? = none, best_score = (0, 0)
+  var best: Int? = none, best_score = (0, false, 0)
   for index in 1..rows.size {
     (spots, below) = (grid.rows[rows[index - 1]], grid.rows[rows[index]])
     if is_prompt(spots[0].cell.text) { continue }
     headings = spots.filter(spot => spot.is_filled() and spot.column() > below[0].column())
-    score =
-      (headings.size, headings.sum(heading => room_below(columns, heading, rows[rows.size - 1])))
+    if headings.is_empty() { continue }
+    room = headings.sum(heading => room_below(columns, heading, rows[rows.size - 1]))
+    score = (headings.size, spots.any(spot => is_item_heading(spot)), room)
     if score > best_score {
       best = rows[index - 1]
       best_score = score
@@ -121,6 +143,7 @@ fn room_below(columns: Grid, heading: Spot, last_row: Int) -> Int {
 }
 
 // It's the first column that's mostly different names, which passes over codes and categories.
+// A short list can have nearly as many categories as items, so one that's headed "Item" goes first.
 fn find_label_column(columns: Grid, heading_row: Int) -> Int? {
   name_counts = columns.rows.filter_map((column, spots) => {
     texts = spots.filter(spot => spot.column() > heading_row).map(spot => spot.cell.text)
@@ -129,7 +152,13 @@ fn find_label_column(columns: Grid, heading_row: Int) -> Int? {
   })
 
   most = try name_counts.map(((_, count)) => count).max()
-  name_counts.first_where(((_, count)) => 4 * count >= 3 * most)?.0
+  candidates =
+    name_counts.filter(((_, count)) => 4 * count >= 3 * most).map(((column, _)) => column)
+  headed = candidates.first_where(column => {
+    columns.at(column, heading_row) is some(heading) and is_item_heading(heading)
+  })
+
+  headed else candidates.first()
 }
 
 // As in "School:" or "Signature:".
@@ -156,13 +185,34 @@ fn stands_alone(grid: Grid, line: Line) -> Bool {
   not grid.rows.has(line.row - 1) and not grid.rows.has(line.row + 1)
 }
 
-fn slots_under(grid: Grid, heading: Spot, items: [Line]) -> List<Slot> {
-  is_optional = optional_words.any(word => Label(heading.cell.text).has_word(word))
-  filled_count = items.count(item => grid.at(item.row, heading.column()) is not none)
-  items.map(item => match grid.at(item.row, heading.column()) {
-    some(spot) if not spot.cell.formula.is_empty() => Slot.calculated
-    some(spot) => :printed(spot.cell.text)
-    none if 2 * filled_count > items.size => :printed("")  // A gap in a column of the district's.
-    none => if is_optional { :optional } else { :required }
+// `column` is from the transposed grid, here and in `category_of`.
+fn has_words_beside(column: [Spot], items: [Line]) -> Bool {
+  column.any(spot => {
+    is_words = spot.is_filled() and spot.cell.kind is :words and not spot.cell.is_number()
+    is_words and items.any(item => spot.area.has_column(item.row))
   })
+}
+
+fn category_of(item: Line, column: [Spot]) -> Slot {
+  nearest = column.last_where(spot => spot.column() <= item.row) else return :printed("")
+  filled_slot(nearest)
+}
+
+fn slots_under(grid: Grid, column: Int, heading: Label, items: [Line]) -> List<Slot> {
+  is_optional = optional_words.any(word => heading.has_word(word))
+  filled_count = items.count(item => grid.at(item.row, column) is not none)
+  covering = grid.reaching(column)
+  items.map(item => {
+    if covering.last_where(spot => spot.area.has_row(item.row)) is some(spot) {
+      return filled_slot(spot)
+    }
+
+    // A gap in a column of the district's.
+    if 2 * filled_count > items.size { return :printed("") }
+    if is_optional { :optional } else { :required }
+  })
+}
+
+fn filled_slot(spot: Spot) -> Slot {
+  if spot.cell.formula.is_empty() { :printed(spot.cell.text) } else { :calculated }
 }

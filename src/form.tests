@@ -56,6 +56,25 @@ test "only the empty cells are asked for" {
   expect table.slots[2] == [:printed(""), :required, :calculated, :optional]
 }
 
+test "an item's category is the nearest at or above it, even on a row of its own" {
+  table = table_in("Kind | Supply | On hand\n| Pens\nArt | Paint\n| Clay\nOffice\n| Tape\n| Glue")
+  expect table.slots.map(slots => slots[0])
+    == [:printed(""), :printed("Art"), :printed("Art"), :printed("Office"), :printed("Office")]
+}
+
+test "only words beside an item, to the left of the names, make a column the district's" {
+  for (first, last) in [("5", ""), ("'5", ""), ("", "Return by Friday")] {
+    table = table_in("Count | Item | Room\n{first} | Pens | Office\n| Glue\n| Tape\n\n{last}")
+    expect table.slots[1] == [:required, :required]
+  }
+}
+
+test "nothing under a merged cell is asked for, and its words aren't taken for a heading" {
+  table = table_in("Item | On hand\nPens | not stocked\nGlue | ^\nTape\nPaint")
+  expect table.slots.map(slots => slots[0])
+    == [:printed("not stocked"), :printed("not stocked"), :required, :required]
+}
+
 test "a sheet of instructions is passed over" {
   help = samples.sheet("Help", "Count each item.\nDue | Friday\nSend to | The office")
   form = Form.of([help, samples.sheet("Count", "Item | On hand\nPens")])

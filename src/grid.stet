@@ -58,3 +58,13 @@ pub fn Grid.at(self, row: Int, column: Int) -> read Spot? {
   spot = try spots.get(spots.partition_point(each => each.column() < column))
   if spot.column() == column { spot } else { none }
 }
+
+// The cells in a column, and those that are merged across into it, from the top.
+pub fn Grid.reaching(self, column: Int) -> List<Spot> {
+  var found = List<Spot>()
+  for _, spots in @rows {
+    found.append(spots.filter(spot => spot.area.has_column(column)))
+  }
+
+  found
+}

@@ -121,7 +121,7 @@ fn find_layout(
   spots = headings(grid, heading_row, label_column)
   score = heading_score(table, spots)
   is_recognized = (first_sure is not none and score > 0) or 2 * alike.size >= table.items.size
-  if not is_recognized or has_items_beside(items, columns, label_column, heading_row) {
+  if not is_recognized or has_items_beside(table, items, columns, label_column, heading_row) {
     return none
   }
 
@@ -156,15 +156,25 @@ fn heading_score(table: Table, spots: [Spot]) -> Int {
 
 // With two lists side by side, a heading might belong to the other list's items.
 fn has_items_beside(
+  table: Table,
   items: Map<Text, Likeness>,
   columns: Grid,
   label_column: Int,
   heading_row: Int,
 ) -> Bool {
   listed = Set.of(columns.rows[label_column].map(spot => spot.cell.text))
+
+  // One of the district's own categories or units may have the name of an item.
+  printed = List
+    .filled_by(table.fields.size, field => table.printed_under(field).keys())
+    .flat_map(texts => texts.map(text => Label(text)))
+
   columns.rows.any((_, spots) => spots.any(spot => {
     is_item = spot.cell.kind is :words and items[spot.cell.text].is_sure
-    is_item and spot.column() > heading_row and not listed.has(spot.cell.text)
+    is_item
+      and spot.column() > heading_row
+      and not listed.has(spot.cell.text)
+      and not best_likeness(printed, spot.cell.text).is_sure
   }))
 }
 
@@ -185,5 +195,5 @@ fn repeats_headings(
   // A count can happen to equal a heading such as the grade 3, so a row with numbers isn't trusted.
   spots.all(spot => spot.cell.kind is :words)
     and 2 * spots.count(spot => best_likeness(table.fields, spot.cell.text).is_sure)
-      >= table.fields.size
+      >= table.fields.size - table.unheaded.size
 }

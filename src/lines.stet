@@ -39,3 +39,9 @@ pub fn Line.first_cell(self) -> Cell {
 }
 
 pub fn Line.is_bold(self) -> Bool { @heading is some(heading) and heading.cell.is_bold }
+
+// The filled cell in a column, or the one that's merged along the line into it.
+pub fn Line.covering(self, column: Int) -> read Spot? {
+  spot = try @spots.get(@spots.partition_point(each => each.column() <= column) - 1)
+  if spot.area.has_column(column) { spot } else { none }
+}

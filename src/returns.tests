@@ -115,3 +115,22 @@ test "a count in another unit is uncertain" {
   expect answers("Item | Unit | On hand\nPens | each | 240\nGlue | EACH | 3", blank)
     == "240 C2 doubtful_match, 3 C3"
 }
+
+test "a category or a unit that's changed in a merged cell is changed for each item beside it" {
+  blank = "Kind | Item | On hand\nOffice | Pens\n^ | Glue\nArt | Clay"
+  expect answers("Kind | Item | On hand\nCraft | Pens | 1\n^ | Glue | 2\nArt | Clay | 4", blank)
+    == "1 C2 doubtful_match, 2 C3 doubtful_match, 4 C4"
+  expect answers(
+    "Item | Unit | On hand\nPens | box | 1\nGlue | ^ | 2",
+    "Item | Unit | On hand\nPens | box\nGlue | each",
+  ) == "1 C2, 2 C3 doubtful_match"
+}
+
+test "two columns of categories may share one heading, or have none" {
+  for headings in ["Kind | <", " | "] {
+    blank = "{headings} | Item | On hand\nOffice | Desk | Pens\n| | Tape\n| Wall | Pins"
+    filled =
+      "{headings} | Item | On hand\nOffice | Desk | Pens | 1\n| Wall | Tape | 2\n| Wall | Pins | 4"
+    expect answers(filled, blank) == "1 D2, 2 D3 doubtful_match, 4 D4"
+  }
+}
