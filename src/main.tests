@@ -185,3 +185,43 @@ test "an empty column to the left of the names is asked for" with scenarios {
       """
   })
 }
+
+test "words are questioned in a field that the other schools answer in numbers" with scenarios {
+  blank = columns([four_items, "On hand", "To order"])
+  oak = ("Oak", columns([four_items, on_hand, to_order]))
+  scenarios.run(main, autostart: false, () => {
+    expect collect(blank, [oak, ("Elm", columns([four_items, on_hand, "To order,a few"]))]) == """
+      The blank's sheet "Count" asks about 4 items: On hand, To order
+      Oak: 8 of 8 collected, 0 questions
+      Elm: 4 of 8 collected, 2 questions
+
+      """
+    expect rows_of("out/combined.csv")
+      .has("Elm,Count,Pencils,To order,,a few,not a plain count,Elm.fods,Count,C2")
+    expect cases_for("Elm").last() == `Pencils, To order: "a few" (C2)`
+
+    elm = ("Elm", columns([four_items, on_hand, "To order,none,none,lots,x"]))
+    ash = ("Ash", columns([four_items, on_hand, "To order,'1,'0,'5,'12"]))
+    expect collect(blank, [elm, oak, ash], "second") == """
+      The blank's sheet "Count" asks about 4 items: On hand, To order
+      Elm: 4 of 8 collected, 1 question
+      Oak: 8 of 8 collected, 0 questions
+      Ash: 8 of 8 collected, 0 questions
+
+      """
+  })
+}
+
+test "a field whose answers are exactly half numbers isn't a count" with scenarios {
+  scenarios.run(main, autostart: false, () => {
+    expect collect(columns([four_items, "On hand", "Location"]), [
+      ("Oak", columns([four_items, on_hand, "Location,101,101,114,207"])),
+      ("Elm", columns([four_items, on_hand, "Location,Office,Office,Art room,Library"])),
+    ]) == """
+      The blank's sheet "Count" asks about 4 items: On hand, Location
+      Oak: 8 of 8 collected, 0 questions
+      Elm: 8 of 8 collected, 0 questions
+
+      """
+  })
+}
