@@ -225,3 +225,65 @@ test "a field whose answers are exactly half numbers isn't a count" with scenari
       """
   })
 }
+
+table Written | cell: Str        | value: Str | is_number: Bool {
+  nothing     | ""               | ""         | false
+  stored      | "2.5"            | "2.5"      | true
+  digits      | "'12"            | "12"       | true
+  from_afar   | "7 =[$Rooms.A1]" | "7"        | true
+  failed      | "#REF!"          | ""         | false
+  words       | "a few"          | "a few"    | false
+  evasion     | "tbd"            | "tbd"      | false
+  date        | "@Friday"        | "Friday"   | false
+}
+
+// What a school writes for each of two items. It puts the same under "To order" and under "Notes".
+data Reply { written: [Written; 2], is_renamed: Bool }
+
+fn Reply.picture(self) -> Text {
+  cells = @written[..].map(each => each.cell).join(",")
+  heading = if @is_renamed { "Needed" } else { "To order" }
+  columns(["Item,Pens,Glue", "{heading},{cells}", "Notes,{cells}", "Shelf,top,low"])
+}
+
+test "words are questioned just where a field is a count, in any order of files" (
+  replies: [Reply; 3],
+) with scenarios {
+  returned = List.filled_by(3, index => ("school{index}", replies[index].picture()))
+  values = replies[..].flat_map(reply => reply.written[..].filter(each => each.value != ""))
+  is_count = values.count(each => each.is_number) > values.count(each => not each.is_number)
+  scenarios.run(main, autostart: false, () => {
+    blank = "Item | To order | Notes | Shelf\nPens\nGlue"
+    _ = collect(blank, returned)
+    _ = collect(blank, returned.reversed(), "reversed")
+    rows = rows_of("out/combined.csv")
+    expect rows.sorted() == rows_of("reversed/combined.csv").sorted()
+
+    for index, reply in replies {
+      school = "school{index}"
+      expect rows_of("out/questions/{school}.txt") == rows_of("reversed/questions/{school}.txt")
+      is_questioned = is_count or reply.written[..].any(each => each.is_number)
+      for at, item in ["Pens", "Glue"] {
+        written = reply.written[at]
+        (start, text) = ("{school},Count,{item}", written.value)
+        expect rows.any(row => row.starts_with("{start},Shelf,") and row.contains(",collected,"))
+        if written is :words | :date {
+          expect rows.any(row => row.starts_with("{start},Notes,{text},,collected,"))
+        }
+
+        finding = match written {
+          :nothing => ",,blank"
+          :failed => ",,formula error"
+          :from_afar => ",{text},calculated elsewhere"
+          :evasion => ",{text},not a plain count"
+          :words | :date if is_questioned => ",{text},not a plain count"
+          else => if reply.is_renamed { ",{text},uncertain match" } else { "{text},,collected" }
+        }
+
+        expect rows.any(row => row.starts_with("{start},To order,{finding},"))
+        expect cases_for(school).any(case => case.starts_with("{item}, To order"))
+          == not (finding.ends_with("collected") or finding.ends_with("uncertain match"))
+      }
+    }
+  })
+}
