@@ -17,6 +17,7 @@
 7. No spreadsheet, and no earlier result, is ever overwritten.
 8. A school that fills in just what was asked for, with plain counts, gets no questions. Where a row
    looks like a subtotal by the rules below, rule 2 comes first.
+9. The order in which the files are named changes no school's answers or questions.
 
 ## Other rules
 
@@ -66,7 +67,9 @@
 
 ### Values
 - A number is copied as it's stored, not as it's displayed. A zero that's displayed as nothing is blank.
-- In a column that has any numbers, words such as "a few", "-" or "3 boxes" are unconfirmed.
+- In a count, words such as "a few", "-" or "3 boxes" are unconfirmed. A required field is a count
+  for a school whose own column has any numbers. It's one for every school if more than half of all
+  its values and unconfirmed values in the run are stored as numbers or typed as plain digits.
 - A formula's saved result is collected if it uses only numbers that were typed for the same item.
   If it uses other cells, or adds up other fields where no total was asked for, it's unconfirmed. It
   has no value if it failed, refers to an empty cell of that item, or draws 0 from elsewhere.

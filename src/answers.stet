@@ -40,6 +40,7 @@ pub type Answer {
   pub readonly status: Status,
   pub readonly value: Text?,
   pub readonly source: Source?,
+  pub readonly is_number: Bool = false,
 }
   claim (@value is not none) == @status.has_value
   claim if @value is some(text) { not text.is_empty() and @source is not none }
@@ -53,6 +54,7 @@ pub fn Answer.at(crossing: Crossing) -> Answer {
   claim if result.value is some(value) {
     crossing.cell is some(cell)
       and value == cell.text
+      and result.is_number == cell.is_number()
       and result.source == Source { ..crossing.place, row: cell.row, column: cell.column }
   }
 
@@ -76,10 +78,22 @@ pub fn Answer.at(crossing: Crossing) -> Answer {
       status,
       value,
       source: Source { ..crossing.place, row: cell.row, column: cell.column },
+      is_number: cell.is_number(),
     }
   } else {
     Answer { status: :blank, value: none, source: crossing.place }
   }
+}
+
+// The answer, once the other schools have shown that its field is a count.
+pub fn Answer.as_count(self) -> Answer {
+  is_words = @status is :collected | :doubtful_match and not @is_number
+  if is_words { Answer { ..self, status: :unclear } } else { self }
+}
+
+// It's all the same whether the numbers were in the school's own column or in the others'.
+pub proof fn a_count_is_judged_one_way(crossing: Crossing) {
+  claim Answer.at(crossing).as_count() == Answer.at(Crossing { ..crossing, is_count: true })
 }
 
 fn judge(cell: Cell, crossing: Crossing) -> Status {

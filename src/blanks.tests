@@ -1,7 +1,6 @@
 // Tries generated blanks on a school that answers every cell that's really left open to it.
 import ./form { Form }
 import ./returns { Return }
-import ./review
 import ./samples
 
 const items: List<Text> = ["Pencils", "Paper", "Glue", "Tape", "Paint", "Clay"]
@@ -107,6 +106,6 @@ test "just the open cells are asked for, and only a changed category raises a qu
   })
 
   expect found.sorted() == expected.sorted()
-  topics = review.review(form, returned).asked.map(question => question.topic.name)
+  topics = samples.questions_for(form, returned).asked.map(question => question.topic.name)
   expect topics == if habit is :changes(item) and item <= blank.last { ["changed"] } else { [] }
 }

@@ -5,11 +5,12 @@ import io
 import printf
 import system
 import ./combined { Combined }
+import ./counts { Counts }
 import ./fods { Fods }
 import ./form { Form, Table }
 import ./questions { Questions }
 import ./returns { Entry, Return }
-import ./review
+import ./review { Report, Review }
 import ./schools
 
 // Gathers schools' copies of one spreadsheet into a table, with questions for each school.
@@ -39,11 +40,6 @@ fn read_form(blank: cli.File) -> Form {
   document = read_document(blank)
   sheets = Fods.parse(document) catch e { fail Failure { message: "{blank.text()}: {e.reason}" } }
   Form.of(sheets) catch flaw { fail Failure { message: "{blank.text()}: {flaw.message()}" } }
-}
-
-fn examine(form: Form, file: Str, document: [u8]) -> (List<Entry>, Questions) {
-  returned = Return.of(form, file, Fods.parse(document))
-  (returned.entries, review.review(form, returned))
 }
 
 fn name_schools(files: [cli.File]) -> List<Text> {
@@ -79,8 +75,7 @@ fn describe(table: Table) -> Text {
 }
 
 fn tally(form: Form, school: Str, entries: [Entry], questions: Questions) -> Text {
-  required =
-    entries.filter(entry => form.tables[entry.table].slots[entry.item][entry.field] is :required)
+  required = entries.filter(entry => entry.is_required(form))
   collected = required.count(entry => entry.answer.status is :collected)
   asked = questions.topics().size.with_noun("question", "questions")
   "{school}: {collected} of {required.size} collected, {asked}"
@@ -90,17 +85,24 @@ fn tally(form: Form, school: Str, entries: [Entry], questions: Questions) -> Tex
 fn run(options: Options) -> Bool {
   names = name_schools(options.returned)
   form = read_form(options.blank)
-  var table = Combined.new(), outputs = List<Output>(), is_complete = true
-  var summary = form.tables.map(each => describe(each))
-  for index, file in options.returned {
-    school = names[index]
+  var reviews = List<Review>(), counts = Counts.new(), is_complete = true
+  for file in options.returned {
     document = read_document(file)
-    (entries, questions) = examine(form, file.text(), document) catch e {
+    reviewed = Review.of(form, Return.of(form, file.text(), Fods.parse(document))) catch e {
       warn("{file.text()}: {e.reason}")
       is_complete = false
-      (returns.unreadable_entries(form), Questions.about_unreadable(e.reason))
+      Review.of_unreadable(form, e.reason)
     }
 
+    counts.add(form, reviewed.entries)
+    reviews.push(reviewed)
+  }
+
+  var table = Combined.new(), outputs = List<Output>()
+  var summary = form.tables.map(each => describe(each))
+  for index, reviewed in take reviews {
+    school = names[index]
+    Report { entries, questions } = reviewed.finish(form, counts)
     table.add(form, school, entries)
     outputs.push(Output { name: "questions/{school}.txt", text: questions.letter(school) })
     summary.push(tally(form, school, entries, questions))

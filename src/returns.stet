@@ -8,6 +8,10 @@ import ./layout
 // One answer that the blank asks for. The numbers are positions in the blank's lists.
 pub data Entry { table: Size, item: Size, field: Size, answer: Answer }
 
+pub fn Entry.is_required(self, form: Form) -> Bool {
+  form.tables[@table].slots[@item][@field] is :required
+}
+
 pub data Return {
   copies: List<TableCopy>,  // One for each of the blank's tables, even if it wasn't found.
   entries: List<Entry>,

@@ -3,8 +3,9 @@ import ./alignment { Alignment, Match }
 import ./answers { Status }
 import ./areas
 import ./copies { Block, TableCopy }
+import ./counts { Counts }
 import ./fods { Cell }
-import ./form { Form }
+import ./form { Form, Table }
 import ./labels { Label }
 import ./lines { Line }
 import ./questions { Questions, Topic }
@@ -13,12 +14,26 @@ import ./returns { Entry, Return }
 // The most values that are quoted from a row or a column that the school added.
 const quoted_values = 4
 
-type Review { printed: Set<Text>, names_sheets: Bool, questions: Questions = Questions {} }
+// Its answers can't be judged until every school is in, so it keeps those, but not the sheets.
+pub type Review {
+  printed: Set<Text>,
+  names_sheets: Bool,
+  pub readonly entries: List<Entry>,
+  questions: Questions = Questions {},
+}
 
-pub fn review(form: Form, returned: Return) -> Questions {
-  var review = Review { printed: form.texts, names_sheets: returned.sheet_count > 1 }
+pub data Report { entries: List<Entry>, questions: Questions }
+
+// Asks about the school's sheets, rows and columns.
+pub fn Review.of(form: Form, returned: Return) -> Review {
+  var review = Review {
+    printed: form.texts,
+    names_sheets: returned.sheet_count > 1,
+    entries: returned.entries,
+  }
+
   for sheet in returned.unread_sheets { review.questions.ask(:unread_sheet, quoted(sheet)) }
-  for index, table_copy in returned.copies {
+  for table_copy in returned.copies {
     if table_copy.blocks.is_empty() {
       review.questions.ask(:missing, "everything on our sheet {quoted(table_copy.table.sheet)}")
       continue
@@ -26,10 +41,28 @@ pub fn review(form: Form, returned: Return) -> Questions {
 
     review.check_items(table_copy)
     for block in table_copy.blocks { review.check_fields(table_copy, block) }
-    review.check_answers(table_copy, returned.entries.filter(entry => entry.table == index))
   }
 
-  take review.questions
+  review
+}
+
+pub fn Review.of_unreadable(form: Form, reason: Str) -> Review {
+  Review {
+    printed: form.texts,
+    names_sheets: false,
+    entries: returns.unreadable_entries(form),
+    questions: Questions.about_unreadable(reason),
+  }
+}
+
+// Settles the school's answers by the whole run's counts, and asks about them.
+pub fn Review.finish(take self, form: Form, counts: Counts) -> Report {
+  entries = @entries.map(entry => counts.settle(entry))
+  for index, table in form.tables {
+    @check_answers(table, entries.filter(entry => entry.table == index))
+  }
+
+  Report { entries, questions: @questions }
 }
 
 fn quoted(text: Str) -> Text { "\"{text}\"" }
@@ -131,8 +164,7 @@ table cell_topic(status: Status) -> Topic? {
   :collected or :doubtful_match or :tied or :missing or :unreadable => none
 }
 
-fn Review.check_answers(edit self, table_copy: TableCopy, entries: [Entry]) {
-  table = table_copy.table
+fn Review.check_answers(edit self, table: Table, entries: [Entry]) {
   for field, heading in table.fields {
     found = entries.filter(entry => entry.field == field and entry.answer.source is not none)
     is_all_blank = found.size > 2 and found.all(entry => entry.answer.status is :blank)

@@ -11,7 +11,7 @@ const blank = """
 
 fn questions_about(sheets: [Sheet]) -> Questions {
   form = Form.of([sheet("Count", blank)])
-  review(form, Return.of(form, "oak.fods", sheets))
+  samples.questions_for(form, Return.of(form, "oak.fods", sheets))
 }
 
 fn outline(questions: Questions) -> List<Text> {

@@ -4,7 +4,6 @@ import ./areas
 import ./fods { Cell, Kind, Sheet }
 import ./form { Form }
 import ./returns { Return }
-import ./review
 import ./samples
 
 const items: List<Text> = ["Pens", "Glue sticks", "Copy paper", "Paper", "Scissors"]
@@ -125,7 +124,7 @@ fn only(lines: [Line], asked: Int) -> Int? {
 fn expect_cited_or_asked(sheet: Sheet) {
   form = blank()
   returned = Return.of(form, "oak.fods", [sheet])
-  cases = review.review(form, returned).asked.map(question => question.case)
+  cases = samples.questions_for(form, returned).asked.map(question => question.case)
   var cited = Set<(Int, Int)>()
   for entry in returned.entries {
     if entry.answer.value is some(value) {
@@ -218,5 +217,7 @@ test "a jumble of cells is cited truly or asked about" (rows: List<[Scrap; 4]>, 
 
   // It may be all that the district sent, too.
   form = Form.of([samples.sheet("Count", jumble)]) catch _ { return }
-  _ = review.review(form, Return.of(form, "oak.fods", [samples.sheet("Mine", heading + jumble)]))
+  _ = samples.questions_for(form, Return.of(form, "oak.fods", [
+    samples.sheet("Mine", heading + jumble),
+  ]))
 }

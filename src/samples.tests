@@ -1,5 +1,10 @@
 // Lets a test write a sheet as lines of text, with "|" between the cells.
+import ./counts { Counts }
 import ./fods { Cell, Kind, Sheet }
+import ./form { Form }
+import ./questions { Questions }
+import ./returns { Return }
+import ./review { Review }
 
 // A cell that reads as a number is one. Otherwise:
 //   12 =SUM([.B2:.B3])  is a formula and its result,
@@ -81,4 +86,11 @@ fn table_xml(written: Sheet) -> Text {
   }
 
   xml + "</table:table-row></table:table>"
+}
+
+// What a school is asked when it's run alone.
+pub fn questions_for(form: Form, returned: Return) -> Questions {
+  var counts = Counts.new()
+  counts.add(form, returned.entries)
+  Review.of(form, returned).finish(form, counts).questions
 }
