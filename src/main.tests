@@ -287,3 +287,36 @@ test "words are questioned just where a field is a count, in any order of files"
     }
   })
 }
+
+test "rivals that share a label cell are named by their columns or rows" with scenarios {
+  scenarios.run(main, autostart: false, () => {
+    expect collect(columns([four_items, "On hand", "To order"]), [
+      (
+        "Oak",
+        """
+          Item        | On hand | <    | To order
+                      | New     | Used
+          Pencils     | 10      | 1    | 1
+          Pens        | 20      | 1    | 2
+          Glue sticks | 35      | 1    | 4
+          Copy paper  | 47      | 1    | 9
+          """,
+      ),
+      (
+        "Elm",
+        columns([
+          "Item,Pencils,^,Pens,Glue sticks,Copy paper",
+          "On hand,10,5,20,35,47",
+          "To order,1,1,2,4,9",
+        ]),
+      ),
+    ]) == """
+      The blank's sheet "Count" asks about 4 items: On hand, To order
+      Oak: 4 of 8 collected, 2 questions
+      Elm: 6 of 8 collected, 1 question
+
+      """
+    expect cases_for("Oak")[0] == `"On hand": "On hand" (column B) or "On hand" (column C)`
+    expect cases_for("Elm") == [`"Pencils": "Pencils" (row 2) or "Pencils" (row 3)`]
+  })
+}
