@@ -114,3 +114,44 @@ test "what wasn't found, or wasn't read, is asked about" {
   expect outline(questions_about([sheet("Mine", "Item | On hand\nPens | 1\nGlue"), extra]))
     == [`unread_sheet: "Extra"`, `missing: "Paper"`, "blank: Glue, On hand (B3 on Mine)"]
 }
+
+type Span = Int where 1 <= it <= 3
+type Spans = List<Span> where 1 <= it.size <= 3
+
+test "each rival is named by its label's cell, or by its own line if it shares that" (
+  spans: Spans,
+  is_item: Bool,
+  is_transposed: Bool,
+  has_other_sheet: Bool,
+) {
+  // The label is repeated from the third line of the table, and each is merged over its span.
+  (label, merged) = if is_item { ("Pens", "^") } else { ("On hand", "<") }
+  runs_down = is_item != is_transposed
+  on_sheet = if has_other_sheet { " on Art" } else { "" }
+  var repeats = List<Text>(), choices = List<Text>()
+  for span in spans {
+    for offset in 0..span {
+      (letter, number) = ("CDEFGHIJK".char_list()[repeats.size], repeats.size + 3)
+      cell = if runs_down { "A{number}" } else { "{letter}1" }
+      line = if runs_down { "row {number}" } else { "column {letter}" }
+      choices.push("\"{label}\" ({if span == 1 { cell } else { line }}{on_sheet})")
+      repeats.push(if offset == 0 { label } else { merged })
+    }
+  }
+
+  var items: List<Text> = ["Glue"], fields: List<Text> = ["Notes"]
+  items.append(if is_item { repeats } else { ["Pens"] })
+  fields.append(if is_item { ["On hand"] } else { repeats })
+  var rows: List<List<Text>> = [["Item"] + fields]
+  for item in items + ["Paper"] { rows.push([item] + fields.map(_ => "1")) }
+
+  var sheets: List<Sheet> = [sheet("Art", samples.picture(rows, is_transposed))]
+  if has_other_sheet { sheets.push(sheet("Spare", "")) }
+  expect outline(questions_about(sheets))
+    == if choices.size == 1 { [] } else { ["tied: \"{label}\": {choices.join(" or ")}"] }
+}
+
+test "a column that's split without merging is named by the cells that it has" {
+  expect asked("Item | On hand\n| New | Used\nPens | 1 | 2\nGlue | 4 | 5\nPaper | 7 | 8")[1]
+    == `tied: "On hand": "On hand" (B1) or "Used" (C2)`
+}

@@ -125,6 +125,11 @@ fn expect_cited_or_asked(sheet: Sheet) {
   form = blank()
   returned = Return.of(form, "oak.fods", [sheet])
   cases = samples.questions_for(form, returned).asked.map(question => question.case)
+  for case in cases {
+    choices = (case.cut_text(`": `).1 else "").split_text(" or ").map(choice => "{choice}")
+    expect Set.of(choices).size == choices.size
+  }
+
   var cited = Set<(Int, Int)>()
   for entry in returned.entries {
     if entry.answer.value is some(value) {
