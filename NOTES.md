@@ -18,6 +18,7 @@
 8. A school that fills in just what was asked for, with plain counts, gets no questions. Where a row
    looks like a subtotal by the rules below, rule 2 comes first.
 9. The order in which the files are named changes no school's answers or questions.
+10. The choices that a question offers can always be told apart.
 
 ## Other rules
 
@@ -53,6 +54,8 @@
 ### Tables
 - A table may be split over several sheets, or under repeated headings. An item that's found twice
   is a tie, even if one copy is empty.
+- In a question, rivals that share one merged label are each named by their own column or row in the
+  school's file, as in "On hand" (column B). Any other rival is named by its label's cell.
 - Lists that stand side by side aren't read, and the school is asked about that sheet.
 - Whatever is above a table's headings, and comments on cells, are ignored. Hidden rows, columns
   and sheets are read like any others.

@@ -67,13 +67,22 @@ pub fn Review.finish(take self, form: Form, counts: Counts) -> Report {
 
 fn quoted(text: Str) -> Text { "\"{text}\"" }
 
+fn Review.on_sheet(self, sheet: Str) -> Text {
+  if @names_sheets { " on {sheet}" } else { "" }
+}
+
 fn Review.place(self, sheet: Str, row: Int, column: Int) -> Text {
-  address = areas.address(row, column)
-  if @names_sheets { "{address} on {sheet}" } else { address }
+  "{areas.address(row, column)}{@on_sheet(sheet)}"
 }
 
 fn Review.cite(self, sheet: Str, cell: Cell) -> Text {
   "{quoted(cell.text)} ({@place(sheet, cell.row, cell.column)})"
+}
+
+// `is_column` is how the line runs in the school's file.
+fn Review.cite_line(self, sheet: Str, line: Line, is_column: Bool) -> Text {
+  place = if is_column { "column {areas.column_letters(line.row)}" } else { "row {line.row + 1}" }
+  "{quoted(line.first_cell().text)} ({place}{@on_sheet(sheet)})"
 }
 
 fn Review.check_items(edit self, table_copy: TableCopy) {
@@ -82,8 +91,13 @@ fn Review.check_items(edit self, table_copy: TableCopy) {
     @cite(table_copy.block_of(row).grid.sheet, table_copy.rows[row].first_cell())
   })
 
+  line_names = List.filled_by(table_copy.rows.size, row => {
+    grid = table_copy.block_of(row).grid
+    @cite_line(grid.sheet, table_copy.rows[row], grid.is_transposed)
+  })
+
   for item, found in table_copy.items.matches {
-    @check_match(table.items[item], found, names)
+    @check_match(table.items[item], found, names, line_names)
     if found is :missing and table.slots[item].has(:required) {
       @questions.ask(:missing, quoted(table.items[item].text))
     }
@@ -102,8 +116,10 @@ fn Review.check_items(edit self, table_copy: TableCopy) {
 fn Review.check_fields(edit self, table_copy: TableCopy, block: Block) {
   table = table_copy.table
   names = block.columns.map(column => @cite(block.grid.sheet, column.first_cell()))
+  line_names =
+    block.columns.map(column => @cite_line(block.grid.sheet, column, not block.grid.is_transposed))
   for field, found in block.fields.matches {
-    @check_match(table.fields[field], found, names)
+    @check_match(table.fields[field], found, names, line_names)
     if found is :missing and table.requires(field) {
       near = if table_copy.blocks.size > 1 and names.first() is some(name) {
         ", beside {name}"
@@ -118,13 +134,21 @@ fn Review.check_fields(edit self, table_copy: TableCopy, block: Block) {
   @check_leftovers(block.fields, block.columns, names)
 }
 
-fn Review.check_match(edit self, label: Label, found: Match, names: [Text]) {
+fn Review.check_match(edit self, label: Label, found: Match, names: [Text], line_names: [Text]) {
   ours = quoted(label.text)
   match found {
     :doubtful(line) => @questions.ask(:doubtful, "your {names[line]} and our {ours}")
     :tied([line]) =>
       @questions.ask(:tied, "{ours}: {names[line]}, which could also be another of ours")
-    :tied(lines) => @questions.ask(:tied, "{ours}: {lines.map(line => names[line]).join(" or ")}")
+    :tied(lines) => {
+      // A merged label's cell doesn't tell its lines apart.
+      choices = lines.map(line => {
+        is_shared = lines.any(other => other != line and names[other] == names[line])
+        if is_shared { line_names[line] } else { names[line] }
+      })
+
+      @questions.ask(:tied, "{ours}: {choices.join(" or ")}")
+    }
     :sure(_) | :missing => {}
   }
 }
@@ -174,8 +198,7 @@ fn Review.check_answers(edit self, table: Table, entries: [Entry]) {
 
       source = entry.answer.source else panic("these entries were chosen for having one")
       if is_all_blank {
-        sheet = if @names_sheets { " on {source.sheet}" } else { "" }
-        @questions.ask(:blank, "all of {quoted(heading.text)}{sheet}")
+        @questions.ask(:blank, "all of {quoted(heading.text)}{@on_sheet(source.sheet)}")
       } else {
         name = "{table.items[entry.item].text}, {heading.text}"
         value = if entry.answer.value is some(text) { ": {quoted(text)}" } else { "" }
