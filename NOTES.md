@@ -6,6 +6,10 @@
   `value` never includes a guess.
 - **Does an item that a school added belong there?** Here it doesn't. It's quoted, with its cells,
   in that school's questions, since it may be a subtotal or a part of another item.
+- **May plain counts raise a question when they look like a subtotal?** If "Paper" happens to equal
+  "Copy paper" plus "Art paper" just above it, rules 2 and 8 clash. Here the school is asked.
+- **Does a category that a school types beside one item carry down to those below?** Here it doesn't,
+  unless its cell is merged down over them.
 
 ## Rules that must always hold
 1. Every collected value names the file, sheet and cell it came from, and is what that cell holds.
