@@ -149,7 +149,7 @@ pub fn TableCopy.changes(self, item: Size) -> List<Change> {
 fn TableCopy.origin(self, row: Size, field: Size, spot: Spot) -> Origin {
   block = @block_of(row)
   if @is_merged(row, spot) { return :merged }
-  if @is_typed_subtotal(row) { return :subtotal }
+  if @is_formula_subtotal(row) or @is_typed_subtotal(row) { return :subtotal }
 
   outside = spot.inputs.areas.filter(area => area.top != spot.row() or area.bottom != spot.row())
   if outside.any(area => @takes_in_other_items(row, area)) { return :subtotal }
@@ -203,6 +203,13 @@ fn TableCopy.takes_in_other_items(self, row: Size, area: Area) -> Bool {
 }
 
 fn TableCopy.is_item(self, row: Size) -> Bool { @items.matches.any(each => each.lines().has(row)) }
+
+// One formula gives the whole row away, even if the school added up its other columns by hand.
+fn TableCopy.is_formula_subtotal(self, row: Size) -> Bool {
+  @rows[row].spots.any(spot => {
+    totals.sums_its_column(spot) and spot.inputs.areas.any(area => @takes_in_other_items(row, area))
+  })
+}
 
 // A school may use the name of an item, such as "Paper", for a subtotal. Small counts often add up
 // by chance, so the row has to look the part too: by its bold type, or by naming all it adds up.

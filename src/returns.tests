@@ -75,6 +75,17 @@ test "a subtotal isn't collected, even under the very name of an item" {
     == "2 B2, 3 C2, D2 subtotal"
 }
 
+test "a formula that adds up other items withholds the typed numbers in its row too" {
+  blank = "Item | On hand | To order\nCopy paper\nCardstock\nPaper"
+  above = "Item | On hand | To order\nCopy paper | 2 | 10\nCardstock | 3 | 20"
+  expect answers("{above}\nPaper | 5 =SUM([.B2:.B3]) | 30", blank)
+    == "2 B2, 10 C2, 3 B3, 20 C3, B4 subtotal, C4 subtotal"
+
+  // Copying one other cell doesn't make the row a subtotal.
+  expect answers("{above}\nPaper | 3 =[.B3] | 7", blank)
+    == "2 B2, 10 C2, 3 B3, 20 C3, B4 subtotal, 7 C4"
+}
+
 test "a plain row that adds up its neighbors is a subtotal only if it names them all" {
   expect answers(
     "Item | On hand\nCopy paper | 2\nArt paper | 3\nPaper | 5",
