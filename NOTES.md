@@ -51,7 +51,8 @@
   addition.
 - If a school changes something that the district printed beside an item, such as its unit or its
   category, that item's answers are uncertain. A cell that's merged down is beside each of its
-  items. Repeating a category, or deleting the column, changes nothing.
+  items. Repeating a category, or deleting the column, changes nothing. The column is still compared
+  if its heading is reworded or repeated, but not if the heading is nothing like the district's.
 - A column of categories with no heading is called by its letter in the blank, as in "column A". In
   a school's copy, it's the column without a heading, left of the names, that has any of its words.
 

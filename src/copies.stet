@@ -136,10 +136,15 @@ pub fn TableCopy.changes(self, item: Size) -> List<Change> {
   var changes = List<Change>()
   for field, slot in @table.slots[item] {
     :printed(printed) = slot else continue
-    :sure(column) = block.fields.matches[field] else continue
-    spot = block.columns[column].covering(@rows[row].row) else continue
-    if not labels.likeness(Label(printed), Label(spot.cell.text)).is_sure {
-      changes.push(Change { field, printed, cell: spot.cell })
+    for index in block.fields.matches[field].lines() {
+      column = block.columns[index]
+
+      // A column that merely stands where ours stood may hold anything.
+      if labels.likeness(@table.fields[field], column.label) is :unlike { continue }
+      spot = column.covering(@rows[row].row) else continue
+      if not labels.likeness(Label(printed), Label(spot.cell.text)).is_sure {
+        changes.push(Change { field, printed, cell: spot.cell })
+      }
     }
   }
 

@@ -127,6 +127,16 @@ test "a count in another unit is uncertain" {
     == "240 C2 doubtful_match, 3 C3"
 }
 
+test "a changed unit is noticed under a reworded or repeated heading, but not an unrelated one" {
+  blank = "Item | Unit | On hand\nPens | box\nGlue | each"
+  expect answers("Item | Unit used | On hand\nPens | each | 240\nGlue | each | 3", blank)
+    == "240 C2 doubtful_match, 3 C3"
+  expect answers("Item | Unit | Unit | On hand\nPens | box | each | 240\nGlue | each | | 3", blank)
+    == "240 D2 doubtful_match, 3 D3"
+  expect answers("Item | Shelf | On hand\nPens | top | 240\nGlue | low | 3", blank)
+    == "240 C2, 3 C3"
+}
+
 test "a category or a unit that's changed in a merged cell is changed for each item beside it" {
   blank = "Kind | Item | On hand\nOffice | Pens\n^ | Glue\nArt | Clay"
   expect answers("Kind | Item | On hand\nCraft | Pens | 1\n^ | Glue | 2\nArt | Clay | 4", blank)
