@@ -1,6 +1,6 @@
 // What the blank asks for: a table of items and fields on each sheet that has one.
 import ./areas { Area }
-import ./fods { Sheet }
+import ./fods { Cell, Position, Sheet }
 import ./grid { Grid, Spot }
 import ./labels { Label }
 import ./lines { Line }
@@ -9,6 +9,12 @@ import ./totals
 pub data Form {
   tables: List<Table>,
   texts: Set<Text>,  // Everything that's printed on the blank, including its titles and notes.
+  typed: Set<(Position, Text)>,  // Those that aren't a formula's result, each with its column.
+}
+
+// Words are the district's wherever they've moved to. A number is too easily the school's own.
+pub fn Form.prints(self, cell: Cell) -> Bool {
+  if cell.kind is :words { @texts.has(cell.text) } else { @typed.has((cell.column, cell.text)) }
 }
 
 pub data Table {
@@ -68,7 +74,14 @@ pub fn Form.of(sheets: [Sheet]) -> Form {
     }
   }
 
-  Form { tables, texts: Set.of(sheets.flat_map(sheet => sheet.cells.map(cell => cell.text))) }
+  cells = sheets.flat_map(sheet => sheet.cells)
+  Form {
+    tables,
+    texts: Set.of(cells.map(cell => cell.text)),
+    typed: Set.of(
+      cells.filter(cell => cell.formula.is_empty()).map(cell => (cell.column, cell.text))
+    ),
+  }
 }
 
 fn repeated(all: [Label]) -> Text? {

@@ -16,7 +16,6 @@ const quoted_values = 4
 
 // Its answers can't be judged until every school is in, so it keeps those, but not the sheets.
 pub type Review {
-  printed: Set<Text>,
   names_sheets: Bool,
   pub readonly entries: List<Entry>,
   questions: Questions = Questions {},
@@ -26,11 +25,7 @@ pub data Report { entries: List<Entry>, questions: Questions }
 
 // Asks about the school's sheets, rows and columns.
 pub fn Review.of(form: Form, returned: Return) -> Review {
-  var review = Review {
-    printed: form.texts,
-    names_sheets: returned.sheet_count > 1,
-    entries: returned.entries,
-  }
+  var review = Review { names_sheets: returned.sheet_count > 1, entries: returned.entries }
 
   for sheet in returned.unread_sheets { review.questions.ask(:unread_sheet, quoted(sheet)) }
   for table_copy in returned.copies {
@@ -39,8 +34,8 @@ pub fn Review.of(form: Form, returned: Return) -> Review {
       continue
     }
 
-    review.check_items(table_copy)
-    for block in table_copy.blocks { review.check_fields(table_copy, block) }
+    review.check_items(form, table_copy)
+    for block in table_copy.blocks { review.check_fields(form, table_copy, block) }
   }
 
   review
@@ -48,7 +43,6 @@ pub fn Review.of(form: Form, returned: Return) -> Review {
 
 pub fn Review.of_unreadable(form: Form, reason: Str) -> Review {
   Review {
-    printed: form.texts,
     names_sheets: false,
     entries: returns.unreadable_entries(form),
     questions: Questions.about_unreadable(reason),
@@ -85,7 +79,7 @@ fn Review.cite_line(self, sheet: Str, line: Line, is_column: Bool) -> Text {
   "{quoted(line.first_cell().text)} ({place}{@on_sheet(sheet)})"
 }
 
-fn Review.check_items(edit self, table_copy: TableCopy) {
+fn Review.check_items(edit self, form: Form, table_copy: TableCopy) {
   table = table_copy.table
   names = List.filled_by(table_copy.rows.size, row => {
     @cite(table_copy.block_of(row).grid.sheet, table_copy.rows[row].first_cell())
@@ -110,10 +104,10 @@ fn Review.check_items(edit self, table_copy: TableCopy) {
     }
   }
 
-  @check_leftovers(table_copy.items, table_copy.rows, names)
+  @check_leftovers(form, table_copy.items, table_copy.rows, names)
 }
 
-fn Review.check_fields(edit self, table_copy: TableCopy, block: Block) {
+fn Review.check_fields(edit self, form: Form, table_copy: TableCopy, block: Block) {
   table = table_copy.table
   names = block.columns.map(column => @cite(block.grid.sheet, column.first_cell()))
   line_names =
@@ -131,7 +125,7 @@ fn Review.check_fields(edit self, table_copy: TableCopy, block: Block) {
     }
   }
 
-  @check_leftovers(block.fields, block.columns, names)
+  @check_leftovers(form, block.fields, block.columns, names)
 }
 
 fn Review.check_match(edit self, label: Label, found: Match, names: [Text], line_names: [Text]) {
@@ -153,17 +147,20 @@ fn Review.check_match(edit self, label: Label, found: Match, names: [Text], line
   }
 }
 
-fn Review.check_leftovers(edit self, alignment: Alignment, lines: [Line], names: [Text]) {
+fn Review.check_leftovers(
+  edit self,
+  form: Form,
+  alignment: Alignment,
+  lines: [Line],
+  names: [Text],
+) {
   for (index, role) in alignment.leftovers {
     line = lines[index]
-    is_ours = line.heading is none or @printed.has(line.label.text)
-    if is_ours
-        and line.spots.all(spot => spot.cell.kind is :words and @printed.has(spot.cell.text)) {
-      continue
-    }
+    is_ours = line.heading is none or form.texts.has(line.label.text)
+    if is_ours and line.spots.all(spot => form.prints(spot.cell)) { continue }
 
     match role {
-      :total => if not @printed.has(line.label.text) { @questions.passed_over.push(names[index]) }
+      :total => if not form.texts.has(line.label.text) { @questions.passed_over.push(names[index]) }
       :possible_total => @questions.ask(:sum, with_values(line, names[index]))
       :printed | :other if line.spots.is_empty() => @questions.passed_over.push(names[index])
       :printed | :other => @questions.ask(:addition, with_values(line, names[index]))

@@ -107,6 +107,15 @@ test "a row that adds up its neighbors without saying so is asked about" {
     == [`sum: "Misc" (A4): 5 in B4`]
 }
 
+test "the district's own numbers aren't additions, but the same number in another column is" {
+  form = Form.of([sheet("Count", "| Item | On hand\n1 | Pens\n2 | Glue\n\n| Year | 2027")])
+  filled = "| Item | On hand\n1 | Pens | 5\n2 | Glue | 9\n\n| Year | 2027"
+  for (more, expected) in [("", ""), ("\n| | 2", "addition: no label: 2 in C6")] {
+    returned = Return.of(form, "oak.fods", [sheet("Count", filled + more)])
+    expect outline(samples.questions_for(form, returned)).join("\n") == expected
+  }
+}
+
 test "what wasn't found, or wasn't read, is asked about" {
   extra = sheet("Extra", "We also have | 3 easels")
   expect outline(questions_about([extra]))
