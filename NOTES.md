@@ -93,3 +93,4 @@
 - The `--out` folder has to be new or empty. It appears whole or not at all.
 - A file that's missing, or that the disk won't read, stops the run, since that isn't the school's fault.
 - A file that expands to over a million filled cells, or 100 million characters, counts as unreadable.
+  So does one with two sheets of the same name, whose cells couldn't be cited.

@@ -39,9 +39,14 @@ def parse(document: bytes) -> list[Sheet]:
 
     reader = Reader(bold_styles(root))
     try:
-        return [reader.sheet(table) for table in spreadsheet.findall(TABLE + "table")]
+        sheets = [reader.sheet(table) for table in spreadsheet.findall(TABLE + "table")]
     except RecursionError:
         raise Unreadable("its XML is nested too deeply") from None
+
+    # A cell is cited by its sheet's name.
+    if len({sheet.name for sheet in sheets}) < len(sheets):
+        raise Unreadable("two of its sheets have the same name")
+    return sheets
 
 
 class Reader:
@@ -117,15 +122,17 @@ def content(cell):
     # A failed formula may be stored as the number 0.
     if cell.get(CALC + "value-type") == "error" or FORMULA_ERROR.fullmatch(shown):
         return Kind.error, shown
+
+    # A zero that shows as nothing looks blank to whoever filled in the sheet.
+    stored = cell.get(OFFICE + "value", "")
+    is_zero = NUMBER.fullmatch(stored) and float(stored) == 0
+    if is_zero and not shown and value_type in ("float", "currency", "percentage"):
+        return Kind.number, ""
     if value_type in ("float", "currency"):
-        stored = cell.get(OFFICE + "value", "")
-        if not NUMBER.fullmatch(stored):
-            return Kind.error, shown
-        # A zero that shows as nothing looks blank to whoever filled in the sheet.
-        return Kind.number, stored if shown or float(stored) != 0 else ""
+        return (Kind.number, stored) if NUMBER.fullmatch(stored) else (Kind.error, shown)
     if value_type in ("string", "void"):
         return Kind.words, shown or " ".join(cell.get(OFFICE + "string-value", "").split())
-    return Kind.formatted, shown or cell.get(f"{OFFICE}{value_type}-value") or cell.get(OFFICE + "value", "")
+    return Kind.formatted, shown or cell.get(f"{OFFICE}{value_type}-value") or stored
 
 
 def visible_text(element):

@@ -50,6 +50,7 @@ test "what looks blank, or has failed, isn't read as zero" {
   expect content(" \u{a0}").is_empty()
   expect content("", float("0")).is_empty()
   expect content("", "office:value-type='float'").is_empty()
+  expect content("", "office:value-type='percentage' office:value='0'").is_empty()
   expect content("#REF!", float("0")) == [(:error, "#REF!")]
 }
 
@@ -81,6 +82,11 @@ test "a file that isn't a flat spreadsheet is unreadable" {
   expect Fods.parse(
     each("", "PK..", "<a/>", "<?xml version='1.0' encoding='x'?><a/>")
   ) fails Unreadable { .. }
+}
+
+test "a file with two sheets of one name is unreadable, since neither could be cited" {
+  expect cells_of("</table:table><table:table table:name='Count'>") fails Unreadable { .. }
+  expect cells_of("</table:table><table:table table:name='Art'>") succeeds
 }
 
 test "a file that would take all the memory or stack is unreadable" {
