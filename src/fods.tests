@@ -1,3 +1,5 @@
+import ./samples
+
 const namespaces = `
   xmlns:office="urn:oasis:names:tc:opendocument:xmlns:office:1.0"
   xmlns:table="urn:oasis:names:tc:opendocument:xmlns:table:1.0"
@@ -64,6 +66,39 @@ test "repeated, grouped and merged cells keep their places" {
   rows = "{merged}<table:table-row-group>{twice}</table:table-row-group>{rest}{row(cell("d"))}"
   expect places(rows) == "a@0,0 b@0,2 c@1,3 c@1,4 c@2,3 c@2,4 d@1048573,0"
   expect cells_of(rows)[0].width == 2
+}
+
+table Scrap | text: Str {
+  nothing   | ""
+  zero      | "0"
+  words     | "Pens"
+  bold      | "*Pens"
+  formula   | "2 =[.A1]"
+  date      | "@3/4"
+  failed    | "#REF!"
+  left      | "<"
+  up        | "^"
+}
+
+type Repeats = Int where 1 <= it <= 3
+type Row = List<(Scrap, Repeats)> where it.size <= 4
+type Rows = List<(Row, Repeats)> where it.size <= 5
+
+test "any runs of rows and cells, merged or not, are read back in their places" (drawn: [Rows; 2]) {
+  sheets = List.filled_by(2, index => {
+    lines = drawn[index].map(((scraps, times)) => {
+      line = scraps.map(((scrap, count)) => "{scrap.text}|".repeat(count)).join("")
+      "{line}\n".repeat(times)
+    })
+
+    samples.sheet("Sheet {index}", lines.join(""))
+  })
+
+  // The reader doesn't list a repeated row's cells in order, and nothing relies on that.
+  found = Fods.parse(samples.document(sheets))
+    .map(sheet => Sheet { ..sheet, cells: sheet.cells.sorted_by(each => (each.row, each.column)) })
+
+  expect found == sheets
 }
 
 test "a comment isn't part of its cell" {

@@ -58,35 +58,77 @@ fn parse_cell(row: Int, column: Int, written: Str) -> Cell {
   }
 }
 
-// Writes sheets as a flat OpenDocument file. Only texts, numbers, formulas and merges are kept.
+// Writes sheets as a flat OpenDocument file, the way that a spreadsheet program would. Equal rows
+// and equal cells are written once and repeated, and a cell under a merged one keeps an old number.
 pub fn document(sheets: [Sheet]) -> Text {
-  namespaces = ["office", "table", "text"].map(
-    name => "xmlns:{name}='urn:oasis:names:tc:opendocument:xmlns:{name}:1.0'"
-  )
+  namespaces = ["office", "table", "text", "style"].map(name => "xmlns:{name}='{urn}{name}:1.0'")
+  bold = "<style:text-properties xmlns:fo='{urn}xsl-fo-compatible:1.0' fo:font-weight='bold'/>"
+  styles = "<office:styles><style:style style:name='bold'>{bold}</style:style></office:styles>"
   tables = sheets.map(each => table_xml(each)).join("")
   body = "<office:body><office:spreadsheet>{tables}</office:spreadsheet></office:body>"
-  "<office:document {namespaces.join(" ")}>{body}</office:document>"
+  "<office:document {namespaces.join(" ")}>{styles}{body}</office:document>"
 }
+
+const urn = "urn:oasis:names:tc:opendocument:xmlns:"
+
+data Element { name: Text, attributes: Text = "", inside: Text = "" }
 
 fn table_xml(written: Sheet) -> Text {
-  var xml = "<table:table table:name='{written.name}'><table:table-row>", row = 0, column = 0
-  for cell in written.cells {
-    if cell.row > row { column = 0 }
-    xml += "</table:table-row><table:table-row>".repeat(cell.row - row)
-    xml += "<table:table-cell/>".repeat(cell.column - column)
-    xml += "<table:table-cell table:formula='{cell.formula}'"
-    xml += " table:number-rows-spanned='{cell.height}' table:number-columns-spanned='{cell.width}'"
-    if cell.kind is :number {
-      xml += " office:value-type='float' office:value='{cell.text}'"
+  height = written.cells.map(cell => cell.row + cell.height).max() else 0
+  width = written.cells.map(cell => cell.column + cell.width).max() else 0
+  rows = List.filled_by(height + 2, row => {
+    cells = List.filled_by(width + 2, column => cell_element(written, row, column))
+    Element { name: "table-row", inside: runs(cells, "columns") }
+  })
+
+  top = "<table:table-header-rows>{runs(rows[..1], "rows")}</table:table-header-rows>"
+  rest = "<table:table-row-group>{runs(rows[1..], "rows")}</table:table-row-group>"
+  "<table:table table:name='{written.name}'>{top}{rest}</table:table>"
+}
+
+fn runs(elements: [Element], direction: Str) -> Text {
+  var xml = "", start = 0
+  for index, element in elements {
+    if elements.get(index + 1) is some(next) and next == element { continue }
+    repeats = if index > start {
+      " table:number-{direction}-repeated='{index + 1 - start}'"
+    } else {
+      ""
     }
 
-    xml += "><text:p>{cell.text}</text:p></table:table-cell>"
-    row = cell.row
-    column = cell.column + 1
+    tag = "table:{element.name}"
+    xml += "<{tag}{element.attributes}{repeats}>{element.inside}</{tag}>"
+    start = index + 1
   }
 
-  xml + "</table:table-row></table:table>"
+  xml
 }
+
+fn cell_element(written: Sheet, row: Int, column: Int) -> Element {
+  cell = written.cells.last_where(each => {
+    each.row <= row < each.row + each.height and each.column <= column < each.column + each.width
+  }) else return Element { name: "table-cell" }
+
+  if cell.row != row or cell.column != column {
+    return Element { name: "covered-table-cell", attributes: float("99"), inside: paragraph("99") }
+  }
+
+  var attributes = match cell.kind {
+    :number => float(cell.text)
+    :error => float("0")
+    :formatted => " office:value-type='date' office:date-value='2027-03-04'"
+    :words => " office:value-type='string'"
+  }
+
+  if not cell.formula.is_empty() { attributes += " table:formula='{cell.formula}'" }
+  if cell.height > 1 { attributes += " table:number-rows-spanned='{cell.height}'" }
+  if cell.width > 1 { attributes += " table:number-columns-spanned='{cell.width}'" }
+  if cell.is_bold { attributes += " table:style-name='bold'" }
+  Element { name: "table-cell", attributes, inside: paragraph(cell.text) }
+}
+
+fn float(stored: Str) -> Text { " office:value-type='float' office:value='{stored}'" }
+fn paragraph(shown: Str) -> Text { "<text:p>{shown}</text:p>" }
 
 // What a school is asked when it's run alone.
 pub fn questions_for(form: Form, returned: Return) -> Questions {
