@@ -3,6 +3,8 @@ import server/scenarios {
   CommandResult, check_all_or_nothing, check_concurrent, read_file, read_file_bytes, run_command,
   write_file,
 }
+import ./districts { School }
+import ./questions { Topic }
 import ./samples
 
 fn fods(picture: Str) -> Text { samples.document([samples.sheet("Count", picture)]) }
@@ -318,5 +320,35 @@ test "rivals that share a label cell are named by their columns or rows" with sc
       """
     expect cases_for("Oak")[0] == `"On hand": "On hand" (column B) or "On hand" (column C)`
     expect cases_for("Elm") == [`"Pencils": "Pencils" (row 2) or "Pencils" (row 3)`]
+  })
+}
+
+// Each case in a school's letter, after the topic of the question that it's under.
+fn letter_to(school: Str) -> List<Text> {
+  var topic = "", cases = List<Text>()
+  for line in rows_of("out/questions/{school}.txt") {
+    if line.strip_prefix("   - ") is some(case) {
+      cases.push("{topic}: {case}")
+    } else {
+      topic = Topic.all.first_where(each => line.ends_with(each.question))?.name else "passed over"
+    }
+  }
+
+  cases.sorted()
+}
+
+test "a generated district's table and letters are exactly right" (_seed: u8) with scenarios {
+  tables = districts.draw_tables()
+  blank = districts.draw_blank(tables)
+  drawn = ["Oak", "Elm", "Ash"][..].map(name => School.draw(name, tables))
+  scenarios.run(main, autostart: false, () => {
+    write_file("blank.fods", samples.document(blank))
+    for school in drawn {
+      write_file("{school.name}.fods", samples.document(school.sheets))
+    }
+
+    expect run_command("blank.fods Oak.fods Elm.fods Ash.fods --out out").exit_code == 0
+    expect rows_of("out/combined.csv")[1..] == drawn.flat_map(school => school.rows(tables))
+    for school in drawn { expect letter_to(school.name) == school.letter() }
   })
 }
