@@ -102,20 +102,76 @@ fn Page.address(self, row: Int, column: Int) -> Text {
   if @is_transposed { "{letters(row)}{column + 1}" } else { "{letters(column)}{row + 1}" }
 }
 
+fn Page.place(self, row: Int, column: Int) -> Text { "{@address(row, column)} on {@sheet.name}" }
+
+type Axis = rows | columns
+
+// How a letter names a line whose label is at `edge`.
+fn Page.cite(self, axis: Axis, line: Line, edge: Int) -> Text {
+  place = if line.twin is :split {
+    is_row = (axis is :rows) != @is_transposed
+    "{if is_row { "row {line.start + 1}" } else { "column {letters(line.start)}" }} on {@sheet.name}"
+  } else if axis is :rows {
+    @place(line.start, edge)
+  } else {
+    @place(edge, line.start)
+  }
+
+  "\"{line.label}\" ({place})"
+}
+
+type Meaning = sure | reworded | rival | added
+
+// A line may be followed by a copy of itself, or by another under the same merged label.
+type Twin = single | copied | split
+
 // A row or a column of a school's.
 data Line {
-  ours: Text,  // The district's item or field.
+  ours: Text = "",  // The district's item or field.
   label: Text,
+  meaning: Meaning,
+  twin: Twin = :single,
 
   // Each block has a row and a column that are left as they were, and are filled with numbers.
-  is_anchor: Bool,
-  size: Int,  // It's 2 if all its cells are merged, to make it wider.
+  is_anchor: Bool = false,
+  is_second: Bool = false,
+  size: Int = 1,  // It's 2 if all its cells are merged, to make it wider.
   start: Int = 0,
 }
 
-fn draw_line(ours: Str, is_anchor: Bool) -> Line {
-  label = if chance(3) { "{ours.upper_ascii()}:" } else { ours }
-  Line { ours, label, is_anchor, size: if chance(5) { 2 } else { 1 } }
+// How many rows or columns its label's cell takes up, which is 0 if it shares the one before.
+fn Line.label_size(self) -> Int {
+  if @twin is not :split { @size } else if @is_second { 0 } else { 2 * @size }
+}
+
+fn kept(ours: Str, is_anchor: Bool = false) -> Line {
+  Line {
+    ours,
+    label: if chance(3) { "{ours.upper_ascii()}:" } else { ours },
+    meaning: :sure,
+    is_anchor,
+  }
+}
+
+// What a school makes of the district's labels. It either deletes some or adds its own, since a new
+// line that stands just where an old one stood is taken for a renaming, which rules.tests tries.
+fn draw_lines(labels: [Text], anchor: Str) -> List<Line> {
+  deletes = chance(2)
+  lines = labels.flat_map(ours => {
+    if deletes and chance(4) { return List<Line>() }
+    if not is_count(ours) or not chance(2) { return [kept(ours)] }
+    rival = Line { ours, label: ours, meaning: :rival }
+    match Sim.below(6) {
+      0 | 1 => [Line { ours, label: "{ours} (spare)", meaning: :reworded }]
+      2 => [Line { ..rival, twin: :copied }]
+      3 => [Line { ..rival, twin: :split }]
+      4 => [rival, Line { ..rival, label: ours.lower_ascii() }]
+      else => [Line { ..rival, label: "{ours} (main)" }, Line { ..rival, label: "{ours} (annex)" }]
+    }
+  })
+
+  additions = if deletes { 0 } else { Sim.below(3) }
+  lines + List.filled(additions, Line { label: "Lost {anchor}", meaning: :added })
 }
 
 // Puts the lines in any order from `start` on, with gaps between some.
@@ -123,28 +179,120 @@ fn arrange(take lines: List<Line>, start: Int) -> List<Line> {
   var next = start, arranged = List<Line>()
   for line in shuffled(lines) {
     if chance(6) { next += 1 + Sim.below(3) }
-    arranged.push(Line { ..line, start: next })
-    next += line.size
+    size = if chance(5) { 2 } else { 1 }
+    for index in 0..(if line.twin is :single { 1 } else { 2 }) {
+      arranged.push(Line { ..line, is_second: index > 0, size, start: next })
+      next += size
+    }
   }
 
   arranged
 }
 
-type Written = number(Int) | words(Text) | nothing
+type Written = number(Int) | words(Text) | failed | nothing
+
+fn Written.text(self) -> Text {
+  match self {
+    :number(count) => "{count}"
+    :words(text) => text
+    :failed => "#REF!"
+    :nothing => ""
+  }
+}
 
 // Every number but 0 is different, and less than any two together, so none is a sum by chance.
 fn draw_cell(row: Line, column: Line, serial: Int) -> Written {
-  if column.ours == "Unit" { return :words("box") }
+  if column.ours == "Unit" {
+    return :words(if chance(5) { "each" } else { "box" })
+  }
+
   if column.ours == "Notes" {
     return if chance(3) { :words("upstairs") } else { :nothing }
   }
 
   if row.is_anchor or column.is_anchor { return :number(10_000 + serial) }
-  match Sim.below(4) {
-    0 => :number(10_000 + serial)
-    1 => :nothing
+  match Sim.below(8) {
+    0 | 1 => :number(10_000 + serial)
+    2 | 3 => :nothing
+    4 => :words("a few")
+    5 => :failed
     else => :number(0)
   }
+}
+
+// One row of headings, and what's under it.
+data Block { top: Int, rows: List<Line>, columns: List<Line>, cells: List<List<Written>> = [] }
+
+fn Block.draw(page: Page, table: Table, take rows: List<Line>, serial: Int) -> Block {
+  columns =
+    [kept(table.fields[0], is_anchor: true)] + draw_lines(table.fields[1..], table.fields[0])
+  var block = Block {
+    top: page.next_row,
+    rows: arrange(rows, page.next_row + 1),
+    columns: arrange(columns, page.left + 1),
+  }
+
+  for down, row in block.rows {
+    var cells = List<Written>()
+    for across, column in block.columns {
+      cells.push(
+        if row.twin is :copied and row.is_second {
+          block.cells[down - 1][across]
+        } else if column.twin is :copied and column.is_second {
+          cells[across - 1]
+        } else {
+          draw_cell(row, column, serial + 30 * down + across)
+        }
+      )
+    }
+
+    block.cells.push(cells)
+  }
+
+  block
+}
+
+fn Page.write(edit self, block: Block) {
+  @put(block.top, @left, :words, "Item")
+  for column in block.columns.filter(each => each.label_size() > 0) {
+    @put(block.top, column.start, :words, column.label, width: column.label_size())
+  }
+
+  for down, row in block.rows {
+    if row.label_size() > 0 {
+      @put(row.start, @left, :words, row.label, height: row.label_size())
+    }
+
+    for across, column in block.columns {
+      written = block.cells[down][across]
+      kind: Kind = match written {
+        :number(_) => :number
+        :words(_) => :words
+        :failed => :error
+        :nothing => continue
+      }
+
+      @put(row.start, column.start, kind, written.text(), row.size, column.size)
+    }
+
+    @next_row = row.start + row.size + Sim.below(3)
+  }
+}
+
+// How a letter quotes a line that was left out.
+fn Block.quote(self, page: Page, axis: Axis, index: Int) -> Text {
+  var values = List<Text>()
+  for down, row in @rows {
+    for across, column in @columns {
+      written = @cells[down][across]
+      if index == (if axis is :rows { down } else { across }) and written is not :nothing {
+        values.push("{written.text()} in {page.address(row.start, column.start)}")
+      }
+    }
+  }
+
+  more = if values.size > 4 { ", and {values.size - 4} more" } else { "" }
+  "{values.first_items(4).join(", ")}{more}"
 }
 
 pub type School {
@@ -152,7 +300,6 @@ pub type School {
   pub readonly sheets: List<Sheet> = [],
   findings: Map<(Text, Text), Text> = Map(),  // For an item and a field, the end of its row.
   cases: List<Text> = [],  // Each as its topic, and then its words in the letter.
-  serial: Int = 0,
 }
 
 pub fn School.draw(name: Str, tables: [Table]) -> School {
@@ -164,67 +311,112 @@ pub fn School.draw(name: Str, tables: [Table]) -> School {
 // The table is split into blocks, each with its own headings, on one sheet or on several.
 fn School.add_table(edit self, table: Table) {
   items = shuffled(table.items)
-  var blocks = List.filled_by(min(1 + Sim.below(3), items.size), index => {
-    List.filled(1, draw_line(items[index], is_anchor: true))
-  })
+  block_count = min(1 + Sim.below(3), items.size)
+  lines = draw_lines(items[block_count..], items[0])
+  var parts = items[..block_count].map(item => List.filled(1, kept(item, is_anchor: true)))
+  for line in lines { parts[Sim.below(block_count)].push(line) }
 
-  for item in items[blocks.size..] {
-    blocks[Sim.below(blocks.size)].push(draw_line(item, is_anchor: false))
-  }
-
-  var page = @draw_page()
-  for index, rows in blocks {
+  var page = @draw_page(), rivals = Map<Text, List<Text>>()
+  for index, rows in parts {
     if index > 0 and chance(2) {
       @sheets.push(page.sheet)
       page = @draw_page()
     }
 
-    columns = table.fields.map(field => draw_line(field, is_anchor: field == table.fields[0]))
-    @add_block(edit page, arrange(rows, page.next_row + 1), arrange(columns, page.left + 1))
+    block = Block.draw(page, table, rows, serial: 1000 * index)
+    page.write(block)
+    @expect_lines(page, block, :rows, edit rivals)
+    @expect_fields(page, table, block, is_alone: block_count == 1)
+    for down, row in block.rows {
+      if row.meaning is :sure | :reworded { @expect_answers(page, block, down) }
+    }
   }
 
   @sheets.push(page.sheet)
+  @expect_ties(rivals)
+  for item in items[block_count..] {
+    if not lines.any(line => line.ours == item) { @cases.push("missing: \"{item}\"") }
+    if not rivals.has(item) { continue }
+    for field in table.fields { @findings[(item, field)] = tie }
+  }
 }
+
+const tie = ",,more than one match,,,"
 
 fn School.draw_page(self) -> Page { Page.draw("Sheet{@sheets.size + 1}", chance(2)) }
 
-fn School.add_block(edit self, edit page: Page, rows: [Line], columns: [Line]) {
-  (top, left) = (page.next_row, page.left)
-  page.put(top, left, :words, "Item")
-  for column in columns {
-    page.put(top, column.start, :words, column.label, width: column.size)
-  }
-
-  for row in rows {
-    page.put(row.start, left, :words, row.label, height: row.size)
-    for column in columns {
-      @serial += 1
-      written = draw_cell(row, column, @serial)
-      match written {
-        :number(count) =>
-          page.put(row.start, column.start, :number, "{count}", row.size, column.size)
-        :words(text) => page.put(row.start, column.start, :words, text, row.size, column.size)
-        :nothing => {}
-      }
-
-      @expect_answer(page, row, column, written)
+fn School.expect_lines(
+  edit self,
+  page: Page,
+  block: Block,
+  axis: Axis,
+  edit rivals: Map<Text, List<Text>>,
+) {
+  (lines, edge) = if axis is :rows { (block.rows, page.left) } else { (block.columns, block.top) }
+  for index, line in lines {
+    name = page.cite(axis, line, edge)
+    match line.meaning {
+      :sure => {}
+      :reworded => @cases.push("doubtful: your {name} and our \"{line.ours}\"")
+      :rival => rivals.get_or_insert(line.ours, []).push(name)
+      :added => @cases.push("addition: {name}: {block.quote(page, axis, index)}")
     }
-
-    page.next_row = row.start + row.size + Sim.below(3)
   }
 }
 
-fn School.expect_answer(edit self, page: Page, row: Line, column: Line, written: Written) {
-  finding = match written {
-    :number(count) => "{count},,collected"
-    :words(text) => "{text},,collected"
-    :nothing => ",,blank"
-  }
+fn School.expect_ties(edit self, rivals: Map<Text, List<Text>>) {
+  for ours, names in rivals { @cases.push("tied: \"{ours}\": {names.join(" or ")}") }
+}
 
-  address = page.address(row.start, column.start)
-  @findings[(row.ours, column.ours)] = "{finding},{@name}.fods,{page.sheet.name},{address}"
-  if written is :nothing and is_count(column.ours) {
-    @cases.push("blank: {row.ours}, {column.ours} ({address} on {page.sheet.name})")
+fn School.expect_fields(edit self, page: Page, table: Table, block: Block, is_alone: Bool) {
+  var rivals = Map<Text, List<Text>>()
+  @expect_lines(page, block, :columns, edit rivals)
+  @expect_ties(rivals)
+
+  first = page.cite(:columns, Line { ..block.columns[0], twin: :single }, block.top)
+  for field in table.fields {
+    if is_count(field) and not block.columns.any(column => column.ours == field) {
+      @cases.push("missing: \"{field}\"{if is_alone { "" } else { ", beside {first}" }}")
+    }
+  }
+}
+
+fn School.expect_answers(edit self, page: Page, block: Block, down: Int) {
+  (row, cells) = (block.rows[down], block.cells[down])
+  is_changed = cells.has(:words("each"))
+  for across, column in block.columns {
+    (name, place) = ("{row.ours}, {column.ours}", page.place(row.start, column.start))
+    if column.meaning is :rival { @findings[(row.ours, column.ours)] = tie }
+    if column.meaning is not :sure | :reworded { continue }
+
+    written = cells[across]
+    is_sure = row.meaning is :sure and column.meaning is :sure and not is_changed
+    finding = match written {
+      :words("each") => {
+        @cases.push("changed: {name}: \"each\" ({place}), where we had \"box\"")
+        continue
+      }
+      :words("a few") => {
+        @cases.push("unclear: {name}: \"a few\" ({place})")
+        ",a few,not a plain count"
+      }
+      :failed => {
+        @cases.push("formula: {name} ({place})")
+        ",,formula error"
+      }
+      :nothing => {
+        if is_count(column.ours) { @cases.push("blank: {name} ({place})") }
+        ",,blank"
+      }
+      else => if is_sure {
+        "{written.text()},,collected"
+      } else {
+        ",{written.text()},uncertain match"
+      }
+    }
+
+    source = "{@name}.fods,{page.sheet.name},{page.address(row.start, column.start)}"
+    @findings[(row.ours, column.ours)] = "{finding},{source}"
   }
 }
 
@@ -234,7 +426,8 @@ pub fn School.rows(self, tables: [Table]) -> List<Text> {
   for table in tables {
     for item in table.items {
       for field in table.fields.filter(field => field != "Unit") {
-        rows.push("{@name},{table.name},{item},{field},{@findings[(item, field)]}")
+        finding = @findings.get((item, field)) else ",,not found,,,"
+        rows.push("{@name},{table.name},{item},{field},{finding}")
       }
     }
   }
