@@ -89,6 +89,8 @@ fn Page.put(
   )
 }
 
+fn Page.last_cell(self) -> edit Cell { @sheet.cells[@sheet.cells.size - 1] }
+
 fn letters(column: Int) -> Text {
   alphabet = "ABCDEFGHIJKLMNOPQRSTUVWXYZ".char_list()
   if column < 26 {
@@ -120,7 +122,10 @@ fn Page.cite(self, axis: Axis, line: Line, edge: Int) -> Text {
   "\"{line.label}\" ({place})"
 }
 
-type Meaning = sure | reworded | rival | added
+type Meaning = sure | reworded | rival | added | subtotal(Sign)
+
+// What gives a subtotal away. It adds up the two lines before it.
+type Sign = word | formula | bold | sum_alone
 
 // A line may be followed by a copy of itself, or by another under the same merged label.
 type Twin = single | copied | split
@@ -139,10 +144,13 @@ data Line {
   start: Int = 0,
 }
 
-// How many rows or columns its label's cell takes up, which is 0 if it shares the one before.
+// How many rows or columns its label's cell takes up, which is 0 if it has no cell of its own.
 fn Line.label_size(self) -> Int {
+  if @label.is_empty() { return 0 }
   if @twin is not :split { @size } else if @is_second { 0 } else { 2 * @size }
 }
+
+fn Line.is_addend(self) -> Bool { is_count(@ours) and @meaning is not :subtotal(_) }
 
 fn kept(ours: Str, is_anchor: Bool = false) -> Line {
   Line {
@@ -174,8 +182,28 @@ fn draw_lines(labels: [Text], anchor: Str) -> List<Line> {
   lines + List.filled(additions, Line { label: "Lost {anchor}", meaning: :added })
 }
 
-// Puts the lines in any order from `start` on, with gaps between some.
-fn arrange(take lines: List<Line>, start: Int) -> List<Line> {
+// Its label is much like one of ours. It may even take the very name of an item that's `missing`.
+fn draw_subtotal(labels: [Text], edit missing: List<Text>) -> Line {
+  if chance(2) and missing.pop() is some(ours) {
+    return Line { ours, label: ours, meaning: :subtotal(if chance(2) { :bold } else { :formula }) }
+  }
+
+  alike = sim.one_of(labels)
+  match Sim.below(4) {
+    0 => Line { label: "{alike} total", meaning: :subtotal(:word) }
+    1 => Line { label: "All {alike}", meaning: :subtotal(:formula) }
+    2 => Line { label: "All {alike}", meaning: :subtotal(:sum_alone) }
+    else => Line { label: "", meaning: :subtotal(:sum_alone) }
+  }
+}
+
+// Puts the lines in any order from `start` on, with gaps and subtotals between some.
+fn arrange(
+  take lines: List<Line>,
+  start: Int,
+  labels: [Text],
+  edit missing: List<Text>,
+) -> List<Line> {
   var next = start, arranged = List<Line>()
   for line in shuffled(lines) {
     if chance(6) { next += 1 + Sim.below(3) }
@@ -184,16 +212,30 @@ fn arrange(take lines: List<Line>, start: Int) -> List<Line> {
       arranged.push(Line { ..line, is_second: index > 0, size, start: next })
       next += size
     }
+
+    if arranged.last_items(2).count(each => each.is_addend()) == 2 and chance(2) {
+      arranged.push(Line { ..draw_subtotal(labels, edit missing), start: next })
+      next += 1
+    }
   }
 
   arranged
 }
 
-type Written = number(Int) | words(Text) | failed | nothing
+type Written =
+  | number(Int)
+  | merged(Int)  // It covers the next row's cell too.
+  | words(Text)
+  | failed
+  | nothing
+
+fn Written.count(self) -> Int {
+  if self is :number(count) | :merged(count) { count } else { 0 }
+}
 
 fn Written.text(self) -> Text {
   match self {
-    :number(count) => "{count}"
+    :number(count) | :merged(count) => "{count}"
     :words(text) => text
     :failed => "#REF!"
     :nothing => ""
@@ -201,7 +243,7 @@ fn Written.text(self) -> Text {
 }
 
 // Every number but 0 is different, and less than any two together, so none is a sum by chance.
-fn draw_cell(row: Line, column: Line, serial: Int) -> Written {
+fn draw_cell(row: Line, column: Line, below: Line?, serial: Int) -> Written {
   if column.ours == "Unit" {
     return :words(if chance(5) { "each" } else { "box" })
   }
@@ -211,7 +253,11 @@ fn draw_cell(row: Line, column: Line, serial: Int) -> Written {
   }
 
   if row.is_anchor or column.is_anchor { return :number(10_000 + serial) }
+  can_merge = below is some(next)
+    and [row, column, next].all(line => line.is_addend() and line.twin is :single)
+    and not next.is_anchor
   match Sim.below(8) {
+    7 if can_merge => :merged(10_000 + serial)
     0 | 1 => :number(10_000 + serial)
     2 | 3 => :nothing
     4 => :words("a few")
@@ -223,25 +269,39 @@ fn draw_cell(row: Line, column: Line, serial: Int) -> Written {
 // One row of headings, and what's under it.
 data Block { top: Int, rows: List<Line>, columns: List<Line>, cells: List<List<Written>> = [] }
 
-fn Block.draw(page: Page, table: Table, take rows: List<Line>, serial: Int) -> Block {
+fn Block.draw(
+  page: Page,
+  table: Table,
+  take rows: List<Line>,
+  edit missing: List<Text>,
+  serial: Int,
+) -> Block {
   columns =
     [kept(table.fields[0], is_anchor: true)] + draw_lines(table.fields[1..], table.fields[0])
+  var missing_fields = List<Text>()  // Only an item's name is taken for a subtotal.
   var block = Block {
     top: page.next_row,
-    rows: arrange(rows, page.next_row + 1),
-    columns: arrange(columns, page.left + 1),
+    rows: arrange(rows, page.next_row + 1, table.items, edit missing),
+    columns: arrange(columns, page.left + 1, table.fields, edit missing_fields),
   }
 
   for down, row in block.rows {
     var cells = List<Written>()
     for across, column in block.columns {
       cells.push(
-        if row.twin is :copied and row.is_second {
+        if row.meaning is :subtotal(_) {
+          sum = block.cells[down - 2..].sum(above => above[across].count())
+          if is_count(column.ours) { :number(sum) } else { :nothing }
+        } else if column.meaning is :subtotal(_) {
+          :number(cells[across - 2..].sum(written => written.count()))
+        } else if down > 0 and block.cells[down - 1][across] is :merged(_) {
+          :nothing
+        } else if row.twin is :copied and row.is_second {
           block.cells[down - 1][across]
         } else if column.twin is :copied and column.is_second {
           cells[across - 1]
         } else {
-          draw_cell(row, column, serial + 30 * down + across)
+          draw_cell(row, column, block.rows.get(down + 1), serial + 30 * down + across)
         }
       )
     }
@@ -261,18 +321,32 @@ fn Page.write(edit self, block: Block) {
   for down, row in block.rows {
     if row.label_size() > 0 {
       @put(row.start, @left, :words, row.label, height: row.label_size())
+      @last_cell().is_bold = row.meaning is :subtotal(:bold)
     }
 
     for across, column in block.columns {
       written = block.cells[down][across]
       kind: Kind = match written {
-        :number(_) => :number
+        :number(_) | :merged(_) => :number
         :words(_) => :words
         :failed => :error
         :nothing => continue
       }
 
-      @put(row.start, column.start, kind, written.text(), row.size, column.size)
+      last = block.rows[if written is :merged(_) { down + 1 } else { down }]
+      height = last.start + last.size - row.start
+      @put(row.start, column.start, kind, written.text(), height, column.size)
+
+      // A school may have a formula for some of a subtotal's cells, and type the others.
+      addends = if row.meaning is :subtotal(:formula) and (column.is_anchor or chance(2)) {
+        block.rows[down - 2..down].map(each => @address(each.start, column.start))
+      } else if column.meaning is :subtotal(:formula) and (row.is_anchor or chance(2)) {
+        block.columns[across - 2..across].map(each => @address(row.start, each.start))
+      } else {
+        continue
+      }
+
+      @last_cell().formula = "of:=[.{addends[0]}]+[.{addends[1]}]"
     }
 
     @next_row = row.start + row.size + Sim.below(3)
@@ -316,6 +390,7 @@ fn School.add_table(edit self, table: Table) {
   var parts = items[..block_count].map(item => List.filled(1, kept(item, is_anchor: true)))
   for line in lines { parts[Sim.below(block_count)].push(line) }
 
+  var missing = items[block_count..].filter(item => not lines.any(line => line.ours == item))
   var page = @draw_page(), rivals = Map<Text, List<Text>>()
   for index, rows in parts {
     if index > 0 and chance(2) {
@@ -323,20 +398,19 @@ fn School.add_table(edit self, table: Table) {
       page = @draw_page()
     }
 
-    block = Block.draw(page, table, rows, serial: 1000 * index)
+    block = Block.draw(page, table, rows, edit missing, serial: 1000 * index)
     page.write(block)
     @expect_lines(page, block, :rows, edit rivals)
     @expect_fields(page, table, block, is_alone: block_count == 1)
     for down, row in block.rows {
-      if row.meaning is :sure | :reworded { @expect_answers(page, block, down) }
+      if row.ours != "" and row.meaning is not :rival { @expect_answers(page, block, down) }
     }
   }
 
   @sheets.push(page.sheet)
   @expect_ties(rivals)
-  for item in items[block_count..] {
-    if not lines.any(line => line.ours == item) { @cases.push("missing: \"{item}\"") }
-    if not rivals.has(item) { continue }
+  for item in missing { @cases.push("missing: \"{item}\"") }
+  for item, _ in rivals {
     for field in table.fields { @findings[(item, field)] = tie }
   }
 }
@@ -360,6 +434,11 @@ fn School.expect_lines(
       :reworded => @cases.push("doubtful: your {name} and our \"{line.ours}\"")
       :rival => rivals.get_or_insert(line.ours, []).push(name)
       :added => @cases.push("addition: {name}: {block.quote(page, axis, index)}")
+      :subtotal(:sum_alone) => {
+        start = if line.label.is_empty() { "no label" } else { name }
+        @cases.push("sum: {start}: {block.quote(page, axis, index)}")
+      }
+      :subtotal(_) => if line.ours.is_empty() { @cases.push("passed over: {name}") }
     }
   }
 }
@@ -399,6 +478,14 @@ fn School.expect_answers(edit self, page: Page, block: Block, down: Int) {
       :words("a few") => {
         @cases.push("unclear: {name}: \"a few\" ({place})")
         ",a few,not a plain count"
+      }
+      :merged(_) => {
+        @cases.push("mixed: {name} ({place})")
+        ",,merged with another cell"
+      }
+      :number(_) if row.meaning is :subtotal(_) => {
+        @cases.push("mixed: {name} ({place})")
+        ",,subtotal"
       }
       :failed => {
         @cases.push("formula: {name} ({place})")
