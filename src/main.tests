@@ -70,6 +70,8 @@ test "an unreadable file doesn't hold up the others" with scenarios {
 test "a bad blank, a missing file or one that's given twice writes nothing" with scenarios {
   with_returns(() => {
     expect run_command("oak.fods elm.fods --out out").stderr.contains("oak.fods: it has no table")
+    expect run_command("ash.fods oak.fods --out out").stderr
+      .contains("ash.fods: it's a zipped file")
     expect run_command("blank.fods oak.fods oak.fods --out out") == CommandResult {
       exit_code: 2,
       stderr: "collect: oak.fods and oak.fods would both be the school oak\n",

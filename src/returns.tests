@@ -109,6 +109,12 @@ test "a formula may use the item's other numbers, but not its blanks" {
     == "4 B2, 6 C2, B3 blank, C3 from_blank"
 }
 
+test "a formula that goes through another formula, or through words, isn't collected" {
+  headings = "Item | On hand | To order | Room"
+  expect answers("{headings}\nPens | 0 =[.D2] | 0 =[.B2]\nGlue | 1 | 7 =[.D3] | '7")
+    == "B2 from_blank, C2 from_blank, 1 B3, 7 C3 calculated"
+}
+
 test "one number that's merged over two answers is neither" {
   expect answers("Item | On hand | To order\nPens | 9 | <\nGlue | 1 | 2")
     == "B2 merged, C2 blank, 1 B3, 2 C3"

@@ -83,6 +83,16 @@ test "two equally plausible columns produce a question" {
   ) == [`tied: "On hand": "On hand (fall)" (B1) or "On hand (spring)" (C1)`]
 }
 
+test "a row that suits two items equally is asked about for each" {
+  form = Form.of([sheet("Count", "Item | On hand\nRed pens\nBlue pens\nGlue")])
+  returned = Return.of(form, "oak.fods", [sheet("Count", "Item | On hand\nPens | 4\nGlue | 1")])
+  expect returned.entries.map(entry => entry.answer.status) == [:tied, :tied, :collected]
+  expect outline(samples.questions_for(form, returned)) == [
+    `tied: "Red pens": "Pens" (A2), which could also be another of ours`,
+    `tied: "Blue pens": "Pens" (A2), which could also be another of ours`,
+  ]
+}
+
 test "a column that's all blank is one case" { expect asked(blank) == [`blank: all of "On hand"`] }
 
 test "odd cells are quoted back to the school" {

@@ -3,7 +3,9 @@
 import ./areas
 import ./fods { Cell, Kind, Sheet }
 import ./form { Form }
-import ./returns { Return }
+import ./questions { Question, Topic }
+import ./returns { Entry, Return }
+import ./review { Report }
 import ./samples
 
 const items: List<Text> = ["Pens", "Glue sticks", "Copy paper", "Paper", "Scissors"]
@@ -120,18 +122,50 @@ fn only(lines: [Line], asked: Int) -> Int? {
   lines.find_where(line => line.meaning == :asked(asked))
 }
 
+// Whether the question asks just what's needed to settle an answer that wasn't collected.
+fn settles(question: Question, returned: Return, entry: Entry) -> Bool {
+  (item, field, answer) = (items[entry.item], fields[entry.field], entry.answer)
+  Question { topic, case } = question
+  table_copy = returned.copies[0]
+  row_match = table_copy.items.matches[entry.item]
+  is_about_item = row_match is :tied(_) | :missing
+    or (row_match is :doubtful(_) and answer.status is :doubtful_match)
+  label = "\"{if is_about_item { item } else { field }}\""
+  cell = answer.source.map(source => areas.address(source.row, source.column)) else ""
+  value = answer.value.map(text => ": \"{text}\"") else ""
+  cell_topic: Topic = match answer.status {
+    :tied => return topic is :tied and case.starts_with("{label}: ")
+    :missing if table_copy.blocks.is_empty() =>
+      return topic is :missing and case == `everything on our sheet "Count"`
+    :missing => return topic is :missing and case.cut_text(", beside ").0 == label
+    :doubtful_match => return topic is :doubtful and case.ends_with(" and our {label}")
+    :blank if case == "all of \"{field}\"" => {
+      others = returned.entries.filter(other => other.field == entry.field)
+      return topic is :blank
+        and others.all(other => other.answer.status is :blank | :tied | :missing)
+    }
+    :blank => :blank
+    :unclear => :unclear
+    :subtotal | :merged => :mixed
+    :calculated | :from_blank | :error => :formula
+    :collected | :unreadable => return false
+  }
+
+  topic == cell_topic and case == "{item}, {field}{value} ({cell})"
+}
+
 // The rules that hold of any sheet at all.
 fn expect_cited_or_asked(sheet: Sheet) {
   form = blank()
   returned = Return.of(form, "oak.fods", [sheet])
-  cases = samples.questions_for(form, returned).asked.map(question => question.case)
-  for case in cases {
-    choices = (case.cut_text(`": `).1 else "").split_text(" or ").map(choice => "{choice}")
+  Report { entries, questions } = samples.report_on(form, returned)
+  for question in questions.asked {
+    choices = (question.case.cut_text(`": `).1 else "").split_text(" or ").map(choice => "{choice}")
     expect Set.of(choices).size == choices.size
   }
 
   var cited = Set<(Int, Int)>()
-  for entry in returned.entries {
+  for entry in entries {
     if entry.answer.value is some(value) {
       source = entry.answer.source else panic("a value has a source")
       expect source.file == "oak.fods" and source.sheet == sheet.name
@@ -141,10 +175,11 @@ fn expect_cited_or_asked(sheet: Sheet) {
       expect cited.add((source.row, source.column))
     }
 
-    if entry.answer.status is not :collected {
-      (item, field) = (items[entry.item], fields[entry.field])
-      mentions = ["\"{item}\"", "\"{field}\"", "{item}, {field}", "everything"]
-      expect cases.any(case => mentions.any(mention => case.contains(mention)))
+    if entry.answer.status is :collected {
+      name = "{items[entry.item]}, {fields[entry.field]}"
+      expect not questions.asked.any(question => question.case.starts_with(name))
+    } else {
+      expect questions.asked.any(question => settles(question, returned, entry))
     }
   }
 }

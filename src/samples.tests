@@ -4,7 +4,7 @@ import ./fods { Cell, Kind, Sheet }
 import ./form { Form }
 import ./questions { Questions }
 import ./returns { Return }
-import ./review { Review }
+import ./review { Report, Review }
 
 // A cell that reads as a number is one. Otherwise:
 //   12 =SUM([.B2:.B3])  is a formula and its result,
@@ -130,9 +130,13 @@ fn cell_element(written: Sheet, row: Int, column: Int) -> Element {
 fn float(stored: Str) -> Text { " office:value-type='float' office:value='{stored}'" }
 fn paragraph(shown: Str) -> Text { "<text:p>{shown}</text:p>" }
 
-// What a school is asked when it's run alone.
-pub fn questions_for(form: Form, returned: Return) -> Questions {
+// What's found, and what the school is asked, when it's run alone.
+pub fn report_on(form: Form, returned: Return) -> Report {
   var counts = Counts.new()
   counts.add(form, returned.entries)
-  Review.of(form, returned).finish(form, counts).questions
+  Review.of(form, returned).finish(form, counts)
+}
+
+pub fn questions_for(form: Form, returned: Return) -> Questions {
+  report_on(form, returned).questions
 }
