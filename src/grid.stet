@@ -14,7 +14,7 @@ pub fn Spot.column(self) -> Int { @area.left }
 pub fn Spot.is_filled(self) -> Bool { not @cell.text.is_empty() }
 
 pub fn Spot.transposed(self) -> Spot {
-  claim result.cell == @cell
+  claim result.cell == @cell and result.area.top == @area.left and result.area.left == @area.top
 
   Spot { cell: @cell, area: @area.transposed(), inputs: @inputs.transposed() }
 }
@@ -23,9 +23,50 @@ pub type Grid {
   pub readonly sheet: Text,
   pub readonly is_transposed: Bool,
   pub readonly rows: Map<Int, List<Spot>>,  // From the top, and each row from the left.
+  pub readonly original: ProofOnly<Sheet>,
+}
+  // It has all of the sheet's cells and no others, each in its place.
+  claim @sheet == @original.name
+  claim is_by_row(@rows)
+  claim every _, spots in @rows {
+    every spot in spots {
+      @original.cells.has(spot.cell) and is_in_place(spot, @is_transposed)
+    }
+  }
+
+  claim every cell in @original.cells {
+    @rows.get(if @is_transposed { cell.column } else { cell.row }) is some(spots)
+      and any spot in spots { spot.cell == cell }
+  }
+
+// Whether a grid's row and column are this cell's.
+pub spec fn is_at(cell: Cell, row: Int, column: Int, is_transposed: Bool) -> Bool {
+  if is_transposed {
+    cell.row == column and cell.column == row
+  } else {
+    cell.row == row and cell.column == column
+  }
+}
+
+spec fn is_in_place(spot: Spot, is_transposed: Bool) -> Bool {
+  is_at(spot.cell, spot.area.top, spot.area.left, is_transposed)
+}
+
+spec fn is_by_row(rows: Map<Int, List<Spot>>) -> Bool {
+  every row, spots in rows {
+    (every spot in spots { spot.area.top == row }) and is_from_left(spots)
+  }
+}
+
+spec fn is_from_left(spots: [Spot]) -> Bool {
+  every b in 0..spots.size {
+    every a in 0..b { spots[a].area.left <= spots[b].area.left }
+  }
 }
 
 pub fn Grid.of(sheet: Sheet) -> Grid {
+  claim result.original == sheet and not result.is_transposed
+
   spots = sheet.cells.map(cell => Spot {
     cell,
     area: Area {
@@ -37,23 +78,78 @@ pub fn Grid.of(sheet: Sheet) -> Grid {
     inputs: formulas.inputs(cell.formula, sheet.name),
   })
 
-  Grid { sheet: sheet.name, is_transposed: false, rows: by_row(spots) }
+  Grid { sheet: sheet.name, is_transposed: false, rows: by_row(spots), original: proof_only(sheet) }
 }
 
 pub fn Grid.transposed(self) -> Grid {
+  claim result.original == @original and result.is_transposed != @is_transposed
+
   var spots = List<Spot>()
-  for _, row in @rows { spots.append(row.map(spot => spot.transposed())) }
-  Grid { sheet: @sheet, is_transposed: not @is_transposed, rows: by_row(spots) }
+  for _, row in @rows {
+    invariant every spot in spots {
+      @original.cells.has(spot.cell) and is_in_place(spot, not @is_transposed)
+    }
+
+    invariant every key, done in @rows {
+      _rest.has(key) or every spot in done {
+        any each in spots { each.cell == spot.cell }
+      }
+    }
+
+    spots.append(row.map(spot => spot.transposed()))
+  }
+
+  Grid {
+    sheet: @sheet,
+    is_transposed: not @is_transposed,
+    rows: by_row(spots),
+    original: @original,
+  }
 }
 
 fn by_row(take spots: List<Spot>) -> Map<Int, List<Spot>> {
+  claim is_by_row(result)
+  claim every _, row in result {
+    every spot in row { (old spots).has(spot) }
+  }
+
+  claim every spot in old spots { result.get(spot.area.top) is some(row) and row.has(spot) }
+
   spots.sort_by(spot => (spot.row(), spot.column()))
   var rows = Map<Int, List<Spot>>()
-  for spot in take spots { rows.get_or_insert(spot.row(), []).push(spot) }
+  spec sorted = spots
+  prove every b in 0..sorted.size {
+    every a in 0..b {
+      if sorted[a].area.top == sorted[b].area.top { sorted[a].area.left <= sorted[b].area.left }
+    }
+  }
+
+  prove every spot in sorted { (old spots).has(spot) }
+  prove every spot in old spots { sorted.has(spot) }
+  for index, spot in take spots {
+    invariant is_by_row(rows)
+    invariant every _, row in rows {
+      every each in row { sorted[..index].has(each) }
+    }
+
+    invariant every each in sorted[..index] {
+      rows.get(each.area.top) is some(row) and row.has(each)
+    }
+
+    rows.get_or_insert(spot.row(), []).push(spot)
+  }
+
   rows
 }
 
 pub fn Grid.at(self, row: Int, column: Int) -> read Spot? {
+  // It finds the sheet's cell at that place, if there is one, and never any other.
+  claim if result is some(spot) {
+    @original.cells.has(spot.cell) and is_at(spot.cell, row, column, @is_transposed)
+  } else {
+    every cell in @original.cells { not is_at(cell, row, column, @is_transposed) }
+  }
+
   spots = try @rows.get(row)
   spot = try spots.get(spots.partition_point(each => each.column() < column))
   if spot.column() == column { spot } else { none }
