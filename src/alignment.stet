@@ -18,6 +18,14 @@ pub fn Match.lines(self) -> List<Size> {
   }
 }
 
+pub spec fn Match.names(self, line: Int) -> Bool {
+  match self {
+    :sure(only) | :doubtful(only) => only == line
+    :tied(rivals) => any rival in rivals { rival == line }
+    :missing => false
+  }
+}
+
 // What a line is, if its label isn't surely one of the blank's.
 pub type Role =
   | total
@@ -39,6 +47,46 @@ spec fn is_one_to_one(matches: [Match]) -> Bool {
   }
 }
 
+// It says that it's a total, in words or in a formula, or else it adds up its neighbors.
+pub spec fn looks_like_total(lines: [Line], line: Int) -> Bool {
+  0 <= line < lines.size
+    and (totals.is_declared(lines[line]) or totals.addends(lines, line) is not none)
+}
+
+// The line could be the label's, no line is more like the label, and no label is more like the
+// line.
+pub spec fn is_contender(
+  wanted: [Label],
+  lines: [Line],
+  printed: Set<Text>,
+  label: Int,
+  line: Int,
+) -> Bool {
+  if not (0 <= label < wanted.size and 0 <= line < lines.size) { return false }
+  likeness = labels.likeness(wanted[label], lines[line].label)
+  is_ordinary = not looks_like_total(lines, line) and not printed.has(lines[line].label.text)
+  (likeness.is_sure or (likeness is not :unlike and is_ordinary))
+    and (every other in lines {
+      Int(labels.likeness(wanted[label], other.label)) <= Int(likeness)
+    })
+    and (every other in wanted {
+      Int(labels.likeness(other, lines[line].label)) <= Int(likeness)
+    })
+}
+
+// They're surely alike, and more alike than either is to anything else.
+pub spec fn is_clear_winner(wanted: [Label], lines: [Line], label: Int, line: Int) -> Bool {
+  if not (0 <= label < wanted.size and 0 <= line < lines.size) { return false }
+  likeness = labels.likeness(wanted[label], lines[line].label)
+  likeness.is_sure
+    and (every other in 0..lines.size {
+      other == line or Int(labels.likeness(wanted[label], lines[other].label)) < Int(likeness)
+    })
+    and (every other in 0..wanted.size {
+      other == label or Int(labels.likeness(wanted[other], lines[line].label)) < Int(likeness)
+    })
+}
+
 // Standing in the right place counts for less than any likeness.
 const position_score: u8 = 1
 
@@ -46,29 +94,67 @@ pub fn align(wanted: [Label], lines: [Line], printed: Set<Text>) -> Alignment {
   claim result.matches.size == wanted.size
   claim is_one_to_one(result.matches)
 
-  // A line that says it's a total only stands for a label that it surely has.
-  claim every each in result.matches {
-    if each is :doubtful(line) { not totals.is_declared(lines[line]) }
+  // A match is sure just when the labels are surely alike. A total is never taken as a guess.
+  claim every label, each in result.matches {
+    if each is :sure(line) {
+      line < lines.size and labels.likeness(wanted[label], lines[line].label).is_sure
+    }
+  }
+
+  claim every label, each in result.matches {
+    if each is :doubtful(line) {
+      line < lines.size
+        and not labels.likeness(wanted[label], lines[line].label).is_sure
+        and not looks_like_total(lines, line)
+    }
+  }
+
+  // No contender is passed over, so two of them are a tie. A clear winner is always taken.
+  claim every label, each in result.matches {
+    every line in 0..lines.size {
+      if is_contender(wanted, lines, printed, label, line) { each.names(line) }
+    }
+  }
+
+  claim every label, each in result.matches {
+    every line in 0..lines.size {
+      if is_clear_winner(wanted, lines, label, line) { each == :sure(line) }
+    }
   }
 
   roles = List.filled_by(lines.size, index => role(lines, index, printed))
-  var rows = wanted.map(label => {
-    List.filled_by(lines.size, index => score(label, lines[index], roles[index]))
-  })
-
-  by_label = decide(wanted, lines, Scores { rows, line_count: lines.size })
-  for (label, line) in guesses_by_position(by_label, lines, roles) {
-    invariant rows.size == wanted.size
-    invariant every i in 0..rows.size {
-      rows[i].size == lines.size and every j in 0..lines.size {
-        rows[i][j] == 0 or roles[j] is :other or labels.likeness(wanted[i], lines[j].label).is_sure
+  by_likeness = score_all(wanted, lines, roles)
+  guesses = guesses_by_position(decide(wanted, lines, by_likeness), lines, roles)
+  spec first = by_likeness
+  prove every label in 0..wanted.size {
+    every line in 0..lines.size {
+      if is_contender(wanted, lines, printed, label, line) {
+        matching.plausible(first, label, line)
       }
     }
-
-    rows[label][line] = position_score
   }
 
-  matches = decide(wanted, lines, Scores { rows, line_count: lines.size })
+  prove every label in 0..wanted.size {
+    every line in 0..lines.size {
+      if is_clear_winner(wanted, lines, label, line) { is_far_ahead(first, label, line) }
+    }
+  }
+
+  // A guess is only made for a label and a line that have no plausible match, so it upsets none.
+  scores = with_guesses(by_likeness, guesses)
+  prove every label in 0..wanted.size {
+    every line in 0..lines.size {
+      if matching.plausible(first, label, line) { matching.plausible(scores, label, line) }
+    }
+  }
+
+  prove every label in 0..wanted.size {
+    every line in 0..lines.size {
+      if is_far_ahead(first, label, line) { matching.belong_together(scores, label, line) }
+    }
+  }
+
+  matches = decide(wanted, lines, scores)
   used = Set.of(matches.flat_map(each => each.lines()))
   leftovers = List
     .filled_by(lines.size, index => (Size(index), roles[index]))
@@ -77,8 +163,22 @@ pub fn align(wanted: [Label], lines: [Line], printed: Set<Text>) -> Alignment {
   Alignment { matches, leftovers }
 }
 
+// No other score in its row or its column comes up to it, and nor could a guess.
+spec fn is_far_ahead(scores: Scores, label: Int, line: Int) -> Bool {
+  matching.plausible(scores, label, line)
+    and scores.rows[label][line] > position_score
+    and (every other in 0..scores.line_count {
+      other == line or scores.rows[label][other] < scores.rows[label][line]
+    })
+    and (every other in 0..scores.rows.size {
+      other == label or scores.rows[other][line] < scores.rows[label][line]
+    })
+}
+
 fn role(lines: [Line], index: Size, printed: Set<Text>) -> Role {
-  claim if result is :other { not totals.is_declared(lines[index]) }
+  claim (result is :total | :possible_total) == looks_like_total(lines, index)
+  claim (result is :other)
+    == (not looks_like_total(lines, index) and not printed.has(lines[index].label.text))
 
   if totals.is_declared(lines[index]) { return :total }
   if totals.addends(lines, index) is not none { return :possible_total }
@@ -86,8 +186,6 @@ fn role(lines: [Line], index: Size, printed: Set<Text>) -> Role {
 }
 
 fn score(label: Label, line: Line, line_role: Role) -> u8 {
-  claim result == 0 or line_role is :other or labels.likeness(label, line.label).is_sure
-
   likeness = labels.likeness(label, line.label)
 
   // "Paper subtotal" is much like "Paper", and mustn't stand in for it.
@@ -95,7 +193,60 @@ fn score(label: Label, line: Line, line_role: Role) -> u8 {
   if is_allowed { position_score + u8(Int(likeness)) } else { 0 }
 }
 
+fn score_all(wanted: [Label], lines: [Line], roles: [Role]) -> Scores {
+  require roles.size == lines.size
+  claim result.rows.size == wanted.size and result.line_count == lines.size
+  claim every label in 0..wanted.size {
+    every line in 0..lines.size {
+      result.rows[label][line] == score(wanted[label], lines[line], roles[line])
+    }
+  }
+
+  rows = wanted.map(label => {
+    List.filled_by(lines.size, index => score(label, lines[index], roles[index]))
+  })
+
+  Scores { rows, line_count: lines.size }
+}
+
+fn with_guesses(take scores: Scores, guesses: [(Size, Size)]) -> Scores {
+  claim result.rows.size == (old scores).rows.size and result.line_count == (old scores).line_count
+  claim every label in 0..result.rows.size {
+    every line in 0..result.line_count {
+      result.rows[label][line] == (old scores).rows[label][line]
+        or (result.rows[label][line] == position_score
+          and any guess in guesses { guess.0 == label and guess.1 == line })
+    }
+  }
+
+  Scores { rows: by_likeness, line_count } = take scores
+  var rows = by_likeness
+  for (label, line) in guesses { rows[label][line] = position_score }
+  Scores { rows, line_count }
+}
+
 fn decide(wanted: [Label], lines: [Line], scores: Scores) -> List<Match> {
+  require scores.rows.size == wanted.size, scores.line_count == lines.size
+  claim result.size == wanted.size and is_one_to_one(result)
+  claim every label, each in result {
+    if each is :sure(line) | :doubtful(line) {
+      matching.plausible(scores, label, line)
+        and (each is :sure(_)) == labels.likeness(wanted[label], lines[line].label).is_sure
+    }
+  }
+
+  claim every label, each in result {
+    every line in 0..lines.size {
+      if matching.plausible(scores, label, line) { each.names(line) }
+    }
+  }
+
+  claim every label, each in result {
+    every line in 0..lines.size {
+      if matching.belong_together(scores, label, line) { each is :sure(_) | :doubtful(_) }
+    }
+  }
+
   List.filled_by(wanted.size, label => match matching.choose(scores, label) {
     :one(line) if labels.likeness(wanted[label], lines[line].label).is_sure => Match.sure(line)
     :one(line) => :doubtful(line)
@@ -104,14 +255,33 @@ fn decide(wanted: [Label], lines: [Line], scores: Scores) -> List<Match> {
   })
 }
 
+// The label is missing, and the line is an ordinary one that no label has a use for.
+spec fn is_free(matches: [Match], roles: [Role], guess: (Size, Size)) -> Bool {
+  guess.0 < matches.size
+    and matches[guess.0] is :missing
+    and guess.1 < roles.size
+    and roles[guess.1] is :other
+    and every each in matches { not each.names(guess.1) }
+}
+
 // Where some labels are missing, and just as many unknown lines stand between the same neighbors,
 // they've probably been renamed.
 fn guesses_by_position(matches: [Match], lines: [Line], roles: [Role]) -> List<(Size, Size)> {
-  claim every guess in result { guess.1 < roles.size and roles[guess.1] is :other }
+  require roles.size == lines.size
+  claim every guess in result { is_free(matches, roles, guess) }
 
   used = Set.of(matches.flat_map(each => each.lines()))
   var guesses = List<(Size, Size)>(), gap = List<Size>(), previous: Int? = -1
+  prove every each in matches {
+    every line in 0..lines.size {
+      if each.names(line) { used.has(line) }
+    }
+  }
+
   for label in 0..=matches.size {
+    invariant every each in gap { each < matches.size and matches[each] is :missing }
+    invariant every guess in guesses { is_free(matches, roles, guess) }
+
     if matches.get(label) is some(:missing) {
       gap.push(label)
       continue
@@ -122,7 +292,12 @@ fn guesses_by_position(matches: [Match], lines: [Line], roles: [Role]) -> List<(
       between = List.filled_by(below - above - 1, offset => Size(above + 1 + offset))
       unknown = between.filter(index => roles[index] is :other and could_be_renamed(lines[index]))
       if unknown.size == gap.size and not between.any(index => used.has(index)) {
-        for at, missing in gap { guesses.push((missing, unknown[at])) }
+        prove every index in unknown { roles[index] is :other and not used.has(index) }
+        for at, missing in gap {
+          invariant every guess in guesses { is_free(matches, roles, guess) }
+
+          guesses.push((missing, unknown[at]))
+        }
       }
     }
 

@@ -10,7 +10,7 @@ pub type Choice =
   | missing
 
 // No line suits the label better, and no label suits the line better.
-spec fn plausible(scores: Scores, label: Int, line: Int) -> Bool {
+pub spec fn plausible(scores: Scores, label: Int, line: Int) -> Bool {
   0 <= label < scores.rows.size
     and 0 <= line < scores.line_count
     and scores.rows[label][line] > 0
@@ -65,7 +65,7 @@ fn has_rival(scores: Scores, label: Size, line: Size) -> Bool {
 }
 
 // The label and the line are plausible for each other, and for nothing else.
-spec fn belong_together(scores: Scores, label: Int, line: Int) -> Bool {
+pub spec fn belong_together(scores: Scores, label: Int, line: Int) -> Bool {
   plausible(scores, label, line)
     and (every other in 0..scores.line_count {
       other == line or not plausible(scores, label, other)
