@@ -18,33 +18,67 @@ pub data Block {
   fields: Alignment,
 }
 
+pub spec fn Block.has_row(self, line: Line) -> Bool {
+  line.lies_in(@grid.original, @grid.is_transposed) and line.goes_by_heading()
+}
+
+// Only a column with no heading cell of its own may be given another label.
+pub spec fn is_column_of(grid: Grid, line: Line) -> Bool {
+  line.lies_in(grid.original, not grid.is_transposed)
+    and (line.heading?.area.top != line.row or line.goes_by_heading())
+}
+
 pub type TableCopy {
   pub readonly table: Table,
   pub readonly blocks: List<Block>,
   // Those of all the blocks, so that an item can only be found once.
   pub readonly rows: List<Line>,
-  block_indexes: List<Size>,  // For each row.
+  pub readonly block_indexes: List<Size>,  // For each row.
   pub readonly items: Alignment,
+  pub readonly printed: ProofOnly<Set<Text>>,
+}
+  claim @items == alignment.align(@table.items, @rows, @printed)
+  claim every block in @blocks {
+    block.fields == alignment.align(@table.fields, block.columns, @printed)
+  }
+
+  // Each row and column is on the sheet of its block, and runs the right way.
+  claim are_in_blocks(@rows, @block_indexes, @blocks)
+  claim every block in @blocks {
+    every column in block.columns { is_column_of(block.grid, column) }
+  }
+
+spec fn are_in_blocks(rows: [Line], indexes: [Size], blocks: [Block]) -> Bool {
+  indexes.size == rows.size
+    and every row, index in indexes { index < blocks.size and blocks[index].has_row(rows[row]) }
 }
 
 pub fn TableCopy.new(table: Table, layouts: [Layout], printed: Set<Text>) -> TableCopy {
+  claim result.table == table and identical(result.printed, printed)
+  claim every block in result.blocks {
+    any layout in layouts { layout.grid.original == block.grid.original }
+  }
+
   var blocks = List<Block>(), rows = List<Line>(), block_indexes = List<Size>()
   for layout in layouts {
+    invariant are_in_blocks(rows, block_indexes, blocks)
+    invariant every block in blocks {
+      block.fields == alignment.align(table.fields, block.columns, printed)
+        and (every column in block.columns { is_column_of(block.grid, column) })
+        and any each in layouts { each.grid.original == block.grid.original }
+    }
+
     grid = Frozen.of(layout.grid)
     transposed = layout.grid.transposed()
     for body in layout.bodies() {
-      heading_row = body.top - 1
-      var columns = lines.within(
-        transposed,
-        Area { ..body, top: heading_row }.transposed(),
-        heading_row,
-      ).filter(column => column.row != layout.label_column)
-
-      if layout.grid.at(body.top, layout.label_column) is none {
-        share_split_headings(edit columns, body.top)
+      invariant are_in_blocks(rows, block_indexes, blocks)
+      invariant every block in blocks {
+        block.fields == alignment.align(table.fields, block.columns, printed)
+          and (every column in block.columns { is_column_of(block.grid, column) })
+          and any each in layouts { each.grid.original == block.grid.original }
       }
 
-      name_unheaded_columns(edit columns, table, layout.label_column)
+      columns = columns_of(table, layout, transposed, body)
       rows.append(lines.within(layout.grid, body, layout.label_column))
       block_indexes.grow_to(rows.size, blocks.size)
       blocks.push(Block {
@@ -62,13 +96,47 @@ pub fn TableCopy.new(table: Table, layouts: [Layout], printed: Set<Text>) -> Tab
     rows,
     block_indexes,
     items: alignment.align(table.items, rows, printed),
+    printed: proof_only(printed),
+  }
+}
+
+fn columns_of(table: Table, layout: Layout, transposed: Grid, body: Area) -> List<Line> {
+  proved require transposed.original == layout.grid.original
+  proved require transposed.is_transposed != layout.grid.is_transposed
+  claim every column in result { is_column_of(layout.grid, column) }
+
+  heading_row = body.top - 1
+  var columns = lines.within(
+    transposed,
+    Area { ..body, top: heading_row }.transposed(),
+    heading_row,
+  ).filter(column => column.row != layout.label_column)
+
+  if layout.grid.at(body.top, layout.label_column) is none {
+    share_split_headings(edit columns, body.top)
+  }
+
+  name_unheaded_columns(edit columns, table, layout.label_column)
+  columns
+}
+
+// Nothing has changed but the labels of columns that have no heading cell of their own.
+spec fn is_relabelled(before: [Line], after: [Line]) -> Bool {
+  after.size == before.size and every index, line in before {
+    after[index].row == line.row
+      and after[index].heading == line.heading
+      and (line.heading?.area.top != line.row or after[index].label == line.label)
   }
 }
 
 // A school may split "On hand" into "New" and "Used" on the row below, without merging the heading
 // over both. It's then the heading of both, or the first would be taken for the whole count.
 fn share_split_headings(edit columns: [Line], row_below: Int) {
+  claim is_relabelled(old columns, columns)
+
   for index in 1..columns.size {
+    invariant is_relabelled(old columns, columns)
+
     is_adjacent = columns[index].row == columns[index - 1].row + 1
     is_split = columns[index - 1..index + 1].all(column => {
       column.spots.first() is some(top) and top.column() == row_below
@@ -82,8 +150,12 @@ fn share_split_headings(edit columns: [Line], row_below: Int) {
 
 // A column of categories that has no heading in the blank is known by what's in it.
 fn name_unheaded_columns(edit columns: [Line], table: Table, label_column: Int) {
+  claim is_relabelled(old columns, columns)
+
   var unfound = copy table.unheaded
   for edit column in columns {
+    invariant is_relabelled(old columns, columns)
+
     if column.row > label_column or column.heading?.row() == column.row { continue }
     at = unfound.find_where(field => {
       printed = table.printed_under(field)

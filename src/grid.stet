@@ -14,7 +14,7 @@ pub fn Spot.column(self) -> Int { @area.left }
 pub fn Spot.is_filled(self) -> Bool { not @cell.text.is_empty() }
 
 pub fn Spot.transposed(self) -> Spot {
-  claim result.cell == @cell and result.area.top == @area.left and result.area.left == @area.top
+  claim result.cell == @cell and result.area == @area.transposed()
 
   Spot { cell: @cell, area: @area.transposed(), inputs: @inputs.transposed() }
 }
@@ -48,8 +48,20 @@ pub spec fn is_at(cell: Cell, row: Int, column: Int, is_transposed: Bool) -> Boo
   }
 }
 
-spec fn is_in_place(spot: Spot, is_transposed: Bool) -> Bool {
+// Whether a cell is in a grid's row, or is merged down into it.
+pub spec fn reaches(cell: Cell, row: Int, is_transposed: Bool) -> Bool {
+  if is_transposed {
+    cell.column <= row < cell.column + cell.width
+  } else {
+    cell.row <= row < cell.row + cell.height
+  }
+}
+
+pub spec fn is_in_place(spot: Spot, is_transposed: Bool) -> Bool {
+  (height, width) = (spot.area.bottom - spot.area.top + 1, spot.area.right - spot.area.left + 1)
   is_at(spot.cell, spot.area.top, spot.area.left, is_transposed)
+    and spot.cell.height == (if is_transposed { width } else { height })
+    and spot.cell.width == (if is_transposed { height } else { width })
 }
 
 spec fn is_by_row(rows: Map<Int, List<Spot>>) -> Bool {
@@ -145,7 +157,9 @@ fn by_row(take spots: List<Spot>) -> Map<Int, List<Spot>> {
 pub fn Grid.at(self, row: Int, column: Int) -> read Spot? {
   // It finds the sheet's cell at that place, if there is one, and never any other.
   claim if result is some(spot) {
-    @original.cells.has(spot.cell) and is_at(spot.cell, row, column, @is_transposed)
+    @original.cells.has(spot.cell)
+      and is_at(spot.cell, row, column, @is_transposed)
+      and is_in_place(spot, @is_transposed)
   } else {
     every cell in @original.cells { not is_at(cell, row, column, @is_transposed) }
   }

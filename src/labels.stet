@@ -29,6 +29,8 @@ const synonyms: List<List<Text>> = [
 ]
 
 pub fn Label.new(text: Str) -> Label {
+  claim result.text == text
+
   words = split_words(text).filter(word => not filler.has(word)).map(word => base_form(word))
   Label {
     text,

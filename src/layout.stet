@@ -30,6 +30,10 @@ pub fn Layout.bodies(self) -> List<Area> {
 
 // Returns a layout for each sheet, or none for one that can't be taken for one of the tables.
 pub fn locate(form: Form, sheets: [Sheet]) -> List<Layout?> {
+  claim every each in result {
+    if each is some(layout) { sheets.has(layout.grid.original) }
+  }
+
   found = sheets.map(sheet => locate_on(form, sheet))
 
   // A price list has the same items, but it's no rival to a sheet with the right headings.
@@ -44,10 +48,14 @@ pub fn locate(form: Form, sheets: [Sheet]) -> List<Layout?> {
 }
 
 fn locate_on(form: Form, sheet: Sheet) -> Layout? {
+  claim if result is some(layout) { layout.grid.original == sheet }
+
   upright = Grid.of(sheet)
   transposed = upright.transposed()
   var layouts = List<Layout>()
   for index, table in form.tables {
+    invariant every layout in layouts { layout.grid.original == sheet }
+
     items = item_likenesses(table, sheet)
     both_ways = [
       find_layout(index, table, items, upright, transposed),
@@ -55,6 +63,7 @@ fn locate_on(form: Form, sheet: Sheet) -> Layout? {
     ]
 
     found = both_ways.filter_map(each => each)
+    prove every layout in found { layout.grid.original == sheet }
     if found.min_by(layout => -(layout.item_score + layout.heading_score)) is some(best) {
       layouts.push(best)
     }
@@ -63,8 +72,10 @@ fn locate_on(form: Form, sheet: Sheet) -> Layout? {
   // Tables with much the same items, as for two terms, can only be told apart by the sheet's name.
   best_score = try layouts.map(layout => layout.item_score).max()
   layouts.retain(layout => 2 * layout.item_score > best_score)
+  prove every layout in layouts { layout.grid.original == sheet }
   best_name = try layouts.map(layout => name_score(form, layout)).max()
   layouts.retain(layout => name_score(form, layout) == best_name)
+  prove every layout in layouts { layout.grid.original == sheet }
   if layouts.size == 1 { layouts.pop() } else { none }
 }
 
@@ -105,6 +116,8 @@ fn find_layout(
   grid: Grid,
   columns: Grid,
 ) -> Layout? {
+  claim if result is some(layout) { layout.grid.original == grid.original }
+
   label_column = try columns.rows.keys().min_by(column => -item_score(items, columns.rows[column]))
   alike = columns.rows[label_column].filter(spot => items[spot.cell.text] is not :unlike)
   first_sure = alike.first_where(spot => items[spot.cell.text].is_sure)

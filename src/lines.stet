@@ -1,7 +1,7 @@
 // The labelled rows of a table. Its columns are the lines of the transposed grid.
 import ./areas { Area }
-import ./fods { Cell }
-import ./grid { Grid, Spot }
+import ./fods { Cell, Sheet }
+import ./grid { Grid, Spot, is_in_place, reaches }
 import ./labels { Label }
 
 pub data Line {
@@ -11,10 +11,32 @@ pub data Line {
   spots: List<Spot>,  // The others that are filled.
 }
 
+// Its heading is a cell of the sheet that's in its row, or is merged down into it.
+pub spec fn Line.lies_in(self, original: Sheet, is_transposed: Bool) -> Bool {
+  heading = @heading else return true
+  original.cells.has(heading.cell) and reaches(heading.cell, @row, is_transposed)
+}
+
+pub spec fn Line.goes_by_heading(self) -> Bool {
+  if @heading is some(heading) { @label.text == heading.cell.text } else { @label.text == "" }
+}
+
 // Returns the rows that have anything inside `bounds`.
 pub fn within(grid: Grid, bounds: Area, label_column: Int) -> List<Line> {
+  claim every line in result {
+    line.lies_in(grid.original, grid.is_transposed) and line.goes_by_heading()
+  }
+
   var found = List<Line>(), heading: Spot? = none
   for row, spots in grid.rows {
+    invariant if heading is some(above) {
+      grid.original.cells.has(above.cell) and is_in_place(above, grid.is_transposed)
+    }
+
+    invariant every line in found {
+      line.lies_in(grid.original, grid.is_transposed) and line.goes_by_heading()
+    }
+
     // A label that's merged down over several rows is the label of each.
     if heading is some(above) and not above.area.has_row(row) { heading = none }
     if grid.at(row, label_column) is some(own) and own.is_filled() { heading = own }
