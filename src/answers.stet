@@ -1,8 +1,10 @@
 // Decides what one cell is worth as an answer. Only this module can make an Answer.
-import ./fods { Cell, Position }
+import ./fods { Cell, Position, Sheet }
 import ./labels { Label }
 
 pub data Source { file: Text, sheet: Text, row: Position, column: Position }
+
+spec fn Source.is_of(self, cell: Cell) -> Bool { @row == cell.row and @column == cell.column }
 
 pub table Status | text: Str                  | has_value: Bool {
   collected      | "collected"                | true
@@ -44,6 +46,20 @@ pub type Answer {
 }
   claim (@value is not none) == @status.has_value
   claim if @value is some(text) { not text.is_empty() and @source is not none }
+
+// What it says of the place that it cites is what the sheet has there.
+pub spec fn Answer.is_true_to(self, file: Str, sheet: Sheet) -> Bool {
+  source = @source else return false
+  source.file == file
+    and source.sheet == sheet.name
+    and if @value is some(value) {
+      any cell in sheet.cells { source.is_of(cell) and cell.text == value }
+    } else {
+      @status is not :blank
+        or (every cell in sheet.cells { not source.is_of(cell) })
+        or any cell in sheet.cells { source.is_of(cell) and cell.text.is_empty() }
+    }
+}
 
 pub fn Answer.tied() -> Answer { Answer { status: :tied, value: none, source: none } }
 pub fn Answer.missing() -> Answer { Answer { status: :missing, value: none, source: none } }

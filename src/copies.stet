@@ -9,6 +9,7 @@ import ./labels { Label }
 import ./layout { Layout }
 import ./lines { Line }
 import ./totals
+import ./formulas { Inputs }
 
 // One row of headings, and what's under it. A school may split a table into several.
 pub data Block {
@@ -172,7 +173,63 @@ fn looks_counted(cell: Cell) -> Bool {
 
 pub fn TableCopy.block_of(self, row: Size) -> read Block { @blocks[@block_indexes[row]] }
 
+// The answer is for the place where the item's row crosses the field's column, if each has one.
+pub spec fn TableCopy.accounts_for(
+  self,
+  file: Str,
+  item: Size,
+  field: Size,
+  answer: Answer,
+) -> Bool {
+  row_match = @items.matches.get(item) else return false
+  row = row_match.line() else return has_no_cell(answer, row_match)
+  if row >= @rows.size { return false }
+  block = @blocks[@block_indexes[row]]
+  column_match = block.fields.matches.get(field) else return false
+  column = column_match.line() else return has_no_cell(answer, column_match)
+  if column >= block.columns.size { return false }
+
+  is_sure = row_match is :sure(_) and column_match is :sure(_) and @changes(item).is_empty()
+  answer.is_true_to(file, block.grid.original)
+    and is_cited(answer, @rows[row].row, block.columns[column].row, block.grid.is_transposed)
+    and answer.status is not :tied | :missing | :unreadable
+    and (answer.status is not :collected or is_sure)
+    and (answer.status is not :doubtful_match or not is_sure)
+    and (answer.value is none or not @is_subtotal(row))
+    and if block.grid.at(@rows[row].row, block.columns[column].row) is some(spot) {
+      is_typed = spot.cell.kind is :number and spot.is_filled() and spot.inputs == Inputs {}
+      if answer.status is :collected {
+        keeps_to_its_row(spot) and answer.is_number == spot.cell.is_number()
+      } else {
+        not (is_typed and is_sure) or @is_merged(row, spot) or @is_subtotal(row)
+      }
+    } else {
+      answer.status is :blank
+    }
+}
+
+// It has no formula, or one that draws on nothing but its own row.
+pub spec fn keeps_to_its_row(spot: Spot) -> Bool {
+  not spot.inputs.has_others
+    and every area in spot.inputs.areas { area.top == spot.row() and area.bottom == spot.row() }
+}
+
+spec fn has_no_cell(answer: Answer, found: Match) -> Bool {
+  answer.source is none and answer.status == if found is :tied(_) { :tied } else { :missing }
+}
+
+spec fn is_cited(answer: Answer, down: Int, across: Int, is_transposed: Bool) -> Bool {
+  source = answer.source else return false
+  if is_transposed {
+    source.row == across and source.column == down
+  } else {
+    source.row == down and source.column == across
+  }
+}
+
 pub fn TableCopy.answer(self, file: Str, item: Size, field: Size) -> Answer {
+  claim @accounts_for(file, item, field, result)
+
   row_match = @items.matches[item]
   row = row_match.line() else return unmatched(row_match)
   block = @block_of(row)
@@ -224,9 +281,15 @@ pub fn TableCopy.changes(self, item: Size) -> List<Change> {
 }
 
 fn TableCopy.origin(self, row: Size, field: Size, spot: Spot) -> Origin {
+  claim if @is_subtotal(row) { result is :merged | :subtotal }
+  claim if result is :direct { keeps_to_its_row(spot) }
+  claim if spot.inputs == Inputs {} and not @is_merged(row, spot) and not @is_subtotal(row) {
+    result is :direct
+  }
+
   block = @block_of(row)
   if @is_merged(row, spot) { return :merged }
-  if @is_formula_subtotal(row) or @is_typed_subtotal(row) { return :subtotal }
+  if @is_subtotal(row) { return :subtotal }
 
   outside = spot.inputs.areas.filter(area => area.top != spot.row() or area.bottom != spot.row())
   if outside.any(area => @takes_in_other_items(row, area)) { return :subtotal }
@@ -280,6 +343,11 @@ fn TableCopy.takes_in_other_items(self, row: Size, area: Area) -> Bool {
 }
 
 fn TableCopy.is_item(self, row: Size) -> Bool { @items.matches.any(each => each.lines().has(row)) }
+
+// Whether a row that was matched to an item is really a subtotal.
+pub fn TableCopy.is_subtotal(self, row: Size) -> Bool {
+  @is_formula_subtotal(row) or @is_typed_subtotal(row)
+}
 
 // One formula gives the whole row away, even if the school added up its other columns by hand.
 fn TableCopy.is_formula_subtotal(self, row: Size) -> Bool {
