@@ -34,6 +34,14 @@ pub type Slot =
 
 pub fn Slot.is_asked(self) -> Bool { self is :required | :optional }
 
+pub spec fn Form.slot(self, table: Int, item: Int, field: Int) -> Slot? {
+  @tables.get(table)?.slots.get(item)?.get(field)
+}
+
+pub spec fn Form.asks(self, table: Int, item: Int, field: Int) -> Bool {
+  @slot(table, item, field) is some(:required | :optional)
+}
+
 pub fn Table.requires(self, field: Size) -> Bool { @slots.any(slots => slots[field] is :required) }
 
 pub fn Table.fields_where(self, keep: fn(Size) -> Bool) -> List<Label> {

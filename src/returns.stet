@@ -19,7 +19,56 @@ pub data Return {
   sheet_count: Size,
 }
 
+// There's an entry for each answer that the blank asks for, in the blank's order, and no other.
+pub spec fn is_complete(form: Form, entries: [Entry]) -> Bool {
+  (every entry in entries { form.asks(entry.table, entry.item, entry.field) })
+    and is_in_order(entries)
+    and every table, asked in form.tables {
+      every item, slots in asked.slots {
+        every field, slot in slots {
+          not slot.is_asked() or has_entry(entries, table, item, field)
+        }
+      }
+    }
+}
+
+spec fn has_entry(entries: [Entry], table: Int, item: Int, field: Int) -> Bool {
+  any entry in entries {
+    entry.table == table and entry.item == item and entry.field == field
+  }
+}
+
+spec fn is_in_order(entries: [Entry]) -> Bool {
+  every at in 1..entries.size {
+    entries[at - 1].is_before(entries[at].table, entries[at].item, entries[at].field)
+  }
+}
+
+spec fn Entry.is_before(self, table: Int, item: Int, field: Int) -> Bool {
+  @table < table or (@table == table and (@item < item or (@item == item and @field < field)))
+}
+
+// Each entry is what the school's copy of its table has to say.
+pub spec fn Return.accounts_for(self, file: Str, entries: [Entry]) -> Bool {
+  every entry in entries {
+    entry.table < @copies.size
+      and @copies[entry.table].accounts_for(file, entry.item, entry.field, entry.answer)
+  }
+}
+
+pub spec fn Return.is_of(self, form: Form) -> Bool {
+  @copies.size == form.tables.size
+    and (every index, table_copy in @copies { table_copy.table == form.tables[index] })
+    and is_complete(form, @entries)
+}
+
 pub fn Return.of(form: Form, file: Str, sheets: [Sheet]) -> Return {
+  claim result.is_of(form)
+  claim result.accounts_for(file, result.entries)
+  claim every table_copy in result.copies {
+    every block in table_copy.blocks { sheets.has(block.grid.original) }
+  }
+
   layouts = layout.locate(form, sheets)
   copies = List.filled_by(form.tables.size, table => {
     own = layouts.filter_map(each => each).filter(each => each.table == table)
@@ -38,14 +87,56 @@ pub fn Return.of(form: Form, file: Str, sheets: [Sheet]) -> Return {
 }
 
 pub fn unreadable_entries(form: Form) -> List<Entry> {
+  claim is_complete(form, result)
+  claim every entry in result { entry.answer.status is :unreadable }
+
   entries_for(form, (_, _, _) => Answer.unreadable())
 }
 
+spec fn is_complete_before(
+  form: Form,
+  entries: [Entry],
+  table: Int,
+  item: Int,
+  field: Int,
+) -> Bool {
+  is_in_order(entries)
+    and (every entry in entries {
+      form.asks(entry.table, entry.item, entry.field) and entry.is_before(table, item, field)
+    })
+    and every t, asked in form.tables {
+      every i, slots in asked.slots {
+        every f, slot in slots {
+          is_done = t < table or (t == table and (i < item or (i == item and f < field)))
+          not (is_done and slot.is_asked()) or has_entry(entries, t, i, f)
+        }
+      }
+    }
+}
+
 fn entries_for(form: Form, answer: fn(Size, Size, Size) -> Answer) -> List<Entry> {
+  claim is_complete(form, result)
+  claim every entry in result { entry.answer == answer(entry.table, entry.item, entry.field) }
+
   var entries = List<Entry>()
   for table, asked in form.tables {
+    invariant is_complete_before(form, entries, table, 0, 0)
+    invariant every entry in entries {
+      entry.answer == answer(entry.table, entry.item, entry.field)
+    }
+
     for item, slots in asked.slots {
+      invariant is_complete_before(form, entries, table, item, 0)
+      invariant every entry in entries {
+        entry.answer == answer(entry.table, entry.item, entry.field)
+      }
+
       for field, slot in slots {
+        invariant is_complete_before(form, entries, table, item, field)
+        invariant every entry in entries {
+          entry.answer == answer(entry.table, entry.item, entry.field)
+        }
+
         if slot.is_asked() {
           entries.push(Entry { table, item, field, answer: answer(table, item, field) })
         }
