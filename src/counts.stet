@@ -1,27 +1,85 @@
 // Works out which of the blank's fields are counts, from what all the schools wrote in them.
 import ./form { Form }
 import ./returns { Entry }
+import ./review { Review }
 
-// For each table and required field, how many more of its values are numbers than aren't.
-pub type Counts { margins: Map<(Size, Size), Int> }
+pub type Counts { by_table: List<List<Bool>> }  // And then by field.
 
-pub fn Counts.new() -> Counts { Counts { margins: Map() } }
+spec fn has_value(entry: Entry, table: Int, field: Int) -> Bool {
+  entry.table == table and entry.field == field and entry.answer.value is not none
+}
 
-pub fn Counts.add(edit self, form: Form, entries: [Entry]) {
-  for entry in entries {
-    if entry.is_required(form) and entry.answer.value is not none {
-      @margins.get_or_insert((entry.table, entry.field), 0) += if entry.answer.is_number {
-        1
-      } else {
-        -1
+spec fn values_in(entries: [Entry], table: Int, field: Int) -> Int {
+  entries.count(entry => has_value(entry, table, field))
+}
+
+spec fn numbers_in(entries: [Entry], table: Int, field: Int) -> Int {
+  entries.count(entry => has_value(entry, table, field) and entry.answer.is_number)
+}
+
+// More than half of the field's values, confirmed or not, are numbers. Exactly half won't do.
+spec fn is_mostly_numbers(reviews: [Review], table: Int, field: Int) -> Bool {
+  2 * reviews.sum(review => numbers_in(review.entries, table, field))
+    > reviews.sum(review => values_in(review.entries, table, field))
+}
+
+pub fn Counts.of(form: Form, reviews: [Review]) -> Counts {
+  claim result.by_table.size == form.tables.size
+  claim every table, asked in form.tables {
+    result.by_table[table].size == asked.fields.size and every field in 0..asked.fields.size {
+      result.by_table[table][field]
+        == (asked.requires(field) and is_mostly_numbers(reviews, table, field))
+    }
+  }
+
+  by_table = List.filled_by(form.tables.size, table => {
+    asked = form.tables[table]
+    List.filled_by(asked.fields.size, field => {
+      asked.requires(field) and margin(reviews, table, field) > 0
+    })
+  })
+
+  Counts { by_table }
+}
+
+// How many more of a field's values are numbers than aren't.
+fn margin(reviews: [Review], table: Size, field: Size) -> Int {
+  claim (result > 0) == is_mostly_numbers(reviews, table, field)
+
+  var total = 0
+  for index, review in reviews {
+    invariant total
+      == 2 * reviews[..index].sum(each => numbers_in(each.entries, table, field))
+        - reviews[..index].sum(each => values_in(each.entries, table, field))
+
+    spec before = total
+    for at, entry in review.entries {
+      invariant total
+        == before
+          + 2 * numbers_in(review.entries[..at], table, field)
+          - values_in(review.entries[..at], table, field)
+
+      if entry.table == table and entry.field == field and entry.answer.value is not none {
+        total += if entry.answer.is_number { 1 } else { -1 }
       }
+    }
+  }
+
+  total
+}
+
+pub proof fn order_is_ignored(form: Form, a: [Review], b: [Review]) {
+  require is_permutation(a, b)
+  claim if Counts.of(form, a) returns one and Counts.of(form, b) returns other { one == other }
+
+  prove every table, asked in form.tables {
+    every field in 0..asked.fields.size {
+      is_mostly_numbers(a, table, field) == is_mostly_numbers(b, table, field)
     }
   }
 }
 
-fn Counts.has_field_of(self, entry: Entry) -> Bool {
-  @margins.get((entry.table, entry.field)) is some(margin) and margin > 0
-}
+fn Counts.has_field_of(self, entry: Entry) -> Bool { @by_table[entry.table][entry.field] }
 
 pub fn Counts.settle(self, entry: Entry) -> Entry {
   // Only numbers reach the column that's added up, and no number is kept from it.

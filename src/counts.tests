@@ -10,8 +10,7 @@ test "a field is a count in one table, and not in another that has the same head
     sheet("Art", "Item | Kept\nClay | upstairs"),
   ])
 
-  var counts = Counts.new()
-  for school in [oak, elm] { counts.add(form, school.entries) }
+  counts = Counts.of(form, [Review.of(form, oak), Review.of(form, elm)])
   expect elm.entries.map(entry => counts.settle(entry).answer.status)
     == [:unclear, :missing, :collected, :missing]
 }

@@ -24,7 +24,7 @@ pub data Table {
   fields: List<Label>,
   unheaded: List<Size>,  // Fields of categories that have no heading, and so are named "column A".
   slots: List<List<Slot>>,  // By item, and then by field.
-}
+} where slots.size == items.size and every row in slots { row.size == fields.size }
 
 pub type Slot =
   | required

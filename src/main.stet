@@ -85,7 +85,7 @@ fn tally(form: Form, school: Str, entries: [Entry], questions: Questions) -> Tex
 fn run(options: Options) -> Bool {
   names = name_schools(options.returned)
   form = read_form(options.blank)
-  var reviews = List<Review>(), counts = Counts.new(), is_complete = true
+  var reviews = List<Review>(), is_complete = true
   for file in options.returned {
     document = read_document(file)
     reviewed = Review.of(form, Return.of(form, file.text(), Fods.parse(document))) catch e {
@@ -94,10 +94,10 @@ fn run(options: Options) -> Bool {
       Review.of_unreadable(form, e.reason)
     }
 
-    counts.add(form, reviewed.entries)
     reviews.push(reviewed)
   }
 
+  counts = Counts.of(form, reviews)
   var table = Combined.new(), outputs = List<Output>()
   var summary = form.tables.map(each => describe(each))
   for index, reviewed in take reviews {

@@ -132,9 +132,8 @@ fn paragraph(shown: Str) -> Text { "<text:p>{shown}</text:p>" }
 
 // What's found, and what the school is asked, when it's run alone.
 pub fn report_on(form: Form, returned: Return) -> Report {
-  var counts = Counts.new()
-  counts.add(form, returned.entries)
-  Review.of(form, returned).finish(form, counts)
+  review = Review.of(form, returned)
+  review.finish(form, Counts.of(form, [review]))
 }
 
 pub fn questions_for(form: Form, returned: Return) -> Questions {
