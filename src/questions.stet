@@ -27,7 +27,13 @@ pub fn Questions.about_unreadable(reason: Str) -> Questions {
   Questions { asked: Set.of([Question { topic: :unreadable, case: reason }]) }
 }
 
+pub spec fn Questions.includes(self, earlier: Questions) -> Bool {
+  every question in earlier.asked { @asked.has(question) }
+}
+
 pub fn Questions.ask(edit self, topic: Topic, take case: Text) {
+  claim @asked.has(Question { topic, case: old case }) and @includes(old self)
+
   _ = @asked.add(Question { topic, case })
 }
 

@@ -2,6 +2,7 @@
 import ./alignment { Alignment, Match }
 import ./answers { Status }
 import ./areas
+import ./asking
 import ./copies { Block, TableCopy }
 import ./counts { Counts }
 import ./fods { Cell }
@@ -18,24 +19,24 @@ const quoted_values = 4
 pub type Review {
   names_sheets: Bool,
   pub readonly entries: List<Entry>,
-  questions: Questions = Questions {},
+  pub readonly questions: Questions = Questions {},
 }
 
 pub data Report { entries: List<Entry>, questions: Questions }
 
 // Asks about the school's sheets, rows and columns.
 pub fn Review.of(form: Form, returned: Return) -> Review {
+  claim result.entries == returned.entries
+  claim every table_copy in returned.copies { asking.about_labels(result.questions, table_copy) }
+
   var review = Review { names_sheets: returned.sheet_count > 1, entries: returned.entries }
 
   for sheet in returned.unread_sheets { review.questions.ask(:unread_sheet, quoted(sheet)) }
-  for table_copy in returned.copies {
-    if table_copy.blocks.is_empty() {
-      review.questions.ask(:missing, "everything on our sheet {quoted(table_copy.table.sheet)}")
-      continue
-    }
+  for index, table_copy in returned.copies {
+    invariant review.entries == returned.entries
+    invariant every done in returned.copies[..index] { asking.about_labels(review.questions, done) }
 
-    review.check_items(form, table_copy)
-    for block in table_copy.blocks { review.check_fields(form, table_copy, block) }
+    review.check_labels(form, table_copy)
   }
 
   review
@@ -79,8 +80,33 @@ fn Review.cite_line(self, sheet: Str, line: Line, is_column: Bool) -> Text {
   "{quoted(line.first_cell().text)} ({place}{@on_sheet(sheet)})"
 }
 
+// It has the same answers, and all the questions that it had.
+spec fn Review.extends(self, earlier: Review) -> Bool {
+  @entries == earlier.entries and @questions.includes(earlier.questions)
+}
+
+fn Review.check_labels(edit self, form: Form, table_copy: TableCopy) {
+  claim @extends(old self) and asking.about_labels(@questions, table_copy)
+
+  if table_copy.blocks.is_empty() {
+    @questions.ask(:missing, "everything on our sheet {quoted(table_copy.table.sheet)}")
+    return
+  }
+
+  @check_items(form, table_copy)
+  for index, block in table_copy.blocks {
+    invariant @extends(old self) and asking.about_items(@questions, table_copy)
+    invariant every done in table_copy.blocks[..index] {
+      asking.about_fields(@questions, table_copy.table, done)
+    }
+
+    @check_fields(form, table_copy, block)
+  }
+}
+
 fn Review.check_items(edit self, form: Form, table_copy: TableCopy) {
-  table = table_copy.table
+  claim @extends(old self) and asking.about_items(@questions, table_copy)
+
   names = List.filled_by(table_copy.rows.size, row => {
     @cite(table_copy.block_of(row).grid.sheet, table_copy.rows[row].first_cell())
   })
@@ -90,29 +116,55 @@ fn Review.check_items(edit self, form: Form, table_copy: TableCopy) {
     @cite_line(grid.sheet, table_copy.rows[row], grid.is_transposed)
   })
 
-  for item, found in table_copy.items.matches {
-    @check_match(table.items[item], found, names, line_names)
-    if found is :missing and table.slots[item].has(:required) {
-      @questions.ask(:missing, quoted(table.items[item].text))
-    }
+  for item in 0..table_copy.items.matches.size {
+    invariant @extends(old self)
+    invariant every done in 0..item { asking.about_item(@questions, table_copy, done) }
 
-    row = found.line() else continue
-    for change in table_copy.changes(item) {
-      now = @cite(table_copy.block_of(row).grid.sheet, change.cell)
-      name = "{table.items[item].text}, {table.fields[change.field].text}"
-      @questions.ask(:changed, "{name}: {now}, where we had {quoted(change.printed)}")
-    }
+    @check_item(table_copy, item, names, line_names)
   }
 
   @check_leftovers(form, table_copy.items, table_copy.rows, names)
 }
 
+fn Review.check_item(
+  edit self,
+  table_copy: TableCopy,
+  item: Size,
+  names: [Text],
+  line_names: [Text],
+) {
+  claim @extends(old self) and asking.about_item(@questions, table_copy, item)
+
+  table = table_copy.table
+  found = table_copy.items.matches[item]
+  @check_match(table.items[item], found, names, line_names)
+  if found is :missing and table.slots[item].has(:required) {
+    @questions.ask(:missing, quoted(table.items[item].text))
+  }
+
+  row = found.line() else return
+  spec matched = self
+  for index, change in table_copy.changes(item) {
+    invariant @extends(matched)
+    invariant index == 0 or asking.about_change(@questions, table.items[item].text)
+
+    now = @cite(table_copy.block_of(row).grid.sheet, change.cell)
+    name = "{table.items[item].text}, {table.fields[change.field].text}"
+    @questions.ask(:changed, "{name}: {now}, where we had {quoted(change.printed)}")
+  }
+}
+
 fn Review.check_fields(edit self, form: Form, table_copy: TableCopy, block: Block) {
+  claim @extends(old self) and asking.about_fields(@questions, table_copy.table, block)
+
   table = table_copy.table
   names = block.columns.map(column => @cite(block.grid.sheet, column.first_cell()))
   line_names =
     block.columns.map(column => @cite_line(block.grid.sheet, column, not block.grid.is_transposed))
   for field, found in block.fields.matches {
+    invariant @extends(old self)
+    invariant every done in 0..field { asking.about_field(@questions, table, block, done) }
+
     @check_match(table.fields[field], found, names, line_names)
     if found is :missing and table.requires(field) {
       near = if table_copy.blocks.size > 1 and names.first() is some(name) {
@@ -129,6 +181,8 @@ fn Review.check_fields(edit self, form: Form, table_copy: TableCopy, block: Bloc
 }
 
 fn Review.check_match(edit self, label: Label, found: Match, names: [Text], line_names: [Text]) {
+  claim @extends(old self) and asking.about_match(@questions, label.text, found, false)
+
   ours = quoted(label.text)
   match found {
     :doubtful(line) => @questions.ask(:doubtful, "your {names[line]} and our {ours}")
@@ -154,7 +208,11 @@ fn Review.check_leftovers(
   lines: [Line],
   names: [Text],
 ) {
+  claim @extends(old self)
+
   for (index, role) in alignment.leftovers {
+    invariant @extends(old self)
+
     line = lines[index]
     is_ours = line.heading is none or form.texts.has(line.label.text)
     if is_ours and line.spots.all(spot => form.prints(spot.cell)) { continue }

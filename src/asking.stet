@@ -1,0 +1,76 @@
+// What it takes for a school to have been asked about something. These are for claims, and spell
+// out each case afresh, so that a slip in review.stet can't change both.
+import ./alignment { Match }
+import ./copies { Block, TableCopy }
+import ./form { Table }
+import ./questions { Questions, Topic }
+
+spec fn begins(questions: Questions, topic: Topic, start: [u8]) -> Bool {
+  any question in questions.asked {
+    question.topic == topic and question.case.bytes.starts_with(start)
+  }
+}
+
+spec fn ends(questions: Questions, topic: Topic, end: [u8]) -> Bool {
+  any question in questions.asked {
+    question.topic == topic and question.case.bytes.ends_with(end)
+  }
+}
+
+pub spec fn about_tie(questions: Questions, label: Str) -> Bool {
+  begins(questions, :tied, "\"{label}\": ")
+}
+
+pub spec fn about_guess(questions: Questions, label: Str) -> Bool {
+  ends(questions, :doubtful, " and our \"{label}\"")
+}
+
+pub spec fn about_missing(questions: Questions, label: Str) -> Bool {
+  begins(questions, :missing, "\"{label}\"")
+}
+
+pub spec fn about_change(questions: Questions, item: Str) -> Bool {
+  begins(questions, :changed, "{item}, ")
+}
+
+pub spec fn about_lost_table(questions: Questions, table: Table) -> Bool {
+  begins(questions, :missing, "everything on our sheet \"{table.sheet}\"")
+}
+
+pub spec fn about_match(questions: Questions, label: Str, found: Match, is_required: Bool) -> Bool {
+  match found {
+    :sure(_) => true
+    :doubtful(_) => about_guess(questions, label)
+    :tied(_) => about_tie(questions, label)
+    :missing => not is_required or about_missing(questions, label)
+  }
+}
+
+pub spec fn about_item(questions: Questions, table_copy: TableCopy, item: Size) -> Bool {
+  found = table_copy.items.matches.get(item) else return false
+  label = table_copy.table.items.get(item) else return false
+  about_match(questions, label.text, found, table_copy.table.slots[item].has(:required))
+    and (table_copy.changes(item).is_empty() or about_change(questions, label.text))
+}
+
+pub spec fn about_field(questions: Questions, table: Table, block: Block, field: Size) -> Bool {
+  found = block.fields.matches.get(field) else return false
+  label = table.fields.get(field) else return false
+  is_required = any slots in table.slots { slots[field] is :required }
+  about_match(questions, label.text, found, is_required)
+}
+
+pub spec fn about_items(questions: Questions, table_copy: TableCopy) -> Bool {
+  every item in 0..table_copy.items.matches.size { about_item(questions, table_copy, item) }
+}
+
+pub spec fn about_fields(questions: Questions, table: Table, block: Block) -> Bool {
+  every field in 0..block.fields.matches.size { about_field(questions, table, block, field) }
+}
+
+// Every label that wasn't surely found is asked about, unless it could be left out.
+pub spec fn about_labels(questions: Questions, table_copy: TableCopy) -> Bool {
+  if table_copy.blocks.is_empty() { return about_lost_table(questions, table_copy.table) }
+  about_items(questions, table_copy)
+    and every block in table_copy.blocks { about_fields(questions, table_copy.table, block) }
+}
