@@ -1,9 +1,11 @@
 // What it takes for a school to have been asked about something. These are for claims, and spell
 // out each case afresh, so that a slip in review.stet can't change both.
 import ./alignment { Match }
+import ./areas
 import ./copies { Block, TableCopy }
 import ./form { Table }
 import ./questions { Questions, Topic }
+import ./returns { Entry }
 
 spec fn begins(questions: Questions, topic: Topic, start: [u8]) -> Bool {
   any question in questions.asked {
@@ -73,4 +75,28 @@ pub spec fn about_labels(questions: Questions, table_copy: TableCopy) -> Bool {
   if table_copy.blocks.is_empty() { return about_lost_table(questions, table_copy.table) }
   about_items(questions, table_copy)
     and every block in table_copy.blocks { about_fields(questions, table_copy.table, block) }
+}
+
+// A cell that was found, but wasn't collected for what it holds, is named along with its address.
+pub spec fn about_cell(questions: Questions, table: Table, entry: Entry) -> Bool {
+  source = entry.answer.source else return true
+  item = table.items.get(entry.item) else return false
+  field = table.fields.get(entry.field) else return false
+  topic: Topic = match entry.answer.status {
+    :blank => :blank
+    :unclear => :unclear
+    :subtotal | :merged => :mixed
+    :calculated | :from_blank | :error => :formula
+    :collected | :doubtful_match | :tied | :missing | :unreadable => return true
+  }
+
+  address = areas.address(source.row, source.column)
+  if entry.answer.value is some(value) {
+    return begins(questions, topic, "{item.text}, {field.text}: \"{value}\" ({address}")
+  }
+
+  begins(questions, topic, "{item.text}, {field.text} ({address}")
+    or topic is :blank
+      and (table.slots[entry.item][entry.field] is :optional
+        or begins(questions, :blank, "all of \"{field.text}\""))
 }

@@ -24,6 +24,8 @@ pub data Questions {
 }
 
 pub fn Questions.about_unreadable(reason: Str) -> Questions {
+  claim any question in result.asked { question.topic is :unreadable }
+
   Questions { asked: Set.of([Question { topic: :unreadable, case: reason }]) }
 }
 
@@ -42,11 +44,28 @@ pub fn Questions.topics(self) -> List<Topic> {
 }
 
 pub fn Questions.letter(self, school: Str) -> Text {
+  @lines(school).map(line => "{printf.replace_control_chars(line)}\n").join("")
+}
+
+fn Questions.lines(self, school: Str) -> List<Text> {
+  claim every question in @asked { result.has("   - {question.case}") }
+
   var lines: List<Text> = ["Questions for {school}"]
   if @asked.is_empty() { lines.extend(["", "There are none. Thank you!"]) }
-  for index, topic in @topics() {
+  topics = @topics()
+  prove every question in @asked { topics.has(question.topic) }
+  for index, topic in topics {
+    invariant every question in @asked {
+      not topics[..index].has(question.topic) or lines.has("   - {question.case}")
+    }
+
     lines.extend(["", "{index + 1}. {topic.question}"])
     for question in @asked {
+      invariant every each in @asked {
+        is_done = topics[..index].has(each.topic) or (each.topic == topic and not _rest.has(each))
+        not is_done or lines.has("   - {each.case}")
+      }
+
       if question.topic == topic { lines.push("   - {question.case}") }
     }
   }
@@ -56,5 +75,5 @@ pub fn Questions.letter(self, school: Str) -> Text {
     for line in Set.of(@passed_over) { lines.push("   - {line}") }
   }
 
-  lines.map(line => "{printf.replace_control_chars(line)}\n").join("")
+  lines
 }

@@ -43,6 +43,10 @@ pub fn Review.of(form: Form, returned: Return) -> Review {
 }
 
 pub fn Review.of_unreadable(form: Form, reason: Str) -> Review {
+  claim returns.is_complete(form, result.entries)
+  claim every entry in result.entries { entry.answer.status is :unreadable }
+  claim any question in result.questions.asked { question.topic is :unreadable }
+
   Review {
     names_sheets: false,
     entries: returns.unreadable_entries(form),
@@ -52,8 +56,23 @@ pub fn Review.of_unreadable(form: Form, reason: Str) -> Review {
 
 // Settles the school's answers by the whole run's counts, and asks about them.
 pub fn Review.finish(take self, form: Form, counts: Counts) -> Report {
+  claim result.entries == (old @entries).map(entry => counts.settle(entry))
+  claim result.questions.includes(old @questions)
+  claim every entry in result.entries {
+    if form.asks(entry.table, entry.item, entry.field) {
+      asking.about_cell(result.questions, form.tables[entry.table], entry)
+    }
+  }
+
   entries = @entries.map(entry => counts.settle(entry))
   for index, table in form.tables {
+    invariant @extends(old self)
+    invariant every entry in entries {
+      if entry.table < index and form.asks(entry.table, entry.item, entry.field) {
+        asking.about_cell(@questions, form.tables[entry.table], entry)
+      }
+    }
+
     @check_answers(table, entries.filter(entry => entry.table == index))
   }
 
@@ -244,21 +263,52 @@ table cell_topic(status: Status) -> Topic? {
 }
 
 fn Review.check_answers(edit self, table: Table, entries: [Entry]) {
-  for field, heading in table.fields {
+  claim @extends(old self)
+  claim every entry in entries {
+    entry.field >= table.fields.size
+      or entry.item >= table.items.size
+      or asking.about_cell(@questions, table, entry)
+  }
+
+  for field in 0..table.fields.size {
+    invariant @extends(old self)
+    invariant every entry in entries {
+      entry.field >= field
+        or entry.item >= table.items.size
+        or asking.about_cell(@questions, table, entry)
+    }
+
     found = entries.filter(entry => entry.field == field and entry.answer.source is not none)
     is_all_blank = found.size > 2 and found.all(entry => entry.answer.status is :blank)
-    for entry in found {
-      topic = cell_topic(entry.answer.status) else continue
-      if topic is :blank and table.slots[entry.item][field] is :optional { continue }
-
-      source = entry.answer.source else panic("these entries were chosen for having one")
-      if is_all_blank {
-        @questions.ask(:blank, "all of {quoted(heading.text)}{@on_sheet(source.sheet)}")
-      } else {
-        name = "{table.items[entry.item].text}, {heading.text}"
-        value = if entry.answer.value is some(text) { ": {quoted(text)}" } else { "" }
-        @questions.ask(topic, "{name}{value} ({@place(source.sheet, source.row, source.column)})")
+    spec before = self
+    for index, entry in found {
+      invariant @extends(before)
+      invariant every done in found[..index] {
+        done.item >= table.items.size or asking.about_cell(@questions, table, done)
       }
+
+      @check_answer(table, entry, is_all_blank)
     }
+  }
+}
+
+fn Review.check_answer(edit self, table: Table, entry: Entry, is_all_blank: Bool) {
+  proved require not is_all_blank or entry.answer.status is :blank
+  claim @extends(old self)
+  claim if entry.item < table.items.size and entry.field < table.fields.size {
+    asking.about_cell(@questions, table, entry)
+  }
+
+  topic = cell_topic(entry.answer.status) else return
+  if topic is :blank and table.slots[entry.item][entry.field] is :optional { return }
+
+  heading = table.fields[entry.field]
+  source = entry.answer.source else panic("these entries were chosen for having one")
+  if is_all_blank {
+    @questions.ask(:blank, "all of {quoted(heading.text)}{@on_sheet(source.sheet)}")
+  } else {
+    name = "{table.items[entry.item].text}, {heading.text}"
+    value = if entry.answer.value is some(text) { ": {quoted(text)}" } else { "" }
+    @questions.ask(topic, "{name}{value} ({@place(source.sheet, source.row, source.column)})")
   }
 }
