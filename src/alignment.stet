@@ -87,40 +87,33 @@ pub spec fn is_clear_winner(wanted: [Label], lines: [Line], label: Int, line: In
     })
 }
 
+pub spec fn Alignment.is_fair(self, wanted: [Label], lines: [Line], printed: Set<Text>) -> Bool {
+  @matches.size == wanted.size and is_one_to_one(@matches) and every label, each in @matches {
+    is_earned(each, wanted[label], lines) and every line in 0..lines.size {
+      // No contender is passed over, so two of them are a tie. A clear winner is always taken.
+      (if is_contender(wanted, lines, printed, label, line) { each.names(line) })
+        and if is_clear_winner(wanted, lines, label, line) { each == :sure(line) }
+    }
+  }
+}
+
+// A match is sure just when the labels are surely alike, and a total is never taken as a guess.
+spec fn is_earned(found: Match, label: Label, lines: [Line]) -> Bool {
+  match found {
+    :sure(line) => line < lines.size and labels.likeness(label, lines[line].label).is_sure
+    :doubtful(line) => line < lines.size
+      and not labels.likeness(label, lines[line].label).is_sure
+      and not looks_like_total(lines, line)
+    :tied(rivals) => not rivals.is_empty() and every line in rivals { line < lines.size }
+    :missing => true
+  }
+}
+
 // Standing in the right place counts for less than any likeness.
 const position_score: u8 = 1
 
 pub fn align(wanted: [Label], lines: [Line], printed: Set<Text>) -> Alignment {
-  claim result.matches.size == wanted.size
-  claim is_one_to_one(result.matches)
-
-  // A match is sure just when the labels are surely alike. A total is never taken as a guess.
-  claim every label, each in result.matches {
-    if each is :sure(line) {
-      line < lines.size and labels.likeness(wanted[label], lines[line].label).is_sure
-    }
-  }
-
-  claim every label, each in result.matches {
-    if each is :doubtful(line) {
-      line < lines.size
-        and not labels.likeness(wanted[label], lines[line].label).is_sure
-        and not looks_like_total(lines, line)
-    }
-  }
-
-  // No contender is passed over, so two of them are a tie. A clear winner is always taken.
-  claim every label, each in result.matches {
-    every line in 0..lines.size {
-      if is_contender(wanted, lines, printed, label, line) { each.names(line) }
-    }
-  }
-
-  claim every label, each in result.matches {
-    every line in 0..lines.size {
-      if is_clear_winner(wanted, lines, label, line) { each == :sure(line) }
-    }
-  }
+  claim result.is_fair(wanted, lines, printed)
 
   roles = List.filled_by(lines.size, index => role(lines, index, printed))
   by_likeness = score_all(wanted, lines, roles)
@@ -228,6 +221,12 @@ fn with_guesses(take scores: Scores, guesses: [(Size, Size)]) -> Scores {
 fn decide(wanted: [Label], lines: [Line], scores: Scores) -> List<Match> {
   require scores.rows.size == wanted.size, scores.line_count == lines.size
   claim result.size == wanted.size and is_one_to_one(result)
+  claim every each in result {
+    if each is :tied(rivals) {
+      not rivals.is_empty() and every line in rivals { line < lines.size }
+    }
+  }
+
   claim every label, each in result {
     if each is :sure(line) | :doubtful(line) {
       matching.plausible(scores, label, line)

@@ -100,3 +100,22 @@ pub spec fn about_cell(questions: Questions, table: Table, entry: Entry) -> Bool
       and (table.slots[entry.item][entry.field] is :optional
         or begins(questions, :blank, "all of \"{field.text}\""))
 }
+
+// The question suits the reason that the answer wasn't collected.
+pub spec fn about_answer(questions: Questions, table: Table, entry: Entry) -> Bool {
+  item = table.items.get(entry.item)?.text else return false
+  field = table.fields.get(entry.field)?.text else return false
+  match entry.answer.status {
+    :collected => true
+    :tied => about_tie(questions, item) or about_tie(questions, field)
+    :doubtful_match =>
+      about_guess(questions, item) or about_guess(questions, field) or about_change(questions, item)
+    :missing => table.slots[entry.item][entry.field] is :optional
+      or about_missing(questions, item)
+      or about_missing(questions, field)
+      or about_lost_table(questions, table)
+    :unreadable => any question in questions.asked { question.topic is :unreadable }
+    :blank | :unclear | :subtotal | :merged | :calculated | :from_blank | :error =>
+      entry.answer.source is not none and about_cell(questions, table, entry)
+  }
+}

@@ -38,10 +38,8 @@ pub type TableCopy {
   pub readonly items: Alignment,
   pub readonly printed: ProofOnly<Set<Text>>,
 }
-  claim @items == alignment.align(@table.items, @rows, @printed)
-  claim every block in @blocks {
-    block.fields == alignment.align(@table.fields, block.columns, @printed)
-  }
+  claim @items.is_fair(@table.items, @rows, @printed)
+  claim every block in @blocks { block.fields.is_fair(@table.fields, block.columns, @printed) }
 
   // Each row and column is on the sheet of its block, and runs the right way.
   claim are_in_blocks(@rows, @block_indexes, @blocks)
@@ -64,7 +62,7 @@ pub fn TableCopy.new(table: Table, layouts: [Layout], printed: Set<Text>) -> Tab
   for layout in layouts {
     invariant are_in_blocks(rows, block_indexes, blocks)
     invariant every block in blocks {
-      block.fields == alignment.align(table.fields, block.columns, printed)
+      block.fields.is_fair(table.fields, block.columns, printed)
         and (every column in block.columns { is_column_of(block.grid, column) })
         and any each in layouts { each.grid.original == block.grid.original }
     }
@@ -74,7 +72,7 @@ pub fn TableCopy.new(table: Table, layouts: [Layout], printed: Set<Text>) -> Tab
     for body in layout.bodies() {
       invariant are_in_blocks(rows, block_indexes, blocks)
       invariant every block in blocks {
-        block.fields == alignment.align(table.fields, block.columns, printed)
+        block.fields.is_fair(table.fields, block.columns, printed)
           and (every column in block.columns { is_column_of(block.grid, column) })
           and any each in layouts { each.grid.original == block.grid.original }
       }
@@ -218,7 +216,7 @@ spec fn has_no_cell(answer: Answer, found: Match) -> Bool {
   answer.source is none and answer.status == if found is :tied(_) { :tied } else { :missing }
 }
 
-spec fn is_cited(answer: Answer, down: Int, across: Int, is_transposed: Bool) -> Bool {
+pub spec fn is_cited(answer: Answer, down: Int, across: Int, is_transposed: Bool) -> Bool {
   source = answer.source else return false
   if is_transposed {
     source.row == across and source.column == down
@@ -320,7 +318,7 @@ fn TableCopy.adds_up_other_fields(self, block: Block, field: Size, spot: Spot) -
   is_sum and taken_in >= 2 and not totals.mentions_total(@table.fields[field])
 }
 
-fn TableCopy.is_merged(self, row: Size, spot: Spot) -> Bool {
+pub fn TableCopy.is_merged(self, row: Size, spot: Spot) -> Bool {
   @rows.get(row + 1) is some(next)
       and @is_on_same_sheet(row, row + 1)
       and spot.area.has_row(next.row)

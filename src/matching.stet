@@ -89,6 +89,10 @@ pub fn choose(scores: Scores, label: Size) -> Choice {
     }
   }
 
+  claim if result is :tied(lines) {
+    not lines.is_empty() and every line in lines { plausible(scores, label, line) }
+  }
+
   lines = plausible_lines(scores, label)
   if lines.is_empty() { return :missing }
   if lines.size == 1 and not has_rival(scores, label, lines[0]) {

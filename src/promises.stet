@@ -1,0 +1,236 @@
+// The rules in NOTES.md, proved of a school's finished report. Nothing here runs.
+import ./alignment { is_clear_winner, is_contender, looks_like_total }
+import ./asking
+import ./copies { TableCopy }
+import ./counts { Counts }
+import ./fods { Sheet }
+import ./form { Form }
+import ./formulas { Inputs }
+import ./grid { Spot }
+import ./labels
+import ./questions { Questions }
+import ./returns { Entry, Return }
+import ./review { Report, Review }
+
+// What main makes of a file that could be read.
+pub data Outcome { form: Form, file: Text, sheets: List<Sheet>, returned: Return, report: Report }
+
+spec fn Outcome.is_sound(self) -> Bool {
+  @returned.is_of(@form)
+    and returns.is_complete(@form, @report.entries)
+    and @returned.accounts_for(@file, @report.entries)
+    and (every table_copy in @returned.copies {
+      asking.about_labels(@report.questions, table_copy)
+        and every block in table_copy.blocks { @sheets.has(block.grid.original) }
+    })
+    and every entry in @report.entries {
+      asking.about_cell(@report.questions, @form.tables[entry.table], entry)
+    }
+}
+
+spec fn Outcome.has(self, entry: Entry, table_copy: TableCopy) -> Bool {
+  @is_sound()
+    and @report.entries.has(entry)
+    and identical(@returned.copies[entry.table], table_copy)
+}
+
+// So the lemmas below are true of any blank and any file, whatever the other schools wrote.
+pub fn Outcome.of(form: Form, file: Str, sheets: [Sheet], counts: Counts) -> Outcome {
+  claim result.is_sound()
+
+  returned = Return.of(form, file, sheets)
+  review = Review.of(form, returned)
+  spec asked = review.questions
+  report = review.finish(form, counts)
+  proof stays_complete(form, returned.entries, report.entries)
+  prove every index, entry in report.entries {
+    returned.copies[entry.table].accounts_for(file, entry.item, entry.field, entry.answer)
+  } by {
+    stays_accounted_for(returned.copies[entry.table], file, returned.entries[index], counts)
+  }
+
+  prove every table_copy in returned.copies {
+    asking.about_labels(report.questions, table_copy)
+  } by {
+    stays_asked(table_copy, asked, report.questions)
+  }
+
+  Outcome { form, file, sheets, returned, report }
+}
+
+proof fn stays_complete(form: Form, before: [Entry], after: [Entry]) {
+  require returns.is_complete(form, before), after.size == before.size
+  require every index, entry in before {
+    after[index].table == entry.table
+      and after[index].item == entry.item
+      and after[index].field == entry.field
+  }
+
+  claim returns.is_complete(form, after)
+}
+
+proof fn stays_accounted_for(table_copy: TableCopy, file: Str, entry: Entry, counts: Counts) {
+  require table_copy.accounts_for(file, entry.item, entry.field, entry.answer)
+  claim if counts.settle(entry) returns settled {
+    table_copy.accounts_for(file, entry.item, entry.field, settled.answer)
+  }
+}
+
+proof fn stays_asked(table_copy: TableCopy, before: Questions, after: Questions) {
+  require asking.about_labels(before, table_copy), after.includes(before)
+  claim asking.about_labels(after, table_copy)
+}
+
+// Rules 1 and 3: a value is the text of the cited cell, and a blank is cited where nothing is.
+pub proof fn citations_are_true(outcome: Outcome, entry: Entry) {
+  require outcome.is_sound(), outcome.report.entries.has(entry)
+  claim if entry.answer.source is not none {
+    any sheet in outcome.sheets { entry.answer.is_true_to(outcome.file, sheet) }
+  }
+}
+
+// The entry's item was matched to this row, and its field to this column of the row's block.
+spec fn is_matched(table_copy: TableCopy, entry: Entry, row: Size, column: Size) -> Bool {
+  row < table_copy.rows.size
+    and table_copy.items.matches.get(entry.item)?.line() == row
+    and column < table_copy.block_of(row).columns.size
+    and table_copy.block_of(row).fields.matches.get(entry.field)?.line() == column
+}
+
+// A cited cell is where a row and a column cross, whose labels are cells of that same sheet.
+pub proof fn cells_lie_under_their_labels(outcome: Outcome, entry: Entry, table_copy: TableCopy) {
+  require outcome.has(entry, table_copy), entry.answer.source is not none
+  claim any row in 0..table_copy.rows.size {
+    block = table_copy.block_of(row)
+    any column in 0..block.columns.size {
+      (down, across) = (table_copy.rows[row], block.columns[column])
+      is_matched(table_copy, entry, row, column)
+        and entry.answer.is_true_to(outcome.file, block.grid.original)
+        and copies.is_cited(entry.answer, down.row, across.row, block.grid.is_transposed)
+        and block.has_row(down)
+        and copies.is_column_of(block.grid, across)
+    }
+  }
+}
+
+// Both labels are surely ours, and nothing that we printed beside the item was found changed.
+pub proof fn nothing_collected_is_a_guess(
+  outcome: Outcome,
+  entry: Entry,
+  table_copy: TableCopy,
+  row: Size,
+  column: Size,
+) {
+  require outcome.has(entry, table_copy), is_matched(table_copy, entry, row, column)
+  require entry.answer.status is :collected
+
+  spec table = outcome.form.tables[entry.table]
+  claim labels.likeness(table.items[entry.item], table_copy.rows[row].label).is_sure
+  claim labels.likeness(
+    table.fields[entry.field],
+    table_copy.block_of(row).columns[column].label,
+  ).is_sure
+  claim table_copy.changes(entry.item).is_empty()
+}
+
+// Rule 2. A line that looks like a total isn't even a guess, unless it surely has our label. If a
+// row with our label is still taken for a subtotal, it gives no value.
+pub proof fn subtotals_give_no_value(
+  outcome: Outcome,
+  entry: Entry,
+  table_copy: TableCopy,
+  row: Size,
+  column: Size,
+) {
+  require outcome.has(entry, table_copy), is_matched(table_copy, entry, row, column)
+
+  spec table = outcome.form.tables[entry.table]
+  spec block = table_copy.block_of(row)
+  claim if looks_like_total(table_copy.rows, row) {
+    labels.likeness(table.items[entry.item], table_copy.rows[row].label).is_sure
+  }
+
+  claim if looks_like_total(block.columns, column) {
+    labels.likeness(table.fields[entry.field], block.columns[column].label).is_sure
+  }
+
+  claim if table_copy.is_subtotal(row) { entry.answer.value is none }
+
+  // However it's labelled, a formula that reaches into another row is never collected.
+  claim if entry.answer.status is :collected {
+    block.grid.at(table_copy.rows[row].row, block.columns[column].row) is some(spot)
+      and copies.keeps_to_its_row(spot)
+  }
+}
+
+// Rule 4, for rows.
+pub proof fn rival_rows_are_asked_about(
+  outcome: Outcome,
+  entry: Entry,
+  table_copy: TableCopy,
+  a: Size,
+  b: Size,
+) {
+  require outcome.has(entry, table_copy), a != b
+
+  spec items = outcome.form.tables[entry.table].items
+
+  require is_contender(items, table_copy.rows, table_copy.printed, entry.item, a)
+  require is_contender(items, table_copy.rows, table_copy.printed, entry.item, b)
+
+  claim entry.answer.status is :tied and entry.answer.value is none
+  claim asking.about_tie(outcome.report.questions, items[entry.item].text)
+}
+
+// Rule 4, for the columns above the item's row.
+pub proof fn rival_columns_are_asked_about(
+  outcome: Outcome,
+  entry: Entry,
+  table_copy: TableCopy,
+  row: Size,
+  a: Size,
+  b: Size,
+) {
+  require outcome.has(entry, table_copy), a != b
+  require row < table_copy.rows.size, table_copy.items.matches.get(entry.item)?.line() == row
+
+  spec fields = outcome.form.tables[entry.table].fields
+
+  require is_contender(fields, table_copy.block_of(row).columns, table_copy.printed, entry.field, a)
+  require is_contender(fields, table_copy.block_of(row).columns, table_copy.printed, entry.field, b)
+
+  claim entry.answer.status is :tied and entry.answer.value is none
+  claim asking.about_tie(outcome.report.questions, fields[entry.field].text)
+}
+
+// So the rules above aren't kept by collecting nothing.
+pub proof fn a_plain_number_is_collected(
+  outcome: Outcome,
+  entry: Entry,
+  table_copy: TableCopy,
+  row: Size,
+  column: Size,
+  spot: Spot,
+) {
+  require outcome.has(entry, table_copy)
+
+  spec table = outcome.form.tables[entry.table]
+
+  require is_clear_winner(table.items, table_copy.rows, entry.item, row)
+
+  spec block = table_copy.block_of(row)
+
+  require is_clear_winner(table.fields, block.columns, entry.field, column)
+  require block.grid.at(table_copy.rows[row].row, block.columns[column].row) == spot
+  require spot.cell.kind is :number, spot.is_filled(), spot.inputs == Inputs {}
+  require table_copy.changes(entry.item).is_empty()
+  require not table_copy.is_merged(row, spot), not table_copy.is_subtotal(row)
+
+  claim entry.answer.status is :collected
+}
+
+// Rule 6. Only an optional answer may go unmentioned, and only if it's blank or wasn't found.
+pub proof fn every_answer_is_collected_or_asked_about(outcome: Outcome, entry: Entry) {
+  require outcome.is_sound(), outcome.report.entries.has(entry)
+  claim asking.about_answer(outcome.report.questions, outcome.form.tables[entry.table], entry)
+}
