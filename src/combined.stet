@@ -44,23 +44,47 @@ pub fn Combined.new() -> Combined {
   Combined { writer }
 }
 
-pub fn Combined.add(edit self, form: Form, school: Str, entries: [Entry]) {
-  for entry in entries {
-    table = form.tables[entry.table]
-    found = finding(entry.answer)
-    @writer.write_row([
-      school,
-      table.sheet,
-      table.items[entry.item].text,
-      table.fields[entry.field].text,
-      found.value,
-      found.unconfirmed,
-      found.status,
-      found.file,
-      found.sheet,
-      found.cell,
-    ])
+fn row(form: Form, school: Str, entry: Entry) -> List<Text> {
+  claim result.size == 10 and result[0] == school and result[6] == entry.answer.status.text
+  claim form.tables.get(entry.table) is some(table)
+    and result[1] == table.sheet
+    and table.items.get(entry.item)?.text == result[2]
+    and table.fields.get(entry.field)?.text == result[3]
+
+  // The column that's added up has what was collected, and nothing else.
+  claim result[4] == if entry.answer.status is :collected { entry.answer.value else "" } else { "" }
+  claim result[5] == finding(entry.answer).unconfirmed
+  claim if entry.answer.source is some(source) {
+    result[7] == source.file
+      and result[8] == source.sheet
+      and result[9] == areas.address(source.row, source.column)
   }
+
+  table = form.tables[entry.table]
+  found = finding(entry.answer)
+  [
+    school,
+    table.sheet,
+    table.items[entry.item].text,
+    table.fields[entry.field].text,
+    found.value,
+    found.unconfirmed,
+    found.status,
+    found.file,
+    found.sheet,
+    found.cell,
+  ]
+}
+
+pub fn Combined.add(edit self, form: Form, school: Str, entries: [Entry]) {
+  // Each entry is written once, in order.
+  claim csv.Writer.write_row.calls.size == entries.size
+  claim before csv.Writer.write_row(_, cells) {
+    entries.get(csv.Writer.write_row.calls.size) is some(entry)
+      and cells == row(form, school, entry)
+  }
+
+  for entry in entries { @writer.write_row(row(form, school, entry)) }
 }
 
 // Excel needs the byte-order mark to read UTF-8.

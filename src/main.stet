@@ -81,26 +81,61 @@ fn tally(form: Form, school: Str, entries: [Entry], questions: Questions) -> Tex
   "{school}: {collected} of {required.size} collected, {asked}"
 }
 
-// Returns whether every returned file could be read.
-fn run(options: Options) -> Bool {
-  names = name_schools(options.returned)
-  form = read_form(options.blank)
-  var reviews = List<Review>(), is_complete = true
-  for file in options.returned {
-    document = read_document(file)
-    reviewed = Review.of(form, Return.of(form, file.text(), Fods.parse(document))) catch e {
-      warn("{file.text()}: {e.reason}")
-      is_complete = false
-      Review.of_unreadable(form, e.reason)
-    }
-
-    reviews.push(reviewed)
+fn review_file(form: Form, file: cli.File) -> Review {
+  claim before Fods.parse(document) {
+    last read_document(file) returned bytes and bytes == document
   }
+
+  claim if succeeds and result.is_readable {
+    last Fods.parse returned sheets
+      and identical(result, Review.of(form, Return.of(form, file.text(), sheets)))
+  }
+
+  claim if succeeds and not result.is_readable {
+    last Review.of_unreadable(form, _) returned unread and identical(result, unread)
+  }
+
+  document = read_document(file)
+  Review.of(form, Return.of(form, file.text(), Fods.parse(document))) catch e {
+    warn("{file.text()}: {e.reason}")
+    Review.of_unreadable(form, e.reason)
+  }
+}
+
+data Results { outputs: List<Output>, summary: List<Text> }
+
+// Each school's rows and letter are those of its own review, settled by the counts of them all.
+fn gather(form: Form, names: [Text], take reviews: List<Review>) -> Results {
+  claim Combined.add.calls.size == (old reviews).size
+  claim before Combined.add(_, _, school, entries) {
+    index = Combined.add.calls.size
+    names.get(index) == school
+      and (old reviews).get(index) is some(reviewed)
+      and entries == reviewed.finish(form, Counts.of(form, old reviews)).entries
+  }
+
+  claim result.outputs.size == (old reviews).size + 1
+  claim every index, reviewed in old reviews {
+    names.get(index) is some(school)
+      and result.outputs[index].name == "questions/{school}.txt"
+      and result.outputs[index].text
+        == reviewed.finish(form, Counts.of(form, old reviews)).questions.letter(school)
+  }
+
+  claim last Combined.into_text returned text
+    and result.outputs.last() == Output { name: "combined.csv", text }
 
   counts = Counts.of(form, reviews)
   var table = Combined.new(), outputs = List<Output>()
   var summary = form.tables.map(each => describe(each))
   for index, reviewed in take reviews {
+    invariant Combined.add.calls.size == index and outputs.size == index
+    invariant every at, done in (old reviews)[..index] {
+      names.get(at) is some(school)
+        and outputs[at].name == "questions/{school}.txt"
+        and outputs[at].text == done.finish(form, counts).questions.letter(school)
+    }
+
     school = names[index]
     Report { entries, questions } = reviewed.finish(form, counts)
     table.add(form, school, entries)
@@ -109,8 +144,32 @@ fn run(options: Options) -> Bool {
   }
 
   outputs.push(Output { name: "combined.csv", text: table.into_text() })
-  save(options.out, outputs)
-  for line in summary { Console.print(printf.replace_control_chars(line)) }
+  Results { outputs, summary }
+}
+
+// Returns whether every returned file could be read.
+fn run(options: Options) -> Bool {
+  // What's saved is gathered from one review of each file, in the order of the schools' names.
+  claim before save(_, outputs) { last gather returned results and results.outputs == outputs }
+  claim before gather(form, names, reviews) {
+    (last name_schools(options.returned) returned named and named == names)
+      and (last read_form(options.blank) returned blank and identical(blank, form))
+      and reviews.size == options.returned.size
+      and every index, file in options.returned {
+        any review_file(used, given) returned reviewed {
+          identical(used, form) and identical(given, file) and identical(reviewed, reviews[index])
+        }
+      }
+  }
+
+  names = name_schools(options.returned)
+  form = read_form(options.blank)
+  var reviews = List<Review>()
+  for file in options.returned { reviews.push(review_file(form, file)) }
+  is_complete = reviews.all(each => each.is_readable)
+  results = gather(form, names, reviews)
+  save(options.out, results.outputs)
+  for line in results.summary { Console.print(printf.replace_control_chars(line)) }
   is_complete
 }
 

@@ -17,6 +17,7 @@ const quoted_values = 4
 
 // Its answers can't be judged until every school is in, so it keeps those, but not the sheets.
 pub type Review {
+  pub readonly is_readable: Bool = true,
   names_sheets: Bool,
   pub readonly entries: List<Entry>,
   pub readonly questions: Questions = Questions {},
@@ -26,14 +27,14 @@ pub data Report { entries: List<Entry>, questions: Questions }
 
 // Asks about the school's sheets, rows and columns.
 pub fn Review.of(form: Form, returned: Return) -> Review {
-  claim result.entries == returned.entries
+  claim result.is_readable and result.entries == returned.entries
   claim every table_copy in returned.copies { asking.about_labels(result.questions, table_copy) }
 
   var review = Review { names_sheets: returned.sheet_count > 1, entries: returned.entries }
 
   for sheet in returned.unread_sheets { review.questions.ask(:unread_sheet, quoted(sheet)) }
   for index, table_copy in returned.copies {
-    invariant review.entries == returned.entries
+    invariant review.is_readable and review.entries == returned.entries
     invariant every done in returned.copies[..index] { asking.about_labels(review.questions, done) }
 
     review.check_labels(form, table_copy)
@@ -43,11 +44,12 @@ pub fn Review.of(form: Form, returned: Return) -> Review {
 }
 
 pub fn Review.of_unreadable(form: Form, reason: Str) -> Review {
-  claim returns.is_complete(form, result.entries)
+  claim not result.is_readable and returns.is_complete(form, result.entries)
   claim every entry in result.entries { entry.answer.status is :unreadable }
   claim any question in result.questions.asked { question.topic is :unreadable }
 
   Review {
+    is_readable: false,
     names_sheets: false,
     entries: returns.unreadable_entries(form),
     questions: Questions.about_unreadable(reason),
@@ -101,7 +103,9 @@ fn Review.cite_line(self, sheet: Str, line: Line, is_column: Bool) -> Text {
 
 // It has the same answers, and all the questions that it had.
 spec fn Review.extends(self, earlier: Review) -> Bool {
-  @entries == earlier.entries and @questions.includes(earlier.questions)
+  @is_readable == earlier.is_readable
+    and @entries == earlier.entries
+    and @questions.includes(earlier.questions)
 }
 
 fn Review.check_labels(edit self, form: Form, table_copy: TableCopy) {
