@@ -72,6 +72,7 @@ pub spec fn about_fields(questions: Questions, table: Table, block: Block) -> Bo
 
 // Every label that wasn't surely found is asked about, unless it could be left out.
 pub spec fn about_labels(questions: Questions, table_copy: TableCopy) -> Bool {
+  opaque
   if table_copy.blocks.is_empty() { return about_lost_table(questions, table_copy.table) }
   about_items(questions, table_copy)
     and every block in table_copy.blocks { about_fields(questions, table_copy.table, block) }
@@ -79,6 +80,7 @@ pub spec fn about_labels(questions: Questions, table_copy: TableCopy) -> Bool {
 
 // A cell that was found, but wasn't collected for what it holds, is named along with its address.
 pub spec fn about_cell(questions: Questions, table: Table, entry: Entry) -> Bool {
+  opaque
   source = entry.answer.source else return true
   item = table.items.get(entry.item) else return false
   field = table.fields.get(entry.field) else return false

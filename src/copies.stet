@@ -179,6 +179,7 @@ pub spec fn TableCopy.accounts_for(
   field: Size,
   answer: Answer,
 ) -> Bool {
+  opaque
   row_match = @items.matches.get(item) else return false
   row = row_match.line() else return has_no_cell(answer, row_match)
   if row >= @rows.size { return false }

@@ -21,6 +21,7 @@ pub data Return {
 
 // There's an entry for each answer that the blank asks for, in the blank's order, and no other.
 pub spec fn is_complete(form: Form, entries: [Entry]) -> Bool {
+  opaque
   (every entry in entries { form.asks(entry.table, entry.item, entry.field) })
     and is_in_order(entries)
     and every table, asked in form.tables {

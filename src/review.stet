@@ -58,6 +58,7 @@ pub fn Review.of_unreadable(form: Form, reason: Str) -> Review {
 
 // Settles the school's answers by the whole run's counts, and asks about them.
 pub fn Review.finish(take self, form: Form, counts: Counts) -> Report {
+  claim every entry in old @entries { counts.settle(entry) returns _ }
   claim result.entries == (old @entries).map(entry => counts.settle(entry))
   claim result.questions.includes(old @questions)
   claim every entry in result.entries {
