@@ -291,12 +291,7 @@ fn guesses_by_position(matches: [Match], lines: [Line], roles: [Role]) -> List<(
       between = List.filled_by(below - above - 1, offset => Size(above + 1 + offset))
       unknown = between.filter(index => roles[index] is :other and could_be_renamed(lines[index]))
       if unknown.size == gap.size and not between.any(index => used.has(index)) {
-        prove every index in unknown { roles[index] is :other and not used.has(index) }
-        for at, missing in gap {
-          invariant every guess in guesses { is_free(matches, roles, guess) }
-
-          guesses.push((missing, unknown[at]))
-        }
+        for at, missing in gap { guesses.push((missing, unknown[at])) }
       }
     }
 

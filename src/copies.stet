@@ -61,16 +61,10 @@ pub fn TableCopy.new(table: Table, layouts: [Layout], printed: Set<Text>) -> Tab
   var blocks = List<Block>(), rows = List<Line>(), block_indexes = List<Size>()
   for layout in layouts {
     invariant are_in_blocks(rows, block_indexes, blocks)
-    invariant every block in blocks {
-      block.fields.is_fair(table.fields, block.columns, printed)
-        and (every column in block.columns { is_column_of(block.grid, column) })
-        and any each in layouts { each.grid.original == block.grid.original }
-    }
 
     grid = Frozen.of(layout.grid)
     transposed = layout.grid.transposed()
     for body in layout.bodies() {
-      invariant are_in_blocks(rows, block_indexes, blocks)
       invariant every block in blocks {
         block.fields.is_fair(table.fields, block.columns, printed)
           and (every column in block.columns { is_column_of(block.grid, column) })
@@ -134,8 +128,6 @@ fn share_split_headings(edit columns: [Line], row_below: Int) {
   claim is_relabelled(old columns, columns)
 
   for index in 1..columns.size {
-    invariant is_relabelled(old columns, columns)
-
     is_adjacent = columns[index].row == columns[index - 1].row + 1
     is_split = columns[index - 1..index + 1].all(column => {
       column.spots.first() is some(top) and top.column() == row_below
@@ -153,8 +145,6 @@ fn name_unheaded_columns(edit columns: [Line], table: Table, label_column: Int) 
 
   var unfound = copy table.unheaded
   for edit column in columns {
-    invariant is_relabelled(old columns, columns)
-
     if column.row > label_column or column.heading?.row() == column.row { continue }
     at = unfound.find_where(field => {
       printed = table.printed_under(field)

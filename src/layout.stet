@@ -63,7 +63,6 @@ fn locate_on(form: Form, sheet: Sheet) -> Layout? {
     ]
 
     found = both_ways.filter_map(each => each)
-    prove every layout in found { layout.grid.original == sheet }
     if found.min_by(layout => -(layout.item_score + layout.heading_score)) is some(best) {
       layouts.push(best)
     }
@@ -72,10 +71,8 @@ fn locate_on(form: Form, sheet: Sheet) -> Layout? {
   // Tables with much the same items, as for two terms, can only be told apart by the sheet's name.
   best_score = try layouts.map(layout => layout.item_score).max()
   layouts.retain(layout => 2 * layout.item_score > best_score)
-  prove every layout in layouts { layout.grid.original == sheet }
   best_name = try layouts.map(layout => name_score(form, layout)).max()
   layouts.retain(layout => name_score(form, layout) == best_name)
-  prove every layout in layouts { layout.grid.original == sheet }
   if layouts.size == 1 { layouts.pop() } else { none }
 }
 

@@ -33,10 +33,6 @@ pub fn within(grid: Grid, bounds: Area, label_column: Int) -> List<Line> {
       grid.original.cells.has(above.cell) and is_in_place(above, grid.is_transposed)
     }
 
-    invariant every line in found {
-      line.lies_in(grid.original, grid.is_transposed) and line.goes_by_heading()
-    }
-
     // A label that's merged down over several rows is the label of each.
     if heading is some(above) and not above.area.has_row(row) { heading = none }
     if grid.at(row, label_column) is some(own) and own.is_filled() { heading = own }

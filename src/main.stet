@@ -129,13 +129,6 @@ fn gather(form: Form, names: [Text], take reviews: List<Review>) -> Results {
   var table = Combined.new(), outputs = List<Output>()
   var summary = form.tables.map(each => describe(each))
   for index, reviewed in take reviews {
-    invariant Combined.add.calls.size == index and outputs.size == index
-    invariant every at, done in (old reviews)[..index] {
-      names.get(at) is some(school)
-        and outputs[at].name == "questions/{school}.txt"
-        and outputs[at].text == done.finish(form, counts).questions.letter(school)
-    }
-
     school = names[index]
     Report { entries, questions } = reviewed.finish(form, counts)
     table.add(form, school, entries)

@@ -42,12 +42,7 @@ pub fn Outcome.of(form: Form, file: Str, sheets: [Sheet], counts: Counts) -> Out
   review = Review.of(form, returned)
   spec asked = review.questions
   report = review.finish(form, counts)
-  prove every index, entry in returned.entries { report.entries[index] == counts.settle(entry) }
   proof stays_complete(form, returned.entries, report.entries)
-  prove every entry in report.entries { form.asks(entry.table, entry.item, entry.field) }
-  prove every entry in report.entries {
-    asking.about_cell(report.questions, form.tables[entry.table], entry)
-  }
 
   prove every index, entry in report.entries {
     returned.copies[entry.table].accounts_for(file, entry.item, entry.field, entry.answer)

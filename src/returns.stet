@@ -121,22 +121,9 @@ fn entries_for(form: Form, answer: fn(Size, Size, Size) -> Answer) -> List<Entry
 
   var entries = List<Entry>()
   for table, asked in form.tables {
-    invariant is_complete_before(form, entries, table, 0, 0)
-    invariant every entry in entries {
-      entry.answer == answer(entry.table, entry.item, entry.field)
-    }
-
     for item, slots in asked.slots {
-      invariant is_complete_before(form, entries, table, item, 0)
-      invariant every entry in entries {
-        entry.answer == answer(entry.table, entry.item, entry.field)
-      }
-
       for field, slot in slots {
         invariant is_complete_before(form, entries, table, item, field)
-        invariant every entry in entries {
-          entry.answer == answer(entry.table, entry.item, entry.field)
-        }
 
         if slot.is_asked() {
           entries.push(Entry { table, item, field, answer: answer(table, item, field) })

@@ -34,7 +34,6 @@ pub fn Review.of(form: Form, returned: Return) -> Review {
 
   for sheet in returned.unread_sheets { review.questions.ask(:unread_sheet, quoted(sheet)) }
   for index, table_copy in returned.copies {
-    invariant review.is_readable and review.entries == returned.entries
     invariant every done in returned.copies[..index] { asking.about_labels(review.questions, done) }
 
     review.check_labels(form, table_copy)
@@ -69,7 +68,6 @@ pub fn Review.finish(take self, form: Form, counts: Counts) -> Report {
 
   entries = @entries.map(entry => counts.settle(entry))
   for index, table in form.tables {
-    invariant @extends(old self)
     invariant every entry in entries {
       if entry.table < index and form.asks(entry.table, entry.item, entry.field) {
         asking.about_cell(@questions, form.tables[entry.table], entry)
@@ -235,8 +233,6 @@ fn Review.check_leftovers(
   claim @extends(old self)
 
   for (index, role) in alignment.leftovers {
-    invariant @extends(old self)
-
     line = lines[index]
     is_ours = line.heading is none or form.texts.has(line.label.text)
     if is_ours and line.spots.all(spot => form.prints(spot.cell)) { continue }
@@ -276,7 +272,6 @@ fn Review.check_answers(edit self, table: Table, entries: [Entry]) {
   }
 
   for field in 0..table.fields.size {
-    invariant @extends(old self)
     invariant every entry in entries {
       entry.field >= field
         or entry.item >= table.items.size
