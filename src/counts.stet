@@ -75,6 +75,7 @@ pub fn Counts.settle(self, entry: Entry) -> Entry {
   // Only numbers reach the column that's added up, and no number is kept from it.
   claim if @has_field_of(entry) and result.answer.status is :collected { entry.answer.is_number }
   claim if entry.answer.is_number or not @has_field_of(entry) { result == entry }
+  claim if @has_field_of(entry) { result.answer == entry.answer.as_count() }
   claim result.table == entry.table and result.item == entry.item and result.field == entry.field
   claim result.answer.value == entry.answer.value and result.answer.source == entry.answer.source
   claim if result.answer.status is :collected { entry.answer.status is :collected }

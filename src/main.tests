@@ -339,6 +339,8 @@ fn letter_to(school: Str) -> List<Text> {
   cases.sorted()
 }
 
+// The parameter only makes it run many times. The district is drawn by Sim, which shrinks a
+// failure.
 test "a generated district's table and letters are exactly right" (_seed: u8) with scenarios {
   tables = districts.draw_tables()
   blank = districts.draw_blank(tables)

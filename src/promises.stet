@@ -34,7 +34,8 @@ spec fn Outcome.has(self, entry: Entry, table_copy: TableCopy) -> Bool {
     and identical(@returned.copies[entry.table], table_copy)
 }
 
-// So the lemmas below are true of any blank and any file, whatever the other schools wrote.
+// It takes main's steps, so the lemmas below hold for any blank and any file, whatever the other
+// schools wrote.
 pub fn Outcome.of(form: Form, file: Str, sheets: [Sheet], counts: Counts) -> Outcome {
   claim result.is_sound()
 

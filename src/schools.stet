@@ -42,3 +42,11 @@ expect names(["in/Lincoln.fods", "St. Mary.fods", "oak"]) == ["Lincoln", "St. Ma
 expect names(["in/oak/count.fods", "in/elm/Count.fods"]) == ["oak-count", "elm-Count"]
 expect clash(names(["in/oak.fods", "elm.fods", "./in/oak.fods"])) == (0, 2)
 expect clash(["oak", "elm"]) is none
+
+type Part = oak | elm | count
+
+test "a school's name doesn't depend on the order of the files" (drawn: List<(Part, Part)>) {
+  paths = drawn.map(((parent, name)) => "{parent.name}/{name.name}.fods")
+  expect names(paths.reversed()) == names(paths).reversed()
+  expect (clash(names(paths.reversed())) is none) == (clash(names(paths)) is none)
+}
