@@ -10,6 +10,8 @@
   "Copy paper" plus "Art paper" just above it, rules 2 and 8 clash. Here the school is asked.
 - **Does a category that a school types beside one item carry down to those below?** Here it doesn't,
   unless its cell is merged down over them.
+- **Is a field a subtotal if it's typed as the sum of the fields beside it?** Here it's collected, even
+  as "Paper" after "Copy paper" and "Art paper". Only a formula there, or an item's row, is withheld.
 
 ## Rules that must always hold
 1. Every collected value names the file, sheet and cell it came from, and is what that cell holds.
