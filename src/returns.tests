@@ -161,3 +161,11 @@ test "two columns of categories may share one heading, or have none" {
     expect answers(filled, blank) == "1 D2, 2 D3 doubtful_match, 4 D4"
   }
 }
+
+test "a count beside a second list isn't given to the first list's item" {
+  unread = "missing, missing, missing, missing"
+  expect answers("Item | On hand | | Item | To order\nPens | 4 | | Glue | 6\nGlue | 9") == unread
+  expect answers("Item | On hand | Item | To order\nPens | 4 | Easels | 6\nGlue | 9") == unread
+  expect answers("Item | Pens | Glue\nOn hand | 4 | 9\n\nItem | Glue | Pens\nTo order | 6 | 1")
+    == unread
+}
