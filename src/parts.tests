@@ -1,0 +1,73 @@
+// Tries tables that are written in several parts. Each count tells which item and field it's really
+// for, so one that's collected for any other shows up.
+import ./form { Form }
+import ./returns { Return }
+import ./samples
+
+// The last two are the school's own.
+const items: List<Text> = ["Pens", "Paper", "Copy paper", "Art paper", "Easels", "Yarn"]
+const fields: List<Text> = ["On hand", "To order"]
+
+fn count(item: Int, field: Int) -> Text { "{3.pow(item) * 10 + field}" }
+
+fn blank() -> Form {
+  Form.of([samples.sheet("Count", "Item | {fields.join(" | ")}\n{items[..4].join("\n")}")])
+}
+
+// Returns how many counts were collected, having checked each.
+fn collect(form: Form, rows: [List<Text>], is_transposed: Bool) -> Int {
+  sheet = samples.sheet("Mine", samples.picture(rows, is_transposed))
+  collected =
+    Return.of(form, "oak.fods", [sheet]).entries.filter(entry => entry.answer.status is :collected)
+  for entry in collected { expect entry.answer.value == count(entry.item, entry.field) }
+  collected.size
+}
+
+type Item = Int where 0 <= it < 6
+type Items = List<Item> where 1 <= it.size <= 6
+
+fn half_row(item: Item?, field: Int) -> List<Text> {
+  if item is some(at) { [items[at], count(at, field)] } else { ["", ""] }
+}
+
+test "with two lists side by side, no count goes to another item" (
+  drawn: [Items; 2],
+  has_other_corner: Bool,
+  has_gap: Bool,
+  is_transposed: Bool,
+) {
+  lists = drawn[..].map(list => Set.of(list).keys())
+
+  // With none of our items and another heading, a list is just like a column of remarks.
+  is_known = lists.all(list => list.any(item => item < 4))
+  corner = if has_other_corner and is_known { "Supply" } else { "Item" }
+  var rows: List<List<Text>> = [["Item", fields[0], "", corner, fields[1]]]
+  for at in 0..max(lists[0].size, lists[1].size) {
+    rows.push(half_row(lists[0].get(at), 0) + [""] + half_row(lists[1].get(at), 1))
+  }
+
+  if not has_gap {
+    for edit row in rows { row.remove(2) }
+  }
+
+  collected = collect(blank(), rows, is_transposed)
+  if lists[0] == lists[1] and lists[0].count(item => item < 4) >= 2 {
+    expect collected == 2 * lists[0].count(item => item < 4)
+  }
+}
+
+// Its heading, and what's beside each item.
+table Aside   | text: Str {
+  category    | "Kind,Office,Paper,Paper,Paper"
+  description | "Description,Blue pens,Lined paper,White paper,For painting"
+  code        | "Item #,PEN-1,PAP-1,PAP-2,PAP-3"
+  same_names  | "Item,Pens,Paper,Copy paper,Art paper"
+}
+
+test "another column of words isn't a second list, even if it names an item" {
+  (aside, column) = (each(Aside.all).text.split(',').list(), each(0, 1, 3))
+  var rows: List<List<Text>> = [["Item"] + fields]
+  for item in 0..4 { rows.push([items[item], count(item, 0), count(item, 1)]) }
+  for index, edit row in rows { row.insert(column, aside[index]) }
+  expect collect(blank(), rows, each(false, true)) == 8
+}
