@@ -5,6 +5,7 @@ import ./fods { Sheet }
 import ./form { Form, Table }
 import ./grid { Grid, Spot }
 import ./labels { Label, Likeness }
+import ./lines
 
 pub data Layout {
   table: Size,  // Which of the blank's tables this is.
@@ -52,11 +53,12 @@ fn locate_on(form: Form, sheet: Sheet) -> Layout? {
 
   upright = Grid.of(sheet)
   transposed = upright.transposed()
+  likenesses = form.tables.map(table => item_likenesses(table, sheet))
   var layouts = List<Layout>()
   for index, table in form.tables {
     invariant every layout in layouts { layout.grid.original == sheet }
 
-    items = item_likenesses(table, sheet)
+    items = likenesses[index]
     both_ways = [
       find_layout(index, table, items, upright, transposed),
       find_layout(index, table, items, transposed, upright),
@@ -73,7 +75,12 @@ fn locate_on(form: Form, sheet: Sheet) -> Layout? {
   layouts.retain(layout => 2 * layout.item_score > best_score)
   best_name = try layouts.map(layout => name_score(form, layout)).max()
   layouts.retain(layout => name_score(form, layout) == best_name)
-  if layouts.size == 1 { layouts.pop() } else { none }
+  if layouts.size > 1 { return none }
+
+  // This comes last, or a worse reading of the same sheet would be taken instead.
+  layout = try layouts.pop()
+  (table, items) = (form.tables[layout.table], likenesses[layout.table])
+  if has_second_list(table, items, layout) { none } else { layout }
 }
 
 fn name_score(form: Form, layout: Layout) -> Int {
@@ -131,9 +138,7 @@ fn find_layout(
   spots = headings(grid, heading_row, label_column)
   score = heading_score(table, spots)
   is_recognized = (first_sure is not none and score > 0) or 2 * alike.size >= table.items.size
-  if not is_recognized or has_items_beside(table, items, columns, label_column, heading_row) {
-    return none
-  }
+  if not is_recognized { return none }
 
   required = table.fields_where(field => table.requires(field))
   Layout {
@@ -165,27 +170,57 @@ fn heading_score(table: Table, spots: [Spot]) -> Int {
 }
 
 // With two lists side by side, a heading might belong to the other list's items.
-fn has_items_beside(
-  table: Table,
-  items: Map<Text, Likeness>,
-  columns: Grid,
-  label_column: Int,
-  heading_row: Int,
-) -> Bool {
-  listed = Set.of(columns.rows[label_column].map(spot => spot.cell.text))
+fn has_second_list(table: Table, items: Map<Text, Likeness>, layout: Layout) -> Bool {
+  columns = layout.grid.transposed()
+  listed = Set.of(columns.rows[layout.label_column].map(spot => spot.cell.text))
 
   // One of the district's own categories or units may have the name of an item.
   printed = List
     .filled_by(table.fields.size, field => table.printed_under(field).keys())
     .flat_map(texts => texts.map(text => Label(text)))
 
-  columns.rows.any((_, spots) => spots.any(spot => {
-    is_item = spot.cell.kind is :words and items[spot.cell.text].is_sure
-    is_item
-      and spot.column() > heading_row
-      and not listed.has(spot.cell.text)
-      and not best_likeness(printed, spot.cell.text).is_sure
-  }))
+  layout.bodies().any(body => {
+    rows = lines.within(layout.grid, body, layout.label_column)
+    items_beside = rows.flat_map(row => row.spots.filter(spot => {
+      is_item = spot.cell.kind is :words and items[spot.cell.text].is_sure
+      is_item and not best_likeness(printed, spot.cell.text).is_sure
+    }))
+
+    if items_beside.any(spot => not listed.has(spot.cell.text)) { return true }
+
+    // The names may be repeated, so long as they agree row for row.
+    with_items = Set.of(items_beside.map(spot => spot.column()))
+    repeats = columns.rows.keys().filter(column => {
+      has_same_heading(layout, body.top - 1, column)
+        or (with_items.has(column) and has_own_field(table, layout, body.top - 1, column))
+    })
+
+    rows.any(row => row.spots.any(spot => {
+      repeats.has(spot.column()) and not labels.likeness(row.label, Label(spot.cell.text)).is_sure
+    }))
+  })
+}
+
+// Whether a column is headed just as the names are. "Item #" is too different from "Item".
+fn has_same_heading(layout: Layout, heading_row: Int, column: Int) -> Bool {
+  corner = layout.grid.at(heading_row, layout.label_column) else return false
+  heading = layout.grid.at(heading_row, column) else return false
+  heading.cell.text.equals_no_case_ascii(corner.cell.text)
+}
+
+// Whether a column stands apart from the names, and one of our fields could be read as going with
+// it.
+fn has_own_field(table: Table, layout: Layout, heading_row: Int, column: Int) -> Bool {
+  names = layout.label_column
+  all = headings(layout.grid, heading_row, names)
+  fields = all
+    .filter(spot => best_likeness(table.fields, spot.cell.text) is not :unlike)
+    .map(spot => spot.column())
+
+  is_apart = all.any(spot => min(column, names) < spot.column() < max(column, names))
+  is_apart
+    and not fields.has(column)
+    and fields.any(field => column < field and (names < column or field < names))
 }
 
 fn repeats_headings(
