@@ -169,3 +169,22 @@ test "a count beside a second list isn't given to the first list's item" {
   expect answers("Item | Pens | Glue\nOn hand | 4 | 9\n\nItem | Glue | Pens\nTo order | 6 | 1")
     == unread
 }
+
+test "counts go by the headings that are nearest above them" {
+  top = "Item | On hand | To order\nPens | 1 | 2"
+  expect answers("{top}\nArt room | Need | Have\nGlue | 30 | 4")
+    == "1 B2, 2 C2, 4 C4 doubtful_match, 30 B4 doubtful_match"
+
+  swapped = "1 B2, 2 C2, 4 C4, 30 B4"
+  expect answers("{top}\nArt room | To order | On hand | 2026\nGlue | 30 | 4 | 9") == swapped
+  expect answers("{top}\nPens | To order | On hand\nGlue | 30 | 4") == swapped
+  expect answers(
+    "{top}\nArt room | To order | On hand\nGlue | 30 | 4",
+    "Item | Code | Unit | Size | On hand | To order\nPens | A1 | box | M\nGlue | A2 | each | L",
+  ) == swapped
+}
+
+test "an added item whose answer reads like a heading doesn't start a new table" {
+  expect answers("Item | On hand | To order\nPens | 1 | 2\nClay | to order\nGlue | 30 | 4")
+    == "1 B2, 2 C2, 30 B4, 4 C4"
+}
