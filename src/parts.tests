@@ -19,7 +19,11 @@ fn collect(form: Form, rows: [List<Text>], is_transposed: Bool) -> Int {
   sheet = samples.sheet("Mine", samples.picture(rows, is_transposed))
   collected =
     Return.of(form, "oak.fods", [sheet]).entries.filter(entry => entry.answer.status is :collected)
-  for entry in collected { expect entry.answer.value == count(entry.item, entry.field) }
+  for entry in collected {
+    field = fields.find(form.tables[0].fields[entry.field].text) else panic("only these are asked")
+    expect entry.answer.value == count(entry.item, field)
+  }
+
   collected.size
 }
 
@@ -70,4 +74,47 @@ test "another column of words isn't a second list, even if it names an item" {
   for item in 0..4 { rows.push([items[item], count(item, 0), count(item, 1)]) }
   for index, edit row in rows { row.insert(column, aside[index]) }
   expect collect(blank(), rows, each(false, true)) == 8
+}
+
+table Wording | on_hand: Str    | to_order: Str {
+  ours        | "On hand"       | "To order"
+  synonyms    | "Have"          | "Need"
+  longer      | "Boxes on hand" | "Boxes to order"
+}
+
+// A blank with more columns of the district's, which a school may well delete.
+fn wide_blank() -> Form {
+  rows = items[..4].map(item => "{item} | A1 | box | large").join("\n")
+  Form.of([samples.sheet("Count", "Item | Code | Unit | Size | {fields.join(" | ")}\n{rows}")])
+}
+
+test "however a second row of headings is written, no count goes to another field" {
+  wording = each(Wording.all)
+  corner = each("Item", "Art room", "Paper", "")
+  order: List<Int> = each([0, 1], [1, 0], [1])
+  extra = each("", "Shelf", "2026")
+
+  // A single heading can only be told from an answer if it's ours, and nothing speaks against it.
+  if order.size == 1 and (wording is not :ours or corner == "Paper" or extra == "2026") { return }
+  names: List<Text> = [wording.on_hand, wording.to_order]
+  var rows: List<List<Text>> = [["Item"] + fields, [items[0], count(0, 0), count(0, 1)]]
+  rows.push([corner] + order.map(field => names[field]) + [extra])
+  for item in 2..4 {
+    rows.push([items[item]] + order.map(field => count(item, field)))
+    if extra != "" { rows[rows.size - 1].push("7") }
+  }
+
+  for edit row in rows { row.grow_to(4, "") }
+  expect collect(each(blank(), wide_blank()), rows, each(false, true))
+    == 2 + if wording is :ours { 2 * order.size } else { 0 }
+}
+
+test "no single answer in words is taken for a row of headings" {
+  var rows: List<List<Text>> = [["Item"] + fields + ["Remarks"]]
+  for item in 0..4 { rows.push([items[item], count(item, 0), count(item, 1), ""]) }
+
+  var added: List<Text> = ["Easels", "", "", ""]
+  added[each(1..4)] = each("to order", "on hand", "need", "lots")
+  rows.insert(each(1..6), added)
+  expect collect(each(blank(), wide_blank()), rows, each(false, true)) == 8
 }
