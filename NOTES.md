@@ -61,6 +61,8 @@
 ### Tables
 - A table may be split over several sheets, or under repeated headings. An item that's found twice
   is a tie, even if one copy is empty.
+- A row is a new row of headings if it repeats the heading over the names, or has two of our other
+  headings. If it has only one, or they're reworded, it also has to stand over the next answers.
 - In a question, rivals that share one merged label are each named by their own column or row in the
   school's file, as in "On hand" (column B). Any other rival is named by its label's cell.
 - What the district printed outside its fields, such as a note or an unheaded column of item numbers,

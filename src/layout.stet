@@ -140,18 +140,22 @@ fn find_layout(
   is_recognized = (first_sure is not none and score > 0) or 2 * alike.size >= table.items.size
   if not is_recognized { return none }
 
-  required = table.fields_where(field => table.requires(field))
+  var heading_rows: List<Int> = [heading_row]
+  for row, _ in grid.rows {
+    above = heading_rows[heading_rows.size - 1]
+    if row > above and repeats_headings(table, items, grid, label_column, above, row) {
+      heading_rows.push(row)
+    }
+  }
+
   Layout {
     table: index,
     grid,
     label_column,
-    heading_rows: grid.rows.keys().filter(row => {
-      row == heading_row
-        or (row > heading_row and repeats_headings(table, items, grid, row, label_column))
-    }),
+    heading_rows,
     item_score: item_score(items, alike),
     heading_score: score,
-    has_required_field: spots.any(spot => best_likeness(required, spot.cell.text) is not :unlike),
+    has_required_field: not required_columns(table, spots).is_empty(),
   }
 }
 
@@ -167,6 +171,13 @@ fn item_score(items: Map<Text, Likeness>, spots: [Spot]) -> Int {
 
 fn heading_score(table: Table, spots: [Spot]) -> Int {
   distinct_texts(spots).sum(text => Int(best_likeness(table.fields, text)))
+}
+
+fn required_columns(table: Table, spots: [Spot]) -> List<Int> {
+  required = table.fields_where(field => table.requires(field))
+  spots
+    .filter(spot => best_likeness(required, spot.cell.text) is not :unlike)
+    .map(spot => spot.column())
 }
 
 // With two lists side by side, a heading might belong to the other list's items.
@@ -223,22 +234,52 @@ fn has_own_field(table: Table, layout: Layout, heading_row: Int, column: Int) ->
     and fields.any(field => column < field and (names < column or field < names))
 }
 
+// Whether a row takes over from the headings in the row `above`.
 fn repeats_headings(
   table: Table,
   items: Map<Text, Likeness>,
   grid: Grid,
-  row: Int,
   label_column: Int,
+  above: Int,
+  row: Int,
 ) -> Bool {
   spots = headings(grid, row, label_column)
   if spots.is_empty() { return false }
-  if grid.at(row, label_column) is some(first) {
-    if items[first.cell.text].is_sure { return false }
-    if labels.likeness(table.corner, Label(first.cell.text)).is_sure { return true }
+  name = grid.at(row, label_column)?.cell.text else ""
+  is_item = name != "" and items[name].is_sure
+  if not is_item and labels.likeness(table.corner, Label(name)).is_sure { return true }
+
+  // A count can happen to equal a heading such as the grade 3, so numbers are no evidence.
+  words = spots.filter(spot => spot.cell.kind is not :number)
+  sure_count = distinct_texts(words).count(text => best_likeness(table.fields, text).is_sure)
+  if sure_count >= 2 and not is_item { return true }
+
+  // Beside an item or a number, words that echo their own column's heading are just answers, as
+  // "Art room" is under "Room".
+  is_bare = not is_item and words.size == spots.size
+  reworded = words.filter(spot => {
+    heading = Label(grid.at(above, spot.column())?.cell.text else "")
+    is_rewording(table.fields, spot) and (is_bare or not is_rewording([heading], spot))
+  })
+
+  // Even so they may be answers, such as "to order", unless they head what comes next.
+  (sure_count >= (if is_bare { 1 } else { 2 }) or distinct_texts(reworded).size >= 2)
+    and heads_next_answers(grid, row, required_columns(table, headings(grid, above, label_column)))
+}
+
+fn is_rewording(wanted: [Label], spot: Spot) -> Bool {
+  Int(best_likeness(wanted, spot.cell.text)) >= Int(Likeness.containing)
+}
+
+// Whether there are more answers in these columns, and the row has a cell above each of the first.
+fn heads_next_answers(grid: Grid, row: Int, columns: [Int]) -> Bool {
+  for below, spots in grid.rows {
+    if below <= row { continue }
+    answers = spots.filter(spot => spot.is_filled() and columns.has(spot.column()))
+    if not answers.is_empty() {
+      return answers.all(spot => grid.at(row, spot.column()) is not none)
+    }
   }
 
-  // A count can happen to equal a heading such as the grade 3, so a row with numbers isn't trusted.
-  spots.all(spot => spot.cell.kind is :words)
-    and 2 * spots.count(spot => best_likeness(table.fields, spot.cell.text).is_sure)
-      >= table.fields.size - table.unheaded.size
+  false
 }

@@ -105,8 +105,20 @@ test "however a second row of headings is written, no count goes to another fiel
   }
 
   for edit row in rows { row.grow_to(4, "") }
+
+  // Reworded headings that move nothing pass for answers if they're beside an item or a number.
+  is_disguised = corner == "Paper" or (corner != "Item" and extra == "2026")
+  is_sure = wording is :ours or (order == [0, 1] and is_disguised)
   expect collect(each(blank(), wide_blank()), rows, each(false, true))
-    == 2 + if wording is :ours { 2 * order.size } else { 0 }
+    == 2 + if is_sure { 2 * order.size } else { 0 }
+}
+
+test "answers that echo their headings aren't a row of headings" {
+  form = Form.of([samples.sheet("Count", "Item | On hand | Room | Shelf\nPens\nPaper")])
+  above = "Item | On hand | Room | Shelf\n{each("Pens", "Easels")} | 10 | Art room | Top shelf"
+  sheet = samples.sheet("Mine", "{above}\nPaper | 30 | Room 12 | Shelf 3")
+  entries = Return.of(form, "oak.fods", [sheet]).entries
+  expect entries[3..].all(entry => entry.answer.status is :collected)
 }
 
 test "no single answer in words is taken for a row of headings" {
