@@ -86,3 +86,14 @@ test "a blank that asks nothing, or asks the same thing twice, is refused" {
   expect table_in("Item | On hand\nPens\npen") fails :repeated_label("Count", "pen")
   expect table_in("Item | Count | Count\nPens") fails :repeated_label("Count", "Count")
 }
+
+test "every section is asked for when the blank repeats its headings" {
+  expect outline("*Item | On hand\nPens\n\n*Item | On hand\nClay\nPaint\nChalk\nYarn")
+    == "Pens, Clay, Paint, Chalk, Yarn by On hand"
+  expect outline("Writing | On hand\nPens\nPencils\nArt | On hand\nClay")
+    == "Pens, Pencils, Clay by On hand"
+}
+
+test "a sheet with two different tables is refused, so that neither is lost" {
+  expect table_in("Item | Boxes\nPens\nPencils\n\nItem | Reams | To order\nCardstock") fails _
+}
