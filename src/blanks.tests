@@ -109,3 +109,54 @@ test "just the open cells are asked for, and only a changed category raises a qu
   topics = samples.questions_for(form, returned).asked.map(question => question.topic.name)
   expect topics == if habit is :changes(item) and item <= blank.last { ["changed"] } else { [] }
 }
+
+type Corner = item | section_name | empty
+type Length = Int where 1 <= it <= 2
+data Section { length: Length, has_gap: Bool, has_more_fields: Bool }
+type Sections = List<Section> where 1 <= it.size <= 3
+
+test "a blank in sections is refused if their headings differ, and otherwise loses no item" (
+  sections: Sections,
+  corner: Corner,
+  is_bold: Bool,
+  has_two_fields: Bool,
+  is_transposed: Bool,
+) {
+  fields: List<Text> = if has_two_fields { ["On hand", "To order"] } else { ["On hand", ""] }
+  var sent = List<List<Text>>(), filled = List<List<Text>>(), expected = List<Text>(), item = 0
+  for index, section in sections {
+    name = match corner {
+      :item => "Item"
+      :section_name => ["Writing", "Craft", "Office"][index]
+      :empty => ""
+    }
+
+    var top: List<List<Text>> = [[if is_bold and name != "" { "*{name}" } else { name }] + fields]
+    top[0].push(if section.has_more_fields { "Damaged" } else { "" })
+    if section.has_gap { top.insert(0, List.filled(4, "")) }
+    sent.extend(top)
+    filled.extend(top)
+    for _ in 0..section.length {
+      counts = List.filled_by(3, field => {
+        if top[top.size - 1][field + 1] == "" { "" } else { count(item, field) }
+      })
+
+      sent.push([items[item], "", "", ""])
+      filled.push([items[item]] + counts)
+      expected.extend(counts.filter(each => each != ""))
+      item += 1
+    }
+  }
+
+  blank = samples.sheet("Count", samples.picture(sent))
+  if sections.any(section => section.has_more_fields != sections[0].has_more_fields) {
+    expect Form.of([blank]) fails _
+    return
+  }
+
+  form = Form.of([blank])
+  returned =
+    Return.of(form, "oak.fods", [samples.sheet("Count", samples.picture(filled, is_transposed))])
+  expect returned.entries.map(entry => "{entry.answer.value else "nothing"}") == expected
+  expect samples.questions_for(form, returned).asked.is_empty()
+}
