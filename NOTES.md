@@ -30,7 +30,8 @@
 
 ### The blank
 - Each sheet holds at most one table, with one row of headings and one column of item names. A sheet
-  with nothing to fill in is passed over.
+  with nothing to fill in is passed over. The headings may be repeated above each section. If they
+  differ there, but share a heading or say "Item", the blank is refused.
 - A row isn't an item if it's a total, ends in a colon, stands alone between empty rows, or is bold
   or merged across when most aren't.
 - The names are in the first column that has nearly as many different names as any, or in such a

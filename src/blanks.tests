@@ -150,7 +150,7 @@ test "a blank in sections is refused if their headings differ, and otherwise los
 
   blank = samples.sheet("Count", samples.picture(sent))
   if sections.any(section => section.has_more_fields != sections[0].has_more_fields) {
-    expect Form.of([blank]) fails _
+    expect Form.of([blank]) fails :two_tables(_, _, _)
     return
   }
 

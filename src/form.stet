@@ -61,11 +61,15 @@ pub fn Table.printed_under(self, field: Size) -> Set<Text> {
   Set.of(@slots.filter_map(slots => if slots[field] is :printed(text) { "{text}" } else { none }))
 }
 
-pub type Flaw = no_table | repeated_label(sheet: Text, label: Text)
+pub type Flaw =
+  | no_table
+  | two_tables(sheet: Text, first_row: Int, second_row: Int)
+  | repeated_label(sheet: Text, label: Text)
 
 pub fn Flaw.message(self) -> Text {
   match self {
     :no_table => "it has no table with headings, labelled rows and empty cells to fill in"
+    :two_tables(sheet, first_row, second_row) => "sheet \"{sheet}\" has different headings in rows {first_row + 1} and {second_row + 1}, and can hold only one table"
     :repeated_label(sheet, label) =>
       "sheet \"{sheet}\" has the label \"{label}\" twice, so those answers can't be told apart"
   }
@@ -102,13 +106,17 @@ fn repeated(all: [Label]) -> Text? {
 
 fn find_table(grid: Grid) -> Table? {
   columns = grid.transposed()
-  heading_row = try find_heading_row(grid, columns)
+  clearest = try find_heading_row(grid, columns)
+  heading_rows = rows_like(grid, clearest, try find_label_column(columns, clearest))
+  heading_row = heading_rows[0]
   label_column = try find_label_column(columns, heading_row)
-  items = item_lines(grid, lines.within(grid, Area.below(heading_row), label_column))
+  body = lines.within(grid, Area.below(heading_row), label_column)
+  items = item_lines(grid, body.filter(line => not heading_rows.has(line.row)))
   var fields = List<Label>(), unheaded = List<Size>(), by_field = List<List<Slot>>()
   for column, spots in columns.rows {
     heading = grid.at(heading_row, column)?.cell.text else ""
-    below = spots.filter(spot => spot.column() > heading_row)
+    below =
+      spots.filter(spot => spot.column() > heading_row and not heading_rows.has(spot.column()))
     if column < label_column and has_words_beside(below, items) {
       if heading.is_empty() { unheaded.push(fields.size) }
       fields.push(
@@ -122,6 +130,12 @@ fn find_table(grid: Grid) -> Table? {
   }
 
   if not by_field.any(slots => slots.any(slot => slot.is_asked())) { return none }
+  for row in heading_rows[1..] {
+    if not has_same_headings(grid, heading_row, row, label_column) {
+      fail Flaw.two_tables(grid.sheet, heading_row, row)
+    }
+  }
+
   Table {
     sheet: grid.sheet,
     corner: Label(grid.at(heading_row, label_column)?.cell.text else ""),
@@ -153,6 +167,34 @@ fn find_heading_row(grid: Grid, columns: Grid) -> Int? {
   }
 
   best
+}
+
+// A blank may have headings above each of its sections. Returns all such rows, given one of them.
+fn rows_like(grid: Grid, known: Int, label_column: Int) -> List<Int> {
+  grid.rows.keys().filter(row => {
+    if (row - known).abs() <= 1 { return row == known }
+    headings = grid.headings(row, label_column)
+    has_corner = grid.at(row, label_column) is some(corner)
+      and (is_item_heading(corner) or is_same_at(grid, known, corner))
+
+    (has_corner and not headings.is_empty() and grid.at(row + 1, label_column) is not none)
+      or headings.any(spot => {
+        // In a column of the district's, a unit such as "box" may well match its heading.
+        is_same_at(grid, known, spot)
+          and [row - 1, row + 1].all(next => grid.at(next, spot.column()) is none)
+      })
+  })
+}
+
+// Whether a row has the same label as this cell, in the same column.
+fn is_same_at(grid: Grid, row: Int, spot: Spot) -> Bool {
+  other = grid.at(row, spot.column()) else return false
+  labels.likeness(Label(other.cell.text), Label(spot.cell.text)) is :same
+}
+
+fn has_same_headings(grid: Grid, a: Int, b: Int, label_column: Int) -> Bool {
+  grid.headings(a, label_column).all(spot => is_same_at(grid, b, spot))
+    and grid.headings(b, label_column).all(spot => is_same_at(grid, a, spot))
 }
 
 fn room_below(columns: Grid, heading: Spot, last_row: Int) -> Int {

@@ -95,5 +95,14 @@ test "every section is asked for when the blank repeats its headings" {
 }
 
 test "a sheet with two different tables is refused, so that neither is lost" {
-  expect table_in("Item | Boxes\nPens\nPencils\n\nItem | Reams | To order\nCardstock") fails _
+  expect table_in(
+    "Item | Boxes\nPens\nPencils\n\nItem | Reams | To order\nCardstock"
+  ) fails :two_tables("Count", 0, 4)
+}
+
+test "a title above the headings, or a heading's words beside an item, isn't a second table" {
+  expect outline("Item | Counts | <\n^ | On hand | To order\nPens\nGlue")
+    == "Pens, Glue by On hand, To order"
+  expect outline("Item | Box | On hand\nPens | each\nGlue | box\nTape | box")
+    == "Pens, Glue, Tape by Box, On hand"
 }

@@ -169,6 +169,11 @@ pub fn Grid.at(self, row: Int, column: Int) -> read Spot? {
   if spot.column() == column { spot } else { none }
 }
 
+// What a row would have for headings: its filled cells, apart from the one over the labels.
+pub fn Grid.headings(self, row: Int, label_column: Int) -> List<Spot> {
+  @rows[row].filter(spot => spot.is_filled() and spot.column() != label_column)
+}
+
 // The cells in a column, and those that are merged across into it, from the top.
 pub fn Grid.reaching(self, column: Int) -> List<Spot> {
   var found = List<Spot>()

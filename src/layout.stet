@@ -129,13 +129,13 @@ fn find_layout(
 
   // If every heading has been renamed, go by the fullest row of words above the items.
   heading_row = try grid.rows.keys()
-    .filter(row => row < first_item_row and not headings(grid, row, label_column).is_empty())
+    .filter(row => row < first_item_row and not grid.headings(row, label_column).is_empty())
     .max_by(row => {
-      spots = headings(grid, row, label_column)
+      spots = grid.headings(row, label_column)
       (heading_score(table, spots), spots.count(spot => spot.cell.kind is :words), row)
     })
 
-  spots = headings(grid, heading_row, label_column)
+  spots = grid.headings(heading_row, label_column)
   score = heading_score(table, spots)
   is_recognized = (first_sure is not none and score > 0) or 2 * alike.size >= table.items.size
   if not is_recognized { return none }
@@ -157,10 +157,6 @@ fn find_layout(
     heading_score: score,
     has_required_field: not required_columns(table, spots).is_empty(),
   }
-}
-
-fn headings(grid: Grid, row: Int, label_column: Int) -> List<Spot> {
-  grid.rows[row].filter(spot => spot.is_filled() and spot.column() != label_column)
 }
 
 fn distinct_texts(spots: [Spot]) -> List<Text> { Set.of(spots.map(spot => spot.cell.text)).keys() }
@@ -223,7 +219,7 @@ fn has_same_heading(layout: Layout, heading_row: Int, column: Int) -> Bool {
 // it.
 fn has_own_field(table: Table, layout: Layout, heading_row: Int, column: Int) -> Bool {
   names = layout.label_column
-  all = headings(layout.grid, heading_row, names)
+  all = layout.grid.headings(heading_row, names)
   fields = all
     .filter(spot => best_likeness(table.fields, spot.cell.text) is not :unlike)
     .map(spot => spot.column())
@@ -243,7 +239,7 @@ fn repeats_headings(
   above: Int,
   row: Int,
 ) -> Bool {
-  spots = headings(grid, row, label_column)
+  spots = grid.headings(row, label_column)
   if spots.is_empty() { return false }
   name = grid.at(row, label_column)?.cell.text else ""
   is_item = name != "" and items[name].is_sure
@@ -264,7 +260,7 @@ fn repeats_headings(
 
   // Even so they may be answers, such as "to order", unless they head what comes next.
   (sure_count >= (if is_bare { 1 } else { 2 }) or distinct_texts(reworded).size >= 2)
-    and heads_next_answers(grid, row, required_columns(table, headings(grid, above, label_column)))
+    and heads_next_answers(grid, row, required_columns(table, grid.headings(above, label_column)))
 }
 
 fn is_rewording(wanted: [Label], spot: Spot) -> Bool {
