@@ -188,3 +188,9 @@ test "an added item whose answer reads like a heading doesn't start a new table"
   expect answers("Item | On hand | To order\nPens | 1 | 2\nClay | to order\nGlue | 30 | 4")
     == "1 B2, 2 C2, 30 B4, 4 C4"
 }
+
+test "a column that's split in two gives no value, even with a title beside its halves" {
+  expect answers(
+    "Item | On hand | | To order\nOffice | New | Used\nPens | 1 | 2 | 7\nGlue | 4 | 5 | 6"
+  ) == "tied, 7 D3, tied, 6 D4"
+}
