@@ -130,3 +130,21 @@ test "no single answer in words is taken for a row of headings" {
   rows.insert(each(1..6), added)
   expect collect(each(blank(), wide_blank()), rows, each(false, true)) == 8
 }
+
+test "however a column is split, neither part is taken for the whole" {
+  (is_merged, part_count) = (each(false, true), each(2, 3))
+  corners: List<Text> = each(["Item", ""], ["Item", "^"], ["Item", "Office"], ["", "Supply"])
+  parts: List<Text> = ["New", "Used", "Worn"]
+  var rows: List<List<Text>> = [
+    [corners[0], fields[0]]
+      + List.filled_by(part_count - 1, _ => if is_merged { "<" } else { "" })
+      + [fields[1]],
+    [corners[1]] + parts[..part_count] + [""],
+  ]
+
+  for item in 0..4 {
+    rows.push([items[item]] + List<Text>.filled(part_count, "5") + [count(item, 1)])
+  }
+
+  expect collect(blank(), rows, each(false, true)) == 4
+}
