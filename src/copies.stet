@@ -105,12 +105,18 @@ fn columns_of(table: Table, layout: Layout, transposed: Grid, body: Area) -> Lis
     heading_row,
   ).filter(column => column.row != layout.label_column)
 
-  if layout.grid.at(body.top, layout.label_column) is none {
-    share_split_headings(edit columns, body.top)
-  }
+  if could_be_subheadings(table, layout, body.top) { share_split_headings(edit columns, body.top) }
 
   name_unheaded_columns(edit columns, table, layout.label_column)
   columns
+}
+
+// The row has no label, or else it has only words, beside a title that's like none of the items.
+fn could_be_subheadings(table: Table, layout: Layout, row: Int) -> Bool {
+  first = layout.grid.at(row, layout.label_column) else return true
+  title = Label(first.cell.text)
+  layout.grid.headings(row, layout.label_column).all(spot => spot.cell.kind is not :number)
+    and table.items.all(item => labels.likeness(item, title) is :unlike)
 }
 
 // Nothing has changed but the labels of columns that have no heading cell of their own.
