@@ -65,3 +65,14 @@ test "tables are told apart by their items, or else by their sheets' names" {
     outline(blanks, [sheet("Sheet1", art), sheet("Spring 2027", blank), sheet("Sheet3", blank)])
   expect found.map(text => text.first_bytes(7)) == ["table 2", "table 1", "nothing"]
 }
+
+test "a sheet isn't taken for another table because of what the school added to it" {
+  blanks = [sheet("Classroom", blank), sheet("Office", "Item | On hand | To order\nPens\nStaples")]
+  office = sheet("Office", "Item | On hand\nPens | 1\nStaples | 2\nGlue | 4\nTape | 8\nPaint | 16")
+  expect outline(blanks, [office]) == ["table 1, upright, labels 0, headings [0]"]
+}
+
+test "one shared word in a sheet's name doesn't choose between two tables" {
+  blanks = [sheet("Elementary", blank), sheet("Middle school", blank)]
+  expect outline(blanks, [sheet("High school", blank)]) == ["nothing"]
+}
