@@ -76,3 +76,26 @@ test "one shared word in a sheet's name doesn't choose between two tables" {
   blanks = [sheet("Elementary", blank), sheet("Middle school", blank)]
   expect outline(blanks, [sheet("High school", blank)]) == ["nothing"]
 }
+
+const stock: List<Text> = ["Pens", "Glue", "Tape", "Paint", "Clay", "Yarn"]
+
+fn listing(name: Str, has: [Bool; 6]) -> Sheet {
+  rows = List.filled_by(6, at => if has[at] { "\n{stock[at]}" } else { "" })
+  sheet(name, "Item | On hand{rows.join("")}")
+}
+
+test "a sheet with one table's name and any of its items is never taken for another" (
+  office: [Bool; 6],
+  art: [Bool; 6],
+  written: [Bool; 6],
+) {
+  if not office[..].has(true) or not art[..].has(true) { return }
+  blanks = [listing("Main office", office), listing("Art", art)]
+  found = outline(blanks, [listing("Main office", written)])[0]
+  if any at in 0..6 { office[at] and written[at] } { expect not found.starts_with("table 1") }
+  if every at in 0..6 { written[at] or not office[at] } { expect found.starts_with("table 0") }
+
+  // A name that merely shares a word does no more than one that says nothing.
+  expect outline(blanks, [listing("Front office", written)])
+    == outline(blanks, [listing("Sheet1", written)])
+}
