@@ -60,6 +60,8 @@
   a school's copy, it's the column without a heading, left of the names, that has any of its words.
 
 ### Tables
+- A sheet is known by its items. Between tables with much the same items its name decides, unless it
+  merely shares a word. A sheet with one table's name and any of its items isn't another's copy.
 - A table may be split over several sheets, or under repeated headings. An item that's found twice
   is a tie, even if one copy is empty.
 - A row is a new row of headings if it repeats the heading over the names, or has two of our other

@@ -72,9 +72,18 @@ fn locate_on(form: Form, sheet: Sheet) -> Layout? {
 
   // Tables with much the same items, as for two terms, can only be told apart by the sheet's name.
   best_score = try layouts.map(layout => layout.item_score).max()
-  layouts.retain(layout => 2 * layout.item_score > best_score)
-  best_name = try layouts.map(layout => name_score(form, layout)).max()
-  layouts.retain(layout => name_score(form, layout) == best_name)
+  is_named = layouts.any(layout => name_likeness(form, layout).is_sure)
+  layouts.retain(layout => {
+    is_close = 2 * layout.item_score > best_score
+    if not is_named { return is_close }
+
+    // However much a school adds to a sheet, it doesn't become another table.
+    full_score = form.tables[layout.table].items.size * Int(Likeness.same)
+    name_likeness(form, layout).is_sure and (is_close or 2 * layout.item_score > full_score)
+  })
+
+  best_name = try layouts.map(layout => Int(name_likeness(form, layout))).max()
+  layouts.retain(layout => Int(name_likeness(form, layout)) == best_name)
   if layouts.size > 1 { return none }
 
   // This comes last, or a worse reading of the same sheet would be taken instead.
@@ -83,8 +92,10 @@ fn locate_on(form: Form, sheet: Sheet) -> Layout? {
   if has_second_list(table, items, layout) { none } else { layout }
 }
 
-fn name_score(form: Form, layout: Layout) -> Int {
-  Int(labels.likeness(Label(form.tables[layout.table].sheet), Label(layout.grid.sheet)))
+// A shared word says nothing here: "High school" is no "Middle school".
+fn name_likeness(form: Form, layout: Layout) -> Likeness {
+  likeness = labels.likeness(Label(form.tables[layout.table].sheet), Label(layout.grid.sheet))
+  if likeness is :overlapping { :unlike } else { likeness }
 }
 
 // How much each text on the sheet is like one of the table's items.
