@@ -194,3 +194,10 @@ test "a column that's split in two gives no value, even with a title beside its 
     "Item | On hand | | To order\nOffice | New | Used\nPens | 1 | 2 | 7\nGlue | 4 | 5 | 6"
   ) == "tied, 7 D3, tied, 6 D4"
 }
+
+test "a typed subtotal isn't hidden by the price beside it" {
+  expect answers(
+    "Item | Price | On hand\nCopy paper | 4 | 20\nArt paper | 6 | 30\n*Paper | 3 | 50",
+    "Item | Price | On hand\nCopy paper | 4\nArt paper | 6\nPaper | 3",
+  ) == "20 C2, 30 C3, C4 subtotal"
+}
