@@ -201,3 +201,25 @@ test "a typed subtotal isn't hidden by the price beside it" {
     "Item | Price | On hand\nCopy paper | 4\nArt paper | 6\nPaper | 3",
   ) == "20 C2, 30 C3, C4 subtotal"
 }
+
+test "numbers that weren't asked for make no difference to what's a subtotal" (
+  counts: [u8; 3],
+  others: [u8; 3],
+  is_sum: Bool,
+  is_bold: Bool,
+  is_ours: Bool,
+  is_transposed: Bool,
+) {
+  names: List<Text> = ["Copy paper", if is_bold { "Cardstock" } else { "Art paper" }, "Paper"]
+  var blank = "Item | On hand | Price", plain: List<List<Text>> = [["Item", "On hand"]]
+  var priced: List<List<Text>> = [["Item", "On hand", if is_ours { "Price" } else { "Shelf" }]]
+  for at, name in names {
+    blank += "\n{name} | | {others[at]}"
+    count = if at == 2 and is_sum { Int(counts[0]) + Int(counts[1]) } else { Int(counts[at]) }
+    plain.push([if at == 2 and is_bold { "*{name}" } else { name }, "{count}"])
+    priced.push(plain[at + 1] + ["{others[at]}"])
+  }
+
+  expect answers(samples.picture(priced, is_transposed), blank)
+    == answers(samples.picture(plain, is_transposed), blank)
+}
