@@ -79,10 +79,10 @@
 - A row or column is a subtotal if its label has "total", "subtotal" or "sum", or its formula adds up
   others. It's listed at the foot of the school's questions. If it only equals the sum of its
   neighbors, it's left out and asked about.
-- One with an item's exact name is withheld if its formula takes in other items, or if it equals
-  their sum and is either bold or named after them all, as "Paper" is under two kinds of paper.
-  Otherwise it can't be told from the item, and is collected. One formula that adds up its column
-  withholds the whole row, and one that only copies another item's cell withholds just itself.
+- One with an item's exact name is withheld if its formula takes in other items, or if its required
+  answers equal their sum and it's either bold or named after them all, as "Paper" is under two kinds
+  of paper. Otherwise it can't be told from the item, and is collected. One formula that adds up its
+  column withholds the whole row, and one that only copies another item's cell withholds just itself.
 
 ### Values
 - A number is copied as it's stored, not as it's displayed. A zero that's displayed as nothing is blank.

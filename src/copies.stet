@@ -354,9 +354,21 @@ fn TableCopy.is_formula_subtotal(self, row: Size) -> Bool {
 // A school may use the name of an item, such as "Paper", for a subtotal. Small counts often add up
 // by chance, so the row has to look the part too: by its bold type, or by naming all it adds up.
 fn TableCopy.is_typed_subtotal(self, row: Size) -> Bool {
-  addends = totals.addends(@rows, row) else return false
+  addends = totals.addends_in(@rows, row, @required_columns(@block_of(row))) else return false
   line = @rows[row]
   is_emphasized = line.is_bold() and not addends.any(other => @rows[other].is_bold())
   names_them = addends.all(other => labels.likeness(line.label, @rows[other].label) is :containing)
   (is_emphasized or names_them) and addends.any(other => @is_item(other))
+}
+
+// Nobody adds up the prices or the item numbers beside these.
+fn TableCopy.required_columns(self, block: Block) -> List<Int> {
+  var columns = List<Int>()
+  for field, found in block.fields.matches {
+    if @table.requires(field) {
+      columns.append(found.lines().map(at => block.columns[at].row))
+    }
+  }
+
+  columns
 }

@@ -27,11 +27,19 @@ pub fn sums_its_column(spot: Spot) -> Bool {
 pub fn addends(lines: [Line], index: Size) -> List<Size>? {
   require index < lines.size
 
-  addends_toward(lines, index, -1) else addends_toward(lines, index, 1)
+  addends_of(lines, index, numbers(lines[index]))
 }
 
-fn addends_toward(lines: [Line], index: Size, step: Int) -> List<Size>? {
-  targets = numbers(lines[index])
+// The same, going by just some of the line's columns.
+pub fn addends_in(lines: [Line], index: Size, columns: [Int]) -> List<Size>? {
+  addends_of(lines, index, numbers(lines[index]).filter(((column, _)) => columns.has(column)))
+}
+
+fn addends_of(lines: [Line], index: Size, targets: [(Int, F64)]) -> List<Size>? {
+  addends_toward(lines, index, targets, -1) else addends_toward(lines, index, targets, 1)
+}
+
+fn addends_toward(lines: [Line], index: Size, targets: [(Int, F64)], step: Int) -> List<Size>? {
   var sums = List.filled(targets.size, 0.0), found = List<Size>(), next = index + step
   while lines.get(next) is some(line) {
     terms = targets.map(((column, _)) => number_in(line, column))
