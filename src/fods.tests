@@ -13,10 +13,10 @@ const styles = `
   <style:text-properties fo:font-weight="bold"/></style:style></office:automatic-styles>
   `
 
-fn document(rows: Str) -> Text {
+fn document(rows: Str, named_styles: Str = "") -> Text {
   sheet = "<table:table table:name='Count'>{rows}</table:table>"
   body = "<office:body><office:spreadsheet>{sheet}</office:spreadsheet></office:body>"
-  "<office:document {namespaces}>{styles}{body}</office:document>"
+  "<office:document {namespaces}><office:styles>{named_styles}</office:styles>{styles}{body}</office:document>"
 }
 
 fn cells_of(rows: Str) -> List<Cell> { Fods.parse(document(rows))[0].cells }
@@ -111,6 +111,21 @@ test "formulas and bold type are kept" {
   cells =
     cells_of(row(cell("", "table:formula='of:=[.B1]'") + cell("x", "table:style-name='strong'")))
   expect cells.map(each => (each.formula, each.is_bold)) == [("of:=[.B1]", false), ("", true)]
+}
+
+fn style(name: Str, parent: Str, weight: Str) -> Text {
+  inside = if weight == "" { "" } else { "<style:text-properties fo:font-weight='{weight}'/>" }
+  "<style:style style:name='{name}' style:parent-style-name='{parent}'>{inside}</style:style>"
+}
+
+fn is_bold(name: Str, named_styles: Str) -> Bool {
+  Fods.parse(
+    document(row(cell("Paper", "table:style-name='{name}'")), named_styles)
+  )[0].cells[0].is_bold
+}
+
+test "a cell is bold if its style is based on a bold one" {
+  expect is_bold("ce1", style("Result", "Default", "bold") + style("ce1", "Result", ""))
 }
 
 test "a file that isn't a flat spreadsheet is unreadable" {
