@@ -128,6 +128,22 @@ test "a cell is bold if its style is based on a bold one" {
   expect is_bold("ce1", style("Result", "Default", "bold") + style("ce1", "Result", ""))
 }
 
+table Weight | text: Str | is_bold: Bool {
+  inherited  | ""        | false
+  normal     | "normal"  | false
+  bold       | "bold"    | true
+  light      | "400"     | false
+  heavy      | "700"     | true
+}
+
+test "the nearest style that gives a weight decides, even if the styles form a ring" {
+  chain = [each(Weight.all), each(Weight.all), each(Weight.all)]
+  parents = ["s1", "s2", each("Default", "s0")]
+  written = List.filled_by(3, at => style("s{at}", parents[at], chain[at].text)).join("")
+  nearest = chain[..].first_where(weight => weight is not :inherited)
+  expect is_bold("s0", written) == (nearest?.is_bold else false)
+}
+
 test "a file that isn't a flat spreadsheet is unreadable" {
   expect Fods.parse(
     each("", "PK..", "<a/>", "<?xml version='1.0' encoding='x'?><a/>")
