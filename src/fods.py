@@ -14,6 +14,7 @@ CALC = "{urn:org:documentfoundation:names:experimental:calc:xmlns:calcext:1.0}"
 ROW_GROUPS = {TABLE + name for name in ("table-header-rows", "table-rows", "table-row-group")}
 COLUMN_GROUPS = {TABLE + name for name in ("table-header-columns", "table-columns", "table-column-group")}
 SPACES = {TEXT + name for name in ("s", "tab", "line-break")}
+BOLD_WEIGHTS = {"bold", "600", "700", "800", "900"}
 NUMBER = re.compile(r"[-+]?(\d+\.?\d*|\.\d+)([eE][-+]?\d+)?", re.ASCII)
 FORMULA_ERROR = re.compile(r"#[A-Z/0]+[!?]|#N/A|Err:\d+")
 
@@ -147,11 +148,21 @@ def visible_text(element):
 
 
 def bold_styles(root):
-    return {
-        style.get(STYLE + "name", "")
-        for style in root.iter(STYLE + "style")
-        if style.find(f"{STYLE}text-properties[@{FO}font-weight='bold']") is not None
-    }
+    """The names of the cell styles that are bold, or that leave their weight to one that is."""
+    bold, heirs = [], {}
+    for style in root.iter(STYLE + "style"):
+        if style.get(STYLE + "family", "table-cell") != "table-cell":
+            continue
+        name = style.get(STYLE + "name", "")
+        weighted = style.find(f"{STYLE}text-properties[@{FO}font-weight]")
+        if weighted is None:
+            heirs.setdefault(style.get(STYLE + "parent-style-name"), []).append(name)
+        elif weighted.get(FO + "font-weight") in BOLD_WEIGHTS:
+            bold.append(name)
+
+    for name in bold:  # The list grows as it's read.
+        bold += heirs.pop(name, [])
+    return set(bold)
 
 
 def default_style(row, columns, position):
