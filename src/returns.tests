@@ -223,3 +223,17 @@ test "numbers that weren't asked for make no difference to what's a subtotal" (
   expect answers(samples.picture(priced, is_transposed), blank)
     == answers(samples.picture(plain, is_transposed), blank)
 }
+
+test "a range that takes in a blank doesn't make it zero" {
+  expect answers(
+    "Item | Room 1 | Room 2 | On hand\nPens | 0 | | 0 =SUM([.B2:.C2])",
+    "Item | On hand\nPens",
+  ) == "D2 from_blank"
+}
+
+test "a formula that works out its own reference may be drawing on a blank" {
+  for formula in [`INDIRECT("Rooms.B2")`, "OFFSET([.C2];5;0)"] {
+    expect answers("Item | On hand | To order\nPens | 0 ={formula} | 1", "Item | On hand\nPens")
+      == "B2 from_blank"
+  }
+}
