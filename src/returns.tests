@@ -237,3 +237,18 @@ test "a formula that works out its own reference may be drawing on a blank" {
       == "B2 from_blank"
   }
 }
+
+test "however a sum of rooms is written, it's collected just when none of them is blank" {
+  rooms: List<Text> = [each("", "0", "2"), each("", "0", "3"), each("", "4")]
+  total = rooms.sum(room => room.to_int() else 0)
+
+  // Column C is only a gap, and Room 2's cells are two columns wide.
+  formula = each("[.B2]+[.D2]+[.F2]", "SUM([.B2:.F2])", "SUM([.B2:.D2];[.F2])", "SUM([.F2:.B2])")
+  wide = if rooms[1] == "" { "" } else { "<" }
+  found = answers(
+    "Item | Room 1 | | Room 2 | < | Room 3 | On hand\nPens | {rooms[0]} | | {rooms[1]} | {wide} | {rooms[2]} | {total} ={formula}",
+    "Item | On hand\nPens",
+  )
+
+  expect found == if rooms.has("") { "G2 from_blank" } else { "{total} G2" }
+}
