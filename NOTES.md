@@ -91,7 +91,8 @@
   its values and unconfirmed values in the run are stored as numbers or typed as plain digits.
 - A formula's saved result is collected if it uses only numbers that were typed for the same item.
   If it uses other cells, or adds up other fields where no total was asked for, it's unconfirmed. It
-  has no value if it failed, refers to an empty cell of that item, or draws 0 from elsewhere.
+  has no value if it failed, refers to an empty cell of that item, even within a range, or draws 0
+  from elsewhere.
 - A cell that's merged over two answers gives a value to neither.
 - In combined.csv, text that a spreadsheet would run as a formula gets a ' in front.
 

@@ -295,7 +295,11 @@ fn TableCopy.origin(self, row: Size, field: Size, spot: Spot) -> Origin {
     inputs = block.grid.rows[spot.row()].filter(
       each => each.is_filled() and area.has_column(each.column())
     )
-    if inputs.is_empty() { return :from_blank }
+    has_blank = block.columns.any(column => {
+      area.has_column(column.row) and not inputs.any(input => input.area.has_column(column.row))
+    })
+
+    if inputs.is_empty() or has_blank { return :from_blank }
     if inputs.any(input => input.cell.kind is not :number or not input.cell.formula.is_empty()) {
       origin = :elsewhere
     }

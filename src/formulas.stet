@@ -2,8 +2,9 @@
 import ./areas { Area }
 
 pub data Inputs {
-  areas: List<Area> = [],    // On the formula's own sheet.
-  has_others: Bool = false,  // It also uses another sheet, a named range or a whole column.
+  areas: List<Area> = [],  // On the formula's own sheet.
+  // It also uses another sheet, a whole column, or cells that it doesn't cite.
+  has_others: Bool = false,
 }
 
 pub fn Inputs.transposed(self) -> Inputs {
@@ -24,7 +25,8 @@ pub fn inputs(formula: Str, sheet: Str) -> Inputs {
     rest = after else ""
   }
 
-  if mentions_name(rest) { found.has_others = true }
+  is_indirect = ["INDIRECT(", "OFFSET("].any(call => formula.upper_ascii().contains(call))
+  if mentions_name(rest) or is_indirect { found.has_others = true }
   found
 }
 
