@@ -252,3 +252,14 @@ test "however a sum of rooms is written, it's collected just when none of them i
 
   expect found == if rooms.has("") { "G2 from_blank" } else { "{total} G2" }
 }
+
+test "a title with an item's name doesn't hide the table" {
+  expect answers("Paper\nItem | On hand\nCopy paper | 2\nCardstock | 3\nPaper | 9", papers)
+    == "2 B3, 3 B4, 9 B5"
+}
+
+test "the first part of a table is read even if none of its items is sure" {
+  expect answers(
+    "Item | On hand | To order\nBlue pens | 1 | 2\nItem | On hand | To order\nGlue | 30 | 4"
+  ) == "1 B2 doubtful_match, 2 C2 doubtful_match, 30 B4, 4 C4"
+}
