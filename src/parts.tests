@@ -148,3 +148,28 @@ test "however a column is split, neither part is taken for the whole" {
 
   expect collect(blank(), rows, each(false, true)) == 4
 }
+
+test "under any title, every part of a table is read, whichever of them have our items" {
+  title = each("Winter count", "Paper", "Art paper")
+  is_ours = [each(false, true), each(false, true), true]
+  var rows: List<List<Text>> = [[title, "", ""]]
+  for part, item in [0, 2, 3] {
+    order: List<Int> = each([0, 1], [1, 0])
+    rows.push(["Item"] + order.map(field => fields[field]))
+    rows.push(
+      [if is_ours[part] { items[item] } else { "Extra {part}" }]
+        + order.map(field => count(item, field))
+    )
+  }
+
+  is_transposed = each(false, true)
+  expect collect(blank(), rows, is_transposed) == 2 * is_ours[..].count(each => each)
+
+  // The school's own are asked about, as additions or as new names.
+  returned =
+    Return.of(blank(), "oak.fods", [samples.sheet("Mine", samples.picture(rows, is_transposed))])
+  asked = samples.questions_for(blank(), returned).asked
+  for part in 0..3 {
+    expect asked.any(question => question.case.contains("Extra {part}")) != is_ours[part]
+  }
+}
