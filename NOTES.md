@@ -72,7 +72,7 @@
   isn't an addition. A number counts as the district's only in the column where the blank has it.
 - Lists that stand side by side aren't read, unless they agree row for row, and the school is asked
   about that sheet. A second list is known by having our items, or the same heading as the first.
-- Whatever is above a table's headings, and comments on cells, are ignored. Hidden rows, columns
+- Whatever is above a table's first headings, and comments on cells, are ignored. Hidden rows, columns
   and sheets are read like any others.
 
 ### Subtotals

@@ -134,7 +134,16 @@ fn find_layout(
   claim if result is some(layout) { layout.grid.original == grid.original }
 
   label_column = try columns.rows.keys().min_by(column => -item_score(items, columns.rows[column]))
-  alike = columns.rows[label_column].filter(spot => items[spot.cell.text] is not :unlike)
+
+  // A title may have an item's name. It's alone in its row, above any of our headings.
+  top = grid.rows.keys()
+    .first_where(row => heading_score(table, grid.headings(row, label_column)) > 0)
+  alike = columns.rows[label_column].filter(spot => {
+    row = spot.column()
+    is_title = top is some(first) and row < first and grid.headings(row, label_column).is_empty()
+    items[spot.cell.text] is not :unlike and not is_title
+  })
+
   first_sure = alike.first_where(spot => items[spot.cell.text].is_sure)
   first_item_row = try (first_sure?.column() else alike.first()?.column())
 
@@ -151,19 +160,11 @@ fn find_layout(
   is_recognized = (first_sure is not none and score > 0) or 2 * alike.size >= table.items.size
   if not is_recognized { return none }
 
-  var heading_rows: List<Int> = [heading_row]
-  for row, _ in grid.rows {
-    above = heading_rows[heading_rows.size - 1]
-    if row > above and repeats_headings(table, items, grid, label_column, above, row) {
-      heading_rows.push(row)
-    }
-  }
-
   Layout {
     table: index,
     grid,
     label_column,
-    heading_rows,
+    heading_rows: all_heading_rows(table, items, grid, label_column, heading_row),
     item_score: item_score(items, alike),
     heading_score: score,
     has_required_field: not required_columns(table, spots).is_empty(),
@@ -239,6 +240,32 @@ fn has_own_field(table: Table, layout: Layout, heading_row: Int, column: Int) ->
   is_apart
     and not fields.has(column)
     and fields.any(field => column < field and (names < column or field < names))
+}
+
+// Given one row of headings, returns those of all the table's parts.
+fn all_heading_rows(
+  table: Table,
+  items: Map<Text, Likeness>,
+  grid: Grid,
+  label_column: Int,
+  known: Int,
+) -> List<Int> {
+  var found = List<Int>()
+  for row, _ in grid.rows {
+    // An earlier part needs a heading of ours, and room for an item.
+    if row < known {
+      if row + 1 == known or heading_score(table, grid.headings(row, label_column)) == 0 {
+        continue
+      }
+    }
+
+    above = found.last() else known
+    if row == known or repeats_headings(table, items, grid, label_column, above, row) {
+      found.push(row)
+    }
+  }
+
+  found
 }
 
 // Whether a row takes over from the headings in the row `above`.
