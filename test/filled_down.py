@@ -11,6 +11,10 @@ from fods_writer import write
 ROWS = 65_536  # The whole of an older sheet.
 FILLINGS = {
     "formula": lambda row: (0, f"[.B{row}]*2"),
+    "one": lambda row: 1,
+    "series": lambda row: row,
+    "sparse": lambda row: 0 if row % 1000 else 7,
+    "words": lambda row: "n/a",
 }
 
 
