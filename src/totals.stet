@@ -36,6 +36,8 @@ pub fn addends_in(lines: [Line], index: Size, columns: [Int]) -> List<Size>? {
 }
 
 fn addends_of(lines: [Line], index: Size, targets: [(Int, F64)]) -> List<Size>? {
+  // These are never a sum, and a whole sheet of them would each be compared with all the rest.
+  if targets.all(((_, target)) => target == 0.0) { return none }
   addends_toward(lines, index, targets, -1) else addends_toward(lines, index, targets, 1)
 }
 
