@@ -174,3 +174,13 @@ test "a column that's split without merging is named by the cells that it has" {
   expect asked("Item | On hand\n| New | Used\nPens | 1 | 2\nGlue | 4 | 5\nPaper | 7 | 8")[1]
     == `tied: "On hand": "On hand" (B1) or "Used" (C2)`
 }
+
+test "a missing item that's in two of our tables is asked about for each" {
+  form = Form.of([
+    sheet("Office", "Item | On hand\nPens\nTape"),
+    sheet("Art", "Item | On hand\nPens\nClay"),
+  ])
+  sheets = [sheet("Office", "Item | On hand\nTape | 1"), sheet("Art", "Item | On hand\nClay | 2")]
+  expect outline(samples.questions_for(form, Return.of(form, "oak.fods", sheets)))
+    == [`missing: "Pens" from our sheet "Office"`, `missing: "Pens" from our sheet "Art"`]
+}
