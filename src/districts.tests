@@ -372,12 +372,15 @@ fn Block.quote(self, page: Page, axis: Axis, index: Int) -> Text {
 pub type School {
   pub readonly name: Text,
   pub readonly sheets: List<Sheet> = [],
+  shared_fields: List<Text>,  // Those in both tables, so that a question has to say which it means.
   findings: Map<(Text, Text), Text> = Map(),  // For an item and a field, the end of its row.
   cases: List<Text> = [],  // Each as its topic, and then its words in the letter.
 }
 
 pub fn School.draw(name: Str, tables: [Table]) -> School {
-  var school = School { name }
+  fields = tables.flat_map(table => table.fields)
+  shared_fields = fields.filter(field => fields.count(each => each == field) > 1)
+  var school = School { name, shared_fields }
   for table in shuffled(copy tables) { school.add_table(table) }
   school
 }
@@ -455,7 +458,8 @@ fn School.expect_fields(edit self, page: Page, table: Table, block: Block, is_al
   first = page.cite(:columns, Line { ..block.columns[0], twin: :single }, block.top)
   for field in table.fields {
     if is_count(field) and not block.columns.any(column => column.ours == field) {
-      @cases.push("missing: \"{field}\"{if is_alone { "" } else { ", beside {first}" }}")
+      whose = if @shared_fields.has(field) { " from our sheet \"{table.name}\"" } else { "" }
+      @cases.push("missing: \"{field}\"{whose}{if is_alone { "" } else { ", beside {first}" }}")
     }
   }
 }
