@@ -44,6 +44,11 @@ pub spec fn Form.asks(self, table: Int, item: Int, field: Int) -> Bool {
 
 pub fn Table.requires(self, field: Size) -> Bool { @slots.any(slots => slots[field] is :required) }
 
+pub fn Table.has_label(self, label: Label) -> Bool {
+  @items.any(item => labels.likeness(item, label).is_sure)
+    or @fields.any(field => labels.likeness(field, label).is_sure)
+}
+
 pub fn Table.fields_where(self, keep: fn(Size) -> Bool) -> List<Label> {
   var kept = List<Label>()
   for index, field in @fields {

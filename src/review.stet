@@ -82,6 +82,12 @@ pub fn Review.finish(take self, form: Form, counts: Counts) -> Report {
 
 fn quoted(text: Str) -> Text { "\"{text}\"" }
 
+// Says which table a label is from, if another has it too.
+fn from_table(form: Form, table: Table, label: Label) -> Text {
+  is_shared = form.tables.count(each => each.has_label(label)) > 1
+  if is_shared { " from our sheet {quoted(table.sheet)}" } else { "" }
+}
+
 fn Review.on_sheet(self, sheet: Str) -> Text {
   if @names_sheets { " on {sheet}" } else { "" }
 }
@@ -142,7 +148,7 @@ fn Review.check_items(edit self, form: Form, table_copy: TableCopy) {
     invariant @extends(old self)
     invariant every done in 0..item { asking.about_item(@questions, table_copy, done) }
 
-    @check_item(table_copy, item, names, line_names)
+    @check_item(form, table_copy, item, names, line_names)
   }
 
   @check_leftovers(form, table_copy.items, table_copy.rows, names)
@@ -150,6 +156,7 @@ fn Review.check_items(edit self, form: Form, table_copy: TableCopy) {
 
 fn Review.check_item(
   edit self,
+  form: Form,
   table_copy: TableCopy,
   item: Size,
   names: [Text],
@@ -161,7 +168,8 @@ fn Review.check_item(
   found = table_copy.items.matches[item]
   @check_match(table.items[item], found, names, line_names)
   if found is :missing and table.slots[item].has(:required) {
-    @questions.ask(:missing, quoted(table.items[item].text))
+    label = table.items[item]
+    @questions.ask(:missing, "{quoted(label.text)}{from_table(form, table, label)}")
   }
 
   row = found.line() else return
@@ -195,7 +203,8 @@ fn Review.check_fields(edit self, form: Form, table_copy: TableCopy, block: Bloc
         ""
       }
 
-      @questions.ask(:missing, "{quoted(table.fields[field].text)}{near}")
+      label = table.fields[field]
+      @questions.ask(:missing, "{quoted(label.text)}{from_table(form, table, label)}{near}")
     }
   }
 
