@@ -84,6 +84,16 @@ test "a bad blank, a missing file or one that's given twice writes nothing" with
   })
 }
 
+test "one file isn't taken for two schools when it's named by two paths" with scenarios {
+  with_returns(() => {
+    write_file("in/ash.fods", "PK")
+    expect run_command("blank.fods oak.fods in/../oak.fods --out out") == CommandResult {
+      exit_code: 2,
+      stderr: "collect: oak.fods and in/../oak.fods are the same file\n",
+    }
+  })
+}
+
 test "an earlier result or an input is never overwritten" with scenarios {
   with_returns(() => {
     expect run_command("blank.fods oak.fods --out out").exit_code == 0
