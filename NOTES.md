@@ -98,7 +98,7 @@
 
 ### Files
 - A school is named after its file, and its folder too if files share a name. If two still clash,
-  nothing is written.
+  or two paths lead to one file, nothing is written.
 - The `--out` folder has to be new or empty. It appears whole or not at all.
 - A file that's missing, or that the disk won't read, stops the run, since that isn't the school's fault.
 - A file that expands to over a million filled cells, or 100 million characters, counts as unreadable.

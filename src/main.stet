@@ -49,7 +49,17 @@ fn name_schools(files: [cli.File]) -> List<Text> {
     fail Failure { message: "{paths[a]} and {paths[b]} would both be the school {names[a]}" }
   }
 
+  for later, file in files {
+    if files[..later].first_where(earlier => is_same_file(earlier, file)) is some(earlier) {
+      fail Failure { message: "{earlier.text()} and {file.text()} are the same file" }
+    }
+  }
+
   names
+}
+
+fn is_same_file(a: cli.File, b: cli.File) -> Bool {
+  io.is_same_file(a.path(), b.path()) catch e { fail Failure { message: e.unquoted() } }
 }
 
 // The folder appears whole or not at all, and never in place of one that has anything in it.
