@@ -184,3 +184,24 @@ test "a missing item that's in two of our tables is asked about for each" {
   expect outline(samples.questions_for(form, Return.of(form, "oak.fods", sheets)))
     == [`missing: "Pens" from our sheet "Office"`, `missing: "Pens" from our sheet "Art"`]
 }
+
+test "the district's notes may mention its headings, above the table or below it" {
+  notes = each(
+    "Supply count | | Date",
+    "Signed: | | Date:\n\nReturn by Friday",
+    "| | Date | when it was counted\n\nReturn by Friday",
+    "| Qty | what's on the shelf\n| Date | when it was counted",
+    "Key: | Qty | Date\nMeans: | what's on the shelf | when it was counted",
+  )
+
+  pages = ["Pens\nGlue", "Pens | 1 | Monday | 0\nGlue | 3 | Friday | 2"][..].map(rows => {
+    table = "Item | Qty | Date | Damaged\n{rows}"
+    ("{notes}\n\n{table}", "{table}\n\n{notes}")
+  })
+
+  (sent, filled) = each((pages[0].0, pages[1].0), (pages[0].1, pages[1].1))
+  form = Form.of([sheet("Count", sent)])
+  returned = Return.of(form, "oak.fods", [sheet("Count", filled)])
+  expect returned.entries.map(entry => entry.answer.status) == List.filled(6, Status.collected)
+  expect outline(samples.questions_for(form, returned)).is_empty()
+}
