@@ -182,13 +182,28 @@ fn rows_like(grid: Grid, known: Int, label_column: Int) -> List<Int> {
     has_corner = grid.at(row, label_column) is some(corner)
       and (is_item_heading(corner) or is_same_at(grid, known, corner))
 
-    (has_corner and not headings.is_empty() and grid.at(row + 1, label_column) is not none)
-      or headings.any(spot => {
-        // In a column of the district's, a unit such as "box" may well match its heading.
-        is_same_at(grid, known, spot)
-          and [row - 1, row + 1].all(next => grid.at(next, spot.column()) is none)
-      })
+    // In a column of the district's, a unit such as "box" may well match its heading.
+    has_heading = headings.any(spot => {
+      is_same_at(grid, known, spot)
+        and [row - 1, row + 1].all(next => grid.at(next, spot.column()) is none)
+    })
+
+    ((has_corner and not headings.is_empty()) or has_heading)
+      and not is_prompt(grid.rows[row][0].cell.text)
+      and has_item_next(grid, row, known, label_column)
   })
+}
+
+// Unlike a note that mentions a heading, a row of headings is followed by an item.
+fn has_item_next(grid: Grid, row: Int, known: Int, label_column: Int) -> Bool {
+  for below, _ in grid.rows {
+    if below <= row { continue }
+    if below == known { return false }
+    name = grid.at(below, label_column) else continue
+    return not is_prompt(name.cell.text) and not stands_alone(grid, below)
+  }
+
+  false
 }
 
 // Whether a row has the same label as this cell, in the same column.
@@ -236,11 +251,11 @@ fn is_prompt(text: Str) -> Bool { text.ends_with(":") }
 fn item_lines(grid: Grid, all: [Line]) -> List<Line> {
   is_bold_rare = 2 * all.count(line => line.is_bold()) <= all.size
   is_merging_rare = 2 * all.count(line => is_merged_across(line)) <= all.size
-  has_adjacent_rows = all.any(line => not stands_alone(grid, line))
+  has_adjacent_rows = all.any(line => not stands_alone(grid, line.row))
   all.filter(line => {
     heading = line.heading else return false
     is_title = (is_bold_rare and line.is_bold()) or (is_merging_rare and is_merged_across(line))
-    is_note = is_prompt(heading.cell.text) or (has_adjacent_rows and stands_alone(grid, line))
+    is_note = is_prompt(heading.cell.text) or (has_adjacent_rows and stands_alone(grid, line.row))
     is_total = totals.is_only_total(line.label)
       or grid.rows[line.row].any(spot => totals.sums_its_column(spot))
     heading.row() == line.row and not is_title and not is_note and not is_total
@@ -249,8 +264,8 @@ fn item_lines(grid: Grid, all: [Line]) -> List<Line> {
 
 fn is_merged_across(line: Line) -> Bool { line.heading is some(heading) and heading.cell.width > 1 }
 
-fn stands_alone(grid: Grid, line: Line) -> Bool {
-  not grid.rows.has(line.row - 1) and not grid.rows.has(line.row + 1)
+fn stands_alone(grid: Grid, row: Int) -> Bool {
+  not grid.rows.has(row - 1) and not grid.rows.has(row + 1)
 }
 
 // `column` is from the transposed grid, here and in `category_of`.

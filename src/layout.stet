@@ -252,20 +252,23 @@ fn all_heading_rows(
 ) -> List<Int> {
   var found = List<Int>()
   for row, _ in grid.rows {
-    // An earlier part needs a heading of ours, and room for an item.
-    if row < known {
-      if row + 1 == known or heading_score(table, grid.headings(row, label_column)) == 0 {
-        continue
-      }
-    }
-
+    if row < known and heading_score(table, grid.headings(row, label_column)) == 0 { continue }
     above = found.last() else known
     if row == known or repeats_headings(table, items, grid, label_column, above, row) {
       found.push(row)
     }
   }
 
-  found
+  // A key to the headings looks like a row of them, but has no item or number under it.
+  found.filter(top => {
+    bottom = found.first_where(next => next > top) else Int.max_value()
+    top == known or grid.rows.any((row, spots) => {
+      top < row < bottom and spots.any(spot => {
+        spot.cell.kind is :number
+          or (spot.column() == label_column and items[spot.cell.text] is not :unlike)
+      })
+    })
+  })
 }
 
 // Whether a row takes over from the headings in the row `above`.
