@@ -12,6 +12,19 @@
   unless its cell is merged down over them.
 - **Is a field a subtotal if it's typed as the sum of the fields beside it?** Here it's collected, even
   as "Paper" after "Copy paper" and "Art paper". Only a formula there, or an item's row, is withheld.
+  Withholding it would also question every school on a blank that asks for New, Used and their sum.
+- **Should counts be uncertain below a row of unknown words?** After "Art | Price | Shelf", or years
+  in a new order, they're still collected by the headings further up, and that row is asked about as
+  an addition. It can't be told from an added item. Nor is a second list at the side noticed if it has
+  its own heading and none of our items, so its counts can go to the items in the same rows.
+- **Should a unit be compared under a heading that's nothing like ours?** Under "UOM", 240 "each" is
+  collected where we had "box", and the school is asked only whether "UOM" means "Unit".
+- **Is a field such as "Sticky notes" optional?** Here it is, for the word "notes", so its blanks
+  aren't asked about and its words are collected. That matters if a blank lists supplies across the top.
+- **May a blank have two unrelated tables on a sheet, or headings in two rows?** Here it may not, but
+  it isn't always refused. One table or one row is read, and only the printed summary shows that.
+- **Should a filled-in prompt below the table raise a question?** Here a name beside "Completed by:"
+  is asked about as an addition, against rule 8, since a prompt may also be "Other items:".
 
 ## Rules that must always hold
 1. Every collected value names the file, sheet and cell it came from, and is what that cell holds.
@@ -66,8 +79,10 @@
   is a tie, even if one copy is empty.
 - A row is a new row of headings if it repeats the heading over the names, or has two of our other
   headings. If it has only one, or they're reworded, it also has to stand over the next answers.
+  One with no item or number under it is only a note.
 - In a question, rivals that share one merged label are each named by their own column or row in the
   school's file, as in "On hand" (column B). Any other rival is named by its label's cell.
+- If a missing item or field is in several of the blank's tables, the question names the table.
 - What the district printed outside its fields, such as a note or an unheaded column of item numbers,
   isn't an addition. A number counts as the district's only in the column where the blank has it.
 - Lists that stand side by side aren't read, unless they agree row for row, and the school is asked
