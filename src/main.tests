@@ -366,3 +366,33 @@ test "a generated district's table and letters are exactly right" (_seed: u8) wi
     for school in drawn { expect letter_to(school.name) == school.letter() }
   })
 }
+
+const supplies = "Item | On hand | To order\nPencils\nPens\nGlue sticks\nCopy paper"
+
+// Returns what's said of the blank, having checked that nothing was written.
+fn refusal(blank: Str) -> Text {
+  write_file("blank.fods", fods(blank))
+  write_file("Adams.fods", fods(blank))
+  result = run_command("blank.fods Adams.fods --out out")
+  expect result.exit_code == 2 and result.stdout == ""
+  expect read_file("out/combined.csv") is none
+  result.stderr
+}
+
+test "a blank with a second table, below or above, is refused" with scenarios {
+  equipment = "Equipment | Working | Broken\nProjectors\nLaptops"
+  (blank, row) = each(("{supplies}\n\n{equipment}", 7), ("{equipment}\n\n{supplies}", 5))
+  scenarios.run(main, autostart: false, () => {
+    expect refusal(blank)
+      == "collect: blank.fods: sheet \"Count\" has different headings in rows 1 and {row}, and can hold only one table\n"
+  })
+}
+
+test "a blank with its headings in two rows is refused" with scenarios {
+  scenarios.run(main, autostart: false, () => {
+    expect refusal(
+      "Item | On hand | < | To order\n| New | Used\nPencils\nPens\nGlue sticks\nCopy paper"
+    )
+      == "collect: blank.fods: sheet \"Count\" has headings in both rows 1 and 2, and they have to be in one\n"
+  })
+}
