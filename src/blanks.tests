@@ -1,4 +1,5 @@
 // Tries generated blanks on a school that answers every cell that's really left open to it.
+import ./fods { Sheet }
 import ./form { Form }
 import ./returns { Return }
 import ./samples
@@ -159,4 +160,121 @@ test "a blank in sections is refused if their headings differ, and otherwise los
     Return.of(form, "oak.fods", [samples.sheet("Count", samples.picture(filled, is_transposed))])
   expect returned.entries.map(entry => "{entry.answer.value else "nothing"}") == expected
   expect samples.questions_for(form, returned).asked.is_empty()
+}
+
+// The blank and a school's copy, from rows in which "?" is a cell to fill in. No two counts are
+// the same.
+data Pair { sent: Sheet, filled: Sheet, counts: List<Text> }
+
+fn Pair.of(rows: [Text]) -> Pair {
+  var filled = "", counts = List<Text>()
+  picture = rows.join("\n")
+  for char in picture.chars {
+    if char == '?' { counts.push("{1000 + counts.size}") }
+    filled += if char == '?' { counts[counts.size - 1] } else { "{char}" }
+  }
+
+  Pair {
+    sent: samples.sheet("Count", picture.replace("?", "")),
+    filled: samples.sheet("Count", filled),
+    counts,
+  }
+}
+
+fn Pair.expect_read_whole(self) {
+  form = Form.of([@sent])
+  returned = Return.of(form, "oak.fods", [@filled])
+  expect returned.entries.map(entry => "{entry.answer.value else "nothing"}") == @counts
+  expect samples.questions_for(form, returned).asked.is_empty()
+}
+
+fn table_rows(headings: [Text], names: [Text]) -> List<Text> {
+  cells = headings[1..].map(heading => if heading == "Unit" { "box" } else { "?" })
+  [headings.join("|")] + names.map(name => "{name}|{cells.join("|")}")
+}
+
+fn supply_headings(corner: Text) -> List<Text> {
+  fields: List<Text> = each(
+    ["On hand", "To order"],
+    ["Unit", "On hand", "To order"],
+    ["On hand", "To order", "Damaged", "Notes"],
+  )
+
+  [corner] + fields
+}
+
+test "a second table is refused wherever it is, and both rows are named" {
+  supplies = table_rows(supply_headings(each("Item", "Supply", "")), items[..each(2, 4)])
+  (corner, gap): (Text, List<Text>) = each(("Equipment", [""]), ("", [""]), ("*Equipment", []))
+  headings: List<Text> = [corner, "Working", "Broken", "Lent"]
+  machines: List<Text> = ["Projectors", "Laptops", "Radios"]
+  equipment = table_rows(headings[..each(3, 4)], machines[..each(2, 3)])
+  (upper, lower) = each((supplies, equipment), (equipment, supplies))
+
+  // Without an empty row or a bold name, a table's headings could be one more item.
+  rows = upper + (if upper == supplies { gap } else { [""] }) + lower
+  expect Form.of([Pair.of(rows).sent]) fails :two_tables("Count", 0, second)
+    and second == rows.size - lower.size
+}
+
+test "headings in two rows are refused, unless the lower has them all" (
+  is_split: [Bool; 4],
+  is_merged_across: Bool,
+  is_merged_down: Bool,
+  is_corner_low: Bool,
+  has_title: Bool,
+) {
+  down = if is_merged_down { "^" } else { "" }
+  var upper: Text = if is_corner_low { "" } else { "Item" }
+  var lower: Text = if is_corner_low { "Item" } else { down }
+  var cells = ""
+  for field, name in ["On hand", "To order", "Damaged", "Borrowed"] {
+    if is_split[field] {
+      upper += "|{name}|{if is_merged_across { "<" } else { "" }}"
+      lower += "|Fall {field}|Spring {field}"
+      cells += "|?|?"
+    } else {
+      upper += "|{name}"
+      lower += "|{down}"
+      cells += "|?"
+    }
+  }
+
+  if not is_split[..].has(true) { return }
+  title: List<Text> = if has_title { ["Winter count"] } else { [] }
+  pair = Pair.of(title + [upper, lower] + items[..3].map(item => "{item}{cells}"))
+  if is_split[..].has(false) {
+    _ = Form.of([pair.sent]) catch flaw {
+      expect flaw.message().contains("rows {title.size + 1} and {title.size + 2}")
+      return
+    }
+
+    panic("it was accepted")
+  }
+
+  pair.expect_read_whole()
+}
+
+test "titles, prompts, keys, section names and struck cells aren't a second table" {
+  top = each(
+    "Winter count | | | | | Due Friday",
+    "Winter count | Main office | < | | | Due Friday",
+    "Winter count | North district | Due Friday\nCount every shelf\n",
+    "Winter count | North district | Due Friday\nCount every shelf.\nWrite 0 for none.\n",
+    "Winter count | North district | Due Friday\nSchool:\nContact:\n",
+    "Key | Short for | Example\nQty | quantity | twelve\nPkg | package | a box\n",
+  )
+
+  headings = supply_headings("Item")
+  rows = table_rows(headings, items[..4])
+  struck = headings[1..].map(heading => if heading == "Unit" { "box" } else { "n/a" })
+  middle = each(
+    "\n*Art",
+    "\n*Art | see the closet",
+    "\n{rows[0]}",
+    "\nKey | N is new | U is used\n",
+    "\nYarn|{struck.join("|")}",
+  )
+
+  Pair.of([top] + rows[..3] + [middle] + rows[3..]).expect_read_whole()
 }
