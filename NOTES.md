@@ -21,8 +21,6 @@
   collected where we had "box", and the school is asked only whether "UOM" means "Unit".
 - **Is a field such as "Sticky notes" optional?** Here it is, for the word "notes", so its blanks
   aren't asked about and its words are collected. That matters if a blank lists supplies across the top.
-- **May a blank have two unrelated tables on a sheet, or headings in two rows?** Here it may not, but
-  it isn't always refused. One table or one row is read, and only the printed summary shows that.
 - **Should a filled-in prompt below the table raise a question?** Here a name beside "Completed by:"
   is asked about as an addition, against rule 8, since a prompt may also be "Other items:".
 
@@ -44,7 +42,8 @@
 ### The blank
 - Each sheet holds at most one table, with one row of headings and one column of item names. A sheet
   with nothing to fill in is passed over. The headings may be repeated above each section. If they
-  differ there, but share a heading or say "Item", the blank is refused.
+  differ there, but share a heading or say "Item", the blank is refused. README.md has the other
+  shapes that are refused.
 - A row isn't an item if it's a total, ends in a colon, stands alone between empty rows, or is bold
   or merged across when most aren't.
 - The names are in the first column that has nearly as many different names as any, or in such a

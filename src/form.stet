@@ -69,12 +69,14 @@ pub fn Table.printed_under(self, field: Size) -> Set<Text> {
 pub type Flaw =
   | no_table
   | two_tables(sheet: Text, first_row: Int, second_row: Int)
+  | two_heading_rows(sheet: Text, upper_row: Int)
   | repeated_label(sheet: Text, label: Text)
 
 pub fn Flaw.message(self) -> Text {
   match self {
     :no_table => "it has no table with headings, labelled rows and empty cells to fill in"
     :two_tables(sheet, first_row, second_row) => "sheet \"{sheet}\" has different headings in rows {first_row + 1} and {second_row + 1}, and can hold only one table"
+    :two_heading_rows(sheet, upper_row) => "sheet \"{sheet}\" has headings in both rows {upper_row + 1} and {upper_row + 2}, and they have to be in one"
     :repeated_label(sheet, label) =>
       "sheet \"{sheet}\" has the label \"{label}\" twice, so those answers can't be told apart"
   }
@@ -118,6 +120,7 @@ fn find_table(grid: Grid) -> Table? {
   body = lines.within(grid, Area.below(heading_row), label_column)
   items = item_lines(grid, body.filter(line => not heading_rows.has(line.row)))
   var fields = List<Label>(), unheaded = List<Size>(), by_field = List<List<Slot>>()
+  var field_columns = List<Int>()
   for column, spots in columns.rows {
     heading = grid.at(heading_row, column)?.cell.text else ""
     below =
@@ -128,16 +131,25 @@ fn find_table(grid: Grid) -> Table? {
         Label(if heading.is_empty() { "column {areas.column_letters(column)}" } else { heading })
       )
       by_field.push(items.map(item => category_of(item, below)))
+      field_columns.push(column)
     } else if column != label_column and not heading.is_empty() {
       fields.push(Label(heading))
       by_field.push(slots_under(grid, column, Label(heading), items))
+      field_columns.push(column)
     }
   }
 
   if not by_field.any(slots => slots.any(slot => slot.is_asked())) { return none }
-  for row in heading_rows[1..] {
+  for upper in heading_rows.flat_map(row => [row - 1, row]) {
+    if share_headings(grid, upper, label_column) { fail Flaw.two_heading_rows(grid.sheet, upper) }
+  }
+
+  slots = List.filled_by(items.size, item => by_field.map(each => each[item]))
+  others = headings_among(grid, items, slots, field_columns, label_column)
+    + headings_outside(grid, heading_row, items[items.size - 1].row)
+  for row in others + heading_rows[1..] {
     if not has_same_headings(grid, heading_row, row, label_column) {
-      fail Flaw.two_tables(grid.sheet, heading_row, row)
+      fail Flaw.two_tables(grid.sheet, min(heading_row, row), max(heading_row, row))
     }
   }
 
@@ -147,7 +159,7 @@ fn find_table(grid: Grid) -> Table? {
     items: items.map(item => item.label),
     fields,
     unheaded,
-    slots: List.filled_by(items.size, item => by_field.map(slots => slots[item])),
+    slots,
   }
 }
 
@@ -217,6 +229,77 @@ fn has_same_headings(grid: Grid, a: Int, b: Int, label_column: Int) -> Bool {
     and grid.headings(b, label_column).all(spot => is_same_at(grid, a, spot))
 }
 
+// Whether one heading in a row stands over several in the next, while another has none under it.
+// Then neither row has them all.
+fn share_headings(grid: Grid, upper: Int, label_column: Int) -> Bool {
+  top = grid.rows.get(upper) else return false
+  bottom = grid.rows.get(upper + 1) else return false
+
+  // If both have a name, one of them is a title or an item.
+  if top[0].column() <= label_column and bottom[0].column() <= label_column { return false }
+  if is_prompt(top[0].cell.text) or is_prompt(bottom[0].cell.text) { return false }
+  (wholes, parts) = (grid.headings(upper, label_column), grid.headings(upper + 1, label_column))
+  part_counts = List.filled_by(wholes.size, at => {
+    end = wholes.get(at + 1)?.column() else Int.max_value()
+    parts.count(part => wholes[at].column() <= part.column() < end)
+  })
+
+  part_counts.has(0) and part_counts.any(count => count >= 2)
+}
+
+// The rows that start another table among the items. Each is set off, by bold type or an empty row,
+// and has words over two empty cells of the item below it, or over the only one that's required.
+fn headings_among(
+  grid: Grid,
+  items: [Line],
+  slots: [List<Slot>],
+  field_columns: [Int],
+  label_column: Int,
+) -> List<Int> {
+  after_gaps = grid.rows_after_gaps()
+  grid.rows.keys().filter(row => {
+    next = items.partition_point(item => item.row <= row)
+    if not (0 < next < items.size) or is_prompt(grid.rows[row][0].cell.text) { return false }
+    is_bold = grid.at(row, label_column) is some(name) and name.cell.is_bold
+    is_set_off = after_gaps.has(row) or (is_bold and items[next - 1].row != row)
+    if not is_set_off or after_gaps.any(gap => row < gap <= items[next].row) { return false }
+
+    words = words_over(grid, row, label_column, grid.rows[items[next].row])
+    is_over_required = words.any(spot => {
+      field_columns.find(spot.column()) is some(field) and slots[next][field] is :required
+    })
+
+    is_over_required and (words.size >= 2 or slots[next].count(slot => slot is :required) == 1)
+  })
+}
+
+// The rows that start another table above the first headings, or below the last item. A title may
+// well have a line of text under it, so these need two words over the empty cells of two names.
+fn headings_outside(grid: Grid, first: Int, last: Int) -> List<Int> {
+  grid.rows.keys().filter(row => {
+    if first - 2 <= row <= last or is_prompt(grid.rows[row][0].cell.text) { return false }
+    a = grid.rows.get(row + 1) else return false
+    b = grid.rows.get(row + 2) else return false
+    are_names = [a[0].cell.text, b[0].cell.text].all(text => {
+      not is_prompt(text) and not text.ends_with(".")
+    })
+
+    are_names and words_over(grid, row, a[0].column(), a + b).size >= 2
+  })
+}
+
+// What could be a row's headings for the empty cells `below`. Headings don't repeat, as "n/a" does.
+fn words_over(grid: Grid, row: Int, label_column: Int, below: [Spot]) -> List<Spot> {
+  words = grid.rows[row].filter(spot => {
+    spot.column() > label_column
+      and spot.is_words()
+      and not is_prompt(spot.cell.text)
+      and not below.any(other => other.area.has_column(spot.column()))
+  })
+
+  words.filter(spot => words.count(other => other.cell.text == spot.cell.text) == 1)
+}
+
 fn room_below(columns: Grid, heading: Spot, last_row: Int) -> Int {
   next = columns.rows[heading.column()].first_where(spot => {
     spot.column() > heading.row() and spot.cell.kind is :words and spot.cell.formula.is_empty()
@@ -270,10 +353,7 @@ fn stands_alone(grid: Grid, row: Int) -> Bool {
 
 // `column` is from the transposed grid, here and in `category_of`.
 fn has_words_beside(column: [Spot], items: [Line]) -> Bool {
-  column.any(spot => {
-    is_words = spot.is_filled() and spot.cell.kind is :words and not spot.cell.is_number()
-    is_words and items.any(item => spot.area.has_column(item.row))
-  })
+  column.any(spot => spot.is_words() and items.any(item => spot.area.has_column(item.row)))
 }
 
 fn category_of(item: Line, column: [Spot]) -> Slot {

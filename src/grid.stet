@@ -13,6 +13,10 @@ pub fn Spot.column(self) -> Int { @area.left }
 // A formula whose result is empty looks just like a cell with nothing in it.
 pub fn Spot.is_filled(self) -> Bool { not @cell.text.is_empty() }
 
+pub fn Spot.is_words(self) -> Bool {
+  @is_filled() and @cell.kind is :words and not @cell.is_number()
+}
+
 pub fn Spot.transposed(self) -> Spot {
   claim result.cell == @cell and result.area == @area.transposed()
 
@@ -172,6 +176,19 @@ pub fn Grid.at(self, row: Int, column: Int) -> read Spot? {
 // What a row would have for headings: its filled cells, apart from the one over the labels.
 pub fn Grid.headings(self, row: Int, label_column: Int) -> List<Spot> {
   @rows[row].filter(spot => spot.is_filled() and spot.column() != label_column)
+}
+
+// The rows that have something in them, and follow one that hasn't.
+pub fn Grid.rows_after_gaps(self) -> Set<Int> {
+  var found = Set<Int>(), reach = -1
+  for row, spots in @rows {
+    bottom =
+      spots.filter(spot => spot.is_filled()).map(spot => spot.area.bottom).max() else continue
+    if reach < row - 1 { _ = found.add(row) }
+    reach = max(reach, bottom)
+  }
+
+  found
 }
 
 // The cells in a column, and those that are merged across into it, from the top.
