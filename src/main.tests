@@ -396,3 +396,29 @@ test "a blank with its headings in two rows is refused" with scenarios {
       == "collect: blank.fods: sheet \"Count\" has headings in both rows 1 and 2, and they have to be in one\n"
   })
 }
+
+test "a price under headings of the school's own isn't collected as stock" with scenarios {
+  top = "Item | On hand | To order\nPencils | 10 | 1\nPens | 20 | 2"
+  (glue, paper) = ("Glue sticks | 35 | 4", "Copy paper | 47 | 9")
+  art = "*Art | *Price | *Shelf\nGlue sticks | 1.25 | 4"
+  scenarios.run(main, autostart: false, () => {
+    expect collect(supplies, [
+      ("Adams", "{top}\n{glue}\n\nPrices | Each | Case\nCopy paper | 3.99 | 41"),
+      ("Lincoln", "{top}\n{art}\nItem | On hand | To order\n{paper}"),
+      ("Roosevelt", "{top}\nGlitter | lots | none\n{glue}\n{paper}"),
+    ]) == """
+      The blank's sheet "Count" asks about 4 items: On hand, To order
+      Adams: 6 of 8 collected, 1 question
+      Lincoln: 6 of 8 collected, 1 question
+      Roosevelt: 8 of 8 collected, 1 question
+
+      """
+    expect rows_of("out/combined.csv")
+      .has("Adams,Count,Copy paper,On hand,,3.99,uncertain match,Adams.fods,Count,B7")
+    expect letter_to("Adams") == [
+      `doubtful: your "Case" (C6) and our "To order"`,
+      `doubtful: your "Each" (B6) and our "On hand"`,
+    ]
+    expect letter_to("Roosevelt") == [`addition: "Glitter" (A4): lots in B4, none in C4`]
+  })
+}
