@@ -173,3 +173,82 @@ test "under any title, every part of a table is read, whichever of them have our
     expect asked.any(question => question.case.contains("Extra {part}")) != is_ours[part]
   }
 }
+
+type Setting = plain | bold | after_gap
+
+test "counts stop at a row of unknown words just when it's set off, whole, and over our items" {
+  (name, setting, at) = (each("Prices", "", "Pens", "Total"), each(Setting.all), each(1..=4))
+  cells: List<Text> = each(["Each", "Case"], ["Each", ""], ["Each", "12"], ["'5", "Case"])
+
+  // A field of words, or a column of the school's own, is no column of counts.
+  (heading, beside) = each(("Location", "Closet"), ("Order code", "7"))
+  form = Form.of([
+    samples.sheet("Count", "Item | {fields.join(" | ")} | Location\n{items[..4].join("\n")}"),
+  ])
+
+  var rows: List<List<Text>> = [["Item"] + fields + [heading]]
+  for item in 0..4 {
+    rows.push([items[item], count(item, 0), count(item, 1), beside])
+  }
+
+  rows.push([items[4], "1", "2", beside])
+  inserted = ([name] + cells + [""]).map(text => {
+    if setting is :bold and text != "" { "*{text}" } else { text }
+  })
+
+  rows.insert(at + 1, inserted)
+  if setting is :after_gap { rows.insert(at + 1, List.filled(4, "")) }
+
+  is_headings = setting is not :plain and name is "Prices" | "" and cells == ["Each", "Case"]
+  sheet = samples.sheet("Mine", samples.picture(rows, each(false, true)))
+  returned = Return.of(form, "oak.fods", [sheet])
+  for entry in returned.entries.filter(entry => entry.field < 2) {
+    is_twice = items[entry.item] == name
+    is_collected = not is_twice and not (is_headings and entry.item >= at)
+    expect (entry.answer.status is :collected) == is_collected
+    if is_collected { expect entry.answer.value == count(entry.item, entry.field) }
+  }
+
+  expect returned.copies[0].blocks.size == if is_headings and at < 4 { 2 } else { 1 }
+}
+
+test "each row of unknown headings is asked about, and ours take over again" {
+  sheet = samples.sheet(
+    "Mine",
+    """
+      Item       | On hand | To order
+      Pens       | 10      | 11
+
+      Prices     | Each    | Case
+      Paper      | 3       | 41
+
+      Places     | Shelf   | Room
+      Copy paper | 2       | 114
+
+      Art        | On hand | To order
+      Art paper  | 270     | 271
+      """,
+  )
+
+  returned = Return.of(blank(), "oak.fods", [sheet])
+  expect returned.entries.map(entry => entry.answer.status is :collected)
+    == [true, true, false, false, false, false, true, true]
+  expect samples.questions_for(blank(), returned).asked.map(question => question.case) == [
+    `your "Each" (B4) and our "On hand"`,
+    `your "Case" (C4) and our "To order"`,
+    `your "Shelf" (B7) and our "On hand"`,
+    `your "Room" (C7) and our "To order"`,
+  ]
+}
+
+test "an added item under one that's two rows high doesn't follow an empty row" {
+  rows: List<List<Text>> = [
+    ["Item"] + fields,
+    [items[0], count(0, 0), count(0, 1)],
+    ["^", "^", "^"],
+    ["Glitter", "lots", "none"],
+    [items[1], count(1, 0), count(1, 1)],
+  ]
+
+  expect collect(blank(), rows, each(false, true)) == 4
+}
