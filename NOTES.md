@@ -13,10 +13,6 @@
 - **Is a field a subtotal if it's typed as the sum of the fields beside it?** Here it's collected, even
   as "Paper" after "Copy paper" and "Art paper". Only a formula there, or an item's row, is withheld.
   Withholding it would also question every school on a blank that asks for New, Used and their sum.
-- **Should counts be uncertain below a row of unknown words?** After "Art | Price | Shelf", or years
-  in a new order, they're still collected by the headings further up, and that row is asked about as
-  an addition. It can't be told from an added item. Nor is a second list at the side noticed if it has
-  its own heading and none of our items, so its counts can go to the items in the same rows.
 - **Should a unit be compared under a heading that's nothing like ours?** Under "UOM", 240 "each" is
   collected where we had "box", and the school is asked only whether "UOM" means "Unit".
 - **Is a field such as "Sticky notes" optional?** Here it is, for the word "notes", so its blanks
@@ -36,6 +32,8 @@
    looks like a subtotal by the rules below, rule 2 comes first.
 9. The order in which the files are named changes no school's answers or questions.
 10. The choices that a question offers can always be told apart.
+11. Nothing is collected from under a recognized row of headings that isn't surely ours. This goes
+    column by column: under "Prices | Each | To order", the second is ours and the first isn't.
 
 ## Other rules
 
@@ -79,6 +77,11 @@
 - A row is a new row of headings if it repeats the heading over the names, or has two of our other
   headings. If it has only one, or they're reworded, it also has to stand over the next answers.
   One with no item or number under it is only a note.
+- Unknown words, as in "Prices | Each | Case", are new headings if the row is bold or follows an empty row, isn't
+  surely one of our items or a total, has words in every column of counts, and surely has one of our
+  items somewhere below it. It's bold if its name is, or all those words are. A column of counts is a
+  required field's, unless it has only words beside our items. A row that the blank itself has is
+  never taken for headings by this rule.
 - In a question, rivals that share one merged label are each named by their own column or row in the
   school's file, as in "On hand" (column B). Any other rival is named by its label's cell.
 - If a missing item or field is in several of the blank's tables, the question names the table.

@@ -6,6 +6,7 @@ import ./form { Form, Table }
 import ./grid { Grid, Spot }
 import ./labels { Label, Likeness }
 import ./lines
+import ./totals
 
 pub data Layout {
   table: Size,  // Which of the blank's tables this is.
@@ -55,13 +56,12 @@ fn locate_on(form: Form, sheet: Sheet) -> Layout? {
   transposed = upright.transposed()
   likenesses = form.tables.map(table => item_likenesses(table, sheet))
   var layouts = List<Layout>()
-  for index, table in form.tables {
+  for index, items in likenesses {
     invariant every layout in layouts { layout.grid.original == sheet }
 
-    items = likenesses[index]
     both_ways = [
-      find_layout(index, table, items, upright, transposed),
-      find_layout(index, table, items, transposed, upright),
+      find_layout(form, index, items, upright, transposed),
+      find_layout(form, index, items, transposed, upright),
     ]
 
     found = both_ways.filter_map(each => each)
@@ -125,14 +125,15 @@ fn best_likeness(wanted: [Label], text: Str) -> Likeness {
 }
 
 fn find_layout(
+  form: Form,
   index: Size,
-  table: Table,
   items: Map<Text, Likeness>,
   grid: Grid,
   columns: Grid,
 ) -> Layout? {
   claim if result is some(layout) { layout.grid.original == grid.original }
 
+  table = form.tables[index]
   label_column = try columns.rows.keys().min_by(column => -item_score(items, columns.rows[column]))
 
   // A title may have an item's name. It's alone in its row, above any of our headings.
@@ -164,7 +165,7 @@ fn find_layout(
     table: index,
     grid,
     label_column,
-    heading_rows: all_heading_rows(table, items, grid, label_column, heading_row),
+    heading_rows: all_heading_rows(form, table, items, grid, label_column, heading_row),
     item_score: item_score(items, alike),
     heading_score: score,
     has_required_field: not required_columns(table, spots).is_empty(),
@@ -244,18 +245,32 @@ fn has_own_field(table: Table, layout: Layout, heading_row: Int, column: Int) ->
 
 // Given one row of headings, returns those of all the table's parts.
 fn all_heading_rows(
+  form: Form,
   table: Table,
   items: Map<Text, Likeness>,
   grid: Grid,
   label_column: Int,
   known: Int,
 ) -> List<Int> {
-  var found = List<Int>()
-  for row, _ in grid.rows {
+  after_gaps = grid.rows_after_gaps()
+  item_rows = grid.rows.keys()
+    .filter(row => grid.at(row, label_column) is some(name) and items[name.cell.text].is_sure)
+
+  // `above` is the latest row of headings that says where our answers go.
+  var found = List<Int>(), above = known, counts = List<Int>()
+  for row, spots in grid.rows {
     if row < known and heading_score(table, grid.headings(row, label_column)) == 0 { continue }
-    above = found.last() else known
-    if row == known or repeats_headings(table, items, grid, label_column, above, row) {
+    is_new = row > known
+      and item_rows.last() is some(last)
+      and row < last
+      and heads_counts(items, grid, label_column, row, counts, after_gaps.has(row))
+      and not spots.all(spot => form.prints(spot.cell))
+    if row == known or is_new or repeats_headings(table, items, grid, label_column, above, row) {
       found.push(row)
+      headings = grid.headings(row, label_column)
+      if required_columns(table, headings).is_empty() { continue }
+      above = row
+      counts = count_columns(table, grid, headings, item_rows)
     }
   }
 
@@ -269,6 +284,39 @@ fn all_heading_rows(
       })
     })
   })
+}
+
+// The columns that best suit our required fields, less any that have only words beside our items.
+fn count_columns(table: Table, grid: Grid, headings: [Spot], item_rows: [Int]) -> List<Int> {
+  table
+    .fields_where(field => table.requires(field))
+    .filter_map(field => {
+      likenesses = headings.map(spot => labels.likeness(field, Label(spot.cell.text)))
+      best = try likenesses.find_max_by(likeness => Int(likeness))
+      if likenesses[best] is :unlike { none } else { headings[best].column() }
+    })
+    .filter(column => {
+      are_words = item_rows.filter_map(row => grid.at(row, column)?.is_words())
+      are_words.is_empty() or are_words.has(false)
+    })
+}
+
+// Whether a row is set off, and has words in each column of counts, as "Prices | Each | Case" has.
+fn heads_counts(
+  items: Map<Text, Likeness>,
+  grid: Grid,
+  label_column: Int,
+  row: Int,
+  counts: [Int],
+  is_after_gap: Bool,
+) -> Bool {
+  has_words = counts.all(column => grid.at(row, column) is some(spot) and spot.is_words())
+  if counts.is_empty() or not has_words { return false }
+  is_set_off = is_after_gap or counts.all(column => grid.at(row, column)?.cell.is_bold == true)
+  name = grid.at(row, label_column)?.cell else return is_set_off
+  (is_set_off or name.is_bold)
+    and not items[name.text].is_sure
+    and not totals.mentions_total(Label(name.text))
 }
 
 // Whether a row takes over from the headings in the row `above`.
