@@ -422,3 +422,32 @@ test "a price under headings of the school's own isn't collected as stock" with 
     expect letter_to("Roosevelt") == [`addition: "Glitter" (A4): lots in B4, none in C4`]
   })
 }
+
+test "units are compared under an unknown heading, and prices aren't taken for them"
+    with scenarios {
+  units = "each,box,box,box"
+  scenarios.run(main, autostart: false, () => {
+    expect collect(columns([four_items, "Unit,box,box,box,box", "On hand", "To order"]), [
+      ("Adams", columns([four_items, "UOM,{units}", "On hand,240,20,35,47", to_order])),
+      ("Grant", columns([four_items, "On hand,240,20,35,47", to_order, "Pack,{units}"])),
+      ("Lincoln", columns([four_items, "Unit price,1.5,2.5,3.5,4.5", on_hand, to_order])),
+      (
+        "Roosevelt",
+        columns([four_items, "Location,closet,closet,closet,closet", on_hand, to_order]),
+      ),
+    ]) == """
+      The blank's sheet "Count" asks about 4 items: On hand, To order
+      Adams: 6 of 8 collected, 2 questions
+      Grant: 6 of 8 collected, 2 questions
+      Lincoln: 8 of 8 collected, 1 question
+      Roosevelt: 8 of 8 collected, 1 question
+
+      """
+    expect rows_of("out/combined.csv")
+      .has("Adams,Count,Pencils,On hand,,240,uncertain match,Adams.fods,Count,C2")
+    expect letter_to("Grant") == [
+      `changed: Pencils, Unit: "each" (D2), where we had "box"`,
+      `doubtful: your "Pack" (D1) and our "Unit"`,
+    ]
+  })
+}
