@@ -13,8 +13,6 @@
 - **Is a field a subtotal if it's typed as the sum of the fields beside it?** Here it's collected, even
   as "Paper" after "Copy paper" and "Art paper". Only a formula there, or an item's row, is withheld.
   Withholding it would also question every school on a blank that asks for New, Used and their sum.
-- **Should a unit be compared under a heading that's nothing like ours?** Under "UOM", 240 "each" is
-  collected where we had "box", and the school is asked only whether "UOM" means "Unit".
 - **Is a field such as "Sticky notes" optional?** Here it is, for the word "notes", so its blanks
   aren't asked about and its words are collected. That matters if a blank lists supplies across the top.
 - **Should a filled-in prompt below the table raise a question?** Here a name beside "Completed by:"
@@ -65,7 +63,13 @@
 - If a school changes something that the district printed beside an item, such as its unit or its
   category, that item's answers are uncertain. A cell that's merged down is beside each of its
   items. Repeating a category, or deleting the column, changes nothing. The column is still compared
-  if its heading is reworded or repeated, but not if the heading is nothing like the district's.
+  if its heading is reworded or repeated.
+- If no heading is like one that we printed, a column under an unknown heading, wherever it stands, is
+  taken for ours when it says what we printed beside at least half of the items that were found under
+  that row of headings. The school is asked about the heading, and the column is compared. Two such
+  columns are a tie, and both are compared. One whose heading was deleted is compared too.
+- A column with only numbers beside our items is never compared with our words, unless its heading is
+  surely ours. So "Unit price" doesn't hide a "UOM", which is compared and asked about as an addition.
 - A column of categories with no heading is called by its letter in the blank, as in "column A". In
   a school's copy, it's the column without a heading, left of the names, that has any of its words.
 

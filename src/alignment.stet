@@ -112,12 +112,18 @@ spec fn is_earned(found: Match, label: Label, lines: [Line]) -> Bool {
 // Standing in the right place counts for less than any likeness.
 const position_score: u8 = 1
 
-pub fn align(wanted: [Label], lines: [Line], printed: Set<Text>) -> Alignment {
+// Each of the `hints` is a label, and a line that suits it by what's in it.
+pub fn align(
+  wanted: [Label],
+  lines: [Line],
+  printed: Set<Text>,
+  hints: [(Size, Size)],
+) -> Alignment {
   claim result.is_fair(wanted, lines, printed)
 
   roles = List.filled_by(lines.size, index => role(lines, index, printed))
   by_likeness = score_all(wanted, lines, roles)
-  guesses = guesses_by_position(decide(wanted, lines, by_likeness), lines, roles)
+  guesses = all_guesses(decide(wanted, lines, by_likeness), lines, roles, hints)
   spec first = by_likeness
   prove every label in 0..wanted.size {
     every line in 0..lines.size {
@@ -261,6 +267,27 @@ spec fn is_free(matches: [Match], roles: [Role], guess: (Size, Size)) -> Bool {
     and guess.1 < roles.size
     and roles[guess.1] is :other
     and every each in matches { not each.names(guess.1) }
+}
+
+// What a line holds says more than where it stands.
+fn all_guesses(
+  matches: [Match],
+  lines: [Line],
+  roles: [Role],
+  hints: [(Size, Size)],
+) -> List<(Size, Size)> {
+  require roles.size == lines.size
+  claim every guess in result { is_free(matches, roles, guess) }
+
+  hinted = hints.filter(((label, line)) => {
+    matches[label] is :missing
+      and roles[line] is :other
+      and lines[line].heading is not none
+      and not matches.any(each => each.lines().has(line))
+  })
+
+  hinted + guesses_by_position(matches, lines, roles)
+    .filter(guess => hinted.all(hint => hint.0 != guess.0 and hint.1 != guess.1))
 }
 
 // Where some labels are missing, and just as many unknown lines stand between the same neighbors,

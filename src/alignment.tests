@@ -5,7 +5,7 @@ import ./samples
 
 fn aligned(wanted: Str, picture: Str) -> Alignment {
   found = lines.within(Grid.of(samples.sheet("Count", picture)), Area.below(-1), 0)
-  align(wanted.split(',').map(text => Label(text)), found, Set.of(["Paper goods"]))
+  align(wanted.split(',').map(text => Label(text)), found, Set.of(["Paper goods"]), [])
 }
 
 test "lines are found in any order, around insertions" {

@@ -2,6 +2,7 @@
 import ./alignment { Alignment, Match }
 import ./answers { Answer, Crossing, Origin, Source }
 import ./areas { Area }
+import ./comparing { Comparison, Placed }
 import ./fods { Cell }
 import ./form { Table }
 import ./grid { Grid, Spot }
@@ -17,7 +18,11 @@ pub data Block {
   columns: List<Line>,
   is_count: List<Bool>,  // For each column.
   fields: Alignment,
+  comparison: Comparison,
 }
+
+// A block whose columns haven't been matched yet, since that depends on the items beside them.
+data Part { grid: Frozen<Grid>, columns: List<Line> }
 
 pub spec fn Block.has_row(self, line: Line) -> Bool {
   line.lies_in(@grid.original, @grid.is_transposed) and line.goes_by_heading()
@@ -58,38 +63,63 @@ pub fn TableCopy.new(table: Table, layouts: [Layout], printed: Set<Text>) -> Tab
     any layout in layouts { layout.grid.original == block.grid.original }
   }
 
-  var blocks = List<Block>(), rows = List<Line>(), block_indexes = List<Size>()
+  var parts = List<Part>(), rows = List<Line>(), block_indexes = List<Size>()
   for layout in layouts {
-    invariant are_in_blocks(rows, block_indexes, blocks)
+    invariant are_in_parts(rows, block_indexes, parts)
 
     grid = Frozen.of(layout.grid)
     transposed = layout.grid.transposed()
     for body in layout.bodies() {
-      invariant every block in blocks {
-        block.fields.is_fair(table.fields, block.columns, printed)
-          and (every column in block.columns { is_column_of(block.grid, column) })
-          and any each in layouts { each.grid.original == block.grid.original }
+      invariant every each in parts {
+        (every column in each.columns { is_column_of(each.grid, column) })
+          and any other in layouts { other.grid.original == each.grid.original }
       }
 
-      columns = columns_of(table, layout, transposed, body)
       rows.append(lines.within(layout.grid, body, layout.label_column))
-      block_indexes.grow_to(rows.size, blocks.size)
-      blocks.push(Block {
-        grid,
-        columns,
-        is_count: columns.map(column => column.spots.any(spot => looks_counted(spot.cell))),
-        fields: alignment.align(table.fields, columns, printed),
-      })
+      block_indexes.grow_to(rows.size, parts.size)
+      parts.push(Part { grid, columns: columns_of(table, layout, transposed, body) })
     }
   }
 
-  TableCopy {
-    table,
-    blocks,
-    rows,
-    block_indexes,
-    items: alignment.align(table.items, rows, printed),
-    printed: proof_only(printed),
+  items = alignment.align(table.items, rows, printed, [])
+  blocks = List.filled_by(parts.size, index => {
+    Block.of(table, parts[index], placed_in(index, items, rows, block_indexes), printed)
+  })
+
+  TableCopy { table, blocks, rows, block_indexes, items, printed: proof_only(printed) }
+}
+
+spec fn are_in_parts(rows: [Line], indexes: [Size], parts: [Part]) -> Bool {
+  indexes.size == rows.size and every row, index in indexes {
+    index < parts.size
+      and rows[row].lies_in(parts[index].grid.original, parts[index].grid.is_transposed)
+      and rows[row].goes_by_heading()
+  }
+}
+
+fn placed_in(block: Size, items: Alignment, rows: [Line], block_indexes: [Size]) -> List<Placed> {
+  var placed = List<Placed>()
+  for item, found in items.matches {
+    row = found.line() else continue
+    if block_indexes[row] == block { placed.push(Placed { item, row: rows[row].row }) }
+  }
+
+  placed
+}
+
+fn Block.of(table: Table, found: Part, placed: [Placed], printed: Set<Text>) -> Block {
+  claim identical(result.grid, found.grid) and identical(result.columns, found.columns)
+  claim result.fields.is_fair(table.fields, result.columns, printed)
+
+  columns = found.columns
+  echoes = comparing.echoes(table, columns, placed)
+  fields = alignment.align(table.fields, columns, printed, echoes)
+  Block {
+    grid: found.grid,
+    columns,
+    is_count: columns.map(column => column.spots.any(spot => looks_counted(spot.cell))),
+    comparison: Comparison(table, columns, fields, placed, echoes),
+    fields,
   }
 }
 
@@ -260,13 +290,9 @@ pub fn TableCopy.changes(self, item: Size) -> List<Change> {
   var changes = List<Change>()
   for field, slot in @table.slots[item] {
     :printed(printed) = slot else continue
-    for index in block.fields.matches[field].lines() {
-      column = block.columns[index]
-
-      // A column that merely stands where ours stood may hold anything.
-      if labels.likeness(@table.fields[field], column.label) is :unlike { continue }
-      spot = column.covering(@rows[row].row) else continue
-      if not labels.likeness(Label(printed), Label(spot.cell.text)).is_sure {
+    for index in block.comparison.columns_for(@table, block.columns, item, field) {
+      spot = block.columns[index].covering(@rows[row].row) else continue
+      if not comparing.is_same(printed, spot.cell.text) {
         changes.push(Change { field, printed, cell: spot.cell })
       }
     }
