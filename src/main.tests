@@ -451,3 +451,23 @@ test "units are compared under an unknown heading, and prices aren't taken for t
     ]
   })
 }
+
+test "sticky notes and note cards are counted like any other supply" with scenarios {
+  headings = "Room | Pencils | Sticky notes | Note cards | Delivery notes"
+  scenarios.run(main, autostart: false, () => {
+    expect collect("{headings}\nOffice\nLibrary\nGym", [
+      ("Adams", "{headings}\nOffice | 1 | | 2\nLibrary | 3 | a few | 4 | side door\nGym | 5 | 6"),
+      ("Lincoln", "{headings}\nOffice | 1 | 8 | 2\nLibrary | 3 | 0 | 4\nGym | 5 | 6 | 9"),
+    ]) == """
+      The blank's sheet "Count" asks about 3 items: Pencils, Sticky notes, Note cards, Delivery notes
+      Adams: 6 of 9 collected, 2 questions
+      Lincoln: 9 of 9 collected, 0 questions
+
+      """
+    expect letter_to("Adams") == [
+      "blank: Gym, Note cards (D4)",
+      "blank: Office, Sticky notes (C2)",
+      `unclear: Library, Sticky notes: "a few" (C3)`,
+    ]
+  })
+}
