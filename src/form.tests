@@ -106,3 +106,22 @@ test "a title above the headings, or a heading's words beside an item, isn't a s
   expect outline("Item | Box | On hand\nPens | each\nGlue | box\nTape | box")
     == "Pens, Glue, Tape by Box, On hand"
 }
+
+fn slot_under(heading: Str) -> Slot { table_in("Room | {heading}\nOffice").slots[0][0] }
+
+test "notes that are a supply have to be counted, however they're written" {
+  kinds = "sticky,stickies,Post-it,post-its,POST IT,Postit,postits,adhesive,adhesives"
+  kind =
+    each("{kinds},card,cards,pad,pads,book,books,paper,papers".split(',').map(text => "{text}"))
+  note = each("note", "Notes")
+  heading = each("{kind} {note}", "{note} {kind}", "{note}, {kind} (3x3)")
+  expect slot_under(heading) is :required
+
+  // The district can still say that it's optional.
+  expect slot_under("{heading} {each("(optional)", "comments", "remarks")}") is :optional
+}
+
+test "any other notes are optional" {
+  expect slot_under(each("Note", "Delivery notes", "Notes on post", "Notes on it", "Booking notes"))
+    is :optional
+}
