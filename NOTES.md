@@ -13,8 +13,6 @@
 - **Is a field a subtotal if it's typed as the sum of the fields beside it?** Here it's collected, even
   as "Paper" after "Copy paper" and "Art paper". Only a formula there, or an item's row, is withheld.
   Withholding it would also question every school on a blank that asks for New, Used and their sum.
-- **Is a field such as "Sticky notes" optional?** Here it is, for the word "notes", so its blanks
-  aren't asked about and its words are collected. That matters if a blank lists supplies across the top.
 - **Should a filled-in prompt below the table raise a question?** Here a name beside "Completed by:"
   is asked about as an addition, against rule 8, since a prompt may also be "Other items:".
 
@@ -49,7 +47,7 @@
 - A column to the left of the names that has words beside any item holds the district's categories,
   and nothing in it is asked for. An item's category is the nearest one at or above it. A column
   there with no words, but only numbers or nothing, is like any other.
-- A field with "note", "comment", "remark" or "optional" in its heading may be left blank or removed.
+- An optional field, by the words that README.md lists, may be left blank or removed.
 - A blank that has the same item or heading twice in one table is refused. The office can rename one
   in its own copy.
 

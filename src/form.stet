@@ -82,7 +82,17 @@ pub fn Flaw.message(self) -> Text {
   }
 }
 
-const optional_words: List<Text> = ["note", "comment", "remark", "optional"]
+const optional_words: List<Text> = ["comment", "remark", "optional"]
+
+// Beside one of these, or "post-it", a note is something to count.
+const stationery: List<Text> = ["sticky", "postit", "adhesive", "card", "pad", "book", "paper"]
+
+fn is_optional(heading: Label) -> Bool {
+  is_stationery = stationery.any(word => heading.has_word(word))
+    or (heading.has_word("post") and (heading.has_word("it") or heading.has_word("its")))
+  optional_words.any(word => heading.has_word(word))
+    or (heading.has_word("note") and not is_stationery)
+}
 
 pub fn Form.of(sheets: [Sheet]) -> Form {
   tables = sheets.filter_map(sheet => find_table(Grid.of(sheet)))
@@ -362,7 +372,7 @@ fn category_of(item: Line, column: [Spot]) -> Slot {
 }
 
 fn slots_under(grid: Grid, column: Int, heading: Label, items: [Line]) -> List<Slot> {
-  is_optional = optional_words.any(word => heading.has_word(word))
+  open: Slot = if is_optional(heading) { :optional } else { :required }
   filled_count = items.count(item => grid.at(item.row, column) is not none)
   covering = grid.reaching(column)
   items.map(item => {
@@ -371,8 +381,7 @@ fn slots_under(grid: Grid, column: Int, heading: Label, items: [Line]) -> List<S
     }
 
     // A gap in a column of the district's.
-    if 2 * filled_count > items.size { return :printed("") }
-    if is_optional { :optional } else { :required }
+    if 2 * filled_count > items.size { :printed("") } else { open }
   })
 }
 
