@@ -471,3 +471,47 @@ test "sticky notes and note cards are counted like any other supply" with scenar
     ]
   })
 }
+
+// With "" for each answer, it's the blank.
+fn with_prompts(school: Str, other: Str) -> Text {
+  answers = ["555-0100", "10 | 1", "20 | 2", "35 | 4", "47 | 9", "Front office", "Jan 5"][..].map(
+    text => if school == "" { "" } else { "{text}" }
+  )
+
+  """
+    *Winter supply count
+    School:       | {school} | Phone: | {answers[0]}
+
+    Item          | On hand | To order
+    Pencils       | {answers[1]}
+    Pens          | {answers[2]}
+
+    Item          | On hand | To order
+    Glue sticks   | {answers[3]}
+    Copy paper    | {answers[4]}
+
+    Other items:  | {other}
+    Completed by: | {answers[5]} | Date: | {answers[6]}
+    """
+}
+
+test "a school that signs isn't questioned, unless it names other items" with scenarios {
+  scenarios.run(main, autostart: false, () => {
+    expect collect(with_prompts("", ""), [
+      ("Adams", with_prompts("Adams", "")),
+      ("Lincoln", with_prompts("Lincoln", "glitter")),
+    ]) == """
+      The blank's sheet "Count" asks about 4 items: On hand, To order
+      Adams: 8 of 8 collected, 0 questions
+      Lincoln: 8 of 8 collected, 1 question
+
+      """
+    expect letter_to("Lincoln") == [
+      `addition: "Other items:" (A12): glitter in B12`,
+      `passed over: "Completed by:" (A13): Front office in B13`,
+      `passed over: "Date:" (C13): Jan 5 in D13`,
+      `passed over: "Phone:" (C2): 555-0100 in D2`,
+      `passed over: "School:" (A2): Lincoln in B2`,
+    ]
+  })
+}
