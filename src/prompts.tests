@@ -1,0 +1,112 @@
+// Tries a blank's prompts in every place, on a school that fills them in along with its counts.
+import ./fods { Sheet }
+import ./form { Form }
+import ./questions { Questions }
+import ./returns { Return }
+import ./samples
+
+type Place = above | between | between_headings | below | beside | cover
+type Turn = upright | table_alone | whole_sheet
+
+fn split_rows(picture: Str) -> List<List<Text>> {
+  picture.lines().map(line => {
+    var row = line.split('|').map(text => "{text.trim()}")
+    row.grow_to(12, "")
+    row
+  })
+}
+
+// Without a `reply`, it's the blank. "Item" and "Date" are headings as well as prompts.
+fn sheets(place: Place, has_codes: Bool, turn: Turn, reply: Text?) -> List<Sheet> {
+  var rows: List<Text> = ["Item | On hand | Date"]
+  for at, item in ["Pens", "Glue", "Tape", "Clay"] {
+    rows.push(if reply is none { "{item} | |" } else { "{item} | {3.pow(at)} | Monday" })
+  }
+
+  for at, edit row in rows {
+    if has_codes { row = "{if at == 0 { "Code" } else { "A-{at}" }} | {row}" }
+  }
+
+  if turn is :table_alone {
+    turned = samples.picture(split_rows(rows.join("\n")), is_transposed: true)
+    rows = turned.lines().first_items(4).map(line => "{line}")
+  }
+
+  typed = reply else ""
+  prompts: List<Text> = [
+    "Signed: | {typed} | Date: | {typed}",
+    "Item: | {typed} | Phone: | {typed}",
+  ]
+  match place {
+    :above => rows = prompts + [""] + rows
+    :between => rows = rows[..3] + [""] + prompts + [""] + rows[3..]
+    :between_headings => rows = rows[..3] + [""] + prompts + rows[..1] + rows[3..]
+    :below => rows += prompts
+    :beside => for at, line in prompts { rows[at + 1] += " | | {line}" }
+    :cover => {}
+  }
+
+  table = samples.picture(split_rows(rows.join("\n")), turn is :whole_sheet)
+  var all: List<Sheet> = [samples.sheet("Count", table)]
+  if place is :cover { all.push(samples.sheet("Cover", prompts.join("\n"))) }
+  all
+}
+
+test "whatever is typed beside a prompt is listed, and changes no answer and raises no question" {
+  (place, has_codes, turn) = (each(Place.all), each(false, true), each(Turn.all))
+
+  // A table with prompts inside it can't be turned without them.
+  if turn is :table_alone and place is :between | :between_headings | :beside { return }
+
+  // The last three could pass for a subtotal, an item or a heading.
+  reply: Text = each("Ann Lee", "555-0100", "36", "Spare pens", "In stock")
+  form = Form.of(sheets(place, has_codes, :upright, none))
+  report =
+    samples.report_on(form, Return.of(form, "oak.fods", sheets(place, has_codes, turn, reply)))
+  expect report.entries.map(entry => entry.answer.value else "nothing").join(" ")
+    == "1 Monday 3 Monday 9 Monday 27 Monday"
+  expect report.questions.asked.map(question => question.case) == []
+  expect report.questions.passed_over.count(line => line.contains(": {reply} in ")) == 4
+  expect report.questions.passed_over.size == 4
+}
+
+fn questions_about(sent: Str, returned: Str) -> Questions {
+  form = Form.of([samples.sheet("Count", sent)])
+  samples.questions_for(form, Return.of(form, "oak.fods", [samples.sheet("Count", returned)]))
+}
+
+fn Questions.cases(self) -> List<Text> { @asked.map(question => question.case) }
+
+const blank = "Item | On hand\nPens\nGlue"
+const filled = "Item | On hand\nPens | 1\nGlue | 4"
+
+test "a prompt that invites more supplies is asked about" {
+  prompt = each("Other items:", "OTHERS:", "Additional supplies:", "Anything else:")
+  expect questions_about("{blank}\n\n{prompt}", "{filled}\n\n{prompt} | glitter").cases()
+    == ["\"{prompt}\" (A5): glitter in B5"]
+  expect questions_about("{blank}\n\nBrother:", "{filled}\n\nBrother: | Tom").cases() == []
+}
+
+test "a section's name, or a label of the school's own, is no prompt" {
+  expect questions_about("{blank}\nArt:\nClay", "{filled}\nArt: | 7\nClay | 9").cases()
+    == [`"Art:" (A4): 7 in B4`]
+  expect questions_about("{blank}\n\nSigned:", "{filled}\n\nGlitter: | 7").cases()
+    == [`"Glitter:" (A5): 7 in B5`]
+}
+
+test "a prompt may be answered in its own cell, or not at all" {
+  sent = "{blank}\n\nSigned: | | Date:\nDue: | Friday"
+  questions = questions_about(sent, "{filled}\n\nSigned: | | Date: Jan 5\nDue: | Friday")
+  expect questions.cases() == []
+  expect questions.passed_over == [`"Date: Jan 5" (C5)`]
+}
+
+test "a heading or an answer that reads like a prompt is still part of the table" {
+  questions = questions_about(
+    "Item | Date | On hand\nPens\nGlue\n\nDate:",
+    "Item | Date: | On hand | Shelf\nPens | Date: | 1 | top\nGlue | Monday | lots",
+  )
+
+  expect questions.cases() == [`"Shelf" (D1): top in D2`, `Glue, On hand: "lots" (C3)`]
+  expect questions.passed_over == []
+}
