@@ -13,8 +13,6 @@
 - **Is a field a subtotal if it's typed as the sum of the fields beside it?** Here it's collected, even
   as "Paper" after "Copy paper" and "Art paper". Only a formula there, or an item's row, is withheld.
   Withholding it would also question every school on a blank that asks for New, Used and their sum.
-- **Should a filled-in prompt below the table raise a question?** Here a name beside "Completed by:"
-  is asked about as an addition, against rule 8, since a prompt may also be "Other items:".
 
 ## Rules that must always hold
 1. Every collected value names the file, sheet and cell it came from, and is what that cell holds.
@@ -24,8 +22,8 @@
 5. No row or column of a school's is counted for two of the district's.
 6. Every answer that the blank asks for is either collected or asked about.
 7. No spreadsheet, and no earlier result, is ever overwritten.
-8. A school that fills in just what was asked for, with plain counts, gets no questions. Where a row
-   looks like a subtotal by the rules below, rule 2 comes first.
+8. A school that fills in just what was asked for, with plain counts and including our prompts, gets
+   no questions. Where a row looks like a subtotal by the rules below, rule 2 comes first.
 9. The order in which the files are named changes no school's answers or questions.
 10. The choices that a question offers can always be told apart.
 11. Nothing is collected from under a recognized row of headings that isn't surely ours. This goes
@@ -82,8 +80,8 @@
 - Unknown words, as in "Prices | Each | Case", are new headings if the row is bold or follows an empty row, isn't
   surely one of our items or a total, has words in every column of counts, and surely has one of our
   items somewhere below it. It's bold if its name is, or all those words are. A column of counts is a
-  required field's, unless it has only words beside our items. A row that the blank itself has is
-  never taken for headings by this rule.
+  required field's, unless it has only words beside our items. A row that the blank itself has, or
+  that begins with one of its prompts, is never taken for headings by this rule, for rule 8.
 - In a question, rivals that share one merged label are each named by their own column or row in the
   school's file, as in "On hand" (column B). Any other rival is named by its label's cell.
 - If a missing item or field is in several of the blank's tables, the question names the table.
@@ -91,8 +89,18 @@
   isn't an addition. A number counts as the district's only in the column where the blank has it.
 - Lists that stand side by side aren't read, unless they agree row for row, and the school is asked
   about that sheet. A second list is known by having our items, or the same heading as the first.
-- Whatever is above a table's first headings, and comments on cells, are ignored. Hidden rows, columns
-  and sheets are read like any others.
+- Comments on cells are ignored, and so is whatever is above a table's first headings, apart from a
+  reply to a prompt. Hidden rows, columns and sheets are read like any others.
+
+### Prompts
+- A prompt is a label of the blank's that ends in a colon and is outside the table: above or below it,
+  between its parts, to its right or on another sheet. "Total:" isn't one, and nor is a label that's
+  alone in its row directly above an item, which names a section. It's known by its exact text.
+- What's typed beside a prompt, as far as the next one, or after it in its own cell, raises no question
+  and changes no answer. It's listed at the letter's foot. If the prompts were transposed along with
+  the table, it's what's below them.
+- If the prompt has the word "other", "additional" or "else", what's beside it is treated like anything
+  else that the school added there.
 
 ### Subtotals
 - A row or column is a subtotal if its label has "total", "subtotal" or "sum", or its formula adds up

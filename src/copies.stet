@@ -9,6 +9,7 @@ import ./grid { Grid, Spot }
 import ./labels { Label }
 import ./layout { Layout }
 import ./lines { Line }
+import ./prompts
 import ./totals
 import ./formulas { Inputs }
 
@@ -69,13 +70,14 @@ pub fn TableCopy.new(table: Table, layouts: [Layout], printed: Set<Text>) -> Tab
 
     grid = Frozen.of(layout.grid)
     transposed = layout.grid.transposed()
+    skipped = prompts.places(layout.replies)
     for body in layout.bodies() {
       invariant every each in parts {
         (every column in each.columns { is_column_of(each.grid, column) })
           and any other in layouts { other.grid.original == each.grid.original }
       }
 
-      rows.append(lines.within(layout.grid, body, layout.label_column))
+      rows.append(lines.within(layout.grid, body, layout.label_column, skipped))
       block_indexes.grow_to(rows.size, parts.size)
       parts.push(Part { grid, columns: columns_of(table, layout, transposed, body) })
     }
@@ -133,6 +135,7 @@ fn columns_of(table: Table, layout: Layout, transposed: Grid, body: Area) -> Lis
     transposed,
     Area { ..body, top: heading_row }.transposed(),
     heading_row,
+    prompts.places(layout.replies),
   ).filter(column => column.row != layout.label_column)
 
   if could_be_subheadings(table, layout, body.top) { share_split_headings(edit columns, body.top) }

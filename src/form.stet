@@ -10,6 +10,14 @@ pub data Form {
   tables: List<Table>,
   texts: Set<Text>,  // Everything that's printed on the blank, including its titles and notes.
   typed: Set<(Position, Text)>,  // Those that aren't a formula's result, each with its column.
+  prompts: List<Text>,  // Its labels that end in a colon, and are outside its tables.
+}
+
+// The prompt that a cell has. A school may type its reply after it, in the same cell.
+pub fn Form.prompt_in(self, cell: Cell) -> read Text? {
+  @prompts.first_where(prompt => {
+    cell.text == prompt or (cell.text.starts_with(prompt) and not @texts.has(cell.text))
+  })
 }
 
 // Words are the district's wherever they've moved to. A number is too easily the school's own.
@@ -95,7 +103,19 @@ fn is_optional(heading: Label) -> Bool {
 }
 
 pub fn Form.of(sheets: [Sheet]) -> Form {
-  tables = sheets.filter_map(sheet => find_table(Grid.of(sheet)))
+  var tables = List<Table>(), prompts = Set<Text>()
+  for sheet in sheets {
+    var outside = sheet.cells.map(cell => cell.text)
+    if find_table(Grid.of(sheet)) is some(found) {
+      tables.push(found.table)
+      outside = found.outside
+    }
+
+    prompts.extend(
+      outside.filter(text => is_prompt(text) and not totals.is_only_total(Label(text)))
+    )
+  }
+
   if tables.is_empty() { fail Flaw.no_table }
   for table in tables {
     if (repeated(table.items) else repeated(table.fields)) is some(label) {
@@ -110,6 +130,7 @@ pub fn Form.of(sheets: [Sheet]) -> Form {
     typed: Set.of(
       cells.filter(cell => cell.formula.is_empty()).map(cell => (cell.column, cell.text))
     ),
+    prompts: prompts.keys(),
   }
 }
 
@@ -121,7 +142,9 @@ fn repeated(all: [Label]) -> Text? {
   none
 }
 
-fn find_table(grid: Grid) -> Table? {
+data Found { table: Table, outside: List<Text> }  // With the rest of what's on its sheet.
+
+fn find_table(grid: Grid) -> Found? {
   columns = grid.transposed()
   clearest = try find_heading_row(grid, columns)
   heading_rows = rows_like(grid, clearest, try find_label_column(columns, clearest))
@@ -163,7 +186,7 @@ fn find_table(grid: Grid) -> Table? {
     }
   }
 
-  Table {
+  table = Table {
     sheet: grid.sheet,
     corner: Label(grid.at(heading_row, label_column)?.cell.text else ""),
     items: items.map(item => item.label),
@@ -171,6 +194,24 @@ fn find_table(grid: Grid) -> Table? {
     unheaded,
     slots,
   }
+
+  last_column = max(label_column, field_columns[field_columns.size - 1])
+  Found { table, outside: texts_outside(grid, heading_rows, items, last_column) }
+}
+
+// A label that's alone in its row, directly above an item, is the name of a section of the table.
+fn texts_outside(grid: Grid, heading_rows: [Int], items: [Line], last_column: Int) -> List<Text> {
+  item_rows = Set.of(items.map(item => item.row))
+  var texts = List<Text>()
+  for row, spots in grid.rows {
+    is_section = spots.size == 1 and item_rows.has(spots[0].area.bottom + 1)
+    if is_section or heading_rows.has(row) { continue }
+    for spot in spots {
+      if not item_rows.has(row) or spot.column() > last_column { texts.push(spot.cell.text) }
+    }
+  }
+
+  texts
 }
 
 fn is_item_heading(spot: Spot) -> Bool { Label(spot.cell.text).has_only_words(["item"]) }

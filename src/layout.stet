@@ -6,6 +6,7 @@ import ./form { Form, Table }
 import ./grid { Grid, Spot }
 import ./labels { Label, Likeness }
 import ./lines
+import ./prompts { Reply }
 import ./totals
 
 pub data Layout {
@@ -16,6 +17,7 @@ pub data Layout {
   item_score: Int,
   heading_score: Int,
   has_required_field: Bool,
+  replies: List<Reply> = [],
 }
 
 // Returns the area that each row of headings applies to, which begins just below it.
@@ -87,9 +89,43 @@ fn locate_on(form: Form, sheet: Sheet) -> Layout? {
   if layouts.size > 1 { return none }
 
   // This comes last, or a worse reading of the same sheet would be taken instead.
-  layout = try layouts.pop()
+  var layout = try layouts.pop()
   (table, items) = (form.tables[layout.table], likenesses[layout.table])
+  layout.replies = find_replies(form, items, layout, upright)
   if has_second_list(table, items, layout) { none } else { layout }
+}
+
+fn find_replies(
+  form: Form,
+  items: Map<Text, Likeness>,
+  layout: Layout,
+  upright: Grid,
+) -> List<Reply> {
+  if layout.grid.is_transposed and not are_prompts_turned(form, layout, upright) {
+    return prompts.replies(form, upright, _ => false)
+  }
+
+  prompts.replies(form, layout.grid, spot => {
+    (row, column) = (spot.row(), spot.column())
+    is_item =
+      layout.grid.at(row, layout.label_column) is some(name) and items[name.cell.text].is_sure
+    is_headed = layout.heading_rows.any(top => layout.grid.at(top, column) is not none)
+    layout.heading_rows.has(row) or (is_item and (is_headed or column == layout.label_column))
+  })
+}
+
+// A school may turn just the table, or the prompts with it. Those then share a row with our labels,
+// or else they're all below the table, with no reply to their right.
+fn are_prompts_turned(form: Form, layout: Layout, upright: Grid) -> Bool {
+  table = form.tables[layout.table]
+  is_among_labels = upright.rows.any((_, spots) => {
+    others = spots.filter(spot => form.prompt_in(spot.cell) is none)
+    others.size < spots.size and others.any(spot => table.has_label(Label(spot.cell.text)))
+  })
+
+  is_among_labels or prompts.replies(form, upright, _ => false).all(reply => {
+    reply.prompt.row > layout.label_column and reply.beside.is_empty() and form.prints(reply.prompt)
+  })
 }
 
 // A shared word says nothing here: "High school" is no "Middle school".
@@ -199,8 +235,9 @@ fn has_second_list(table: Table, items: Map<Text, Likeness>, layout: Layout) -> 
     .filled_by(table.fields.size, field => table.printed_under(field).keys())
     .flat_map(texts => texts.map(text => Label(text)))
 
+  skipped = prompts.places(layout.replies)
   layout.bodies().any(body => {
-    rows = lines.within(layout.grid, body, layout.label_column)
+    rows = lines.within(layout.grid, body, layout.label_column, skipped)
     items_beside = rows.flat_map(row => row.spots.filter(spot => {
       is_item = spot.cell.kind is :words and items[spot.cell.text].is_sure
       is_item and not best_likeness(printed, spot.cell.text).is_sure
@@ -265,7 +302,10 @@ fn all_heading_rows(
       and row < last
       and heads_counts(items, grid, label_column, row, counts, after_gaps.has(row))
       and not spots.all(spot => form.prints(spot.cell))
-    if row == known or is_new or repeats_headings(table, items, grid, label_column, above, row) {
+      and form.prompt_in(spots[0].cell) is none
+    if row == known
+        or is_new
+        or repeats_headings(form, table, items, grid, label_column, above, row) {
       found.push(row)
       headings = grid.headings(row, label_column)
       if required_columns(table, headings).is_empty() { continue }
@@ -321,6 +361,7 @@ fn heads_counts(
 
 // Whether a row takes over from the headings in the row `above`.
 fn repeats_headings(
+  form: Form,
   table: Table,
   items: Map<Text, Likeness>,
   grid: Grid,
@@ -328,7 +369,14 @@ fn repeats_headings(
   above: Int,
   row: Int,
 ) -> Bool {
-  spots = grid.headings(row, label_column)
+  // A prompt, and what follows it, may begin the row or stand beside the table.
+  prompt = grid.rows[row].first_where(spot => {
+    prompts.takes_reply(form, spot.cell)
+      and (spot.column() == grid.rows[row][0].column() or grid.at(above, spot.column()) is none)
+  })
+
+  end = prompt?.column() else Int.max_value()
+  spots = grid.headings(row, label_column).filter(spot => spot.column() < end)
   if spots.is_empty() { return false }
   name = grid.at(row, label_column)?.cell.text else ""
   is_item = name != "" and items[name].is_sure

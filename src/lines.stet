@@ -21,8 +21,14 @@ pub spec fn Line.goes_by_heading(self) -> Bool {
   if @heading is some(heading) { @label.text == heading.cell.text } else { @label.text == "" }
 }
 
-// Returns the rows that have anything inside `bounds`.
-pub fn within(grid: Grid, bounds: Area, label_column: Int) -> List<Line> {
+// Returns the rows that have anything inside `bounds`, apart from the places in the file that are
+// `skipped`.
+pub fn within(
+  grid: Grid,
+  bounds: Area,
+  label_column: Int,
+  skipped: Set<(Int, Int)> = Set(),
+) -> List<Line> {
   claim every line in result {
     line.lies_in(grid.original, grid.is_transposed) and line.goes_by_heading()
   }
@@ -38,7 +44,12 @@ pub fn within(grid: Grid, bounds: Area, label_column: Int) -> List<Line> {
     if grid.at(row, label_column) is some(own) and own.is_filled() { heading = own }
     if not bounds.has_row(row) { continue }
 
-    filled = spots.filter(spot => spot.is_filled() and bounds.has_column(spot.column()))
+    filled = spots.filter(spot => {
+      spot.is_filled()
+        and bounds.has_column(spot.column())
+        and not skipped.has((spot.cell.row, spot.cell.column))
+    })
+
     if filled.is_empty() { continue }
     found.push(Line {
       row,

@@ -3,7 +3,9 @@ import ./answers { Answer }
 import ./copies { TableCopy }
 import ./fods { Sheet }
 import ./form { Form }
+import ./grid { Grid }
 import ./layout
+import ./prompts { Reply }
 
 // One answer that the blank asks for. The numbers are positions in the blank's lists.
 pub data Entry { table: Size, item: Size, field: Size, answer: Answer }
@@ -16,6 +18,7 @@ pub data Return {
   copies: List<TableCopy>,  // One for each of the blank's tables, even if it wasn't found.
   entries: List<Entry>,
   unread_sheets: List<Text>,  // The school wrote on these, but no table was found there.
+  replies: List<Reply>,
   sheet_count: Size,
 }
 
@@ -76,15 +79,27 @@ pub fn Return.of(form: Form, file: Str, sheets: [Sheet]) -> Return {
     TableCopy(form.tables[table], own, form.texts)
   })
 
-  var unread_sheets = List<Text>()
+  var unread_sheets = List<Text>(), replies = List<Reply>()
   for index, sheet in sheets {
-    is_written_on =
-      sheet.cells.any(cell => cell.formula.is_empty() and not form.texts.has(cell.text))
-    if layouts[index] is none and is_written_on { unread_sheets.push(sheet.name) }
+    if layouts[index] is some(found) {
+      replies.extend(found.replies)
+    } else {
+      own = prompts.replies(form, Grid.of(sheet), _ => false)
+      if is_written_on(form, sheet, prompts.places(own)) { unread_sheets.push(sheet.name) }
+      replies.append(own)
+    }
   }
 
   entries = entries_for(form, (table, item, field) => copies[table].answer(file, item, field))
-  Return { copies, entries, unread_sheets, sheet_count: sheets.size }
+  Return { copies, entries, unread_sheets, replies, sheet_count: sheets.size }
+}
+
+fn is_written_on(form: Form, sheet: Sheet, skipped: Set<(Int, Int)>) -> Bool {
+  sheet.cells.any(cell => {
+    cell.formula.is_empty()
+      and not form.texts.has(cell.text)
+      and not skipped.has((cell.row, cell.column))
+  })
 }
 
 pub fn unreadable_entries(form: Form) -> List<Entry> {

@@ -9,6 +9,7 @@ import ./fods { Cell }
 import ./form { Form, Table }
 import ./labels { Label }
 import ./lines { Line }
+import ./prompts { Reply }
 import ./questions { Questions, Topic }
 import ./returns { Entry, Return }
 
@@ -33,6 +34,8 @@ pub fn Review.of(form: Form, returned: Return) -> Review {
   var review = Review { names_sheets: returned.sheet_count > 1, entries: returned.entries }
 
   for sheet in returned.unread_sheets { review.questions.ask(:unread_sheet, quoted(sheet)) }
+  review.questions.passed_over =
+    returned.replies.filter_map(reply => review.cite_reply(form, reply))
   for index, table_copy in returned.copies {
     invariant every done in returned.copies[..index] { asking.about_labels(review.questions, done) }
 
@@ -98,6 +101,14 @@ fn Review.place(self, sheet: Str, row: Int, column: Int) -> Text {
 
 fn Review.cite(self, sheet: Str, cell: Cell) -> Text {
   "{quoted(cell.text)} ({@place(sheet, cell.row, cell.column)})"
+}
+
+// It's none if the school added nothing to what the district printed.
+fn Review.cite_reply(self, form: Form, reply: Reply) -> Text? {
+  name = @cite(reply.sheet, reply.prompt)
+  typed = reply.beside.filter(cell => not form.prints(cell))
+  if not typed.is_empty() { return "{name}: {quote_values(typed)}" }
+  if form.prints(reply.prompt) { none } else { name }
 }
 
 // `is_column` is how the line runs in the school's file.
@@ -256,11 +267,16 @@ fn Review.check_leftovers(
 }
 
 fn with_values(line: Line, name: Str) -> Text {
-  values = line.spots.first_items(quoted_values)
-    .map(spot => "{spot.cell.text} in {areas.address(spot.cell.row, spot.cell.column)}")
-  rest = line.spots.size - values.size
+  values = quote_values(line.spots.map(spot => spot.cell))
+  "{if line.heading is none { "no label" } else { name }}: {values}"
+}
+
+fn quote_values(cells: [Cell]) -> Text {
+  values = cells.first_items(quoted_values)
+    .map(cell => "{cell.text} in {areas.address(cell.row, cell.column)}")
+  rest = cells.size - values.size
   more = if rest > 0 { ", and {rest} more" } else { "" }
-  "{if line.heading is none { "no label" } else { name }}: {values.join(", ")}{more}"
+  "{values.join(", ")}{more}"
 }
 
 // The other statuses come from a row or a column, which is asked about once as a whole.
