@@ -1,18 +1,9 @@
 # Notes
 
 ## Open questions about the spec
-- **Does an uncertain match belong in the combined table?** The spec only says that it produces a
-  question. Here its value goes in a column of its own, `unconfirmed value`, so that adding up
-  `value` never includes a guess.
-- **Does an item that a school added belong there?** Here it doesn't. It's quoted, with its cells,
-  in that school's questions, since it may be a subtotal or a part of another item.
-- **May plain counts raise a question when they look like a subtotal?** If "Paper" happens to equal
-  "Copy paper" plus "Art paper" just above it, rules 2 and 8 clash. Here the school is asked.
-- **Does a category that a school types beside one item carry down to those below?** Here it doesn't,
-  unless its cell is merged down over them.
-- **Is a field a subtotal if it's typed as the sum of the fields beside it?** Here it's collected, even
-  as "Paper" after "Copy paper" and "Art paper". Only a formula there, or an item's row, is withheld.
-  Withholding it would also question every school on a blank that asks for New, Used and their sum.
+- **Should "Other items:" be asked about when it's above the table?** Here it isn't. The ticket says
+  "as now", and what's above the first headings was ignored. Below the table, or on a sheet of its own,
+  it's asked about.
 
 ## Rules that must always hold
 1. Every collected value names the file, sheet and cell it came from, and is what that cell holds.
@@ -60,6 +51,8 @@
   category, that item's answers are uncertain. A cell that's merged down is beside each of its
   items. Repeating a category, or deleting the column, changes nothing. The column is still compared
   if its heading is reworded or repeated.
+- A category that a school types beside one item doesn't carry down to those below, unless its cell is
+  merged down over them.
 - If no heading is like one that we printed, a column under an unknown heading, wherever it stands, is
   taken for ours when it says what we printed beside at least half of the items that were found under
   that row of headings. The school is asked about the heading, and the column is compared. Two such
@@ -110,8 +103,15 @@
   answers equal their sum and it's either bold or named after them all, as "Paper" is under two kinds
   of paper. Otherwise it can't be told from the item, and is collected. One formula that adds up its
   column withholds the whole row, and one that only copies another item's cell withholds just itself.
+- So plain counts can raise a question, as when "Paper" happens to equal "Copy paper" plus "Art paper"
+  just above it.
+- A field that's typed as the sum of the fields beside it is collected, even as "Paper" after "Copy
+  paper" and "Art paper". Only a formula there, or an item's row, is withheld.
 
 ### Values
+- An uncertain match's value goes in the column `unconfirmed value`, and never in `value`.
+- An item that a school added isn't in the combined table. It's quoted, with its cells, in that
+  school's questions.
 - A number is copied as it's stored, not as it's displayed. A zero that's displayed as nothing is blank.
 - In a count, words such as "a few", "-" or "3 boxes" are unconfirmed. A required field is a count
   for a school whose own column has any numbers. It's one for every school if more than half of all
