@@ -240,7 +240,8 @@ test "headings in two rows are refused, unless the lower has them all" (
     }
   }
 
-  if not is_split[..].has(true) { return }
+  // Unmerged, and above the row that says "Item", the upper headings are just like a title.
+  if not is_split[..].has(true) or (is_corner_low and not is_merged_across) { return }
   title: List<Text> = if has_title { ["Winter count"] } else { [] }
   pair = Pair.of(title + [upper, lower] + items[..3].map(item => "{item}{cells}"))
   if is_split[..].has(false) {
@@ -258,6 +259,8 @@ test "headings in two rows are refused, unless the lower has them all" (
 test "titles, prompts, keys, section names and struck cells aren't a second table" {
   top = each(
     "Winter count | | | | | Due Friday",
+    "| Winter count | | | | 2027",
+    "| Winter count | < | | | | 2027",
     "Winter count | Main office | < | | | Due Friday",
     "Winter count | North district | Due Friday\nCount every shelf\n",
     "Winter count | North district | Due Friday\nCount every shelf.\nWrite 0 for none.\n",

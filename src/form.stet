@@ -290,12 +290,25 @@ fn share_headings(grid: Grid, upper: Int, label_column: Int) -> Bool {
   if top[0].column() <= label_column and bottom[0].column() <= label_column { return false }
   if is_prompt(top[0].cell.text) or is_prompt(bottom[0].cell.text) { return false }
   (wholes, parts) = (grid.headings(upper, label_column), grid.headings(upper + 1, label_column))
-  part_counts = List.filled_by(wholes.size, at => {
-    end = wholes.get(at + 1)?.column() else Int.max_value()
-    parts.count(part => wholes[at].column() <= part.column() < end)
+  is_split = wholes.any(whole => {
+    // Over a row that could stand by itself, only merging tells a heading from a title.
+    next = wholes.first_where(other => other.column() > whole.column())?.column()
+    end = if bottom[0].column() <= label_column {
+      whole.area.right + 1
+    } else {
+      next else Int.max_value()
+    }
+
+    parts.count(part => whole.column() <= part.column() < end) >= 2
   })
 
-  part_counts.has(0) and part_counts.any(count => count >= 2)
+  // Unlike a date that's off in a corner, a heading adjoins the rest of the table.
+  both = top + bottom
+  is_split and wholes.any(whole => {
+    (left, right) = (whole.area.left - 1, whole.area.right + 1)
+    not parts.any(part => whole.area.has_column(part.column()))
+      and both.any(spot => spot.area.has_column(left) or spot.area.has_column(right))
+  })
 }
 
 // The rows that start another table among the items. Each is set off, by bold type or an empty row,
