@@ -252,3 +252,19 @@ test "an added item under one that's two rows high doesn't follow an empty row" 
 
   expect collect(blank(), rows, each(false, true)) == 4
 }
+
+test "unknown headings are noticed even if the blank has their words somewhere else" {
+  form = Form.of([
+    samples.sheet("Count", "Item | On hand | To order\nPens\nPaper"),
+    samples.sheet("Prices", "Prices | Each | Case\nPaper | 3 | 41"),
+  ])
+
+  rows: List<List<Text>> = [
+    ["Item"] + fields,
+    [items[0], count(0, 0), count(0, 1)],
+    ["*Prices", "Each", "Case"],
+    [items[1], "3", "41"],
+  ]
+
+  expect collect(form, rows, each(false, true)) == 2
+}

@@ -110,3 +110,16 @@ test "a heading or an answer that reads like a prompt is still part of the table
   expect questions.cases() == [`"Shelf" (D1): top in D2`, `Glue, On hand: "lots" (C3)`]
   expect questions.passed_over == []
 }
+
+test "headings are still followed when their row begins with a colon, or with a prompt" {
+  top = "Item | On hand | To order\nPens"
+  sent = each("{top}\nArt: | On hand | To order\nClay", "{top}\nClay\n\nArt:")
+  returned = samples.sheet("Count", "{top} | 1 | 2\nArt: | To order | On hand\nClay | 4 | 30")
+  entries = Return.of(Form.of([samples.sheet("Count", sent)]), "oak.fods", [returned]).entries
+  expect entries.map(entry => entry.answer.value else "nothing").join(" ") == "1 2 30 4"
+}
+
+test "a section's name is no prompt, even with the district's words beside it" {
+  questions = questions_about("{blank}\nArt: | | see closet\nClay", "{filled}\nArt: | 7\nClay | 9")
+  expect questions.cases() == [`"Art:" (A4): 7 in B4`]
+}
