@@ -70,11 +70,11 @@
 - A row is a new row of headings if it repeats the heading over the names, or has two of our other
   headings. If it has only one, or they're reworded, it also has to stand over the next answers.
   One with no item or number under it is only a note.
-- Unknown words, as in "Prices | Each | Case", are new headings if the row is bold or follows an empty row, isn't
-  surely one of our items or a total, has words in every column of counts, and surely has one of our
-  items somewhere below it. It's bold if its name is, or all those words are. A column of counts is a
-  required field's, unless it has only words beside our items. A row that the blank itself has, or
-  that begins with one of its prompts, is never taken for headings by this rule, for rule 8.
+- Unknown words, as in "Prices | Each | Case", are new headings if their row is bold or follows an
+  empty row, isn't surely one of our items or a total, has words in every column of counts, and surely
+  has one of our items somewhere below it. It's bold if its name is, or all those words are. A column
+  of counts is a required field's, unless it has only words beside our items. For rule 8, this doesn't
+  apply to a row that begins with one of our prompts, or has only what we printed within that table.
 - In a question, rivals that share one merged label are each named by their own column or row in the
   school's file, as in "On hand" (column B). Any other rival is named by its label's cell.
 - If a missing item or field is in several of the blank's tables, the question names the table.
@@ -87,11 +87,11 @@
 
 ### Prompts
 - A prompt is a label of the blank's that ends in a colon and is outside the table: above or below it,
-  between its parts, to its right or on another sheet. "Total:" isn't one, and nor is a label that's
-  alone in its row directly above an item, which names a section. It's known by its exact text.
+  between its parts, to its right or on another sheet. "Total:" isn't one, and nor is a label directly
+  above an item, which names a section unless its row has another prompt. It's known by its exact text.
 - What's typed beside a prompt, as far as the next one, or after it in its own cell, raises no question
   and changes no answer. It's listed at the letter's foot. If the prompts were transposed along with
-  the table, it's what's below them.
+  the table, it's what's below them. Two of our headings beside a prompt are still a row of headings.
 - If the prompt has the word "other", "additional" or "else", what's beside it is treated like anything
   else that the school added there.
 

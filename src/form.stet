@@ -32,6 +32,7 @@ pub data Table {
   fields: List<Label>,
   unheaded: List<Size>,  // Fields of categories that have no heading, and so are named "column A".
   slots: List<List<Slot>>,  // By item, and then by field.
+  texts: Set<Text>,  // All that's printed between its first headings and its last item.
 } where slots.size == items.size and every row in slots { row.size == fields.size }
 
 pub type Slot =
@@ -178,8 +179,9 @@ fn find_table(grid: Grid) -> Found? {
   }
 
   slots = List.filled_by(items.size, item => by_field.map(each => each[item]))
+  last_row = items[items.size - 1].row
   others = headings_among(grid, items, slots, field_columns, label_column)
-    + headings_outside(grid, heading_row, items[items.size - 1].row)
+    + headings_outside(grid, heading_row, last_row)
   for row in others + heading_rows[1..] {
     if not has_same_headings(grid, heading_row, row, label_column) {
       fail Flaw.two_tables(grid.sheet, min(heading_row, row), max(heading_row, row))
@@ -193,18 +195,24 @@ fn find_table(grid: Grid) -> Found? {
     fields,
     unheaded,
     slots,
+    texts: Set.of(
+      grid.rows.keys()
+        .filter(row => heading_row < row <= last_row)
+        .flat_map(row => grid.rows[row].map(spot => spot.cell.text))
+    ),
   }
 
   last_column = max(label_column, field_columns[field_columns.size - 1])
   Found { table, outside: texts_outside(grid, heading_rows, items, last_column) }
 }
 
-// A label that's alone in its row, directly above an item, is the name of a section of the table.
+// Directly above an item, a row with no prompt after its first cell names a section of the table.
 fn texts_outside(grid: Grid, heading_rows: [Int], items: [Line], last_column: Int) -> List<Text> {
   item_rows = Set.of(items.map(item => item.row))
   var texts = List<Text>()
   for row, spots in grid.rows {
-    is_section = spots.size == 1 and item_rows.has(spots[0].area.bottom + 1)
+    is_section = item_rows.has(spots[0].area.bottom + 1)
+      and not spots[1..].any(spot => is_prompt(spot.cell.text))
     if is_section or heading_rows.has(row) { continue }
     for spot in spots {
       if not item_rows.has(row) or spot.column() > last_column { texts.push(spot.cell.text) }

@@ -301,7 +301,7 @@ fn all_heading_rows(
       and item_rows.last() is some(last)
       and row < last
       and heads_counts(items, grid, label_column, row, counts, after_gaps.has(row))
-      and not spots.all(spot => form.prints(spot.cell))
+      and not spots.all(spot => table.texts.has(spot.cell.text))
       and form.prompt_in(spots[0].cell) is none
     if row == known
         or is_new
@@ -369,14 +369,19 @@ fn repeats_headings(
   above: Int,
   row: Int,
 ) -> Bool {
-  // A prompt, and what follows it, may begin the row or stand beside the table.
+  // A prompt, and what follows it, may begin the row or stand beside the table. It's no evidence,
+  // unless the reply is two of our very headings.
   prompt = grid.rows[row].first_where(spot => {
     prompts.takes_reply(form, spot.cell)
       and (spot.column() == grid.rows[row][0].column() or grid.at(above, spot.column()) is none)
   })
 
-  end = prompt?.column() else Int.max_value()
-  spots = grid.headings(row, label_column).filter(spot => spot.column() < end)
+  var spots = grid.headings(row, label_column)
+  if prompt is some(first) {
+    typed = spots.filter(spot => spot.is_words() and form.prompt_in(spot.cell) is none)
+    if sure_headings(table, typed) < 2 { spots.retain(spot => spot.column() < first.column()) }
+  }
+
   if spots.is_empty() { return false }
   name = grid.at(row, label_column)?.cell.text else ""
   is_item = name != "" and items[name].is_sure
@@ -384,7 +389,7 @@ fn repeats_headings(
 
   // A count can happen to equal a heading such as the grade 3, so numbers are no evidence.
   words = spots.filter(spot => spot.cell.kind is not :number)
-  sure_count = distinct_texts(words).count(text => best_likeness(table.fields, text).is_sure)
+  sure_count = sure_headings(table, words)
   if sure_count >= 2 and not is_item { return true }
 
   // Beside an item or a number, words that echo their own column's heading are just answers, as
@@ -398,6 +403,10 @@ fn repeats_headings(
   // Even so they may be answers, such as "to order", unless they head what comes next.
   (sure_count >= (if is_bare { 1 } else { 2 }) or distinct_texts(reworded).size >= 2)
     and heads_next_answers(grid, row, required_columns(table, grid.headings(above, label_column)))
+}
+
+fn sure_headings(table: Table, spots: [Spot]) -> Int {
+  distinct_texts(spots).count(text => best_likeness(table.fields, text).is_sure)
 }
 
 fn is_rewording(wanted: [Label], spot: Spot) -> Bool {
