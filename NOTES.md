@@ -1,17 +1,22 @@
 # Notes
 
 ## Open questions about the spec
-- **Should "Other items:" be asked about when it's above the table?** Here it isn't. The ticket says
-  "as now", and what's above the first headings was ignored. Below the table, or on a sheet of its own,
-  it's asked about.
+- **Should a reply be able to end the question about a sheet that couldn't be lined up?** Here none does,
+  unless a `yes` lets the sheet be read. We can't tell which answers it holds, and it may have additions.
+- **May one cell be confirmed for two items, if it's a changed unit or category that's merged beside
+  both?** Here it may, since the form has a row for each. Any other cell is refused.
+- **Should "Other items: glitter", typed in the prompt's own cell, be asked about?** Here it's only listed
+  at the letter's foot, whether it's above the table or below.
 
 ## Rules that must always hold
-1. Every collected value names the file, sheet and cell it came from, and is what that cell holds.
+1. Every value, replied or not, names the file, sheet and cell it came from, and is what that cell holds.
+   The replies file has no sheet.
 2. A school's subtotal is never counted as another item.
 3. Blank never becomes zero.
 4. Two equally plausible columns, or rows, produce a question for the school. Neither is collected.
+   Only the school's replies can settle it.
 5. No row or column of a school's is counted for two of the district's.
-6. Every answer that the blank asks for is either collected or asked about.
+6. Every answer that the blank asks for is collected, replied or asked about.
 7. No spreadsheet, and no earlier result, is ever overwritten.
 8. A school that fills in just what was asked for, with plain counts and including our prompts, gets
    no questions. Where a row looks like a subtotal by the rules below, rule 2 comes first.
@@ -19,6 +24,10 @@
 10. The choices that a question offers can always be told apart.
 11. Nothing is collected from under a recognized row of headings that isn't surely ours. This goes
     column by column: under "Prices | Each | To order", the second is ours and the first isn't.
+    A heading that got `yes` is ours.
+12. A reply is used only for its own school, and only while that school's file still says what was
+    replied to.
+13. Giving back a replies.csv untouched, with the same files, changes no value or question.
 
 ## Other rules
 
@@ -82,8 +91,8 @@
   isn't an addition. A number counts as the district's only in the column where the blank has it.
 - Lists that stand side by side aren't read, unless they agree row for row, and the school is asked
   about that sheet. A second list is known by having our items, or the same heading as the first.
-- Comments on cells are ignored, and so is whatever is above a table's first headings, apart from a
-  reply to a prompt. Hidden rows, columns and sheets are read like any others.
+- Comments on cells are ignored, and so is whatever is above a table's first headings, apart from what's
+  typed beside a prompt. Hidden rows, columns and sheets are read like any others.
 
 ### Prompts
 - A prompt is a label of the blank's that ends in a colon and is outside the table: above or below it,
@@ -93,7 +102,7 @@
   and changes no answer. It's listed at the letter's foot. If the prompts were transposed along with
   the table, it's what's below them. Two of our headings beside a prompt are still a row of headings.
 - If the prompt has the word "other", "additional" or "else", what's beside it is treated like anything
-  else that the school added there.
+  else that the school added there. Above the table, it's asked about as an addition.
 
 ### Subtotals
 - A row or column is a subtotal if its label has "total", "subtotal" or "sum", or its formula adds up
@@ -122,6 +131,33 @@
   from elsewhere.
 - A cell that's merged over two answers gives a value to neither.
 - In combined.csv, text that a spreadsheet would run as a formula gets a ' in front.
+
+### Replies
+- In replies.csv, each school's label rows come first, then its change rows, then its answer rows. The
+  replies that were used come before all the schools, in their old order. A row that has one isn't
+  repeated, and a label or change row goes when its question does.
+- A column that shares its neighbor's heading, without merging, is named by its first cell, as in the
+  letter. A row or column with no label can be named by the empty cell where its label would be.
+- Schools, tables, items and fields have to be spelled exactly, and so does what was found. The ' that
+  keeps a text from running as a formula isn't part of it. Empty rows count in a row's number.
+- A `yes` has to name an item or a field, and a `yes` or `no` has to name a sheet and a cell. A change
+  row takes only `yes`. An optional answer may be replied to, but not one that the blank calculates.
+- Replies contradict each other if they say `yes` and `no` to the same thing, confirm one cell for two
+  things, or give one answer two values. They have to have found the same text. A repeated reply is used
+  twice, and the first is cited. An unsuitable reply is refused even if it's out of date.
+- A `no` that names neither an item nor a field changes no match. It only ends the question about that
+  addition or sum.
+- A label has lost to a `yes` if it would have been that item's or field's match, or a rival for it.
+- A confirmed row whose own label says "total" is still withheld if it equals the sum of the items beside
+  it (rule 2). A `yes` to one of our form's labels never makes its sheet unreadable.
+- A `yes` on a change row counts for its own item, and for any other that the same merged cell is beside
+  and that has the same words of ours. If the cell has come to be beside another item, it does nothing.
+- For a reply, a field is a count if it's one for every school, or if any of the school's own columns for
+  it has a number, even in a tie. Answers that are replied have no say in that, but confirmed values do.
+- A question about a label or a change goes when an answer in its row or column has been replied, and no
+  other there is an uncertain match or a tie, even an optional one. One about something missing also
+  waits for the required answers that weren't found. One about an unreadable file waits for them all.
+- Once one of a column's blanks is replied, the rest are listed one by one, and not as "all of" it.
 
 ### Files
 - A school is named after its file, and its folder too if files share a name. If two still clash,
