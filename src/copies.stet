@@ -70,7 +70,7 @@ pub fn TableCopy.new(table: Table, layouts: [Layout], printed: Set<Text>) -> Tab
 
     grid = Frozen.of(layout.grid)
     transposed = layout.grid.transposed()
-    skipped = prompts.places(layout.replies)
+    skipped = prompts.places(layout.responses)
     for body in layout.bodies() {
       invariant every each in parts {
         (every column in each.columns { is_column_of(each.grid, column) })
@@ -135,7 +135,7 @@ fn columns_of(table: Table, layout: Layout, transposed: Grid, body: Area) -> Lis
     transposed,
     Area { ..body, top: heading_row }.transposed(),
     heading_row,
-    prompts.places(layout.replies),
+    prompts.places(layout.responses),
   ).filter(column => column.row != layout.label_column)
 
   if could_be_subheadings(table, layout, body.top) { share_split_headings(edit columns, body.top) }

@@ -13,7 +13,7 @@ pub data Form {
   prompts: List<Text>,  // Its labels that end in a colon, and are outside its tables.
 }
 
-// The prompt that a cell has. A school may type its reply after it, in the same cell.
+// The prompt that a cell has. A school may type its response after it, in the same cell.
 pub fn Form.prompt_in(self, cell: Cell) -> read Text? {
   @prompts.first_where(prompt => {
     cell.text == prompt or (cell.text.starts_with(prompt) and not @texts.has(cell.text))

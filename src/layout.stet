@@ -6,7 +6,7 @@ import ./form { Form, Table }
 import ./grid { Grid, Spot }
 import ./labels { Label, Likeness }
 import ./lines
-import ./prompts { Reply }
+import ./prompts { Response }
 import ./totals
 
 pub data Layout {
@@ -17,7 +17,7 @@ pub data Layout {
   item_score: Int,
   heading_score: Int,
   has_required_field: Bool,
-  replies: List<Reply> = [],
+  responses: List<Response> = [],
 }
 
 // Returns the area that each row of headings applies to, which begins just below it.
@@ -91,21 +91,21 @@ fn locate_on(form: Form, sheet: Sheet) -> Layout? {
   // This comes last, or a worse reading of the same sheet would be taken instead.
   var layout = try layouts.pop()
   (table, items) = (form.tables[layout.table], likenesses[layout.table])
-  layout.replies = find_replies(form, items, layout, upright)
+  layout.responses = find_responses(form, items, layout, upright)
   if has_second_list(table, items, layout) { none } else { layout }
 }
 
-fn find_replies(
+fn find_responses(
   form: Form,
   items: Map<Text, Likeness>,
   layout: Layout,
   upright: Grid,
-) -> List<Reply> {
+) -> List<Response> {
   if layout.grid.is_transposed and not are_prompts_turned(form, layout, upright) {
-    return prompts.replies(form, upright, _ => false)
+    return prompts.responses(form, upright, _ => false)
   }
 
-  prompts.replies(form, layout.grid, spot => {
+  prompts.responses(form, layout.grid, spot => {
     (row, column) = (spot.row(), spot.column())
     is_item =
       layout.grid.at(row, layout.label_column) is some(name) and items[name.cell.text].is_sure
@@ -115,7 +115,7 @@ fn find_replies(
 }
 
 // A school may turn just the table, or the prompts with it. Those then share a row with our labels,
-// or else they're all below the table, with no reply to their right.
+// or else they're all below the table, with no response to their right.
 fn are_prompts_turned(form: Form, layout: Layout, upright: Grid) -> Bool {
   table = form.tables[layout.table]
   is_among_labels = upright.rows.any((_, spots) => {
@@ -123,8 +123,10 @@ fn are_prompts_turned(form: Form, layout: Layout, upright: Grid) -> Bool {
     others.size < spots.size and others.any(spot => table.has_label(Label(spot.cell.text)))
   })
 
-  is_among_labels or prompts.replies(form, upright, _ => false).all(reply => {
-    reply.prompt.row > layout.label_column and reply.beside.is_empty() and form.prints(reply.prompt)
+  is_among_labels or prompts.responses(form, upright, _ => false).all(response => {
+    response.prompt.row > layout.label_column
+      and response.beside.is_empty()
+      and form.prints(response.prompt)
   })
 }
 
@@ -235,7 +237,7 @@ fn has_second_list(table: Table, items: Map<Text, Likeness>, layout: Layout) -> 
     .filled_by(table.fields.size, field => table.printed_under(field).keys())
     .flat_map(texts => texts.map(text => Label(text)))
 
-  skipped = prompts.places(layout.replies)
+  skipped = prompts.places(layout.responses)
   layout.bodies().any(body => {
     rows = lines.within(layout.grid, body, layout.label_column, skipped)
     items_beside = rows.flat_map(row => row.spots.filter(spot => {
@@ -370,9 +372,9 @@ fn repeats_headings(
   row: Int,
 ) -> Bool {
   // A prompt, and what follows it, may begin the row or stand beside the table. It's no evidence,
-  // unless the reply is two of our very headings.
+  // unless the response is two of our very headings.
   prompt = grid.rows[row].first_where(spot => {
-    prompts.takes_reply(form, spot.cell)
+    prompts.takes_response(form, spot.cell)
       and (spot.column() == grid.rows[row][0].column() or grid.at(above, spot.column()) is none)
   })
 

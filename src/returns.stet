@@ -5,7 +5,7 @@ import ./fods { Sheet }
 import ./form { Form }
 import ./grid { Grid }
 import ./layout
-import ./prompts { Reply }
+import ./prompts { Response }
 
 // One answer that the blank asks for. The numbers are positions in the blank's lists.
 pub data Entry { table: Size, item: Size, field: Size, answer: Answer }
@@ -18,7 +18,7 @@ pub data Return {
   copies: List<TableCopy>,  // One for each of the blank's tables, even if it wasn't found.
   entries: List<Entry>,
   unread_sheets: List<Text>,  // The school wrote on these, but no table was found there.
-  replies: List<Reply>,
+  responses: List<Response>,
   sheet_count: Size,
 }
 
@@ -79,19 +79,19 @@ pub fn Return.of(form: Form, file: Str, sheets: [Sheet]) -> Return {
     TableCopy(form.tables[table], own, form.texts)
   })
 
-  var unread_sheets = List<Text>(), replies = List<Reply>()
+  var unread_sheets = List<Text>(), responses = List<Response>()
   for index, sheet in sheets {
     if layouts[index] is some(found) {
-      replies.extend(found.replies)
+      responses.extend(found.responses)
     } else {
-      own = prompts.replies(form, Grid.of(sheet), _ => false)
+      own = prompts.responses(form, Grid.of(sheet), _ => false)
       if is_written_on(form, sheet, prompts.places(own)) { unread_sheets.push(sheet.name) }
-      replies.append(own)
+      responses.append(own)
     }
   }
 
   entries = entries_for(form, (table, item, field) => copies[table].answer(file, item, field))
-  Return { copies, entries, unread_sheets, replies, sheet_count: sheets.size }
+  Return { copies, entries, unread_sheets, responses, sheet_count: sheets.size }
 }
 
 fn is_written_on(form: Form, sheet: Sheet, skipped: Set<(Int, Int)>) -> Bool {

@@ -9,7 +9,7 @@ import ./fods { Cell }
 import ./form { Form, Table }
 import ./labels { Label }
 import ./lines { Line }
-import ./prompts { Reply }
+import ./prompts { Response }
 import ./questions { Questions, Topic }
 import ./returns { Entry, Return }
 
@@ -35,7 +35,7 @@ pub fn Review.of(form: Form, returned: Return) -> Review {
 
   for sheet in returned.unread_sheets { review.questions.ask(:unread_sheet, quoted(sheet)) }
   review.questions.passed_over =
-    returned.replies.filter_map(reply => review.cite_reply(form, reply))
+    returned.responses.filter_map(response => review.cite_response(form, response))
   for index, table_copy in returned.copies {
     invariant every done in returned.copies[..index] { asking.about_labels(review.questions, done) }
 
@@ -104,11 +104,11 @@ fn Review.cite(self, sheet: Str, cell: Cell) -> Text {
 }
 
 // It's none if the school added nothing to what the district printed.
-fn Review.cite_reply(self, form: Form, reply: Reply) -> Text? {
-  name = @cite(reply.sheet, reply.prompt)
-  typed = reply.beside.filter(cell => not form.prints(cell))
+fn Review.cite_response(self, form: Form, response: Response) -> Text? {
+  name = @cite(response.sheet, response.prompt)
+  typed = response.beside.filter(cell => not form.prints(cell))
   if not typed.is_empty() { return "{name}: {quote_values(typed)}" }
-  if form.prints(reply.prompt) { none } else { name }
+  if form.prints(response.prompt) { none } else { name }
 }
 
 // `is_column` is how the line runs in the school's file.
