@@ -18,6 +18,7 @@ pub data Layout {
   heading_score: Int,
   has_required_field: Bool,
   responses: List<Response> = [],
+  additions_above: List<Response> = [],  // Those further down are rows or columns of the table.
 }
 
 // Returns the area that each row of headings applies to, which begins just below it.
@@ -92,7 +93,23 @@ fn locate_on(form: Form, sheet: Sheet) -> Layout? {
   var layout = try layouts.pop()
   (table, items) = (form.tables[layout.table], likenesses[layout.table])
   layout.responses = find_responses(form, items, layout, upright)
+  layout.additions_above = find_additions_above(form, layout, upright)
   if has_second_list(table, items, layout) { none } else { layout }
+}
+
+// A school that turns the table may or may not turn "Other items:" with it.
+fn find_additions_above(form: Form, layout: Layout, upright: Grid) -> List<Response> {
+  top = layout.heading_rows[0]
+  along = prompts.additions(form, layout.grid, spot => spot.row() >= top)
+  if not layout.grid.is_transposed { return along }
+
+  taken = prompts.places(layout.responses)
+  across = prompts.additions(form, upright, spot => {
+    (spot.column() >= top and spot.row() >= layout.label_column)
+      or taken.has((spot.row(), spot.column()))
+  })
+
+  along + across.filter(response => response.prompt.column < top)
 }
 
 fn find_responses(

@@ -16,8 +16,22 @@ pub fn takes_response(form: Form, cell: Cell) -> Bool {
   not inviting_words.any(word => Label(prompt).has_word(word))
 }
 
-// A response runs along the grid's row, as far as the next prompt.
 pub fn responses(form: Form, grid: Grid, is_in_table: fn(Spot) -> Bool) -> List<Response> {
+  typed_beside(form, grid, prompt => takes_response(form, prompt), is_in_table)
+}
+
+// The same for the prompts that invite more supplies.
+pub fn additions(form: Form, grid: Grid, is_in_table: fn(Spot) -> Bool) -> List<Response> {
+  typed_beside(form, grid, prompt => not takes_response(form, prompt), is_in_table)
+}
+
+// A response runs along the grid's row, as far as the next prompt.
+fn typed_beside(
+  form: Form,
+  grid: Grid,
+  is_wanted: fn(Cell) -> Bool,
+  is_in_table: fn(Spot) -> Bool,
+) -> List<Response> {
   var found = List<Response>()
   for _, spots in grid.rows {
     var is_responding = false
@@ -27,7 +41,7 @@ pub fn responses(form: Form, grid: Grid, is_in_table: fn(Spot) -> Bool) -> List<
       if is_in_table(spot) {
         is_responding = false
       } else if is_prompt {
-        is_responding = takes_response(form, spot.cell)
+        is_responding = is_wanted(spot.cell)
         if is_responding {
           found.push(Response { sheet: grid.sheet, prompt: spot.cell, beside: [] })
         }

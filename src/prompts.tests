@@ -123,3 +123,32 @@ test "a section's name is no prompt, even with the district's words beside it" {
   questions = questions_about("{blank}\nArt: | | see closet\nClay", "{filled}\nArt: | 7\nClay | 9")
   expect questions.cases() == [`"Art:" (A4): 7 in B4`]
 }
+
+test "other items are asked about above the table too" {
+  sent = "Other items: | | | Signed:\n\n{blank}"
+  expect questions_about(sent, "Other items: | | | Signed:\n\n{filled}") == Questions {}
+  expect questions_about(sent, "Other items: | Glitter | 4 | Signed: | Ann\n\n{filled}").cases()
+    == [`"Other items:" (A1): Glitter in B1, 4 in C1`]
+  expect questions_about(sent, "Other items: glitter\n\n{filled}").passed_over
+    == [`"Other items: glitter" (A1)`]
+}
+
+test "what the district printed beside other items isn't asked about" {
+  prompt = "Other items: | (if any)"
+  expect questions_about("{prompt}\n\n{blank}", "{prompt}\n\n{filled}") == Questions {}
+}
+
+test "other items are asked about above a table that's turned, with or without them" {
+  (margin, typed) = (each("", "|", "| | |"), each("", "Glitter"))
+  prompt = "Other items: | {typed}"
+  returned = if each(false, true) {
+    rows = filled.lines().map(line => "{margin}{line}").join("\n")
+    samples.picture(split_rows("{prompt}\n\n{rows}"), is_transposed: true)
+  } else {
+    "{prompt}\n\n{margin}Item | Pens | Glue\n{margin}On hand | 1 | 4"
+  }
+
+  cases = questions_about("Other items:\n\n{blank}", returned).cases()
+  expect cases.size == if typed == "" { 0 } else { 1 }
+  expect cases.all(case => case.starts_with(`"Other items:" (A1): Glitter in `))
+}

@@ -19,6 +19,7 @@ pub data Return {
   entries: List<Entry>,
   unread_sheets: List<Text>,  // The school wrote on these, but no table was found there.
   responses: List<Response>,
+  additions_above: List<(Size, Response)>,  // Each with the table that it's above.
   sheet_count: Size,
 }
 
@@ -80,9 +81,11 @@ pub fn Return.of(form: Form, file: Str, sheets: [Sheet]) -> Return {
   })
 
   var unread_sheets = List<Text>(), responses = List<Response>()
+  var additions_above = List<(Size, Response)>()
   for index, sheet in sheets {
     if layouts[index] is some(found) {
       responses.extend(found.responses)
+      additions_above.append(found.additions_above.map(each => (found.table, each)))
     } else {
       own = prompts.responses(form, Grid.of(sheet), _ => false)
       if is_written_on(form, sheet, prompts.places(own)) { unread_sheets.push(sheet.name) }
@@ -91,7 +94,7 @@ pub fn Return.of(form: Form, file: Str, sheets: [Sheet]) -> Return {
   }
 
   entries = entries_for(form, (table, item, field) => copies[table].answer(file, item, field))
-  Return { copies, entries, unread_sheets, responses, sheet_count: sheets.size }
+  Return { copies, entries, unread_sheets, responses, additions_above, sheet_count: sheets.size }
 }
 
 fn is_written_on(form: Form, sheet: Sheet, skipped: Set<(Int, Int)>) -> Bool {

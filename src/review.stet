@@ -36,6 +36,8 @@ pub fn Review.of(form: Form, returned: Return) -> Review {
   for sheet in returned.unread_sheets { review.questions.ask(:unread_sheet, quoted(sheet)) }
   review.questions.passed_over =
     returned.responses.filter_map(response => review.cite_response(form, response))
+  for (_, addition) in returned.additions_above { review.check_addition_above(form, addition) }
+
   for index, table_copy in returned.copies {
     invariant every done in returned.copies[..index] { asking.about_labels(review.questions, done) }
 
@@ -109,6 +111,17 @@ fn Review.cite_response(self, form: Form, response: Response) -> Text? {
   typed = response.beside.filter(cell => not form.prints(cell))
   if not typed.is_empty() { return "{name}: {quote_values(typed)}" }
   if form.prints(response.prompt) { none } else { name }
+}
+
+fn Review.check_addition_above(edit self, form: Form, addition: Response) {
+  claim @extends(old self)
+
+  case = @cite_response(form, addition) else return
+  if addition.beside.all(cell => form.prints(cell)) {
+    @questions.passed_over.push(case)
+  } else {
+    @questions.ask(:addition, case)
+  }
 }
 
 // `is_column` is how the line runs in the school's file.
