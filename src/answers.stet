@@ -43,6 +43,7 @@ pub type Answer {
   pub readonly value: Text?,
   pub readonly source: Source?,
   pub readonly is_number: Bool = false,
+  pub readonly found: Text = "",  // The text of the cell that's cited, even if it gives no value.
 }
   claim (@value is not none) == @status.has_value
   claim if @value is some(text) { not text.is_empty() and @source is not none }
@@ -74,6 +75,8 @@ pub fn Answer.at(crossing: Crossing) -> Answer {
       and result.source == Source { ..crossing.place, row: cell.row, column: cell.column }
   }
 
+  claim result.found == (crossing.cell?.text else "")
+
   // Blank never becomes zero, or anything else.
   claim if crossing.cell is none or (crossing.cell is some(cell) and cell.text.is_empty()) {
     result.status is :blank and result.value is none and result.source == crossing.place
@@ -95,6 +98,7 @@ pub fn Answer.at(crossing: Crossing) -> Answer {
       value,
       source: Source { ..crossing.place, row: cell.row, column: cell.column },
       is_number: cell.is_number(),
+      found: cell.text,
     }
   } else {
     Answer { status: :blank, value: none, source: crossing.place }

@@ -67,6 +67,13 @@ pub fn Line.first_cell(self) -> Cell {
   if @heading is some(heading) { heading.cell } else { @spots[0].cell }
 }
 
+// The row and column in the file that a reply knows the line by. Under a merged label, it's the
+// line's own part of it.
+pub fn Line.place(self, is_transposed: Bool) -> (Int, Int) {
+  first = @heading else @spots[0]
+  if is_transposed { (first.column(), @row) } else { (@row, first.column()) }
+}
+
 pub fn Line.is_bold(self) -> Bool { @heading is some(heading) and heading.cell.is_bold }
 
 // The filled cell in a column, or the one that's merged along the line into it.

@@ -9,6 +9,7 @@ import ./counts { Counts }
 import ./fods { Fods }
 import ./form { Form, Table }
 import ./questions { Questions }
+import ./replies { Row }
 import ./returns { Entry, Return }
 import ./review { Report, Review }
 import ./schools
@@ -124,7 +125,7 @@ fn gather(form: Form, names: [Text], take reviews: List<Review>) -> Results {
       and entries == reviewed.finish(form, Counts.of(form, old reviews)).entries
   }
 
-  claim result.outputs.size == (old reviews).size + 1
+  claim result.outputs.size == (old reviews).size + 2
   claim every index, reviewed in old reviews {
     names.get(index) is some(school)
       and result.outputs[index].name == "questions/{school}.txt"
@@ -136,16 +137,18 @@ fn gather(form: Form, names: [Text], take reviews: List<Review>) -> Results {
     and result.outputs.last() == Output { name: "combined.csv", text }
 
   counts = Counts.of(form, reviews)
-  var table = Combined.new(), outputs = List<Output>()
+  var table = Combined.new(), outputs = List<Output>(), open_rows = List<List<Row>>()
   var summary = form.tables.map(each => describe(each))
   for index, reviewed in take reviews {
     school = names[index]
-    Report { entries, questions } = reviewed.finish(form, counts)
+    Report { entries, questions, open } = reviewed.finish(form, counts)
     table.add(form, school, entries)
     outputs.push(Output { name: "questions/{school}.txt", text: questions.letter(school) })
     summary.push(tally(form, school, entries, questions))
+    open_rows.push(open)
   }
 
+  outputs.push(Output { name: "replies.csv", text: replies.write(names, open_rows) })
   outputs.push(Output { name: "combined.csv", text: table.into_text() })
   Results { outputs, summary }
 }

@@ -11,6 +11,7 @@ import ./labels { Label }
 import ./lines { Line }
 import ./prompts { Response }
 import ./questions { Questions, Topic }
+import ./replies { Row }
 import ./returns { Entry, Return }
 
 // The most values that are quoted from a row or a column that the school added.
@@ -22,9 +23,17 @@ pub type Review {
   names_sheets: Bool,
   pub readonly entries: List<Entry>,
   pub readonly questions: Questions = Questions {},
+  open: List<Row> = [],  // The label rows and change rows of the form for replies.
 }
 
-pub data Report { entries: List<Entry>, questions: Questions }
+pub data Report { entries: List<Entry>, questions: Questions, open: List<Row> }
+
+// The ways to refer to one of a school's rows or columns.
+data Mention {
+  by_cell: Text,
+  by_line: Text,
+  row: Row,  // It names no item or field yet.
+}
 
 // Asks about the school's sheets, rows and columns.
 pub fn Review.of(form: Form, returned: Return) -> Review {
@@ -36,7 +45,9 @@ pub fn Review.of(form: Form, returned: Return) -> Review {
   for sheet in returned.unread_sheets { review.questions.ask(:unread_sheet, quoted(sheet)) }
   review.questions.passed_over =
     returned.responses.filter_map(response => review.cite_response(form, response))
-  for (_, addition) in returned.additions_above { review.check_addition_above(form, addition) }
+  for (table, addition) in returned.additions_above {
+    review.check_addition_above(form, form.tables[table], addition)
+  }
 
   for index, table_copy in returned.copies {
     invariant every done in returned.copies[..index] { asking.about_labels(review.questions, done) }
@@ -82,7 +93,26 @@ pub fn Review.finish(take self, form: Form, counts: Counts) -> Report {
     @check_answers(table, entries.filter(entry => entry.table == index))
   }
 
-  Report { entries, questions: @questions }
+  open =
+    @open.sorted_by(row => row.names_both()) + entries.filter_map(entry => answer_row(form, entry))
+  Report { entries, questions: @questions, open }
+}
+
+fn answer_row(form: Form, entry: Entry) -> Row? {
+  if not entry.is_required(form) or entry.answer.status is :collected { return none }
+  (table, source) = (form.tables[entry.table], entry.answer.source)
+  Row {
+    table: table.sheet,
+    item: table.items[entry.item].text,
+    field: table.fields[entry.field].text,
+    sheet: source?.sheet else "",
+    cell: source.map(each => areas.address(each.row, each.column)) else "",
+    found: entry.answer.found,
+  }
+}
+
+fn row_for(table: Table, sheet: Str, cell: Cell) -> Row {
+  Row { table: table.sheet, sheet, cell: areas.address(cell.row, cell.column), found: cell.text }
 }
 
 fn quoted(text: Str) -> Text { "\"{text}\"" }
@@ -113,7 +143,7 @@ fn Review.cite_response(self, form: Form, response: Response) -> Text? {
   if form.prints(response.prompt) { none } else { name }
 }
 
-fn Review.check_addition_above(edit self, form: Form, addition: Response) {
+fn Review.check_addition_above(edit self, form: Form, table: Table, addition: Response) {
   claim @extends(old self)
 
   case = @cite_response(form, addition) else return
@@ -121,13 +151,19 @@ fn Review.check_addition_above(edit self, form: Form, addition: Response) {
     @questions.passed_over.push(case)
   } else {
     @questions.ask(:addition, case)
+    @open.push(row_for(table, addition.sheet, addition.prompt))
   }
 }
 
 // `is_column` is how the line runs in the school's file.
-fn Review.cite_line(self, sheet: Str, line: Line, is_column: Bool) -> Text {
+fn Review.mention(self, table: Table, sheet: Str, line: Line, is_column: Bool) -> Mention {
+  (cell, (row, column)) = (line.first_cell(), line.place(is_column))
   place = if is_column { "column {areas.column_letters(line.row)}" } else { "row {line.row + 1}" }
-  "{quoted(line.first_cell().text)} ({place}{@on_sheet(sheet)})"
+  Mention {
+    by_cell: @cite(sheet, cell),
+    by_line: "{quoted(cell.text)} ({place}{@on_sheet(sheet)})",
+    row: Row { table: table.sheet, sheet, cell: areas.address(row, column), found: cell.text },
+  }
 }
 
 // It has the same answers, and all the questions that it had.
@@ -160,37 +196,30 @@ fn Review.check_items(edit self, form: Form, table_copy: TableCopy) {
   claim @extends(old self) and asking.about_items(@questions, table_copy)
 
   names = List.filled_by(table_copy.rows.size, row => {
-    @cite(table_copy.block_of(row).grid.sheet, table_copy.rows[row].first_cell())
-  })
-
-  line_names = List.filled_by(table_copy.rows.size, row => {
     grid = table_copy.block_of(row).grid
-    @cite_line(grid.sheet, table_copy.rows[row], grid.is_transposed)
+    @mention(table_copy.table, grid.sheet, table_copy.rows[row], grid.is_transposed)
   })
 
   for item in 0..table_copy.items.matches.size {
     invariant @extends(old self)
     invariant every done in 0..item { asking.about_item(@questions, table_copy, done) }
 
-    @check_item(form, table_copy, item, names, line_names)
+    @check_item(form, table_copy, item, names)
   }
 
   @check_leftovers(form, table_copy.items, table_copy.rows, names)
 }
 
-fn Review.check_item(
-  edit self,
-  form: Form,
-  table_copy: TableCopy,
-  item: Size,
-  names: [Text],
-  line_names: [Text],
-) {
+fn Review.check_item(edit self, form: Form, table_copy: TableCopy, item: Size, names: [Mention]) {
   claim @extends(old self) and asking.about_item(@questions, table_copy, item)
 
   table = table_copy.table
   found = table_copy.items.matches[item]
-  @check_match(table.items[item], found, names, line_names)
+  @check_match(table.items[item], found, names)
+  for line in in_question(found) {
+    @open.push(Row { ..names[line].row, item: table.items[item].text })
+  }
+
   if found is :missing and table.slots[item].has(:required) {
     label = table.items[item]
     @questions.ask(:missing, "{quoted(label.text)}{from_table(form, table, label)}")
@@ -202,9 +231,11 @@ fn Review.check_item(
     invariant @extends(matched)
     invariant index == 0 or asking.about_change(@questions, table.items[item].text)
 
-    now = @cite(table_copy.block_of(row).grid.sheet, change.cell)
-    name = "{table.items[item].text}, {table.fields[change.field].text}"
-    @questions.ask(:changed, "{name}: {now}, where we had {quoted(change.printed)}")
+    sheet = table_copy.block_of(row).grid.sheet
+    (ours, field) = (table.items[item].text, table.fields[change.field].text)
+    now = @cite(sheet, change.cell)
+    @questions.ask(:changed, "{ours}, {field}: {now}, where we had {quoted(change.printed)}")
+    @open.push(Row { ..row_for(table, sheet, change.cell), item: ours, field })
   }
 }
 
@@ -212,17 +243,21 @@ fn Review.check_fields(edit self, form: Form, table_copy: TableCopy, block: Bloc
   claim @extends(old self) and asking.about_fields(@questions, table_copy.table, block)
 
   table = table_copy.table
-  names = block.columns.map(column => @cite(block.grid.sheet, column.first_cell()))
-  line_names =
-    block.columns.map(column => @cite_line(block.grid.sheet, column, not block.grid.is_transposed))
+  names = block.columns.map(
+    column => @mention(table, block.grid.sheet, column, not block.grid.is_transposed)
+  )
   for field, found in block.fields.matches {
     invariant @extends(old self)
     invariant every done in 0..field { asking.about_field(@questions, table, block, done) }
 
-    @check_match(table.fields[field], found, names, line_names)
+    @check_match(table.fields[field], found, names)
+    for line in in_question(found) {
+      @open.push(Row { ..names[line].row, field: table.fields[field].text })
+    }
+
     if found is :missing and table.requires(field) {
       near = if table_copy.blocks.size > 1 and names.first() is some(name) {
-        ", beside {name}"
+        ", beside {name.by_cell}"
       } else {
         ""
       }
@@ -235,19 +270,24 @@ fn Review.check_fields(edit self, form: Form, table_copy: TableCopy, block: Bloc
   @check_leftovers(form, block.fields, block.columns, names)
 }
 
-fn Review.check_match(edit self, label: Label, found: Match, names: [Text], line_names: [Text]) {
+fn in_question(found: Match) -> List<Size> {
+  if found is :sure(_) { [] } else { found.lines() }
+}
+
+fn Review.check_match(edit self, label: Label, found: Match, names: [Mention]) {
   claim @extends(old self) and asking.about_match(@questions, label.text, found, false)
 
   ours = quoted(label.text)
   match found {
-    :doubtful(line) => @questions.ask(:doubtful, "your {names[line]} and our {ours}")
+    :doubtful(line) => @questions.ask(:doubtful, "your {names[line].by_cell} and our {ours}")
     :tied([line]) =>
-      @questions.ask(:tied, "{ours}: {names[line]}, which could also be another of ours")
+      @questions.ask(:tied, "{ours}: {names[line].by_cell}, which could also be another of ours")
     :tied(lines) => {
       // A merged label's cell doesn't tell its lines apart.
       choices = lines.map(line => {
-        is_shared = lines.any(other => other != line and names[other] == names[line])
-        if is_shared { line_names[line] } else { names[line] }
+        is_shared =
+          lines.any(other => other != line and names[other].by_cell == names[line].by_cell)
+        if is_shared { names[line].by_line } else { names[line].by_cell }
       })
 
       @questions.ask(:tied, "{ours}: {choices.join(" or ")}")
@@ -261,7 +301,7 @@ fn Review.check_leftovers(
   form: Form,
   alignment: Alignment,
   lines: [Line],
-  names: [Text],
+  names: [Mention],
 ) {
   claim @extends(old self)
 
@@ -270,11 +310,17 @@ fn Review.check_leftovers(
     is_ours = line.heading is none or form.texts.has(line.label.text)
     if is_ours and line.spots.all(spot => form.prints(spot.cell)) { continue }
 
-    match role {
-      :total => if not form.texts.has(line.label.text) { @questions.passed_over.push(names[index]) }
-      :possible_total => @questions.ask(:sum, with_values(line, names[index]))
-      :printed | :other if line.spots.is_empty() => @questions.passed_over.push(names[index])
-      :printed | :other => @questions.ask(:addition, with_values(line, names[index]))
+    name = names[index].by_cell
+    if role is :total {
+      if not form.texts.has(line.label.text) { @questions.passed_over.push(name) }
+    } else if line.spots.is_empty() {
+      @questions.passed_over.push(name)
+    } else {
+      @questions.ask(
+        if role is :possible_total { :sum } else { :addition },
+        with_values(line, name),
+      )
+      if line.heading is not none { @open.push(names[index].row) }
     }
   }
 }

@@ -158,7 +158,7 @@ fn settles(question: Question, returned: Return, entry: Entry) -> Bool {
 fn expect_cited_or_asked(sheet: Sheet) {
   form = blank()
   returned = Return.of(form, "oak.fods", [sheet])
-  Report { entries, questions } = samples.report_on(form, returned)
+  Report { entries, questions, open: _ } = samples.report_on(form, returned)
   for question in questions.asked {
     choices = (question.case.cut_text(`": `).1 else "").split_text(" or ").map(choice => "{choice}")
     expect Set.of(choices).size == choices.size
