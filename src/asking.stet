@@ -78,9 +78,11 @@ pub spec fn about_labels(questions: Questions, table_copy: TableCopy) -> Bool {
     and every block in table_copy.blocks { about_fields(questions, table_copy.table, block) }
 }
 
-// A cell that was found, but wasn't collected for what it holds, is named along with its address.
+// A cell that was found, but wasn't collected for what it holds, is named along with its address,
+// unless the school has replied.
 pub spec fn about_cell(questions: Questions, table: Table, entry: Entry) -> Bool {
   opaque
+  if entry.reply is not none { return true }
   source = entry.answer.source else return true
   item = table.items.get(entry.item) else return false
   field = table.fields.get(entry.field) else return false
@@ -107,6 +109,7 @@ pub spec fn about_cell(questions: Questions, table: Table, entry: Entry) -> Bool
 pub spec fn about_answer(questions: Questions, table: Table, entry: Entry) -> Bool {
   item = table.items.get(entry.item)?.text else return false
   field = table.fields.get(entry.field)?.text else return false
+  if entry.reply is not none { return true }
   match entry.answer.status {
     :collected => true
     :tied => about_tie(questions, item) or about_tie(questions, field)

@@ -3,6 +3,7 @@ import csv
 import ./answers { Answer }
 import ./areas
 import ./form { Form }
+import ./replies { Typed }
 import ./returns { Entry }
 
 // What the table says of one answer.
@@ -32,6 +33,17 @@ fn finding(answer: Answer) -> Finding {
   }
 }
 
+fn replied(reply: Typed) -> Finding {
+  Finding {
+    value: reply.text,
+    unconfirmed: "",
+    status: "replied",
+    file: reply.file,
+    sheet: "",
+    cell: reply.cell(),
+  }
+}
+
 pub type Combined { writer: csv.Writer }
 
 pub fn Combined.new() -> Combined {
@@ -45,23 +57,34 @@ pub fn Combined.new() -> Combined {
 }
 
 fn row(form: Form, school: Str, entry: Entry) -> List<Text> {
-  claim result.size == 10 and result[0] == school and result[6] == entry.answer.status.text
+  claim result.size == 10 and result[0] == school
   claim form.tables.get(entry.table) is some(table)
     and result[1] == table.sheet
     and table.items.get(entry.item)?.text == result[2]
     and table.fields.get(entry.field)?.text == result[3]
 
-  // The column that's added up has what was collected, and nothing else.
-  claim result[4] == if entry.answer.status is :collected { entry.answer.value else "" } else { "" }
-  claim result[5] == finding(entry.answer).unconfirmed
-  claim if entry.answer.source is some(source) {
+  // The column that's added up has what was replied or collected, and nothing else.
+  claim if entry.reply is some(reply) {
+    result[4] == reply.text
+      and result[5] == ""
+      and result[6] == "replied"
+      and result[7] == reply.file
+      and result[8] == ""
+      and result[9] == "H{reply.row_number}"
+  } else {
+    result[4] == (if entry.answer.status is :collected { entry.answer.value else "" } else { "" })
+      and result[5] == finding(entry.answer).unconfirmed
+      and result[6] == entry.answer.status.text
+  }
+
+  claim if entry.reply is none and entry.answer.source is some(source) {
     result[7] == source.file
       and result[8] == source.sheet
       and result[9] == areas.address(source.row, source.column)
   }
 
   table = form.tables[entry.table]
-  found = finding(entry.answer)
+  found = if entry.reply is some(reply) { replied(reply) } else { finding(entry.answer) }
   [
     school,
     table.sheet,

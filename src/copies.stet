@@ -198,6 +198,13 @@ fn looks_counted(cell: Cell) -> Bool {
   cell.kind is :number or (cell.kind is :words and cell.text[0].is_digit())
 }
 
+// Whether any of the school's columns for a field has numbers, even one that's in a tie.
+pub fn TableCopy.counts(self, field: Size) -> Bool {
+  @table.requires(field) and @blocks.any(block => {
+    block.fields.matches[field].lines().any(column => block.is_count[column])
+  })
+}
+
 pub fn TableCopy.block_of(self, row: Size) -> read Block { @blocks[@block_indexes[row]] }
 
 // The answer is for the place where the item's row crosses the field's column, if each has one.

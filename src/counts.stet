@@ -1,5 +1,6 @@
 // Works out which of the blank's fields are counts, from what all the schools wrote in them.
 import ./form { Form }
+import ./replies { Reply }
 import ./returns { Entry }
 import ./review { Review }
 
@@ -69,6 +70,17 @@ pub proof fn order_is_ignored(form: Form, a: [Review], b: [Review]) {
   claim if Counts.of(form, a) returns one and Counts.of(form, b) returns other { one == other }
 }
 
+// Fails if a school replied to a count with anything but a number.
+pub fn Counts.check(self, review: Review, replied: [Reply]) {
+  for reply in replied {
+    :answer(_, field) = reply.meaning else continue
+    is_count = @by_table[reply.table][field] or review.own_counts[reply.table][field]
+    if is_count and not reply.typed.is_number() {
+      fail reply.refusal("a count has to be digits, with or without a decimal point")
+    }
+  }
+}
+
 fn Counts.has_field_of(self, entry: Entry) -> Bool { @by_table[entry.table][entry.field] }
 
 pub fn Counts.settle(self, entry: Entry) -> Entry {
@@ -77,6 +89,7 @@ pub fn Counts.settle(self, entry: Entry) -> Entry {
   claim if entry.answer.is_number or not @has_field_of(entry) { result == entry }
   claim if @has_field_of(entry) { result.answer == entry.answer.as_count() }
   claim result.table == entry.table and result.item == entry.item and result.field == entry.field
+  claim result.reply == entry.reply and result.answer.found == entry.answer.found
   claim result.answer.value == entry.answer.value and result.answer.source == entry.answer.source
   claim if result.answer.status is :collected { entry.answer.status is :collected }
 

@@ -1,4 +1,4 @@
-// collect BLANK RETURNED... --out FOLDER
+// collect BLANK RETURNED... --out FOLDER [--replies FILE]
 import cli
 import file_trees
 import io
@@ -9,22 +9,23 @@ import ./counts { Counts }
 import ./fods { Fods }
 import ./form { Form, Table }
 import ./questions { Questions }
-import ./replies { Row }
+import ./replies { Reply, Row }
 import ./returns { Entry, Return }
 import ./review { Report, Review }
 import ./schools
 
 // Gathers schools' copies of one spreadsheet into a table, with questions for each school.
 data Options {
-  blank: cli.File,  // the spreadsheet that was sent out, as a .fods file
-  returned: Files,  // the copies that came back, each named after its school
-  out: cli.File,    // a new folder for the results
+  blank: cli.File,     // the spreadsheet that was sent out, as a .fods file
+  returned: Files,     // the copies that came back, each named after its school
+  out: cli.File,       // a new folder for the results
+  replies: cli.File?,  // an earlier run's replies.csv, with the schools' replies typed in
 }
 
 type Files = List<cli.File> where it.size > 0
 
 Options is cli.Cli {
-  blank as "BLANK", returned as "RETURNED", out as "-o --out FOLDER"
+  blank as "BLANK", returned as "RETURNED", out as "-o --out FOLDER", replies as "--replies FILE"
 }
 
 // Nothing was written.
@@ -41,6 +42,26 @@ fn read_form(blank: cli.File) -> Form {
   document = read_document(blank)
   sheets = Fods.parse(document) catch e { fail Failure { message: "{blank.text()}: {e.reason}" } }
   Form.of(sheets) catch flaw { fail Failure { message: "{blank.text()}: {flaw.message()}" } }
+}
+
+fn read_replies(form: Form, names: [Text], given: cli.File?) -> List<Reply> {
+  file = given else return []
+  document = read_document(file)
+  replies.parse(form, names, file.text(), document) catch e { fail refused(file, e) }
+}
+
+fn refused(file: cli.File, refusal: replies.Refusal) -> Failure {
+  Failure { message: "{file.text()}: {refusal.message}" }
+}
+
+fn replies_of(school: Str, all: [Reply]) -> List<Reply> {
+  all.filter(reply => reply.school == school)
+}
+
+// Some replies can only be judged once the schools' files have been read.
+fn check_replies(form: Form, names: [Text], reviews: [Review], replied: [Reply]) {
+  counts = Counts.of(form, reviews)
+  for index, review in reviews { counts.check(review, replies_of(names[index], replied)) }
 }
 
 fn name_schools(files: [cli.File]) -> List<Text> {
@@ -87,33 +108,40 @@ fn describe(table: Table) -> Text {
 
 fn tally(form: Form, school: Str, entries: [Entry], questions: Questions) -> Text {
   required = entries.filter(entry => entry.is_required(form))
-  collected = required.count(entry => entry.answer.status is :collected)
+  collected = required.count(entry => entry.is_collected())
   asked = questions.topics().size.with_noun("question", "questions")
   "{school}: {collected} of {required.size} collected, {asked}"
 }
 
-fn review_file(form: Form, file: cli.File) -> Review {
+fn tally_replies(replied: [Reply], used: [Reply]) -> List<Text> {
+  used_rows = Set.of(used.map(reply => reply.typed.row_number))
+  stale = replied.map(reply => reply.typed.row_number).filter(row => not used_rows.has(row))
+  ["Replies: {used.size} used, {stale.size} out of date"]
+    + stale.map(row => "Row {row} is out of date")
+}
+
+fn review_file(form: Form, file: cli.File, replied: [Reply]) -> Review {
   claim before Fods.parse(document) {
     last read_document(file) returned bytes and bytes == document
   }
 
   claim if succeeds and result.is_readable {
     last Fods.parse returned sheets
-      and identical(result, Review.of(form, Return.of(form, file.text(), sheets)))
+      and identical(result, Review.of(form, Return.of(form, file.text(), sheets, replied)))
   }
 
   claim if succeeds and not result.is_readable {
-    last Review.of_unreadable(form, _) returned unread and identical(result, unread)
+    last Review.of_unreadable(form, _, replied) returned unread and identical(result, unread)
   }
 
   document = read_document(file)
-  Review.of(form, Return.of(form, file.text(), Fods.parse(document))) catch e {
+  Review.of(form, Return.of(form, file.text(), Fods.parse(document), replied)) catch e {
     warn("{file.text()}: {e.reason}")
-    Review.of_unreadable(form, e.reason)
+    Review.of_unreadable(form, e.reason, replied)
   }
 }
 
-data Results { outputs: List<Output>, summary: List<Text> }
+data Results { outputs: List<Output>, summary: List<Text>, used: List<Reply> }
 
 // Each school's rows and letter are those of its own review, settled by the counts of them all.
 fn gather(form: Form, names: [Text], take reviews: List<Review>) -> Results {
@@ -137,6 +165,7 @@ fn gather(form: Form, names: [Text], take reviews: List<Review>) -> Results {
     and result.outputs.last() == Output { name: "combined.csv", text }
 
   counts = Counts.of(form, reviews)
+  used = reviews.flat_map(each => each.used).sorted_by(reply => reply.typed.row_number)
   var table = Combined.new(), outputs = List<Output>(), open_rows = List<List<Row>>()
   var summary = form.tables.map(each => describe(each))
   for index, reviewed in take reviews {
@@ -148,34 +177,50 @@ fn gather(form: Form, names: [Text], take reviews: List<Review>) -> Results {
     open_rows.push(open)
   }
 
-  outputs.push(Output { name: "replies.csv", text: replies.write(names, open_rows) })
+  outputs.push(Output { name: "replies.csv", text: replies.write(used, names, open_rows) })
   outputs.push(Output { name: "combined.csv", text: table.into_text() })
-  Results { outputs, summary }
+  Results { outputs, summary, used }
 }
 
 // Returns whether every returned file could be read.
 fn run(options: Options) -> Bool {
-  // What's saved is gathered from one review of each file, in the order of the schools' names.
+  // What's saved is gathered from one review of each file, in the order of the schools' names,
+  // and each review is given only its own school's replies.
   claim before save(_, outputs) { last gather returned results and results.outputs == outputs }
   claim before gather(form, names, reviews) {
     (last name_schools(options.returned) returned named and named == names)
       and (last read_form(options.blank) returned blank and identical(blank, form))
       and reviews.size == options.returned.size
       and every index, file in options.returned {
-        any review_file(used, given) returned reviewed {
-          identical(used, form) and identical(given, file) and identical(reviewed, reviews[index])
+        any review_file(used, given, own) returned reviewed {
+          identical(used, form)
+            and identical(given, file)
+            and identical(reviewed, reviews[index])
+            and every reply in own { names.get(index) == reply.school }
         }
       }
   }
 
   names = name_schools(options.returned)
   form = read_form(options.blank)
+  replied = read_replies(form, names, options.replies)
   var reviews = List<Review>()
-  for file in options.returned { reviews.push(review_file(form, file)) }
+  for index, file in options.returned {
+    reviews.push(review_file(form, file, replies_of(names[index], replied)))
+  }
+
+  if options.replies is some(file) {
+    check_replies(form, names, reviews, replied) catch e { fail refused(file, e) }
+  }
+
   is_complete = reviews.all(each => each.is_readable)
   results = gather(form, names, reviews)
   save(options.out, results.outputs)
   for line in results.summary { Console.print(printf.replace_control_chars(line)) }
+  if options.replies is not none {
+    for line in tally_replies(replied, results.used) { Console.print(line) }
+  }
+
   is_complete
 }
 

@@ -252,16 +252,16 @@ table Written | cell: Str        | value: Str | is_number: Bool {
 }
 
 // What a school writes for each of two items. It puts the same under "To order" and under "Notes".
-data Reply { written: [Written; 2], is_renamed: Bool }
+data Filling { written: [Written; 2], is_renamed: Bool }
 
-fn Reply.picture(self) -> Text {
+fn Filling.picture(self) -> Text {
   cells = @written[..].map(each => each.cell).join(",")
   heading = if @is_renamed { "Needed" } else { "To order" }
   columns(["Item,Pens,Glue", "{heading},{cells}", "Notes,{cells}", "Shelf,top,low"])
 }
 
 test "words are questioned just where a field is a count, in any order of files" (
-  replies: [Reply; 3],
+  replies: [Filling; 3],
 ) with scenarios {
   returned = List.filled_by(3, index => ("school{index}", replies[index].picture()))
   values = replies[..].flat_map(reply => reply.written[..].filter(each => each.value != ""))

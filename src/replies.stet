@@ -1,5 +1,8 @@
 // replies.csv, the form where the office types what each school replies to its letter.
 import csv
+import unicode
+import ./form { Form }
+import ./labels { Label }
 
 const headings: List<Text> = ["school", "table", "item", "field", "sheet", "cell", "found", "reply"]
 
@@ -15,10 +18,32 @@ pub data Row {
 
 pub fn Row.names_both(self) -> Bool { @item != "" and @field != "" }
 
+// What the office typed, and where. The headings are in row 1.
+pub data Typed { text: Text, file: Text, row_number: Size }
+
+pub fn Typed.cell(self) -> Text { "H{@row_number}" }
+
+// The numbers are positions in the blank's lists.
+pub type Meaning = answer(item: Size, field: Size)
+
+pub data Reply { school: Text, row: Row, typed: Typed, table: Size, meaning: Meaning }
+
+pub data Refusal { message: Text }
+
+pub fn Reply.refusal(self, why: Str) -> Refusal { refusal(@typed, why) }
+
+fn refusal(typed: Typed, why: Str) -> Refusal {
+  Refusal { message: "row {typed.row_number}: {why}" }
+}
+
 // `open` has the rows that each of the schools has yet to reply to.
-pub fn write(schools: [Text], open: [List<Row>]) -> Text {
+pub fn write(used: [Reply], schools: [Text], open: [List<Row>]) -> Text {
   var writer = csv.Writer.for_people(',')
   writer.write_row(headings)
+  for reply in used {
+    writer.write_row(cells(reply.school, reply.row, reply.typed.text))
+  }
+
   for index, rows in open {
     for row in rows { writer.write_row(cells(schools[index], row, "")) }
   }
@@ -28,4 +53,85 @@ pub fn write(schools: [Text], open: [List<Row>]) -> Text {
 
 fn cells(school: Str, row: Row, reply: Str) -> List<Text> {
   [school, row.table, row.item, row.field, row.sheet, row.cell, row.found, reply]
+}
+
+// Returns the rows that have a reply, in order.
+pub fn parse(form: Form, schools: [Text], file: Str, document: [u8]) -> List<Reply> {
+  text = document.utf8()
+    else fail Refusal { message: "it isn't text in UTF-8. Save it as CSV UTF-8" }
+  rows = numbered_rows(text) catch e { fail Refusal { message: "it isn't a CSV file ({e})" } }
+  if not (rows.first() is some((1, first)) and first == headings) {
+    fail Refusal { message: "its first row has to be the headings {headings.join(",")}" }
+  }
+
+  var found = List<Reply>()
+  for (row_number, texts) in rows[1..] {
+    [school, table, item, field, sheet, cell, was, reply, ..] = texts else continue
+    typed = Typed { text: unicode.trim(reply), file, row_number }
+    if typed.text.is_empty() { continue }
+
+    // Without its quotes, "1,200" would be read as 1.
+    if texts.size > headings.size { fail refusal(typed, "it has a cell after the reply") }
+    if not schools.has(school) {
+      fail refusal(typed, "there's no school \"{school}\" in this run")
+    }
+
+    found.push(understand(form, school, Row { table, item, field, sheet, cell, found: was }, typed))
+  }
+
+  check_agreement(found)
+  found
+}
+
+// A spreadsheet program may add empty cells to the end of a row, or leave them off.
+fn numbered_rows(text: Str) -> List<(Size, List<Text>)> {
+  var reader = csv.reader(text, ','), rows = List<(Size, List<Text>)>()
+  while reader.next() {
+    end = reader.row.find_last_where(cell => not cell.is_blank()) else continue
+    rows.push((reader.row_number, reader.row[..=end].map(cell => csv.unescape_formula(cell))))
+  }
+
+  rows
+}
+
+fn understand(form: Form, school: Str, row: Row, typed: Typed) -> Reply {
+  index = form.tables.find_where(table => table.sheet == row.table)
+    else fail refusal(typed, "the blank has no table \"{row.table}\"")
+  table = form.tables[index]
+  item = position(table.items, "item", row.item, typed)
+  field = position(table.fields, "field", row.field, typed)
+  meaning: Meaning = match (item, field) {
+    (some(i), some(f)) if table.slots[i][f].is_asked() => :answer(i, f)
+    else => fail refusal(typed, "the blank doesn't ask for that answer")
+  }
+
+  Reply { school, row, typed, table: index, meaning }
+}
+
+// It's none if the row names none.
+fn position(all: [Label], noun: Str, name: Str, typed: Typed) -> Size? {
+  if name.is_empty() { return none }
+  found = all.find_where(label => label.text == name)
+  if found is none { fail refusal(typed, "that table has no {noun} \"{name}\"") }
+  found
+}
+
+// Replies that found different texts can't both be used, so they're never at odds.
+fn check_agreement(all: [Reply]) {
+  var earlier = Map<(Text, Row), List<Size>>()
+  for index, reply in all {
+    edit alike = earlier.get_or_insert((reply.school, Row { ..reply.row, sheet: "", cell: "" }), [])
+    if alike.first_where(other => all[other].typed.text != reply.typed.text) is some(other) {
+      fail reply.refusal("it contradicts row {all[other].typed.row_number}")
+    }
+
+    alike.push(index)
+  }
+}
+
+// Whether it will do for a count.
+pub fn Typed.is_number(self) -> Bool {
+  (whole, fraction) = @text.cut('.')
+  digits = "{whole}{fraction else ""}"
+  not digits.is_empty() and digits.bytes.all(byte => byte.is_digit())
 }

@@ -1,4 +1,5 @@
 // Runs the real main on the form for replies: what it lists, and what each kind of reply does.
+import csv
 import server/scenarios { CommandResult, read_file, read_file_bytes, run_command, write_file }
 import ./main
 import ./samples
@@ -120,5 +121,168 @@ test "a cell that gives no value still has its text in the form" with scenarios 
       `"Oak","Supplies","Pens","On hand","Supplies","B2","#REF!",""`,
       `"Oak","Supplies","Glue","On hand","Supplies","B3","'-",""`,
     ]
+  })
+}
+
+fn run_with(files: Str, rows: [Text]) -> CommandResult {
+  write_file("typed.csv", "{headings}\n{rows.join("\n")}\n")
+  run_command("{files} --out out --replies typed.csv")
+}
+
+// Returns the summary after its first line, having checked that the new form changes nothing.
+fn summary_with(files: Str, rows: [Text], exit_code: Int = 0) -> List<Text> {
+  result = run_with(files, rows)
+  expect result.exit_code == exit_code
+  again = run_command("{files} --out again --replies out/replies.csv")
+  expect again.exit_code == exit_code and again.stdout.ends_with(" used, 0 out of date\n")
+  expect again.stdout.cut_text(" used, ").0 == result.stdout.cut_text(" used, ").0
+  expect read_file("again/replies.csv") == read_file("out/replies.csv")
+  expect values_in("again") == values_in("out")
+  for file in files.words().list()[1..] {
+    letter = "questions/{file.trim_suffix(".fods")}.txt"
+    expect read_file("again/{letter}") == read_file("out/{letter}")
+  }
+
+  result.stdout.lines()[1..].map(line => "{line}")
+}
+
+// Each answer's value, unconfirmed value and status.
+fn values_in(folder: Str) -> List<Text> {
+  text = read_file("{folder}/combined.csv") else panic("it was written")
+  (csv.rows(text, ',') catch _ { panic("it's valid") })[1..].map(row => row[4..7].join(","))
+}
+
+fn cases_for(school: Str) -> List<Text> {
+  rows_of("out/questions/{school}.txt")
+    .filter_map(line => line.strip_prefix("   - ").map(case => "{case}"))
+}
+
+// Returns what's said of the replies, having checked that nothing was written.
+fn refusal(result: CommandResult) -> Text {
+  expect result.exit_code == 2 and result.stdout == "" and read_file("out/combined.csv") is none
+  result.stderr.trim_prefix("collect: typed.csv: ").trim()
+}
+
+const pens_blank = "Item | On hand\nPens\nGlue | 4"
+
+test "a replied answer cites its own cell, even in place of a collected one" with scenarios {
+  with_files(two_items, [("Oak", pens_blank), ("Elm", pens_blank)], files => {
+    expect summary_with(files, [
+      "Oak,Supplies,Glue,On hand,Supplies,B3,4, 14.5 ",
+      "",
+      "Nobody,,,,,,\"two\nlines\", ",
+      "Oak,Supplies,Pens,On hand,Supplies,B2,,0,,",
+      "Oak,Supplies,Pens,On hand,,,,0",
+      "Elm,Supplies,Pens,On hand",
+    ])
+      == [
+        "Oak: 2 of 2 collected, 0 questions",
+        "Elm: 1 of 2 collected, 1 question",
+        "Replies: 3 used, 0 out of date",
+      ]
+    expect rows_of("out/combined.csv")[..3] == [
+      "Oak,Supplies,Pens,On hand,0,,replied,typed.csv,,H5",
+      "Oak,Supplies,Glue,On hand,14.5,,replied,typed.csv,,H2",
+      "Elm,Supplies,Pens,On hand,,,blank,Elm.fods,Supplies,B2",
+    ]
+    expect rows_of("out/replies.csv") == [
+      "Oak,Supplies,Glue,On hand,Supplies,B3,4,14.5",
+      "Oak,Supplies,Pens,On hand,Supplies,B2,,0",
+      "Oak,Supplies,Pens,On hand,,,,0",
+      "Elm,Supplies,Pens,On hand,Supplies,B2,,",
+    ]
+  })
+}
+
+test "an answer follows its cell, and is out of date once that changes" with scenarios {
+  with_files(two_items, [("Oak", "Item | On hand\nGlue | 7\nPens | 180")], files => {
+    expect summary_with(files, [
+      "Oak,Supplies,Glue,On hand,Supplies,B3,,0",
+      "Oak,Supplies,Pens,On hand,Supplies,B2,180,18",
+      "Oak,Supplies,Pens,On hand,Supplies,B2,7,19",
+    ])
+      == [
+        "Oak: 2 of 2 collected, 0 questions",
+        "Replies: 1 used, 2 out of date",
+        "Row 2 is out of date",
+        "Row 4 is out of date",
+      ]
+    expect values_in("out") == ["18,,replied", "7,,collected"]
+  })
+}
+
+test "text that could run as a formula survives being given back" with scenarios {
+  found = each("-", "+ lots", "a,-b", `say "x"`, "é")
+  with_files(two_items, [("Oak", "Item | On hand\nPens | {found}\nGlue | 4")], files => {
+    row = form_for(files)[0]
+    typed = if row.strip_suffix(`""`) is some(start) { "{start}3" } else { "{row}3" }
+    expect summary_with(files, [typed])[1] == "Replies: 1 used, 0 out of date"
+  })
+}
+
+test "once one blank in a column is replied, only the rest are asked about" with scenarios {
+  with_files("{two_items}\nTape", [("Oak", "{two_items}\nTape")], files => {
+    _ = summary_with(files, ["Oak,Supplies,Glue,On hand,,,,2"])
+    expect cases_for("Oak") == ["Pens, On hand (B2)", "Tape, On hand (B4)"]
+  })
+}
+
+test "a count takes only digits, whichever school shows it to be one" with scenarios {
+  reply = each("about 3", "yes", "-1", "1.2.3", ".", "1e3", `"1,200"`, "٣")
+  (oak, elm) = each(
+    (pens_blank, "Item | On hand\nPens | few\nGlue | many"),
+    (two_items, pens_blank),
+    ("Item | On hand | <\nPens | 1 | 2\nGlue | 4 | 9", two_items),
+  )
+
+  with_files(two_items, [("Oak", oak), ("Elm", elm)], files => {
+    expect refusal(run_with(files, ["Oak,Supplies,Pens,On hand,,,,{reply}"]))
+      == "row 2: a count has to be digits, with or without a decimal point"
+  })
+}
+
+test "replies don't make a field a count, and other fields take any words" with scenarios {
+  top = "Item | Room | Notes\nPens"
+  with_files("{top}\nGlue\nTape", [("Oak", "{top} | Office | 5\nGlue\nTape")], files => {
+    _ = summary_with(files, [
+      "Oak,Supplies,Glue,Room,,,,12",
+      "Oak,Supplies,Tape,Room,,,,14",
+      "Oak,Supplies,Tape,Notes,,,,No",
+    ])
+    expect values_in("out") == [
+      "Office,,collected", "5,,collected", "12,,replied", ",,blank", "14,,replied", "No,,replied",
+    ]
+  })
+}
+
+test "a row that's unknown, unsuitable or contradictory is refused" with scenarios {
+  (row, why) = each(
+    ("Elm,Supplies,Pens,On hand,,,,1", `there's no school "Elm" in this run`),
+    ("Oak,Art,Pens,On hand,,,,1", `the blank has no table "Art"`),
+    ("Oak,Supplies,Clay,On hand,,,,1", `that table has no item "Clay"`),
+    ("Oak,Supplies,Pens,Lost,,,,1", `that table has no field "Lost"`),
+    ("Oak,Supplies,Glue,On hand,,,,1,200", "it has a cell after the reply"),
+    ("Oak,Supplies,Pens,On hand,Supplies,B9,,2", "it contradicts row 2"),
+  )
+
+  with_files(two_items, [("Oak", pens_blank)], files => {
+    expect refusal(run_with(files, ["Oak,Supplies,Pens,On hand,,,,1", ",,,,,,,", row]))
+      == "row 4: {why}"
+  })
+}
+
+test "a replies file that can't be read, or has other headings, is refused" with scenarios {
+  with_files(two_items, [("Oak", pens_blank)], files => {
+    command = "{files} --out out --replies typed.csv"
+    expect refusal(run_command(command)) == "no such file or folder"
+    for text in ["", "school,table\n", "\n{headings}\n", "{headings},more\n"] {
+      write_file("typed.csv", text)
+      expect refusal(run_command(command)) == "its first row has to be the headings {headings}"
+    }
+
+    write_file("typed.csv", "{headings}\n\"Oak")
+    expect refusal(run_command(command)).starts_with("it isn't a CSV file")
+    write_file("typed.csv", concat([headings, [0xe9]]))
+    expect refusal(run_command(command)).starts_with("it isn't text in UTF-8")
   })
 }

@@ -6,9 +6,18 @@ import ./form { Form }
 import ./grid { Grid }
 import ./layout
 import ./prompts { Response }
+import ./replies { Reply, Typed }
 
 // One answer that the blank asks for. The numbers are positions in the blank's lists.
-pub data Entry { table: Size, item: Size, field: Size, answer: Answer }
+pub data Entry {
+  table: Size,
+  item: Size,
+  field: Size,
+  answer: Answer,        // What the school's file says.
+  reply: Typed? = none,  // It takes the answer's place in the combined table, and in nothing else.
+}
+
+pub fn Entry.is_collected(self) -> Bool { @reply is not none or @answer.status is :collected }
 
 pub fn Entry.is_required(self, form: Form) -> Bool {
   form.tables[@table].slots[@item][@field] is :required
@@ -21,6 +30,7 @@ pub data Return {
   responses: List<Response>,
   additions_above: List<(Size, Response)>,  // Each with the table that it's above.
   sheet_count: Size,
+  used: List<Reply>,  // Those that aren't out of date.
 }
 
 // There's an entry for each answer that the blank asks for, in the blank's order, and no other.
@@ -67,7 +77,7 @@ pub spec fn Return.is_of(self, form: Form) -> Bool {
     and is_complete(form, @entries)
 }
 
-pub fn Return.of(form: Form, file: Str, sheets: [Sheet]) -> Return {
+pub fn Return.of(form: Form, file: Str, sheets: [Sheet], replied: [Reply] = []) -> Return {
   claim result.is_of(form)
   claim result.accounts_for(file, result.entries)
   claim every table_copy in result.copies {
@@ -93,8 +103,18 @@ pub fn Return.of(form: Form, file: Str, sheets: [Sheet]) -> Return {
     }
   }
 
-  entries = entries_for(form, (table, item, field) => copies[table].answer(file, item, field))
-  Return { copies, entries, unread_sheets, responses, additions_above, sheet_count: sheets.size }
+  entries =
+    entries_for(form, replied, (table, item, field) => copies[table].answer(file, item, field))
+  used = used_answers(replied, entries)
+  Return {
+    copies,
+    entries,
+    unread_sheets,
+    responses,
+    additions_above,
+    sheet_count: sheets.size,
+    used,
+  }
 }
 
 fn is_written_on(form: Form, sheet: Sheet, skipped: Set<(Int, Int)>) -> Bool {
@@ -105,11 +125,11 @@ fn is_written_on(form: Form, sheet: Sheet, skipped: Set<(Int, Int)>) -> Bool {
   })
 }
 
-pub fn unreadable_entries(form: Form) -> List<Entry> {
+pub fn unreadable_entries(form: Form, replied: [Reply]) -> List<Entry> {
   claim is_complete(form, result)
   claim every entry in result { entry.answer.status is :unreadable }
 
-  entries_for(form, (_, _, _) => Answer.unreadable())
+  entries_for(form, replied, (_, _, _) => Answer.unreadable())
 }
 
 spec fn is_complete_before(
@@ -133,10 +153,15 @@ spec fn is_complete_before(
     }
 }
 
-fn entries_for(form: Form, answer: fn(Size, Size, Size) -> Answer) -> List<Entry> {
+fn entries_for(
+  form: Form,
+  replied: [Reply],
+  answer: fn(Size, Size, Size) -> Answer,
+) -> List<Entry> {
   claim is_complete(form, result)
   claim every entry in result { entry.answer == answer(entry.table, entry.item, entry.field) }
 
+  by_key = first_answers(replied)
   var entries = List<Entry>()
   for table, asked in form.tables {
     for item, slots in asked.slots {
@@ -144,11 +169,41 @@ fn entries_for(form: Form, answer: fn(Size, Size, Size) -> Answer) -> List<Entry
         invariant is_complete_before(form, entries, table, item, field)
 
         if slot.is_asked() {
-          entries.push(Entry { table, item, field, answer: answer(table, item, field) })
+          found = answer(table, item, field)
+          reply = by_key.get((table, item, field, found.found))
+          entries.push(Entry { table, item, field, answer: found, reply })
         }
       }
     }
   }
 
   entries
+}
+
+// An answer's table, item and field, and the text that its cell has to hold, wherever that is now.
+type AnswerKey = (Size, Size, Size, Text)
+
+fn key_of(reply: Reply) -> AnswerKey? {
+  :answer(item, field) = reply.meaning else return none
+  (reply.table, item, field, reply.row.found)
+}
+
+fn first_answers(replied: [Reply]) -> Map<AnswerKey, Typed> {
+  var found = Map<AnswerKey, Typed>()
+  for reply in reverse replied {
+    if key_of(reply) is some(key) { found[key] = reply.typed }
+  }
+
+  found
+}
+
+pub fn used_answers(replied: [Reply], entries: [Entry]) -> List<Reply> {
+  var keys = Set<AnswerKey>()
+  for entry in entries {
+    if entry.reply is not none {
+      _ = keys.add((entry.table, entry.item, entry.field, entry.answer.found))
+    }
+  }
+
+  replied.filter(reply => key_of(reply) is some(key) and keys.has(key))
 }

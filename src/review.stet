@@ -11,7 +11,7 @@ import ./labels { Label }
 import ./lines { Line }
 import ./prompts { Response }
 import ./questions { Questions, Topic }
-import ./replies { Row }
+import ./replies { Reply, Row }
 import ./returns { Entry, Return }
 
 // The most values that are quoted from a row or a column that the school added.
@@ -23,6 +23,9 @@ pub type Review {
   names_sheets: Bool,
   pub readonly entries: List<Entry>,
   pub readonly questions: Questions = Questions {},
+  pub readonly used: List<Reply>,
+  // By table and field, whether the school's own columns show it to be a count.
+  pub readonly own_counts: List<List<Bool>>,
   open: List<Row> = [],  // The label rows and change rows of the form for replies.
 }
 
@@ -40,7 +43,14 @@ pub fn Review.of(form: Form, returned: Return) -> Review {
   claim result.is_readable and result.entries == returned.entries
   claim every table_copy in returned.copies { asking.about_labels(result.questions, table_copy) }
 
-  var review = Review { names_sheets: returned.sheet_count > 1, entries: returned.entries }
+  var review = Review {
+    names_sheets: returned.sheet_count > 1,
+    entries: returned.entries,
+    used: returned.used,
+    own_counts: returned.copies.map(
+      each => List.filled_by(each.table.fields.size, field => each.counts(field))
+    ),
+  }
 
   for sheet in returned.unread_sheets { review.questions.ask(:unread_sheet, quoted(sheet)) }
   review.questions.passed_over =
@@ -58,15 +68,18 @@ pub fn Review.of(form: Form, returned: Return) -> Review {
   review
 }
 
-pub fn Review.of_unreadable(form: Form, reason: Str) -> Review {
+pub fn Review.of_unreadable(form: Form, reason: Str, replied: [Reply]) -> Review {
   claim not result.is_readable and returns.is_complete(form, result.entries)
   claim every entry in result.entries { entry.answer.status is :unreadable }
   claim any question in result.questions.asked { question.topic is :unreadable }
 
+  entries = returns.unreadable_entries(form, replied)
   Review {
     is_readable: false,
     names_sheets: false,
-    entries: returns.unreadable_entries(form),
+    used: returns.used_answers(replied, entries),
+    own_counts: form.tables.map(table => List.filled(table.fields.size, false)),
+    entries,
     questions: Questions.about_unreadable(reason),
   }
 }
@@ -99,7 +112,7 @@ pub fn Review.finish(take self, form: Form, counts: Counts) -> Report {
 }
 
 fn answer_row(form: Form, entry: Entry) -> Row? {
-  if not entry.is_required(form) or entry.answer.status is :collected { return none }
+  if not entry.is_required(form) or entry.is_collected() { return none }
   (table, source) = (form.tables[entry.table], entry.answer.source)
   Row {
     table: table.sheet,
@@ -363,7 +376,8 @@ fn Review.check_answers(edit self, table: Table, entries: [Entry]) {
     }
 
     found = entries.filter(entry => entry.field == field and entry.answer.source is not none)
-    is_all_blank = found.size > 2 and found.all(entry => entry.answer.status is :blank)
+    is_all_blank =
+      found.size > 2 and found.all(entry => entry.answer.status is :blank and entry.reply is none)
     spec before = self
     for index, entry in found {
       invariant @extends(before)
@@ -383,6 +397,7 @@ fn Review.check_answer(edit self, table: Table, entry: Entry, is_all_blank: Bool
     asking.about_cell(@questions, table, entry)
   }
 
+  if entry.reply is not none { return }
   topic = cell_topic(entry.answer.status) else return
   if topic is :blank and table.slots[entry.item][entry.field] is :optional { return }
 
