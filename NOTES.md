@@ -155,8 +155,8 @@
 - For a reply, a field is a count if it's one for every school, or if any of the school's own columns for
   it has a number, even in a tie. Answers that are replied have no say in that, but confirmed values do.
 - A question about a label or a change goes when an answer in its row or column has been replied, and no
-  other there is an uncertain match or a tie, even an optional one. One about something missing also
-  waits for the required answers that weren't found. One about an unreadable file waits for them all.
+  other there is an uncertain match or a tie. That includes an optional one, unless all its cells are
+  empty. One about something missing, or an unreadable file, waits for the required answers.
 - Once one of a column's blanks is replied, the rest are listed one by one, and not as "all of" it.
 
 ### Files

@@ -6,6 +6,7 @@ import ./copies { Block, TableCopy }
 import ./form { Table }
 import ./questions { Questions, Topic }
 import ./returns { Entry }
+import ./settling { Settled }
 
 spec fn begins(questions: Questions, topic: Topic, start: [u8]) -> Bool {
   any question in questions.asked {
@@ -62,20 +63,34 @@ pub spec fn about_field(questions: Questions, table: Table, block: Block, field:
   about_match(questions, label.text, found, is_required)
 }
 
-pub spec fn about_items(questions: Questions, table_copy: TableCopy) -> Bool {
-  every item in 0..table_copy.items.matches.size { about_item(questions, table_copy, item) }
+pub spec fn about_items(questions: Questions, table_copy: TableCopy, settled: [Bool]) -> Bool {
+  every item in 0..table_copy.items.matches.size {
+    settled.get(item) == true or about_item(questions, table_copy, item)
+  }
 }
 
-pub spec fn about_fields(questions: Questions, table: Table, block: Block) -> Bool {
-  every field in 0..block.fields.matches.size { about_field(questions, table, block, field) }
+pub spec fn about_fields(
+  questions: Questions,
+  table: Table,
+  block: Block,
+  settled: [Bool],
+) -> Bool {
+  every field in 0..block.fields.matches.size {
+    settled.get(field) == true or about_field(questions, table, block, field)
+  }
 }
 
-// Every label that wasn't surely found is asked about, unless it could be left out.
-pub spec fn about_labels(questions: Questions, table_copy: TableCopy) -> Bool {
+// Every label that wasn't surely found is asked about, unless it could be left out or is settled.
+pub spec fn about_labels(questions: Questions, table_copy: TableCopy, settled: Settled) -> Bool {
   opaque
-  if table_copy.blocks.is_empty() { return about_lost_table(questions, table_copy.table) }
-  about_items(questions, table_copy)
-    and every block in table_copy.blocks { about_fields(questions, table_copy.table, block) }
+  if table_copy.blocks.is_empty() {
+    return settled.is_whole or about_lost_table(questions, table_copy.table)
+  }
+
+  about_items(questions, table_copy, settled.items) and every index, block in table_copy.blocks {
+    settled.fields.get(index) is some(fields)
+      and about_fields(questions, table_copy.table, block, fields)
+  }
 }
 
 // A cell that was found, but wasn't collected for what it holds, is named along with its address,

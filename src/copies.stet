@@ -205,6 +205,24 @@ pub fn TableCopy.counts(self, field: Size) -> Bool {
   })
 }
 
+// An item that wasn't found could be under any row of headings.
+pub fn TableCopy.could_be_in(self, block: Size, item: Size) -> Bool {
+  match @items.matches[item] {
+    :sure(row) | :doubtful(row) => @block_indexes[row] == block
+    :tied(rivals) => rivals.any(row => @block_indexes[row] == block)
+    :missing => true
+  }
+}
+
+// Whether there's anything in the cells that an answer might be in, when it's a tie.
+pub fn TableCopy.has_filled_rival(self, item: Size, field: Size) -> Bool {
+  @items.matches[item].lines().any(row => {
+    block = @block_of(row)
+    block.fields.matches[field].lines()
+      .any(column => block.columns[column].covering(@rows[row].row) is not none)
+  })
+}
+
 pub fn TableCopy.block_of(self, row: Size) -> read Block { @blocks[@block_indexes[row]] }
 
 // The answer is for the place where the item's row crosses the field's column, if each has one.

@@ -9,8 +9,10 @@ import ./formulas { Inputs }
 import ./grid { Spot }
 import ./labels
 import ./questions { Questions }
+import ./replies { Reply }
 import ./returns { Entry, Return }
 import ./review { Report, Review }
+import ./settling { Settled }
 
 // What main makes of a file that could be read.
 pub data Outcome { form: Form, file: Text, sheets: List<Sheet>, returned: Return, report: Report }
@@ -19,8 +21,9 @@ spec fn Outcome.is_sound(self) -> Bool {
   @returned.is_of(@form)
     and returns.is_complete(@form, @report.entries)
     and @returned.accounts_for(@file, @report.entries)
-    and (every table_copy in @returned.copies {
-      asking.about_labels(@report.questions, table_copy)
+    and (every index, table_copy in @returned.copies {
+      @returned.settled.get(index) is some(settled)
+        and asking.about_labels(@report.questions, table_copy, settled)
         and every block in table_copy.blocks { @sheets.has(block.grid.original) }
     })
     and every entry in @report.entries {
@@ -36,10 +39,16 @@ spec fn Outcome.has(self, entry: Entry, table_copy: TableCopy) -> Bool {
 
 // It takes main's steps, so the lemmas below hold for any blank and any file, whatever the other
 // schools wrote.
-pub fn Outcome.of(form: Form, file: Str, sheets: [Sheet], counts: Counts) -> Outcome {
+pub fn Outcome.of(
+  form: Form,
+  file: Str,
+  sheets: [Sheet],
+  replied: [Reply],
+  counts: Counts,
+) -> Outcome {
   claim result.is_sound()
 
-  returned = Return.of(form, file, sheets)
+  returned = Return.of(form, file, sheets, replied)
   review = Review.of(form, returned)
   spec asked = review.questions
   report = review.finish(form, counts)
@@ -51,10 +60,10 @@ pub fn Outcome.of(form: Form, file: Str, sheets: [Sheet], counts: Counts) -> Out
     stays_accounted_for(returned.copies[entry.table], file, returned.entries[index], counts)
   }
 
-  prove every table_copy in returned.copies {
-    asking.about_labels(report.questions, table_copy)
+  prove every index, table_copy in returned.copies {
+    asking.about_labels(report.questions, table_copy, returned.settled[index])
   } by {
-    stays_asked(table_copy, asked, report.questions)
+    stays_asked(table_copy, returned.settled[index], asked, report.questions)
   }
 
   Outcome { form, file, sheets, returned, report }
@@ -78,9 +87,9 @@ proof fn stays_accounted_for(table_copy: TableCopy, file: Str, entry: Entry, cou
   }
 }
 
-proof fn stays_asked(table_copy: TableCopy, before: Questions, after: Questions) {
-  require asking.about_labels(before, table_copy), after.includes(before)
-  claim asking.about_labels(after, table_copy)
+proof fn stays_asked(table_copy: TableCopy, settled: Settled, before: Questions, after: Questions) {
+  require asking.about_labels(before, table_copy, settled), after.includes(before)
+  claim asking.about_labels(after, table_copy, settled)
 }
 
 // Rules 1 and 3: a value is the text of the cited cell, and a blank is cited where nothing is.
@@ -165,6 +174,15 @@ pub proof fn subtotals_give_no_value(
   }
 }
 
+// The answer was replied. Or it's optional and empty whichever way the tie goes, and another was.
+spec fn Outcome.excuses_tie(self, entry: Entry) -> Bool {
+  entry.answer.status is :tied
+    and (entry.reply is not none
+      or (@form.slot(entry.table, entry.item, entry.field) is some(:optional)
+        and not @returned.copies[entry.table].has_filled_rival(entry.item, entry.field)
+        and any other in @report.entries { other.reply is not none }))
+}
+
 // Rule 4, for rows.
 pub proof fn rival_rows_are_asked_about(
   outcome: Outcome,
@@ -181,7 +199,8 @@ pub proof fn rival_rows_are_asked_about(
   require is_contender(items, table_copy.rows, table_copy.printed, entry.item, b)
 
   claim entry.answer.status is :tied and entry.answer.value is none
-  claim asking.about_tie(outcome.report.questions, items[entry.item].text)
+  claim outcome.excuses_tie(entry)
+    or asking.about_tie(outcome.report.questions, items[entry.item].text)
 }
 
 // Rule 4, for the columns above the item's row.
@@ -202,7 +221,8 @@ pub proof fn rival_columns_are_asked_about(
   require is_contender(fields, table_copy.block_of(row).columns, table_copy.printed, entry.field, b)
 
   claim entry.answer.status is :tied and entry.answer.value is none
-  claim asking.about_tie(outcome.report.questions, fields[entry.field].text)
+  claim outcome.excuses_tie(entry)
+    or asking.about_tie(outcome.report.questions, fields[entry.field].text)
 }
 
 // So the rules above aren't kept by collecting nothing.
@@ -235,4 +255,5 @@ pub proof fn a_plain_number_is_collected(
 pub proof fn every_answer_is_collected_or_asked_about(outcome: Outcome, entry: Entry) {
   require outcome.is_sound(), outcome.report.entries.has(entry)
   claim asking.about_answer(outcome.report.questions, outcome.form.tables[entry.table], entry)
+    or outcome.excuses_tie(entry)
 }

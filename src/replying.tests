@@ -286,3 +286,80 @@ test "a replies file that can't be read, or has other headings, is refused" with
     expect refusal(run_command(command)).starts_with("it isn't text in UTF-8")
   })
 }
+
+test "a question goes with the last answer that it held back, and not before" with scenarios {
+  // Each of these holds back both of the answers for Pens, or both for "On hand".
+  (returned, first, second) = each(
+    (
+      "Item | On hand | Lost\nPens (box) | 1 | 2\nGlue | 4 | 9",
+      "Pens,On hand,,,1",
+      "Pens,Lost,,,2",
+    ),
+    ("Item | On hand | Lost\nPens | 1\nPens | 2\nGlue | 4 | 9", "Pens,On hand,,,", "Pens,Lost,,,"),
+    ("Item | On hand | Lost\nGlue | 4 | 9", "Pens,On hand,,,", "Pens,Lost,,,"),
+    ("Item | Stock | Lost\nPens | 1 | 2\nGlue | 4 | 9", "Pens,On hand,,,1", "Glue,On hand,,,4"),
+    (
+      "Item | On hand | < | Lost\nPens | 1 | 5 | 2\nGlue | 4 | 3 | 9",
+      "Pens,On hand,,,",
+      "Glue,On hand,,,",
+    ),
+    ("Item | Lost\nPens | 2\nGlue | 9", "Pens,On hand,,,", "Glue,On hand,,,"),
+  )
+
+  rows = [first, second][..each(1, 2)].map(row => "Oak,Supplies,{row},7")
+  with_files("Item | On hand | Lost\nPens\nGlue", [("Oak", returned)], files => {
+    expect summary_with(files, rows)[0]
+      == if rows.size == 2 {
+        "Oak: 4 of 4 collected, 0 questions"
+      } else {
+        "Oak: 3 of 4 collected, 1 question"
+      }
+
+    if rows.size == 2 { expect rows_of("out/replies.csv") == rows }
+  })
+}
+
+test "answers that settle a tie leave the question about a changed unit" with scenarios {
+  with_files(supplies, [("Grant", two_counts)], files => {
+    rows = ["Pencils", "Glue sticks", "Copy paper", "Tissues"][..].map(
+      item => "Grant,Supplies,{item},On hand,,,,22"
+    )
+    expect summary_with(files, rows)[0] == "Grant: 7 of 8 collected, 1 question"
+    expect cases_for("Grant") == [`Copy paper, Unit: "case" (B4), where we had "ream"`]
+  })
+}
+
+test "a doubt waits for an optional value, but not for a blank" with scenarios {
+  (note, doubts) = each(("", 0), ("upstairs", 1))
+  top = "Item | On hand | Lost | Notes"
+  with_files("{top}\nPens", [("Oak", "{top}\nPens (box) | 1 | | {note}")], files => {
+    _ = summary_with(files, ["Oak,Supplies,Pens,On hand,,,1,12"])
+    expect cases_for("Oak")[doubts..] == ["Pens, Lost (C2)"]
+  })
+}
+
+test "a tie waits for an optional answer only if a rival has one" with scenarios {
+  (note, questions) = each(("", "0 questions"), ("upstairs", "1 question"))
+  top = "Item | On hand | Notes"
+  with_files("{top}\nPens", [("Oak", "{top}\nPens | 1\nPens | 2 | {note}")], files => {
+    expect summary_with(files, ["Oak,Supplies,Pens,On hand,,,,3"])[0]
+      == "Oak: 1 of 1 collected, {questions}"
+  })
+}
+
+test "each row of headings is settled by the answers under it" with scenarios {
+  with_files(two_items, [("Oak", "Item | Stock\nPens | 1\nItem | Stock\nGlue | 4")], files => {
+    _ = summary_with(files, ["Oak,Supplies,Pens,On hand,,,1,12"])
+    expect cases_for("Oak") == [`your "Stock" (B3) and our "On hand"`]
+  })
+}
+
+test "answers settle a table that's lost, or a file that's unreadable" with scenarios {
+  (is_readable, count) = (each(false, true), each(1, 2))
+  with_files("Item | On hand | Notes\nPens\nGlue", [("Oak", "")], files => {
+    if not is_readable { write_file("Oak.fods", "PK") }
+    rows = ["Pens", "Glue"][..count].map(item => "Oak,Supplies,{item},On hand,,,,7")
+    expect summary_with(files, rows, exit_code: if is_readable { 0 } else { 1 })[0]
+      == "Oak: {count} of 2 collected, {(2 - count).with_noun("question", "questions")}"
+  })
+}

@@ -7,6 +7,7 @@ import ./grid { Grid }
 import ./layout
 import ./prompts { Response }
 import ./replies { Reply, Typed }
+import ./settling { Settled }
 
 // One answer that the blank asks for. The numbers are positions in the blank's lists.
 pub data Entry {
@@ -30,7 +31,8 @@ pub data Return {
   responses: List<Response>,
   additions_above: List<(Size, Response)>,  // Each with the table that it's above.
   sheet_count: Size,
-  used: List<Reply>,  // Those that aren't out of date.
+  used: List<Reply>,       // Those that aren't out of date.
+  settled: List<Settled>,  // For each table.
 }
 
 // There's an entry for each answer that the blank asks for, in the blank's order, and no other.
@@ -106,6 +108,10 @@ pub fn Return.of(form: Form, file: Str, sheets: [Sheet], replied: [Reply] = []) 
   entries =
     entries_for(form, replied, (table, item, field) => copies[table].answer(file, item, field))
   used = used_answers(replied, entries)
+  settled = List.filled_by(copies.size, table => {
+    Settled.of(copies[table], entries.filter(entry => entry.table == table))
+  })
+
   Return {
     copies,
     entries,
@@ -114,6 +120,7 @@ pub fn Return.of(form: Form, file: Str, sheets: [Sheet], replied: [Reply] = []) 
     additions_above,
     sheet_count: sheets.size,
     used,
+    settled,
   }
 }
 

@@ -13,6 +13,7 @@ import ./prompts { Response }
 import ./questions { Questions, Topic }
 import ./replies { Reply, Row }
 import ./returns { Entry, Return }
+import ./settling { Settled }
 
 // The most values that are quoted from a row or a column that the school added.
 const quoted_values = 4
@@ -41,7 +42,10 @@ data Mention {
 // Asks about the school's sheets, rows and columns.
 pub fn Review.of(form: Form, returned: Return) -> Review {
   claim result.is_readable and result.entries == returned.entries
-  claim every table_copy in returned.copies { asking.about_labels(result.questions, table_copy) }
+  claim every index, table_copy in returned.copies {
+    returned.settled.get(index) is some(settled)
+      and asking.about_labels(result.questions, table_copy, settled)
+  }
 
   var review = Review {
     names_sheets: returned.sheet_count > 1,
@@ -60,9 +64,12 @@ pub fn Review.of(form: Form, returned: Return) -> Review {
   }
 
   for index, table_copy in returned.copies {
-    invariant every done in returned.copies[..index] { asking.about_labels(review.questions, done) }
+    invariant every done in 0..index {
+      returned.settled.get(done) is some(settled)
+        and asking.about_labels(review.questions, returned.copies[done], settled)
+    }
 
-    review.check_labels(form, table_copy)
+    review.check_labels(form, table_copy, returned.settled[index])
   }
 
   review
@@ -71,16 +78,20 @@ pub fn Review.of(form: Form, returned: Return) -> Review {
 pub fn Review.of_unreadable(form: Form, reason: Str, replied: [Reply]) -> Review {
   claim not result.is_readable and returns.is_complete(form, result.entries)
   claim every entry in result.entries { entry.answer.status is :unreadable }
-  claim any question in result.questions.asked { question.topic is :unreadable }
+  claim (any question in result.questions.asked { question.topic is :unreadable })
+    or ((any entry in result.entries { entry.reply is not none })
+      and every entry in result.entries { entry.reply is not none or not entry.is_required(form) })
 
   entries = returns.unreadable_entries(form, replied)
+  is_settled = entries.any(entry => entry.reply is not none)
+    and entries.all(entry => entry.reply is not none or not entry.is_required(form))
   Review {
     is_readable: false,
     names_sheets: false,
     used: returns.used_answers(replied, entries),
     own_counts: form.tables.map(table => List.filled(table.fields.size, false)),
     entries,
-    questions: Questions.about_unreadable(reason),
+    questions: if is_settled { Questions {} } else { Questions.about_unreadable(reason) },
   }
 }
 
@@ -186,27 +197,29 @@ spec fn Review.extends(self, earlier: Review) -> Bool {
     and @questions.includes(earlier.questions)
 }
 
-fn Review.check_labels(edit self, form: Form, table_copy: TableCopy) {
-  claim @extends(old self) and asking.about_labels(@questions, table_copy)
+fn Review.check_labels(edit self, form: Form, table_copy: TableCopy, settled: Settled) {
+  claim @extends(old self) and asking.about_labels(@questions, table_copy, settled)
 
   if table_copy.blocks.is_empty() {
+    if settled.is_whole { return }
     @questions.ask(:missing, "everything on our sheet {quoted(table_copy.table.sheet)}")
     return
   }
 
-  @check_items(form, table_copy)
+  @check_items(form, table_copy, settled.items)
   for index, block in table_copy.blocks {
-    invariant @extends(old self) and asking.about_items(@questions, table_copy)
-    invariant every done in table_copy.blocks[..index] {
-      asking.about_fields(@questions, table_copy.table, done)
+    invariant @extends(old self) and asking.about_items(@questions, table_copy, settled.items)
+    invariant every done in 0..index {
+      settled.fields.get(done) is some(fields)
+        and asking.about_fields(@questions, table_copy.table, table_copy.blocks[done], fields)
     }
 
-    @check_fields(form, table_copy, block)
+    @check_fields(form, table_copy, block, settled.fields[index])
   }
 }
 
-fn Review.check_items(edit self, form: Form, table_copy: TableCopy) {
-  claim @extends(old self) and asking.about_items(@questions, table_copy)
+fn Review.check_items(edit self, form: Form, table_copy: TableCopy, settled: [Bool]) {
+  claim @extends(old self) and asking.about_items(@questions, table_copy, settled)
 
   names = List.filled_by(table_copy.rows.size, row => {
     grid = table_copy.block_of(row).grid
@@ -215,9 +228,11 @@ fn Review.check_items(edit self, form: Form, table_copy: TableCopy) {
 
   for item in 0..table_copy.items.matches.size {
     invariant @extends(old self)
-    invariant every done in 0..item { asking.about_item(@questions, table_copy, done) }
+    invariant every done in 0..item {
+      settled.get(done) == true or asking.about_item(@questions, table_copy, done)
+    }
 
-    @check_item(form, table_copy, item, names)
+    if not settled[item] { @check_item(form, table_copy, item, names) }
   }
 
   @check_leftovers(form, table_copy.items, table_copy.rows, names)
@@ -252,8 +267,14 @@ fn Review.check_item(edit self, form: Form, table_copy: TableCopy, item: Size, n
   }
 }
 
-fn Review.check_fields(edit self, form: Form, table_copy: TableCopy, block: Block) {
-  claim @extends(old self) and asking.about_fields(@questions, table_copy.table, block)
+fn Review.check_fields(
+  edit self,
+  form: Form,
+  table_copy: TableCopy,
+  block: Block,
+  settled: [Bool],
+) {
+  claim @extends(old self) and asking.about_fields(@questions, table_copy.table, block, settled)
 
   table = table_copy.table
   names = block.columns.map(
@@ -261,8 +282,11 @@ fn Review.check_fields(edit self, form: Form, table_copy: TableCopy, block: Bloc
   )
   for field, found in block.fields.matches {
     invariant @extends(old self)
-    invariant every done in 0..field { asking.about_field(@questions, table, block, done) }
+    invariant every done in 0..field {
+      settled.get(done) == true or asking.about_field(@questions, table, block, done)
+    }
 
+    if settled[field] { continue }
     @check_match(table.fields[field], found, names)
     for line in in_question(found) {
       @open.push(Row { ..names[line].row, field: table.fields[field].text })
