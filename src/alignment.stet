@@ -63,27 +63,23 @@ pub spec fn is_contender(
   line: Int,
 ) -> Bool {
   if not (0 <= label < wanted.size and 0 <= line < lines.size) { return false }
-  likeness = labels.likeness(wanted[label], lines[line].label)
+  likeness = lines[line].likeness_to(wanted[label])
   is_ordinary = not looks_like_total(lines, line) and not printed.has(lines[line].label.text)
   (likeness.is_sure or (likeness is not :unlike and is_ordinary))
-    and (every other in lines {
-      Int(labels.likeness(wanted[label], other.label)) <= Int(likeness)
-    })
-    and (every other in wanted {
-      Int(labels.likeness(other, lines[line].label)) <= Int(likeness)
-    })
+    and (every other in lines { Int(other.likeness_to(wanted[label])) <= Int(likeness) })
+    and (every other in wanted { Int(lines[line].likeness_to(other)) <= Int(likeness) })
 }
 
 // They're surely alike, and more alike than either is to anything else.
 pub spec fn is_clear_winner(wanted: [Label], lines: [Line], label: Int, line: Int) -> Bool {
   if not (0 <= label < wanted.size and 0 <= line < lines.size) { return false }
-  likeness = labels.likeness(wanted[label], lines[line].label)
+  likeness = lines[line].likeness_to(wanted[label])
   likeness.is_sure
     and (every other in 0..lines.size {
-      other == line or Int(labels.likeness(wanted[label], lines[other].label)) < Int(likeness)
+      other == line or Int(lines[other].likeness_to(wanted[label])) < Int(likeness)
     })
     and (every other in 0..wanted.size {
-      other == label or Int(labels.likeness(wanted[other], lines[line].label)) < Int(likeness)
+      other == label or Int(lines[line].likeness_to(wanted[other])) < Int(likeness)
     })
 }
 
@@ -98,13 +94,16 @@ pub spec fn Alignment.is_fair(self, wanted: [Label], lines: [Line], printed: Set
 }
 
 // A match is sure just when the labels are surely alike, and a total is never taken as a guess.
+// Nor is a line ever matched, or a rival, once the school has said that it isn't the label's.
 spec fn is_earned(found: Match, label: Label, lines: [Line]) -> Bool {
   match found {
-    :sure(line) => line < lines.size and labels.likeness(label, lines[line].label).is_sure
+    :sure(line) => line < lines.size and lines[line].likeness_to(label).is_sure
     :doubtful(line) => line < lines.size
-      and not labels.likeness(label, lines[line].label).is_sure
+      and not lines[line].likeness_to(label).is_sure
       and not looks_like_total(lines, line)
-    :tied(rivals) => not rivals.is_empty() and every line in rivals { line < lines.size }
+      and not lines[line].denies(label)
+    :tied(rivals) => not rivals.is_empty()
+      and every line in rivals { line < lines.size and not lines[line].denies(label) }
     :missing => true
   }
 }
@@ -124,6 +123,7 @@ pub fn align(
   roles = List.filled_by(lines.size, index => role(lines, index, printed))
   by_likeness = score_all(wanted, lines, roles)
   guesses = all_guesses(decide(wanted, lines, by_likeness), lines, roles, hints)
+    .filter(((label, line)) => not lines[line].denies(wanted[label]))
   spec first = by_likeness
   prove every label in 0..wanted.size {
     every line in 0..lines.size {
@@ -185,7 +185,7 @@ fn role(lines: [Line], index: Size, printed: Set<Text>) -> Role {
 }
 
 fn score(label: Label, line: Line, line_role: Role) -> u8 {
-  likeness = labels.likeness(label, line.label)
+  likeness = line.likeness_to(label)
 
   // "Paper subtotal" is much like "Paper", and mustn't stand in for it.
   is_allowed = likeness.is_sure or (likeness is not :unlike and line_role is :other)
@@ -227,16 +227,16 @@ fn with_guesses(take scores: Scores, guesses: [(Size, Size)]) -> Scores {
 fn decide(wanted: [Label], lines: [Line], scores: Scores) -> List<Match> {
   require scores.rows.size == wanted.size, scores.line_count == lines.size
   claim result.size == wanted.size and is_one_to_one(result)
-  claim every each in result {
+  claim every label, each in result {
     if each is :tied(rivals) {
-      not rivals.is_empty() and every line in rivals { line < lines.size }
+      not rivals.is_empty() and every line in rivals { matching.plausible(scores, label, line) }
     }
   }
 
   claim every label, each in result {
     if each is :sure(line) | :doubtful(line) {
       matching.plausible(scores, label, line)
-        and (each is :sure(_)) == labels.likeness(wanted[label], lines[line].label).is_sure
+        and (each is :sure(_)) == lines[line].likeness_to(wanted[label]).is_sure
     }
   }
 
@@ -253,7 +253,7 @@ fn decide(wanted: [Label], lines: [Line], scores: Scores) -> List<Match> {
   }
 
   List.filled_by(wanted.size, label => match matching.choose(scores, label) {
-    :one(line) if labels.likeness(wanted[label], lines[line].label).is_sure => Match.sure(line)
+    :one(line) if lines[line].likeness_to(wanted[label]).is_sure => Match.sure(line)
     :one(line) => :doubtful(line)
     :tied(rivals) => :tied(rivals)
     :missing => :missing

@@ -15,8 +15,9 @@ pub fn is_same(printed: Str, written: Str) -> Bool {
 pub fn echoes(table: Table, columns: [Line], placed: [Placed]) -> List<(Size, Size)> {
   var found = List<(Size, Size)>()
   for field, label in table.fields {
-    if columns.any(column => labels.likeness(label, column.label).is_sure) { continue }
+    if columns.any(column => column.likeness_to(label).is_sure) { continue }
     for index, column in columns {
+      if column.denies(label) { continue }
       agreed = placed.count(each => {
         table.slots[each.item][field] is :printed(text)
           and column.covering(each.row) is some(spot)
@@ -47,7 +48,7 @@ pub fn Comparison.new(
   // A column that merely stands where ours stood may hold anything.
   headed = List.filled_by(table.fields.size, field => {
     fields.matches[field].lines()
-      .filter(index => labels.likeness(table.fields[field], columns[index].label) is not :unlike)
+      .filter(index => columns[index].likeness_to(table.fields[field]) is not :unlike)
   })
 
   Comparison {
@@ -83,7 +84,7 @@ fn Comparison.suits(
   column: Size,
 ) -> Bool {
   not @is_only_numbers[column]
-    or labels.likeness(table.fields[field], columns[column].label).is_sure
+    or columns[column].likeness_to(table.fields[field]).is_sure
     or not prints_words(table, item, field)
 }
 

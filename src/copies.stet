@@ -10,6 +10,7 @@ import ./labels { Label }
 import ./layout { Layout }
 import ./lines { Line }
 import ./prompts
+import ./rulings { Axis }
 import ./totals
 import ./formulas { Inputs }
 
@@ -70,14 +71,13 @@ pub fn TableCopy.new(table: Table, layouts: [Layout], printed: Set<Text>) -> Tab
 
     grid = Frozen.of(layout.grid)
     transposed = layout.grid.transposed()
-    skipped = prompts.places(layout.responses)
     for body in layout.bodies() {
       invariant every each in parts {
         (every column in each.columns { is_column_of(each.grid, column) })
           and any other in layouts { other.grid.original == each.grid.original }
       }
 
-      rows.append(lines.within(layout.grid, body, layout.label_column, skipped))
+      rows.append(rows_of(table, layout, body))
       block_indexes.grow_to(rows.size, parts.size)
       parts.push(Part { grid, columns: columns_of(table, layout, transposed, body) })
     }
@@ -125,6 +125,25 @@ fn Block.of(table: Table, found: Part, placed: [Placed], printed: Set<Text>) -> 
   }
 }
 
+fn rows_of(table: Table, layout: Layout, body: Area) -> List<Line> {
+  claim every row in result {
+    row.lies_in(layout.grid.original, layout.grid.is_transposed) and row.goes_by_heading()
+  }
+
+  grid = layout.grid
+  label_column = layout.label_column
+  var rows = lines.within(grid, body, label_column, prompts.places(layout.responses))
+  axis = Axis {
+    wanted: table.items,
+    is_items: true,
+    is_transposed: grid.is_transposed,
+    label_column,
+  }
+
+  rulings.mark(edit rows, axis, layout.rulings)
+  rows
+}
+
 fn columns_of(table: Table, layout: Layout, transposed: Grid, body: Area) -> List<Line> {
   proved require transposed.original == layout.grid.original
   proved require transposed.is_transposed != layout.grid.is_transposed
@@ -141,6 +160,14 @@ fn columns_of(table: Table, layout: Layout, transposed: Grid, body: Area) -> Lis
   if could_be_subheadings(table, layout, body.top) { share_split_headings(edit columns, body.top) }
 
   name_unheaded_columns(edit columns, table, layout.label_column)
+  axis = Axis {
+    wanted: table.fields,
+    is_items: false,
+    is_transposed: transposed.is_transposed,
+    label_column: heading_row,
+  }
+
+  rulings.mark(edit columns, axis, layout.rulings)
   columns
 }
 

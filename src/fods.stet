@@ -26,6 +26,12 @@ pub fn Cell.is_number(self) -> Bool {
   @kind is :number or (@kind is :words and @text.bytes.all(byte => byte.is_digit()))
 }
 
+pub fn Cell.is_merged(self) -> Bool { @height > 1 or @width > 1 }
+
+pub fn Cell.covers(self, row: Int, column: Int) -> Bool {
+  @row <= row < @row + @height and @column <= column < @column + @width
+}
+
 pub data Sheet { name: Text, cells: List<Cell> }
 pub data Unreadable { reason: Text }
 

@@ -7,6 +7,7 @@ import ./grid { Grid, Spot }
 import ./labels { Label, Likeness }
 import ./lines
 import ./prompts { Response }
+import ./replies { Ruling }
 import ./totals
 
 pub data Layout {
@@ -19,6 +20,7 @@ pub data Layout {
   has_required_field: Bool,
   responses: List<Response> = [],
   additions_above: List<Response> = [],  // Those further down are rows or columns of the table.
+  rulings: List<Ruling> = [],            // Those about this sheet and this table.
 }
 
 // Returns the area that each row of headings applies to, which begins just below it.
@@ -34,12 +36,14 @@ pub fn Layout.bodies(self) -> List<Area> {
 }
 
 // Returns a layout for each sheet, or none for one that can't be taken for one of the tables.
-pub fn locate(form: Form, sheets: [Sheet]) -> List<Layout?> {
+pub fn locate(form: Form, sheets: [Sheet], ruled: [Ruling] = []) -> List<Layout?> {
   claim every each in result {
     if each is some(layout) { sheets.has(layout.grid.original) }
   }
 
-  found = sheets.map(sheet => locate_on(form, sheet))
+  found = sheets.map(sheet => {
+    locate_as_ruled(form, sheet, ruled.filter(ruling => ruling.sheet == sheet.name))
+  })
 
   // A price list has the same items, but it's no rival to a sheet with the right headings.
   answered = found.filter_map(each => {
@@ -50,6 +54,14 @@ pub fn locate(form: Form, sheets: [Sheet]) -> List<Layout?> {
     layout = try each
     if layout.has_required_field or not answered.has(layout.table) { layout } else { none }
   })
+}
+
+fn locate_as_ruled(form: Form, sheet: Sheet, ruled: [Ruling]) -> Layout? {
+  claim if result is some(layout) { layout.grid.original == sheet }
+
+  var layout = try locate_on(form, sheet)
+  layout.rulings = ruled.filter(ruling => ruling.table == layout.table)
+  layout
 }
 
 fn locate_on(form: Form, sheet: Sheet) -> Layout? {

@@ -2,14 +2,23 @@
 import ./areas { Area }
 import ./fods { Cell, Sheet }
 import ./grid { Grid, Spot, is_in_place, reaches }
-import ./labels { Label }
+import ./labels { Label, Likeness }
 
 pub data Line {
   row: Int,
-  label: Label,       // Empty if the line has none.
-  heading: Spot?,     // The cell that holds the label.
-  spots: List<Spot>,  // The others that are filled.
+  label: Label,                // Empty if the line has none.
+  heading: Spot?,              // The cell that holds the label.
+  spots: List<Spot>,           // The others that are filled.
+  denied: List<Text> = [],     // The district's labels that the school has said it isn't.
+  is_dismissed: Bool = false,  // It got a `no`, so it isn't asked about if it's left over.
 }
+
+// How well the line suits one of the district's labels, given the school's replies.
+pub fn Line.likeness_to(self, ours: Label) -> Likeness {
+  if @denies(ours) { :unlike } else { labels.likeness(ours, @label) }
+}
+
+pub fn Line.denies(self, ours: Label) -> Bool { @denied.has(ours.text) }
 
 // Its heading is a cell of the sheet that's in its row, or is merged down into it.
 pub spec fn Line.lies_in(self, original: Sheet, is_transposed: Bool) -> Bool {

@@ -7,7 +7,6 @@ import ./fods { Sheet }
 import ./form { Form }
 import ./formulas { Inputs }
 import ./grid { Spot }
-import ./labels
 import ./questions { Questions }
 import ./replies { Reply }
 import ./returns { Entry, Return }
@@ -136,11 +135,8 @@ pub proof fn nothing_collected_is_a_guess(
   require entry.answer.status is :collected
 
   spec table = outcome.form.tables[entry.table]
-  claim labels.likeness(table.items[entry.item], table_copy.rows[row].label).is_sure
-  claim labels.likeness(
-    table.fields[entry.field],
-    table_copy.block_of(row).columns[column].label,
-  ).is_sure
+  claim table_copy.rows[row].likeness_to(table.items[entry.item]).is_sure
+  claim table_copy.block_of(row).columns[column].likeness_to(table.fields[entry.field]).is_sure
   claim table_copy.changes(entry.item).is_empty()
 }
 
@@ -158,11 +154,11 @@ pub proof fn subtotals_give_no_value(
   spec table = outcome.form.tables[entry.table]
   spec block = table_copy.block_of(row)
   claim if looks_like_total(table_copy.rows, row) {
-    labels.likeness(table.items[entry.item], table_copy.rows[row].label).is_sure
+    table_copy.rows[row].likeness_to(table.items[entry.item]).is_sure
   }
 
   claim if looks_like_total(block.columns, column) {
-    labels.likeness(table.fields[entry.field], block.columns[column].label).is_sure
+    block.columns[column].likeness_to(table.fields[entry.field]).is_sure
   }
 
   claim if table_copy.is_subtotal(row) { entry.answer.value is none }

@@ -1,6 +1,8 @@
 // replies.csv, the form where the office types what each school replies to its letter.
 import csv
 import unicode
+import ./areas
+import ./fods { Position }
 import ./form { Form }
 import ./labels { Label }
 
@@ -23,10 +25,25 @@ pub data Typed { text: Text, file: Text, row_number: Size }
 
 pub fn Typed.cell(self) -> Text { "H{@row_number}" }
 
-// The numbers are positions in the blank's lists.
-pub type Meaning = answer(item: Size, field: Size)
+// A `yes` or a `no` about one cell. Here and below, the district's things are known by their
+// positions in the blank's lists.
+pub data Ruling {
+  is_yes: Bool,
+  table: Size,
+  item: Size?,
+  field: Size?,
+  sheet: Text,
+  row: Position,
+  column: Position,
+}
+
+pub type Meaning = answer(item: Size, field: Size) | ruling(Ruling)
 
 pub data Reply { school: Text, row: Row, typed: Typed, table: Size, meaning: Meaning }
+
+pub fn Reply.ruling(self) -> read Ruling? {
+  if @meaning is :ruling(ruling) { ruling } else { none }
+}
 
 pub data Refusal { message: Text }
 
@@ -100,12 +117,29 @@ fn understand(form: Form, school: Str, row: Row, typed: Typed) -> Reply {
   table = form.tables[index]
   item = position(table.items, "item", row.item, typed)
   field = position(table.fields, "field", row.field, typed)
-  meaning: Meaning = match (item, field) {
-    (some(i), some(f)) if table.slots[i][f].is_asked() => :answer(i, f)
-    else => fail refusal(typed, "the blank doesn't ask for that answer")
+  if item is some(i) and field is some(f) {
+    if table.slots[i][f].is_asked() {
+      return Reply { school, row, typed, table: index, meaning: :answer(i, f) }
+    }
+
+    fail refusal(typed, "the blank doesn't ask for that answer")
   }
 
-  Reply { school, row, typed, table: index, meaning }
+  if not typed.text.equals_no_case_ascii("no") { fail refusal(typed, "a label takes only no") }
+  address = areas.parse_address(row.cell)
+  if row.sheet.is_empty() { fail refusal(typed, "a yes or a no has to name a sheet") }
+  (down, across) = address else fail refusal(typed, "a yes or a no has to name a cell, such as B7")
+  ruling = Ruling {
+    is_yes: false,
+    table: index,
+    item,
+    field,
+    sheet: row.sheet,
+    row: down,
+    column: across,
+  }
+
+  Reply { school, row, typed, table: index, meaning: :ruling(ruling) }
 }
 
 // It's none if the row names none.
@@ -120,6 +154,7 @@ fn position(all: [Label], noun: Str, name: Str, typed: Typed) -> Size? {
 fn check_agreement(all: [Reply]) {
   var earlier = Map<(Text, Row), List<Size>>()
   for index, reply in all {
+    if reply.meaning is :ruling(_) { continue }
     edit alike = earlier.get_or_insert((reply.school, Row { ..reply.row, sheet: "", cell: "" }), [])
     if alike.first_where(other => all[other].typed.text != reply.typed.text) is some(other) {
       fail reply.refusal("it contradicts row {all[other].typed.row_number}")

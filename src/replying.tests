@@ -363,3 +363,80 @@ test "answers settle a table that's lost, or a file that's unreadable" with scen
       == "Oak: {count} of 2 collected, {(2 - count).with_noun("question", "questions")}"
   })
 }
+
+fn foot_for(school: Str) -> List<Text> {
+  letter = read_file("out/questions/{school}.txt") else panic("it was written")
+  (letter.cut_text("didn't count them:\n").1 else "").lines()
+    .map(line => "{line.trim_prefix("   - ")}")
+}
+
+test "a label that got no isn't matched or asked about, but is listed" with scenarios {
+  with_files(supplies, [("Lincoln", lincoln)], files => {
+    expect summary_with(files, [
+      "Lincoln,Supplies,Tissues,,Supplies,A6,Kleenex, NO",
+      "Lincoln,Supplies,,,Supplies,A3,Easels,no",
+    ]) == ["Lincoln: 4 of 8 collected, 3 questions", "Replies: 2 used, 0 out of date"]
+    expect cases_for("Lincoln")[0] == `"Tissues"`
+    expect foot_for("Lincoln") == [`"Easels" (A3)`, `"Kleenex" (A6)`]
+  })
+}
+
+test "a no for one rival leaves the other" with scenarios {
+  (returned, row, values) = each(
+    ("Item | On hand | <\nPens | 1 | 2\nGlue | 4 | 9", ",On hand,Supplies,B1,On hand", "2 9"),
+    ("Item | On hand | <\nPens | 1 | 2\nGlue | 4 | 9", ",On hand,Supplies,C1,On hand", "1 4"),
+    ("Item | Pens | Glue | Pens\nOn hand | 1 | 4 | 2", "Pens,,Supplies,B1,Pens", "2 4"),
+  )
+
+  with_files(two_items, [("Oak", returned)], files => {
+    expect summary_with(files, ["Oak,Supplies,{row},no"])[0] == "Oak: 2 of 2 collected, 0 questions"
+    expect values_in("out") == values.words().map(value => "{value},,collected")
+  })
+}
+
+test "a label that got no for one item may still be another" with scenarios {
+  with_files(
+    "Item | On hand\nArt paper\nCopy paper",
+    [("Oak", "Item | On hand\nPaper | 3")],
+    files => {
+      _ = summary_with(files, ["Oak,Supplies,Art paper,,Supplies,A2,Paper,no"])
+      expect cases_for("Oak") == [`your "Paper" (A2) and our "Copy paper"`, `"Art paper"`]
+    },
+  )
+}
+
+test "a column that isn't our units is no longer compared with them" with scenarios {
+  (field, status) = each(("Unit", "4,,collected"), ("", ",4,uncertain match"))
+  returned = "Item | UOM | On hand\nPens | box | 1\nGlue | case | 4"
+  with_files("Item | Unit | On hand\nPens | box\nGlue | each", [("Oak", returned)], files => {
+    _ = summary_with(files, ["Oak,Supplies,,{field},Supplies,B1,UOM,no"])
+    expect values_in("out")[1] == status
+  })
+}
+
+test "no ends the question about a sum, other items or a row with no label" with scenarios {
+  returned = "Other items: | Glitter\n\nItem | On hand\nPens | 2\nGlue | 3\nBoth | 5\n | 70"
+  with_files("Other items:\n\n{two_items}", [("Oak", returned)], files => {
+    rows =
+      ["A1,Other items:", "A6,Both", "A7,"][..].map(cell => "Oak,Supplies,,,Supplies,{cell},no")
+    expect summary_with(files, rows)[0] == "Oak: 2 of 2 collected, 0 questions"
+    expect foot_for("Oak") == [`"Other items:" (A1): Glitter in B1`, `"Both" (A6)`, `"70" (B7)`]
+  })
+}
+
+test "a no is out of date if its own cell has changed, and is for one school" with scenarios {
+  with_files(supplies, [("Lincoln", lincoln), ("Grant", lincoln)], files => {
+    expect summary_with(files, [
+      "Lincoln,Supplies,,,Supplies,A4,Easels,no",
+      "Lincoln,Supplies,,,Gone,A3,Easels,no",
+      "Grant,Supplies,,,Supplies,A3,Easels,no",
+    ])
+      == [
+        "Lincoln: 4 of 8 collected, 4 questions",
+        "Grant: 4 of 8 collected, 3 questions",
+        "Replies: 1 used, 2 out of date",
+        "Row 2 is out of date",
+        "Row 3 is out of date",
+      ]
+  })
+}

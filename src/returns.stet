@@ -7,6 +7,7 @@ import ./grid { Grid }
 import ./layout
 import ./prompts { Response }
 import ./replies { Reply, Typed }
+import ./rulings
 import ./settling { Settled }
 
 // One answer that the blank asks for. The numbers are positions in the blank's lists.
@@ -24,12 +25,15 @@ pub fn Entry.is_required(self, form: Form) -> Bool {
   form.tables[@table].slots[@item][@field] is :required
 }
 
+// What's typed beside "Other items:", above one of the tables.
+pub data Addition { table: Size, response: Response, is_dismissed: Bool }
+
 pub data Return {
   copies: List<TableCopy>,  // One for each of the blank's tables, even if it wasn't found.
   entries: List<Entry>,
   unread_sheets: List<Text>,  // The school wrote on these, but no table was found there.
   responses: List<Response>,
-  additions_above: List<(Size, Response)>,  // Each with the table that it's above.
+  additions_above: List<Addition>,
   sheet_count: Size,
   used: List<Reply>,       // Those that aren't out of date.
   settled: List<Settled>,  // For each table.
@@ -86,18 +90,25 @@ pub fn Return.of(form: Form, file: Str, sheets: [Sheet], replied: [Reply] = []) 
     every block in table_copy.blocks { sheets.has(block.grid.original) }
   }
 
-  layouts = layout.locate(form, sheets)
+  current = rulings.current(replied, sheets)
+  layouts = layout.locate(form, sheets, current.filter_map(reply => reply.ruling()))
   copies = List.filled_by(form.tables.size, table => {
     own = layouts.filter_map(each => each).filter(each => each.table == table)
     TableCopy(form.tables[table], own, form.texts)
   })
 
   var unread_sheets = List<Text>(), responses = List<Response>()
-  var additions_above = List<(Size, Response)>()
+  var additions_above = List<Addition>()
   for index, sheet in sheets {
     if layouts[index] is some(found) {
       responses.extend(found.responses)
-      additions_above.append(found.additions_above.map(each => (found.table, each)))
+      additions_above.append(found.additions_above.map(response => Addition {
+        table: found.table,
+        response,
+        is_dismissed: found.rulings.any(
+          ruling => not ruling.is_yes and response.prompt.covers(ruling.row, ruling.column)
+        ),
+      }))
     } else {
       own = prompts.responses(form, Grid.of(sheet), _ => false)
       if is_written_on(form, sheet, prompts.places(own)) { unread_sheets.push(sheet.name) }
@@ -107,7 +118,7 @@ pub fn Return.of(form: Form, file: Str, sheets: [Sheet], replied: [Reply] = []) 
 
   entries =
     entries_for(form, replied, (table, item, field) => copies[table].answer(file, item, field))
-  used = used_answers(replied, entries)
+  used = current + used_answers(replied, entries)
   settled = List.filled_by(copies.size, table => {
     Settled.of(copies[table], entries.filter(entry => entry.table == table))
   })

@@ -12,7 +12,7 @@ import ./lines { Line }
 import ./prompts { Response }
 import ./questions { Questions, Topic }
 import ./replies { Reply, Row }
-import ./returns { Entry, Return }
+import ./returns { Addition, Entry, Return }
 import ./settling { Settled }
 
 // The most values that are quoted from a row or a column that the school added.
@@ -59,9 +59,7 @@ pub fn Review.of(form: Form, returned: Return) -> Review {
   for sheet in returned.unread_sheets { review.questions.ask(:unread_sheet, quoted(sheet)) }
   review.questions.passed_over =
     returned.responses.filter_map(response => review.cite_response(form, response))
-  for (table, addition) in returned.additions_above {
-    review.check_addition_above(form, form.tables[table], addition)
-  }
+  for addition in returned.additions_above { review.check_addition_above(form, addition) }
 
   for index, table_copy in returned.copies {
     invariant every done in 0..index {
@@ -167,15 +165,16 @@ fn Review.cite_response(self, form: Form, response: Response) -> Text? {
   if form.prints(response.prompt) { none } else { name }
 }
 
-fn Review.check_addition_above(edit self, form: Form, table: Table, addition: Response) {
+fn Review.check_addition_above(edit self, form: Form, addition: Addition) {
   claim @extends(old self)
 
-  case = @cite_response(form, addition) else return
-  if addition.beside.all(cell => form.prints(cell)) {
+  response = addition.response
+  case = @cite_response(form, response) else return
+  if addition.is_dismissed or response.beside.all(cell => form.prints(cell)) {
     @questions.passed_over.push(case)
   } else {
     @questions.ask(:addition, case)
-    @open.push(row_for(table, addition.sheet, addition.prompt))
+    @open.push(row_for(form.tables[addition.table], response.sheet, response.prompt))
   }
 }
 
@@ -344,10 +343,15 @@ fn Review.check_leftovers(
 
   for (index, role) in alignment.leftovers {
     line = lines[index]
+    name = names[index].by_cell
+    if line.is_dismissed {
+      @questions.passed_over.push(name)
+      continue
+    }
+
     is_ours = line.heading is none or form.texts.has(line.label.text)
     if is_ours and line.spots.all(spot => form.prints(spot.cell)) { continue }
 
-    name = names[index].by_cell
     if role is :total {
       if not form.texts.has(line.label.text) { @questions.passed_over.push(name) }
     } else if line.spots.is_empty() {

@@ -1,0 +1,76 @@
+// Applies a school's `yes` and `no` to the labels in its file.
+import ./fods { Cell, Sheet }
+import ./labels { Label }
+import ./lines { Line }
+import ./replies { Reply, Ruling }
+
+// Returns each `yes` and `no` whose cell still holds what was found.
+pub fn current(replied: [Reply], sheets: [Sheet]) -> List<Reply> {
+  var found = List<Reply>()
+  for sheet in sheets {
+    own = replied.filter(reply => reply.ruling()?.sheet == sheet.name)
+    if own.is_empty() { continue }
+
+    cells = Cells.of(sheet)
+    found.append(own.filter(reply => {
+      reply.ruling() is some(ruling) and (cells.at(ruling)?.text else "") == reply.row.found
+    }))
+  }
+
+  found
+}
+
+type Cells { by_place: Map<(Int, Int), Cell>, merged: List<Cell> }
+
+fn Cells.of(sheet: Sheet) -> Cells {
+  Cells {
+    by_place: Map.of(sheet.cells, cell => ((Int(cell.row), Int(cell.column)), cell)),
+    merged: sheet.cells.filter(cell => cell.is_merged()),
+  }
+}
+
+fn Cells.at(self, ruling: Ruling) -> read Cell? {
+  @by_place.get((ruling.row, ruling.column))
+    else @merged.first_where(cell => cell.covers(ruling.row, ruling.column))
+}
+
+// A school's rows stand for our items, and its columns for our fields.
+pub data Axis { wanted: [Label], is_items: Bool, is_transposed: Bool, label_column: Int }
+
+pub fn mark(edit lines: [Line], axis: Axis, all: [Ruling]) {
+  claim lines.size == (old lines).size and every index, line in old lines {
+    lines[index].row == line.row
+      and lines[index].heading == line.heading
+      and lines[index].label == line.label
+  }
+
+  if all.is_empty() { return }
+  var by_place = Map<(Int, Int), List<Ruling>>()
+  for ruling in all {
+    other_axis = if axis.is_items { ruling.field } else { ruling.item }
+    if other_axis is none {
+      by_place.get_or_insert((ruling.row, ruling.column), []).push(ruling)
+    }
+  }
+
+  for edit line in lines {
+    for place in places(line, axis) {
+      here = by_place.get(place) else continue
+      for ruling in here { apply(edit line, axis, ruling) }
+    }
+  }
+}
+
+// A line with no label is known by its first cell, or by the empty one where its label would be.
+fn places(line: Line, axis: Axis) -> Set<(Int, Int)> {
+  (down, across) = (line.row, axis.label_column)
+  Set.of([
+    line.place(axis.is_transposed),
+    if axis.is_transposed { (across, down) } else { (down, across) },
+  ])
+}
+
+fn apply(edit line: Line, axis: Axis, ruling: Ruling) {
+  line.is_dismissed = true
+  if (ruling.item else ruling.field) is some(ours) { line.denied.push(axis.wanted[ours].text) }
+}
