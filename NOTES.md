@@ -149,7 +149,8 @@
   addition or sum.
 - A label has lost to a `yes` if it would have been that item's or field's match, or a rival for it.
 - A confirmed row whose own label says "total" is still withheld if it equals the sum of the items beside
-  it (rule 2). A `yes` to one of our form's labels never makes its sheet unreadable.
+  it (rule 2). If our words in a label would make its sheet look like two lists, the table is found
+  by the school's words.
 - A `yes` on a change row counts for its own item, and for any other that the same merged cell is beside
   and that has the same words of ours. If the cell has come to be beside another item, it does nothing.
 - For a reply, a field is a count if it's one for every school, or if any of the school's own columns for

@@ -162,6 +162,34 @@ pub fn align(
   Alignment { matches, leftovers }
 }
 
+// The lines that were in the running for a label that has been confirmed. One `yes` can raise the
+// question that the next one answers, so this takes them a round at a time, as the office did.
+pub fn beaten(
+  wanted: [Label],
+  lines: [Line],
+  printed: Set<Text>,
+  hints: fn([Line]) -> List<(Size, Size)>,
+) -> Set<Size> {
+  var found = Set<Size>(), pending = List<(Size, Size)>()
+  for index, line in lines {
+    if line.confirmed is not none
+        and wanted.find_where(ours => line.is_confirmed_as(ours)) is some(label) {
+      pending.push((label, index))
+    }
+  }
+
+  if pending.is_empty() { return found }
+  var earlier = lines.map(line => Line { ..line, confirmed: none })
+  loop {
+    matches = align(wanted, earlier, printed, hints(earlier)).matches
+    for (label, _) in pending { found.extend(matches[label].lines()) }
+    offered = pending.filter(((label, line)) => matches[label].lines().has(line))
+    if offered.is_empty() or offered.size == pending.size { return found }
+    for (_, line) in offered { earlier[line] = lines[line] }
+    pending.retain(each => not offered.has(each))
+  }
+}
+
 // No other score in its row or its column comes up to it, and nor could a guess.
 spec fn is_far_ahead(scores: Scores, label: Int, line: Int) -> Bool {
   matching.plausible(scores, label, line)

@@ -20,6 +20,7 @@ pub data Block {
   columns: List<Line>,
   is_count: List<Bool>,  // For each column.
   fields: Alignment,
+  beaten: Set<Size>,  // The columns that were up against one that got a `yes`.
   comparison: Comparison,
 }
 
@@ -43,6 +44,7 @@ pub type TableCopy {
   pub readonly rows: List<Line>,
   pub readonly block_indexes: List<Size>,  // For each row.
   pub readonly items: Alignment,
+  pub readonly beaten: Set<Size>,  // The rows that were up against one that got a `yes`.
   pub readonly printed: ProofOnly<Set<Text>>,
 }
   claim @items.is_fair(@table.items, @rows, @printed)
@@ -88,7 +90,8 @@ pub fn TableCopy.new(table: Table, layouts: [Layout], printed: Set<Text>) -> Tab
     Block.of(table, parts[index], placed_in(index, items, rows, block_indexes), printed)
   })
 
-  TableCopy { table, blocks, rows, block_indexes, items, printed: proof_only(printed) }
+  beaten = alignment.beaten(table.items, rows, printed, _ => [])
+  TableCopy { table, blocks, rows, block_indexes, items, beaten, printed: proof_only(printed) }
 }
 
 spec fn are_in_parts(rows: [Line], indexes: [Size], parts: [Part]) -> Bool {
@@ -121,6 +124,12 @@ fn Block.of(table: Table, found: Part, placed: [Placed], printed: Set<Text>) -> 
     columns,
     is_count: columns.map(column => column.spots.any(spot => looks_counted(spot.cell))),
     comparison: Comparison(table, columns, fields, placed, echoes),
+    beaten: alignment.beaten(
+      table.fields,
+      columns,
+      printed,
+      each => comparing.echoes(table, each, placed),
+    ),
     fields,
   }
 }
@@ -442,8 +451,12 @@ fn TableCopy.is_typed_subtotal(self, row: Size) -> Bool {
   addends = totals.addends_in(@rows, row, @required_columns(@block_of(row))) else return false
   line = @rows[row]
   is_emphasized = line.is_bold() and not addends.any(other => @rows[other].is_bold())
-  names_them = addends.all(other => labels.likeness(line.label, @rows[other].label) is :containing)
-  (is_emphasized or names_them) and addends.any(other => @is_item(other))
+  names_them =
+    addends.all(other => labels.likeness(line.words(), @rows[other].words()) is :containing)
+
+  // A `yes` hides the school's own word for it, but doesn't make a total into an item.
+  says_total = totals.mentions_total(line.label) and not totals.mentions_total(line.words())
+  (is_emphasized or names_them or says_total) and addends.any(other => @is_item(other))
 }
 
 // Nobody adds up the prices or the item numbers beside these.

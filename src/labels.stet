@@ -9,6 +9,7 @@ pub table Likeness | is_sure: Bool {
   near             | false  // "Scissors" and "Scisors", but also "Staples" and "Stapler"
   reordered        | true   // "Copy paper" and "Paper, copy"
   same             | true   // "Glue sticks" and "GLUESTICK:"
+  confirmed        | true   // The school has said so. No two labels are this alike by themselves.
 }
 
 pub type Label {

@@ -8,6 +8,7 @@ import ./labels { Label, Likeness }
 import ./lines
 import ./prompts { Response }
 import ./replies { Ruling }
+import ./rulings
 import ./totals
 
 pub data Layout {
@@ -59,9 +60,43 @@ pub fn locate(form: Form, sheets: [Sheet], ruled: [Ruling] = []) -> List<Layout?
 fn locate_as_ruled(form: Form, sheet: Sheet, ruled: [Ruling]) -> Layout? {
   claim if result is some(layout) { layout.grid.original == sheet }
 
-  var layout = try locate_on(form, sheet)
+  written = locate_on(form, sheet)
+  confirmed = ruled.filter(ruling => {
+    ruling.is_yes and not (written is some(layout) and layout.has_subheading(ruling))
+  })
+
+  var layout = if confirmed.is_empty() {
+    try written
+  } else if locate_on(form, rulings.reworded(form, sheet, confirmed)) is some(found) {
+    upright = Grid.of(sheet)
+    Layout { ..found, grid: if found.grid.is_transposed { upright.transposed() } else { upright } }
+  } else {
+    // If the names are repeated at the side, our words in just one copy look like a second list.
+    found = try written
+    if not confirmed.all(ruling => found.has_label(ruling)) { return none }
+    found
+  }
+
   layout.rulings = ruled.filter(ruling => ruling.table == layout.table)
   layout
+}
+
+// Where a ruling's cell is in the grid.
+fn Layout.place_of(self, ruling: Ruling) -> (Int, Int) {
+  if @grid.is_transposed { (ruling.column, ruling.row) } else { (ruling.row, ruling.column) }
+}
+
+fn Layout.has_label(self, ruling: Ruling) -> Bool {
+  (row, column) = @place_of(ruling)
+  column == @label_column or @heading_rows.has(row)
+}
+
+// A column with no heading of its own is named by the cell below, which isn't a row of headings.
+fn Layout.has_subheading(self, ruling: Ruling) -> Bool {
+  (row, column) = @place_of(ruling)
+  ruling.field is not none
+    and @heading_rows.has(row - 1)
+    and not @grid.rows[row - 1].any(spot => spot.is_filled() and spot.area.has_column(column))
 }
 
 fn locate_on(form: Form, sheet: Sheet) -> Layout? {

@@ -9,14 +9,21 @@ pub data Line {
   label: Label,                // Empty if the line has none.
   heading: Spot?,              // The cell that holds the label.
   spots: List<Spot>,           // The others that are filled.
+  confirmed: Label? = none,    // The district's label that the school has said it is.
   denied: List<Text> = [],     // The district's labels that the school has said it isn't.
   is_dismissed: Bool = false,  // It got a `no`, so it isn't asked about if it's left over.
 }
 
 // How well the line suits one of the district's labels, given the school's replies.
 pub fn Line.likeness_to(self, ours: Label) -> Likeness {
-  if @denies(ours) { :unlike } else { labels.likeness(ours, @label) }
+  if @denies(ours) { return :unlike }
+  if @is_confirmed_as(ours) { :confirmed } else { labels.likeness(ours, @words()) }
 }
+
+// A confirmed line is read as if it had our words, but is still quoted by its own.
+pub fn Line.words(self) -> read Label { @confirmed else @label }
+
+pub fn Line.is_confirmed_as(self, ours: Label) -> Bool { @confirmed?.text == ours.text }
 
 pub fn Line.denies(self, ours: Label) -> Bool { @denied.has(ours.text) }
 

@@ -125,19 +125,19 @@ fn understand(form: Form, school: Str, row: Row, typed: Typed) -> Reply {
     fail refusal(typed, "the blank doesn't ask for that answer")
   }
 
-  if not typed.text.equals_no_case_ascii("no") { fail refusal(typed, "a label takes only no") }
-  address = areas.parse_address(row.cell)
-  if row.sheet.is_empty() { fail refusal(typed, "a yes or a no has to name a sheet") }
-  (down, across) = address else fail refusal(typed, "a yes or a no has to name a cell, such as B7")
-  ruling = Ruling {
-    is_yes: false,
-    table: index,
-    item,
-    field,
-    sheet: row.sheet,
-    row: down,
-    column: across,
+  is_yes = typed.text.equals_no_case_ascii("yes")
+  if not is_yes and not typed.text.equals_no_case_ascii("no") {
+    fail refusal(typed, "a label takes only yes or no. An answer has to name an item and a field")
   }
+
+  if is_yes and item is none and field is none {
+    fail refusal(typed, "a yes has to name the item or the field that's meant")
+  }
+
+  if row.sheet.is_empty() { fail refusal(typed, "a yes or a no has to name a sheet") }
+  (down, across) = areas.parse_address(row.cell)
+    else fail refusal(typed, "a yes or a no has to name a cell, such as B7")
+  ruling = Ruling { is_yes, table: index, item, field, sheet: row.sheet, row: down, column: across }
 
   Reply { school, row, typed, table: index, meaning: :ruling(ruling) }
 }
@@ -154,14 +154,32 @@ fn position(all: [Label], noun: Str, name: Str, typed: Typed) -> Size? {
 fn check_agreement(all: [Reply]) {
   var earlier = Map<(Text, Row), List<Size>>()
   for index, reply in all {
-    if reply.meaning is :ruling(_) { continue }
-    edit alike = earlier.get_or_insert((reply.school, Row { ..reply.row, sheet: "", cell: "" }), [])
-    if alike.first_where(other => all[other].typed.text != reply.typed.text) is some(other) {
+    edit alike = earlier.get_or_insert((reply.school, subject(reply)), [])
+    if alike.first_where(other => are_at_odds(all[other], reply)) is some(other) {
       fail reply.refusal("it contradicts row {all[other].typed.row_number}")
     }
 
     alike.push(index)
   }
+}
+
+// An answer is about its item and field, wherever its cell is. A ruling is about its cell.
+fn subject(reply: Reply) -> Row {
+  ruling = reply.ruling() else return Row { ..reply.row, sheet: "", cell: "" }
+  Row {
+    ..reply.row,
+    table: "",
+    item: "",
+    field: "",
+    cell: areas.address(ruling.row, ruling.column),
+  }
+}
+
+// They have the same subject.
+fn are_at_odds(a: Reply, b: Reply) -> Bool {
+  (some(one), some(other)) = (a.ruling(), b.ruling()) else return a.typed.text != b.typed.text
+  names_same = (one.table, one.item, one.field) == (other.table, other.item, other.field)
+  if names_same { one.is_yes != other.is_yes } else { one.is_yes and other.is_yes }
 }
 
 // Whether it will do for a count.

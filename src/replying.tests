@@ -152,9 +152,18 @@ fn values_in(folder: Str) -> List<Text> {
   (csv.rows(text, ',') catch _ { panic("it's valid") })[1..].map(row => row[4..7].join(","))
 }
 
-fn cases_for(school: Str) -> List<Text> {
-  rows_of("out/questions/{school}.txt")
-    .filter_map(line => line.strip_prefix("   - ").map(case => "{case}"))
+fn cases_for(school: Str) -> List<Text> { cases_in(letter_to(school).cut_text(foot).0) }
+
+fn foot_for(school: Str) -> List<Text> { cases_in(letter_to(school).cut_text(foot).1 else "") }
+
+const foot = "didn't count them:"
+
+fn letter_to(school: Str) -> Text {
+  read_file("out/questions/{school}.txt") else panic("it was written")
+}
+
+fn cases_in(text: Str) -> List<Text> {
+  text.lines().filter_map(line => line.strip_prefix("   - ").map(case => "{case}"))
 }
 
 // Returns what's said of the replies, having checked that nothing was written.
@@ -364,12 +373,6 @@ test "answers settle a table that's lost, or a file that's unreadable" with scen
   })
 }
 
-fn foot_for(school: Str) -> List<Text> {
-  letter = read_file("out/questions/{school}.txt") else panic("it was written")
-  (letter.cut_text("didn't count them:\n").1 else "").lines()
-    .map(line => "{line.trim_prefix("   - ")}")
-}
-
 test "a label that got no isn't matched or asked about, but is listed" with scenarios {
   with_files(supplies, [("Lincoln", lincoln)], files => {
     expect summary_with(files, [
@@ -438,5 +441,196 @@ test "a no is out of date if its own cell has changed, and is for one school" wi
         "Row 2 is out of date",
         "Row 3 is out of date",
       ]
+  })
+}
+
+test "replies settle a whole letter" with scenarios {
+  with_files(supplies, [("Lincoln", lincoln)], files => {
+    expect summary_with(files, [
+      "Lincoln,Supplies,Tissues,,Supplies,A6,Kleenex, Yes",
+      "Lincoln,Supplies,,,Supplies,A3,Easels,no",
+      "Lincoln,Supplies,Glue sticks,On hand,Supplies,C4,,0",
+      `Lincoln,Supplies,Copy paper,To order,Supplies,D5,"a few",3`,
+      "Lincoln,Supplies,Tissues,On hand,Supplies,C6,9,",
+    ]) == ["Lincoln: 8 of 8 collected, 0 questions", "Replies: 4 used, 0 out of date"]
+    expect rows_of("out/combined.csv")[6]
+      == "Lincoln,Supplies,Tissues,On hand,9,,collected,Lincoln.fods,Supplies,C6"
+  })
+}
+
+test "a yes beats its rivals, which are listed and not asked about" with scenarios {
+  (returned, row, values, loser) = each(
+    (
+      "Item | On hand | <\nPens | 1 | 2\nGlue | 4 | 9",
+      ",On hand,Supplies,B1,On hand",
+      "1 4",
+      `"On hand" (B1)`,
+    ),
+    (
+      "Item | Stock | <\nPens | 1 | 2\nGlue | 4 | 9",
+      ",On hand,Supplies,C1,Stock",
+      "2 9",
+      `"Stock" (B1)`,
+    ),
+    (
+      "Item | Pens | Glue | Pens\nOn hand | 1 | 4 | 2",
+      "Pens,,Supplies,D1,Pens",
+      "2 4",
+      `"Pens" (B1)`,
+    ),
+    (
+      "Item | On hand\nPens | 1\nGlue | 4\nBiros | 9",
+      "Pens,,Supplies,A4,Biros",
+      "9 4",
+      `"Pens" (A2)`,
+    ),
+    (
+      "Item | On hand\nInk | 1\nGlue | 4\nBiros | 9",
+      "Pens,,Supplies,A4,Biros",
+      "9 4",
+      `"Ink" (A2)`,
+    ),
+    (
+      "Item | On hand | Mine\nPens | 1 | 2\nGlue | 4 | 9",
+      ",On hand,Supplies,C1,Mine",
+      "2 9",
+      `"On hand" (B1)`,
+    ),
+    (
+      "Item | On hand\nPens | 1 | 2\nGlue | 4 | 9",
+      ",On hand,Supplies,C1,",
+      "2 9",
+      `"On hand" (B1)`,
+    ),
+  )
+
+  with_files(two_items, [("Oak", returned)], files => {
+    expect summary_with(files, ["Oak,Supplies,{row},yes"])[0]
+      == "Oak: 2 of 2 collected, 0 questions"
+    expect values_in("out") == values.words().map(value => "{value},,collected")
+    expect foot_for("Oak") == [loser]
+  })
+}
+
+test "an addition that was no rival is still asked about" with scenarios {
+  returned = "Item | On hand\nPens | 1\nPens | 3\nRed pens | 9\nGlue | 27"
+  with_files(two_items, [("Oak", returned)], files => {
+    _ = summary_with(files, ["Oak,Supplies,Pens,,Supplies,A2,Pens,yes"])
+    expect cases_for("Oak") == [`"Red pens" (A4): 9 in B4`]
+  })
+}
+
+test "a rival that only came up after one yes loses to the next" with scenarios {
+  returned = "Item | On hand\nPaper | 1\nLaser paper | 3\nInkjet paper | 9"
+  with_files("Item | On hand\nArt paper\nCopy paper", [("Oak", returned)], files => {
+    expect summary_with(files, [
+      "Oak,Supplies,Art paper,,Supplies,A2,Paper,yes",
+      "Oak,Supplies,Copy paper,,Supplies,A3,Laser paper,yes",
+    ])[0] == "Oak: 2 of 2 collected, 0 questions"
+  })
+}
+
+test "two confirmed rivals still tie, and are quoted in the school's words" with scenarios {
+  returned = "Item | On hand\nRed pens | 1\nBlue pens | 3\nGlue | 9"
+  with_files(two_items, [("Oak", returned)], files => {
+    rows = ["A2,Red pens", "A3,Blue pens"][..].map(cell => "Oak,Supplies,Pens,,Supplies,{cell},yes")
+    _ = summary_with(files, rows)
+    expect cases_for("Oak") == [`"Pens": "Red pens" (A2) or "Blue pens" (A3)`]
+    expect rows_of("out/replies.csv") == rows + ["Oak,Supplies,Pens,On hand,,,,"]
+  })
+}
+
+test "half of a column that's split under one heading can be confirmed" with scenarios {
+  returned = "Item | On hand | | Lost\n | New | Used\nPens | 1 | 2\nGlue | 4 | 9 | 30"
+  with_files("Item | On hand | Lost\nPens\nGlue", [("Oak", returned)], files => {
+    expect form_for(files).has("Oak,Supplies,,On hand,Supplies,C2,Used,")
+    _ = summary_with(files, ["Oak,Supplies,,On hand,Supplies,C2,Used,yes"])
+    expect values_in("out") == ["2,,collected", ",,blank", "9,,collected", "30,,collected"]
+  })
+}
+
+test "what's under a confirmed label is judged as usual" with scenarios {
+  (label, cell, outcome) = each(
+    ("Kleenex", "", ",,blank"),
+    ("Kleenex", "a few", ",a few,not a plain count"),
+    ("Kleenex", "7 =[$Art.B2]", ",7,calculated elsewhere"),
+    ("Everything", "5 =SUM([.B2:.B3])", ",,subtotal"),
+    ("*Everything", "5", ",,subtotal"),
+    ("Subtotal", "5", ",,subtotal"),
+    ("Kleenex", "5", "5,,collected"),
+    ("Kleenex in total", "7", "7,,collected"),
+  )
+
+  returned = "Item | On hand\nPens | 2\nGlue | 3\n{label} | {cell}"
+  with_files("{two_items}\nTissues", [("Oak", returned)], files => {
+    _ = summary_with(files, ["Oak,Supplies,Tissues,,Supplies,A4,{label.trim_prefix("*")},yes"])
+    expect values_in("out")[2] == outcome
+  })
+}
+
+test "a yes lets a sheet be read that had none of our words" with scenarios {
+  with_files(two_items, [("Oak", "What | How many\nBiros | 1\nPaste | 4")], files => {
+    expect summary_with(files, [
+      "Oak,Supplies,Pens,,Supplies,A2,Biros,yes",
+      "Oak,Supplies,Glue,,Supplies,A3,Paste,yes",
+      "Oak,Supplies,,On hand,Supplies,B1,How many,yes",
+    ])[0] == "Oak: 2 of 2 collected, 0 questions"
+  })
+}
+
+test "a yes doesn't lose a sheet whose names are repeated at the side" with scenarios {
+  returned = "Item | On hand | Item\nPens | 1 | Pens\nPaste | 4 | Paste"
+  with_files(two_items, [("Oak", returned)], files => {
+    _ = summary_with(files, ["Oak,Supplies,Glue,,Supplies,A3,Paste,yes"])
+    expect values_in("out") == ["1,,collected", "4,,collected"]
+  })
+}
+
+test "a yes about a cell that holds a value never changes that value" with scenarios {
+  (ours, returned) = (each("Glue,", ",Room"), "Item | Room\nPens | Office\nGlue | Gym")
+  with_files("Item | Room\nPens\nGlue", [("Oak", returned)], files => {
+    _ = summary_with(files, ["Oak,Supplies,{ours},Supplies,B2,Office,yes"])
+    expect values_in("out") == ["Office,,collected", "Gym,,collected"]
+  })
+}
+
+test "an answer is compared with the cell that's found after a yes" with scenarios {
+  with_files(two_items, [("Oak", "Item | On hand | <\nPens | 1 | 2\nGlue | 4 | 9")], files => {
+    expect summary_with(files, [
+      "Oak,Supplies,Pens,On hand,,,,3",
+      "Oak,Supplies,Glue,On hand,,,9,13",
+      "Oak,Supplies,,On hand,Supplies,C1,On hand,yes",
+    ])[1..] == ["Replies: 2 used, 1 out of date", "Row 2 is out of date"]
+    expect values_in("out") == ["2,,collected", "13,,replied"]
+  })
+}
+
+test "a yes or a no that's unsuitable or contradictory is refused" with scenarios {
+  (row, why) = each(
+    ("Pens,,Supplies,A3,Glue,12", "a label takes only yes or no"),
+    (",,Supplies,A3,Glue,yes", "a yes has to name the item or the field"),
+    ("Pens,,,A3,Glue,no", "a yes or a no has to name a sheet"),
+    ("Pens,,Supplies,,Glue,yes", "a yes or a no has to name a cell"),
+    ("Glue,,Supplies,A2,Pens,yes", "it contradicts row 2"),
+    (",On hand,Supplies,$A$2,Pens,yes", "it contradicts row 2"),
+    ("Pens,,Supplies,A2,Pens,no", "it contradicts row 2"),
+  )
+
+  with_files(two_items, [("Oak", pens_blank)], files => {
+    expect refusal(run_with(files, [
+      "Oak,Supplies,Pens,,Supplies,A2,Pens,yes",
+      "Oak,Supplies,{row}",
+    ])).starts_with("row 3: {why}")
+  })
+}
+
+test "replies about one cell needn't contradict each other" with scenarios {
+  with_files(two_items, [("Oak", pens_blank)], files => {
+    expect summary_with(files, [
+      "Oak,Supplies,Pens,,Supplies,A2,Pens,yes",
+      "Oak,Supplies,Pens,,Supplies,A2,Pens,YES",
+      "Oak,Supplies,Glue,,Supplies,A2,Pens,no",
+      "Oak,Supplies,Glue,,Supplies,A2,Paste,yes",
+    ])[1] == "Replies: 3 used, 1 out of date"
   })
 }

@@ -115,8 +115,10 @@ pub fn Review.finish(take self, form: Form, counts: Counts) -> Report {
     @check_answers(table, entries.filter(entry => entry.table == index))
   }
 
-  open =
-    @open.sorted_by(row => row.names_both()) + entries.filter_map(entry => answer_row(form, entry))
+  // Two rivals that were both confirmed are still in question.
+  replied = Set.of(@used.map(reply => reply.row))
+  open = @open.filter(row => not replied.has(row)).sorted_by(row => row.names_both())
+    + entries.filter_map(entry => answer_row(form, entry))
   Report { entries, questions: @questions, open }
 }
 
@@ -234,7 +236,7 @@ fn Review.check_items(edit self, form: Form, table_copy: TableCopy, settled: [Bo
     if not settled[item] { @check_item(form, table_copy, item, names) }
   }
 
-  @check_leftovers(form, table_copy.items, table_copy.rows, names)
+  @check_leftovers(form, table_copy.items, table_copy.beaten, table_copy.rows, names)
 }
 
 fn Review.check_item(edit self, form: Form, table_copy: TableCopy, item: Size, names: [Mention]) {
@@ -303,7 +305,7 @@ fn Review.check_fields(
     }
   }
 
-  @check_leftovers(form, block.fields, block.columns, names)
+  @check_leftovers(form, block.fields, block.beaten, block.columns, names)
 }
 
 fn in_question(found: Match) -> List<Size> {
@@ -336,6 +338,7 @@ fn Review.check_leftovers(
   edit self,
   form: Form,
   alignment: Alignment,
+  beaten: Set<Size>,
   lines: [Line],
   names: [Mention],
 ) {
@@ -344,7 +347,7 @@ fn Review.check_leftovers(
   for (index, role) in alignment.leftovers {
     line = lines[index]
     name = names[index].by_cell
-    if line.is_dismissed {
+    if line.is_dismissed or beaten.has(index) {
       @questions.passed_over.push(name)
       continue
     }

@@ -1,5 +1,6 @@
 // Applies a school's `yes` and `no` to the labels in its file.
 import ./fods { Cell, Sheet }
+import ./form { Form }
 import ./labels { Label }
 import ./lines { Line }
 import ./replies { Reply, Ruling }
@@ -32,6 +33,26 @@ fn Cells.of(sheet: Sheet) -> Cells {
 fn Cells.at(self, ruling: Ruling) -> read Cell? {
   @by_place.get((ruling.row, ruling.column))
     else @merged.first_where(cell => cell.covers(ruling.row, ruling.column))
+}
+
+// The sheet as it would be if each confirmed cell held our words. It's only for finding the table,
+// and no value is ever read from it.
+pub fn reworded(form: Form, sheet: Sheet, confirmed: [Ruling]) -> Sheet {
+  var cells = Cells.of(sheet).by_place
+  for ruling in confirmed {
+    table = form.tables[ruling.table]
+    ours = if ruling.item is some(item) {
+      table.items[item]
+    } else {
+      table.fields[ruling.field else panic("a yes names one or the other")]
+    }
+
+    empty = Cell { row: ruling.row, column: ruling.column, kind: :words, text: "" }
+    edit cell = cells.get_or_insert((ruling.row, ruling.column), empty)
+    cell = Cell { ..cell, kind: :words, text: ours.text, formula: "" }
+  }
+
+  Sheet { name: sheet.name, cells: cells.values() }
 }
 
 // A school's rows stand for our items, and its columns for our fields.
@@ -71,6 +92,8 @@ fn places(line: Line, axis: Axis) -> Set<(Int, Int)> {
 }
 
 fn apply(edit line: Line, axis: Axis, ruling: Ruling) {
-  line.is_dismissed = true
-  if (ruling.item else ruling.field) is some(ours) { line.denied.push(axis.wanted[ours].text) }
+  if not ruling.is_yes { line.is_dismissed = true }
+  index = (ruling.item else ruling.field) else return
+  ours = axis.wanted[index]
+  if ruling.is_yes { line.confirmed = ours } else { line.denied.push(ours.text) }
 }

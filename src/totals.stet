@@ -14,7 +14,7 @@ pub fn is_only_total(label: Label) -> Bool {
 
 // Whether the line says that it's a total, in words or in a formula.
 pub fn is_declared(line: Line) -> Bool {
-  mentions_total(line.label) or line.spots.any(spot => sums_its_column(spot))
+  mentions_total(line.words()) or line.spots.any(spot => sums_its_column(spot))
 }
 
 pub fn sums_its_column(spot: Spot) -> Bool {
