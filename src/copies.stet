@@ -10,6 +10,7 @@ import ./labels { Label }
 import ./layout { Layout }
 import ./lines { Line }
 import ./prompts
+import ./replies { Ruling }
 import ./rulings { Axis }
 import ./totals
 import ./formulas { Inputs }
@@ -22,10 +23,11 @@ pub data Block {
   fields: Alignment,
   beaten: Set<Size>,  // The columns that were up against one that got a `yes`.
   comparison: Comparison,
+  accepted: List<Ruling>,  // The changes on its sheet that got a `yes`.
 }
 
 // A block whose columns haven't been matched yet, since that depends on the items beside them.
-data Part { grid: Frozen<Grid>, columns: List<Line> }
+data Part { grid: Frozen<Grid>, columns: List<Line>, accepted: List<Ruling> }
 
 pub spec fn Block.has_row(self, line: Line) -> Bool {
   line.lies_in(@grid.original, @grid.is_transposed) and line.goes_by_heading()
@@ -73,6 +75,7 @@ pub fn TableCopy.new(table: Table, layouts: [Layout], printed: Set<Text>) -> Tab
 
     grid = Frozen.of(layout.grid)
     transposed = layout.grid.transposed()
+    accepted = layout.rulings.filter(ruling => ruling.is_change())
     for body in layout.bodies() {
       invariant every each in parts {
         (every column in each.columns { is_column_of(each.grid, column) })
@@ -81,7 +84,7 @@ pub fn TableCopy.new(table: Table, layouts: [Layout], printed: Set<Text>) -> Tab
 
       rows.append(rows_of(table, layout, body))
       block_indexes.grow_to(rows.size, parts.size)
-      parts.push(Part { grid, columns: columns_of(table, layout, transposed, body) })
+      parts.push(Part { grid, columns: columns_of(table, layout, transposed, body), accepted })
     }
   }
 
@@ -131,6 +134,7 @@ fn Block.of(table: Table, found: Part, placed: [Placed], printed: Set<Text>) -> 
       each => comparing.echoes(table, each, placed),
     ),
     fields,
+    accepted: found.accepted,
   }
 }
 
@@ -356,13 +360,30 @@ pub fn TableCopy.changes(self, item: Size) -> List<Change> {
     :printed(printed) = slot else continue
     for index in block.comparison.columns_for(@table, block.columns, item, field) {
       spot = block.columns[index].covering(@rows[row].row) else continue
-      if not comparing.is_same(printed, spot.cell.text) {
+      if not comparing.is_same(printed, spot.cell.text)
+          and not @is_accepted(row, field, printed, spot) {
         changes.push(Change { field, printed, cell: spot.cell })
       }
     }
   }
 
   changes
+}
+
+// Whether the cell got a `yes` for these words of ours, and is still beside the item that it was
+// for.
+// `spot` is from a column, and so from the transposed grid.
+fn TableCopy.is_accepted(self, row: Size, field: Size, printed: Str, spot: Spot) -> Bool {
+  @block_of(row).accepted.any(ruling => {
+    spot.cell.covers(ruling.row, ruling.column)
+      and ruling.field == field
+      and ruling.item is some(item)
+      and @table.slots[item][field] is :printed(words)
+      and words == printed
+      and @items.matches[item].lines().any(other => {
+        @is_on_same_sheet(row, other) and spot.area.has_column(@rows[other].row)
+      })
+  })
 }
 
 fn TableCopy.origin(self, row: Size, field: Size, spot: Spot) -> Origin {

@@ -62,7 +62,9 @@ fn locate_as_ruled(form: Form, sheet: Sheet, ruled: [Ruling]) -> Layout? {
 
   written = locate_on(form, sheet)
   confirmed = ruled.filter(ruling => {
-    ruling.is_yes and not (written is some(layout) and layout.has_subheading(ruling))
+    ruling.is_yes
+      and not ruling.is_change()
+      and not (written is some(layout) and layout.has_subheading(ruling))
   })
 
   var layout = if confirmed.is_empty() {

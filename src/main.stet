@@ -61,7 +61,10 @@ fn replies_of(school: Str, all: [Reply]) -> List<Reply> {
 // Some replies can only be judged once the schools' files have been read.
 fn check_replies(form: Form, names: [Text], reviews: [Review], replied: [Reply]) {
   counts = Counts.of(form, reviews)
-  for index, review in reviews { counts.check(review, replies_of(names[index], replied)) }
+  for index, review in reviews {
+    if review.refusal is some(refusal) { fail refusal }
+    counts.check(review, replies_of(names[index], replied))
+  }
 }
 
 fn name_schools(files: [cli.File]) -> List<Text> {

@@ -37,6 +37,9 @@ pub data Ruling {
   column: Position,
 }
 
+// It's about a unit or a category that the school changed, and not about a label.
+pub fn Ruling.is_change(self) -> Bool { @item is not none and @field is not none }
+
 pub type Meaning = answer(item: Size, field: Size) | ruling(Ruling)
 
 pub data Reply { school: Text, row: Row, typed: Typed, table: Size, meaning: Meaning }
@@ -48,6 +51,10 @@ pub fn Reply.ruling(self) -> read Ruling? {
 pub data Refusal { message: Text }
 
 pub fn Reply.refusal(self, why: Str) -> Refusal { refusal(@typed, why) }
+
+pub fn Reply.contradiction(self, earlier: Reply) -> Refusal {
+  @refusal("it contradicts row {earlier.typed.row_number}")
+}
 
 fn refusal(typed: Typed, why: Str) -> Refusal {
   Refusal { message: "row {typed.row_number}: {why}" }
@@ -117,15 +124,21 @@ fn understand(form: Form, school: Str, row: Row, typed: Typed) -> Reply {
   table = form.tables[index]
   item = position(table.items, "item", row.item, typed)
   field = position(table.fields, "field", row.field, typed)
+  is_yes = typed.text.equals_no_case_ascii("yes")
   if item is some(i) and field is some(f) {
-    if table.slots[i][f].is_asked() {
-      return Reply { school, row, typed, table: index, meaning: :answer(i, f) }
+    match table.slots[i][f] {
+      :required | :optional => return Reply {
+        school,
+        row,
+        typed,
+        table: index,
+        meaning: :answer(i, f),
+      }
+      :printed(_) => if not is_yes { fail refusal(typed, "a change takes only yes") }
+      :calculated => fail refusal(typed, "the blank calculates that, and doesn't ask for it")
     }
-
-    fail refusal(typed, "the blank doesn't ask for that answer")
   }
 
-  is_yes = typed.text.equals_no_case_ascii("yes")
   if not is_yes and not typed.text.equals_no_case_ascii("no") {
     fail refusal(typed, "a label takes only yes or no. An answer has to name an item and a field")
   }
@@ -156,7 +169,7 @@ fn check_agreement(all: [Reply]) {
   for index, reply in all {
     edit alike = earlier.get_or_insert((reply.school, subject(reply)), [])
     if alike.first_where(other => are_at_odds(all[other], reply)) is some(other) {
-      fail reply.refusal("it contradicts row {all[other].typed.row_number}")
+      fail reply.contradiction(all[other])
     }
 
     alike.push(index)
@@ -178,6 +191,12 @@ fn subject(reply: Reply) -> Row {
 // They have the same subject.
 fn are_at_odds(a: Reply, b: Reply) -> Bool {
   (some(one), some(other)) = (a.ruling(), b.ruling()) else return a.typed.text != b.typed.text
+
+  // A unit may be merged beside several items, which only the school's file can show.
+  if one.is_change() and other.is_change() {
+    return (one.table, one.field) != (other.table, other.field)
+  }
+
   names_same = (one.table, one.item, one.field) == (other.table, other.item, other.field)
   if names_same { one.is_yes != other.is_yes } else { one.is_yes and other.is_yes }
 }

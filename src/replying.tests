@@ -634,3 +634,57 @@ test "replies about one cell needn't contradict each other" with scenarios {
     ])[1] == "Replies: 3 used, 1 out of date"
   })
 }
+
+test "a yes for a heading and one for a changed unit settle that school alone" with scenarios {
+  with_files(supplies, [("Adams", two_counts), ("Roosevelt", two_counts)], files => {
+    expect summary_with(files, [
+      "Roosevelt,Supplies,,On hand,Supplies,C1,On hand (office),yes",
+      "Roosevelt,Supplies,,On hand,Supplies,D1,On hand (annex),",
+      "Roosevelt,Supplies,Copy paper,Unit,Supplies,B4,case,yes",
+    ])
+      == [
+        "Adams: 3 of 8 collected, 2 questions",
+        "Roosevelt: 8 of 8 collected, 0 questions",
+        "Replies: 2 used, 0 out of date",
+      ]
+  })
+}
+
+const with_units = "Item | Unit | On hand\nPens | box\nGlue | box\nTape | roll"
+
+test "a yes for a merged unit counts for the items that have the same words of ours"
+    with scenarios {
+  (items, left) = each(("Pens", ["Tape"]), ("Tape", ["Pens", "Glue"]), ("Glue Tape", List<Text>()))
+  returned = "Item | Unit | On hand\nPens | case | 1\nGlue | ^ | 3\nTape | ^ | 9"
+  with_files(with_units, [("Oak", returned)], files => {
+    _ = summary_with(
+      files,
+      items.words().map(item => "Oak,Supplies,{item},Unit,Supplies,B2,case,yes"),
+    )
+    expect cases_for("Oak").map(case => "{case.cut(',').0}") == left
+  })
+}
+
+test "a yes for one item's unit doesn't pass to an item that has taken its row" with scenarios {
+  returned = "Item | Unit | On hand\nGlue | case | 1\nPens | case | 3\nTape | roll | 9"
+  with_files(with_units, [("Oak", returned)], files => {
+    _ = summary_with(files, ["Oak,Supplies,Pens,Unit,Supplies,B2,case,yes"])
+    expect values_in("out") == [",3,uncertain match", ",1,uncertain match", "9,,collected"]
+  })
+}
+
+test "a change takes only yes, and its own cell is for one item" with scenarios {
+  (row, why) = each(
+    ("Glue,Unit,Supplies,B3,box,no", "a change takes only yes"),
+    ("Glue,Unit,Supplies,B3,box,each", "a change takes only yes"),
+    ("Glue,Unit,Supplies,B2,case,yes", "it contradicts row 2"),
+    ("Glue,,Supplies,B2,case,yes", "it contradicts row 2"),
+    ("Glue,Value,Supplies,D3,,5", "the blank calculates that"),
+  )
+
+  blank = "Item | Unit | On hand | Value\nPens | box | | 0 =[.C2]*2\nGlue | box | | 0 =[.C3]*2"
+  with_files(blank, [("Oak", "Item | Unit | On hand\nPens | case | 1\nGlue | box | 3")], files => {
+    rows: List<Text> = ["Oak,Supplies,Pens,Unit,Supplies,B2,case,yes", "Oak,Supplies,{row}"]
+    expect refusal(run_with(files, rows)).starts_with("row 3: {why}")
+  })
+}

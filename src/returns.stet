@@ -6,7 +6,7 @@ import ./form { Form }
 import ./grid { Grid }
 import ./layout
 import ./prompts { Response }
-import ./replies { Reply, Typed }
+import ./replies { Refusal, Reply, Typed }
 import ./rulings
 import ./settling { Settled }
 
@@ -36,6 +36,7 @@ pub data Return {
   additions_above: List<Addition>,
   sheet_count: Size,
   used: List<Reply>,       // Those that aren't out of date.
+  refusal: Refusal?,       // For replies that only this file shows to be at odds.
   settled: List<Settled>,  // For each table.
 }
 
@@ -131,6 +132,7 @@ pub fn Return.of(form: Form, file: Str, sheets: [Sheet], replied: [Reply] = []) 
     additions_above,
     sheet_count: sheets.size,
     used,
+    refusal: rulings.contradiction(current, sheets),
     settled,
   }
 }

@@ -11,7 +11,7 @@ import ./labels { Label }
 import ./lines { Line }
 import ./prompts { Response }
 import ./questions { Questions, Topic }
-import ./replies { Reply, Row }
+import ./replies { Refusal, Reply, Row }
 import ./returns { Addition, Entry, Return }
 import ./settling { Settled }
 
@@ -25,6 +25,7 @@ pub type Review {
   pub readonly entries: List<Entry>,
   pub readonly questions: Questions = Questions {},
   pub readonly used: List<Reply>,
+  pub readonly refusal: Refusal? = none,
   // By table and field, whether the school's own columns show it to be a count.
   pub readonly own_counts: List<List<Bool>>,
   open: List<Row> = [],  // The label rows and change rows of the form for replies.
@@ -51,6 +52,7 @@ pub fn Review.of(form: Form, returned: Return) -> Review {
     names_sheets: returned.sheet_count > 1,
     entries: returned.entries,
     used: returned.used,
+    refusal: returned.refusal,
     own_counts: returned.copies.map(
       each => List.filled_by(each.table.fields.size, field => each.counts(field))
     ),

@@ -1,9 +1,9 @@
-// Applies a school's `yes` and `no` to the labels in its file.
+// Applies a school's `yes` and `no` to the cells of its file.
 import ./fods { Cell, Sheet }
 import ./form { Form }
 import ./labels { Label }
 import ./lines { Line }
-import ./replies { Reply, Ruling }
+import ./replies { Refusal, Reply, Ruling }
 
 // Returns each `yes` and `no` whose cell still holds what was found.
 pub fn current(replied: [Reply], sheets: [Sheet]) -> List<Reply> {
@@ -19,6 +19,25 @@ pub fn current(replied: [Reply], sheets: [Sheet]) -> List<Reply> {
   }
 
   found
+}
+
+// A changed cell can only be confirmed for two items if it's merged.
+pub fn contradiction(current: [Reply], sheets: [Sheet]) -> Refusal? {
+  var first = Map<(Text, Int, Int), Size>()
+  for index, reply in current {
+    ruling = reply.ruling() else continue
+    if not ruling.is_change() { continue }
+    earlier = current[first.get_or_insert((ruling.sheet, ruling.row, ruling.column), index)]
+    if earlier.row.item == reply.row.item { continue }
+    is_merged = sheets.any(sheet => {
+      sheet.name == ruling.sheet
+        and sheet.cells.any(cell => cell.is_merged() and cell.covers(ruling.row, ruling.column))
+    })
+
+    if not is_merged { return reply.contradiction(earlier) }
+  }
+
+  none
 }
 
 type Cells { by_place: Map<(Int, Int), Cell>, merged: List<Cell> }
