@@ -1,7 +1,12 @@
 // Runs the real main on the form for replies: what it lists, and what each kind of reply does.
 import csv
+import sim
 import server/scenarios { CommandResult, read_file, read_file_bytes, run_command, write_file }
+import ./areas
+import ./districts { School }
+import ./fods { Sheet }
 import ./main
+import ./questions { Topic }
 import ./samples
 
 const headings = "school,table,item,field,sheet,cell,found,reply"
@@ -148,8 +153,7 @@ fn summary_with(files: Str, rows: [Text], exit_code: Int = 0) -> List<Text> {
 
 // Each answer's value, unconfirmed value and status.
 fn values_in(folder: Str) -> List<Text> {
-  text = read_file("{folder}/combined.csv") else panic("it was written")
-  (csv.rows(text, ',') catch _ { panic("it's valid") })[1..].map(row => row[4..7].join(","))
+  table_at("{folder}/combined.csv").map(row => row[4..7].join(","))
 }
 
 fn cases_for(school: Str) -> List<Text> { cases_in(letter_to(school).cut_text(foot).0) }
@@ -686,5 +690,189 @@ test "a change takes only yes, and its own cell is for one item" with scenarios 
   with_files(blank, [("Oak", "Item | Unit | On hand\nPens | case | 1\nGlue | box | 3")], files => {
     rows: List<Text> = ["Oak,Supplies,Pens,Unit,Supplies,B2,case,yes", "Oak,Supplies,{row}"]
     expect refusal(run_with(files, rows)).starts_with("row 3: {why}")
+  })
+}
+
+const three_rows = """
+  Item        | Unit | On hand | To order
+  Pencils     | box  | 18      | 6
+  Glue sticks | each | 41      | 25
+  Copy paper  | ream | 33      | 2
+  """
+
+test "the office may name the item itself, but a blank or a subtotal stays out" with scenarios {
+  grant = three_rows.replace("Glue sticks | each | 41      | 25\n", "")
+  returned: List<(Text, Text)> = [
+    ("Adams", "{three_rows}\nKleenex | box | 9 | 12"),
+    ("Grant", "{grant}\nTissues | box | 9 | 12\nElmer's | each | 41"),
+    ("Hayes", "{three_rows}\nEverything | box | 92 =SUM([.C2:.C4]) | 33 =SUM([.D2:.D4])"),
+  ]
+
+  with_files(supplies, returned, files => {
+    expect summary_with(files, [
+      "Adams,Supplies,Tissues,,Supplies,A5,Kleenex,no",
+      "Grant,Supplies,Glue sticks,,Supplies,A5,Elmer's,yes",
+      "Hayes,Supplies,Tissues,,Supplies,A5,Everything,yes",
+    ])
+      == [
+        "Adams: 6 of 8 collected, 1 question",
+        "Grant: 7 of 8 collected, 1 question",
+        "Hayes: 6 of 8 collected, 1 question",
+        "Replies: 3 used, 0 out of date",
+      ]
+  })
+}
+
+test "a school's new file keeps only the replies that still fit it" with scenarios {
+  returned = """
+    Item        | Unit | On hand | To order
+    Glue sticks | each | 7       | 25
+    Pencils     | box  | 180     | 6
+    Copy paper  | ream | 33      | 2
+    Wipes       | box  | 9       | 12
+    """
+  with_files(supplies, [("Lincoln", returned)], files => {
+    expect summary_with(files, [
+      "Lincoln,Supplies,Tissues,,Supplies,A5,Kleenex,yes",
+      "Lincoln,Supplies,Tissues,On hand,Supplies,C5,9,",
+      "Lincoln,Supplies,Pencils,On hand,Supplies,C2,180,18",
+      "Lincoln,Supplies,Glue sticks,On hand,Supplies,C3,,0",
+    ])
+      == [
+        "Lincoln: 6 of 8 collected, 1 question",
+        "Replies: 1 used, 2 out of date",
+        "Row 2 is out of date",
+        "Row 5 is out of date",
+      ]
+  })
+}
+
+test "a label in a tie can't be confirmed for both of its items" with scenarios {
+  returned = "Item | On hand\nPaper | 3"
+  with_files("Item | On hand\nArt paper\nCopy paper", [("Lincoln", returned)], files => {
+    rows = form_for(files)[..2].map(row => "{row}yes")
+    expect refusal(run_with(files, rows)) == "row 3: it contradicts row 2"
+  })
+}
+
+// The rest of the tests are of generated districts. Their parameter only makes them run many times.
+
+fn table_at(path: Str) -> List<List<Text>> {
+  text = read_file(path) else panic("it was written")
+  copy (csv.rows(text, ',') catch _ { panic("it's valid") })[1..]
+}
+
+fn type_in(path: Str, rows: [List<Text>]) {
+  var writer = csv.Writer.for_programs(',')
+  for row in rows { writer.write_row(row) }
+  write_file(path, "{headings}\r\n{writer.take_text()}")
+}
+
+// Oak and Elm send the same file, and only Oak replies.
+fn with_district(scene: fn(List<Sheet>)) {
+  tables = districts.draw_tables()
+  (blank, school) = (districts.draw_blank(tables), School.draw("Oak", tables))
+  scenarios.run(main.main, autostart: false, () => {
+    write_file("blank.fods", samples.document(blank))
+    for name in ["Oak", "Elm"] { write_file("{name}.fods", samples.document(school.sheets)) }
+    expect run_command("blank.fods Oak.fods Elm.fods --out round0").exit_code == 0
+    scene(school.sheets)
+  })
+}
+
+fn is_answer(row: [Text]) -> Bool { row[2] != "" and row[3] is not "" | "Unit" }
+
+fn text_at(sheets: [Sheet], name: Str, address: Str) -> Text {
+  (row, column) = areas.parse_address(address) else panic("it's an address")
+  sheet = sheets.first_where(each => each.name == name) else panic("it's the school's")
+  sheet.cells.first_where(cell => cell.covers(row, column))?.text else ""
+}
+
+test "whatever is replied, values are as cited and the form can be given back" (_seed: u8)
+    with scenarios {
+  with_district(sheets => {
+    for round in 1..=2 {
+      var rows = table_at("round{round - 1}/replies.csv")
+      var confirmed = Set.of(rows.filter(row => row[7] == "yes").map(row => (row[4], row[5])))
+      for index, edit row in rows {
+        if row[0] != "Oak" or row[7] != "" or Sim.below(2) == 0 { continue }
+        is_change = row[2] != "" and row[3] != ""
+        wants_yes = (row[2] != "" or row[3] != "") and (is_change or Sim.below(2) == 0)
+        row[7] = if is_answer(row) {
+          "{round}{index}"
+        } else if wants_yes and confirmed.add((row[4], row[5])) {
+          "yes"
+        } else if is_change {
+          ""
+        } else {
+          "no"
+        }
+      }
+
+      type_in("typed.csv", rows)
+      files = "blank.fods Oak.fods Elm.fods"
+      expect run_command("{files} --out round{round} --replies typed.csv").exit_code == 0
+      combined = table_at("round{round}/combined.csv")
+      for row in combined.filter(each => each[4] != "" or each[5] != "") {
+        expect row[4] + row[5]
+          == if row[6] == "replied" {
+            rows[(row[9].trim_prefix("H").to_int() else panic("it's in column H")) - 2][7]
+          } else {
+            text_at(sheets, row[8], row[9])
+          }
+      }
+
+      expect combined.filter(row => row[0] == "Elm")
+        == table_at("round0/combined.csv").filter(row => row[0] == "Elm")
+
+      again = run_command("{files} --out again{round} --replies round{round}/replies.csv")
+      expect again.stdout.ends_with(" 0 out of date\n")
+      expect values_in("again{round}") == values_in("round{round}")
+      for name in ["replies.csv", "questions/Oak.txt"] {
+        expect read_file("again{round}/{name}") == read_file("round{round}/{name}")
+      }
+    }
+  })
+}
+
+test "a yes for every doubt and change gives what our words in those cells would" (_seed: u8)
+    with scenarios {
+  with_district(sheets => {
+    var edited = sheets, rows = List<List<Text>>()
+    for row in table_at("round0/replies.csv") {
+      is_change = row[2] != "" and row[3] == "Unit"
+      if row[0] != "Oak" or not (is_change or row[6].ends_with("(spare)")) { continue }
+      rows.push(row[..7] + ["yes"])
+      for edit sheet in edited {
+        for edit cell in sheet.cells {
+          if sheet.name == row[4] and areas.address(cell.row, cell.column) == row[5] {
+            cell.text = if is_change { "box" } else { row[2] + row[3] }
+          }
+        }
+      }
+    }
+
+    type_in("typed.csv", rows)
+    replied = run_command("blank.fods Oak.fods --out replied --replies typed.csv")
+    write_file("Oak.fods", samples.document(edited))
+    expect replied.stdout.starts_with(run_command("blank.fods Oak.fods --out edited").stdout)
+    expect table_at("replied/combined.csv") == table_at("edited/combined.csv")
+  })
+}
+
+test "answering every answer row leaves nothing to ask about an answer" (_seed: u8) with scenarios {
+  with_district(_ => {
+    rows = table_at("round0/replies.csv").filter(row => row[0] == "Oak" and is_answer(row))
+    type_in("typed.csv", rows.map(row => row[..7] + ["7"]))
+    result = run_command("blank.fods Oak.fods --out out --replies typed.csv")
+    expect result.stdout.ends_with("Replies: {rows.size} used, 0 out of date\n")
+    combined = table_at("out/combined.csv")
+    expect combined.all(row => row[3] == "Notes" or row[4] != "")
+
+    // What's left is about additions and sums, or holds back a note.
+    has_notes = combined.any(row => row[3] == "Notes")
+    for topic in Topic.all.filter(each => letter_to("Oak").contains(each.question)) {
+      expect topic is :addition | :sum or (has_notes and topic is :doubtful | :tied | :changed)
+    }
   })
 }
