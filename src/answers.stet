@@ -53,6 +53,8 @@ pub spec fn Answer.is_true_to(self, file: Str, sheet: Sheet) -> Bool {
   source = @source else return false
   source.file == file
     and source.sheet == sheet.name
+    and ((any cell in sheet.cells { source.is_of(cell) and cell.text == @found })
+      or (@found == "" and every cell in sheet.cells { not source.is_of(cell) }))
     and if @value is some(value) {
       any cell in sheet.cells { source.is_of(cell) and cell.text == value }
     } else {

@@ -308,7 +308,9 @@ pub spec fn keeps_to_its_row(spot: Spot) -> Bool {
 }
 
 spec fn has_no_cell(answer: Answer, found: Match) -> Bool {
-  answer.source is none and answer.status == if found is :tied(_) { :tied } else { :missing }
+  answer.source is none
+    and answer.found == ""
+    and answer.status == if found is :tied(_) { :tied } else { :missing }
 }
 
 pub spec fn is_cited(answer: Answer, down: Int, across: Int, is_transposed: Bool) -> Bool {

@@ -20,6 +20,7 @@ spec fn Outcome.is_sound(self) -> Bool {
   @returned.is_of(@form)
     and returns.is_complete(@form, @report.entries)
     and @returned.accounts_for(@file, @report.entries)
+    and @returned.settles_fairly(@report.entries)
     and (every index, table_copy in @returned.copies {
       @returned.settled.get(index) is some(settled)
         and asking.about_labels(@report.questions, table_copy, settled)
@@ -46,6 +47,9 @@ pub fn Outcome.of(
   counts: Counts,
 ) -> Outcome {
   claim result.is_sound()
+
+  // Rule 12, for answers. `citations_are_true` says that what was found is what the cell holds.
+  claim every entry in result.report.entries { entry.heeds(replied) }
 
   returned = Return.of(form, file, sheets, replied)
   review = Review.of(form, returned)
@@ -123,7 +127,8 @@ pub proof fn cells_lie_under_their_labels(outcome: Outcome, entry: Entry, table_
   }
 }
 
-// Both labels are surely ours, and nothing that we printed beside the item was found changed.
+// Both labels are surely ours or got a `yes`, and nothing that we printed beside the item was found
+// changed, unless that got one too.
 pub proof fn nothing_collected_is_a_guess(
   outcome: Outcome,
   entry: Entry,
@@ -247,9 +252,39 @@ pub proof fn a_plain_number_is_collected(
   claim entry.answer.status is :collected
 }
 
-// Rule 6. Only an optional answer may go unmentioned, and only if it's blank or wasn't found.
+// Rule 6. Unless it's replied, only an optional answer may go unmentioned, and only if it's blank,
+// wasn't found or is in a tie that's excused.
 pub proof fn every_answer_is_collected_or_asked_about(outcome: Outcome, entry: Entry) {
   require outcome.is_sound(), outcome.report.entries.has(entry)
   claim asking.about_answer(outcome.report.questions, outcome.form.tables[entry.table], entry)
     or outcome.excuses_tie(entry)
+
+  spec table_copy = outcome.returned.copies[entry.table]
+  spec settled = outcome.returned.settled[entry.table]
+  prove table_copy.table == outcome.form.tables[entry.table]
+  prove outcome.form.asks(entry.table, entry.item, entry.field)
+  unsettled_answers_are_asked_about(
+    table_copy, settled, outcome.report.questions, outcome.file, entry,
+  )
+}
+
+proof fn unsettled_answers_are_asked_about(
+  table_copy: TableCopy,
+  settled: Settled,
+  questions: Questions,
+  file: Str,
+  entry: Entry,
+) {
+  spec slot = table_copy.table.slots.get(entry.item)?.get(entry.field)
+
+  require slot is some(:required | :optional)
+  require table_copy.accounts_for(file, entry.item, entry.field, entry.answer)
+  require asking.about_labels(questions, table_copy, settled), settled.spares(table_copy, entry)
+  require asking.about_cell(questions, table_copy.table, entry)
+
+  claim asking.about_answer(questions, table_copy.table, entry)
+    or (entry.answer.status is :tied
+      and slot is some(:optional)
+      and not table_copy.has_filled_rival(entry.item, entry.field)
+      and not settled.is_nothing())
 }

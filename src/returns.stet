@@ -78,6 +78,32 @@ pub spec fn Return.accounts_for(self, file: Str, entries: [Entry]) -> Bool {
   }
 }
 
+// A question only goes if something was replied, and nothing is still waiting for it.
+pub spec fn Return.settles_fairly(self, entries: [Entry]) -> Bool {
+  @settled.size == @copies.size
+    and (every entry in entries {
+      entry.table < @copies.size and @settled[entry.table].spares(@copies[entry.table], entry)
+    })
+    and ((every each in @settled { each.is_nothing() })
+      or any entry in entries { entry.reply is not none })
+}
+
+// The reply is to this answer, and found just what the answer's cell holds now.
+spec fn Entry.suits(self, reply: Reply) -> Bool {
+  reply.table == @table
+    and reply.meaning == :answer(@item, @field)
+    and reply.row.found == @answer.found
+}
+
+// It has a reply just when one suits it.
+pub spec fn Entry.heeds(self, replied: [Reply]) -> Bool {
+  if @reply is some(typed) {
+    any reply in replied { @suits(reply) and reply.typed == typed }
+  } else {
+    every reply in replied { not @suits(reply) }
+  }
+}
+
 pub spec fn Return.is_of(self, form: Form) -> Bool {
   @copies.size == form.tables.size
     and (every index, table_copy in @copies { table_copy.table == form.tables[index] })
@@ -87,6 +113,8 @@ pub spec fn Return.is_of(self, form: Form) -> Bool {
 pub fn Return.of(form: Form, file: Str, sheets: [Sheet], replied: [Reply] = []) -> Return {
   claim result.is_of(form)
   claim result.accounts_for(file, result.entries)
+  claim result.settles_fairly(result.entries)
+  claim every entry in result.entries { entry.heeds(replied) }
   claim every table_copy in result.copies {
     every block in table_copy.blocks { sheets.has(block.grid.original) }
   }
@@ -147,7 +175,7 @@ fn is_written_on(form: Form, sheet: Sheet, skipped: Set<(Int, Int)>) -> Bool {
 
 pub fn unreadable_entries(form: Form, replied: [Reply]) -> List<Entry> {
   claim is_complete(form, result)
-  claim every entry in result { entry.answer.status is :unreadable }
+  claim every entry in result { entry.answer.status is :unreadable and entry.heeds(replied) }
 
   entries_for(form, replied, (_, _, _) => Answer.unreadable())
 }
@@ -180,6 +208,7 @@ fn entries_for(
 ) -> List<Entry> {
   claim is_complete(form, result)
   claim every entry in result { entry.answer == answer(entry.table, entry.item, entry.field) }
+  claim every entry in result { entry.heeds(replied) }
 
   by_key = first_answers(replied)
   var entries = List<Entry>()
@@ -209,6 +238,14 @@ fn key_of(reply: Reply) -> AnswerKey? {
 }
 
 fn first_answers(replied: [Reply]) -> Map<AnswerKey, Typed> {
+  claim every key, typed in result {
+    any reply in replied { key_of(reply) == key and reply.typed == typed }
+  }
+
+  claim every reply in replied {
+    if key_of(reply) is some(key) { result.has(key) }
+  }
+
   var found = Map<AnswerKey, Typed>()
   for reply in reverse replied {
     if key_of(reply) is some(key) { found[key] = reply.typed }

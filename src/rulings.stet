@@ -5,8 +5,20 @@ import ./labels { Label }
 import ./lines { Line }
 import ./replies { Refusal, Reply, Ruling }
 
+// The ruling's cell, or one that's merged over it, holds this text. Where there's none, it's empty.
+spec fn holds(sheet: Sheet, ruling: Ruling, text: Str) -> Bool {
+  (any cell in sheet.cells { cell.covers(ruling.row, ruling.column) and cell.text == text })
+    or (text == "" and every cell in sheet.cells { not cell.covers(ruling.row, ruling.column) })
+}
+
 // Returns each `yes` and `no` whose cell still holds what was found.
 pub fn current(replied: [Reply], sheets: [Sheet]) -> List<Reply> {
+  claim every reply in result {
+    replied.has(reply) and reply.ruling() is some(ruling) and any sheet in sheets {
+      sheet.name == ruling.sheet and holds(sheet, ruling, reply.row.found)
+    }
+  }
+
   var found = List<Reply>()
   for sheet in sheets {
     own = replied.filter(reply => reply.ruling()?.sheet == sheet.name)
@@ -42,7 +54,19 @@ pub fn contradiction(current: [Reply], sheets: [Sheet]) -> Refusal? {
 
 type Cells { by_place: Map<(Int, Int), Cell>, merged: List<Cell> }
 
+spec fn Cells.is_of(self, sheet: Sheet) -> Bool {
+  (every place, cell in @by_place {
+    sheet.cells.has(cell) and place.0 == cell.row and place.1 == cell.column
+  })
+    and (every cell in @merged { sheet.cells.has(cell) })
+    and every cell in sheet.cells {
+      @by_place.has((cell.row, cell.column)) and (not cell.is_merged() or @merged.has(cell))
+    }
+}
+
 fn Cells.of(sheet: Sheet) -> Cells {
+  claim result.is_of(sheet)
+
   Cells {
     by_place: Map.of(sheet.cells, cell => ((Int(cell.row), Int(cell.column)), cell)),
     merged: sheet.cells.filter(cell => cell.is_merged()),
