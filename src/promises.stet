@@ -262,7 +262,6 @@ pub proof fn every_answer_is_collected_or_asked_about(outcome: Outcome, entry: E
   spec table_copy = outcome.returned.copies[entry.table]
   spec settled = outcome.returned.settled[entry.table]
   prove table_copy.table == outcome.form.tables[entry.table]
-  prove outcome.form.asks(entry.table, entry.item, entry.field)
   unsettled_answers_are_asked_about(
     table_copy, settled, outcome.report.questions, outcome.file, entry,
   )
