@@ -16,6 +16,9 @@ pub data Line {
 
 // How well the line suits one of the district's labels, given the school's replies.
 pub fn Line.likeness_to(self, ours: Label) -> Likeness {
+  claim if @confirmed is none and @denied.is_empty() { result == labels.likeness(ours, @label) }
+  claim if result.is_sure and @confirmed is none { labels.likeness(ours, @label).is_sure }
+
   if @denies(ours) { return :unlike }
   if @is_confirmed_as(ours) { :confirmed } else { labels.likeness(ours, @words()) }
 }
