@@ -139,7 +139,8 @@
 - A column that shares its neighbor's heading, without merging, is named by its first cell, as in the
   letter. A row or column with no label can be named by the empty cell where its label would be.
 - Schools, tables, items and fields have to be spelled exactly, and so does what was found. The ' that
-  keeps a text from running as a formula isn't part of it. Empty rows count in a row's number.
+  keeps a text from running as a formula isn't part of it. Empty rows count in a row's number. A
+  replied row with anything to the right of its reply is refused, since "1,200" could be split there.
 - A `yes` has to name an item or a field, and a `yes` or `no` has to name a sheet and a cell. A change
   row takes only `yes`. An optional answer may be replied to, but not one that the blank calculates.
 - Replies contradict each other if they say `yes` and `no` to the same thing, confirm one cell for two

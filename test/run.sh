@@ -18,6 +18,19 @@ grep -qF 'Lincoln,Supplies,Tissues,On hand,,9,uncertain match,example/returned/L
 grep -qF '"All paper" (A7)' collected/questions/Adams.txt
 grep -qF '"On hand (office)" (C1) or "On hand (annex)" (D1)' collected/questions/Roosevelt.txt
 
+# The replies in README.md.
+sed -e '/Kleenex/s/,\r$/,yes/' -e '/Easels/s/,\r$/,no/' -e '/,D2,/s/,\r$/,0/' -e '/,case,/s/,\r$/,yes/' \
+  collected/replies.csv > typed.csv
+"$PROGRAM" example/blank.fods example/returned/*.fods --out again --replies typed.csv > summary
+diff - summary <<'END'
+The blank's sheet "Supplies" asks about 5 items: On hand, To order, Notes
+Adams: 10 of 10 collected, 0 questions
+Lincoln: 9 of 10 collected, 1 question
+Roosevelt: 5 of 10 collected, 1 question
+Replies: 4 used, 0 out of date
+END
+grep -qF 'Lincoln,Supplies,Glue sticks,On hand,0,,replied,typed.csv,,H4' again/combined.csv
+
 # A file that isn't a spreadsheet gives exit code 1, and a question for its school.
 echo 'Item,Count' > Oak.csv
 code=0
