@@ -1,12 +1,10 @@
 # Notes
 
 ## Open questions about the spec
-- **Should a reply be able to end the question about a sheet that couldn't be lined up?** Here none does,
-  unless a `yes` lets the sheet be read. We can't tell which answers it holds, and it may have additions.
-- **May one cell be confirmed for two items, if it's a changed unit or category that's merged beside
-  both?** Here it may, since the form has a row for each. Any other cell is refused.
-- **Should "Other items: glitter", typed in the prompt's own cell, be asked about?** Here it's only listed
-  at the letter's foot, whether it's above the table or below.
+- **What's the total when no school has a value?** A sum of nothing is 0, but blank never becomes zero
+  (rule 3). Here the row stays, with an empty `total` and 0 schools. It's printed as "no total from 0 schools".
+- **Should replies be able to make a field a count?** They have no say in that, so a field that every
+  school left blank has no totals, even once it has been replied to in numbers.
 
 ## Rules that must always hold
 1. Every value, replied or not, names the file, sheet and cell it came from, and is what that cell holds.
@@ -28,6 +26,8 @@
 12. A reply is used only for its own school, and only while that school's file still says what was
     replied to.
 13. Giving back a replies.csv untouched, with the same files, changes no value or question.
+14. The totals agree with the same run's combined.csv, and never include an unconfirmed value.
+15. Adding up changes no value, question or exit code.
 
 ## Other rules
 
@@ -103,6 +103,10 @@
   the table, it's what's below them. Two of our headings beside a prompt are still a row of headings.
 - If the prompt has the word "other", "additional" or "else", what's beside it is treated like anything
   else that the school added there. Above the table, it's asked about as an addition.
+- What's typed after such a prompt in its own cell, as in "Other items: glitter", is asked about as an
+  addition anywhere around the table, even if it says "total", and has a label row in replies.csv. Among
+  the names or headings, it can still be an uncertain match for one that's missing. On a sheet with no
+  table, the school is asked about the sheet. The bare prompt raises no question.
 
 ### Subtotals
 - A row or column is a subtotal if its label has "total", "subtotal" or "sum", or its formula adds up
@@ -146,6 +150,7 @@
 - Replies contradict each other if they say `yes` and `no` to the same thing, confirm one cell for two
   things, or give one answer two values. They have to have found the same text. A repeated reply is used
   twice, and the first is cited. An unsuitable reply is refused even if it's out of date.
+- A unit or category that's merged beside several items may be confirmed for each of them.
 - A `no` that names neither an item nor a field changes no match. It only ends the question about that
   addition or sum.
 - A label has lost to a `yes` if it would have been that item's or field's match, or a rival for it.
@@ -160,6 +165,13 @@
   other there is an uncertain match or a tie. That includes an optional one, unless all its cells are
   empty. One about something missing, or an unreadable file, waits for the required answers.
 - Once one of a column's blanks is replied, the rest are listed one by one, and not as "all of" it.
+- No reply ends the question about a sheet that couldn't be lined up, unless a `yes` lets it be read.
+
+### The district's totals
+- A negative number is added like any other, and so is one that's stored with an exponent, as 1E+020 is.
+  A total is in plain digits, with a 0 before a leading point, and is never "-0".
+- A value whose exponent is beyond 9999, either way, could take gigabytes to write out. No spreadsheet
+  program stores one. It counts, but follows the sum of the rest as it's stored, as in "35 + 1e99999".
 
 ### Files
 - A school is named after its file, and its folder too if files share a name. If two still clash,
