@@ -149,8 +149,8 @@ fn locate_on(form: Form, sheet: Sheet) -> Layout? {
 // A school that turns the table may or may not turn "Other items:" with it.
 fn find_additions_above(form: Form, layout: Layout, upright: Grid) -> List<Response> {
   top = layout.heading_rows[0]
-  along = prompts.additions(form, layout.grid, spot => spot.row() >= top)
-  if not layout.grid.is_transposed { return along }
+  var found = prompts.additions(form, layout.grid, spot => spot.row() >= top)
+  if not layout.grid.is_transposed { return found }
 
   taken = prompts.places(layout.responses)
   across = prompts.additions(form, upright, spot => {
@@ -158,7 +158,15 @@ fn find_additions_above(form: Form, layout: Layout, upright: Grid) -> List<Respo
       or taken.has((spot.row(), spot.column()))
   })
 
-  along + across.filter(response => response.prompt.column < top)
+  for response in across.filter(each => each.prompt.column < top) {
+    if edit found.first_where(each => each.prompt == response.prompt) is some(same) {
+      same.beside.extend(response.beside)
+    } else {
+      found.push(response)
+    }
+  }
+
+  found
 }
 
 fn find_responses(

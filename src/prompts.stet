@@ -16,6 +16,11 @@ pub fn takes_response(form: Form, cell: Cell) -> Bool {
   not inviting_words.any(word => Label(prompt).has_word(word))
 }
 
+// Whether a prompt that invites more supplies was answered in its own cell: "Other items: glitter".
+pub fn holds_addition(form: Form, cell: Cell) -> Bool {
+  form.prompt_in(cell) is some(prompt) and cell.text != prompt and not takes_response(form, cell)
+}
+
 pub fn responses(form: Form, grid: Grid, is_in_table: fn(Spot) -> Bool) -> List<Response> {
   typed_beside(form, grid, prompt => takes_response(form, prompt), is_in_table)
 }

@@ -1,7 +1,9 @@
 // Tries a blank's prompts in every place, on a school that fills them in along with its counts.
+import ./areas
 import ./fods { Sheet }
 import ./form { Form }
-import ./questions { Questions }
+import ./questions { Question, Questions }
+import ./replies { Row }
 import ./returns { Return }
 import ./samples
 
@@ -129,7 +131,7 @@ test "other items are asked about above the table too" {
   expect questions_about(sent, "Other items: | | | Signed:\n\n{filled}") == Questions {}
   expect questions_about(sent, "Other items: | Glitter | 4 | Signed: | Ann\n\n{filled}").cases()
     == [`"Other items:" (A1): Glitter in B1, 4 in C1`]
-  expect questions_about(sent, "Other items: glitter\n\n{filled}").passed_over
+  expect questions_about(sent, "Other items: glitter\n\n{filled}").cases()
     == [`"Other items: glitter" (A1)`]
 }
 
@@ -151,4 +153,39 @@ test "other items are asked about above a table that's turned, with or without t
   cases = questions_about("Other items:\n\n{blank}", returned).cases()
   expect cases.size == if typed == "" { 0 } else { 1 }
   expect cases.all(case => case.starts_with(`"Other items:" (A1): Glitter in `))
+}
+
+test "other items in the prompt's own cell are asked about once, above or below the table" {
+  (is_above, turn, margin) = (each(false, true), each(Turn.all), each("", "| | |"))
+  typed = each("", "glitter", "red pens", "2 easels in total")
+  prompt = "Other items: {typed}".trim()
+  table = if turn is :table_alone { "Item | Pens | Glue\nOn hand | 1 | 4" } else { filled }
+  rows = table.lines().map(line => "{margin}{line}").join("\n")
+
+  // Below the table, the prompt stays under its first column.
+  picture = if is_above {
+    "{prompt}\nCompleted by: Ann\n\n{rows}"
+  } else {
+    "{rows}\n\n{margin}{prompt}\n{margin}Completed by: Ann"
+  }
+
+  form = Form.of([samples.sheet("Count", "{blank}\n\nOther items:\nCompleted by:")])
+  sheet = samples.sheet("Count", samples.picture(split_rows(picture), turn is :whole_sheet))
+  report = samples.report_on(form, Return.of(form, "oak.fods", [sheet]))
+  cell = sheet.cells.first_where(each => each.text == prompt) else panic("it was written")
+  addresses: List<Text> = if typed == "" { [] } else { [areas.address(cell.row, cell.column)] }
+  expect report.entries.map(entry => entry.answer.value else "nothing") == ["1", "4"]
+  expect report.questions.asked.keys()
+    == addresses.map(at => Question { topic: :addition, case: "\"{prompt}\" ({at})" })
+  expect report.open
+    == addresses.map(at => Row { table: "Count", sheet: "Count", cell: at, found: prompt })
+}
+
+test "what's typed in a prompt's own cell and beside it is one addition" {
+  (sent, typed) = ("{blank}\n\nOther items:", "Other items: glitter | 7")
+  expect questions_about(sent, "{filled}\n\n{typed}").cases()
+    == [`"Other items: glitter" (A5): 7 in B5`]
+  table = each("{filled}", "| | Item | Pens | Glue\n| | On hand | 1 | 4")
+  expect questions_about(sent, "{typed}\n\n{table}").cases()
+    == [`"Other items: glitter" (A1): 7 in B1`]
 }

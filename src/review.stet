@@ -174,7 +174,9 @@ fn Review.check_addition_above(edit self, form: Form, addition: Addition) {
 
   response = addition.response
   case = @cite_response(form, response) else return
-  if addition.is_dismissed or response.beside.all(cell => form.prints(cell)) {
+  is_typed = prompts.holds_addition(form, response.prompt)
+    or response.beside.any(cell => not form.prints(cell))
+  if addition.is_dismissed or not is_typed {
     @questions.passed_over.push(case)
   } else {
     @questions.ask(:addition, case)
@@ -357,9 +359,11 @@ fn Review.check_leftovers(
     is_ours = line.heading is none or form.texts.has(line.label.text)
     if is_ours and line.spots.all(spot => form.prints(spot.cell)) { continue }
 
-    if role is :total {
+    // "Other items: 2 easels in total" is neither a title nor a total.
+    is_invited = line.heading is some(heading) and prompts.holds_addition(form, heading.cell)
+    if role is :total and not is_invited {
       if not form.texts.has(line.label.text) { @questions.passed_over.push(name) }
-    } else if line.spots.is_empty() {
+    } else if line.spots.is_empty() and not is_invited {
       @questions.passed_over.push(name)
     } else {
       @questions.ask(
@@ -372,6 +376,7 @@ fn Review.check_leftovers(
 }
 
 fn with_values(line: Line, name: Str) -> Text {
+  if line.spots.is_empty() { return name }
   values = quote_values(line.spots.map(spot => spot.cell))
   "{if line.heading is none { "no label" } else { name }}: {values}"
 }
