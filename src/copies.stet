@@ -9,7 +9,6 @@ import ./grid { Grid, Spot }
 import ./labels { Label }
 import ./layout { Layout }
 import ./lines { Line }
-import ./prompts
 import ./replies { Ruling }
 import ./rulings { Axis }
 import ./totals
@@ -145,7 +144,7 @@ fn rows_of(table: Table, layout: Layout, body: Area) -> List<Line> {
 
   grid = layout.grid
   label_column = layout.label_column
-  var rows = lines.within(grid, body, label_column, prompts.places(layout.responses))
+  var rows = lines.within(grid, body, label_column, layout.set_aside())
   axis = Axis {
     wanted: table.items,
     is_items: true,
@@ -167,7 +166,7 @@ fn columns_of(table: Table, layout: Layout, transposed: Grid, body: Area) -> Lis
     transposed,
     Area { ..body, top: heading_row }.transposed(),
     heading_row,
-    prompts.places(layout.responses),
+    layout.set_aside(),
   ).filter(column => column.row != layout.label_column)
 
   if could_be_subheadings(table, layout, body.top) { share_split_headings(edit columns, body.top) }

@@ -20,8 +20,8 @@ pub data Layout {
   heading_score: Int,
   has_required_field: Bool,
   responses: List<Response> = [],
-  additions_above: List<Response> = [],  // Those further down are rows or columns of the table.
-  rulings: List<Ruling> = [],            // Those about this sheet and this table.
+  additions: List<Response> = [],  // Those that aren't read as rows or columns of the table.
+  rulings: List<Ruling> = [],      // Those about this sheet and this table.
 }
 
 // Returns the area that each row of headings applies to, which begins just below it.
@@ -34,6 +34,13 @@ pub fn Layout.bodies(self) -> List<Area> {
       below
     }
   })
+}
+
+// The places in the file that are no part of any of the table's rows or columns.
+pub fn Layout.set_aside(self) -> Set<(Int, Int)> {
+  var places = prompts.places(@responses)
+  for each in @additions { _ = places.add((each.prompt.row, each.prompt.column)) }
+  places
 }
 
 // Returns a layout for each sheet, or none for one that can't be taken for one of the tables.
@@ -142,7 +149,8 @@ fn locate_on(form: Form, sheet: Sheet) -> Layout? {
   var layout = try layouts.pop()
   (table, items) = (form.tables[layout.table], likenesses[layout.table])
   layout.responses = find_responses(form, items, layout, upright)
-  layout.additions_above = find_additions_above(form, layout, upright)
+  layout.additions =
+    find_additions_above(form, layout, upright) + find_stray_additions(form, items, layout)
   if has_second_list(table, items, layout) { none } else { layout }
 }
 
@@ -163,6 +171,32 @@ fn find_additions_above(form: Form, layout: Layout, upright: Grid) -> List<Respo
       same.beside.extend(response.beside)
     } else {
       found.push(response)
+    }
+  }
+
+  found
+}
+
+// Further down, "Other items: glitter" is a row's or a column's label, unless it's off to one side.
+fn find_stray_additions(form: Form, items: Map<Text, Likeness>, layout: Layout) -> List<Response> {
+  grid = layout.grid
+  var found = List<Response>()
+  for row, spots in grid.rows {
+    if row < layout.heading_rows[0] or layout.heading_rows.has(row) { continue }
+    for spot in spots {
+      if spot.column() == layout.label_column or not prompts.holds_addition(form, spot.cell) {
+        continue
+      }
+
+      is_item = grid.at(row, layout.label_column) is some(name) and items[name.cell.text].is_sure
+      is_headed = layout.heading_rows.any(top => {
+        grid.at(top, spot.column()) is some(heading)
+          and not prompts.takes_response(form, heading.cell)
+      })
+
+      if not (is_item and is_headed) {
+        found.push(Response { sheet: grid.sheet, prompt: spot.cell, beside: [] })
+      }
     }
   }
 
@@ -311,7 +345,7 @@ fn has_second_list(table: Table, items: Map<Text, Likeness>, layout: Layout) -> 
     .filled_by(table.fields.size, field => table.printed_under(field).keys())
     .flat_map(texts => texts.map(text => Label(text)))
 
-  skipped = prompts.places(layout.responses)
+  skipped = layout.set_aside()
   layout.bodies().any(body => {
     rows = lines.within(layout.grid, body, layout.label_column, skipped)
     items_beside = rows.flat_map(row => row.spots.filter(spot => {
@@ -447,9 +481,10 @@ fn repeats_headings(
 ) -> Bool {
   // A prompt, and what follows it, may begin the row or stand beside the table. It's no evidence,
   // unless the response is two of our very headings.
+  begins_with_prompt = form.prompt_in(grid.rows[row][0].cell) is not none
   prompt = grid.rows[row].first_where(spot => {
     prompts.takes_response(form, spot.cell)
-      and (spot.column() == grid.rows[row][0].column() or grid.at(above, spot.column()) is none)
+      and (begins_with_prompt or grid.at(above, spot.column()) is none)
   })
 
   var spots = grid.headings(row, label_column)

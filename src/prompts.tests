@@ -189,3 +189,43 @@ test "what's typed in a prompt's own cell and beside it is one addition" {
   expect questions_about(sent, "{typed}\n\n{table}").cases()
     == [`"Other items: glitter" (A1): 7 in B1`]
 }
+
+test "other items in the prompt's own cell are asked about in any place around the table" {
+  (place, has_codes, turn) = (each(Place.all), each(false, true), each(Turn.all))
+  if place is :cover or (turn is :table_alone and place is :between | :between_headings | :beside) {
+    return
+  }
+
+  (prompt, typed) = (each("Signed:", "Date:", "Item:", "Phone:"), "Other items: glitter")
+  var sent = sheets(place, has_codes, :upright, none), returned = sheets(place, has_codes, turn, "")
+  for edit cell in sent[0].cells {
+    if cell.text == prompt { cell.text = "Other items:" }
+  }
+
+  edit cell = returned[0].cells.first_where(each => each.text == prompt) else panic("it's there")
+  cell.text = typed
+  at = areas.address(cell.row, cell.column)
+  form = Form.of(sent)
+  report = samples.report_on(form, Return.of(form, "oak.fods", returned))
+  expect report.entries.map(entry => entry.answer.value else "nothing").join(" ")
+    == "1 Monday 3 Monday 9 Monday 27 Monday"
+  expect report.questions.asked.keys()
+    == [Question { topic: :addition, case: "\"{typed}\" ({at})" }]
+  expect report.open == [Row { table: "Count", sheet: "Count", cell: at, found: typed }]
+}
+
+test "an answer that begins like a prompt is no addition" {
+  sent = "Item | On hand | Notes\nPens\nGlue\n\nOther:"
+  expect questions_about(sent, "Item | On hand | Notes\nPens | 1 | Other: red\nGlue | 4")
+    == Questions {}
+}
+
+test "a prompt that's also a heading doesn't make a row of headings beside other items" {
+  sent = "Item | On hand | Date\nPens\nGlue\n\nOther items: | | Date:\n\nTape\nClay"
+  var returned = "{sent}"
+  for at, item in ["Pens", "Glue", "Tape", "Clay"] {
+    returned = returned.replace(item, "{item} | {3.pow(at)} | Monday")
+  }
+
+  expect questions_about(sent, returned) == Questions {}
+}

@@ -431,6 +431,23 @@ test "no ends the question about a sum, other items or a row with no label" with
   })
 }
 
+test "other items in the prompt's own cell have a label row, and no ends the question"
+    with scenarios {
+  (table, typed) = ("Item | On hand\nPens | 2\nGlue | 3", "Other items: glitter")
+  (returned, cell) = each(
+    ("{typed}\n\n{table}", "A1"),
+    ("{table}\n\n{typed}", "A5"),
+    ("{table}\n\n| | {typed}", "C5"),
+  )
+
+  with_files("{two_items}\n\nOther items:", [("Oak", returned)], files => {
+    row = "Oak,Supplies,,,Supplies,{cell},{typed},"
+    expect form_for(files) == [row]
+    expect summary_with(files, ["{row}no"])[0] == "Oak: 2 of 2 collected, 0 questions"
+    expect foot_for("Oak") == ["\"{typed}\" ({cell})"]
+  })
+}
+
 test "a no is out of date if its own cell has changed, and is for one school" with scenarios {
   with_files(supplies, [("Lincoln", lincoln), ("Grant", lincoln)], files => {
     expect summary_with(files, [

@@ -25,7 +25,7 @@ pub fn Entry.is_required(self, form: Form) -> Bool {
   form.tables[@table].slots[@item][@field] is :required
 }
 
-// What's typed beside "Other items:", above one of the tables.
+// What's typed after "Other items:", where that isn't a row or a column of one of the tables.
 pub data Addition { table: Size, response: Response, is_dismissed: Bool }
 
 pub data Return {
@@ -33,7 +33,7 @@ pub data Return {
   entries: List<Entry>,
   unread_sheets: List<Text>,  // The school wrote on these, but no table was found there.
   responses: List<Response>,
-  additions_above: List<Addition>,
+  additions: List<Addition>,
   sheet_count: Size,
   used: List<Reply>,       // Those that aren't out of date.
   refusal: Refusal?,       // For replies that only this file shows to be at odds.
@@ -127,11 +127,11 @@ pub fn Return.of(form: Form, file: Str, sheets: [Sheet], replied: [Reply] = []) 
   })
 
   var unread_sheets = List<Text>(), responses = List<Response>()
-  var additions_above = List<Addition>()
+  var additions = List<Addition>()
   for index, sheet in sheets {
     if layouts[index] is some(found) {
       responses.extend(found.responses)
-      additions_above.append(found.additions_above.map(response => Addition {
+      additions.append(found.additions.map(response => Addition {
         table: found.table,
         response,
         is_dismissed: found.rulings.any(
@@ -157,7 +157,7 @@ pub fn Return.of(form: Form, file: Str, sheets: [Sheet], replied: [Reply] = []) 
     entries,
     unread_sheets,
     responses,
-    additions_above,
+    additions,
     sheet_count: sheets.size,
     used,
     refusal: rulings.contradiction(current, sheets),

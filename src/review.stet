@@ -61,7 +61,7 @@ pub fn Review.of(form: Form, returned: Return) -> Review {
   for sheet in returned.unread_sheets { review.questions.ask(:unread_sheet, quoted(sheet)) }
   review.questions.passed_over =
     returned.responses.filter_map(response => review.cite_response(form, response))
-  for addition in returned.additions_above { review.check_addition_above(form, addition) }
+  for addition in returned.additions { review.check_addition(form, addition) }
 
   for index, table_copy in returned.copies {
     invariant every done in 0..index {
@@ -169,7 +169,7 @@ fn Review.cite_response(self, form: Form, response: Response) -> Text? {
   if form.prints(response.prompt) { none } else { name }
 }
 
-fn Review.check_addition_above(edit self, form: Form, addition: Addition) {
+fn Review.check_addition(edit self, form: Form, addition: Addition) {
   claim @extends(old self)
 
   response = addition.response
@@ -366,19 +366,19 @@ fn Review.check_leftovers(
     } else if line.spots.is_empty() and not is_invited {
       @questions.passed_over.push(name)
     } else {
+      cells =
+        line.spots.map(spot => spot.cell).filter(cell => not (is_invited and form.prints(cell)))
       @questions.ask(
         if role is :possible_total { :sum } else { :addition },
-        with_values(line, name),
+        with_values(if line.heading is none { "no label" } else { name }, cells),
       )
       if line.heading is not none { @open.push(names[index].row) }
     }
   }
 }
 
-fn with_values(line: Line, name: Str) -> Text {
-  if line.spots.is_empty() { return name }
-  values = quote_values(line.spots.map(spot => spot.cell))
-  "{if line.heading is none { "no label" } else { name }}: {values}"
+fn with_values(name: Str, cells: [Cell]) -> Text {
+  if cells.is_empty() { name } else { "{name}: {quote_values(cells)}" }
 }
 
 fn quote_values(cells: [Cell]) -> Text {
