@@ -81,7 +81,10 @@ pub fn Counts.check(self, review: Review, replied: [Reply]) {
   }
 }
 
-fn Counts.has_field_of(self, entry: Entry) -> Bool { @by_table[entry.table][entry.field] }
+// Whether a field is a count for every school.
+pub fn Counts.has(self, table: Size, field: Size) -> Bool { @by_table[table][field] }
+
+fn Counts.has_field_of(self, entry: Entry) -> Bool { @has(entry.table, entry.field) }
 
 pub fn Counts.settle(self, entry: Entry) -> Entry {
   // Only numbers reach the column that's added up, and no number is kept from it.

@@ -6,6 +6,7 @@ import printf
 import system
 import ./combined { Combined }
 import ./counts { Counts }
+import ./district_totals
 import ./fods { Fods }
 import ./form { Form, Table }
 import ./questions { Questions }
@@ -156,7 +157,7 @@ fn gather(form: Form, names: [Text], take reviews: List<Review>) -> Results {
       and entries == reviewed.finish(form, Counts.of(form, old reviews)).entries
   }
 
-  claim result.outputs.size == (old reviews).size + 2
+  claim result.outputs.size == (old reviews).size + 3
   claim every index, reviewed in old reviews {
     names.get(index) is some(school)
       and result.outputs[index].name == "questions/{school}.txt"
@@ -170,7 +171,7 @@ fn gather(form: Form, names: [Text], take reviews: List<Review>) -> Results {
   counts = Counts.of(form, reviews)
   used = reviews.flat_map(each => each.used).sorted_by(reply => reply.typed.row_number)
   var table = Combined.new(), outputs = List<Output>(), open_rows = List<List<Row>>()
-  var summary = form.tables.map(each => describe(each))
+  var summary = form.tables.map(each => describe(each)), all_entries = List<Entry>()
   for index, reviewed in take reviews {
     school = names[index]
     Report { entries, questions, open } = reviewed.finish(form, counts)
@@ -178,8 +179,11 @@ fn gather(form: Form, names: [Text], take reviews: List<Review>) -> Results {
     outputs.push(Output { name: "questions/{school}.txt", text: questions.letter(school) })
     summary.push(tally(form, school, entries, questions))
     open_rows.push(open)
+    all_entries.append(entries)
   }
 
+  totals = district_totals.collect(form, counts, all_entries)
+  outputs.push(Output { name: "totals.csv", text: district_totals.write(form, totals) })
   outputs.push(Output { name: "replies.csv", text: replies.write(used, names, open_rows) })
   outputs.push(Output { name: "combined.csv", text: table.into_text() })
   Results { outputs, summary, used }
