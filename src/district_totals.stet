@@ -53,6 +53,11 @@ fn Total.names(self, form: Form) -> List<Text> {
 
 fn Total.row(self, form: Form) -> List<Text> { @names(form) + [@sum() else "", "{@values.size}"] }
 
+pub fn Total.line(self, form: Form) -> Text {
+  schools = @values.size.with_noun("school", "schools")
+  "{@names(form).join(", ")}: {@sum() else "no total"} from {schools}"
+}
+
 pub fn write(form: Form, totals: [Total]) -> Text {
   var writer = csv.Writer.for_people(',')
   writer.write_row(["table", "item", "field", "total", "schools"])

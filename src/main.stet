@@ -1,4 +1,4 @@
-// collect BLANK RETURNED... --out FOLDER [--replies FILE]
+// collect BLANK RETURNED... --out FOLDER [--replies FILE] [--totals]
 import cli
 import file_trees
 import io
@@ -6,7 +6,7 @@ import printf
 import system
 import ./combined { Combined }
 import ./counts { Counts }
-import ./district_totals
+import ./district_totals { Total }
 import ./fods { Fods }
 import ./form { Form, Table }
 import ./questions { Questions }
@@ -21,6 +21,7 @@ data Options {
   returned: Files,     // the copies that came back, each named after its school
   out: cli.File,       // a new folder for the results
   replies: cli.File?,  // an earlier run's replies.csv, with the schools' replies typed in
+  totals: Bool,        // print the district's totals too
 }
 
 type Files = List<cli.File> where it.size > 0
@@ -145,7 +146,7 @@ fn review_file(form: Form, file: cli.File, replied: [Reply]) -> Review {
   }
 }
 
-data Results { outputs: List<Output>, summary: List<Text>, used: List<Reply> }
+data Results { outputs: List<Output>, summary: List<Text>, used: List<Reply>, totals: List<Total> }
 
 // Each school's rows and letter are those of its own review, settled by the counts of them all.
 fn gather(form: Form, names: [Text], take reviews: List<Review>) -> Results {
@@ -186,7 +187,7 @@ fn gather(form: Form, names: [Text], take reviews: List<Review>) -> Results {
   outputs.push(Output { name: "totals.csv", text: district_totals.write(form, totals) })
   outputs.push(Output { name: "replies.csv", text: replies.write(used, names, open_rows) })
   outputs.push(Output { name: "combined.csv", text: table.into_text() })
-  Results { outputs, summary, used }
+  Results { outputs, summary, used, totals }
 }
 
 // Returns whether every returned file could be read.
@@ -226,6 +227,12 @@ fn run(options: Options) -> Bool {
   for line in results.summary { Console.print(printf.replace_control_chars(line)) }
   if options.replies is not none {
     for line in tally_replies(replied, results.used) { Console.print(line) }
+  }
+
+  if options.totals {
+    for total in results.totals {
+      Console.print(printf.replace_control_chars(total.line(form)))
+    }
   }
 
   is_complete
