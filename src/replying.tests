@@ -805,6 +805,21 @@ fn text_at(sheets: [Sheet], name: Str, address: Str) -> Text {
   sheet.cells.first_where(cell => cell.covers(row, column))?.text else ""
 }
 
+// The pivot table that the office used to make. Which fields are counts is taken from totals.csv.
+fn check_totals(folder: Str) {
+  (combined, totals) = (table_at("{folder}/combined.csv"), table_at("{folder}/totals.csv"))
+  counted = Set.of(totals.map(row => (row[0], row[2])))
+  answers = combined.filter(row => row[0] == "Oak" and counted.has((row[1], row[3])))
+  expect totals == answers.map(answer => {
+    values = combined.filter(row => row[1..4] == answer[1..4] and row[4] != "")
+    sum = values.sum(row => row[4].to_int() else panic("these schools count in whole numbers"))
+    answer[1..4] + [if values.is_empty() { "" } else { "{sum}" }, "{values.size}"]
+  })
+
+  // Each table's first field is always filled with numbers.
+  expect totals.any(row => row[2] == "On hand") and not totals.any(row => row[2] == "Notes")
+}
+
 test "whatever is replied, values are as cited and the form can be given back" (_seed: u8)
     with scenarios {
   with_district(sheets => {
@@ -839,6 +854,7 @@ test "whatever is replied, values are as cited and the form can be given back" (
           }
       }
 
+      check_totals("round{round}")
       expect combined.filter(row => row[0] == "Elm")
         == table_at("round0/combined.csv").filter(row => row[0] == "Elm")
 

@@ -63,6 +63,12 @@ def main():
     for school in schools:
         write_return(school, items, expected)
 
+    totals = [["table", "item", "field", "total", "schools"]]
+    for item in items:
+        for field in FIELDS:
+            values = [int(value) for school in schools if (value := expected[school, item, field][0])]
+            totals.append(["Count", item, field, str(sum(values)), str(len(values))])
+
     files = [f"{school}.fods" for school in schools]
     subprocess.run([os.environ["PROGRAM"], "blank.fods", *files, "--out", "out"], check=True, stdout=subprocess.DEVNULL)
 
@@ -73,6 +79,8 @@ def main():
             assert found == (value, "", "collected" if value else "blank", f"{row['school']}.fods", "Ours", cell), row
     assert not expected, f"{len(expected)} answers are missing"
     assert len(os.listdir("out/questions")) == SCHOOLS
+    with open("out/totals.csv", encoding="utf-8-sig", newline="") as file:
+        assert list(csv.reader(file)) == totals
 
 
 main()
