@@ -56,6 +56,12 @@ pub fn Combined.new() -> Combined {
   Combined { writer }
 }
 
+// What the column `value` has for an answer. An unconfirmed value is never there.
+pub spec fn value_of(entry: Entry) -> Text? {
+  if entry.reply is some(reply) { return reply.text }
+  if entry.answer.status is :collected { entry.answer.value } else { none }
+}
+
 fn row(form: Form, school: Str, entry: Entry) -> List<Text> {
   claim result.size == 10 and result[0] == school
   claim form.tables.get(entry.table) is some(table)
@@ -64,6 +70,7 @@ fn row(form: Form, school: Str, entry: Entry) -> List<Text> {
     and table.fields.get(entry.field)?.text == result[3]
 
   // The column that's added up has what was replied or collected, and nothing else.
+  claim result[4] == (value_of(entry) else "")
   claim if entry.reply is some(reply) {
     result[4] == reply.text
       and result[5] == ""

@@ -4,7 +4,7 @@ import ./replies { Reply }
 import ./returns { Entry }
 import ./review { Review }
 
-pub type Counts { by_table: List<List<Bool>> }  // And then by field.
+pub type Counts { pub readonly by_table: List<List<Bool>> }  // And then by field.
 
 spec fn has_value(entry: Entry, table: Int, field: Int) -> Bool {
   entry.table == table and entry.field == field and entry.answer.value is not none

@@ -169,10 +169,25 @@ fn gather(form: Form, names: [Text], take reviews: List<Review>) -> Results {
   claim last Combined.into_text returned text
     and result.outputs.last() == Output { name: "combined.csv", text }
 
+  // The totals are of the very entries that are in the combined table.
+  claim before district_totals.collect(blank, counts, by_school) {
+    identical(blank, form)
+      and counts == Counts.of(form, old reviews)
+      and by_school.size == (old reviews).size
+      and every index, reviewed in old reviews {
+        by_school[index] == reviewed.finish(form, Counts.of(form, old reviews)).entries
+      }
+  }
+
+  claim last district_totals.collect returned totals
+    and result.totals == totals
+    and result.outputs[(old reviews).size]
+      == Output { name: "totals.csv", text: district_totals.write(form, totals) }
+
   counts = Counts.of(form, reviews)
   used = reviews.flat_map(each => each.used).sorted_by(reply => reply.typed.row_number)
   var table = Combined.new(), outputs = List<Output>(), open_rows = List<List<Row>>()
-  var summary = form.tables.map(each => describe(each)), all_entries = List<Entry>()
+  var summary = form.tables.map(each => describe(each)), by_school = List<List<Entry>>()
   for index, reviewed in take reviews {
     school = names[index]
     Report { entries, questions, open } = reviewed.finish(form, counts)
@@ -180,10 +195,10 @@ fn gather(form: Form, names: [Text], take reviews: List<Review>) -> Results {
     outputs.push(Output { name: "questions/{school}.txt", text: questions.letter(school) })
     summary.push(tally(form, school, entries, questions))
     open_rows.push(open)
-    all_entries.append(entries)
+    by_school.push(entries)
   }
 
-  totals = district_totals.collect(form, counts, all_entries)
+  totals = district_totals.collect(form, counts, by_school)
   outputs.push(Output { name: "totals.csv", text: district_totals.write(form, totals) })
   outputs.push(Output { name: "replies.csv", text: replies.write(used, names, open_rows) })
   outputs.push(Output { name: "combined.csv", text: table.into_text() })
