@@ -18,6 +18,14 @@ grep -qF 'Lincoln,Supplies,Tissues,On hand,,9,uncertain match,example/returned/L
 grep -qF '"All paper" (A7)' collected/questions/Adams.txt
 grep -qF '"On hand (office)" (C1) or "On hand (annex)" (D1)' collected/questions/Roosevelt.txt
 
+# The totals in README.md.
+grep -qF 'Supplies,Pencils,On hand,42,2' collected/totals.csv
+"$PROGRAM" example/blank.fods example/returned/*.fods --out added --totals | sed -n 5,6p > totals
+diff - totals <<'END'
+Supplies, Pencils, On hand: 42 from 2 schools
+Supplies, Pencils, To order: 21 from 3 schools
+END
+
 # The replies in README.md.
 sed -e '/Kleenex/s/,\r$/,yes/' -e '/Easels/s/,\r$/,no/' -e '/,D2,/s/,\r$/,0/' -e '/,case,/s/,\r$/,yes/' \
   collected/replies.csv > typed.csv
