@@ -92,3 +92,122 @@ Each of these follows a rule or a gap that's written down. Each was tried, and c
   prices under a plain "Art | Price | Shelf", the counts of a list at the side, and 240 "each" for our
   "box" when three of four units are changed under "UOM".
 - **Word order is ignored,** so 40 "Boxes of pencils" are collected as our "Pencil boxes", with no question.
+
+## 2027-01-07, a second review, at 520f459
+
+**Tried,** on the built program: about 70 cases where the review above didn't look. They were blanks with
+extra sheets, units, prompts and spare rows, items that are split over rows, replies followed by a new
+file, and damaged replies files. Then 3,000 returns with `yes` and `no` aimed at arbitrary cells. None of
+those panicked or cited a wrong cell, and giving replies.csv back changed nothing. A blank of 3,000 items,
+one of 30 tables, a 10,000-row catalog and a return of 100 sheets each took 4 s or less. Again, no file
+was saved by a spreadsheet program.
+
+The notation is as above, and the numbers carry on, since bugs 1 to 7 haven't been mended.
+
+### Bugs, worst first
+
+**8. The blank's own example is collected as a school's count.**
+- Input: the blank has a sheet "Example" with `Item | On hand / Pencils | 99`, and then "Supplies", with
+  Pencils, Pens, Glue and Tape. Three schools leave "Example" alone. Oak fills in all four, with 7
+  pencils. Elm does too, but writes "No. 2 pencils". Ash deletes the row for Pencils.
+- Right: Oak has no questions (rule 8), Elm's 7 is an uncertain match, and Ash is asked for Pencils. The
+  99 is ours, and "a sheet with nothing to fill in is passed over" (NOTES.md).
+- Got: 99 is collected for Elm and for Ash, which has "4 of 4 collected, 0 questions". Oak's 7 is tied
+  with the example. If the blank has a filled sheet "Last year", or a guide headed `Item | Minimum on hand`,
+  a faultless return gets "0 of 4 collected".
+
+**9. A changed unit is collected if our column of units has no heading, and is right of the names.**
+- Input: the blank is `Item | On hand / Pencils | | boxes / Pens | | boxes / Glue | | each`. A school
+  writes `Pencils | 240 | each`.
+- Right: 240 is unconfirmed and the change is asked about, as it is when C1 says "Unit". That goes for
+  anything "that the district printed beside an item" ("Labels" in NOTES.md).
+- Got: "3 of 3 collected, 0 questions", and 240 goes into the total of boxes. A unit that's nowhere in
+  the blank is collected too, and the column is asked about as an addition.
+
+**10. A typed subtotal is counted as an item if the rows on its other side happen to add up to it too.**
+- Input: `Item | On hand / Pencils | 5 / Pens | 7 / Paper | 12 / Copy paper | 4 / Art paper | 8`.
+- Right: Paper is withheld and asked about, as it is with 6 pens. It equals the sum of the two below,
+  and is named after both (rule 2, and "Subtotals" in NOTES.md).
+- Got: "5 of 5 collected, 0 questions", so totals.csv has the same paper twice. Unlike bug 2, this needs
+  no zero and no text.
+
+**11. An item that's split over two rows, with its name typed once, is collected as its first part.**
+- Input: the school turns `Item | On hand` into
+  `Item | Room | On hand / Pencils | Art | 7 / | Gym | 50 / Pens | Art | 10 / Glue | Art | 13 / Tape | Art | 16`.
+- Right: a tie for Pencils (rule 4), as when its name is merged over both rows, or when "On hand" is split
+  into "New" and "Used" without merging.
+- Got: "4 of 4 collected", and the total has 7 of the school's 57 pencils. The letter asks about the
+  second row as an addition with "no label", and doesn't name Pencils. The same happens in a transposed
+  return, with "Pencils" over "New" and "Used".
+
+**12. A changed unit is collected if the blank has its supplies across the top.**
+- Input: the blank is `Item | Pencils | Pens | Glue / Unit | box | pack | each / On hand / To order`. A
+  school changes B2 to "each", and has 240 pencils on hand.
+- Right: the counts of pencils are unconfirmed until the school replies, as with supplies down the side.
+- Got: the letter asks "Do the counts beside them still go by ours?", but all 6 are collected, and 240 is
+  already in the total.
+
+**13. A row of units under the blank's headings is taken for the headings.**
+- Input: the blank is `Item | On hand | To order / | boxes | cases / Pencils / Pens / Glue`.
+- Right: the fields are On hand and To order, or the blank is refused. README.md says that a key is only
+  mistaken for headings that say "Item" if it has more cells than they do, and this has fewer.
+- Got: the fields in every table are "boxes" and "cases", and our headings are never looked at. So a school
+  that changes "On hand" to "Broken" has those collected, with no question. With "boxes" under both, the
+  blank is refused for having a label twice.
+
+**14. One of our items, typed beside a prompt, loses the whole return.**
+- Input: `Most needed: | Pens / / No. | Item | On hand / 1 | Pencils | 7 / 2 | Pens | 10 / 3 | Glue | 13`,
+  where the blank has the prompt. A column of categories in place of "No." does the same.
+- Right: three counts and no questions, as with "Easels" there. What's beside a prompt "raises no question
+  and changes no answer" (NOTES.md, and rule 8).
+- Got: "0 of 3 collected", and the school is told that we couldn't line up its sheet. With the prompt below
+  the table, Pens is a tie.
+
+**15. A link to another file turns every answer into a tie.**
+- Input: a school fills in the table, and adds a column "Last year" that refers to last year's file. The
+  linked cells are cached in the file as a table named `'file:///2026/Oak.fods'#Supplies`, with a
+  `table:table-source`. Here it held `Item | On hand` and our four items. This XML was written by hand,
+  from memory of how LibreOffice saves a link, so confirm it with a real file.
+- Right: four counts, and a question about the new column. The cache isn't one of the school's sheets.
+- Got: "0 of 4 collected". The school is asked to choose between its cell and one in the cache.
+
+**16. Three more blanks get every school a question, however well it's filled in** (rule 8).
+- A cost formula that's filled down into spare rows:
+  `Item | Price | To order | Cost / Pencils | 2 | | =B2*C2 / … / | | | =B5*C5`. The school is told that
+  "no label: 0 in D5" isn't on our sheet. It's ours, so there should be no question.
+- Bug 9's blank, with "On hand" merged over the count and its unit. A faultless return gets "0 of 3
+  collected", and is asked to choose between its counts and our units.
+- A bold section "Pencils" over the items Pencils, Colored pencils and Erasers. The count of Pencils is
+  tied with our own title, and isn't collected.
+
+**17. "Sharpie" isn't matched to "Sharpies".**
+- Input: a school writes "Sharpie" for our "Sharpies", and moves the row.
+- Right: it's collected, since labels that differ only in plurals are a sure match (NOTES.md).
+- Got: "not found", and an addition. In its old place it's an uncertain match, as "Craft knife" is for
+  "Craft knives" anywhere.
+
+### For the owner to decide
+
+Each of these follows a written rule, or falls between them. Each was tried, and could hurt.
+
+- **A replied 0 can hide new counts.** Pens was blank, or not found, and was replied as 0. The school's new
+  file has "Red pens" 40 and "Blue pens" 50. The value stays 0, with no question and "0 out of date".
+- **A replied count outlives its unit.** Pencils had 5 "case", which was replied as 60. The new file says
+  5 "box", and still gives 60.
+- **A number that's typed over one of the blank's formulas goes nowhere.** To order is `=B2-C2`, and a
+  school types 500 in its place. That's in no table, and not in the letter.
+- **Supplies that are listed under "Other items:" aren't asked about,** if each is in one cell, as
+  "2 easels" is. They're at the letter's foot, below "There are none. Thank you!"
+- **A school's warnings are never shown.** "All counts are in cases of 12" and `Easels | 4` above the
+  headings, and the comment "not counted yet" on a count, appear nowhere. Numbers that are displayed as
+  "3 cases" and "$12.00" are collected as 3 and 12, with no question.
+- **The wrong column can be taken for the names.** With
+  `Category | Supply | On hand / Writing | Pencils / | Pens / Art | Glue / Office | Tape`, the pencils are
+  totalled as "Writing", and Pens isn't an item. Batteries AA, AAA, C and 9V, even under "Item", are named
+  after their units, or refused if two share one.
+- **A sheet of choices for drop-down lists becomes a table** if one list is shorter. With
+  `Units | Conditions / box | new / each | used / ream / case / pack`, schools are asked for `all of "used"`.
+- **Renumbering holds back counts.** If the blank's rows are numbered by hand, and a school inserts one and
+  renumbers the rest, every count below is unconfirmed, and needs a reply of its own.
+- **A `yes` can be "used" and do nothing.** A school moved Glitter from "Art" to "Supplies". Confirming that
+  cell as Art's Glitter gives "1 used", but it's still not found, and both questions stay.
