@@ -515,3 +515,72 @@ test "a school that signs isn't questioned, unless it names other items" with sc
     ]
   })
 }
+
+// Takes files as `samples.book` does. Returns the summary's lines, and then the totals'.
+fn summary_of(blank: Str, returned: [(Text, Text)], options: Str = "") -> List<Text> {
+  write_file("blank.fods", samples.document(samples.book(blank)))
+  for (school, book) in returned {
+    write_file("{school}.fods", samples.document(samples.book(book)))
+  }
+
+  files = returned.map(((school, _)) => "{school}.fods").join(" ")
+  result = run_command("blank.fods {files} --out out --totals{options}")
+  expect result.exit_code == 0
+  result.stdout.lines().map(line => "{line}")
+}
+
+const supplies_blank = "Supplies: Item | On hand / Pencils / Pens / Glue / Tape"
+const four_counts = "Supplies: Item | On hand / Pencils | 7 / Pens | 10 / Glue | 13 / Tape | 16"
+
+test "our example is never a school's count, or a rival for it" with scenarios {
+  example = "Example: Item | On hand / Pencils | 99"
+  scenarios.run(main, autostart: false, () => {
+    expect summary_of("{example}\n{supplies_blank}", [
+      ("Ash", "{example}\n{four_counts.replace("Pencils | 7 / ", "")}"),
+      ("Elm", "{example}\n{four_counts.replace("Pencils | 7", "No. 2 pencils | 8")}"),
+      ("Oak", "{example}\n{four_counts}"),
+    ])
+      == [
+        `The blank's sheet "Supplies" asks about 4 items: On hand`,
+        "Ash: 3 of 4 collected, 1 question",
+        "Elm: 3 of 4 collected, 1 question",
+        "Oak: 4 of 4 collected, 0 questions",
+        "Supplies, Pencils, On hand: 7 from 1 school",
+        "Supplies, Pens, On hand: 30 from 3 schools",
+        "Supplies, Glue, On hand: 39 from 3 schools",
+        "Supplies, Tape, On hand: 48 from 3 schools",
+      ]
+
+    expect letter_to("Ash") == [`missing: "Pencils"`]
+  })
+}
+
+// A sheet that repeats these counts from "Supplies", by formulas.
+fn summary_sheet(counts: [Int]) -> Text {
+  names: List<Text> = ["Pencils", "Pens", "Glue", "Tape"]
+  rows = List.filled_by(4, at => " / {names[at]} | {counts[at]} =[$Supplies.B{at + 2}]")
+  "Summary: Item | On hand{rows.join("")}"
+}
+
+test "a copy of our own sheet is asked about only if the school changed it" with scenarios {
+  last_year = "Last year: Item | On hand / Pencils | 50 / Pens | 61 / Glue | 75 / Tape | 99"
+  summary = summary_sheet([7, 10, 13, 16])
+  scenarios.run(main, autostart: false, () => {
+    expect summary_of("{supplies_blank}\n{last_year}\n{summary_sheet([0, 0, 0, 0])}", [
+      ("Fir", "{four_counts}\n{last_year}\n{summary}"),
+      ("Ivy", "{last_year.replace("Last year", "2026")}\n{four_counts}"),
+      ("Yew", "{four_counts}\n{last_year.replace("50", "55")}\n{summary}"),
+    ])[1..]
+      == [
+        "Fir: 4 of 4 collected, 0 questions",
+        "Ivy: 4 of 4 collected, 0 questions",
+        "Yew: 4 of 4 collected, 1 question",
+        "Supplies, Pencils, On hand: 21 from 3 schools",
+        "Supplies, Pens, On hand: 30 from 3 schools",
+        "Supplies, Glue, On hand: 39 from 3 schools",
+        "Supplies, Tape, On hand: 48 from 3 schools",
+      ]
+
+    expect letter_to("Yew") == [`unread_sheet: "Last year"`]
+  })
+}

@@ -30,6 +30,14 @@ pub fn sheet(name: Str, picture: Str) -> Sheet {
   Sheet { name, cells }
 }
 
+// Each line is a sheet, as in "Count: Item | On hand / Pens | 4".
+pub fn book(written: Str) -> List<Sheet> {
+  written.lines().map(line => {
+    (name, rows) = line.cut(':')
+    sheet(name, (rows else "").replace(" /", "\n"))
+  })
+}
+
 // Writes rows of equal length as `sheet` reads them, or turned on their side.
 pub fn picture(rows: [List<Text>], is_transposed: Bool = false) -> Text {
   if not is_transposed { return rows.map(row => row.join("|")).join("\n") }
