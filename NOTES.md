@@ -1,10 +1,7 @@
 # Notes
 
 ## Open questions about the spec
-- **What's the total when no school has a value?** A sum of nothing is 0, but blank never becomes zero
-  (rule 3). Here the row stays, with an empty `total` and 0 schools. It's printed as "no total from 0 schools".
-- **Should replies be able to make a field a count?** They have no say in that, so a field that every
-  school left blank has no totals, even once it has been replied to in numbers.
+None.
 
 ## Rules that must always hold
 1. Every value, replied or not, names the file, sheet and cell it came from, and is what that cell holds.
@@ -28,6 +25,7 @@
 13. Giving back a replies.csv untouched, with the same files, changes no value or question.
 14. The totals agree with the same run's combined.csv, and never include an unconfirmed value.
 15. Adding up changes no value, question or exit code.
+16. No value comes from a school's copy of a sheet that we printed with nothing to fill in.
 
 ## Other rules
 
@@ -70,6 +68,16 @@
   surely ours. So "Unit price" doesn't hide a "UOM", which is compared and asked about as an addition.
 - A column of categories with no heading is called by its letter in the blank, as in "column A". In
   a school's copy, it's the column without a heading, left of the names, that has any of its words.
+
+### Sheets with nothing to fill in
+- A copy has our sheet's name if the two are a sure match, as labels are. A name that's also surely a
+  table's has to be exact.
+- A copy is changed if any cell is added, cleared, moved or retyped, or a formula is rewritten. These
+  aren't changes: formatting, a prompt's response, a formula's new result, and its references, which
+  follow the cells that a school moves.
+- A sheet with a table's name that happens to equal one of ours is the school's own (rule 8), so long as
+  its copy of ours is in the file too. Otherwise it's taken for that copy, renamed.
+- No `yes` lets a copy be read.
 
 ### Tables
 - A sheet is known by its items. Between tables with much the same items its name decides, unless it
@@ -168,6 +176,9 @@
 - No reply ends the question about a sheet that couldn't be lined up, unless a `yes` lets it be read.
 
 ### The district's totals
+- A total that no school has a value for is printed as "no total from 0 schools".
+- Replies have no say in which fields are counts. So a field that every school left blank has no totals,
+  even once it has been replied to in numbers.
 - A negative number is added like any other, and so is one that's stored with an exponent, as 1E+020 is.
   A total is in plain digits, with a 0 before a leading point, and is never "-0".
 - A value whose exponent is beyond 9999, either way, could take gigabytes to write out. No spreadsheet

@@ -2,6 +2,7 @@
 import ./areas { Area }
 import ./fods { Cell, Position, Sheet }
 import ./grid { Grid, Spot }
+import ./handouts { Handout }
 import ./labels { Label }
 import ./lines { Line }
 import ./totals
@@ -11,6 +12,7 @@ pub data Form {
   texts: Set<Text>,  // Everything that's printed on the blank, including its titles and notes.
   typed: Set<(Position, Text)>,  // Those that aren't a formula's result, each with its column.
   prompts: List<Text>,  // Its labels that end in a colon, and are outside its tables.
+  handouts: List<Handout> = [],  // Its sheets that aren't empty, but have nothing to fill in.
 }
 
 // The prompt that a cell has. A school may type its response after it, in the same cell.
@@ -125,7 +127,7 @@ pub fn Form.of(sheets: [Sheet]) -> Form {
   }
 
   cells = sheets.flat_map(sheet => sheet.cells)
-  Form {
+  var form = Form {
     tables,
     texts: Set.of(cells.map(cell => cell.text)),
     typed: Set.of(
@@ -133,6 +135,13 @@ pub fn Form.of(sheets: [Sheet]) -> Form {
     ),
     prompts: prompts.keys(),
   }
+
+  form.handouts = sheets
+    .filter(
+      sheet => not sheet.cells.is_empty() and form.tables.all(each => each.sheet != sheet.name)
+    )
+    .map(sheet => Handout.of(form, sheet))
+  form
 }
 
 fn repeated(all: [Label]) -> Text? {

@@ -1,5 +1,6 @@
 // Finds which cells a formula draws on. Nothing is recalculated: the file holds each result.
 import ./areas { Area }
+import ./fods { Cell }
 
 pub data Inputs {
   areas: List<Area> = [],  // On the formula's own sheet.
@@ -28,6 +29,23 @@ pub fn inputs(formula: Str, sheet: Str) -> Inputs {
   is_indirect = ["INDIRECT(", "OFFSET("].any(call => formula.upper_ascii().contains(call))
   if mentions_name(rest) or is_indirect { found.has_others = true }
   found
+}
+
+// What someone put in a cell: its text, or else its formula. That's given without its references,
+// which a spreadsheet program rewrites when their cells move or their sheet is renamed.
+pub fn as_entered(cell: Cell) -> Text {
+  if cell.formula.is_empty() { cell.text } else { "={outline(cell.formula)}" }
+}
+
+// "of:=SUM([.B2:.B5])+1" is "SUM([])+1".
+fn outline(formula: Str) -> Text {
+  var found = "", rest = formula.cut('=').1 else formula
+  while rest.find('[') is some(start) {
+    found.add("{rest[..start]}[]")
+    rest = rest[start..].cut(']').1 else ""
+  }
+
+  found + rest
 }
 
 // Whether there's a word, outside quotes, that isn't the name of a function.

@@ -80,3 +80,49 @@ test "a sheet that we printed changes no answer, and is asked about just when it
   expect report.entries == without.entries
   expect unread(report) == if change is :keeps | :renames { [] } else { ["\"{name}\""] }
 }
+
+const four_sheets = """
+  Supplies: Item | On hand / Pencils / Pens
+  Last year: Item | On hand / Pencils | 50 / Pens | 61
+  Cover: Count everything. / Signed: | ____ / Other items:
+  Spare:
+  """
+
+const last_year = "Item | On hand / Pencils | 50 / Pens | 61"
+const counted = "Item | On hand / Pencils | 7 / Pens | 10"
+
+// Returns the values that are collected, and then the sheets that are asked about.
+fn outcome(returned: Str) -> Text {
+  report = report_on(book(four_sheets), book(returned))
+  (report.entries.filter_map(entry => entry.answer.value) + unread(report)).join(" ")
+}
+
+test "a copy that's renamed and changed, or a sheet that we left empty, is read like any other" {
+  expect outcome("{each("2027", "Spare")}: {counted}") == "7 10"
+  expect outcome("Last year: {counted}") == `"Last year"`
+}
+
+test "a school may have the same counts as we printed, but not by renaming our sheet" {
+  expect outcome("Supplies: {last_year}\n{each("Last year", "Old")}: {last_year}") == "50 61"
+  expect outcome("Supplies: {last_year}") == ""
+}
+
+test "a table isn't taken for a sheet of ours whose name is much like its own" {
+  form = Form.of(book("Supplies: Item | On hand / Pencils / Pens\nSupply: {last_year}"))
+  expect standings(form, book("SUPPLIES: {counted}\nSupply: {counted}")) == [:own, :changed_copy]
+}
+
+test "a formula is changed if it's rewritten or typed over" {
+  form = Form.of(book("Supplies: Item | On hand / Pens\nCosts: Pens | 0 =[$Supplies.B2]*2"))
+  expect standings(form, book("Costs: Pens | 8 =[$'Our count'.C5]*2")) == [:unchanged_copy]
+  expect standings(form, book("Costs: Pens | {each("0", "0 =[$Supplies.B2]*3")}"))
+    == [:changed_copy]
+}
+
+test "answering a prompt isn't a change, unless it invites more supplies" {
+  signed = each("Signed: | Ann Lee", "Signed: Ann Lee", "Signed: | ____ | Ann")
+  cover = "Supplies: {counted}\nCover: Count everything. / {signed} / Other items:"
+  expect outcome(cover) == "7 10"
+  expect report_on(book(four_sheets), book(cover)).questions.passed_over.size == 1
+  expect outcome("{cover} {each("| Pens", "glitter")}") == `7 10 "Cover"`
+}

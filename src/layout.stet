@@ -4,6 +4,7 @@ import ./areas { Area }
 import ./fods { Sheet }
 import ./form { Form, Table }
 import ./grid { Grid, Spot }
+import ./handouts
 import ./labels { Label, Likeness }
 import ./lines
 import ./prompts { Response }
@@ -46,10 +47,16 @@ pub fn Layout.set_aside(self) -> Set<(Int, Int)> {
 // Returns a layout for each sheet, or none for one that can't be taken for one of the tables.
 pub fn locate(form: Form, sheets: [Sheet], ruled: [Ruling] = []) -> List<Layout?> {
   claim every each in result {
-    if each is some(layout) { sheets.has(layout.grid.original) }
+    if each is some(layout) {
+      sheets.has(layout.grid.original)
+        and every handout in form.handouts { handout.name != layout.grid.original.name }
+    }
   }
 
-  found = sheets.map(sheet => {
+  standings = handouts.standings(form, sheets)
+  found = List.filled_by(sheets.size, index => {
+    if standings[index] is not :own { return none }
+    sheet = sheets[index]
     locate_as_ruled(form, sheet, ruled.filter(ruling => ruling.sheet == sheet.name))
   })
 

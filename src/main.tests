@@ -529,6 +529,7 @@ fn summary_of(blank: Str, returned: [(Text, Text)], options: Str = "") -> List<T
   result.stdout.lines().map(line => "{line}")
 }
 
+const reply_headings = "school,table,item,field,sheet,cell,found,reply"
 const supplies_blank = "Supplies: Item | On hand / Pencils / Pens / Glue / Tape"
 const four_counts = "Supplies: Item | On hand / Pencils | 7 / Pens | 10 / Glue | 13 / Tape | 16"
 
@@ -582,5 +583,15 @@ test "a copy of our own sheet is asked about only if the school changed it" with
       ]
 
     expect letter_to("Yew") == [`unread_sheet: "Last year"`]
+  })
+}
+
+test "not even a yes lets our example be read" with scenarios {
+  example = "Example: Item | On hand / Pencils | 99"
+  scenarios.run(main, autostart: false, () => {
+    write_file("typed.csv", "{reply_headings}\nAsh,Supplies,Pencils,,Example,A2,Pencils,yes\n")
+    returned = "{example}\n{four_counts.replace("Pencils | 7 / ", "")}"
+    expect summary_of("{example}\n{supplies_blank}", [("Ash", returned)], " --replies typed.csv")[1]
+      == "Ash: 3 of 4 collected, 1 question"
   })
 }

@@ -24,7 +24,10 @@ spec fn Outcome.is_sound(self) -> Bool {
     and (every index, table_copy in @returned.copies {
       @returned.settled.get(index) is some(settled)
         and asking.about_labels(@report.questions, table_copy, settled)
-        and every block in table_copy.blocks { @sheets.has(block.grid.original) }
+        and every block in table_copy.blocks {
+          @sheets.has(block.grid.original)
+            and every handout in @form.handouts { handout.name != block.grid.original.name }
+        }
     })
     and every entry in @report.entries {
       asking.about_cell(@report.questions, @form.tables[entry.table], entry)
@@ -101,6 +104,12 @@ pub proof fn citations_are_true(outcome: Outcome, entry: Entry) {
   claim if entry.answer.source is not none {
     any sheet in outcome.sheets { entry.answer.is_true_to(outcome.file, sheet) }
   }
+}
+
+// Rule 16, for a copy that has kept its name.
+pub proof fn nothing_comes_from_a_handout(outcome: Outcome, entry: Entry) {
+  require outcome.is_sound(), outcome.report.entries.has(entry)
+  claim every handout in outcome.form.handouts { entry.answer.source?.sheet != handout.name }
 }
 
 // The entry's item was matched to this row, and its field to this column of the row's block.

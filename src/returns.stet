@@ -4,6 +4,7 @@ import ./copies { TableCopy }
 import ./fods { Sheet }
 import ./form { Form }
 import ./grid { Grid }
+import ./handouts
 import ./layout
 import ./prompts { Response }
 import ./replies { Refusal, Reply, Typed }
@@ -116,7 +117,10 @@ pub fn Return.of(form: Form, file: Str, sheets: [Sheet], replied: [Reply] = []) 
   claim result.settles_fairly(result.entries)
   claim every entry in result.entries { entry.heeds(replied) }
   claim every table_copy in result.copies {
-    every block in table_copy.blocks { sheets.has(block.grid.original) }
+    every block in table_copy.blocks {
+      sheets.has(block.grid.original)
+        and every handout in form.handouts { handout.name != block.grid.original.name }
+    }
   }
 
   current = rulings.current(replied, sheets)
@@ -128,6 +132,7 @@ pub fn Return.of(form: Form, file: Str, sheets: [Sheet], replied: [Reply] = []) 
 
   var unread_sheets = List<Text>(), responses = List<Response>()
   var additions = List<Addition>()
+  standings = handouts.standings(form, sheets)
   for index, sheet in sheets {
     if layouts[index] is some(found) {
       responses.extend(found.responses)
@@ -140,7 +145,13 @@ pub fn Return.of(form: Form, file: Str, sheets: [Sheet], replied: [Reply] = []) 
       }))
     } else {
       own = prompts.responses(form, Grid.of(sheet), _ => false)
-      if is_written_on(form, sheet, prompts.places(own)) { unread_sheets.push(sheet.name) }
+      is_in_question = match standings[index] {
+        :own => is_written_on(form, sheet, prompts.places(own))
+        :unchanged_copy => false
+        :changed_copy => true
+      }
+
+      if is_in_question { unread_sheets.push(sheet.name) }
       responses.append(own)
     }
   }
