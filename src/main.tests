@@ -595,3 +595,57 @@ test "not even a yes lets our example be read" with scenarios {
       == "Ash: 3 of 4 collected, 1 question"
   })
 }
+
+// Each row begins with a formula that numbers it.
+fn numbered(formula: fn(Int) -> Text, counts: [Text]) -> Text {
+  names: List<Text> = ["Pencils", "Pens", "Glue", "Tape"]
+  rows = List.filled_by(4, at => " / {at + 1} ={formula(at + 2)} | {names[at]} | {counts[at]}")
+  "Supplies: No. | Item | On hand{rows.join("")} / | All supplies | {counts[4]} =SUM([.C2:.C5])"
+}
+
+test "items that are numbered by a formula are all collected" with scenarios {
+  is_max = each(false, true)
+  files = [["", "", "", "", "0"], ["7", "10", "13", "16", "46"]][..].map(counts => {
+    numbered(
+      row => if is_max { "MAX([.A$1:.A{row - 1}])+1" } else { "ROWS([.A$2:.A{row}])" },
+      counts[..].map(count => "{count}"),
+    )
+  })
+
+  scenarios.run(main, autostart: false, () => {
+    expect summary_of(files[0], [("Oak", files[1])]) == [
+      `The blank's sheet "Supplies" asks about 4 items: On hand`,
+      "Oak: 4 of 4 collected, 0 questions",
+      "Supplies, Pencils, On hand: 7 from 1 school",
+      "Supplies, Pens, On hand: 10 from 1 school",
+      "Supplies, Glue, On hand: 13 from 1 school",
+      "Supplies, Tape, On hand: 16 from 1 school",
+    ]
+  })
+}
+
+test "a budget beside the table costs no item, and raises no question" with scenarios {
+  blank = """
+    Item    | On hand | To order | Notes
+    Pencils
+    Pens    |         |          |       | | Budget | 500
+    Glue    |         |          |       | | Spent  | 100
+    Tape    |         |          |       | | Left   | 400 =[.G3]-[.G4]
+    Rulers
+    """
+  returned = """
+    Item    | On hand | To order | Notes
+    Pencils | 7       | 1
+    Pens    | 10      | 2        |       | | Budget | 500
+    Glue    | 13      | 5        |       | | Spent  | 100
+    Tape    | 16      | 10       |       | | Left   | 400 =[.G3]-[.G4]
+    Rulers  | 19      | 17
+    """
+  scenarios.run(main, autostart: false, () => {
+    expect collect(blank, [("Oak", returned)]) == """
+      The blank's sheet "Count" asks about 5 items: On hand, To order, Notes
+      Oak: 10 of 10 collected, 0 questions
+
+      """
+  })
+}
