@@ -1,4 +1,5 @@
 // Lets a test write a sheet as lines of text, with "|" between the cells.
+import ./areas
 import ./counts { Counts }
 import ./fods { Cell, Kind, Sheet }
 import ./form { Form }
@@ -46,6 +47,33 @@ pub fn picture(rows: [List<Text>], is_transposed: Bool = false) -> Text {
     "^" => "<"
     else => row[column]
   })))
+}
+
+// The sheet on its side, with its formulas' references turned too.
+pub fn turned(upright: Sheet) -> Sheet {
+  cells = upright.cells.map(cell => Cell {
+    ..cell,
+    row: cell.column,
+    column: cell.row,
+    height: cell.width,
+    width: cell.height,
+    formula: turned_formula(cell.formula),
+  })
+
+  Sheet { name: upright.name, cells }
+}
+
+fn turned_formula(formula: Str) -> Text {
+  (before, some(rest)) = formula.cut('[') else return formula
+  (reference, after) = rest.cut(']')
+  corners = reference.split(':').map(corner => {
+    (row, column) = areas.parse_address(corner.trim_prefix(".")) else panic("it's on this sheet")
+    across = if corner.starts_with(".$") { "$" } else { "" }
+    down = if corner.trim_prefix(".$").contains("$") { "$" } else { "" }
+    ".{down}{areas.column_letters(row)}{across}{column + 1}"
+  })
+
+  "{before.replace("ROW", "COLUMN")}[{corners.join(":")}]{turned_formula(after else "")}"
 }
 
 fn parse_cell(row: Int, column: Int, written: Str) -> Cell {
