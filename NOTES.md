@@ -96,7 +96,7 @@ None.
   school's file, as in "On hand" (column B). Any other rival is named by its label's cell.
 - If a missing item or field is in several of the blank's tables, the question names the table.
 - What the district printed outside its fields, such as a note or an unheaded column of item numbers,
-  isn't an addition. A number counts as the district's only in the column where the blank has it.
+  isn't an addition. A number or a formula counts as the district's only in the column where the blank has it.
 - Lists that stand side by side aren't read, unless they agree row for row, and the school is asked
   about that sheet. A second list is known by having our items, or the same heading as the first.
 - Comments on cells are ignored, and so is whatever is above a table's first headings, apart from what's
@@ -120,6 +120,10 @@ None.
 - A row or column is a subtotal if its label has "total", "subtotal" or "sum", or its formula adds up
   others. It's listed at the foot of the school's questions. If it only equals the sum of its
   neighbors, it's left out and asked about.
+- A formula makes no row a total, in the blank or a return, if it numbers the rows or is outside the table.
+  It numbers them if it adds up no cells, and uses ROW or ROWS, adds a whole number, or counts a range
+  such as A$1:A4. In the blank, a column with no heading is outside. In a return, the table has the names,
+  our fields, whatever is between them, and any headed columns that adjoin them.
 - One with an item's exact name is withheld if its formula takes in other items, or if its required
   answers equal their sum and it's either bold or named after them all, as "Paper" is under two kinds
   of paper. Otherwise it can't be told from the item, and is collected. One formula that adds up its

@@ -81,9 +81,11 @@ pub fn TableCopy.new(table: Table, layouts: [Layout], printed: Set<Text>) -> Tab
           and any other in layouts { other.grid.original == each.grid.original }
       }
 
-      rows.append(rows_of(table, layout, body))
+      columns = columns_of(table, layout, transposed, body)
+      fields = alignment.align(table.fields, columns, printed, [])
+      rows.append(rows_of(table, layout, body, extent(body, layout.label_column, columns, fields)))
       block_indexes.grow_to(rows.size, parts.size)
-      parts.push(Part { grid, columns: columns_of(table, layout, transposed, body), accepted })
+      parts.push(Part { grid, columns, accepted })
     }
   }
 
@@ -137,14 +139,35 @@ fn Block.of(table: Table, found: Part, placed: [Placed], printed: Set<Text>) -> 
   }
 }
 
-fn rows_of(table: Table, layout: Layout, body: Area) -> List<Line> {
+// The table has the names, our fields, and any headed columns that adjoin them.
+fn extent(body: Area, label_column: Int, columns: [Line], fields: Alignment) -> Area {
+  var left = label_column, right = label_column
+  for index in fields.matches.flat_map(found => found.lines()) {
+    left = min(left, columns[index].row)
+    right = max(right, columns[index].row)
+  }
+
+  // These are from the transposed grid.
+  headings = columns.filter_map(column => column.heading?.area)
+  for heading in headings {
+    if heading.top <= right + 1 { right = max(right, heading.bottom) }
+  }
+
+  for heading in reverse headings {
+    if heading.bottom >= left - 1 { left = min(left, heading.top) }
+  }
+
+  Area { ..body, left, right }
+}
+
+fn rows_of(table: Table, layout: Layout, body: Area, inside: Area) -> List<Line> {
   claim every row in result {
     row.lies_in(layout.grid.original, layout.grid.is_transposed) and row.goes_by_heading()
   }
 
   grid = layout.grid
   label_column = layout.label_column
-  var rows = lines.within(grid, body, label_column, layout.set_aside())
+  var rows = lines.within(grid, body, label_column, layout.set_aside(), inside)
   axis = Axis {
     wanted: table.items,
     is_items: true,
@@ -463,7 +486,8 @@ pub fn TableCopy.is_subtotal(self, row: Size) -> Bool {
 // One formula gives the whole row away, even if the school added up its other columns by hand.
 fn TableCopy.is_formula_subtotal(self, row: Size) -> Bool {
   @rows[row].spots.any(spot => {
-    totals.sums_its_column(spot) and spot.inputs.areas.any(area => @takes_in_other_items(row, area))
+    totals.is_sum_in(@rows[row], spot)
+      and spot.inputs.areas.any(area => @takes_in_other_items(row, area))
   })
 }
 

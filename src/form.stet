@@ -1,6 +1,7 @@
 // What the blank asks for: a table of items and fields on each sheet that has one.
 import ./areas { Area }
 import ./fods { Cell, Position, Sheet }
+import ./formulas
 import ./grid { Grid, Spot }
 import ./handouts { Handout }
 import ./labels { Label }
@@ -11,6 +12,7 @@ pub data Form {
   tables: List<Table>,
   texts: Set<Text>,  // Everything that's printed on the blank, including its titles and notes.
   typed: Set<(Position, Text)>,  // Those that aren't a formula's result, each with its column.
+  formulas: Set<(Position, Text)>,  // Those on its tables' sheets, as entered.
   prompts: List<Text>,  // Its labels that end in a colon, and are outside its tables.
   handouts: List<Handout> = [],  // Its sheets that aren't empty, but have nothing to fill in.
 }
@@ -25,6 +27,10 @@ pub fn Form.prompt_in(self, cell: Cell) -> read Text? {
 // Words are the district's wherever they've moved to. A number is too easily the school's own.
 pub fn Form.prints(self, cell: Cell) -> Bool {
   if cell.kind is :words { @texts.has(cell.text) } else { @typed.has((cell.column, cell.text)) }
+}
+
+pub fn Form.calculates(self, cell: Cell) -> Bool {
+  @formulas.has((cell.column, formulas.as_entered(cell)))
 }
 
 pub data Table {
@@ -106,12 +112,13 @@ fn is_optional(heading: Label) -> Bool {
 }
 
 pub fn Form.of(sheets: [Sheet]) -> Form {
-  var tables = List<Table>(), prompts = Set<Text>()
+  var tables = List<Table>(), prompts = Set<Text>(), calculated = List<Cell>()
   for sheet in sheets {
     var outside = sheet.cells.map(cell => cell.text)
     if find_table(Grid.of(sheet)) is some(found) {
       tables.push(found.table)
       outside = found.outside
+      calculated.append(sheet.cells.filter(cell => not cell.formula.is_empty()))
     }
 
     prompts.extend(
@@ -133,6 +140,7 @@ pub fn Form.of(sheets: [Sheet]) -> Form {
     typed: Set.of(
       cells.filter(cell => cell.formula.is_empty()).map(cell => (cell.column, cell.text))
     ),
+    formulas: Set.of(calculated.map(cell => (cell.column, formulas.as_entered(cell)))),
     prompts: prompts.keys(),
   }
 
@@ -161,7 +169,10 @@ fn find_table(grid: Grid) -> Found? {
   heading_row = heading_rows[0]
   label_column = try find_label_column(columns, heading_row)
   body = lines.within(grid, Area.below(heading_row), label_column)
-  items = item_lines(grid, body.filter(line => not heading_rows.has(line.row)))
+  items = item_lines(grid, body.filter(line => not heading_rows.has(line.row)), column => {
+    column == label_column or grid.rows[heading_row].any(spot => spot.area.has_column(column))
+  })
+
   var fields = List<Label>(), unheaded = List<Size>(), by_field = List<List<Slot>>()
   var field_columns = List<Int>()
   for column, spots in columns.rows {
@@ -412,7 +423,7 @@ fn find_label_column(columns: Grid, heading_row: Int) -> Int? {
 fn is_prompt(text: Str) -> Bool { text.ends_with(":") }
 
 // Leaves out the blank's own totals, its section titles, and notes that stand apart from the table.
-fn item_lines(grid: Grid, all: [Line]) -> List<Line> {
+fn item_lines(grid: Grid, all: [Line], is_in_table: fn(Int) -> Bool) -> List<Line> {
   is_bold_rare = 2 * all.count(line => line.is_bold()) <= all.size
   is_merging_rare = 2 * all.count(line => is_merged_across(line)) <= all.size
   has_adjacent_rows = all.any(line => not stands_alone(grid, line.row))
@@ -421,7 +432,9 @@ fn item_lines(grid: Grid, all: [Line]) -> List<Line> {
     is_title = (is_bold_rare and line.is_bold()) or (is_merging_rare and is_merged_across(line))
     is_note = is_prompt(heading.cell.text) or (has_adjacent_rows and stands_alone(grid, line.row))
     is_total = totals.is_only_total(line.label)
-      or grid.rows[line.row].any(spot => totals.sums_its_column(spot))
+      or grid.rows[line.row].any(
+        spot => totals.sums_its_column(spot) and is_in_table(spot.column())
+      )
     heading.row() == line.row and not is_title and not is_note and not is_total
   })
 }

@@ -37,6 +37,34 @@ pub fn as_entered(cell: Cell) -> Text {
   if cell.formula.is_empty() { cell.text } else { "={outline(cell.formula)}" }
 }
 
+const adding: List<Text> = ["SUM", "SUBTOTAL(9", "SUBTOTAL(109", "]+["]
+const placing: List<Text> = ["ROW(", "ROWS(", "COLUMN(", "COLUMNS("]
+const counting: List<Text> = ["COUNT", "SUBTOTAL(2", "SUBTOTAL(3", "SUBTOTAL(102", "SUBTOTAL(103"]
+
+// Whether it's a way to number rows, or columns: by their place, by a step from the last number, or
+// by counting those so far.
+pub fn is_numbering(formula: Str) -> Bool {
+  calls = outline(formula).upper_ascii().replace(" ", "")
+  if adding.any(call => calls.contains(call)) { return false }
+  placing.any(call => calls.contains(call))
+    or calls.split_in(ascii_set("();&")).any(term => is_step(term))
+    or (counting.any(call => calls.contains(call)) and has_growing_range(formula))
+}
+
+// As in "[]+1", or the "+1" after a call.
+fn is_step(term: Str) -> Bool {
+  [a, b] = term.split('+').list() else return false
+  a.to_int() is not none or b.to_int() is not none
+}
+
+// A range such as A$1:A4 is held at its start, so it grows as it's filled down.
+fn has_growing_range(formula: Str) -> Bool {
+  formula.split('[').any(part => {
+    (from, some(to)) = part.cut(']').0.cut(':') else return false
+    (from.cut_last('.').1 else "").count("$") > (to.cut_last('.').1 else "").count("$")
+  })
+}
+
 // "of:=SUM([.B2:.B5])+1" is "SUM([])+1".
 fn outline(formula: Str) -> Text {
   var found = "", rest = formula.cut('=').1 else formula
@@ -101,6 +129,15 @@ test "any other reference is noticed" {
   expect inputs(each("of:=SUM(paper)", "of:=SUM([.B:.B])"), "Count") == Inputs { has_others: true }
 }
 
+test "a formula that sums up a column isn't numbering it" {
+  range = each("[.B2:.B5]", "[.$B$2:.$B$5]")
+  expect not is_numbering("of:={each("SUM", "MAX", "COUNT", "AVERAGE")}({range})")
+  expect not is_numbering(
+    "of:={each("SUM([.B$2:.B5])+1", "MAX([.B$2:.B5])", "[.B2]+[.B3]+1", "[.B2]+2*[.B3]")}"
+  )
+}
+
 test "any text can be read as a formula" (formula: Text) {
   expect inputs(formula, "Count").areas.size <= formula.count("[")
+  expect is_numbering(formula) == is_numbering(formula.lower_ascii())
 }

@@ -9,6 +9,7 @@ pub data Line {
   label: Label,                // Empty if the line has none.
   heading: Spot?,              // The cell that holds the label.
   spots: List<Spot>,           // The others that are filled.
+  table: Area,                 // Any cells to the side of this are no part of the table.
   confirmed: Label? = none,    // The district's label that the school has said it is.
   denied: List<Text> = [],     // The district's labels that the school has said it isn't.
   is_dismissed: Bool = false,  // It got a `no`, so it isn't asked about if it's left over.
@@ -47,6 +48,7 @@ pub fn within(
   bounds: Area,
   label_column: Int,
   skipped: Set<(Int, Int)> = Set(),
+  table: Area = Area.below(-1),
 ) -> List<Line> {
   claim every line in result {
     line.lies_in(grid.original, grid.is_transposed) and line.goes_by_heading()
@@ -75,6 +77,7 @@ pub fn within(
       label: Label(heading?.cell.text else ""),
       heading,
       spots: filled.filter(spot => spot.column() != label_column),
+      table,
     })
   }
 

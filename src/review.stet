@@ -357,7 +357,9 @@ fn Review.check_leftovers(
     }
 
     is_ours = line.heading is none or form.texts.has(line.label.text)
-    if is_ours and line.spots.all(spot => form.prints(spot.cell)) { continue }
+    if is_ours and line.spots.all(spot => form.prints(spot.cell) or form.calculates(spot.cell)) {
+      continue
+    }
 
     // "Other items: 2 easels in total" is neither a title nor a total.
     is_invited = line.heading is some(heading) and prompts.holds_addition(form, heading.cell)

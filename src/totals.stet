@@ -1,4 +1,5 @@
 // Recognizes a homemade subtotal by its label, by its formula or by its arithmetic.
+import ./formulas
 import ./grid { Spot }
 import ./labels { Label }
 import ./lines { Line }
@@ -14,12 +15,18 @@ pub fn is_only_total(label: Label) -> Bool {
 
 // Whether the line says that it's a total, in words or in a formula.
 pub fn is_declared(line: Line) -> Bool {
-  mentions_total(line.words()) or line.spots.any(spot => sums_its_column(spot))
+  mentions_total(line.words()) or line.spots.any(spot => is_sum_in(line, spot))
+}
+
+// Whether one of a line's cells adds up a column of its table.
+pub fn is_sum_in(line: Line, spot: Spot) -> Bool {
+  line.table.has_column(spot.column()) and sums_its_column(spot)
 }
 
 pub fn sums_its_column(spot: Spot) -> Bool {
   in_column = spot.inputs.areas.filter(area => area.has_column(spot.column()))
   in_column.sum(area => area.bottom - area.top + 1) >= 2
+    and not formulas.is_numbering(spot.cell.formula)
 }
 
 // If each number in a line is the sum of those in the two or more lines just above it, or just
