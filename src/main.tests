@@ -649,3 +649,41 @@ test "a budget beside the table costs no item, and raises no question" with scen
       """
   })
 }
+
+test "an item that's split over two rows is a tie, but not one above a nameless total"
+    with scenarios {
+  rooms =
+    "Item | Room | On hand / Pencils | Art | 7 / | Gym | 50 / Pens | Art | 10 / Glue | Art | 13"
+  scenarios.run(main, autostart: false, () => {
+    expect summary_of(supplies_blank, [
+      ("Elm", "Supplies: {rooms} / Tape | Art | 16"),
+      ("Fir", "Supplies: Item | Pencils | | Pens | Glue | Tape / On hand | 7 | 50 | 10 | 13 | 16"),
+      ("Oak", "{four_counts} / | 46 =SUM([.B2:.B5])"),
+      ("Yew", "{four_counts} / | 46"),
+    ])[1..]
+      == [
+        "Elm: 3 of 4 collected, 2 questions",
+        "Fir: 3 of 4 collected, 1 question",
+        "Oak: 4 of 4 collected, 0 questions",
+        "Yew: 4 of 4 collected, 1 question",
+        "Supplies, Pencils, On hand: 14 from 2 schools",
+        "Supplies, Pens, On hand: 40 from 4 schools",
+        "Supplies, Glue, On hand: 52 from 4 schools",
+        "Supplies, Tape, On hand: 64 from 4 schools",
+      ]
+
+    expect letter_to("Fir") == [`tied: "Pencils": "Pencils" (B1) or "50" (C2)`]
+  })
+}
+
+test "one reply settles an item that's split over three rows" with scenarios {
+  scenarios.run(main, autostart: false, () => {
+    write_file("typed.csv", "{reply_headings}\nElm,Supplies,Pencils,On hand,,,,61\n")
+    returned = four_counts.replace("Pencils | 7", "Pencils | 7 / | 50 / | 4")
+    expect summary_of(supplies_blank, [("Elm", returned)], " --replies typed.csv")[1..4] == [
+      "Elm: 4 of 4 collected, 0 questions",
+      "Replies: 1 used, 0 out of date",
+      "Supplies, Pencils, On hand: 61 from 1 school",
+    ]
+  })
+}
