@@ -84,6 +84,9 @@ None.
   merely shares a word. A sheet with one table's name and any of its items isn't another's copy.
 - A table may be split over several sheets, or under repeated headings. An item that's found twice
   is a tie, even if one copy is empty.
+- A nameless row is part of the item above it (see README.md) if that row's name is surely ours, or like
+  one of ours. Digits stored as text are a number there. It's no part if it begins with a prompt, or its
+  numbers are those that we printed under the same fields in a nameless row of that table.
 - A row is a new row of headings if it repeats the heading over the names, or has two of our other
   headings. If it has only one, or they're reworded, it also has to stand over the next answers.
   One with no item or number under it is only a note.
@@ -153,7 +156,7 @@ None.
   replies that were used come before all the schools, in their old order. A row that has one isn't
   repeated, and a label or change row goes when its question does.
 - A column that shares its neighbor's heading, without merging, is named by its first cell, as in the
-  letter. A row or column with no label can be named by the empty cell where its label would be.
+  letter. So is a nameless part of an item. A row or column with no label can be named by the empty cell where its label would be.
 - Schools, tables, items and fields have to be spelled exactly, and so does what was found. The ' that
   keeps a text from running as a formula isn't part of it. Empty rows count in a row's number. A
   replied row with anything to the right of its reply is refused, since "1,200" could be split there.
@@ -165,6 +168,8 @@ None.
 - A unit or category that's merged beside several items may be confirmed for each of them.
 - A `no` that names neither an item nor a field changes no match. It only ends the question about that
   addition or sum.
+- A `yes` on a name that's nothing like ours, such as "Kleenex", doesn't beat the nameless parts under it.
+  They're then a tie, since the school hasn't been asked about them as that item.
 - A label has lost to a `yes` if it would have been that item's or field's match, or a rival for it.
 - A confirmed row whose own label says "total" is still withheld if it equals the sum of the items beside
   it (rule 2). If our words in a label would make its sheet look like two lists, the table is found

@@ -202,7 +202,7 @@ spec fn is_far_ahead(scores: Scores, label: Int, line: Int) -> Bool {
     })
 }
 
-fn role(lines: [Line], index: Size, printed: Set<Text>) -> Role {
+pub fn role(lines: [Line], index: Size, printed: Set<Text>) -> Role {
   claim (result is :total | :possible_total) == looks_like_total(lines, index)
   claim (result is :other)
     == (not looks_like_total(lines, index) and not printed.has(lines[index].label.text))

@@ -4,13 +4,14 @@ import ./answers { Answer, Crossing, Origin, Source }
 import ./areas { Area }
 import ./comparing { Comparison, Placed }
 import ./fods { Cell }
-import ./form { Table }
+import ./form { Form, Table }
 import ./grid { Grid, Spot }
 import ./labels { Label }
 import ./layout { Layout }
 import ./lines { Line }
 import ./replies { Ruling }
 import ./rulings { Axis }
+import ./splits { Counted }
 import ./totals
 import ./formulas { Inputs }
 
@@ -26,10 +27,15 @@ pub data Block {
 }
 
 // A block whose columns haven't been matched yet, since that depends on the items beside them.
-data Part { grid: Frozen<Grid>, columns: List<Line>, accepted: List<Ruling> }
+data Part {
+  grid: Frozen<Grid>,
+  columns: List<Line>,
+  counted: List<Counted>,
+  accepted: List<Ruling>,
+}
 
 pub spec fn Block.has_row(self, line: Line) -> Bool {
-  line.lies_in(@grid.original, @grid.is_transposed) and line.goes_by_heading()
+  line.lies_in(@grid.original, @grid.is_transposed) and line.is_named_on(@grid.original)
 }
 
 // Only a column with no heading cell of its own may be given another label.
@@ -62,12 +68,13 @@ spec fn are_in_blocks(rows: [Line], indexes: [Size], blocks: [Block]) -> Bool {
     and every row, index in indexes { index < blocks.size and blocks[index].has_row(rows[row]) }
 }
 
-pub fn TableCopy.new(table: Table, layouts: [Layout], printed: Set<Text>) -> TableCopy {
-  claim result.table == table and identical(result.printed, printed)
+pub fn TableCopy.new(form: Form, table: Table, layouts: [Layout]) -> TableCopy {
+  claim result.table == table and identical(result.printed, form.texts)
   claim every block in result.blocks {
     any layout in layouts { layout.grid.original == block.grid.original }
   }
 
+  printed = form.texts
   var parts = List<Part>(), rows = List<Line>(), block_indexes = List<Size>()
   for layout in layouts {
     invariant are_in_parts(rows, block_indexes, parts)
@@ -85,10 +92,12 @@ pub fn TableCopy.new(table: Table, layouts: [Layout], printed: Set<Text>) -> Tab
       fields = alignment.align(table.fields, columns, printed, [])
       rows.append(rows_of(table, layout, body, extent(body, layout.label_column, columns, fields)))
       block_indexes.grow_to(rows.size, parts.size)
-      parts.push(Part { grid, columns, accepted })
+      counted = splits.counted_columns(table, columns, fields)
+      parts.push(Part { grid, columns, counted, accepted })
     }
   }
 
+  name_split_rows(edit rows, form, table, block_indexes, parts)
   items = alignment.align(table.items, rows, printed, [])
   blocks = List.filled_by(parts.size, index => {
     Block.of(table, parts[index], placed_in(index, items, rows, block_indexes), printed)
@@ -102,7 +111,21 @@ spec fn are_in_parts(rows: [Line], indexes: [Size], parts: [Part]) -> Bool {
   indexes.size == rows.size and every row, index in indexes {
     index < parts.size
       and rows[row].lies_in(parts[index].grid.original, parts[index].grid.is_transposed)
-      and rows[row].goes_by_heading()
+      and rows[row].is_named_on(parts[index].grid.original)
+  }
+}
+
+// This waits for all the rows, since a nameless total may add up several blocks.
+fn name_split_rows(edit rows: [Line], form: Form, table: Table, indexes: [Size], parts: [Part]) {
+  proved require are_in_parts(rows, indexes, parts)
+  claim are_in_parts(rows, indexes, parts)
+
+  for row in 1..rows.size {
+    if rows[row].heading is none
+        and indexes[row] == indexes[row - 1]
+        and splits.is_part(form, table, rows, row, parts[indexes[row]].counted) {
+      splits.join(rows[row - 1], edit rows[row])
+    }
   }
 }
 
@@ -507,12 +530,5 @@ fn TableCopy.is_typed_subtotal(self, row: Size) -> Bool {
 
 // Nobody adds up the prices or the item numbers beside these.
 fn TableCopy.required_columns(self, block: Block) -> List<Int> {
-  var columns = List<Int>()
-  for field, found in block.fields.matches {
-    if @table.requires(field) {
-      columns.append(found.lines().map(at => block.columns[at].row))
-    }
-  }
-
-  columns
+  splits.counted_columns(@table, block.columns, block.fields).map(each => each.column)
 }

@@ -41,6 +41,7 @@ pub data Table {
   unheaded: List<Size>,  // Fields of categories that have no heading, and so are named "column A".
   slots: List<List<Slot>>,  // By item, and then by field.
   texts: Set<Text>,  // All that's printed between its first headings and its last item.
+  nameless: Set<(Size, Text)>,  // What's entered under each field, in rows that have no name.
 } where slots.size == items.size and every row in slots { row.size == fields.size }
 
 pub type Slot =
@@ -215,6 +216,11 @@ fn find_table(grid: Grid) -> Found? {
     fields,
     unheaded,
     slots,
+    nameless: Set.of(body.filter(line => line.heading is none).flat_map(line => {
+      line.spots.filter_map(spot => {
+        field_columns.find(spot.column()).map(field => (field, formulas.as_entered(spot.cell)))
+      })
+    })),
     texts: Set.of(
       grid.rows.keys()
         .filter(row => heading_row < row <= last_row)

@@ -78,7 +78,7 @@ fn locate_as_ruled(form: Form, sheet: Sheet, ruled: [Ruling]) -> Layout? {
   confirmed = ruled.filter(ruling => {
     ruling.is_yes
       and not ruling.is_change()
-      and not (written is some(layout) and layout.has_subheading(ruling))
+      and not (written is some(layout) and layout.has_stand_in(ruling))
   })
 
   var layout = if confirmed.is_empty() {
@@ -107,11 +107,16 @@ fn Layout.has_label(self, ruling: Ruling) -> Bool {
   column == @label_column or @heading_rows.has(row)
 }
 
-// A column with no heading of its own is named by the cell below, which isn't a row of headings.
-fn Layout.has_subheading(self, ruling: Ruling) -> Bool {
+// A row or a column with no label of its own is named by its first cell, which is no label.
+fn Layout.has_stand_in(self, ruling: Ruling) -> Bool {
   (row, column) = @place_of(ruling)
-  ruling.field is not none
-    and @heading_rows.has(row - 1)
+  if ruling.item is not none {
+    return row > @heading_rows[0]
+      and column != @label_column
+      and @grid.at(row, @label_column)?.is_filled() != true
+  }
+
+  @heading_rows.has(row - 1)
     and not @grid.rows[row - 1].any(spot => spot.is_filled() and spot.area.has_column(column))
 }
 

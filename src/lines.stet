@@ -41,6 +41,12 @@ pub spec fn Line.goes_by_heading(self) -> Bool {
   if @heading is some(heading) { @label.text == heading.cell.text } else { @label.text == "" }
 }
 
+// A row with no name of its own may go by one that's elsewhere on its sheet.
+pub spec fn Line.is_named_on(self, original: Sheet) -> Bool {
+  @goes_by_heading()
+    or (@heading is none and any cell in original.cells { cell.text == @label.text })
+}
+
 // Returns the rows that have anything inside `bounds`, apart from the places in the file that are
 // `skipped`.
 pub fn within(

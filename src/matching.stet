@@ -41,11 +41,14 @@ fn plausible_lines(scores: Scores, label: Size) -> List<Size> {
 
   claim every i in 1..result.size { result[i - 1] < result[i] }
 
-  // Only the best lines are worth the full test, which reads a whole row and a whole column.
+  // Thousands of lines may be level, so the label's row is read only once.
   best = scores.rows[label].max() else return []
+  if best == 0 { return [] }
   var lines = List<Size>()
   for line in 0..scores.line_count {
-    if scores.rows[label][line] == best and is_plausible(scores, label, line) { lines.push(line) }
+    if scores.rows[label][line] == best and scores.rows.all(row => row[line] <= best) {
+      lines.push(line)
+    }
   }
 
   lines

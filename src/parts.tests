@@ -200,10 +200,11 @@ test "counts stop at a row of unknown words just when it's set off, whole, and o
   if setting is :after_gap { rows.insert(at + 1, List.filled(4, "")) }
 
   is_headings = setting is not :plain and name is "Prices" | "" and cells == ["Each", "Case"]
+  is_split = name == "" and setting is not :after_gap and (cells.has("12") or cells.has("'5"))
   sheet = samples.sheet("Mine", samples.picture(rows, each(false, true)))
   returned = Return.of(form, "oak.fods", [sheet])
   for entry in returned.entries.filter(entry => entry.field < 2) {
-    is_twice = items[entry.item] == name
+    is_twice = items[entry.item] == name or (is_split and entry.item == at - 1)
     is_collected = not is_twice and not (is_headings and entry.item >= at)
     expect (entry.answer.status is :collected) == is_collected
     if is_collected { expect entry.answer.value == count(entry.item, entry.field) }

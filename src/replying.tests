@@ -909,3 +909,24 @@ test "answering every answer row leaves nothing to ask about an answer" (_seed: 
     }
   })
 }
+
+test "the form offers each part of a split item, and a yes or a no chooses" with scenarios {
+  split =
+    "Item | Shelf | Room | On hand\nPens | top | Art | 7\n | | Gym | 50\nGlue | top | Art | 13"
+  (reply, value) =
+    each(("A2,Pens,yes", "7"), ("C3,Gym,no", "7"), ("C3,Gym,yes", "50"), ("A3,,yes", "50"))
+  with_files(two_items, [("Oak", split)], files => {
+    expect form_for(files)[..2]
+      == ["Oak,Supplies,Pens,,Supplies,A2,Pens,", "Oak,Supplies,Pens,,Supplies,C3,Gym,"]
+    _ = summary_with(files, ["Oak,Supplies,Pens,,Supplies,{reply}"])
+    expect values_in("out") == ["{value},,collected", "13,,collected"]
+  })
+}
+
+test "a yes for a new name doesn't make its first part the whole" with scenarios {
+  with_files(two_items, [("Oak", "Item | On hand\nBiros | 7\n | 50\nGlue | 13")], files => {
+    _ = summary_with(files, ["Oak,Supplies,Pens,,Supplies,A2,Biros,yes"])
+    expect values_in("out") == [",,more than one match", "13,,collected"]
+    expect cases_for("Oak") == [`"Pens": "Biros" (A2) or "50" (B3)`]
+  })
+}

@@ -127,7 +127,7 @@ pub fn Return.of(form: Form, file: Str, sheets: [Sheet], replied: [Reply] = []) 
   layouts = layout.locate(form, sheets, current.filter_map(reply => reply.ruling()))
   copies = List.filled_by(form.tables.size, table => {
     own = layouts.filter_map(each => each).filter(each => each.table == table)
-    TableCopy(form.tables[table], own, form.texts)
+    TableCopy(form, form.tables[table], own)
   })
 
   var unread_sheets = List<Text>(), responses = List<Response>()

@@ -326,9 +326,10 @@ fn Review.check_match(edit self, label: Label, found: Match, names: [Mention]) {
       @questions.ask(:tied, "{ours}: {names[line].by_cell}, which could also be another of ours")
     :tied(lines) => {
       // A merged label's cell doesn't tell its lines apart.
+      var uses = Map<Text, Int>()
+      for line in lines { uses.increment(names[line].by_cell) }
       choices = lines.map(line => {
-        is_shared =
-          lines.any(other => other != line and names[other].by_cell == names[line].by_cell)
+        is_shared = uses[names[line].by_cell] > 1
         if is_shared { names[line].by_line } else { names[line].by_cell }
       })
 

@@ -101,11 +101,12 @@ test "odd cells are quoted back to the school" {
     Pens  | each | lots
     Glue  | each | #REF!
     Paper | ream | 4 =SUM([.C2:.C3])
+
           |      | 6
     """)
     == [
       `changed: Pens, Unit: "each" (B2), where we had "box"`,
-      "addition: no label: 6 in C5",
+      "addition: no label: 6 in C6",
       `unclear: Pens, On hand: "lots" (C2)`,
       "formula: Glue, On hand (C3)",
       "mixed: Paper, On hand (C4)",

@@ -65,3 +65,45 @@ test "no part of an item is taken for the whole, whether or not its name is merg
   expect report.entries == merged.entries
   expect report.questions.topics() == merged.questions.topics()
 }
+
+const supplies = "Supplies: Item | On hand | Notes / Pencils / Pens"
+
+// Gives each count's value, or else its status.
+fn counts_in(rows: Str, blank: Str = supplies) -> Text {
+  report_on(blank, "Item | On hand | Notes / {rows}".replace(" /", "\n")).entries
+    .filter(entry => entry.field == 0)
+    .map(entry => entry.answer.value else entry.answer.status.name)
+    .join(" ")
+}
+
+test "a nameless row is no part unless it has a count, and is directly under an item" {
+  between =
+    each("| | 50", "| lots", " / | 50", "Easels | 3 / | 50", "All pencils in total | 7 / | 50")
+  expect counts_in("Pencils | 7 / {between} / Pens | 10") == "7 10"
+}
+
+test "a part is directly under a name, or a count, that's two rows high" {
+  expect counts_in("Pencils | 7 / {each("^ | ^", "| ^")} / | 50 / Pens | 10") == "tied 10"
+}
+
+test "a nameless subtotal is no part, even of several rows of headings" {
+  expect counts_in("Pencils | 7 / | 50 / | 57 / Pens | 10") == "tied 10"
+  expect counts_in("Pencils | 7 / Item | On hand / Pens | 10 / | 17") == "7 10"
+}
+
+test "a nameless row of headings is no part" {
+  expect counts_in("Pencils | 7 / | Notes | On hand | 2027 / Pens | | 10") == "7 10"
+}
+
+test "what we printed under an item is no part of it" {
+  (ours, theirs) = each(("| 2027", "| 2027"), ("| 0 =[.B3]*2", "| 20 =[.B3]*2"))
+  blank = "{supplies} / {ours}"
+  expect counts_in("Pencils | 7 / Pens | 10 / {theirs}", blank) == "7 10"
+  expect counts_in("Pencils | 7 / Pens | 10 / | 4 / {theirs}", blank) == "7 tied"
+}
+
+test "a number after a prompt is no part of the item above" {
+  blank = "Supplies: No. | Item | On hand / 1 | Pencils / 2 | Pens / / Other items:"
+  picture = "No. | Item | On hand\n1 | Pencils | 7\n2 | Pens | 10\nOther items: | | 3"
+  expect report_on(blank, picture).entries.all(entry => entry.answer.status is :collected)
+}

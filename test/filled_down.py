@@ -21,15 +21,23 @@ FILLINGS = {
 def main():
     write("blank.fods", "Count", [["Item", "On hand"], ["Pens"], ["Glue"]])
     for name, filling in FILLINGS.items():
-        rows = [["Item", "On hand", "Ours"], ["Pens", 4], ["Glue", 9]]
-        rows += [[None, None, filling(row)] for row in range(4, ROWS + 1)]
-        write(f"{name}.fods", "Count", rows)
+        top = [["Item", "On hand", "Ours"], ["Pens", 4], ["Glue", 9]]
+        below = [filling(row) for row in range(4, ROWS + 1)]
+        assert values(name, top + [[None, None, cell] for cell in below]) == ["4", "9"], name
 
-        # It takes a second or two. Comparing each row with all the others takes minutes.
-        command = [os.environ["PROGRAM"], "blank.fods", f"{name}.fods", "--out", name]
-        subprocess.run(command, check=True, stdout=subprocess.DEVNULL, timeout=40)
-        with open(f"{name}/combined.csv", encoding="utf-8-sig", newline="") as file:
-            assert [row["value"] for row in csv.DictReader(file)] == ["4", "9"], name
+        # Under the counts, each number is another part of Glue.
+        glue = "9" if name == "words" else ""
+        assert values(f"{name}-under", top + [[None, cell] for cell in below]) == ["4", glue], name
+
+
+def values(name, rows):
+    write(f"{name}.fods", "Count", rows)
+
+    # It takes a second or two. Comparing each row with all the others takes minutes.
+    command = [os.environ["PROGRAM"], "blank.fods", f"{name}.fods", "--out", name]
+    subprocess.run(command, check=True, stdout=subprocess.DEVNULL, timeout=40)
+    with open(f"{name}/combined.csv", encoding="utf-8-sig", newline="") as file:
+        return [row["value"] for row in csv.DictReader(file)]
 
 
 main()
