@@ -687,3 +687,33 @@ test "one reply settles an item that's split over three rows" with scenarios {
     ]
   })
 }
+
+test "a subtotal is withheld even if a part is 0, or is stored as text" with scenarios {
+  blank = "Supplies: Item | On hand / Copy paper / Art paper / Paper / Glue"
+  schools: List<Text> = [
+    "Ash 0 12 12 3", "Elm '5 7 12 3", "Fir '5 '7 '12 '3", "Oak 0 0 0 3", "Yew 0 12 20 3",
+  ]
+  returned: List<(Text, Text)> = schools.map(school => {
+    [name, a, b, c, d] = school.words().list() else panic("each has four counts")
+    (
+      "{name}",
+      "Supplies: Item | On hand / Copy paper | {a} / Art paper | {b} / Paper | {c} / Glue | {d}",
+    )
+  })
+
+  scenarios.run(main, autostart: false, () => {
+    expect summary_of(blank, returned)[1..] == [
+      "Ash: 3 of 4 collected, 1 question",
+      "Elm: 3 of 4 collected, 1 question",
+      "Fir: 3 of 4 collected, 1 question",
+      "Oak: 4 of 4 collected, 0 questions",
+      "Yew: 4 of 4 collected, 0 questions",
+      "Supplies, Copy paper, On hand: 10 from 5 schools",
+      "Supplies, Art paper, On hand: 38 from 5 schools",
+      "Supplies, Paper, On hand: 20 from 2 schools",
+      "Supplies, Glue, On hand: 15 from 5 schools",
+    ]
+
+    expect letter_to("Ash") == ["mixed: Paper, On hand (B4)"]
+  })
+}
