@@ -263,3 +263,47 @@ test "the first part of a table is read even if none of its items is sure" {
     "Item | On hand | To order\nBlue pens | 1 | 2\nItem | On hand | To order\nGlue | 30 | 4"
   ) == "1 B2 doubtful_match, 2 C2 doubtful_match, 30 B4, 4 C4"
 }
+
+type Small = Int where 0 <= it <= 3  // These are often 0, and often add up by chance.
+data Entered { count: Small, is_text: Bool }
+type Addends = List<[Entered; 2]> where 2 <= it.size <= 4
+
+fn entered_row(name: Str, counts: [Entered; 2]) -> List<Text> {
+  ["{name}"] + counts[..].map(each => "{if each.is_text { "'" } else { "" }}{each.count}")
+}
+
+test "a typed subtotal is withheld whatever its numbers are, and whatever is on its other side" (
+  addends: Addends,
+  others: [[Entered; 2]; 2],
+  is_sum_text: [Bool; 2],
+  is_bold: Bool,
+  is_sum: Bool,
+  is_above: Bool,
+  is_transposed: Bool,
+) {
+  names: List<Text> = if is_bold {
+    ["Cardstock", "Tissue", "Vellum", "Foil"]
+  } else {
+    ["Copy paper", "Art paper", "Lined paper", "Graph paper"]
+  }
+
+  sums = [0, 1][..].map(field => addends.sum(counts => Int(counts[field].count)))
+  typed = [0, 1][..].map(field => {
+    "{if is_sum_text[field] { "'" } else { "" }}{if is_sum { sums[field] } else { 50 }}"
+  })
+
+  var rows = List.filled_by(addends.size, at => entered_row(names[at], addends[at]))
+  rows.push([if is_bold { "*Paper" } else { "Paper" }] + typed)
+  rows.extend([entered_row("Pens", others[0]), entered_row("Glue", others[1])])
+  if is_above { rows.reverse() }
+
+  listed = rows.map(row => row[0].trim_prefix("*")).join("\n")
+  form = Form.of([sheet("Count", "Item | On hand | To order\n{listed}")])
+  rows.insert(0, ["Item", "On hand", "To order"])
+  returned = Return.of(form, "oak.fods", [sheet("Count", samples.picture(rows, is_transposed))])
+  for entry in returned.entries {
+    is_paper = form.tables[0].items[entry.item].text == "Paper"
+    is_subtotal = is_paper and is_sum and sums != [0, 0]
+    expect entry.answer.status == if is_subtotal { :subtotal } else { :collected }
+  }
+}
