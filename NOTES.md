@@ -131,6 +131,9 @@ None.
   answers equal their sum and it's either bold or named after them all, as "Paper" is under two kinds
   of paper. Otherwise it can't be told from the item, and is collected. One formula that adds up its
   column withholds the whole row, and one that only copies another item's cell withholds just itself.
+- For such a row, 0 and digits stored as text are numbers like any others, but one whose counts are all 0 is
+  collected. The rows above it and those below are each tried, with and without any rows of zeros. For
+  a row with any other name, or none, a sum takes two stored numbers that aren't 0.
 - So plain counts can raise a question, as when "Paper" happens to equal "Copy paper" plus "Art paper"
   just above it.
 - A field that's typed as the sum of the fields beside it is collected, even as "Paper" after "Copy

@@ -307,3 +307,21 @@ test "a typed subtotal is withheld whatever its numbers are, and whatever is on 
     expect entry.answer.status == if is_subtotal { :subtotal } else { :collected }
   }
 }
+
+test "a subtotal isn't hidden by a 0 among its parts, or by a chance sum on its other side" {
+  blank = "Item | On hand\nPaper\nCopy paper\nArt paper"
+  rows = each(
+    "Copy paper | 4 / Glue | 0 / Art paper | 8 / Paper | 12",
+    "Pencils | 5 / Pens | 7 / Paper | 12 / Copy paper | 4 / Art paper | 8",
+  )
+
+  expect answers("Item | On hand / {rows}".replace(" /", "\n"), blank)
+    .cut(',').0
+    .ends_with("subtotal")
+}
+
+test "a blank is no part of a subtotal, as 0 is" {
+  blank = "Item | On hand\nCopy paper\nArt paper\nPaper"
+  expect answers("Item | On hand\nCopy paper\nArt paper | 12\nPaper | 12", blank)
+    == "B2 blank, 12 B3, 12 B4"
+}

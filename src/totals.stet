@@ -34,25 +34,45 @@ pub fn sums_its_column(spot: Spot) -> Bool {
 pub fn addends(lines: [Line], index: Size) -> List<Size>? {
   require index < lines.size
 
-  addends_of(lines, index, numbers(lines[index]))
+  rule = Rule { has_text: false, has_zeros: false }
+  targets = numbers(lines[index], rule)
+  addends_toward(lines, index, targets, -1, rule)
+    else addends_toward(lines, index, targets, 1, rule)
 }
 
-// The same, going by just some of the line's columns.
-pub fn addends_in(lines: [Line], index: Size, columns: [Int]) -> List<Size>? {
-  addends_of(lines, index, numbers(lines[index]).filter(((column, _)) => columns.has(column)))
+// Every run of lines that a row with an item's name could be the sum of, in these columns. One that
+// adds up by chance mustn't hide the real one, and nor must a 0 for something else in its midst.
+pub fn runs_of_addends(lines: [Line], index: Size, columns: [Int]) -> List<List<Size>> {
+  var runs = List<List<Size>>()
+  for has_zeros in [true, false] {
+    rule = Rule { has_text: true, has_zeros }
+    targets = numbers(lines[index], rule).filter(((column, _)) => columns.has(column))
+    for step in [-1, 1] {
+      if addends_toward(lines, index, targets, step, rule) is some(run) { runs.push(run) }
+    }
+  }
+
+  runs
 }
 
-fn addends_of(lines: [Line], index: Size, targets: [(Int, F64)]) -> List<Size>? {
+// Whether digits that are stored as text can be addends, and whether a line of zeros can.
+data Rule { has_text: Bool, has_zeros: Bool }
+
+fn addends_toward(
+  lines: [Line],
+  index: Size,
+  targets: [(Int, F64)],
+  step: Int,
+  rule: Rule,
+) -> List<Size>? {
   // These are never a sum, and a whole sheet of them would each be compared with all the rest.
   if targets.all(((_, target)) => target == 0.0) { return none }
-  addends_toward(lines, index, targets, -1) else addends_toward(lines, index, targets, 1)
-}
 
-fn addends_toward(lines: [Line], index: Size, targets: [(Int, F64)], step: Int) -> List<Size>? {
   var sums = List.filled(targets.size, 0.0), found = List<Size>(), next = index + step
   while lines.get(next) is some(line) {
-    terms = targets.map(((column, _)) => number_in(line, column))
-    if terms.any(term => term is some(number) and number != 0.0) and not is_declared(line) {
+    terms = targets.map(((column, _)) => number_in(line, column, rule))
+    has_term = terms.any(term => term is some(number) and (rule.has_zeros or number != 0.0))
+    if has_term and not is_declared(line) {
       found.push(next)
       var is_reached = true, is_passed = false
       for at, (_, target) in targets {
@@ -73,15 +93,16 @@ fn addends_toward(lines: [Line], index: Size, targets: [(Int, F64)], step: Int) 
   none
 }
 
-fn numbers(line: Line) -> List<(Int, F64)> {
-  line.spots.filter_map(spot => number_of(spot).map(number => (spot.column(), number)))
+fn numbers(line: Line, rule: Rule) -> List<(Int, F64)> {
+  line.spots.filter_map(spot => number_of(spot, rule).map(number => (spot.column(), number)))
 }
 
-fn number_in(line: Line, column: Int) -> F64? {
+fn number_in(line: Line, column: Int, rule: Rule) -> F64? {
   spot = try line.spots.get(line.spots.partition_point(each => each.column() < column))
-  if spot.column() == column { number_of(spot) } else { none }
+  if spot.column() == column { number_of(spot, rule) } else { none }
 }
 
-fn number_of(spot: Spot) -> F64? {
-  if spot.cell.kind is :number { spot.cell.text.to_float() } else { none }
+fn number_of(spot: Spot, rule: Rule) -> F64? {
+  is_number = if rule.has_text { spot.cell.is_number() } else { spot.cell.kind is :number }
+  if is_number { spot.cell.text.to_float() } else { none }
 }
