@@ -717,3 +717,23 @@ test "a subtotal is withheld even if a part is 0, or is stored as text" with sce
     expect letter_to("Ash") == ["mixed: Paper, On hand (B4)"]
   })
 }
+
+test "a note that names an item is only a note, but a real second list isn't read" with scenarios {
+  headings = "Supplies: Item | On hand | Notes"
+  scenarios.run(main, autostart: false, () => {
+    expect summary_of("{headings} / Pencils / Pens / Glue / Tape", [
+      ("Elm", "{headings} / Pencils | 4 / Pens | 0 | pencils / Glue | 2 / Tape | 9"),
+      ("Fir", "{headings} / Pencils | 4 | Pens / Glue | 2 / Tape | 9"),
+      ("Yew", "{headings} | Item | On hand / Pencils | 4 | | Glue | 2 / Pens | 0 | | Tape | 9"),
+    ])[1..]
+      == [
+        "Elm: 4 of 4 collected, 0 questions",
+        "Fir: 3 of 4 collected, 1 question",
+        "Yew: 0 of 4 collected, 2 questions",
+        "Supplies, Pencils, On hand: 8 from 2 schools",
+        "Supplies, Pens, On hand: 0 from 1 school",
+        "Supplies, Glue, On hand: 4 from 2 schools",
+        "Supplies, Tape, On hand: 18 from 2 schools",
+      ]
+  })
+}
