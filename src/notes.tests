@@ -1,0 +1,78 @@
+// Tries answers in words that name our items.
+import ./answers { Answer }
+import ./form { Form }
+import ./questions { Topic }
+import ./returns { Return }
+import ./samples
+
+const items: List<Text> = ["Pencils", "Pens", "Glue", "Tape"]
+
+// Gives the counts, and what the school is asked about.
+fn outcome(blank: Str, sheet_text: Str) -> (List<Answer>, List<Topic>) {
+  form = Form.of(samples.book(blank))
+  report = samples.report_on(form, Return.of(form, "oak.fods", [samples.sheet("Mine", sheet_text)]))
+  counts = report.entries.filter(entry => entry.field == 0).map(entry => entry.answer)
+  (counts, report.questions.topics())
+}
+
+// The blank's heading, if it has such a field, and the school's.
+table Heading | ours: Str    | theirs: Str {
+  optional    | "Notes"      | "Notes"
+  required    | "Substitute" | "SUBSTITUTES"
+  synonym     | "Notes"      | "Comments"
+  longer      | "Notes"      | "Notes from staff"
+  added       | ""           | "Notes"
+}
+
+type Name = kept | extended | replaced | removed
+type Spelling = same | lower | shouted
+type Item = Int where 0 <= it < 4
+type Column = Int where 0 <= it <= 2
+data Listed { name: Name, note: (Item, Spelling)? }
+
+fn picture(
+  listed: [Listed; 4],
+  heading: Heading,
+  column: Column,
+  names_items: Bool,
+) -> List<List<Text>> {
+  var rows: List<List<Text>> = [["Item", "On hand"]]
+  rows[0].insert(column, heading.theirs)
+  for at, each in listed {
+    name: Text = match each.name {
+      :kept => items[at]
+      :extended => "Spare {items[at]}"
+      :replaced => ["Easels", "Yarn", "Clay", "Chalk"][at]
+      :removed => continue
+    }
+
+    note: Text = match each.note {
+      none => ""
+      some(_) if not names_items => "upstairs"
+      some((item, :same)) => items[item]
+      some((item, :lower)) => items[item].lower_ascii()
+      some((item, :shouted)) => items[item].upper_ascii()
+    }
+
+    rows.push([name, "{100 + at}"])
+    rows[rows.size - 1].insert(column, note)
+  }
+
+  rows
+}
+
+test "a note that names one of our items changes no count and no question" (
+  listed: [Listed; 4],
+  heading: Heading,
+  column: Column,
+  has_other_table: Bool,
+  is_transposed: Bool,
+) {
+  var blank = "Supplies: Item | On hand | {heading.ours} / {items.join(" / ")}"
+  if has_other_table {
+    blank += "\nOffice: Item | On hand / Pens / Tape / Staples / Folders"
+  }
+
+  expect outcome(blank, samples.picture(picture(listed, heading, column, true), is_transposed))
+    == outcome(blank, samples.picture(picture(listed, heading, column, false), is_transposed))
+}
