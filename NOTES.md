@@ -26,6 +26,7 @@ None.
 14. The totals agree with the same run's combined.csv, and never include an unconfirmed value.
 15. Adding up changes no value, question or exit code.
 16. No value comes from a school's copy of a sheet that we printed with nothing to fill in.
+17. A note that names one of our items changes no count.
 
 ## Other rules
 
@@ -102,6 +103,10 @@ None.
   isn't an addition. A number or a formula counts as the district's only in the column where the blank has it.
 - Lists that stand side by side aren't read, unless they agree row for row, and the school is asked
   about that sheet. A second list is known by having our items, or the same heading as the first.
+- Words under the heading that best suits one of our fields, or under a school's own heading for notes, are
+  answers, whichever items they name. They're never a second list, unless their row has no name and a
+  number follows them under no such heading. Nor are they taken for the names, if their heading is surely
+  a field that we ask for, or is for notes, and is in a row with another of ours.
 - Comments on cells are ignored, and so is whatever is above a table's first headings, apart from what's
   typed beside a prompt. Hidden rows, columns and sheets are read like any others.
 

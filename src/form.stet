@@ -100,15 +100,16 @@ pub fn Flaw.message(self) -> Text {
   }
 }
 
-const optional_words: List<Text> = ["comment", "remark", "optional"]
-
 // Beside one of these, or "post-it", a note is something to count.
 const stationery: List<Text> = ["sticky", "postit", "adhesive", "card", "pad", "book", "paper"]
 
-fn is_optional(heading: Label) -> Bool {
+fn is_optional(heading: Label) -> Bool { heading.has_word("optional") or is_for_notes(heading) }
+
+pub fn is_for_notes(heading: Label) -> Bool {
   is_stationery = stationery.any(word => heading.has_word(word))
     or (heading.has_word("post") and (heading.has_word("it") or heading.has_word("its")))
-  optional_words.any(word => heading.has_word(word))
+  heading.has_word("comment")
+    or heading.has_word("remark")
     or (heading.has_word("note") and not is_stationery)
 }
 

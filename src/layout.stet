@@ -6,7 +6,8 @@ import ./form { Form, Table }
 import ./grid { Grid, Spot }
 import ./handouts
 import ./labels { Label, Likeness }
-import ./lines
+import ./lines { Line }
+import ./notes
 import ./prompts { Response }
 import ./replies { Ruling }
 import ./rulings
@@ -126,13 +127,14 @@ fn locate_on(form: Form, sheet: Sheet) -> Layout? {
   upright = Grid.of(sheet)
   transposed = upright.transposed()
   likenesses = form.tables.map(table => item_likenesses(table, sheet))
+  answers = notes.places(form, upright, transposed)
   var layouts = List<Layout>()
   for index, items in likenesses {
     invariant every layout in layouts { layout.grid.original == sheet }
 
     both_ways = [
-      find_layout(form, index, items, upright, transposed),
-      find_layout(form, index, items, transposed, upright),
+      find_layout(form, index, items, answers, upright, transposed),
+      find_layout(form, index, items, answers, transposed, upright),
     ]
 
     found = both_ways.filter_map(each => each)
@@ -286,21 +288,23 @@ fn find_layout(
   form: Form,
   index: Size,
   items: Map<Text, Likeness>,
+  answers: Set<(Int, Int)>,
   grid: Grid,
   columns: Grid,
 ) -> Layout? {
   claim if result is some(layout) { layout.grid.original == grid.original }
 
   table = form.tables[index]
-  label_column = try columns.rows.keys().min_by(column => -item_score(items, columns.rows[column]))
+  label_column = try columns.rows.keys().min_by(column => {
+    -item_score(items, names_among(columns.rows[column], items, answers))
+  })
 
   // A title may have an item's name. It's alone in its row, above any of our headings.
   top = grid.rows.keys()
     .first_where(row => heading_score(table, grid.headings(row, label_column)) > 0)
-  alike = columns.rows[label_column].filter(spot => {
+  alike = names_among(columns.rows[label_column], items, answers).filter(spot => {
     row = spot.column()
-    is_title = top is some(first) and row < first and grid.headings(row, label_column).is_empty()
-    items[spot.cell.text] is not :unlike and not is_title
+    not (top is some(first) and row < first and grid.headings(row, label_column).is_empty())
   })
 
   first_sure = alike.first_where(spot => items[spot.cell.text].is_sure)
@@ -328,6 +332,12 @@ fn find_layout(
     heading_score: score,
     has_required_field: not required_columns(table, spots).is_empty(),
   }
+}
+
+fn names_among(spots: [Spot], items: Map<Text, Likeness>, answers: Set<(Int, Int)>) -> List<Spot> {
+  spots.filter(spot => {
+    items[spot.cell.text] is not :unlike and not answers.has((spot.cell.row, spot.cell.column))
+  })
 }
 
 fn distinct_texts(spots: [Spot]) -> List<Text> { Set.of(spots.map(spot => spot.cell.text)).keys() }
@@ -360,9 +370,12 @@ fn has_second_list(table: Table, items: Map<Text, Likeness>, layout: Layout) -> 
   skipped = layout.set_aside()
   layout.bodies().any(body => {
     rows = lines.within(layout.grid, body, layout.label_column, skipped)
+    headings = notes.answer_headings(table, layout.grid.headings(body.top - 1, layout.label_column))
     items_beside = rows.flat_map(row => row.spots.filter(spot => {
       is_item = spot.cell.kind is :words and items[spot.cell.text].is_sure
-      is_item and not best_likeness(printed, spot.cell.text).is_sure
+      is_item
+        and not is_answer(row, spot, headings)
+        and not best_likeness(printed, spot.cell.text).is_sure
     }))
 
     if items_beside.any(spot => not listed.has(spot.cell.text)) { return true }
@@ -378,6 +391,15 @@ fn has_second_list(table: Table, items: Map<Text, Likeness>, layout: Layout) -> 
       repeats.has(spot.column()) and not labels.likeness(row.label, Label(spot.cell.text)).is_sure
     }))
   })
+}
+
+// In a row with no name, words with a stray number after them are a list that begins further down.
+fn is_answer(row: Line, spot: Spot, headings: [Spot]) -> Bool {
+  next = spot.area.right + 1
+  is_listed = row.heading is none
+    and row.covering(next)?.cell.is_number() == true
+    and not headings.any(heading => heading.area.has_column(next))
+  headings.any(heading => heading.area.has_column(spot.column())) and not is_listed
 }
 
 // Whether a column is headed just as the names are. "Item #" is too different from "Item".

@@ -16,7 +16,7 @@ fn outcome(blank: Str, sheet_text: Str) -> (List<Answer>, List<Topic>) {
 }
 
 // The blank's heading, if it has such a field, and the school's.
-table Heading | ours: Str    | theirs: Str {
+table Wording | ours: Str    | theirs: Str {
   optional    | "Notes"      | "Notes"
   required    | "Substitute" | "SUBSTITUTES"
   synonym     | "Notes"      | "Comments"
@@ -32,7 +32,7 @@ data Listed { name: Name, note: (Item, Spelling)? }
 
 fn picture(
   listed: [Listed; 4],
-  heading: Heading,
+  heading: Wording,
   column: Column,
   names_items: Bool,
 ) -> List<List<Text>> {
@@ -63,7 +63,7 @@ fn picture(
 
 test "a note that names one of our items changes no count and no question" (
   listed: [Listed; 4],
-  heading: Heading,
+  heading: Wording,
   column: Column,
   has_other_table: Bool,
   is_transposed: Bool,
@@ -75,4 +75,33 @@ test "a note that names one of our items changes no count and no question" (
 
   expect outcome(blank, samples.picture(picture(listed, heading, column, true), is_transposed))
     == outcome(blank, samples.picture(picture(listed, heading, column, false), is_transposed))
+}
+
+const supplies = "Supplies: Item | On hand | Notes / Pencils / Pens / Glue / Tape"
+
+fn values_in(rows: Str) -> Text {
+  (counts, _) = outcome(supplies, rows.replace(" /", "\n"))
+  counts.map(answer => answer.value else answer.status.name).join(" ")
+}
+
+test "notes aren't taken for the names, even if they have more of our items" {
+  expect values_in("Item | On hand | Notes / No. 2 pencils | 4 | Pens / Glue | 2 | Tape")
+    == "4 missing 2 missing"
+}
+
+test "a note may be beside a nameless part of an item" {
+  expect values_in("Item | On hand | Notes / Pencils | 4 / | 5 | pens / Glue | 2 / Tape | 9")
+    == "tied missing 2 9"
+  expect values_in("Item | Notes | On hand / Pencils | | 4 / | pens | 5 / Glue | | 2 / Tape | | 9")
+    == "tied missing 2 9"
+}
+
+test "a real second list is still noticed, beside the notes or below them" {
+  rows = each(
+    "Item | On hand | Notes | Supply | Left / Pencils | 4 | pens | Glue | 2 / Pens | 1",
+    "Item | On hand | Items on hand | Left / Pencils | 4 | Glue | 2 / Pens | 1",
+    "Item | On hand | Notes / Pencils | 4 / Pens | 1 / | | Glue | 2",
+  )
+
+  expect values_in(rows) == "missing missing missing missing"
 }
