@@ -87,7 +87,8 @@ None.
   is a tie, even if one copy is empty.
 - A nameless row is part of the item above it (see README.md) if that row's name is surely ours, or like
   one of ours. Digits stored as text are a number there. It's no part if it begins with a prompt, or its
-  numbers are those that we printed under the same fields in a nameless row of that table.
+  numbers are those that we printed under the same fields in a nameless row of that table. Nor is it if it
+  equals the sum of two or more neighbors that aren't 0, however they're stored.
 - A row is a new row of headings if it repeats the heading over the names, or has two of our other
   headings. If it has only one, or they're reworded, it also has to stand over the next answers.
   One with no item or number under it is only a note.

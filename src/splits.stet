@@ -5,6 +5,7 @@ import ./formulas
 import ./grid { Spot }
 import ./labels
 import ./lines { Line }
+import ./totals
 
 // A column of a school's grid that may be one of our required fields.
 pub data Counted { field: Size, column: Int }
@@ -30,6 +31,7 @@ pub fn is_part(form: Form, table: Table, rows: [Line], index: Size, counted: [Co
     and form.prompt_in(line.first_cell()) is none
     and is_item(form, table, rows, index - 1)
     and alignment.role(rows, index, form.texts) is not :total | :possible_total
+    and totals.addends(rows, index, has_text: true) is none
 }
 
 // Its name or its counts may be merged down.
@@ -44,6 +46,9 @@ fn is_count(table: Table, counted: Counted, spot: Spot) -> Bool {
 
 // It could be matched to one of our items by its words, whatever has since got a `no`.
 fn is_item(form: Form, table: Table, rows: [Line], index: Size) -> Bool {
+  is_joined = rows[index].heading is none and rows[index].label.text != ""
+  if is_joined { return true }
+
   words = rows[index].words()
   table.items.any(item => labels.likeness(item, words).is_sure)
     or (table.items.any(item => labels.likeness(item, words) is not :unlike)

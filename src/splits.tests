@@ -87,6 +87,7 @@ test "a part is directly under a name, or a count, that's two rows high" {
 }
 
 test "a nameless subtotal is no part, even of several rows of headings" {
+  expect counts_in("Pencils | '7 / Pens | 10 / | {each("17", "'17")}") == "7 10"
   expect counts_in("Pencils | 7 / | 50 / | 57 / Pens | 10") == "tied 10"
   expect counts_in("Pencils | 7 / Item | On hand / Pens | 10 / | 17") == "7 10"
 }

@@ -31,10 +31,10 @@ pub fn sums_its_column(spot: Spot) -> Bool {
 
 // If each number in a line is the sum of those in the two or more lines just above it, or just
 // below it, returns those lines' indexes. That can be chance, so it's only a reason to ask.
-pub fn addends(lines: [Line], index: Size) -> List<Size>? {
+pub fn addends(lines: [Line], index: Size, has_text: Bool = false) -> List<Size>? {
   require index < lines.size
 
-  rule = Rule { has_text: false, has_zeros: false }
+  rule = Rule { has_text, has_zeros: false }
   targets = numbers(lines[index], rule)
   addends_toward(lines, index, targets, -1, rule)
     else addends_toward(lines, index, targets, 1, rule)
