@@ -101,7 +101,8 @@ None.
   school's file, as in "On hand" (column B). Any other rival is named by its label's cell.
 - If a missing item or field is in several of the blank's tables, the question names the table.
 - What the district printed outside its fields, such as a note or an unheaded column of item numbers,
-  isn't an addition. A number or a formula counts as the district's only in the column where the blank has it.
+  isn't an addition. A number or a formula counts as the district's only in the column where the blank
+  has it.
 - Lists that stand side by side aren't read, unless they agree row for row, and the school is asked
   about that sheet. A second list is known by having our items, or the same heading as the first.
 - Words under the heading that best suits one of our fields, or under a school's own heading for notes, are
@@ -137,9 +138,9 @@ None.
   answers equal their sum and it's either bold or named after them all, as "Paper" is under two kinds
   of paper. Otherwise it can't be told from the item, and is collected. One formula that adds up its
   column withholds the whole row, and one that only copies another item's cell withholds just itself.
-- For such a row, 0 and digits stored as text are numbers like any others, but one whose counts are all 0 is
-  collected. The rows above it and those below are each tried, with and without any rows of zeros. For
-  a row with any other name, or none, a sum takes two stored numbers that aren't 0.
+- For a row with an item's name, 0 and digits stored as text are numbers like any others, but one whose
+  counts are all 0 is collected. The rows above it and those below are each tried, with and without any
+  rows of zeros. For a row with any other name, or none, a sum takes two stored numbers that aren't 0.
 - So plain counts can raise a question, as when "Paper" happens to equal "Copy paper" plus "Art paper"
   just above it.
 - A field that's typed as the sum of the fields beside it is collected, even as "Paper" after "Copy
@@ -165,7 +166,8 @@ None.
   replies that were used come before all the schools, in their old order. A row that has one isn't
   repeated, and a label or change row goes when its question does.
 - A column that shares its neighbor's heading, without merging, is named by its first cell, as in the
-  letter. So is a nameless part of an item. A row or column with no label can be named by the empty cell where its label would be.
+  letter. So is a nameless part of an item. A row or column with no label can be named by the empty
+  cell where its label would be.
 - Schools, tables, items and fields have to be spelled exactly, and so does what was found. The ' that
   keeps a text from running as a formula isn't part of it. Empty rows count in a row's number. A
   replied row with anything to the right of its reply is refused, since "1,200" could be split there.

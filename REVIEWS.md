@@ -1,5 +1,7 @@
 # Reviews
 
+Bugs 1, 2, 5, 8, 10 and 11 have been mended, and so has the first blank in 16. The rest are open.
+
 ## 2027-01-07, at 6ed1642
 
 **Tried,** on the built program: about 70 hand-made blanks and returns, with subtotals, formulas, notes

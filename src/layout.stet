@@ -304,7 +304,8 @@ fn find_layout(
     .first_where(row => heading_score(table, grid.headings(row, label_column)) > 0)
   alike = names_among(columns.rows[label_column], items, answers).filter(spot => {
     row = spot.column()
-    not (top is some(first) and row < first and grid.headings(row, label_column).is_empty())
+    is_title = top is some(first) and row < first and grid.headings(row, label_column).is_empty()
+    not is_title
   })
 
   first_sure = alike.first_where(spot => items[spot.cell.text].is_sure)
