@@ -64,7 +64,7 @@ spec fn covers(
 pub fn collect(form: Form, counts: Counts, by_school: [List<Entry>]) -> List<Total> {
   claim covers(result, form, counts, form.tables.size, 0, 0)
 
-  // Rule 14.
+  // Rule 13.
   claim every total in result {
     total.values == values_for(by_school, total.table, total.item, total.field)
   }

@@ -51,7 +51,7 @@ pub fn Outcome.of(
 ) -> Outcome {
   claim result.is_sound()
 
-  // Rule 12, for answers. `citations_are_true` says that what was found is what the cell holds.
+  // Rule 11, for answers. `citations_are_true` says that what was found is what the cell holds.
   claim every entry in result.report.entries { entry.heeds(replied) }
 
   returned = Return.of(form, file, sheets, replied)
@@ -106,7 +106,7 @@ pub proof fn citations_are_true(outcome: Outcome, entry: Entry) {
   }
 }
 
-// Rule 16, for a copy that has kept its name.
+// Rule 14, for a copy that has kept its name.
 pub proof fn nothing_comes_from_a_handout(outcome: Outcome, entry: Entry) {
   require outcome.is_sound(), outcome.report.entries.has(entry)
   claim every handout in outcome.form.handouts { entry.answer.source?.sheet != handout.name }
