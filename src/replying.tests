@@ -1,15 +1,16 @@
 // Runs the real main on the form for replies: what it lists, and what each kind of reply does.
 import csv
 import sim
-import server/scenarios { CommandResult, read_file, read_file_bytes, run_command, write_file }
+import server/scenarios { read_file, read_file_bytes, write_file }
 import ./areas
+import ./commands {
+  cases_for, foot_for, refusal_of, reply_headings, rows_of, summary_of, table_at, text_of,
+  type_replies, with_files, with_sheets,
+}
 import ./districts { School }
 import ./fods { Sheet }
-import ./main
 import ./questions { Topic }
 import ./samples
-
-const headings = "school,table,item,field,sheet,cell,found,reply"
 
 const supplies = """
   Item        | Unit | On hand | To order
@@ -38,26 +39,8 @@ const two_counts = """
 
 const two_items = "Item | On hand\nPens\nGlue"
 
-fn write_sheet(name: Str, picture: Str) {
-  write_file("{name}.fods", samples.document([samples.sheet("Supplies", picture)]))
-}
-
-// Writes the blank and the schools' copies, and gives the scene the names of those files.
-fn with_files(blank: Str, returned: [(Text, Text)], scene: fn(Str)) {
-  scenarios.run(main.main, autostart: false, () => {
-    write_sheet("blank", blank)
-    for (school, picture) in returned { write_sheet(school, picture) }
-    scene("blank.fods {returned.map(((school, _)) => "{school}.fods").join(" ")}")
-  })
-}
-
-// It leaves out the headings.
-fn rows_of(path: Str) -> List<Text> {
-  (read_file(path) else panic("it was written")).lines()[1..].map(line => "{line}")
-}
-
 fn form_for(files: Str) -> List<Text> {
-  expect run_command("{files} --out first").exit_code == 0
+  _ = summary_of(files, out: "first")
   rows_of("first/replies.csv")
 }
 
@@ -85,7 +68,7 @@ test "the form has each school's labels, then its changes, then its answers" wit
 test "a form with nothing to ask has only its headings" with scenarios {
   with_files("Item | On hand | Notes\nPens", [("Oak", "Item | On hand\nPens | 0")], files => {
     expect form_for(files) == []
-    expect read_file_bytes("first/replies.csv") == concat(["\u{feff}{headings}\r\n"])
+    expect read_file_bytes("first/replies.csv") == concat(["\u{feff}{reply_headings}\r\n"])
   })
 }
 
@@ -129,18 +112,12 @@ test "a cell that gives no value still has its text in the form" with scenarios 
   })
 }
 
-fn run_with(files: Str, rows: [Text]) -> CommandResult {
-  write_file("typed.csv", "{headings}\n{rows.join("\n")}\n")
-  run_command("{files} --out out --replies typed.csv")
-}
-
 // Returns the summary after its first line, having checked that the new form changes nothing.
 fn summary_with(files: Str, rows: [Text], exit_code: Int = 0) -> List<Text> {
-  result = run_with(files, rows)
-  expect result.exit_code == exit_code
-  again = run_command("{files} --out again --replies out/replies.csv")
-  expect again.exit_code == exit_code and again.stdout.ends_with(" used, 0 out of date\n")
-  expect again.stdout.cut_text(" used, ").0 == result.stdout.cut_text(" used, ").0
+  summary = summary_of(type_replies(files, rows), "out", exit_code)
+  again = summary_of("{files} --replies out/replies.csv", "again", exit_code).join("\n")
+  expect again.ends_with(" used, 0 out of date")
+  expect again.cut_text(" used, ").0 == summary.join("\n").cut_text(" used, ").0
   expect read_file("again/replies.csv") == read_file("out/replies.csv")
   expect values_in("again") == values_in("out")
   for file in files.words().list()[1..] {
@@ -148,32 +125,12 @@ fn summary_with(files: Str, rows: [Text], exit_code: Int = 0) -> List<Text> {
     expect read_file("again/{letter}") == read_file("out/{letter}")
   }
 
-  result.stdout.lines()[1..].map(line => "{line}")
+  copy summary[1..]
 }
 
 // Each answer's value, unconfirmed value and status.
 fn values_in(folder: Str) -> List<Text> {
   table_at("{folder}/combined.csv").map(row => row[4..7].join(","))
-}
-
-fn cases_for(school: Str) -> List<Text> { cases_in(letter_to(school).cut_text(foot).0) }
-
-fn foot_for(school: Str) -> List<Text> { cases_in(letter_to(school).cut_text(foot).1 else "") }
-
-const foot = "didn't count them:"
-
-fn letter_to(school: Str) -> Text {
-  read_file("out/questions/{school}.txt") else panic("it was written")
-}
-
-fn cases_in(text: Str) -> List<Text> {
-  text.lines().filter_map(line => line.strip_prefix("   - ").map(case => "{case}"))
-}
-
-// Returns what's said of the replies, having checked that nothing was written.
-fn refusal(result: CommandResult) -> Text {
-  expect result.exit_code == 2 and result.stdout == "" and read_file("out/combined.csv") is none
-  result.stderr.trim_prefix("collect: typed.csv: ").trim()
 }
 
 const pens_blank = "Item | On hand\nPens\nGlue | 4"
@@ -249,8 +206,8 @@ test "a count takes only digits, whichever school shows it to be one" with scena
   )
 
   with_files(two_items, [("Oak", oak), ("Elm", elm)], files => {
-    expect refusal(run_with(files, ["Oak,Supplies,Pens,On hand,,,,{reply}"]))
-      == "row 2: a count has to be digits, with or without a decimal point"
+    expect refusal_of(type_replies(files, ["Oak,Supplies,Pens,On hand,,,,{reply}"]))
+      == "typed.csv: row 2: a count has to be digits, with or without a decimal point"
   })
 }
 
@@ -279,24 +236,25 @@ test "a row that's unknown, unsuitable or contradictory is refused" with scenari
   )
 
   with_files(two_items, [("Oak", pens_blank)], files => {
-    expect refusal(run_with(files, ["Oak,Supplies,Pens,On hand,,,,1", ",,,,,,,", row]))
-      == "row 4: {why}"
+    expect refusal_of(type_replies(files, ["Oak,Supplies,Pens,On hand,,,,1", ",,,,,,,", row]))
+      == "typed.csv: row 4: {why}"
   })
 }
 
 test "a replies file that can't be read, or has other headings, is refused" with scenarios {
   with_files(two_items, [("Oak", pens_blank)], files => {
-    command = "{files} --out out --replies typed.csv"
-    expect refusal(run_command(command)) == "no such file or folder"
-    for text in ["", "school,table\n", "\n{headings}\n", "{headings},more\n"] {
+    command = "{files} --replies typed.csv"
+    expect refusal_of(command) == "typed.csv: no such file or folder"
+    for text in ["", "school,table\n", "\n{reply_headings}\n", "{reply_headings},more\n"] {
       write_file("typed.csv", text)
-      expect refusal(run_command(command)) == "its first row has to be the headings {headings}"
+      expect refusal_of(command)
+        == "typed.csv: its first row has to be the headings {reply_headings}"
     }
 
-    write_file("typed.csv", "{headings}\n\"Oak")
-    expect refusal(run_command(command)).starts_with("it isn't a CSV file")
-    write_file("typed.csv", concat([headings, [0xe9]]))
-    expect refusal(run_command(command)).starts_with("it isn't text in UTF-8")
+    write_file("typed.csv", "{reply_headings}\n\"Oak")
+    expect refusal_of(command).starts_with("typed.csv: it isn't a CSV file")
+    write_file("typed.csv", concat([reply_headings, [0xe9]]))
+    expect refusal_of(command).starts_with("typed.csv: it isn't text in UTF-8")
   })
 }
 
@@ -638,10 +596,10 @@ test "a yes or a no that's unsuitable or contradictory is refused" with scenario
   )
 
   with_files(two_items, [("Oak", pens_blank)], files => {
-    expect refusal(run_with(files, [
+    expect refusal_of(type_replies(files, [
       "Oak,Supplies,Pens,,Supplies,A2,Pens,yes",
       "Oak,Supplies,{row}",
-    ])).starts_with("row 3: {why}")
+    ])).starts_with("typed.csv: row 3: {why}")
   })
 }
 
@@ -706,7 +664,7 @@ test "a change takes only yes, and its own cell is for one item" with scenarios 
   blank = "Item | Unit | On hand | Value\nPens | box | | 0 =[.C2]*2\nGlue | box | | 0 =[.C3]*2"
   with_files(blank, [("Oak", "Item | Unit | On hand\nPens | case | 1\nGlue | box | 3")], files => {
     rows: List<Text> = ["Oak,Supplies,Pens,Unit,Supplies,B2,case,yes", "Oak,Supplies,{row}"]
-    expect refusal(run_with(files, rows)).starts_with("row 3: {why}")
+    expect refusal_of(type_replies(files, rows)).starts_with("typed.csv: row 3: {why}")
   })
 }
 
@@ -768,31 +726,24 @@ test "a label in a tie can't be confirmed for both of its items" with scenarios 
   returned = "Item | On hand\nPaper | 3"
   with_files("Item | On hand\nArt paper\nCopy paper", [("Lincoln", returned)], files => {
     rows = form_for(files)[..2].map(row => "{row}yes")
-    expect refusal(run_with(files, rows)) == "row 3: it contradicts row 2"
+    expect refusal_of(type_replies(files, rows)) == "typed.csv: row 3: it contradicts row 2"
   })
 }
 
 // The rest of the tests are of generated districts. Their parameter only makes them run many times.
 
-fn table_at(path: Str) -> List<List<Text>> {
-  text = read_file(path) else panic("it was written")
-  copy (csv.rows(text, ',') catch _ { panic("it's valid") })[1..]
-}
-
 fn type_in(path: Str, rows: [List<Text>]) {
   var writer = csv.Writer.for_programs(',')
   for row in rows { writer.write_row(row) }
-  write_file(path, "{headings}\r\n{writer.take_text()}")
+  write_file(path, "{reply_headings}\r\n{writer.take_text()}")
 }
 
 // Oak and Elm send the same file, and only Oak replies.
 fn with_district(scene: fn(List<Sheet>)) {
   tables = districts.draw_tables()
   (blank, school) = (districts.draw_blank(tables), School.draw("Oak", tables))
-  scenarios.run(main.main, autostart: false, () => {
-    write_file("blank.fods", samples.document(blank))
-    for name in ["Oak", "Elm"] { write_file("{name}.fods", samples.document(school.sheets)) }
-    expect run_command("blank.fods Oak.fods Elm.fods --out round0").exit_code == 0
+  with_sheets(blank, [("Oak", school.sheets), ("Elm", school.sheets)], files => {
+    _ = summary_of(files, out: "round0")
     scene(school.sheets)
   })
 }
@@ -843,7 +794,7 @@ test "whatever is replied, values are as cited and the form can be given back" (
 
       type_in("typed.csv", rows)
       files = "blank.fods Oak.fods Elm.fods"
-      expect run_command("{files} --out round{round} --replies typed.csv").exit_code == 0
+      _ = summary_of("{files} --replies typed.csv", out: "round{round}")
       combined = table_at("round{round}/combined.csv")
       for row in combined.filter(each => each[4] != "" or each[5] != "") {
         expect row[4] + row[5]
@@ -858,8 +809,8 @@ test "whatever is replied, values are as cited and the form can be given back" (
       expect combined.filter(row => row[0] == "Elm")
         == table_at("round0/combined.csv").filter(row => row[0] == "Elm")
 
-      again = run_command("{files} --out again{round} --replies round{round}/replies.csv")
-      expect again.stdout.ends_with(" 0 out of date\n")
+      again = summary_of("{files} --replies round{round}/replies.csv", out: "again{round}")
+      expect again[again.size - 1].ends_with(" 0 out of date")
       expect values_in("again{round}") == values_in("round{round}")
       for name in ["replies.csv", "questions/Oak.txt"] {
         expect read_file("again{round}/{name}") == read_file("round{round}/{name}")
@@ -886,9 +837,10 @@ test "a yes for every doubt and change gives what our words in those cells would
     }
 
     type_in("typed.csv", rows)
-    replied = run_command("blank.fods Oak.fods --out replied --replies typed.csv")
+    replied = summary_of("blank.fods Oak.fods --replies typed.csv", out: "replied")
     write_file("Oak.fods", samples.document(edited))
-    expect replied.stdout.starts_with(run_command("blank.fods Oak.fods --out edited").stdout)
+    unreplied = summary_of("blank.fods Oak.fods", out: "edited")
+    expect replied.first_items(unreplied.size) == unreplied
     expect table_at("replied/combined.csv") == table_at("edited/combined.csv")
   })
 }
@@ -897,14 +849,15 @@ test "answering every answer row leaves nothing to ask about an answer" (_seed: 
   with_district(_ => {
     rows = table_at("round0/replies.csv").filter(row => row[0] == "Oak" and is_answer(row))
     type_in("typed.csv", rows.map(row => row[..7] + ["7"]))
-    result = run_command("blank.fods Oak.fods --out out --replies typed.csv")
-    expect result.stdout.ends_with("Replies: {rows.size} used, 0 out of date\n")
+    summary = summary_of("blank.fods Oak.fods --replies typed.csv")
+    expect summary.last() == "Replies: {rows.size} used, 0 out of date"
     combined = table_at("out/combined.csv")
     expect combined.all(row => row[3] == "Notes" or row[4] != "")
 
     // What's left is about additions and sums, or holds back a note.
     has_notes = combined.any(row => row[3] == "Notes")
-    for topic in Topic.all.filter(each => letter_to("Oak").contains(each.question)) {
+    letter = text_of("out/questions/Oak.txt")
+    for topic in Topic.all.filter(each => letter.contains(each.question)) {
       expect topic is :addition | :sum or (has_notes and topic is :doubtful | :tied | :changed)
     }
   })

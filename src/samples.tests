@@ -31,6 +31,9 @@ pub fn sheet(name: Str, picture: Str) -> Sheet {
   Sheet { name, cells }
 }
 
+// A file that has just this sheet.
+pub fn one_sheet(name: Str, picture: Str) -> List<Sheet> { [sheet(name, picture)] }
+
 // Each line is a sheet, as in "Count: Item | On hand / Pens | 4".
 pub fn book(written: Str) -> List<Sheet> {
   written.lines().map(line => {
