@@ -3,36 +3,31 @@ import server/scenarios {
   CommandResult, check_all_or_nothing, check_concurrent, read_file, read_file_bytes, run_command,
   write_file,
 }
+import ./commands {
+  cases_for, letter_to, refusal_of, rows_of, summary_of, text_of, type_replies, with_books,
+  with_files, with_sheets,
+}
 import ./districts { School }
-import ./questions { Topic }
-import ./samples
-
-fn fods(picture: Str) -> Text { samples.document([samples.sheet("Count", picture)]) }
 
 fn with_returns(scene: fn()) {
-  scenarios.run(main, autostart: false, () => {
-    write_file("blank.fods", fods("Item | On hand\nPens\nGlue"))
-    write_file("oak.fods", fods("Item | On hand\nGlue | 0\nPens | 12"))
-    write_file("elm.fods", fods("Item | Pens (boxes) | Glue\nOn hand | 3"))
+  oak = "Item | On hand\nGlue | 0\nPens | 12"
+  elm = "Item | Pens (boxes) | Glue\nOn hand | 3"
+  with_files("Item | On hand\nPens\nGlue", [("oak", oak), ("elm", elm)], _ => {
     write_file("ash.fods", "PK")
     scene()
   })
-}
-
-fn rows_of(path: Str) -> List<Text> {
-  (read_file(path) else panic("it was written")).lines().map(line => "{line}")
 }
 
 test "the combined table cites a cell for each value" with scenarios {
   with_returns(() => {
     expect run_command("blank.fods oak.fods elm.fods --out out").exit_code == 0
     expect read_file_bytes("out/combined.csv") is some([0xef, 0xbb, 0xbf, ..])
-    expect rows_of("out/combined.csv") == [
+    expect text_of("out/combined.csv").lines() == [
       "school,table,item,field,value,unconfirmed value,status,file,sheet,cell",
-      "oak,Count,Pens,On hand,12,,collected,oak.fods,Count,B3",
-      "oak,Count,Glue,On hand,0,,collected,oak.fods,Count,B2",
-      "elm,Count,Pens,On hand,,3,uncertain match,elm.fods,Count,B2",
-      "elm,Count,Glue,On hand,,,blank,elm.fods,Count,C2",
+      "oak,Supplies,Pens,On hand,12,,collected,oak.fods,Supplies,B3",
+      "oak,Supplies,Glue,On hand,0,,collected,oak.fods,Supplies,B2",
+      "elm,Supplies,Pens,On hand,,3,uncertain match,elm.fods,Supplies,B2",
+      "elm,Supplies,Glue,On hand,,,blank,elm.fods,Supplies,C2",
     ]
   })
 }
@@ -40,14 +35,14 @@ test "the combined table cites a cell for each value" with scenarios {
 test "each school gets its own questions" with scenarios {
   with_returns(() => {
     expect run_command("blank.fods oak.fods elm.fods --out out").stdout == """
-      The blank's sheet "Count" asks about 2 items: On hand
+      The blank's sheet "Supplies" asks about 2 items: On hand
       oak: 2 of 2 collected, 0 questions
       elm: 0 of 2 collected, 2 questions
 
       """
-    expect rows_of("out/questions/oak.txt")
+    expect text_of("out/questions/oak.txt").lines()
       == ["Questions for oak", "", "There are none. Thank you!"]
-    expect rows_of("out/questions/elm.txt").filter(line => line.starts_with("   - "))
+    expect text_of("out/questions/elm.txt").lines().filter(line => line.starts_with("   - "))
       == [`   - your "Pens (boxes)" (B1) and our "Pens"`, "   - Glue, On hand (C2)"]
   })
 }
@@ -60,10 +55,10 @@ test "an unreadable file doesn't hold up the others" with scenarios {
       collect: ash.fods: it's a zipped file, such as .ods or .xlsx, and not a flat .fods one
 
       """
-    expect rows_of("out/questions/ash.txt")[2].contains("couldn't open your file")
+    expect text_of("out/questions/ash.txt").lines()[2].contains("couldn't open your file")
     rows = rows_of("out/combined.csv")
-    expect rows[1] == "ash,Count,Pens,On hand,,,file unreadable,,,"
-    expect rows[3] == "oak,Count,Pens,On hand,12,,collected,oak.fods,Count,B3"
+    expect rows[0] == "ash,Supplies,Pens,On hand,,,file unreadable,,,"
+    expect rows[2] == "oak,Supplies,Pens,On hand,12,,collected,oak.fods,Supplies,B3"
   })
 }
 
@@ -118,21 +113,6 @@ test "of two runs into one folder, only one writes" with scenarios {
   )
 }
 
-// Writes the blank and each school's copy, and returns what's printed when they're collected.
-fn collect(blank: Str, returned: [(Text, Text)], out: Str = "out") -> Text {
-  write_file("blank.fods", fods(blank))
-  for (school, picture) in returned { write_file("{school}.fods", fods(picture)) }
-  files = returned.map(((school, _)) => "{school}.fods").join(" ")
-  result = run_command("blank.fods {files} --out {out}")
-  expect result.exit_code == 0
-  result.stdout
-}
-
-fn cases_for(school: Str, out: Str = "out") -> List<Text> {
-  rows_of("{out}/questions/{school}.txt")
-    .filter_map(line => { line.strip_prefix("   - ").map(case => "{case}") })
-}
-
 // Takes a comma-separated list for each column, and joins them side by side.
 fn columns(lists: [Text]) -> Text {
   cells = lists.map(list => list.split(',').map(text => "{text}"))
@@ -146,41 +126,38 @@ const six_counts = "On hand,1,3,9,27,81,0"
 
 test "a category that's merged down beside its items isn't asked for" with scenarios {
   categories = "Category,Writing,^,^,Paper,^,^"
-  scenarios.run(main, autostart: false, () => {
-    expect collect(columns([categories, six_items, "On hand"]), [
-      ("Oak", columns([categories, six_items, six_counts])),
-    ]) == """
-      The blank's sheet "Count" asks about 6 items: On hand
-      Oak: 6 of 6 collected, 0 questions
+  returned: List<(Text, Text)> = [("Oak", columns([categories, six_items, six_counts]))]
 
-      """
+  with_files(columns([categories, six_items, "On hand"]), returned, files => {
+    expect summary_of(files) == [
+      `The blank's sheet "Supplies" asks about 6 items: On hand`,
+      "Oak: 6 of 6 collected, 0 questions",
+    ]
     expect not rows_of("out/combined.csv").any(row => row.contains("Category"))
   })
 }
 
 test "a school may repeat or delete the categories, but is asked if it changes one" with scenarios {
   categories = "Category,Writing,,,Paper,,"
-  scenarios.run(main, autostart: false, () => {
-    expect collect(columns([categories, six_items, "On hand"]), [
-      ("Oak", columns([categories, six_items, six_counts])),
-      (
-        "Elm",
-        columns(["Category,Writing,Writing,Writing,Paper,Paper,Paper", six_items, six_counts]),
-      ),
-      ("Ash", columns([six_items, "On hand,1,,9,27,81,0"])),
-      ("Fir", columns(["Category,Writing,,Art,Paper,,", six_items, six_counts])),
-    ]) == """
-      The blank's sheet "Count" asks about 6 items: On hand
-      Oak: 6 of 6 collected, 0 questions
-      Elm: 6 of 6 collected, 0 questions
-      Ash: 5 of 6 collected, 1 question
-      Fir: 5 of 6 collected, 1 question
+  returned: List<(Text, Text)> = [
+    ("Oak", columns([categories, six_items, six_counts])),
+    ("Elm", columns(["Category,Writing,Writing,Writing,Paper,Paper,Paper", six_items, six_counts])),
+    ("Ash", columns([six_items, "On hand,1,,9,27,81,0"])),
+    ("Fir", columns(["Category,Writing,,Art,Paper,,", six_items, six_counts])),
+  ]
 
-      """
+  with_files(columns([categories, six_items, "On hand"]), returned, files => {
+    expect summary_of(files) == [
+      `The blank's sheet "Supplies" asks about 6 items: On hand`,
+      "Oak: 6 of 6 collected, 0 questions",
+      "Elm: 6 of 6 collected, 0 questions",
+      "Ash: 5 of 6 collected, 1 question",
+      "Fir: 5 of 6 collected, 1 question",
+    ]
     expect cases_for("Ash") == ["Pens, On hand (B3)"]
     expect cases_for("Fir") == [`Markers, Category: "Art" (A4), where we had "Writing"`]
     expect rows_of("out/combined.csv")
-      .has("Fir,Count,Markers,On hand,,9,uncertain match,Fir.fods,Count,C4")
+      .has("Fir,Supplies,Markers,On hand,,9,uncertain match,Fir.fods,Supplies,C4")
   })
 }
 
@@ -189,54 +166,62 @@ const on_hand = "On hand,10,20,35,47"
 const to_order = "To order,1,2,4,9"
 
 test "an empty column to the left of the names is asked for" with scenarios {
-  scenarios.run(main, autostart: false, () => {
-    expect collect("On hand | Item | To order\n| Pencils\n| Pens\n| Glue sticks\n| Copy paper", [
-      ("Oak", columns([on_hand, four_items, to_order])),
-    ]) == """
-      The blank's sheet "Count" asks about 4 items: On hand, To order
-      Oak: 8 of 8 collected, 0 questions
+  blank = "On hand | Item | To order\n| Pencils\n| Pens\n| Glue sticks\n| Copy paper"
+  returned: List<(Text, Text)> = [("Oak", columns([on_hand, four_items, to_order]))]
 
-      """
+  with_files(blank, returned, files => {
+    expect summary_of(files) == [
+      `The blank's sheet "Supplies" asks about 4 items: On hand, To order`,
+      "Oak: 8 of 8 collected, 0 questions",
+    ]
   })
 }
 
 test "words are questioned in a field that the other schools answer in numbers" with scenarios {
   blank = columns([four_items, "On hand", "To order"])
   oak = ("Oak", columns([four_items, on_hand, to_order]))
-  scenarios.run(main, autostart: false, () => {
-    expect collect(blank, [oak, ("Elm", columns([four_items, on_hand, "To order,a few"]))]) == """
-      The blank's sheet "Count" asks about 4 items: On hand, To order
-      Oak: 8 of 8 collected, 0 questions
-      Elm: 4 of 8 collected, 2 questions
-
-      """
+  elm = ("Elm", columns([four_items, on_hand, "To order,a few"]))
+  with_files(blank, [oak, elm], files => {
+    expect summary_of(files) == [
+      `The blank's sheet "Supplies" asks about 4 items: On hand, To order`,
+      "Oak: 8 of 8 collected, 0 questions",
+      "Elm: 4 of 8 collected, 2 questions",
+    ]
     expect rows_of("out/combined.csv")
-      .has("Elm,Count,Pencils,To order,,a few,not a plain count,Elm.fods,Count,C2")
+      .has("Elm,Supplies,Pencils,To order,,a few,not a plain count,Elm.fods,Supplies,C2")
     expect cases_for("Elm").last() == `Pencils, To order: "a few" (C2)`
+  })
+}
 
-    elm = ("Elm", columns([four_items, on_hand, "To order,none,none,lots,x"]))
-    ash = ("Ash", columns([four_items, on_hand, "To order,'1,'0,'5,'12"]))
-    expect collect(blank, [elm, oak, ash], "second") == """
-      The blank's sheet "Count" asks about 4 items: On hand, To order
-      Elm: 4 of 8 collected, 1 question
-      Oak: 8 of 8 collected, 0 questions
-      Ash: 8 of 8 collected, 0 questions
+test "later schools make a field a count too, even by digits stored as text" with scenarios {
+  returned: List<(Text, Text)> = [
+    ("Elm", columns([four_items, on_hand, "To order,none,none,lots,x"])),
+    ("Oak", columns([four_items, on_hand, to_order])),
+    ("Ash", columns([four_items, on_hand, "To order,'1,'0,'5,'12"])),
+  ]
 
-      """
+  with_files(columns([four_items, "On hand", "To order"]), returned, files => {
+    expect summary_of(files) == [
+      `The blank's sheet "Supplies" asks about 4 items: On hand, To order`,
+      "Elm: 4 of 8 collected, 1 question",
+      "Oak: 8 of 8 collected, 0 questions",
+      "Ash: 8 of 8 collected, 0 questions",
+    ]
   })
 }
 
 test "a field whose answers are exactly half numbers isn't a count" with scenarios {
-  scenarios.run(main, autostart: false, () => {
-    expect collect(columns([four_items, "On hand", "Location"]), [
-      ("Oak", columns([four_items, on_hand, "Location,101,101,114,207"])),
-      ("Elm", columns([four_items, on_hand, "Location,Office,Office,Art room,Library"])),
-    ]) == """
-      The blank's sheet "Count" asks about 4 items: On hand, Location
-      Oak: 8 of 8 collected, 0 questions
-      Elm: 8 of 8 collected, 0 questions
+  returned: List<(Text, Text)> = [
+    ("Oak", columns([four_items, on_hand, "Location,101,101,114,207"])),
+    ("Elm", columns([four_items, on_hand, "Location,Office,Office,Art room,Library"])),
+  ]
 
-      """
+  with_files(columns([four_items, "On hand", "Location"]), returned, files => {
+    expect summary_of(files) == [
+      `The blank's sheet "Supplies" asks about 4 items: On hand, Location`,
+      "Oak: 8 of 8 collected, 0 questions",
+      "Elm: 8 of 8 collected, 0 questions",
+    ]
   })
 }
 
@@ -266,20 +251,19 @@ test "words are questioned just where a field is a count, in any order of files"
   returned = List.filled_by(3, index => ("school{index}", replies[index].picture()))
   values = replies[..].flat_map(reply => reply.written[..].filter(each => each.value != ""))
   is_count = values.count(each => each.is_number) > values.count(each => not each.is_number)
-  scenarios.run(main, autostart: false, () => {
-    blank = "Item | To order | Notes | Shelf\nPens\nGlue"
-    _ = collect(blank, returned)
-    _ = collect(blank, returned.reversed(), "reversed")
+  with_files("Item | To order | Notes | Shelf\nPens\nGlue", returned, files => {
+    _ = summary_of(files)
+    _ = summary_of("blank.fods school2.fods school1.fods school0.fods", out: "reversed")
     rows = rows_of("out/combined.csv")
     expect rows.sorted() == rows_of("reversed/combined.csv").sorted()
 
     for index, reply in replies {
       school = "school{index}"
-      expect rows_of("out/questions/{school}.txt") == rows_of("reversed/questions/{school}.txt")
+      expect text_of("out/questions/{school}.txt") == text_of("reversed/questions/{school}.txt")
       is_questioned = is_count or reply.written[..].any(each => each.is_number)
       for at, item in ["Pens", "Glue"] {
         written = reply.written[at]
-        (start, text) = ("{school},Count,{item}", written.value)
+        (start, text) = ("{school},Supplies,{item}", written.value)
         expect rows.any(row => row.starts_with("{start},Shelf,") and row.contains(",collected,"))
         if written is :words | :date {
           expect rows.any(row => row.starts_with("{start},Notes,{text},,collected,"))
@@ -303,50 +287,37 @@ test "words are questioned just where a field is a count, in any order of files"
 }
 
 test "rivals that share a label cell are named by their columns or rows" with scenarios {
-  scenarios.run(main, autostart: false, () => {
-    expect collect(columns([four_items, "On hand", "To order"]), [
-      (
-        "Oak",
-        """
-          Item        | On hand | <    | To order
-                      | New     | Used
-          Pencils     | 10      | 1    | 1
-          Pens        | 20      | 1    | 2
-          Glue sticks | 35      | 1    | 4
-          Copy paper  | 47      | 1    | 9
-          """,
-      ),
-      (
-        "Elm",
-        columns([
-          "Item,Pencils,^,Pens,Glue sticks,Copy paper",
-          "On hand,10,5,20,35,47",
-          "To order,1,1,2,4,9",
-        ]),
-      ),
-    ]) == """
-      The blank's sheet "Count" asks about 4 items: On hand, To order
-      Oak: 4 of 8 collected, 2 questions
-      Elm: 6 of 8 collected, 1 question
-
+  returned: List<(Text, Text)> = [
+    (
+      "Oak",
       """
+        Item        | On hand | <    | To order
+                    | New     | Used
+        Pencils     | 10      | 1    | 1
+        Pens        | 20      | 1    | 2
+        Glue sticks | 35      | 1    | 4
+        Copy paper  | 47      | 1    | 9
+        """,
+    ),
+    (
+      "Elm",
+      columns([
+        "Item,Pencils,^,Pens,Glue sticks,Copy paper",
+        "On hand,10,5,20,35,47",
+        "To order,1,1,2,4,9",
+      ]),
+    ),
+  ]
+
+  with_files(columns([four_items, "On hand", "To order"]), returned, files => {
+    expect summary_of(files) == [
+      `The blank's sheet "Supplies" asks about 4 items: On hand, To order`,
+      "Oak: 4 of 8 collected, 2 questions",
+      "Elm: 6 of 8 collected, 1 question",
+    ]
     expect cases_for("Oak")[0] == `"On hand": "On hand" (column B) or "On hand" (column C)`
     expect cases_for("Elm") == [`"Pencils": "Pencils" (row 2) or "Pencils" (row 3)`]
   })
-}
-
-// Each case in a school's letter, after the topic of the question that it's under.
-fn letter_to(school: Str) -> List<Text> {
-  var topic = "", cases = List<Text>()
-  for line in rows_of("out/questions/{school}.txt") {
-    if line.strip_prefix("   - ") is some(case) {
-      cases.push("{topic}: {case}")
-    } else {
-      topic = Topic.all.first_where(each => line.ends_with(each.question))?.name else "passed over"
-    }
-  }
-
-  cases.sorted()
 }
 
 // The parameter only makes it run many times. The district is drawn by Sim, which shrinks a
@@ -355,45 +326,29 @@ test "a generated district's table and letters are exactly right" (_seed: u8) wi
   tables = districts.draw_tables()
   blank = districts.draw_blank(tables)
   drawn = ["Oak", "Elm", "Ash"][..].map(name => School.draw(name, tables))
-  scenarios.run(main, autostart: false, () => {
-    write_file("blank.fods", samples.document(blank))
-    for school in drawn {
-      write_file("{school.name}.fods", samples.document(school.sheets))
-    }
-
-    expect run_command("blank.fods Oak.fods Elm.fods Ash.fods --out out").exit_code == 0
-    expect rows_of("out/combined.csv")[1..] == drawn.flat_map(school => school.rows(tables))
+  with_sheets(blank, drawn.map(school => (school.name, school.sheets)), files => {
+    _ = summary_of(files)
+    expect rows_of("out/combined.csv") == drawn.flat_map(school => school.rows(tables))
     for school in drawn { expect letter_to(school.name) == school.letter() }
   })
 }
 
 const supplies = "Item | On hand | To order\nPencils\nPens\nGlue sticks\nCopy paper"
 
-// Returns what's said of the blank, having checked that nothing was written.
-fn refusal(blank: Str) -> Text {
-  write_file("blank.fods", fods(blank))
-  write_file("Adams.fods", fods(blank))
-  result = run_command("blank.fods Adams.fods --out out")
-  expect result.exit_code == 2 and result.stdout == ""
-  expect read_file("out/combined.csv") is none
-  result.stderr
-}
-
 test "a blank with a second table, below or above, is refused" with scenarios {
   equipment = "Equipment | Working | Broken\nProjectors\nLaptops"
   (blank, row) = each(("{supplies}\n\n{equipment}", 7), ("{equipment}\n\n{supplies}", 5))
-  scenarios.run(main, autostart: false, () => {
-    expect refusal(blank)
-      == "collect: blank.fods: sheet \"Count\" has different headings in rows 1 and {row}, and can hold only one table\n"
+  with_files(blank, [("Adams", blank)], files => {
+    expect refusal_of(files)
+      == "blank.fods: sheet \"Supplies\" has different headings in rows 1 and {row}, and can hold only one table"
   })
 }
 
 test "a blank with its headings in two rows is refused" with scenarios {
-  scenarios.run(main, autostart: false, () => {
-    expect refusal(
-      "Item | On hand | < | To order\n| New | Used\nPencils\nPens\nGlue sticks\nCopy paper"
-    )
-      == "collect: blank.fods: sheet \"Count\" has headings in both rows 1 and 2, and they have to be in one\n"
+  blank = "Item | On hand | < | To order\n| New | Used\nPencils\nPens\nGlue sticks\nCopy paper"
+  with_files(blank, [("Adams", blank)], files => {
+    expect refusal_of(files)
+      == "blank.fods: sheet \"Supplies\" has headings in both rows 1 and 2, and they have to be in one"
   })
 }
 
@@ -401,20 +356,21 @@ test "a price under headings of the school's own isn't collected as stock" with 
   top = "Item | On hand | To order\nPencils | 10 | 1\nPens | 20 | 2"
   (glue, paper) = ("Glue sticks | 35 | 4", "Copy paper | 47 | 9")
   art = "*Art | *Price | *Shelf\nGlue sticks | 1.25 | 4"
-  scenarios.run(main, autostart: false, () => {
-    expect collect(supplies, [
-      ("Adams", "{top}\n{glue}\n\nPrices | Each | Case\nCopy paper | 3.99 | 41"),
-      ("Lincoln", "{top}\n{art}\nItem | On hand | To order\n{paper}"),
-      ("Roosevelt", "{top}\nGlitter | lots | none\n{glue}\n{paper}"),
-    ]) == """
-      The blank's sheet "Count" asks about 4 items: On hand, To order
-      Adams: 6 of 8 collected, 1 question
-      Lincoln: 6 of 8 collected, 1 question
-      Roosevelt: 8 of 8 collected, 1 question
+  returned: List<(Text, Text)> = [
+    ("Adams", "{top}\n{glue}\n\nPrices | Each | Case\nCopy paper | 3.99 | 41"),
+    ("Lincoln", "{top}\n{art}\nItem | On hand | To order\n{paper}"),
+    ("Roosevelt", "{top}\nGlitter | lots | none\n{glue}\n{paper}"),
+  ]
 
-      """
+  with_files(supplies, returned, files => {
+    expect summary_of(files) == [
+      `The blank's sheet "Supplies" asks about 4 items: On hand, To order`,
+      "Adams: 6 of 8 collected, 1 question",
+      "Lincoln: 6 of 8 collected, 1 question",
+      "Roosevelt: 8 of 8 collected, 1 question",
+    ]
     expect rows_of("out/combined.csv")
-      .has("Adams,Count,Copy paper,On hand,,3.99,uncertain match,Adams.fods,Count,B7")
+      .has("Adams,Supplies,Copy paper,On hand,,3.99,uncertain match,Adams.fods,Supplies,B7")
     expect letter_to("Adams") == [
       `doubtful: your "Case" (C6) and our "To order"`,
       `doubtful: your "Each" (B6) and our "On hand"`,
@@ -426,25 +382,24 @@ test "a price under headings of the school's own isn't collected as stock" with 
 test "units are compared under an unknown heading, and prices aren't taken for them"
     with scenarios {
   units = "each,box,box,box"
-  scenarios.run(main, autostart: false, () => {
-    expect collect(columns([four_items, "Unit,box,box,box,box", "On hand", "To order"]), [
-      ("Adams", columns([four_items, "UOM,{units}", "On hand,240,20,35,47", to_order])),
-      ("Grant", columns([four_items, "On hand,240,20,35,47", to_order, "Pack,{units}"])),
-      ("Lincoln", columns([four_items, "Unit price,1.5,2.5,3.5,4.5", on_hand, to_order])),
-      (
-        "Roosevelt",
-        columns([four_items, "Location,closet,closet,closet,closet", on_hand, to_order]),
-      ),
-    ]) == """
-      The blank's sheet "Count" asks about 4 items: On hand, To order
-      Adams: 6 of 8 collected, 2 questions
-      Grant: 6 of 8 collected, 2 questions
-      Lincoln: 8 of 8 collected, 1 question
-      Roosevelt: 8 of 8 collected, 1 question
+  blank = columns([four_items, "Unit,box,box,box,box", "On hand", "To order"])
+  returned: List<(Text, Text)> = [
+    ("Adams", columns([four_items, "UOM,{units}", "On hand,240,20,35,47", to_order])),
+    ("Grant", columns([four_items, "On hand,240,20,35,47", to_order, "Pack,{units}"])),
+    ("Lincoln", columns([four_items, "Unit price,1.5,2.5,3.5,4.5", on_hand, to_order])),
+    ("Roosevelt", columns([four_items, "Location,closet,closet,closet,closet", on_hand, to_order])),
+  ]
 
-      """
+  with_files(blank, returned, files => {
+    expect summary_of(files) == [
+      `The blank's sheet "Supplies" asks about 4 items: On hand, To order`,
+      "Adams: 6 of 8 collected, 2 questions",
+      "Grant: 6 of 8 collected, 2 questions",
+      "Lincoln: 8 of 8 collected, 1 question",
+      "Roosevelt: 8 of 8 collected, 1 question",
+    ]
     expect rows_of("out/combined.csv")
-      .has("Adams,Count,Pencils,On hand,,240,uncertain match,Adams.fods,Count,C2")
+      .has("Adams,Supplies,Pencils,On hand,,240,uncertain match,Adams.fods,Supplies,C2")
     expect letter_to("Grant") == [
       `changed: Pencils, Unit: "each" (D2), where we had "box"`,
       `doubtful: your "Pack" (D1) and our "Unit"`,
@@ -454,16 +409,17 @@ test "units are compared under an unknown heading, and prices aren't taken for t
 
 test "sticky notes and note cards are counted like any other supply" with scenarios {
   headings = "Room | Pencils | Sticky notes | Note cards | Delivery notes"
-  scenarios.run(main, autostart: false, () => {
-    expect collect("{headings}\nOffice\nLibrary\nGym", [
-      ("Adams", "{headings}\nOffice | 1 | | 2\nLibrary | 3 | a few | 4 | side door\nGym | 5 | 6"),
-      ("Lincoln", "{headings}\nOffice | 1 | 8 | 2\nLibrary | 3 | 0 | 4\nGym | 5 | 6 | 9"),
-    ]) == """
-      The blank's sheet "Count" asks about 3 items: Pencils, Sticky notes, Note cards, Delivery notes
-      Adams: 6 of 9 collected, 2 questions
-      Lincoln: 9 of 9 collected, 0 questions
+  returned: List<(Text, Text)> = [
+    ("Adams", "{headings}\nOffice | 1 | | 2\nLibrary | 3 | a few | 4 | side door\nGym | 5 | 6"),
+    ("Lincoln", "{headings}\nOffice | 1 | 8 | 2\nLibrary | 3 | 0 | 4\nGym | 5 | 6 | 9"),
+  ]
 
-      """
+  with_files("{headings}\nOffice\nLibrary\nGym", returned, files => {
+    expect summary_of(files) == [
+      `The blank's sheet "Supplies" asks about 3 items: Pencils, Sticky notes, Note cards, Delivery notes`,
+      "Adams: 6 of 9 collected, 2 questions",
+      "Lincoln: 9 of 9 collected, 0 questions",
+    ]
     expect letter_to("Adams") == [
       "blank: Gym, Note cards (D4)",
       "blank: Office, Sticky notes (C2)",
@@ -496,16 +452,17 @@ fn with_prompts(school: Str, other: Str) -> Text {
 }
 
 test "a school that signs isn't questioned, unless it names other items" with scenarios {
-  scenarios.run(main, autostart: false, () => {
-    expect collect(with_prompts("", ""), [
-      ("Adams", with_prompts("Adams", "")),
-      ("Lincoln", with_prompts("Lincoln", "glitter")),
-    ]) == """
-      The blank's sheet "Count" asks about 4 items: On hand, To order
-      Adams: 8 of 8 collected, 0 questions
-      Lincoln: 8 of 8 collected, 1 question
+  returned: List<(Text, Text)> = [
+    ("Adams", with_prompts("Adams", "")),
+    ("Lincoln", with_prompts("Lincoln", "glitter")),
+  ]
 
-      """
+  with_files(with_prompts("", ""), returned, files => {
+    expect summary_of(files) == [
+      `The blank's sheet "Supplies" asks about 4 items: On hand, To order`,
+      "Adams: 8 of 8 collected, 0 questions",
+      "Lincoln: 8 of 8 collected, 1 question",
+    ]
     expect letter_to("Lincoln") == [
       `addition: "Other items:" (A12): glitter in B12`,
       `passed over: "Completed by:" (A13): Front office in B13`,
@@ -516,41 +473,28 @@ test "a school that signs isn't questioned, unless it names other items" with sc
   })
 }
 
-// Takes files as `samples.book` does. Returns the summary's lines, and then the totals'.
-fn summary_of(blank: Str, returned: [(Text, Text)], options: Str = "") -> List<Text> {
-  write_file("blank.fods", samples.document(samples.book(blank)))
-  for (school, book) in returned {
-    write_file("{school}.fods", samples.document(samples.book(book)))
-  }
-
-  files = returned.map(((school, _)) => "{school}.fods").join(" ")
-  result = run_command("blank.fods {files} --out out --totals{options}")
-  expect result.exit_code == 0
-  result.stdout.lines().map(line => "{line}")
-}
-
-const reply_headings = "school,table,item,field,sheet,cell,found,reply"
 const supplies_blank = "Supplies: Item | On hand / Pencils / Pens / Glue / Tape"
 const four_counts = "Supplies: Item | On hand / Pencils | 7 / Pens | 10 / Glue | 13 / Tape | 16"
 
 test "our example is never a school's count, or a rival for it" with scenarios {
   example = "Example: Item | On hand / Pencils | 99"
-  scenarios.run(main, autostart: false, () => {
-    expect summary_of("{example}\n{supplies_blank}", [
-      ("Ash", "{example}\n{four_counts.replace("Pencils | 7 / ", "")}"),
-      ("Elm", "{example}\n{four_counts.replace("Pencils | 7", "No. 2 pencils | 8")}"),
-      ("Oak", "{example}\n{four_counts}"),
-    ])
-      == [
-        `The blank's sheet "Supplies" asks about 4 items: On hand`,
-        "Ash: 3 of 4 collected, 1 question",
-        "Elm: 3 of 4 collected, 1 question",
-        "Oak: 4 of 4 collected, 0 questions",
-        "Supplies, Pencils, On hand: 7 from 1 school",
-        "Supplies, Pens, On hand: 30 from 3 schools",
-        "Supplies, Glue, On hand: 39 from 3 schools",
-        "Supplies, Tape, On hand: 48 from 3 schools",
-      ]
+  returned: List<(Text, Text)> = [
+    ("Ash", "{example}\n{four_counts.replace("Pencils | 7 / ", "")}"),
+    ("Elm", "{example}\n{four_counts.replace("Pencils | 7", "No. 2 pencils | 8")}"),
+    ("Oak", "{example}\n{four_counts}"),
+  ]
+
+  with_books("{example}\n{supplies_blank}", returned, files => {
+    expect summary_of("{files} --totals") == [
+      `The blank's sheet "Supplies" asks about 4 items: On hand`,
+      "Ash: 3 of 4 collected, 1 question",
+      "Elm: 3 of 4 collected, 1 question",
+      "Oak: 4 of 4 collected, 0 questions",
+      "Supplies, Pencils, On hand: 7 from 1 school",
+      "Supplies, Pens, On hand: 30 from 3 schools",
+      "Supplies, Glue, On hand: 39 from 3 schools",
+      "Supplies, Tape, On hand: 48 from 3 schools",
+    ]
 
     expect letter_to("Ash") == [`missing: "Pencils"`]
   })
@@ -566,21 +510,23 @@ fn summary_sheet(counts: [Int]) -> Text {
 test "a copy of our own sheet is asked about only if the school changed it" with scenarios {
   last_year = "Last year: Item | On hand / Pencils | 50 / Pens | 61 / Glue | 75 / Tape | 99"
   summary = summary_sheet([7, 10, 13, 16])
-  scenarios.run(main, autostart: false, () => {
-    expect summary_of("{supplies_blank}\n{last_year}\n{summary_sheet([0, 0, 0, 0])}", [
-      ("Fir", "{four_counts}\n{last_year}\n{summary}"),
-      ("Ivy", "{last_year.replace("Last year", "2026")}\n{four_counts}"),
-      ("Yew", "{four_counts}\n{last_year.replace("50", "55")}\n{summary}"),
-    ])[1..]
-      == [
-        "Fir: 4 of 4 collected, 0 questions",
-        "Ivy: 4 of 4 collected, 0 questions",
-        "Yew: 4 of 4 collected, 1 question",
-        "Supplies, Pencils, On hand: 21 from 3 schools",
-        "Supplies, Pens, On hand: 30 from 3 schools",
-        "Supplies, Glue, On hand: 39 from 3 schools",
-        "Supplies, Tape, On hand: 48 from 3 schools",
-      ]
+  blank = "{supplies_blank}\n{last_year}\n{summary_sheet([0, 0, 0, 0])}"
+  returned: List<(Text, Text)> = [
+    ("Fir", "{four_counts}\n{last_year}\n{summary}"),
+    ("Ivy", "{last_year.replace("Last year", "2026")}\n{four_counts}"),
+    ("Yew", "{four_counts}\n{last_year.replace("50", "55")}\n{summary}"),
+  ]
+
+  with_books(blank, returned, files => {
+    expect summary_of("{files} --totals")[1..] == [
+      "Fir: 4 of 4 collected, 0 questions",
+      "Ivy: 4 of 4 collected, 0 questions",
+      "Yew: 4 of 4 collected, 1 question",
+      "Supplies, Pencils, On hand: 21 from 3 schools",
+      "Supplies, Pens, On hand: 30 from 3 schools",
+      "Supplies, Glue, On hand: 39 from 3 schools",
+      "Supplies, Tape, On hand: 48 from 3 schools",
+    ]
 
     expect letter_to("Yew") == [`unread_sheet: "Last year"`]
   })
@@ -588,11 +534,10 @@ test "a copy of our own sheet is asked about only if the school changed it" with
 
 test "not even a yes lets our example be read" with scenarios {
   example = "Example: Item | On hand / Pencils | 99"
-  scenarios.run(main, autostart: false, () => {
-    write_file("typed.csv", "{reply_headings}\nAsh,Supplies,Pencils,,Example,A2,Pencils,yes\n")
-    returned = "{example}\n{four_counts.replace("Pencils | 7 / ", "")}"
-    expect summary_of("{example}\n{supplies_blank}", [("Ash", returned)], " --replies typed.csv")[1]
-      == "Ash: 3 of 4 collected, 1 question"
+  returned = "{example}\n{four_counts.replace("Pencils | 7 / ", "")}"
+  with_books("{example}\n{supplies_blank}", [("Ash", returned)], files => {
+    arguments = type_replies(files, ["Ash,Supplies,Pencils,,Example,A2,Pencils,yes"])
+    expect summary_of(arguments)[1] == "Ash: 3 of 4 collected, 1 question"
   })
 }
 
@@ -605,15 +550,15 @@ fn numbered(formula: fn(Int) -> Text, counts: [Text]) -> Text {
 
 test "items that are numbered by a formula are all collected" with scenarios {
   is_max = each(false, true)
-  files = [["", "", "", "", "0"], ["7", "10", "13", "16", "46"]][..].map(counts => {
+  books = [["", "", "", "", "0"], ["7", "10", "13", "16", "46"]][..].map(counts => {
     numbered(
       row => if is_max { "MAX([.A$1:.A{row - 1}])+1" } else { "ROWS([.A$2:.A{row}])" },
       counts[..].map(count => "{count}"),
     )
   })
 
-  scenarios.run(main, autostart: false, () => {
-    expect summary_of(files[0], [("Oak", files[1])]) == [
+  with_books(books[0], [("Oak", books[1])], files => {
+    expect summary_of("{files} --totals") == [
       `The blank's sheet "Supplies" asks about 4 items: On hand`,
       "Oak: 4 of 4 collected, 0 questions",
       "Supplies, Pencils, On hand: 7 from 1 school",
@@ -641,12 +586,11 @@ test "a budget beside the table costs no item, and raises no question" with scen
     Tape    | 16      | 10       |       | | Left   | 400 =[.G3]-[.G4]
     Rulers  | 19      | 17
     """
-  scenarios.run(main, autostart: false, () => {
-    expect collect(blank, [("Oak", returned)]) == """
-      The blank's sheet "Count" asks about 5 items: On hand, To order, Notes
-      Oak: 10 of 10 collected, 0 questions
-
-      """
+  with_files(blank, [("Oak", returned)], files => {
+    expect summary_of(files) == [
+      `The blank's sheet "Supplies" asks about 5 items: On hand, To order, Notes`,
+      "Oak: 10 of 10 collected, 0 questions",
+    ]
   })
 }
 
@@ -654,33 +598,34 @@ test "an item that's split over two rows is a tie, but not one above a nameless 
     with scenarios {
   rooms =
     "Item | Room | On hand / Pencils | Art | 7 / | Gym | 50 / Pens | Art | 10 / Glue | Art | 13"
-  scenarios.run(main, autostart: false, () => {
-    expect summary_of(supplies_blank, [
-      ("Elm", "Supplies: {rooms} / Tape | Art | 16"),
-      ("Fir", "Supplies: Item | Pencils | | Pens | Glue | Tape / On hand | 7 | 50 | 10 | 13 | 16"),
-      ("Oak", "{four_counts} / | 46 =SUM([.B2:.B5])"),
-      ("Yew", "{four_counts} / | 46"),
-    ])[1..]
-      == [
-        "Elm: 3 of 4 collected, 2 questions",
-        "Fir: 3 of 4 collected, 1 question",
-        "Oak: 4 of 4 collected, 0 questions",
-        "Yew: 4 of 4 collected, 1 question",
-        "Supplies, Pencils, On hand: 14 from 2 schools",
-        "Supplies, Pens, On hand: 40 from 4 schools",
-        "Supplies, Glue, On hand: 52 from 4 schools",
-        "Supplies, Tape, On hand: 64 from 4 schools",
-      ]
+  returned: List<(Text, Text)> = [
+    ("Elm", "Supplies: {rooms} / Tape | Art | 16"),
+    ("Fir", "Supplies: Item | Pencils | | Pens | Glue | Tape / On hand | 7 | 50 | 10 | 13 | 16"),
+    ("Oak", "{four_counts} / | 46 =SUM([.B2:.B5])"),
+    ("Yew", "{four_counts} / | 46"),
+  ]
+
+  with_books(supplies_blank, returned, files => {
+    expect summary_of("{files} --totals")[1..] == [
+      "Elm: 3 of 4 collected, 2 questions",
+      "Fir: 3 of 4 collected, 1 question",
+      "Oak: 4 of 4 collected, 0 questions",
+      "Yew: 4 of 4 collected, 1 question",
+      "Supplies, Pencils, On hand: 14 from 2 schools",
+      "Supplies, Pens, On hand: 40 from 4 schools",
+      "Supplies, Glue, On hand: 52 from 4 schools",
+      "Supplies, Tape, On hand: 64 from 4 schools",
+    ]
 
     expect letter_to("Fir") == [`tied: "Pencils": "Pencils" (B1) or "50" (C2)`]
   })
 }
 
 test "one reply settles an item that's split over three rows" with scenarios {
-  scenarios.run(main, autostart: false, () => {
-    write_file("typed.csv", "{reply_headings}\nElm,Supplies,Pencils,On hand,,,,61\n")
-    returned = four_counts.replace("Pencils | 7", "Pencils | 7 / | 50 / | 4")
-    expect summary_of(supplies_blank, [("Elm", returned)], " --replies typed.csv")[1..4] == [
+  returned = four_counts.replace("Pencils | 7", "Pencils | 7 / | 50 / | 4")
+  with_books(supplies_blank, [("Elm", returned)], files => {
+    arguments = type_replies(files, ["Elm,Supplies,Pencils,On hand,,,,61"])
+    expect summary_of("{arguments} --totals")[1..4] == [
       "Elm: 4 of 4 collected, 0 questions",
       "Replies: 1 used, 0 out of date",
       "Supplies, Pencils, On hand: 61 from 1 school",
@@ -701,8 +646,8 @@ test "a subtotal is withheld even if a part is 0, or is stored as text" with sce
     )
   })
 
-  scenarios.run(main, autostart: false, () => {
-    expect summary_of(blank, returned)[1..] == [
+  with_books(blank, returned, files => {
+    expect summary_of("{files} --totals")[1..] == [
       "Ash: 3 of 4 collected, 1 question",
       "Elm: 3 of 4 collected, 1 question",
       "Fir: 3 of 4 collected, 1 question",
@@ -720,20 +665,21 @@ test "a subtotal is withheld even if a part is 0, or is stored as text" with sce
 
 test "a note that names an item is only a note, but a real second list isn't read" with scenarios {
   headings = "Supplies: Item | On hand | Notes"
-  scenarios.run(main, autostart: false, () => {
-    expect summary_of("{headings} / Pencils / Pens / Glue / Tape", [
-      ("Elm", "{headings} / Pencils | 4 / Pens | 0 | pencils / Glue | 2 / Tape | 9"),
-      ("Fir", "{headings} / Pencils | 4 | Pens / Glue | 2 / Tape | 9"),
-      ("Yew", "{headings} | Item | On hand / Pencils | 4 | | Glue | 2 / Pens | 0 | | Tape | 9"),
-    ])[1..]
-      == [
-        "Elm: 4 of 4 collected, 0 questions",
-        "Fir: 3 of 4 collected, 1 question",
-        "Yew: 0 of 4 collected, 2 questions",
-        "Supplies, Pencils, On hand: 8 from 2 schools",
-        "Supplies, Pens, On hand: 0 from 1 school",
-        "Supplies, Glue, On hand: 4 from 2 schools",
-        "Supplies, Tape, On hand: 18 from 2 schools",
-      ]
+  returned: List<(Text, Text)> = [
+    ("Elm", "{headings} / Pencils | 4 / Pens | 0 | pencils / Glue | 2 / Tape | 9"),
+    ("Fir", "{headings} / Pencils | 4 | Pens / Glue | 2 / Tape | 9"),
+    ("Yew", "{headings} | Item | On hand / Pencils | 4 | | Glue | 2 / Pens | 0 | | Tape | 9"),
+  ]
+
+  with_books("{headings} / Pencils / Pens / Glue / Tape", returned, files => {
+    expect summary_of("{files} --totals")[1..] == [
+      "Elm: 4 of 4 collected, 0 questions",
+      "Fir: 3 of 4 collected, 1 question",
+      "Yew: 0 of 4 collected, 2 questions",
+      "Supplies, Pencils, On hand: 8 from 2 schools",
+      "Supplies, Pens, On hand: 0 from 1 school",
+      "Supplies, Glue, On hand: 4 from 2 schools",
+      "Supplies, Tape, On hand: 18 from 2 schools",
+    ]
   })
 }
