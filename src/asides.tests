@@ -1,6 +1,8 @@
 // Tries formulas that are no business of the counts: row numbers, and sums that are off to one
 // side.
+import server/scenarios
 import ./areas
+import ./commands { summary_of, with_books, with_files }
 import ./form { Form }
 import ./returns { Return }
 import ./samples
@@ -95,4 +97,57 @@ test "no formula beside an item makes it a total, or hides a real one" (
   if printed is not none and not is_transposed {
     expect report.questions.topics() == [:doubtful, :mixed]
   }
+}
+
+// Each row begins with a formula that numbers it.
+fn numbered(formula: fn(Int) -> Text, counts: [Text]) -> Text {
+  names: List<Text> = ["Pencils", "Pens", "Glue", "Tape"]
+  rows = List.filled_by(4, at => " / {at + 1} ={formula(at + 2)} | {names[at]} | {counts[at]}")
+  "Supplies: No. | Item | On hand{rows.join("")} / | All supplies | {counts[4]} =SUM([.C2:.C5])"
+}
+
+test "items that are numbered by a formula are all collected" with scenarios {
+  is_max = each(false, true)
+  books = [["", "", "", "", "0"], ["7", "10", "13", "16", "46"]][..].map(counts => {
+    numbered(
+      row => if is_max { "MAX([.A$1:.A{row - 1}])+1" } else { "ROWS([.A$2:.A{row}])" },
+      counts[..].map(count => "{count}"),
+    )
+  })
+
+  with_books(books[0], [("Oak", books[1])], files => {
+    expect summary_of("{files} --totals") == [
+      `The blank's sheet "Supplies" asks about 4 items: On hand`,
+      "Oak: 4 of 4 collected, 0 questions",
+      "Supplies, Pencils, On hand: 7 from 1 school",
+      "Supplies, Pens, On hand: 10 from 1 school",
+      "Supplies, Glue, On hand: 13 from 1 school",
+      "Supplies, Tape, On hand: 16 from 1 school",
+    ]
+  })
+}
+
+test "a budget beside the table costs no item, and raises no question" with scenarios {
+  blank = """
+    Item    | On hand | To order | Notes
+    Pencils
+    Pens    |         |          |       | | Budget | 500
+    Glue    |         |          |       | | Spent  | 100
+    Tape    |         |          |       | | Left   | 400 =[.G3]-[.G4]
+    Rulers
+    """
+  returned = """
+    Item    | On hand | To order | Notes
+    Pencils | 7       | 1
+    Pens    | 10      | 2        |       | | Budget | 500
+    Glue    | 13      | 5        |       | | Spent  | 100
+    Tape    | 16      | 10       |       | | Left   | 400 =[.G3]-[.G4]
+    Rulers  | 19      | 17
+    """
+  with_files(blank, [("Oak", returned)], files => {
+    expect summary_of(files) == [
+      `The blank's sheet "Supplies" asks about 5 items: On hand, To order, Notes`,
+      "Oak: 10 of 10 collected, 0 questions",
+    ]
+  })
 }

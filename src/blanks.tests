@@ -1,8 +1,10 @@
 // Tries generated blanks on a school that answers every cell that's really left open to it.
+import server/scenarios
+import ./commands { cases_for, letter_to, refusal_of, rows_of, summary_of, with_files }
 import ./fods { Sheet }
 import ./form { Form }
 import ./returns { Return }
-import ./samples
+import ./samples { item_column, on_hand_column, side_by_side, to_order_column }
 
 const items: List<Text> = ["Pencils", "Paper", "Glue", "Tape", "Paint", "Clay"]
 
@@ -280,4 +282,100 @@ test "titles, prompts, keys, section names and struck cells aren't a second tabl
   )
 
   Pair.of([top] + rows[..3] + [middle] + rows[3..]).expect_read_whole()
+}
+
+const six_items = "Item,Pencils,Pens,Markers,Copy paper,Cardstock,Envelopes"
+const six_counts = "On hand,1,3,9,27,81,0"
+
+test "a category that's merged down beside its items isn't asked for" with scenarios {
+  category_column = "Category,Writing,^,^,Paper,^,^"
+  returned: List<(Text, Text)> = [("Oak", side_by_side([category_column, six_items, six_counts]))]
+
+  with_files(side_by_side([category_column, six_items, "On hand"]), returned, files => {
+    expect summary_of(files) == [
+      `The blank's sheet "Supplies" asks about 6 items: On hand`,
+      "Oak: 6 of 6 collected, 0 questions",
+    ]
+    expect not rows_of("out/combined.csv").any(row => row.contains("Category"))
+  })
+}
+
+test "a school may repeat or delete the categories, but is asked if it changes one" with scenarios {
+  category_column = "Category,Writing,,,Paper,,"
+  returned: List<(Text, Text)> = [
+    ("Oak", side_by_side([category_column, six_items, six_counts])),
+    (
+      "Elm",
+      side_by_side(["Category,Writing,Writing,Writing,Paper,Paper,Paper", six_items, six_counts]),
+    ),
+    ("Ash", side_by_side([six_items, "On hand,1,,9,27,81,0"])),
+    ("Fir", side_by_side(["Category,Writing,,Art,Paper,,", six_items, six_counts])),
+  ]
+
+  with_files(side_by_side([category_column, six_items, "On hand"]), returned, files => {
+    expect summary_of(files) == [
+      `The blank's sheet "Supplies" asks about 6 items: On hand`,
+      "Oak: 6 of 6 collected, 0 questions",
+      "Elm: 6 of 6 collected, 0 questions",
+      "Ash: 5 of 6 collected, 1 question",
+      "Fir: 5 of 6 collected, 1 question",
+    ]
+    expect cases_for("Ash") == ["Pens, On hand (B3)"]
+    expect cases_for("Fir") == [`Markers, Category: "Art" (A4), where we had "Writing"`]
+    expect rows_of("out/combined.csv")
+      .has("Fir,Supplies,Markers,On hand,,9,uncertain match,Fir.fods,Supplies,C4")
+  })
+}
+
+test "an empty column to the left of the names is asked for" with scenarios {
+  blank = "On hand | Item | To order\n| Pencils\n| Pens\n| Glue sticks\n| Copy paper"
+  returned: List<(Text, Text)> = [
+    ("Oak", side_by_side([on_hand_column, item_column, to_order_column])),
+  ]
+
+  with_files(blank, returned, files => {
+    expect summary_of(files) == [
+      `The blank's sheet "Supplies" asks about 4 items: On hand, To order`,
+      "Oak: 8 of 8 collected, 0 questions",
+    ]
+  })
+}
+
+test "sticky notes and note cards are counted like any other supply" with scenarios {
+  headings = "Room | Pencils | Sticky notes | Note cards | Delivery notes"
+  returned: List<(Text, Text)> = [
+    ("Adams", "{headings}\nOffice | 1 | | 2\nLibrary | 3 | a few | 4 | side door\nGym | 5 | 6"),
+    ("Lincoln", "{headings}\nOffice | 1 | 8 | 2\nLibrary | 3 | 0 | 4\nGym | 5 | 6 | 9"),
+  ]
+
+  with_files("{headings}\nOffice\nLibrary\nGym", returned, files => {
+    expect summary_of(files) == [
+      `The blank's sheet "Supplies" asks about 3 items: Pencils, Sticky notes, Note cards, Delivery notes`,
+      "Adams: 6 of 9 collected, 2 questions",
+      "Lincoln: 9 of 9 collected, 0 questions",
+    ]
+    expect letter_to("Adams") == [
+      "blank: Gym, Note cards (D4)",
+      "blank: Office, Sticky notes (C2)",
+      `unclear: Library, Sticky notes: "a few" (C3)`,
+    ]
+  })
+}
+
+test "a blank with a second table, below or above, is refused" with scenarios {
+  supplies = side_by_side([item_column, "On hand", "To order"])
+  equipment = "Equipment | Working | Broken\nProjectors\nLaptops"
+  (blank, row) = each(("{supplies}\n\n{equipment}", 7), ("{equipment}\n\n{supplies}", 5))
+  with_files(blank, [("Adams", blank)], files => {
+    expect refusal_of(files)
+      == "blank.fods: sheet \"Supplies\" has different headings in rows 1 and {row}, and can hold only one table"
+  })
+}
+
+test "a blank with its headings in two rows is refused" with scenarios {
+  blank = "Item | On hand | < | To order\n| New | Used\nPencils\nPens\nGlue sticks\nCopy paper"
+  with_files(blank, [("Adams", blank)], files => {
+    expect refusal_of(files)
+      == "blank.fods: sheet \"Supplies\" has headings in both rows 1 and 2, and they have to be in one"
+  })
 }

@@ -1,10 +1,12 @@
 // Tries blanks that have a sheet with nothing to fill in, and what schools do to their copies of
 // it.
+import server/scenarios
+import ./commands { letter_to, summary_of, type_replies, with_books }
 import ./fods { Sheet }
 import ./form { Form }
 import ./returns { Return }
 import ./review { Report }
-import ./samples { book, sheet }
+import ./samples { book, four_counts, sheet, supplies_blank }
 
 const items: List<Text> = ["Pencils", "Pens", "Glue", "Tape"]
 
@@ -125,4 +127,69 @@ test "answering a prompt isn't a change, unless it invites more supplies" {
   expect outcome(cover) == "7 10"
   expect report_on(book(four_sheets), book(cover)).questions.passed_over.size == 1
   expect outcome("{cover} {each("| Pens", "glitter")}") == `7 10 "Cover"`
+}
+
+test "our example is never a school's count, or a rival for it" with scenarios {
+  example = "Example: Item | On hand / Pencils | 99"
+  returned: List<(Text, Text)> = [
+    ("Ash", "{example}\n{four_counts.replace("Pencils | 7 / ", "")}"),
+    ("Elm", "{example}\n{four_counts.replace("Pencils | 7", "No. 2 pencils | 8")}"),
+    ("Oak", "{example}\n{four_counts}"),
+  ]
+
+  with_books("{example}\n{supplies_blank}", returned, files => {
+    expect summary_of("{files} --totals") == [
+      `The blank's sheet "Supplies" asks about 4 items: On hand`,
+      "Ash: 3 of 4 collected, 1 question",
+      "Elm: 3 of 4 collected, 1 question",
+      "Oak: 4 of 4 collected, 0 questions",
+      "Supplies, Pencils, On hand: 7 from 1 school",
+      "Supplies, Pens, On hand: 30 from 3 schools",
+      "Supplies, Glue, On hand: 39 from 3 schools",
+      "Supplies, Tape, On hand: 48 from 3 schools",
+    ]
+
+    expect letter_to("Ash") == [`missing: "Pencils"`]
+  })
+}
+
+// A sheet that repeats these counts from "Supplies", by formulas.
+fn summary_sheet(counts: [Int]) -> Text {
+  names: List<Text> = ["Pencils", "Pens", "Glue", "Tape"]
+  rows = List.filled_by(4, at => " / {names[at]} | {counts[at]} =[$Supplies.B{at + 2}]")
+  "Summary: Item | On hand{rows.join("")}"
+}
+
+test "a copy of our own sheet is asked about only if the school changed it" with scenarios {
+  ours = "Last year: Item | On hand / Pencils | 50 / Pens | 61 / Glue | 75 / Tape | 99"
+  summary = summary_sheet([7, 10, 13, 16])
+  blank = "{supplies_blank}\n{ours}\n{summary_sheet([0, 0, 0, 0])}"
+  returned: List<(Text, Text)> = [
+    ("Fir", "{four_counts}\n{ours}\n{summary}"),
+    ("Ivy", "{ours.replace("Last year", "2026")}\n{four_counts}"),
+    ("Yew", "{four_counts}\n{ours.replace("50", "55")}\n{summary}"),
+  ]
+
+  with_books(blank, returned, files => {
+    expect summary_of("{files} --totals")[1..] == [
+      "Fir: 4 of 4 collected, 0 questions",
+      "Ivy: 4 of 4 collected, 0 questions",
+      "Yew: 4 of 4 collected, 1 question",
+      "Supplies, Pencils, On hand: 21 from 3 schools",
+      "Supplies, Pens, On hand: 30 from 3 schools",
+      "Supplies, Glue, On hand: 39 from 3 schools",
+      "Supplies, Tape, On hand: 48 from 3 schools",
+    ]
+
+    expect letter_to("Yew") == [`unread_sheet: "Last year"`]
+  })
+}
+
+test "not even a yes lets our example be read" with scenarios {
+  example = "Example: Item | On hand / Pencils | 99"
+  returned = "{example}\n{four_counts.replace("Pencils | 7 / ", "")}"
+  with_books("{example}\n{supplies_blank}", [("Ash", returned)], files => {
+    arguments = type_replies(files, ["Ash,Supplies,Pencils,,Example,A2,Pencils,yes"])
+    expect summary_of(arguments)[1] == "Ash: 3 of 4 collected, 1 question"
+  })
 }

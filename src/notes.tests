@@ -1,5 +1,7 @@
 // Tries answers in words that name our items.
+import server/scenarios
 import ./answers { Answer }
+import ./commands { summary_of, with_books }
 import ./form { Form }
 import ./questions { Topic }
 import ./returns { Return }
@@ -104,4 +106,25 @@ test "a real second list is still noticed, beside the notes or below them" {
   )
 
   expect values_in(rows) == "missing missing missing missing"
+}
+
+test "a note that names an item is only a note, but a real second list isn't read" with scenarios {
+  headings = "Supplies: Item | On hand | Notes"
+  returned: List<(Text, Text)> = [
+    ("Elm", "{headings} / Pencils | 4 / Pens | 0 | pencils / Glue | 2 / Tape | 9"),
+    ("Fir", "{headings} / Pencils | 4 | Pens / Glue | 2 / Tape | 9"),
+    ("Yew", "{headings} | Item | On hand / Pencils | 4 | | Glue | 2 / Pens | 0 | | Tape | 9"),
+  ]
+
+  with_books("{headings} / Pencils / Pens / Glue / Tape", returned, files => {
+    expect summary_of("{files} --totals")[1..] == [
+      "Elm: 4 of 4 collected, 0 questions",
+      "Fir: 3 of 4 collected, 1 question",
+      "Yew: 0 of 4 collected, 2 questions",
+      "Supplies, Pencils, On hand: 8 from 2 schools",
+      "Supplies, Pens, On hand: 0 from 1 school",
+      "Supplies, Glue, On hand: 4 from 2 schools",
+      "Supplies, Tape, On hand: 18 from 2 schools",
+    ]
+  })
 }

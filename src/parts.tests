@@ -1,8 +1,10 @@
 // Tries tables that are written in several parts. Each count tells which item and field it's really
 // for, so one that's collected for any other shows up.
+import server/scenarios
+import ./commands { letter_to, rows_of, summary_of, with_files }
 import ./form { Form }
 import ./returns { Return }
-import ./samples
+import ./samples { item_column, side_by_side }
 
 // The last two are the school's own.
 const items: List<Text> = ["Pens", "Paper", "Copy paper", "Art paper", "Easels", "Yarn"]
@@ -268,4 +270,31 @@ test "unknown headings are noticed even if the blank has their words somewhere e
   ]
 
   expect collect(form, rows, each(false, true)) == 2
+}
+
+test "a price under headings of the school's own isn't collected as stock" with scenarios {
+  top = "Item | On hand | To order\nPencils | 10 | 1\nPens | 20 | 2"
+  (glue, paper) = ("Glue sticks | 35 | 4", "Copy paper | 47 | 9")
+  art = "*Art | *Price | *Shelf\nGlue sticks | 1.25 | 4"
+  returned: List<(Text, Text)> = [
+    ("Adams", "{top}\n{glue}\n\nPrices | Each | Case\nCopy paper | 3.99 | 41"),
+    ("Lincoln", "{top}\n{art}\nItem | On hand | To order\n{paper}"),
+    ("Roosevelt", "{top}\nGlitter | lots | none\n{glue}\n{paper}"),
+  ]
+
+  with_files(side_by_side([item_column, "On hand", "To order"]), returned, files => {
+    expect summary_of(files) == [
+      `The blank's sheet "Supplies" asks about 4 items: On hand, To order`,
+      "Adams: 6 of 8 collected, 1 question",
+      "Lincoln: 6 of 8 collected, 1 question",
+      "Roosevelt: 8 of 8 collected, 1 question",
+    ]
+    expect rows_of("out/combined.csv")
+      .has("Adams,Supplies,Copy paper,On hand,,3.99,uncertain match,Adams.fods,Supplies,B7")
+    expect letter_to("Adams") == [
+      `doubtful: your "Case" (C6) and our "To order"`,
+      `doubtful: your "Each" (B6) and our "On hand"`,
+    ]
+    expect letter_to("Roosevelt") == [`addition: "Glitter" (A4): lots in B4, none in C4`]
+  })
 }

@@ -1,5 +1,7 @@
 // Tries a blank's prompts in every place, on a school that fills them in along with its counts.
+import server/scenarios
 import ./areas
+import ./commands { letter_to, summary_of, with_files }
 import ./fods { Sheet }
 import ./form { Form }
 import ./questions { Question, Questions }
@@ -228,4 +230,49 @@ test "a prompt that's also a heading doesn't make a row of headings beside other
   }
 
   expect questions_about(sent, returned) == Questions {}
+}
+
+// With "" for each answer, it's the blank.
+fn with_prompts(school: Str, other: Str) -> Text {
+  answers = ["555-0100", "10 | 1", "20 | 2", "35 | 4", "47 | 9", "Front office", "Jan 5"][..].map(
+    text => if school == "" { "" } else { "{text}" }
+  )
+
+  """
+    *Winter supply count
+    School:       | {school} | Phone: | {answers[0]}
+
+    Item          | On hand | To order
+    Pencils       | {answers[1]}
+    Pens          | {answers[2]}
+
+    Item          | On hand | To order
+    Glue sticks   | {answers[3]}
+    Copy paper    | {answers[4]}
+
+    Other items:  | {other}
+    Completed by: | {answers[5]} | Date: | {answers[6]}
+    """
+}
+
+test "a school that signs isn't questioned, unless it names other items" with scenarios {
+  returned: List<(Text, Text)> = [
+    ("Adams", with_prompts("Adams", "")),
+    ("Lincoln", with_prompts("Lincoln", "glitter")),
+  ]
+
+  with_files(with_prompts("", ""), returned, files => {
+    expect summary_of(files) == [
+      `The blank's sheet "Supplies" asks about 4 items: On hand, To order`,
+      "Adams: 8 of 8 collected, 0 questions",
+      "Lincoln: 8 of 8 collected, 1 question",
+    ]
+    expect letter_to("Lincoln") == [
+      `addition: "Other items:" (A12): glitter in B12`,
+      `passed over: "Completed by:" (A13): Front office in B13`,
+      `passed over: "Date:" (C13): Jan 5 in D13`,
+      `passed over: "Phone:" (C2): 555-0100 in D2`,
+      `passed over: "School:" (A2): Lincoln in B2`,
+    ]
+  })
 }

@@ -1,5 +1,7 @@
+import server/scenarios
+import ./commands { cases_for, summary_of, with_files }
 import ./fods { Sheet }
-import ./samples { sheet }
+import ./samples { item_column, sheet, side_by_side }
 
 const blank = """
   Item  | Unit | On hand | Notes
@@ -205,4 +207,38 @@ test "the district's notes may mention its headings, above the table or below it
   returned = Return.of(form, "oak.fods", [sheet("Count", filled)])
   expect returned.entries.map(entry => entry.answer.status) == List.filled(6, Status.collected)
   expect outline(samples.questions_for(form, returned)).is_empty()
+}
+
+test "rivals that share a label cell are named by their columns or rows" with scenarios {
+  returned: List<(Text, Text)> = [
+    (
+      "Oak",
+      """
+        Item        | On hand | <    | To order
+                    | New     | Used
+        Pencils     | 10      | 1    | 1
+        Pens        | 20      | 1    | 2
+        Glue sticks | 35      | 1    | 4
+        Copy paper  | 47      | 1    | 9
+        """,
+    ),
+    (
+      "Elm",
+      side_by_side([
+        "Item,Pencils,^,Pens,Glue sticks,Copy paper",
+        "On hand,10,5,20,35,47",
+        "To order,1,1,2,4,9",
+      ]),
+    ),
+  ]
+
+  with_files(side_by_side([item_column, "On hand", "To order"]), returned, files => {
+    expect summary_of(files) == [
+      `The blank's sheet "Supplies" asks about 4 items: On hand, To order`,
+      "Oak: 4 of 8 collected, 2 questions",
+      "Elm: 6 of 8 collected, 1 question",
+    ]
+    expect cases_for("Oak")[0] == `"On hand": "On hand" (column B) or "On hand" (column C)`
+    expect cases_for("Elm") == [`"Pencils": "Pencils" (row 2) or "Pencils" (row 3)`]
+  })
 }

@@ -42,6 +42,22 @@ pub fn book(written: Str) -> List<Sheet> {
   })
 }
 
+// A blank and a faultless copy of it, as `book` takes them.
+pub const supplies_blank = "Supplies: Item | On hand / Pencils / Pens / Glue / Tape"
+pub const four_counts = "Supplies: Item | On hand / Pencils | 7 / Pens | 10 / Glue | 13 / Tape | 16"
+
+// Takes a comma-separated list for each column, and joins them side by side.
+pub fn side_by_side(lists: [Text]) -> Text {
+  cells = lists.map(list => list.split(',').map(text => "{text}"))
+  List
+    .filled_by(cells[0].size, row => cells.map(texts => texts.get(row) else "").join("|"))
+    .join("\n")
+}
+
+pub const item_column = "Item,Pencils,Pens,Glue sticks,Copy paper"
+pub const on_hand_column = "On hand,10,20,35,47"
+pub const to_order_column = "To order,1,2,4,9"
+
 // Writes rows of equal length as `sheet` reads them, or turned on their side.
 pub fn picture(rows: [List<Text>], is_transposed: Bool = false) -> Text {
   if not is_transposed { return rows.map(row => row.join("|")).join("\n") }

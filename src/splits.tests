@@ -1,8 +1,10 @@
 // Tries items that a school splits over several rows, having typed the name only once.
+import server/scenarios
+import ./commands { letter_to, summary_of, type_replies, with_books }
 import ./form { Form }
 import ./returns { Return }
 import ./review { Report }
-import ./samples
+import ./samples { four_counts, supplies_blank }
 
 const items: List<Text> = ["Pencils", "Pens", "Glue", "Tape"]
 
@@ -18,7 +20,7 @@ type Parts = List<Part> where it.size <= 3
 data Split { name: Name, is_first_empty: Bool, parts: Parts }
 
 // No number here is the sum of others.
-fn rows_of(splits: [Split; 4], is_merged: Bool) -> List<List<Text>> {
+fn rows_with(splits: [Split; 4], is_merged: Bool) -> List<List<Text>> {
   var rows: List<List<Text>> = [["Item", "Room", "On hand", "To order"]]
   for at, split in splits {
     name: Text = match split.name {
@@ -56,12 +58,12 @@ test "no part of an item is taken for the whole, whether or not its name is merg
   // Another sheet of ours has the same numbers, which doesn't make them ours here.
   year = List.filled_by(20, at => " / {at} | | {100 + at} | {100 + at}").join("")
   blank = "Supplies: Item | On hand | To order / {items.join(" / ")}\nKey: Codes{year}"
-  report = report_on(blank, samples.picture(rows_of(splits, false), is_transposed))
+  report = report_on(blank, samples.picture(rows_with(splits, false), is_transposed))
   for entry in report.entries {
     expect (entry.answer.status is :tied) == not splits[entry.item].parts.is_empty()
   }
 
-  merged = report_on(blank, samples.picture(rows_of(splits, true), is_transposed))
+  merged = report_on(blank, samples.picture(rows_with(splits, true), is_transposed))
   expect report.entries == merged.entries
   expect report.questions.topics() == merged.questions.topics()
 }
@@ -107,4 +109,43 @@ test "a number after a prompt is no part of the item above" {
   blank = "Supplies: No. | Item | On hand / 1 | Pencils / 2 | Pens / / Other items:"
   picture = "No. | Item | On hand\n1 | Pencils | 7\n2 | Pens | 10\nOther items: | | 3"
   expect report_on(blank, picture).entries.all(entry => entry.answer.status is :collected)
+}
+
+test "an item that's split over two rows is a tie, but not one above a nameless total"
+    with scenarios {
+  rooms =
+    "Item | Room | On hand / Pencils | Art | 7 / | Gym | 50 / Pens | Art | 10 / Glue | Art | 13"
+  returned: List<(Text, Text)> = [
+    ("Elm", "Supplies: {rooms} / Tape | Art | 16"),
+    ("Fir", "Supplies: Item | Pencils | | Pens | Glue | Tape / On hand | 7 | 50 | 10 | 13 | 16"),
+    ("Oak", "{four_counts} / | 46 =SUM([.B2:.B5])"),
+    ("Yew", "{four_counts} / | 46"),
+  ]
+
+  with_books(supplies_blank, returned, files => {
+    expect summary_of("{files} --totals")[1..] == [
+      "Elm: 3 of 4 collected, 2 questions",
+      "Fir: 3 of 4 collected, 1 question",
+      "Oak: 4 of 4 collected, 0 questions",
+      "Yew: 4 of 4 collected, 1 question",
+      "Supplies, Pencils, On hand: 14 from 2 schools",
+      "Supplies, Pens, On hand: 40 from 4 schools",
+      "Supplies, Glue, On hand: 52 from 4 schools",
+      "Supplies, Tape, On hand: 64 from 4 schools",
+    ]
+
+    expect letter_to("Fir") == [`tied: "Pencils": "Pencils" (B1) or "50" (C2)`]
+  })
+}
+
+test "one reply settles an item that's split over three rows" with scenarios {
+  returned = four_counts.replace("Pencils | 7", "Pencils | 7 / | 50 / | 4")
+  with_books(supplies_blank, [("Elm", returned)], files => {
+    arguments = type_replies(files, ["Elm,Supplies,Pencils,On hand,,,,61"])
+    expect summary_of("{arguments} --totals")[1..4] == [
+      "Elm: 4 of 4 collected, 0 questions",
+      "Replies: 1 used, 0 out of date",
+      "Supplies, Pencils, On hand: 61 from 1 school",
+    ]
+  })
 }

@@ -1,4 +1,6 @@
+import server/scenarios
 import ./areas { Area }
+import ./commands { letter_to, summary_of, with_books }
 import ./grid { Grid }
 import ./lines
 import ./samples
@@ -42,4 +44,34 @@ test "a repeated number, a row of zeros and a near miss aren't sums" {
 
 test "a merged label labels each row that it covers" {
   expect lines_of("Pens | 1\n^ | 2\n | 3").map(line => line.label.text) == ["Pens", "Pens", ""]
+}
+
+test "a subtotal is withheld even if a part is 0, or is stored as text" with scenarios {
+  blank = "Supplies: Item | On hand / Copy paper / Art paper / Paper / Glue"
+  schools: List<Text> = [
+    "Ash 0 12 12 3", "Elm '5 7 12 3", "Fir '5 '7 '12 '3", "Oak 0 0 0 3", "Yew 0 12 20 3",
+  ]
+  returned: List<(Text, Text)> = schools.map(school => {
+    [name, a, b, c, d] = school.words().list() else panic("each has four counts")
+    (
+      "{name}",
+      "Supplies: Item | On hand / Copy paper | {a} / Art paper | {b} / Paper | {c} / Glue | {d}",
+    )
+  })
+
+  with_books(blank, returned, files => {
+    expect summary_of("{files} --totals")[1..] == [
+      "Ash: 3 of 4 collected, 1 question",
+      "Elm: 3 of 4 collected, 1 question",
+      "Fir: 3 of 4 collected, 1 question",
+      "Oak: 4 of 4 collected, 0 questions",
+      "Yew: 4 of 4 collected, 0 questions",
+      "Supplies, Copy paper, On hand: 10 from 5 schools",
+      "Supplies, Art paper, On hand: 38 from 5 schools",
+      "Supplies, Paper, On hand: 20 from 2 schools",
+      "Supplies, Glue, On hand: 15 from 5 schools",
+    ]
+
+    expect letter_to("Ash") == ["mixed: Paper, On hand (B4)"]
+  })
 }

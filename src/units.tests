@@ -1,9 +1,11 @@
 // Tries a column that the district printed, under any heading and among a school's own columns.
+import server/scenarios
+import ./commands { letter_to, rows_of, summary_of, with_files }
 import ./form { Form }
 import ./questions { Topic }
 import ./returns { Return }
 import ./review { Report }
-import ./samples
+import ./samples { item_column, on_hand_column, side_by_side, to_order_column }
 
 const items: List<Text> = ["Item", "Pencils", "Pens", "Glue", "Paper"]
 const units: List<Text> = ["Unit", "box", "box", "jar", "ream"]
@@ -110,4 +112,49 @@ test "each part of a table is judged by the items that it has" {
   sheet = samples.sheet("Mine", "{top}\nItem | On hand | UOM\nGlue | 35 | jar\nPaper | 47 | sheet")
   expect samples.report_on(form, Return.of(form, "oak.fods", [sheet])).collected()
     == [true, true, true, false]
+}
+
+test "units are compared under an unknown heading, and prices aren't taken for them"
+    with scenarios {
+  changed = "each,box,box,box"
+  blank = side_by_side([item_column, "Unit,box,box,box,box", "On hand", "To order"])
+  returned: List<(Text, Text)> = [
+    (
+      "Adams",
+      side_by_side([item_column, "UOM,{changed}", "On hand,240,20,35,47", to_order_column]),
+    ),
+    (
+      "Grant",
+      side_by_side([item_column, "On hand,240,20,35,47", to_order_column, "Pack,{changed}"]),
+    ),
+    (
+      "Lincoln",
+      side_by_side([item_column, "Unit price,1.5,2.5,3.5,4.5", on_hand_column, to_order_column]),
+    ),
+    (
+      "Roosevelt",
+      side_by_side([
+        item_column,
+        "Location,closet,closet,closet,closet",
+        on_hand_column,
+        to_order_column,
+      ]),
+    ),
+  ]
+
+  with_files(blank, returned, files => {
+    expect summary_of(files) == [
+      `The blank's sheet "Supplies" asks about 4 items: On hand, To order`,
+      "Adams: 6 of 8 collected, 2 questions",
+      "Grant: 6 of 8 collected, 2 questions",
+      "Lincoln: 8 of 8 collected, 1 question",
+      "Roosevelt: 8 of 8 collected, 1 question",
+    ]
+    expect rows_of("out/combined.csv")
+      .has("Adams,Supplies,Pencils,On hand,,240,uncertain match,Adams.fods,Supplies,C2")
+    expect letter_to("Grant") == [
+      `changed: Pencils, Unit: "each" (D2), where we had "box"`,
+      `doubtful: your "Pack" (D1) and our "Unit"`,
+    ]
+  })
 }
