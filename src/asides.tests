@@ -4,6 +4,7 @@ import server/scenarios
 import ./areas
 import ./commands { summary_of, with_books, with_files }
 import ./form { Form }
+import ./reports { report_from }
 import ./returns { Return }
 import ./samples
 
@@ -88,7 +89,7 @@ test "no formula beside an item makes it a total, or hides a real one" (
   written: List<Text> = names.map(name => if name == "Tape" { "Tape rolls" } else { name })
   rows = table_of(written, ["20", "30", "50", "71", "93", "115"], aside)
   sheet = samples.sheet("Count", samples.picture(rows))
-  report = samples.report_on(form, Return.of(form, "oak.fods", [
+  report = report_from(form, Return.of(form, "oak.fods", [
     if is_transposed { samples.turned(sheet) } else { sheet },
   ]))
 

@@ -3,7 +3,7 @@ import server/scenarios
 import ./commands { cases_for, letter_to, refusal_of, rows_of, summary_of, with_files }
 import ./fods { Sheet }
 import ./form { Form }
-import ./returns { Return }
+import ./reports { report_on, values_of }
 import ./samples { item_column, on_hand_column, side_by_side, to_order_column }
 
 const items: List<Text> = ["Pencils", "Paper", "Glue", "Tape", "Paint", "Clay"]
@@ -102,14 +102,14 @@ test "just the open cells are asked for, and only a changed category raises a qu
 
   form = Form.of([sent])
   filled = samples.sheet("Count", samples.picture(blank.picture(habit), is_transposed))
-  returned = Return.of(form, "oak.fods", [filled])
-  found = returned.entries.map(entry => {
+  report = report_on([sent], [filled])
+  found = report.entries.map(entry => {
     name = "{form.tables[0].items[entry.item].text}, {form.tables[0].fields[entry.field].text}"
     "{name}: {entry.answer.value else "nothing"} {entry.answer.status.name}"
   })
 
   expect found.sorted() == expected.sorted()
-  topics = samples.questions_for(form, returned).asked.map(question => question.topic.name)
+  topics = report.questions.asked.map(question => question.topic.name)
   expect topics == if habit is :changes(item) and item <= blank.last { ["changed"] } else { [] }
 }
 
@@ -157,11 +157,9 @@ test "a blank in sections is refused if their headings differ, and otherwise los
     return
   }
 
-  form = Form.of([blank])
-  returned =
-    Return.of(form, "oak.fods", [samples.sheet("Count", samples.picture(filled, is_transposed))])
-  expect returned.entries.map(entry => "{entry.answer.value else "nothing"}") == expected
-  expect samples.questions_for(form, returned).asked.is_empty()
+  report = report_on([blank], [samples.sheet("Count", samples.picture(filled, is_transposed))])
+  expect values_of(report) == expected
+  expect report.questions.asked.is_empty()
 }
 
 // The blank and a school's copy, from rows in which "?" is a cell to fill in. No two counts are
@@ -184,10 +182,9 @@ fn Pair.of(rows: [Text]) -> Pair {
 }
 
 fn Pair.expect_read_whole(self) {
-  form = Form.of([@sent])
-  returned = Return.of(form, "oak.fods", [@filled])
-  expect returned.entries.map(entry => "{entry.answer.value else "nothing"}") == @counts
-  expect samples.questions_for(form, returned).asked.is_empty()
+  report = report_on([@sent], [@filled])
+  expect values_of(report) == @counts
+  expect report.questions.asked.is_empty()
 }
 
 fn table_rows(headings: [Text], names: [Text]) -> List<Text> {

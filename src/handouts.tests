@@ -2,26 +2,11 @@
 // it.
 import server/scenarios
 import ./commands { letter_to, summary_of, type_replies, with_books }
-import ./fods { Sheet }
 import ./form { Form }
-import ./returns { Return }
-import ./review { Report }
+import ./reports { cases_about, report_on }
 import ./samples { book, four_counts, sheet, supplies_blank }
 
 const items: List<Text> = ["Pencils", "Pens", "Glue", "Tape"]
-
-fn report_on(blank: [Sheet], sheets: [Sheet]) -> Report {
-  form = Form.of(blank)
-  samples.report_on(form, Return.of(form, "oak.fods", sheets))
-}
-
-fn unread(report: Report) -> List<Text> {
-  report.questions.asked.filter_map(each => if each.topic is :unread_sheet {
-    each.case
-  } else {
-    none
-  })
-}
 
 type Style = example | last_year | guide | turned | formulas
 
@@ -80,7 +65,8 @@ test "a sheet that we printed changes no answer, and is asked about just when it
   // As if it had never been sent.
   without = report_on([table], [own])
   expect report.entries == without.entries
-  expect unread(report) == if change is :keeps | :renames { [] } else { ["\"{name}\""] }
+  expect cases_about(report, :unread_sheet)
+    == if change is :keeps | :renames { [] } else { ["\"{name}\""] }
 }
 
 const four_sheets = """
@@ -94,19 +80,22 @@ const last_year = "Item | On hand / Pencils | 50 / Pens | 61"
 const counted = "Item | On hand / Pencils | 7 / Pens | 10"
 
 // Returns the values that are collected, and then the sheets that are asked about.
-fn outcome(returned: Str) -> Text {
+fn values_and_unread(returned: Str) -> Text {
   report = report_on(book(four_sheets), book(returned))
-  (report.entries.filter_map(entry => entry.answer.value) + unread(report)).join(" ")
+  (
+    report.entries.filter_map(entry => entry.answer.value) + cases_about(report, :unread_sheet)
+  ).join(" ")
 }
 
 test "a copy that's renamed and changed, or a sheet that we left empty, is read like any other" {
-  expect outcome("{each("2027", "Spare")}: {counted}") == "7 10"
-  expect outcome("Last year: {counted}") == `"Last year"`
+  expect values_and_unread("{each("2027", "Spare")}: {counted}") == "7 10"
+  expect values_and_unread("Last year: {counted}") == `"Last year"`
 }
 
 test "a school may have the same counts as we printed, but not by renaming our sheet" {
-  expect outcome("Supplies: {last_year}\n{each("Last year", "Old")}: {last_year}") == "50 61"
-  expect outcome("Supplies: {last_year}") == ""
+  expect values_and_unread("Supplies: {last_year}\n{each("Last year", "Old")}: {last_year}")
+    == "50 61"
+  expect values_and_unread("Supplies: {last_year}") == ""
 }
 
 test "a table isn't taken for a sheet of ours whose name is much like its own" {
@@ -124,9 +113,9 @@ test "a formula is changed if it's rewritten or typed over" {
 test "answering a prompt isn't a change, unless it invites more supplies" {
   signed = each("Signed: | Ann Lee", "Signed: Ann Lee", "Signed: | ____ | Ann")
   cover = "Supplies: {counted}\nCover: Count everything. / {signed} / Other items:"
-  expect outcome(cover) == "7 10"
+  expect values_and_unread(cover) == "7 10"
   expect report_on(book(four_sheets), book(cover)).questions.passed_over.size == 1
-  expect outcome("{cover} {each("| Pens", "glitter")}") == `7 10 "Cover"`
+  expect values_and_unread("{cover} {each("| Pens", "glitter")}") == `7 10 "Cover"`
 }
 
 test "our example is never a school's count, or a rival for it" with scenarios {

@@ -1,21 +1,11 @@
 // Tries answers in words that name our items.
 import server/scenarios
-import ./answers { Answer }
 import ./commands { summary_of, with_books }
-import ./form { Form }
-import ./questions { Topic }
-import ./returns { Return }
-import ./samples
+import ./fods { Sheet }
+import ./reports { first_field_of, report_on }
+import ./samples { book, one_sheet }
 
 const items: List<Text> = ["Pencils", "Pens", "Glue", "Tape"]
-
-// Gives the counts, and what the school is asked about.
-fn outcome(blank: Str, sheet_text: Str) -> (List<Answer>, List<Topic>) {
-  form = Form.of(samples.book(blank))
-  report = samples.report_on(form, Return.of(form, "oak.fods", [samples.sheet("Mine", sheet_text)]))
-  counts = report.entries.filter(entry => entry.field == 0).map(entry => entry.answer)
-  (counts, report.questions.topics())
-}
 
 // The blank's heading, if it has such a field, and the school's.
 table Wording | ours: Str    | theirs: Str {
@@ -32,12 +22,13 @@ type Item = Int where 0 <= it < 4
 type Column = Int where 0 <= it <= 2
 data Listed { name: Name, note: (Item, Spelling)? }
 
-fn picture(
+fn file_with(
   listed: [Listed; 4],
   heading: Wording,
   column: Column,
   names_items: Bool,
-) -> List<List<Text>> {
+  is_transposed: Bool,
+) -> List<Sheet> {
   var rows: List<List<Text>> = [["Item", "On hand"]]
   rows[0].insert(column, heading.theirs)
   for at, each in listed {
@@ -60,7 +51,7 @@ fn picture(
     rows[rows.size - 1].insert(column, note)
   }
 
-  rows
+  one_sheet("Mine", samples.picture(rows, is_transposed))
 }
 
 test "a note that names one of our items changes no count and no question" (
@@ -75,27 +66,31 @@ test "a note that names one of our items changes no count and no question" (
     blank += "\nOffice: Item | On hand / Pens / Tape / Staples / Folders"
   }
 
-  expect outcome(blank, samples.picture(picture(listed, heading, column, true), is_transposed))
-    == outcome(blank, samples.picture(picture(listed, heading, column, false), is_transposed))
+  named = report_on(book(blank), file_with(listed, heading, column, true, is_transposed))
+  plain = report_on(book(blank), file_with(listed, heading, column, false, is_transposed))
+  expect named.entries.filter(entry => entry.field == 0)
+    == plain.entries.filter(entry => entry.field == 0)
+  expect named.questions.topics() == plain.questions.topics()
 }
 
 const supplies = "Supplies: Item | On hand | Notes / Pencils / Pens / Glue / Tape"
 
-fn values_in(rows: Str) -> Text {
-  (counts, _) = outcome(supplies, rows.replace(" /", "\n"))
-  counts.map(answer => answer.value else answer.status.name).join(" ")
+fn counts_beside_notes(rows: Str) -> Text {
+  first_field_of(report_on(book(supplies), book("Mine: {rows}")))
 }
 
 test "notes aren't taken for the names, even if they have more of our items" {
-  expect values_in("Item | On hand | Notes / No. 2 pencils | 4 | Pens / Glue | 2 | Tape")
+  expect counts_beside_notes("Item | On hand | Notes / No. 2 pencils | 4 | Pens / Glue | 2 | Tape")
     == "4 missing 2 missing"
 }
 
 test "a note may be beside a nameless part of an item" {
-  expect values_in("Item | On hand | Notes / Pencils | 4 / | 5 | pens / Glue | 2 / Tape | 9")
-    == "tied missing 2 9"
-  expect values_in("Item | Notes | On hand / Pencils | | 4 / | pens | 5 / Glue | | 2 / Tape | | 9")
-    == "tied missing 2 9"
+  expect counts_beside_notes(
+    "Item | On hand | Notes / Pencils | 4 / | 5 | pens / Glue | 2 / Tape | 9"
+  ) == "tied missing 2 9"
+  expect counts_beside_notes(
+    "Item | Notes | On hand / Pencils | | 4 / | pens | 5 / Glue | | 2 / Tape | | 9"
+  ) == "tied missing 2 9"
 }
 
 test "a real second list is still noticed, beside the notes or below them" {
@@ -105,7 +100,7 @@ test "a real second list is still noticed, beside the notes or below them" {
     "Item | On hand | Notes / Pencils | 4 / Pens | 1 / | | Glue | 2",
   )
 
-  expect values_in(rows) == "missing missing missing missing"
+  expect counts_beside_notes(rows) == "missing missing missing missing"
 }
 
 test "a note that names an item is only a note, but a real second list isn't read" with scenarios {

@@ -3,6 +3,7 @@
 import server/scenarios
 import ./commands { letter_to, rows_of, summary_of, with_files }
 import ./form { Form }
+import ./reports { report_from }
 import ./returns { Return }
 import ./samples { item_column, side_by_side }
 
@@ -17,7 +18,7 @@ fn blank() -> Form {
 }
 
 // Returns how many counts were collected, having checked each.
-fn collect(form: Form, rows: [List<Text>], is_transposed: Bool) -> Int {
+fn count_collected(form: Form, rows: [List<Text>], is_transposed: Bool) -> Int {
   sheet = samples.sheet("Mine", samples.picture(rows, is_transposed))
   collected =
     Return.of(form, "oak.fods", [sheet]).entries.filter(entry => entry.answer.status is :collected)
@@ -56,7 +57,7 @@ test "with two lists side by side, no count goes to another item" (
     for edit row in rows { row.remove(2) }
   }
 
-  collected = collect(blank(), rows, is_transposed)
+  collected = count_collected(blank(), rows, is_transposed)
   if lists[0] == lists[1] and lists[0].count(item => item < 4) >= 2 {
     expect collected == 2 * lists[0].count(item => item < 4)
   }
@@ -75,7 +76,7 @@ test "another column of words isn't a second list, even if it names an item" {
   var rows: List<List<Text>> = [["Item"] + fields]
   for item in 0..4 { rows.push([items[item], count(item, 0), count(item, 1)]) }
   for index, edit row in rows { row.insert(column, aside[index]) }
-  expect collect(blank(), rows, each(false, true)) == 8
+  expect count_collected(blank(), rows, each(false, true)) == 8
 }
 
 table Wording | on_hand: Str    | to_order: Str {
@@ -111,7 +112,7 @@ test "however a second row of headings is written, no count goes to another fiel
   // Reworded headings that move nothing pass for answers if they're beside an item or a number.
   is_disguised = corner == "Paper" or (corner != "Item" and extra == "2026")
   is_sure = wording is :ours or (order == [0, 1] and is_disguised)
-  expect collect(each(blank(), wide_blank()), rows, each(false, true))
+  expect count_collected(each(blank(), wide_blank()), rows, each(false, true))
     == 2 + if is_sure { 2 * order.size } else { 0 }
 }
 
@@ -130,7 +131,7 @@ test "no single answer in words is taken for a row of headings" {
   var added: List<Text> = ["Easels", "", "", ""]
   added[each(1..4)] = each("to order", "on hand", "need", "lots")
   rows.insert(each(1..6), added)
-  expect collect(each(blank(), wide_blank()), rows, each(false, true)) == 8
+  expect count_collected(each(blank(), wide_blank()), rows, each(false, true)) == 8
 }
 
 test "however a column is split, neither part is taken for the whole" {
@@ -148,7 +149,7 @@ test "however a column is split, neither part is taken for the whole" {
     rows.push([items[item]] + List<Text>.filled(part_count, "5") + [count(item, 1)])
   }
 
-  expect collect(blank(), rows, each(false, true)) == 4
+  expect count_collected(blank(), rows, each(false, true)) == 4
 }
 
 test "under any title, every part of a table is read, whichever of them have our items" {
@@ -165,12 +166,12 @@ test "under any title, every part of a table is read, whichever of them have our
   }
 
   is_transposed = each(false, true)
-  expect collect(blank(), rows, is_transposed) == 2 * is_ours[..].count(each => each)
+  expect count_collected(blank(), rows, is_transposed) == 2 * is_ours[..].count(each => each)
 
   // The school's own are asked about, as additions or as new names.
   returned =
     Return.of(blank(), "oak.fods", [samples.sheet("Mine", samples.picture(rows, is_transposed))])
-  asked = samples.questions_for(blank(), returned).asked
+  asked = report_from(blank(), returned).questions.asked
   for part in 0..3 {
     expect asked.any(question => question.case.contains("Extra {part}")) != is_ours[part]
   }
@@ -236,7 +237,7 @@ test "each row of unknown headings is asked about, and ours take over again" {
   returned = Return.of(blank(), "oak.fods", [sheet])
   expect returned.entries.map(entry => entry.answer.status is :collected)
     == [true, true, false, false, false, false, true, true]
-  expect samples.questions_for(blank(), returned).asked.map(question => question.case) == [
+  expect report_from(blank(), returned).questions.asked.map(question => question.case) == [
     `your "Each" (B4) and our "On hand"`,
     `your "Case" (C4) and our "To order"`,
     `your "Shelf" (B7) and our "On hand"`,
@@ -253,7 +254,7 @@ test "an added item under one that's two rows high doesn't follow an empty row" 
     [items[1], count(1, 0), count(1, 1)],
   ]
 
-  expect collect(blank(), rows, each(false, true)) == 4
+  expect count_collected(blank(), rows, each(false, true)) == 4
 }
 
 test "unknown headings are noticed even if the blank has their words somewhere else" {
@@ -269,7 +270,7 @@ test "unknown headings are noticed even if the blank has their words somewhere e
     [items[1], "3", "41"],
   ]
 
-  expect collect(form, rows, each(false, true)) == 2
+  expect count_collected(form, rows, each(false, true)) == 2
 }
 
 test "a price under headings of the school's own isn't collected as stock" with scenarios {

@@ -3,10 +3,9 @@ import server/scenarios
 import ./areas
 import ./commands { letter_to, summary_of, with_files }
 import ./fods { Sheet }
-import ./form { Form }
 import ./questions { Question, Questions }
 import ./replies { Row }
-import ./returns { Return }
+import ./reports { questions_about, report_on, values_of }
 import ./samples
 
 type Place = above | between | between_headings | below | beside | cover
@@ -64,19 +63,12 @@ test "whatever is typed beside a prompt is listed, and changes no answer and rai
 
   // The last three could pass for a subtotal, an item or a heading.
   reply: Text = each("Ann Lee", "555-0100", "36", "Spare pens", "In stock")
-  form = Form.of(sheets(place, has_codes, :upright, none))
   report =
-    samples.report_on(form, Return.of(form, "oak.fods", sheets(place, has_codes, turn, reply)))
-  expect report.entries.map(entry => entry.answer.value else "nothing").join(" ")
-    == "1 Monday 3 Monday 9 Monday 27 Monday"
+    report_on(sheets(place, has_codes, :upright, none), sheets(place, has_codes, turn, reply))
+  expect values_of(report).join(" ") == "1 Monday 3 Monday 9 Monday 27 Monday"
   expect report.questions.asked.map(question => question.case) == []
   expect report.questions.passed_over.count(line => line.contains(": {reply} in ")) == 4
   expect report.questions.passed_over.size == 4
-}
-
-fn questions_about(sent: Str, returned: Str) -> Questions {
-  form = Form.of([samples.sheet("Count", sent)])
-  samples.questions_for(form, Return.of(form, "oak.fods", [samples.sheet("Count", returned)]))
 }
 
 fn Questions.cases(self) -> List<Text> { @asked.map(question => question.case) }
@@ -119,8 +111,7 @@ test "headings are still followed when their row begins with a colon, or with a 
   top = "Item | On hand | To order\nPens"
   sent = each("{top}\nArt: | On hand | To order\nClay", "{top}\nClay\n\nArt:")
   returned = samples.sheet("Count", "{top} | 1 | 2\nArt: | To order | On hand\nClay | 4 | 30")
-  entries = Return.of(Form.of([samples.sheet("Count", sent)]), "oak.fods", [returned]).entries
-  expect entries.map(entry => entry.answer.value else "nothing").join(" ") == "1 2 30 4"
+  expect values_of(report_on([samples.sheet("Count", sent)], [returned])).join(" ") == "1 2 30 4"
 }
 
 test "a section's name is no prompt, even with the district's words beside it" {
@@ -171,12 +162,12 @@ test "other items in the prompt's own cell are asked about once, above or below 
     "{rows}\n\n{margin}{prompt}\n{margin}Completed by: Ann"
   }
 
-  form = Form.of([samples.sheet("Count", "{blank}\n\nOther items:\nCompleted by:")])
+  sent = samples.sheet("Count", "{blank}\n\nOther items:\nCompleted by:")
   sheet = samples.sheet("Count", samples.picture(split_rows(picture), turn is :whole_sheet))
-  report = samples.report_on(form, Return.of(form, "oak.fods", [sheet]))
+  report = report_on([sent], [sheet])
   cell = sheet.cells.first_where(each => each.text == prompt) else panic("it was written")
   addresses: List<Text> = if typed == "" { [] } else { [areas.address(cell.row, cell.column)] }
-  expect report.entries.map(entry => entry.answer.value else "nothing") == ["1", "4"]
+  expect values_of(report) == ["1", "4"]
   expect report.questions.asked.keys()
     == addresses.map(at => Question { topic: :addition, case: "\"{prompt}\" ({at})" })
   expect report.open
@@ -207,10 +198,8 @@ test "other items in the prompt's own cell are asked about in any place around t
   edit cell = returned[0].cells.first_where(each => each.text == prompt) else panic("it's there")
   cell.text = typed
   at = areas.address(cell.row, cell.column)
-  form = Form.of(sent)
-  report = samples.report_on(form, Return.of(form, "oak.fods", returned))
-  expect report.entries.map(entry => entry.answer.value else "nothing").join(" ")
-    == "1 Monday 3 Monday 9 Monday 27 Monday"
+  report = report_on(sent, returned)
+  expect values_of(report).join(" ") == "1 Monday 3 Monday 9 Monday 27 Monday"
   expect report.questions.asked.keys()
     == [Question { topic: :addition, case: "\"{typed}\" ({at})" }]
   expect report.open == [Row { table: "Count", sheet: "Count", cell: at, found: typed }]

@@ -1,6 +1,7 @@
 import server/scenarios
 import ./commands { cases_for, summary_of, with_files }
 import ./fods { Sheet }
+import ./reports { questions_about, report_on }
 import ./samples { item_column, sheet, side_by_side }
 
 const blank = """
@@ -11,33 +12,35 @@ const blank = """
   Total |      | 0 =SUM([.C2:.C4])
   """
 
-fn questions_about(sheets: [Sheet]) -> Questions {
-  form = Form.of([sheet("Count", blank)])
-  samples.questions_for(form, Return.of(form, "oak.fods", sheets))
-}
-
 fn outline(questions: Questions) -> List<Text> {
   questions.asked.map(question => "{question.topic.name}: {question.case}")
 }
 
-fn asked(picture: Str) -> List<Text> { outline(questions_about([sheet("Count", picture)])) }
+fn asked(picture: Str) -> List<Text> { outline(questions_about(blank, picture)) }
+
+fn asked_of_file(sheets: [Sheet]) -> List<Text> {
+  outline(report_on([sheet("Count", blank)], sheets).questions)
+}
 
 test "a rearranged copy with its own subtotal raises no question" {
-  questions = questions_about([
-    sheet(
-      "Mine",
-      """
-        ITEM     | On hand
-        Classroom
-        Paper    | 0
-        glue     | 2
-        Subtotal | 2
-        Pen      | 7
-        Total    | 9 =[.B5]+[.B6]
-        """,
-    ),
-  ])
-  expect questions.letter("Oak") == """
+  report = report_on(
+    [sheet("Count", blank)],
+    [
+      sheet(
+        "Mine",
+        """
+          ITEM     | On hand
+          Classroom
+          Paper    | 0
+          glue     | 2
+          Subtotal | 2
+          Pen      | 7
+          Total    | 9 =[.B5]+[.B6]
+          """,
+      ),
+    ],
+  )
+  expect report.questions.letter("Oak") == """
     Questions for Oak
 
     There are none. Thank you!
@@ -50,19 +53,22 @@ test "a rearranged copy with its own subtotal raises no question" {
 }
 
 test "blanks, additions and uncertain matches are each one question" {
-  questions = questions_about([
-    sheet(
-      "Count",
-      """
-        Item       | On hand | Room | Notes
-        Pens       |         | 12
-        Clay       | 40
-        Glue stick | 2
-        Paper      |
-        """,
-    ),
-  ])
-  expect questions.letter("Oak") == """
+  report = report_on(
+    [sheet("Count", blank)],
+    [
+      sheet(
+        "Count",
+        """
+          Item       | On hand | Room | Notes
+          Pens       |         | 12
+          Clay       | 40
+          Glue stick | 2
+          Paper      |
+          """,
+      ),
+    ],
+  )
+  expect report.questions.letter("Oak") == """
     Questions for Oak
 
     1. {Topic.doubtful.question}
@@ -86,10 +92,10 @@ test "two equally plausible columns produce a question" {
 }
 
 test "a row that suits two items equally is asked about for each" {
-  form = Form.of([sheet("Count", "Item | On hand\nRed pens\nBlue pens\nGlue")])
-  returned = Return.of(form, "oak.fods", [sheet("Count", "Item | On hand\nPens | 4\nGlue | 1")])
-  expect returned.entries.map(entry => entry.answer.status) == [:tied, :tied, :collected]
-  expect outline(samples.questions_for(form, returned)) == [
+  sent = sheet("Count", "Item | On hand\nRed pens\nBlue pens\nGlue")
+  report = report_on([sent], [sheet("Count", "Item | On hand\nPens | 4\nGlue | 1")])
+  expect report.entries.map(entry => entry.answer.status) == [:tied, :tied, :collected]
+  expect outline(report.questions) == [
     `tied: "Red pens": "Pens" (A2), which could also be another of ours`,
     `tied: "Blue pens": "Pens" (A2), which could also be another of ours`,
   ]
@@ -121,19 +127,18 @@ test "a row that adds up its neighbors without saying so is asked about" {
 }
 
 test "the district's own numbers aren't additions, but the same number in another column is" {
-  form = Form.of([sheet("Count", "| Item | On hand\n1 | Pens\n2 | Glue\n\n| Year | 2027")])
+  sent = "| Item | On hand\n1 | Pens\n2 | Glue\n\n| Year | 2027"
   filled = "| Item | On hand\n1 | Pens | 5\n2 | Glue | 9\n\n| Year | 2027"
   for (more, expected) in [("", ""), ("\n| | 2", "addition: no label: 2 in C6")] {
-    returned = Return.of(form, "oak.fods", [sheet("Count", filled + more)])
-    expect outline(samples.questions_for(form, returned)).join("\n") == expected
+    expect outline(questions_about(sent, filled + more)).join("\n") == expected
   }
 }
 
 test "what wasn't found, or wasn't read, is asked about" {
   extra = sheet("Extra", "We also have | 3 easels")
-  expect outline(questions_about([extra]))
+  expect asked_of_file([extra])
     == [`unread_sheet: "Extra"`, `missing: everything on our sheet "Count"`]
-  expect outline(questions_about([sheet("Mine", "Item | On hand\nPens | 1\nGlue"), extra]))
+  expect asked_of_file([sheet("Mine", "Item | On hand\nPens | 1\nGlue"), extra])
     == [`unread_sheet: "Extra"`, `missing: "Paper"`, "blank: Glue, On hand (B3 on Mine)"]
 }
 
@@ -169,7 +174,7 @@ test "each rival is named by its label's cell, or by its own line if it shares t
 
   var sheets: List<Sheet> = [sheet("Art", samples.picture(rows, is_transposed))]
   if has_other_sheet { sheets.push(sheet("Spare", "")) }
-  expect outline(questions_about(sheets))
+  expect asked_of_file(sheets)
     == if choices.size == 1 { [] } else { ["tied: \"{label}\": {choices.join(" or ")}"] }
 }
 
@@ -179,12 +184,9 @@ test "a column that's split without merging is named by the cells that it has" {
 }
 
 test "a missing item that's in two of our tables is asked about for each" {
-  form = Form.of([
-    sheet("Office", "Item | On hand\nPens\nTape"),
-    sheet("Art", "Item | On hand\nPens\nClay"),
-  ])
+  sent = [sheet("Office", "Item | On hand\nPens\nTape"), sheet("Art", "Item | On hand\nPens\nClay")]
   sheets = [sheet("Office", "Item | On hand\nTape | 1"), sheet("Art", "Item | On hand\nClay | 2")]
-  expect outline(samples.questions_for(form, Return.of(form, "oak.fods", sheets)))
+  expect outline(report_on(sent, sheets).questions)
     == [`missing: "Pens" from our sheet "Office"`, `missing: "Pens" from our sheet "Art"`]
 }
 
@@ -203,10 +205,9 @@ test "the district's notes may mention its headings, above the table or below it
   })
 
   (sent, filled) = each((pages[0].0, pages[1].0), (pages[0].1, pages[1].1))
-  form = Form.of([sheet("Count", sent)])
-  returned = Return.of(form, "oak.fods", [sheet("Count", filled)])
-  expect returned.entries.map(entry => entry.answer.status) == List.filled(6, Status.collected)
-  expect outline(samples.questions_for(form, returned)).is_empty()
+  report = report_on([sheet("Count", sent)], [sheet("Count", filled)])
+  expect report.entries.map(entry => entry.answer.status) == List.filled(6, Status.collected)
+  expect outline(report.questions).is_empty()
 }
 
 test "rivals that share a label cell are named by their columns or rows" with scenarios {

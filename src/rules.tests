@@ -4,6 +4,7 @@ import ./areas
 import ./fods { Cell, Kind, Sheet }
 import ./form { Form }
 import ./questions { Question, Topic }
+import ./reports { report_from }
 import ./returns { Entry, Return }
 import ./review { Report }
 import ./samples
@@ -158,7 +159,7 @@ fn settles(question: Question, returned: Return, entry: Entry) -> Bool {
 fn expect_cited_or_asked(sheet: Sheet) {
   form = blank()
   returned = Return.of(form, "oak.fods", [sheet])
-  Report { entries, questions, open: _ } = samples.report_on(form, returned)
+  Report { entries, questions, open: _ } = report_from(form, returned)
   for question in questions.asked {
     choices = (question.case.cut_text(`": `).1 else "").split_text(" or ").map(choice => "{choice}")
     expect Set.of(choices).size == choices.size
@@ -257,7 +258,5 @@ test "a jumble of cells is cited truly or asked about" (rows: List<[Scrap; 4]>, 
 
   // It may be all that the district sent, too.
   form = Form.of([samples.sheet("Count", jumble)]) catch _ { return }
-  _ = samples.questions_for(form, Return.of(form, "oak.fods", [
-    samples.sheet("Mine", heading + jumble),
-  ]))
+  _ = report_from(form, Return.of(form, "oak.fods", [samples.sheet("Mine", heading + jumble)]))
 }

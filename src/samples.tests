@@ -1,11 +1,6 @@
 // Lets a test write a sheet as lines of text, with "|" between the cells.
 import ./areas
-import ./counts { Counts }
 import ./fods { Cell, Kind, Sheet }
-import ./form { Form }
-import ./questions { Questions }
-import ./returns { Return }
-import ./review { Report, Review }
 
 // A cell that reads as a number is one. Otherwise:
 //   12 =SUM([.B2:.B3])  is a formula and its result,
@@ -184,13 +179,3 @@ fn cell_element(written: Sheet, row: Int, column: Int) -> Element {
 
 fn float(stored: Str) -> Text { " office:value-type='float' office:value='{stored}'" }
 fn paragraph(shown: Str) -> Text { "<text:p>{shown}</text:p>" }
-
-// What's found, and what the school is asked, when it's run alone.
-pub fn report_on(form: Form, returned: Return) -> Report {
-  review = Review.of(form, returned)
-  review.finish(form, Counts.of(form, [review]))
-}
-
-pub fn questions_for(form: Form, returned: Return) -> Questions {
-  report_on(form, returned).questions
-}

@@ -1,17 +1,11 @@
 // Tries items that a school splits over several rows, having typed the name only once.
 import server/scenarios
 import ./commands { letter_to, summary_of, type_replies, with_books }
-import ./form { Form }
-import ./returns { Return }
-import ./review { Report }
-import ./samples { four_counts, supplies_blank }
+import ./fods { Sheet }
+import ./reports { first_field_of, report_on }
+import ./samples { book, four_counts, one_sheet, supplies_blank }
 
 const items: List<Text> = ["Pencils", "Pens", "Glue", "Tape"]
-
-fn report_on(blank: Str, picture: Str) -> Report {
-  form = Form.of(samples.book(blank))
-  samples.report_on(form, Return.of(form, "oak.fods", [samples.sheet("Supplies", picture)]))
-}
 
 type Name = ours | shouted | extended
 type Count = number | digits | zero | formula
@@ -20,7 +14,7 @@ type Parts = List<Part> where it.size <= 3
 data Split { name: Name, is_first_empty: Bool, parts: Parts }
 
 // No number here is the sum of others.
-fn rows_with(splits: [Split; 4], is_merged: Bool) -> List<List<Text>> {
+fn file_with(splits: [Split; 4], is_merged: Bool, is_transposed: Bool) -> List<Sheet> {
   var rows: List<List<Text>> = [["Item", "Room", "On hand", "To order"]]
   for at, split in splits {
     name: Text = match split.name {
@@ -48,7 +42,7 @@ fn rows_with(splits: [Split; 4], is_merged: Bool) -> List<List<Text>> {
     }
   }
 
-  rows
+  one_sheet("Supplies", samples.picture(rows, is_transposed))
 }
 
 test "no part of an item is taken for the whole, whether or not its name is merged" (
@@ -57,13 +51,13 @@ test "no part of an item is taken for the whole, whether or not its name is merg
 ) {
   // Another sheet of ours has the same numbers, which doesn't make them ours here.
   year = List.filled_by(20, at => " / {at} | | {100 + at} | {100 + at}").join("")
-  blank = "Supplies: Item | On hand | To order / {items.join(" / ")}\nKey: Codes{year}"
-  report = report_on(blank, samples.picture(rows_with(splits, false), is_transposed))
+  blank = book("Supplies: Item | On hand | To order / {items.join(" / ")}\nKey: Codes{year}")
+  report = report_on(blank, file_with(splits, false, is_transposed))
   for entry in report.entries {
     expect (entry.answer.status is :tied) == not splits[entry.item].parts.is_empty()
   }
 
-  merged = report_on(blank, samples.picture(rows_with(splits, true), is_transposed))
+  merged = report_on(blank, file_with(splits, true, is_transposed))
   expect report.entries == merged.entries
   expect report.questions.topics() == merged.questions.topics()
 }
@@ -72,10 +66,7 @@ const supplies = "Supplies: Item | On hand | Notes / Pencils / Pens"
 
 // Gives each count's value, or else its status.
 fn counts_in(rows: Str, blank: Str = supplies) -> Text {
-  report_on(blank, "Item | On hand | Notes / {rows}".replace(" /", "\n")).entries
-    .filter(entry => entry.field == 0)
-    .map(entry => entry.answer.value else entry.answer.status.name)
-    .join(" ")
+  first_field_of(report_on(book(blank), book("Supplies: Item | On hand | Notes / {rows}")))
 }
 
 test "a nameless row is no part unless it has a count, and is directly under an item" {
@@ -108,7 +99,8 @@ test "what we printed under an item is no part of it" {
 test "a number after a prompt is no part of the item above" {
   blank = "Supplies: No. | Item | On hand / 1 | Pencils / 2 | Pens / / Other items:"
   picture = "No. | Item | On hand\n1 | Pencils | 7\n2 | Pens | 10\nOther items: | | 3"
-  expect report_on(blank, picture).entries.all(entry => entry.answer.status is :collected)
+  report = report_on(book(blank), one_sheet("Supplies", picture))
+  expect report.entries.all(entry => entry.answer.status is :collected)
 }
 
 test "an item that's split over two rows is a tie, but not one above a nameless total"

@@ -1,32 +1,30 @@
 // Tries a column that the district printed, under any heading and among a school's own columns.
 import server/scenarios
 import ./commands { letter_to, rows_of, summary_of, with_files }
-import ./form { Form }
 import ./questions { Topic }
-import ./returns { Return }
+import ./reports { cases_about, report_on }
 import ./review { Report }
-import ./samples { item_column, on_hand_column, side_by_side, to_order_column }
+import ./samples { item_column, on_hand_column, one_sheet, side_by_side, to_order_column }
+import ./fods { Sheet }
 
 const items: List<Text> = ["Item", "Pencils", "Pens", "Glue", "Paper"]
 const units: List<Text> = ["Unit", "box", "box", "jar", "ream"]
 const on_hand: List<Text> = ["On hand", "10", "20", "35", "47"]
 
-// Both are given column by column.
-fn report(blank: [List<Text>], filled: [List<Text>], is_transposed: Bool = false) -> Report {
-  form = Form.of([samples.sheet("Count", samples.picture(blank, is_transposed: true))])
-  sheet = samples.sheet("Mine", samples.picture(filled, not is_transposed))
-  samples.report_on(form, Return.of(form, "oak.fods", [sheet]))
+// The blank and a school's file are both given column by column.
+fn blank(printed: List<Text> = units) -> List<Sheet> {
+  blank_of([items, printed, ["On hand", "", "", "", ""]])
 }
 
-fn blank(printed: List<Text> = units) -> List<List<Text>> {
-  [items, printed, ["On hand", "", "", "", ""]]
+fn blank_of(columns: [List<Text>]) -> List<Sheet> {
+  one_sheet("Count", samples.picture(columns, is_transposed: true))
+}
+
+fn file_of(columns: [List<Text>], is_transposed: Bool = false) -> List<Sheet> {
+  one_sheet("Mine", samples.picture(columns, not is_transposed))
 }
 
 fn Report.collected(self) -> List<Bool> { @entries.map(entry => entry.answer.status is :collected) }
-
-fn Report.cases(self, topic: Topic) -> List<Text> {
-  @questions.asked.filter(question => question.topic == topic).map(question => question.case)
-}
 
 table Heading | text: Str   | is_like_ours: Bool {
   ours        | "Unit"      | true
@@ -53,65 +51,64 @@ test "a count is withheld just when its unit is changed in a column that can be 
   var columns: List<List<Text>> = [items, on_hand]
   columns.insert(Int(places[0]) % 3, List<Text>.filled(1, heading.text) + written)
   columns.insert(Int(places[1]) % 4, own.cells.split(',').map(text => "{text}"))
-  found = report(blank(), columns, is_transposed)
+  found = report_on(blank(), file_of(columns, is_transposed))
 
   is_known = heading.is_like_ours or is_changed[..].count(each => each) <= 2
   is_withheld = is_changed[..].map(each => each and is_known)
   expect found.collected() == is_withheld.map(each => not each)
-  expect found.cases(:changed).size == is_withheld.count(each => each)
+  expect cases_about(found, :changed).size == is_withheld.count(each => each)
   if is_known and heading is :unknown {
     topic: Topic = if own is :price { :addition } else { :doubtful }
-    expect found.cases(topic).any(case => case.contains(`"UOM"`))
-    expect not found.cases(:doubtful).any(case => case.contains("Location"))
+    expect cases_about(found, topic).any(case => case.contains(`"UOM"`))
+    expect not cases_about(found, :doubtful).any(case => case.contains("Location"))
   }
 }
 
 test "numbers are compared with our words only under our heading, and with our numbers under any" {
   heading = each(Heading.all)
-  sizes = report(blank(["Unit", "12", "24", "box", ""]), [
-    items,
-    [heading.text, "12", "24", "6", "6"],
-    on_hand,
-  ])
+  sizes = report_on(
+    blank(["Unit", "12", "24", "box", ""]),
+    file_of([items, [heading.text, "12", "24", "6", "6"], on_hand]),
+  )
 
   expect sizes.collected() == [true, true, heading is not :ours, heading is not :ours]
-  changed = report(blank(["Unit", "12", "24", "6", ""]), [
-    items,
-    [heading.text, "12", "24", "1", "6"],
-    on_hand,
-  ])
+  changed = report_on(
+    blank(["Unit", "12", "24", "6", ""]),
+    file_of([items, [heading.text, "12", "24", "1", "6"], on_hand]),
+  )
 
   expect changed.collected() == [true, true, false, false]
 }
 
 test "two unknown columns that both say what we printed are a tie, and both are compared" {
-  found = report(blank(), [
-    items,
-    ["UOM", "each", "box", "jar", "ream"],
-    on_hand,
-    ["Pack", "box", "box", "jar", "sheet"],
-  ])
+  found = report_on(
+    blank(),
+    file_of([
+      items,
+      ["UOM", "each", "box", "jar", "ream"],
+      on_hand,
+      ["Pack", "box", "box", "jar", "sheet"],
+    ]),
+  )
 
   expect found.collected() == [false, true, true, false]
-  expect found.cases(:tied) == [`"Unit": "UOM" (B1) or "Pack" (D1)`]
+  expect cases_about(found, :tied) == [`"Unit": "UOM" (B1) or "Pack" (D1)`]
 }
 
 test "our units aren't taken for the missing count in whose place they stand" {
-  found = report(
-    [items, ["On hand", "", "", "", ""], units, ["To order", "", "", "", ""]],
-    [items, ["Pack"] + units[1..], ["To order"] + on_hand[1..]],
+  found = report_on(
+    blank_of([items, ["On hand", "", "", "", ""], units, ["To order", "", "", "", ""]]),
+    file_of([items, ["Pack"] + units[1..], ["To order"] + on_hand[1..]]),
   )
 
-  expect found.cases(:doubtful) == [`your "Pack" (B1) and our "Unit"`]
-  expect found.cases(:missing) == [`"On hand"`]
+  expect cases_about(found, :doubtful) == [`your "Pack" (B1) and our "Unit"`]
+  expect cases_about(found, :missing) == [`"On hand"`]
 }
 
 test "each part of a table is judged by the items that it has" {
-  form = Form.of([samples.sheet("Count", samples.picture(blank(), is_transposed: true))])
   top = "Item | Unit | On hand\nPencils | box | 10\nPens | box | 20"
   sheet = samples.sheet("Mine", "{top}\nItem | On hand | UOM\nGlue | 35 | jar\nPaper | 47 | sheet")
-  expect samples.report_on(form, Return.of(form, "oak.fods", [sheet])).collected()
-    == [true, true, true, false]
+  expect report_on(blank(), [sheet]).collected() == [true, true, true, false]
 }
 
 test "units are compared under an unknown heading, and prices aren't taken for them"
