@@ -1,3 +1,5 @@
+import server/scenarios
+import ./commands { summary_of, with_books }
 import ./samples { sheet }
 
 const blank = "Item | On hand | To order\nPens\nGlue\nTape\nPaint"
@@ -98,4 +100,27 @@ test "a sheet with one table's name and any of its items is never taken for anot
   // A name that merely shares a word does no more than one that says nothing.
   expect outline(blanks, [listing("Front office", written)])
     == outline(blanks, [listing("Sheet1", written)])
+}
+
+test "tables with the same items get the counts of the sheets that are named for them"
+    with scenarios {
+  top = "Item | On hand"
+  items = "{top} / Pencils / Glue"
+  returned: List<(Text, Text)> = [
+    ("Elm", "Spring 2027: {top} / Pencils | 1 / Glue | 2\nFall: {top} / Pencils | 30 / Glue | 40"),
+    ("Oak", "Fall: {top} / Pencils | 500 / Glue | 600\nSheet3: {top} / Pencils | 7 / Glue | 8"),
+  ]
+
+  with_books("Fall: {items}\nSpring: {items}", returned, files => {
+    expect summary_of("{files} --totals") == [
+      `The blank's sheet "Fall" asks about 2 items: On hand`,
+      `The blank's sheet "Spring" asks about 2 items: On hand`,
+      "Elm: 4 of 4 collected, 0 questions",
+      "Oak: 2 of 4 collected, 2 questions",
+      "Fall, Pencils, On hand: 530 from 2 schools",
+      "Fall, Glue, On hand: 640 from 2 schools",
+      "Spring, Pencils, On hand: 1 from 1 school",
+      "Spring, Glue, On hand: 2 from 1 school",
+    ]
+  })
 }

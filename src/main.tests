@@ -4,7 +4,7 @@ import server/scenarios {
   CommandResult, check_all_or_nothing, check_concurrent, read_file, read_file_bytes, run_command,
   write_file,
 }
-import ./commands { letter_to, rows_of, summary_of, text_of, with_files, with_sheets }
+import ./commands { letter_to, refusal_of, rows_of, summary_of, text_of, with_files, with_sheets }
 import ./districts { School }
 
 fn with_returns(scene: fn()) {
@@ -84,6 +84,29 @@ test "one file isn't taken for two schools when it's named by two paths" with sc
       exit_code: 2,
       stderr: "collect: oak.fods and in/../oak.fods are the same file\n",
     }
+  })
+}
+
+test "schools whose files share a name are told apart by their folders" with scenarios {
+  returned: List<(Text, Text)> = [
+    ("elm/count", "Item | On hand\nPencils | 1\nGlue | 2"),
+    ("oak/count", "Item | On hand\nPencils | 3\nGlue"),
+    ("oak/Annex", "Item | On hand\nPencils | 5\nGlue | 6"),
+  ]
+
+  with_files("Item | On hand\nPencils\nGlue", returned, files => {
+    expect summary_of(files) == [
+      `The blank's sheet "Supplies" asks about 2 items: On hand`,
+      "elm-count: 2 of 2 collected, 0 questions",
+      "oak-count: 1 of 2 collected, 1 question",
+      "Annex: 2 of 2 collected, 0 questions",
+    ]
+  })
+}
+
+test "a missing blank writes nothing" with scenarios {
+  scenarios.run(main, autostart: false, () => {
+    expect refusal_of("blank.fods elm/count.fods") == "blank.fods: no such file or folder"
   })
 }
 

@@ -1,7 +1,7 @@
 // Tries tables that are written in several parts. Each count tells which item and field it's really
 // for, so one that's collected for any other shows up.
 import server/scenarios
-import ./commands { letter_to, rows_of, summary_of, with_files }
+import ./commands { letter_to, rows_of, summary_of, with_books, with_files }
 import ./form { Form }
 import ./reports { report_from }
 import ./returns { Return }
@@ -297,5 +297,27 @@ test "a price under headings of the school's own isn't collected as stock" with 
       `doubtful: your "Each" (B6) and our "On hand"`,
     ]
     expect letter_to("Roosevelt") == [`addition: "Glitter" (A4): lots in B4, none in C4`]
+  })
+}
+
+test "a table's parts are all added up, unless an item is in two of them" with scenarios {
+  top = "Item | On hand | To order"
+  returned: List<(Text, Text)> = [
+    ("Ash", "Supplies: {top} / Pencils | 10 | 1 / Item | To order | On hand / Glue | 2 | 20"),
+    ("Elm", "Office: {top} / Pencils | 100 | 3\nArt: Item | Glue / To order | 4 / On hand | 200"),
+    ("Oak", "Office: {top} / Pencils | 1000 | 5 / Glue | 2000 | 6\nArt: {top} / Glue"),
+  ]
+
+  with_books("Supplies: {top} / Pencils / Glue", returned, files => {
+    expect summary_of("{files} --totals") == [
+      `The blank's sheet "Supplies" asks about 2 items: On hand, To order`,
+      "Ash: 4 of 4 collected, 0 questions",
+      "Elm: 4 of 4 collected, 0 questions",
+      "Oak: 2 of 4 collected, 1 question",
+      "Supplies, Pencils, On hand: 1110 from 3 schools",
+      "Supplies, Pencils, To order: 9 from 3 schools",
+      "Supplies, Glue, On hand: 220 from 2 schools",
+      "Supplies, Glue, To order: 6 from 2 schools",
+    ]
   })
 }

@@ -265,3 +265,26 @@ test "a school that signs isn't questioned, unless it names other items" with sc
     ]
   })
 }
+
+test "a table may be turned with its prompts, or without them" with scenarios {
+  (names, who) = ("Item | Pencils | Glue | Tape", "Front office")
+  signed = "Completed by: | {who}"
+  returned: List<(Text, Text)> = [
+    ("Ash", "Other items:\n\n{names}\nOn hand | 1 | 3 | 9\n\n{signed}"),
+    ("Elm", "Other items: | | {names} | | Completed by:\n| | On hand | 10 | 30 | 90 | | {who}"),
+    ("Oak", "Other items: | glitter\n\n{names}\nOn hand | 100 | 300 | 900\n\n{signed}"),
+  ]
+
+  sent = "Other items:\n\nItem | On hand\nPencils\nGlue\nTape\n\nCompleted by:"
+  with_files(sent, returned, files => {
+    expect summary_of("{files} --totals") == [
+      `The blank's sheet "Supplies" asks about 3 items: On hand`,
+      "Ash: 3 of 3 collected, 0 questions",
+      "Elm: 3 of 3 collected, 0 questions",
+      "Oak: 3 of 3 collected, 1 question",
+      "Supplies, Pencils, On hand: 111 from 3 schools",
+      "Supplies, Glue, On hand: 333 from 3 schools",
+      "Supplies, Tape, On hand: 999 from 3 schools",
+    ]
+  })
+}

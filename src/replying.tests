@@ -5,7 +5,7 @@ import server/scenarios { read_file, read_file_bytes, write_file }
 import ./areas
 import ./commands {
   cases_for, foot_for, refusal_of, reply_headings, rows_of, summary_of, table_at, text_of,
-  type_replies, with_files, with_sheets,
+  type_replies, with_books, with_files, with_sheets,
 }
 import ./districts { School }
 import ./fods { Sheet }
@@ -730,6 +730,55 @@ test "a label in a tie can't be confirmed for both of its items" with scenarios 
   })
 }
 
+test "the form offers each part of a split item, and a yes or a no chooses" with scenarios {
+  split =
+    "Item | Shelf | Room | On hand\nPens | top | Art | 7\n | | Gym | 50\nGlue | top | Art | 13"
+  (reply, value) =
+    each(("A2,Pens,yes", "7"), ("C3,Gym,no", "7"), ("C3,Gym,yes", "50"), ("A3,,yes", "50"))
+  with_files(two_items, [("Oak", split)], files => {
+    expect form_for(files)[..2]
+      == ["Oak,Supplies,Pens,,Supplies,A2,Pens,", "Oak,Supplies,Pens,,Supplies,C3,Gym,"]
+    _ = summary_with(files, ["Oak,Supplies,Pens,,Supplies,{reply}"])
+    expect values_in("out") == ["{value},,collected", "13,,collected"]
+  })
+}
+
+test "a yes for a new name doesn't make its first part the whole" with scenarios {
+  with_files(two_items, [("Oak", "Item | On hand\nBiros | 7\n | 50\nGlue | 13")], files => {
+    _ = summary_with(files, ["Oak,Supplies,Pens,,Supplies,A2,Biros,yes"])
+    expect values_in("out") == [",,more than one match", "13,,collected"]
+    expect cases_for("Oak") == [`"Pens": "Biros" (A2) or "50" (B3)`]
+  })
+}
+
+test "a yes finds its name, part or heading in a transposed table" with scenarios {
+  rivals = "On hand (office) | 2 | 4 | 8 / On hand (annex) | 100 | 300 | 900"
+  returned: List<(Text, Text)> = [
+    ("Ash", "Supplies: Item | Pencils | Paste | Tape / On hand | 1 | 3 | 9"),
+    ("Elm", "Supplies: Item | Pencils | | Glue | Tape / On hand | 7 | 50 | 30 | 90"),
+    ("Oak", "Supplies: Item | Pencils | Glue | Tape / {rivals}"),
+  ]
+
+  with_books("Supplies: Item | On hand / Pencils / Glue / Tape", returned, files => {
+    arguments = type_replies(files, [
+      "Ash,Supplies,Glue,,Supplies,C1,Paste,yes",
+      "Elm,Supplies,Pencils,,Supplies,C2,50,yes",
+      "Oak,Supplies,,On hand,Supplies,A3,On hand (annex),yes",
+    ])
+
+    expect summary_of("{arguments} --totals") == [
+      `The blank's sheet "Supplies" asks about 3 items: On hand`,
+      "Ash: 3 of 3 collected, 0 questions",
+      "Elm: 3 of 3 collected, 0 questions",
+      "Oak: 3 of 3 collected, 0 questions",
+      "Replies: 3 used, 0 out of date",
+      "Supplies, Pencils, On hand: 151 from 3 schools",
+      "Supplies, Glue, On hand: 333 from 3 schools",
+      "Supplies, Tape, On hand: 999 from 3 schools",
+    ]
+  })
+}
+
 // The rest of the tests are of generated districts. Their parameter only makes them run many times.
 
 fn type_in(path: Str, rows: [List<Text>]) {
@@ -860,26 +909,5 @@ test "answering every answer row leaves nothing to ask about an answer" (_seed: 
     for topic in Topic.all.filter(each => letter.contains(each.question)) {
       expect topic is :addition | :sum or (has_notes and topic is :doubtful | :tied | :changed)
     }
-  })
-}
-
-test "the form offers each part of a split item, and a yes or a no chooses" with scenarios {
-  split =
-    "Item | Shelf | Room | On hand\nPens | top | Art | 7\n | | Gym | 50\nGlue | top | Art | 13"
-  (reply, value) =
-    each(("A2,Pens,yes", "7"), ("C3,Gym,no", "7"), ("C3,Gym,yes", "50"), ("A3,,yes", "50"))
-  with_files(two_items, [("Oak", split)], files => {
-    expect form_for(files)[..2]
-      == ["Oak,Supplies,Pens,,Supplies,A2,Pens,", "Oak,Supplies,Pens,,Supplies,C3,Gym,"]
-    _ = summary_with(files, ["Oak,Supplies,Pens,,Supplies,{reply}"])
-    expect values_in("out") == ["{value},,collected", "13,,collected"]
-  })
-}
-
-test "a yes for a new name doesn't make its first part the whole" with scenarios {
-  with_files(two_items, [("Oak", "Item | On hand\nBiros | 7\n | 50\nGlue | 13")], files => {
-    _ = summary_with(files, ["Oak,Supplies,Pens,,Supplies,A2,Biros,yes"])
-    expect values_in("out") == [",,more than one match", "13,,collected"]
-    expect cases_for("Oak") == [`"Pens": "Biros" (A2) or "50" (B3)`]
   })
 }

@@ -1,4 +1,6 @@
+import server/scenarios
 import ./areas
+import ./commands { summary_of, with_books }
 import ./samples { sheet }
 
 const two_by_two = "Item | On hand | To order\nPens\nGlue"
@@ -324,4 +326,44 @@ test "a blank is no part of a subtotal, as 0 is" {
   blank = "Item | On hand\nCopy paper\nArt paper\nPaper"
   expect answers("Item | On hand\nCopy paper\nArt paper | 12\nPaper | 12", blank)
     == "B2 blank, 12 B3, 12 B4"
+}
+
+test "a formula reaches the totals only if it uses its own item's numbers" with scenarios {
+  top = "Item | On hand | To order"
+  returned: List<(Text, Text)> = [
+    ("Ash", "Supplies: {top} / Pencils | 5 =[$Rooms.A1] | 2 / Glue | '#REF! | 8"),
+    ("Elm", "Supplies: {top} / Pencils | | 10 =10-[.B2] / Glue | 9 | 1"),
+    ("Oak", "Supplies: {top} / Pencils | 4 | 6 =10-[.B2] / Glue | 7 | 3 =10-[.B3]"),
+  ]
+
+  with_books("Supplies: {top} / Pencils / Glue", returned, files => {
+    expect summary_of("{files} --totals") == [
+      `The blank's sheet "Supplies" asks about 2 items: On hand, To order`,
+      "Ash: 2 of 4 collected, 1 question",
+      "Elm: 2 of 4 collected, 2 questions",
+      "Oak: 4 of 4 collected, 0 questions",
+      "Supplies, Pencils, On hand: 4 from 1 school",
+      "Supplies, Pencils, To order: 8 from 2 schools",
+      "Supplies, Glue, On hand: 16 from 2 schools",
+      "Supplies, Glue, To order: 12 from 3 schools",
+    ]
+  })
+}
+
+test "a number that's merged over two items is in neither's total" with scenarios {
+  returned: List<(Text, Text)> = [
+    ("Elm", "Supplies: Item | On hand / Pencils | 0 / Glue | 9 / Tape | ^"),
+    ("Oak", "Supplies: Item | On hand / Pencils | 0 / Glue / Tape | 5"),
+  ]
+
+  with_books("Supplies: Item | On hand / Pencils / Glue / Tape", returned, files => {
+    expect summary_of("{files} --totals") == [
+      `The blank's sheet "Supplies" asks about 3 items: On hand`,
+      "Elm: 1 of 3 collected, 2 questions",
+      "Oak: 2 of 3 collected, 1 question",
+      "Supplies, Pencils, On hand: 0 from 2 schools",
+      "Supplies, Glue, On hand: no total from 0 schools",
+      "Supplies, Tape, On hand: 5 from 1 school",
+    ]
+  })
 }
