@@ -2,7 +2,7 @@
 import ./labels { Label }
 import ./lines { Line }
 import ./matching { Scores }
-import ./totals
+import ./subtotals
 
 pub type Match = sure(Size) | doubtful(Size) | tied(List<Size>) | missing
 
@@ -50,7 +50,7 @@ spec fn is_one_to_one(matches: [Match]) -> Bool {
 // It says that it's a total, in words or in a formula, or else it adds up its neighbors.
 pub spec fn looks_like_total(lines: [Line], line: Int) -> Bool {
   0 <= line < lines.size
-    and (totals.is_declared(lines[line]) or totals.addends(lines, line) is not none)
+    and (subtotals.is_declared(lines[line]) or subtotals.addends(lines, line) is not none)
 }
 
 // The line could be the label's, no line is more like the label, and no label is more like the
@@ -207,8 +207,8 @@ pub fn role(lines: [Line], index: Size, printed: Set<Text>) -> Role {
   claim (result is :other)
     == (not looks_like_total(lines, index) and not printed.has(lines[index].label.text))
 
-  if totals.is_declared(lines[index]) { return :total }
-  if totals.addends(lines, index) is not none { return :possible_total }
+  if subtotals.is_declared(lines[index]) { return :total }
+  if subtotals.addends(lines, index) is not none { return :possible_total }
   if printed.has(lines[index].label.text) { :printed } else { :other }
 }
 

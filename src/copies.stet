@@ -12,7 +12,7 @@ import ./lines { Line }
 import ./replies { Ruling }
 import ./rulings { Axis }
 import ./splits { Counted }
-import ./totals
+import ./subtotals
 import ./formulas { Inputs }
 
 // One row of headings, and what's under it. A school may split a table into several.
@@ -474,7 +474,7 @@ fn TableCopy.adds_up_other_fields(self, block: Block, field: Size, spot: Spot) -
       and spot.inputs.areas.any(area => area.has_column(block.columns[column].row))
   })
 
-  is_sum and taken_in >= 2 and not totals.mentions_total(@table.fields[field])
+  is_sum and taken_in >= 2 and not subtotals.mentions_total(@table.fields[field])
 }
 
 pub fn TableCopy.is_merged(self, row: Size, spot: Spot) -> Bool {
@@ -492,7 +492,7 @@ fn TableCopy.is_on_same_sheet(self, a: Size, b: Size) -> Bool {
 fn TableCopy.takes_in_other_items(self, row: Size, area: Area) -> Bool {
   for other, line in @rows {
     if other != row and area.has_row(line.row) and @is_on_same_sheet(row, other) {
-      if @is_item(other) or totals.is_declared(line) { return true }
+      if @is_item(other) or subtotals.is_declared(line) { return true }
     }
   }
 
@@ -509,7 +509,7 @@ pub fn TableCopy.is_subtotal(self, row: Size) -> Bool {
 // One formula gives the whole row away, even if the school added up its other columns by hand.
 fn TableCopy.is_formula_subtotal(self, row: Size) -> Bool {
   @rows[row].spots.any(spot => {
-    totals.is_sum_in(@rows[row], spot)
+    subtotals.is_sum_in(@rows[row], spot)
       and spot.inputs.areas.any(area => @takes_in_other_items(row, area))
   })
 }
@@ -517,7 +517,7 @@ fn TableCopy.is_formula_subtotal(self, row: Size) -> Bool {
 // A school may use the name of an item, such as "Paper", for a subtotal. Small counts often add up
 // by chance, so the row has to look the part too: by its bold type, or by naming all it adds up.
 fn TableCopy.is_typed_subtotal(self, row: Size) -> Bool {
-  totals.runs_of_addends(@rows, row, @required_columns(@block_of(row)))
+  subtotals.runs_of_addends(@rows, row, @required_columns(@block_of(row)))
     .any(addends => @looks_like_sum_of(row, addends))
 }
 
@@ -528,7 +528,7 @@ fn TableCopy.looks_like_sum_of(self, row: Size, addends: [Size]) -> Bool {
     addends.all(other => labels.likeness(line.words(), @rows[other].words()) is :containing)
 
   // A `yes` hides the school's own word for it, but doesn't make a total into an item.
-  says_total = totals.mentions_total(line.label) and not totals.mentions_total(line.words())
+  says_total = subtotals.mentions_total(line.label) and not subtotals.mentions_total(line.words())
   (is_emphasized or names_them or says_total) and addends.any(other => @is_item(other))
 }
 

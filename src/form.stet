@@ -6,7 +6,7 @@ import ./grid { Grid, Spot }
 import ./handouts { Handout }
 import ./labels { Label }
 import ./lines { Line }
-import ./totals
+import ./subtotals
 
 pub data Form {
   tables: List<Table>,
@@ -124,7 +124,7 @@ pub fn Form.of(sheets: [Sheet]) -> Form {
     }
 
     prompts.extend(
-      outside.filter(text => is_prompt(text) and not totals.is_only_total(Label(text)))
+      outside.filter(text => is_prompt(text) and not subtotals.is_only_total(Label(text)))
     )
   }
 
@@ -438,9 +438,9 @@ fn item_lines(grid: Grid, all: [Line], is_in_table: fn(Int) -> Bool) -> List<Lin
     heading = line.heading else return false
     is_title = (is_bold_rare and line.is_bold()) or (is_merging_rare and is_merged_across(line))
     is_note = is_prompt(heading.cell.text) or (has_adjacent_rows and stands_alone(grid, line.row))
-    is_total = totals.is_only_total(line.label)
+    is_total = subtotals.is_only_total(line.label)
       or grid.rows[line.row].any(
-        spot => totals.sums_its_column(spot) and is_in_table(spot.column())
+        spot => subtotals.sums_its_column(spot) and is_in_table(spot.column())
       )
     heading.row() == line.row and not is_title and not is_note and not is_total
   })

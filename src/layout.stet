@@ -11,7 +11,7 @@ import ./notes
 import ./prompts { Response }
 import ./replies { Ruling }
 import ./rulings
-import ./totals
+import ./subtotals
 
 pub data Layout {
   table: Size,  // Which of the blank's tables this is.
@@ -501,7 +501,7 @@ fn heads_counts(
   name = grid.at(row, label_column)?.cell else return is_set_off
   (is_set_off or name.is_bold)
     and not items[name.text].is_sure
-    and not totals.mentions_total(Label(name.text))
+    and not subtotals.mentions_total(Label(name.text))
 }
 
 // Whether a row takes over from the headings in the row `above`.

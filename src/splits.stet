@@ -5,7 +5,7 @@ import ./formulas
 import ./grid { Spot }
 import ./labels
 import ./lines { Line }
-import ./totals
+import ./subtotals
 
 // A column of a school's grid that may be one of our required fields.
 pub data Counted { field: Size, column: Int }
@@ -31,7 +31,7 @@ pub fn is_part(form: Form, table: Table, rows: [Line], index: Size, counted: [Co
     and form.prompt_in(line.first_cell()) is none
     and is_item(form, table, rows, index - 1)
     and alignment.role(rows, index, form.texts) is not :total | :possible_total
-    and totals.addends(rows, index, has_text: true) is none
+    and subtotals.addends(rows, index, has_text: true) is none
 }
 
 // Its name or its counts may be merged down.
