@@ -1,10 +1,10 @@
-import ./areas { Area }
+import ./areas
 import ./grid { Grid }
 import ./lines
 import ./samples
 
 fn aligned(wanted: Str, picture: Str) -> Alignment {
-  found = lines.within(Grid.of(samples.sheet("Count", picture)), Area.below(-1), 0)
+  found = lines.within(Grid.of(samples.sheet("Count", picture)), areas.whole_sheet, 0)
   align(wanted.split(',').map(text => Label(text)), found, Set.of(["Paper goods"]), [])
 }
 

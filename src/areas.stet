@@ -4,10 +4,10 @@ import ./fods { Position }
 // All four edges are included. Rows and columns count from 0.
 pub data Area { top: Int, left: Int, bottom: Int, right: Int }
 
+pub const whole_sheet = Area { top: 0, left: 0, bottom: Int.max_value(), right: Int.max_value() }
+
 // Everything below a row.
-pub fn Area.below(row: Int) -> Area {
-  Area { top: row + 1, left: 0, bottom: Int.max_value(), right: Int.max_value() }
-}
+pub fn Area.below(row: Int) -> Area { Area { ..whole_sheet, top: row + 1 } }
 
 pub fn Area.transposed(self) -> Area {
   Area { top: @left, left: @top, bottom: @right, right: @bottom }

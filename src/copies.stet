@@ -517,7 +517,7 @@ fn TableCopy.is_formula_subtotal(self, row: Size) -> Bool {
 // A school may use the name of an item, such as "Paper", for a subtotal. Small counts often add up
 // by chance, so the row has to look the part too: by its bold type, or by naming all it adds up.
 fn TableCopy.is_typed_subtotal(self, row: Size) -> Bool {
-  subtotals.runs_of_addends(@rows, row, @required_columns(@block_of(row)))
+  subtotals.all_possible_addends(@rows, row, @required_columns(@block_of(row)))
     .any(addends => @looks_like_sum_of(row, addends))
 }
 

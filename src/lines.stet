@@ -9,7 +9,7 @@ pub data Line {
   label: Label,                // Empty if the line has none.
   heading: Spot?,              // The cell that holds the label.
   spots: List<Spot>,           // The others that are filled.
-  table: Area,                 // Any cells to the side of this are no part of the table.
+  table_area: Area,            // A formula to the side of this, as in a budget, makes it no total.
   confirmed: Label? = none,    // The district's label that the school has said it is.
   denied: List<Text> = [],     // The district's labels that the school has said it isn't.
   is_dismissed: Bool = false,  // It got a `no`, so it isn't asked about if it's left over.
@@ -48,13 +48,13 @@ pub spec fn Line.is_named_on(self, original: Sheet) -> Bool {
 }
 
 // Returns the rows that have anything inside `bounds`, apart from the places in the file that are
-// `skipped`.
+// `skipped`. The table is taken to fill the sheet, unless the caller knows where its sides are.
 pub fn within(
   grid: Grid,
   bounds: Area,
   label_column: Int,
   skipped: Set<(Int, Int)> = Set(),
-  table: Area = Area.below(-1),
+  table_area: Area = areas.whole_sheet,
 ) -> List<Line> {
   claim every line in result {
     line.lies_in(grid.original, grid.is_transposed) and line.goes_by_heading()
@@ -83,7 +83,7 @@ pub fn within(
       label: Label(heading?.cell.text else ""),
       heading,
       spots: filled.filter(spot => spot.column() != label_column),
-      table,
+      table_area,
     })
   }
 

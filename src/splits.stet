@@ -30,8 +30,8 @@ pub fn is_part(form: Form, table: Table, rows: [Line], index: Size, counted: [Co
     )
     and form.prompt_in(line.first_cell()) is none
     and is_item(form, table, rows, index - 1)
-    and alignment.role(rows, index, form.texts) is not :total | :possible_total
-    and subtotals.addends(rows, index, has_text: true) is none
+    and not subtotals.is_declared(line)
+    and not subtotals.is_sum_however_stored(rows, index)
 }
 
 // Its name or its counts may be merged down.

@@ -85,6 +85,10 @@ test "a nameless subtotal is no part, even of several rows of headings" {
   expect counts_in("Pencils | 7 / Item | On hand / Pens | 10 / | 17") == "7 10"
 }
 
+test "a nameless subtotal is no part, even beside digits that aren't a sum" {
+  expect counts_in("Pencils | 7 / Pens | 10 / | 17 | '101") == "7 10"
+}
+
 test "a nameless row of headings is no part" {
   expect counts_in("Pencils | 7 / | Notes | On hand | 2027 / Pens | | 10") == "7 10"
 }

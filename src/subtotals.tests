@@ -1,12 +1,12 @@
 import server/scenarios
-import ./areas { Area }
+import ./areas
 import ./commands { letter_to, summary_of, with_books }
 import ./grid { Grid }
 import ./lines
 import ./samples
 
 fn lines_of(picture: Str) -> List<Line> {
-  lines.within(Grid.of(samples.sheet("Count", picture)), Area.below(-1), 0)
+  lines.within(Grid.of(samples.sheet("Count", picture)), areas.whole_sheet, 0)
 }
 
 test "a total is declared by a word, or by a formula over its own column" {
