@@ -31,7 +31,7 @@ pub type Origin =
 
 // Where an item's row crosses a field's column in a school's file.
 pub data Crossing {
-  place: Source,
+  source: Source,
   cell: Cell?,
   origin: Origin,
   is_match_sure: Bool,
@@ -74,14 +74,14 @@ pub fn Answer.at(crossing: Crossing) -> Answer {
     crossing.cell is some(cell)
       and value == cell.text
       and result.is_number == cell.is_number()
-      and result.source == Source { ..crossing.place, row: cell.row, column: cell.column }
+      and result.source == Source { ..crossing.source, row: cell.row, column: cell.column }
   }
 
   claim result.found == (crossing.cell?.text else "")
 
   // Blank never becomes zero, or anything else.
   claim if crossing.cell is none or (crossing.cell is some(cell) and cell.text.is_empty()) {
-    result.status is :blank and result.value is none and result.source == crossing.place
+    result.status is :blank and result.value is none and result.source == crossing.source
   }
 
   claim if crossing.origin is :subtotal | :merged | :from_blank { result.value is none }
@@ -98,12 +98,12 @@ pub fn Answer.at(crossing: Crossing) -> Answer {
     Answer {
       status,
       value,
-      source: Source { ..crossing.place, row: cell.row, column: cell.column },
+      source: Source { ..crossing.source, row: cell.row, column: cell.column },
       is_number: cell.is_number(),
       found: cell.text,
     }
   } else {
-    Answer { status: :blank, value: none, source: crossing.place }
+    Answer { status: :blank, value: none, source: crossing.source }
   }
 }
 

@@ -2,7 +2,7 @@ import ./samples
 
 fn status_of(written: Str, origin: Origin = :direct, is_count: Bool = true) -> Status {
   Answer.at(Crossing {
-    place: Source { file: "lincoln.fods", sheet: "Count", row: 0, column: 0 },
+    source: Source { file: "lincoln.fods", sheet: "Count", row: 0, column: 0 },
     cell: samples.sheet("Count", written).cells.first(),
     origin,
     is_match_sure: true,

@@ -1,5 +1,5 @@
 // Rectangles of cells, and the names such as B7 that people know cells by.
-import ./fods { Position }
+import ./fods { Place, Position }
 
 // All four edges are included. Rows and columns count from 0.
 pub data Area { top: Int, left: Int, bottom: Int, right: Int }
@@ -28,8 +28,8 @@ pub fn column_letters(column: Position) -> Text {
   letters
 }
 
-// Reads an address such as B7 or $B$7 as its row and column.
-pub fn parse_address(text: Str) -> (Position, Position)? {
+// Reads an address such as B7 or $B$7.
+pub fn parse_address(text: Str) -> Place? {
   var column: Position = 0, digits = ""
   for byte in text.bytes {
     match byte {
@@ -42,7 +42,7 @@ pub fn parse_address(text: Str) -> (Position, Position)? {
 
   row = try digits.to_int()
   if row < 1 { return none }
-  (try Position.of(row - 1), try Position.of(column - 1))
+  Place { row: try Position.of(row - 1), column: try Position.of(column - 1) }
 }
 
 test address {
@@ -53,9 +53,9 @@ test address {
   0, 702 => "AAA1"
 }
 
-expect parse_address("$B$7") == (6, 1)
+expect parse_address("$B$7") == Place { row: 6, column: 1 }
 expect parse_address(each("", "B", "7", "B0", "7B", "#REF!", "ZZZZZZZZZZZZZZZZ1")) is none
 
 test "an address reads back as the same cell" (row: u16, column: u16) {
-  expect parse_address(address(row, column)) == (Int(row), Int(column))
+  expect parse_address(address(row, column)) == Place { row, column }
 }

@@ -5,7 +5,7 @@ import ./areas { Area }
 import ./comparing { Comparison, Placed }
 import ./fods { Cell }
 import ./form { Form, Table }
-import ./grid { Grid, Spot }
+import ./grid { Grid, Point, Spot }
 import ./labels { Label }
 import ./layout { Layout }
 import ./lines { Line }
@@ -376,15 +376,11 @@ pub fn TableCopy.answer(self, file: Str, item: Size, field: Size) -> Answer {
   column_match = block.fields.matches[field]
   column = column_match.line() else return unmatched(column_match)
 
-  (down, across) = (@rows[row].row, block.columns[column].row)
-  spot = block.grid.at(down, across)
+  point = Point { row: @rows[row].row, column: block.columns[column].row }
+  place = point.in_file(block.grid.is_transposed)
+  spot = block.grid.at(point.row, point.column)
   Answer.at(Crossing {
-    place: Source {
-      file,
-      sheet: block.grid.sheet,
-      row: if block.grid.is_transposed { across } else { down },
-      column: if block.grid.is_transposed { down } else { across },
-    },
+    source: Source { file, sheet: block.grid.sheet, row: place.row, column: place.column },
     cell: spot?.cell,
     origin: if spot is some(found) { @origin(row, field, found) } else { :direct },
     is_match_sure: row_match is :sure(_) and column_match is :sure(_) and @changes(item).is_empty(),
@@ -422,7 +418,7 @@ pub fn TableCopy.changes(self, item: Size) -> List<Change> {
 // `spot` is from a column, and so from the transposed grid.
 fn TableCopy.is_accepted(self, row: Size, field: Size, printed: Str, spot: Spot) -> Bool {
   @block_of(row).accepted.any(ruling => {
-    spot.cell.covers(ruling.row, ruling.column)
+    spot.cell.covers(ruling.place)
       and ruling.field == field
       and ruling.item is some(item)
       and @table.slots[item][field] is :printed(words)

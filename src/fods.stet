@@ -3,6 +3,9 @@
 pub type Position = Int where 0 <= it < 1 << 31
 pub type Span = Int where 1 <= it < 1 << 31
 
+// Where a cell is on its sheet in the file. In a grid, which may be transposed, it has a Point.
+pub data Place { row: Position, column: Position }
+
 pub type Kind =
   | number
   | words
@@ -28,8 +31,10 @@ pub fn Cell.is_number(self) -> Bool {
 
 pub fn Cell.is_merged(self) -> Bool { @height > 1 or @width > 1 }
 
-pub fn Cell.covers(self, row: Int, column: Int) -> Bool {
-  @row <= row < @row + @height and @column <= column < @column + @width
+pub fn Cell.place(self) -> Place { Place { row: @row, column: @column } }
+
+pub fn Cell.covers(self, place: Place) -> Bool {
+  @row <= place.row < @row + @height and @column <= place.column < @column + @width
 }
 
 pub data Sheet { name: Text, cells: List<Cell> }

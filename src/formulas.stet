@@ -1,6 +1,6 @@
 // Finds which cells a formula draws on. Nothing is recalculated: the file holds each result.
 import ./areas { Area }
-import ./fods { Cell }
+import ./fods { Cell, Place }
 
 pub data Inputs {
   areas: List<Area> = [],  // On the formula's own sheet.
@@ -99,19 +99,18 @@ fn parse_reference(reference: Str, sheet: Str) -> Area? {
   first = try parse_corner(from, sheet)
   last = try parse_corner(to else from, sheet)
   Area {
-    top: min(first.0, last.0),
-    left: min(first.1, last.1),
-    bottom: max(first.0, last.0),
-    right: max(first.1, last.1),
+    top: min(first.row, last.row),
+    left: min(first.column, last.column),
+    bottom: max(first.row, last.row),
+    right: max(first.column, last.column),
   }
 }
 
-fn parse_corner(corner: Str, sheet: Str) -> (Int, Int)? {
+fn parse_corner(corner: Str, sheet: Str) -> Place? {
   (prefix, address) = corner.cut_last('.')
   name = prefix.trim_prefix("$")
   if name != "" and name != sheet and name != "'{sheet.replace("'", "''")}'" { return none }
-  (row, column) = try areas.parse_address(try address)
-  (row, column)
+  areas.parse_address(try address)
 }
 
 const b2_to_b5 = Area { top: 1, left: 1, bottom: 4, right: 1 }

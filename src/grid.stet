@@ -1,10 +1,23 @@
 // A sheet as it's written, or turned on its side. The rest of the program takes items to run down
 // the rows, and reads a transposed table through a transposed grid.
 import ./areas { Area }
-import ./fods { Cell, Sheet }
+import ./fods { Cell, Place, Sheet }
 import ./formulas { Inputs }
 
-// A cell and its place in a grid. `cell` keeps its place in the file, which is what gets cited.
+// A row and a column of a grid. They're the other way round in the file, if the grid is transposed.
+pub data Point { row: Int, column: Int }
+
+pub fn Point.of(place: Place, is_transposed: Bool) -> Point {
+  (row, column) = (place.row, place.column)
+  if is_transposed { Point { row: column, column: row } } else { Point { row, column } }
+}
+
+pub fn Point.in_file(self, is_transposed: Bool) -> Place {
+  (row, column) = (@row, @column)
+  if is_transposed { Place { row: column, column: row } } else { Place { row, column } }
+}
+
+// A cell and its area in a grid. `cell` keeps its place in the file, which is what gets cited.
 pub data Spot { cell: Cell, area: Area, inputs: Inputs }
 
 pub fn Spot.row(self) -> Int { @area.top }

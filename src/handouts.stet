@@ -1,6 +1,6 @@
 // The blank's sheets that have nothing to fill in, such as an example, and a school's copies of
 // them.
-import ./fods { Position, Sheet }
+import ./fods { Place, Sheet }
 import ./form { Form }
 import ./formulas
 import ./grid { Grid }
@@ -9,8 +9,8 @@ import ./prompts
 
 pub type Handout { pub readonly name: Text, contents: Contents }
 
-// Each cell's row and column, and its text or its formula. What's beside a prompt is left out.
-type Contents = Set<(Position, Position, Text)>
+// Each cell's place, and its text or its formula. What's beside a prompt is left out.
+type Contents = Set<(Place, Text)>
 
 pub fn Handout.of(form: Form, sheet: Sheet) -> Handout {
   Handout { name: sheet.name, contents: contents_of(form, sheet) }
@@ -18,9 +18,11 @@ pub fn Handout.of(form: Form, sheet: Sheet) -> Handout {
 
 fn contents_of(form: Form, sheet: Sheet) -> Contents {
   skipped = prompts.places(prompts.responses(form, Grid.of(sheet), _ => false))
-  Set.of(sheet.cells
-    .filter(cell => not skipped.has((cell.row, cell.column)))
-    .map(cell => { (cell.row, cell.column, formulas.as_entered(cell)) }))
+  Set.of(
+    sheet.cells
+      .filter(cell => not skipped.has(cell.place()))
+      .map(cell => (cell.place(), formulas.as_entered(cell)))
+  )
 }
 
 // Whose a returned sheet is.

@@ -1,9 +1,9 @@
 // Finds the blank's tables on a school's sheets: which way round they are, and where the labels
 // are.
 import ./areas { Area }
-import ./fods { Sheet }
+import ./fods { Place, Sheet }
 import ./form { Form, Table }
-import ./grid { Grid, Spot }
+import ./grid { Grid, Point, Spot }
 import ./handouts
 import ./labels { Label, Likeness }
 import ./lines { Line }
@@ -39,9 +39,9 @@ pub fn Layout.bodies(self) -> List<Area> {
 }
 
 // The places in the file that are no part of any of the table's rows or columns.
-pub fn Layout.set_aside(self) -> Set<(Int, Int)> {
+pub fn Layout.set_aside(self) -> Set<Place> {
   var places = prompts.places(@responses)
-  for each in @additions { _ = places.add((each.prompt.row, each.prompt.column)) }
+  for each in @additions { _ = places.add(each.prompt.place()) }
   places
 }
 
@@ -98,19 +98,14 @@ fn locate_as_ruled(form: Form, sheet: Sheet, ruled: [Ruling]) -> Layout? {
   layout
 }
 
-// Where a ruling's cell is in the grid.
-fn Layout.place_of(self, ruling: Ruling) -> (Int, Int) {
-  if @grid.is_transposed { (ruling.column, ruling.row) } else { (ruling.row, ruling.column) }
-}
-
 fn Layout.has_label(self, ruling: Ruling) -> Bool {
-  (row, column) = @place_of(ruling)
+  Point { row, column } = Point.of(ruling.place, @grid.is_transposed)
   column == @label_column or @heading_rows.has(row)
 }
 
 // A row or a column with no label of its own is named by its first cell, which is no label.
 fn Layout.has_stand_in(self, ruling: Ruling) -> Bool {
-  (row, column) = @place_of(ruling)
+  Point { row, column } = Point.of(ruling.place, @grid.is_transposed)
   if ruling.item is not none {
     return row > @heading_rows[0]
       and column != @label_column
@@ -176,8 +171,7 @@ fn find_additions_above(form: Form, layout: Layout, upright: Grid) -> List<Respo
 
   taken = prompts.places(layout.responses)
   across = prompts.additions(form, upright, spot => {
-    (spot.column() >= top and spot.row() >= layout.label_column)
-      or taken.has((spot.row(), spot.column()))
+    (spot.column() >= top and spot.row() >= layout.label_column) or taken.has(spot.cell.place())
   })
 
   for response in across.filter(each => each.prompt.column < top) {
@@ -288,7 +282,7 @@ fn find_layout(
   form: Form,
   index: Size,
   items: Map<Text, Likeness>,
-  answers: Set<(Int, Int)>,
+  answers: Set<Place>,
   grid: Grid,
   columns: Grid,
 ) -> Layout? {
@@ -335,9 +329,9 @@ fn find_layout(
   }
 }
 
-fn names_among(spots: [Spot], items: Map<Text, Likeness>, answers: Set<(Int, Int)>) -> List<Spot> {
+fn names_among(spots: [Spot], items: Map<Text, Likeness>, answers: Set<Place>) -> List<Spot> {
   spots.filter(spot => {
-    items[spot.cell.text] is not :unlike and not answers.has((spot.cell.row, spot.cell.column))
+    items[spot.cell.text] is not :unlike and not answers.has(spot.cell.place())
   })
 }
 

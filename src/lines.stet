@@ -1,7 +1,7 @@
 // The labelled rows of a table. Its columns are the lines of the transposed grid.
 import ./areas { Area }
-import ./fods { Cell, Sheet }
-import ./grid { Grid, Spot, is_in_place, reaches }
+import ./fods { Cell, Place, Sheet }
+import ./grid { Grid, Point, Spot, is_in_place, reaches }
 import ./labels { Label, Likeness }
 
 pub data Line {
@@ -53,7 +53,7 @@ pub fn within(
   grid: Grid,
   bounds: Area,
   label_column: Int,
-  skipped: Set<(Int, Int)> = Set(),
+  skipped: Set<Place> = Set(),
   table_area: Area = areas.whole_sheet,
 ) -> List<Line> {
   claim every line in result {
@@ -72,9 +72,7 @@ pub fn within(
     if not bounds.has_row(row) { continue }
 
     filled = spots.filter(spot => {
-      spot.is_filled()
-        and bounds.has_column(spot.column())
-        and not skipped.has((spot.cell.row, spot.cell.column))
+      spot.is_filled() and bounds.has_column(spot.column()) and not skipped.has(spot.cell.place())
     })
 
     if filled.is_empty() { continue }
@@ -95,11 +93,10 @@ pub fn Line.first_cell(self) -> Cell {
   if @heading is some(heading) { heading.cell } else { @spots[0].cell }
 }
 
-// The row and column in the file that a reply knows the line by. Under a merged label, it's the
-// line's own part of it.
-pub fn Line.place(self, is_transposed: Bool) -> (Int, Int) {
+// The place that a reply knows the line by. Under a merged label, it's the line's own part of it.
+pub fn Line.place(self, is_transposed: Bool) -> Place {
   first = @heading else @spots[0]
-  if is_transposed { (first.column(), @row) } else { (@row, first.column()) }
+  Point { row: @row, column: first.column() }.in_file(is_transposed)
 }
 
 pub fn Line.is_bold(self) -> Bool { @heading is some(heading) and heading.cell.is_bold }

@@ -1,13 +1,14 @@
 // Finds where a school answers in words. A note may name one of our items, and is no list of them.
+import ./fods { Place }
 import ./form { Form, Table }
 import ./grid { Grid, Spot }
 import ./labels { Label, Likeness }
 
 type Heading = corner | field | notes | other
 
-// The places in the file of the words that are under a heading for answers, whichever way round the
+// The places of the words that are under a heading for answers, whichever way round the
 // sheet is. This is for before its table has been found, so it goes only by what's plain.
-pub fn places(blank: Form, upright: Grid, transposed: Grid) -> Set<(Int, Int)> {
+pub fn places(blank: Form, upright: Grid, transposed: Grid) -> Set<Place> {
   fields = blank.tables.flat_map(table => table.asked_fields())
   var kinds = Map<Text, Heading>()
   for _, spots in upright.rows {
@@ -28,8 +29,8 @@ fn kind_of(blank: Form, fields: [Label], label: Label) -> Heading {
 }
 
 // A row of headings has one of ours, and at least one more.
-fn places_in(grid: Grid, kinds: Map<Text, Heading>) -> Set<(Int, Int)> {
-  var found = Set<(Int, Int)>(), columns = Set<Int>()
+fn places_in(grid: Grid, kinds: Map<Text, Heading>) -> Set<Place> {
+  var found = Set<Place>(), columns = Set<Int>()
   for _, spots in grid.rows {
     words = spots.filter(spot => spot.is_words())
     headings = words.filter(spot => kinds[spot.cell.text] is not :other)
@@ -39,7 +40,7 @@ fn places_in(grid: Grid, kinds: Map<Text, Heading>) -> Set<(Int, Int)> {
       )
     } else {
       for spot in words {
-        if columns.has(spot.column()) { _ = found.add((spot.cell.row, spot.cell.column)) }
+        if columns.has(spot.column()) { _ = found.add(spot.cell.place()) }
       }
     }
   }

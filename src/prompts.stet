@@ -1,6 +1,6 @@
 // Finds what a school typed beside the blank's prompts, as in "Completed by:". It's no part of a
 // table.
-import ./fods { Cell }
+import ./fods { Cell, Place }
 import ./form { Form }
 import ./grid { Grid, Spot }
 import ./labels { Label }
@@ -59,12 +59,12 @@ fn typed_beside(
   found
 }
 
-// The row and column in the file of each prompt, and of each cell beside one.
-pub fn places(all: [Response]) -> Set<(Int, Int)> {
-  var found = Set<(Int, Int)>()
+// The place of each prompt, and of each cell beside one.
+pub fn places(all: [Response]) -> Set<Place> {
+  var found = Set<Place>()
   for response in all {
-    _ = found.add((response.prompt.row, response.prompt.column))
-    for cell in response.beside { _ = found.add((cell.row, cell.column)) }
+    _ = found.add(response.prompt.place())
+    for cell in response.beside { _ = found.add(cell.place()) }
   }
 
   found

@@ -8,7 +8,7 @@ import ./replies { Row }
 import ./reports { questions_about, report_on, values_of }
 import ./samples
 
-type Place = above | between | between_headings | below | beside | cover
+type Position = above | between | between_headings | below | beside | cover
 type Turn = upright | table_alone | whole_sheet
 
 fn split_rows(picture: Str) -> List<List<Text>> {
@@ -20,7 +20,7 @@ fn split_rows(picture: Str) -> List<List<Text>> {
 }
 
 // Without a `reply`, it's the blank. "Item" and "Date" are headings as well as prompts.
-fn sheets(place: Place, has_codes: Bool, turn: Turn, reply: Text?) -> List<Sheet> {
+fn sheets(place: Position, has_codes: Bool, turn: Turn, reply: Text?) -> List<Sheet> {
   var rows: List<Text> = ["Item | On hand | Date"]
   for at, item in ["Pens", "Glue", "Tape", "Clay"] {
     rows.push(if reply is none { "{item} | |" } else { "{item} | {3.pow(at)} | Monday" })
@@ -56,7 +56,7 @@ fn sheets(place: Place, has_codes: Bool, turn: Turn, reply: Text?) -> List<Sheet
 }
 
 test "whatever is typed beside a prompt is listed, and changes no answer and raises no question" {
-  (place, has_codes, turn) = (each(Place.all), each(false, true), each(Turn.all))
+  (place, has_codes, turn) = (each(Position.all), each(false, true), each(Turn.all))
 
   // A table with prompts inside it can't be turned without them.
   if turn is :table_alone and place is :between | :between_headings | :beside { return }
@@ -184,7 +184,7 @@ test "what's typed in a prompt's own cell and beside it is one addition" {
 }
 
 test "other items in the prompt's own cell are asked about in any place around the table" {
-  (place, has_codes, turn) = (each(Place.all), each(false, true), each(Turn.all))
+  (place, has_codes, turn) = (each(Position.all), each(false, true), each(Turn.all))
   if place is :cover or (turn is :table_alone and place is :between | :between_headings | :beside) {
     return
   }

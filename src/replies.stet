@@ -2,7 +2,7 @@
 import csv
 import unicode
 import ./areas
-import ./fods { Position }
+import ./fods { Place }
 import ./form { Form }
 import ./labels { Label }
 
@@ -27,15 +27,7 @@ pub fn Typed.cell(self) -> Text { "H{@row_number}" }
 
 // A `yes` or a `no` about one cell. Here and below, the district's things are known by their
 // positions in the blank's lists.
-pub data Ruling {
-  is_yes: Bool,
-  table: Size,
-  item: Size?,
-  field: Size?,
-  sheet: Text,
-  row: Position,
-  column: Position,
-}
+pub data Ruling { is_yes: Bool, table: Size, item: Size?, field: Size?, sheet: Text, place: Place }
 
 // It's about a unit or a category that the school changed, and not about a label.
 pub fn Ruling.is_change(self) -> Bool { @item is not none and @field is not none }
@@ -148,9 +140,9 @@ fn understand(form: Form, school: Str, row: Row, typed: Typed) -> Reply {
   }
 
   if row.sheet.is_empty() { fail refusal(typed, "a yes or a no has to name a sheet") }
-  (down, across) = areas.parse_address(row.cell)
+  place = areas.parse_address(row.cell)
     else fail refusal(typed, "a yes or a no has to name a cell, such as B7")
-  ruling = Ruling { is_yes, table: index, item, field, sheet: row.sheet, row: down, column: across }
+  ruling = Ruling { is_yes, table: index, item, field, sheet: row.sheet, place }
 
   Reply { school, row, typed, table: index, meaning: :ruling(ruling) }
 }
@@ -184,7 +176,7 @@ fn subject(reply: Reply) -> Row {
     table: "",
     item: "",
     field: "",
-    cell: areas.address(ruling.row, ruling.column),
+    cell: areas.address(ruling.place.row, ruling.place.column),
   }
 }
 

@@ -800,9 +800,9 @@ fn with_district(scene: fn(List<Sheet>)) {
 fn is_answer(row: [Text]) -> Bool { row[2] != "" and row[3] is not "" | "Unit" }
 
 fn text_at(sheets: [Sheet], name: Str, address: Str) -> Text {
-  (row, column) = areas.parse_address(address) else panic("it's an address")
+  place = areas.parse_address(address) else panic("it's an address")
   sheet = sheets.first_where(each => each.name == name) else panic("it's the school's")
-  sheet.cells.first_where(cell => cell.covers(row, column))?.text else ""
+  sheet.cells.first_where(cell => cell.covers(place))?.text else ""
 }
 
 // The pivot table that the office used to make. Which fields are counts is taken from totals.csv.

@@ -1,7 +1,7 @@
 // Everything that's gathered from one school's file.
 import ./answers { Answer }
 import ./copies { TableCopy }
-import ./fods { Sheet }
+import ./fods { Place, Sheet }
 import ./form { Form }
 import ./grid { Grid }
 import ./handouts
@@ -140,7 +140,7 @@ pub fn Return.of(form: Form, file: Str, sheets: [Sheet], replied: [Reply] = []) 
         table: found.table,
         response,
         is_dismissed: found.rulings.any(
-          ruling => not ruling.is_yes and response.prompt.covers(ruling.row, ruling.column)
+          ruling => not ruling.is_yes and response.prompt.covers(ruling.place)
         ),
       }))
     } else {
@@ -176,11 +176,9 @@ pub fn Return.of(form: Form, file: Str, sheets: [Sheet], replied: [Reply] = []) 
   }
 }
 
-fn is_written_on(form: Form, sheet: Sheet, skipped: Set<(Int, Int)>) -> Bool {
+fn is_written_on(form: Form, sheet: Sheet, skipped: Set<Place>) -> Bool {
   sheet.cells.any(cell => {
-    cell.formula.is_empty()
-      and not form.texts.has(cell.text)
-      and not skipped.has((cell.row, cell.column))
+    cell.formula.is_empty() and not form.texts.has(cell.text) and not skipped.has(cell.place())
   })
 }
 

@@ -153,12 +153,12 @@ fn Review.on_sheet(self, sheet: Str) -> Text {
   if @names_sheets { " on {sheet}" } else { "" }
 }
 
-fn Review.place(self, sheet: Str, row: Int, column: Int) -> Text {
+fn Review.address(self, sheet: Str, row: Int, column: Int) -> Text {
   "{areas.address(row, column)}{@on_sheet(sheet)}"
 }
 
 fn Review.cite(self, sheet: Str, cell: Cell) -> Text {
-  "{quoted(cell.text)} ({@place(sheet, cell.row, cell.column)})"
+  "{quoted(cell.text)} ({@address(sheet, cell.row, cell.column)})"
 }
 
 // It's none if the school added nothing to what the district printed.
@@ -186,12 +186,12 @@ fn Review.check_addition(edit self, form: Form, addition: Addition) {
 
 // `is_column` is how the line runs in the school's file.
 fn Review.mention(self, table: Table, sheet: Str, line: Line, is_column: Bool) -> Mention {
-  (cell, (row, column)) = (line.first_cell(), line.place(is_column))
-  place = if is_column { "column {areas.column_letters(line.row)}" } else { "row {line.row + 1}" }
+  (cell, place) = (line.first_cell(), line.place(is_column))
+  whole = if is_column { "column {areas.column_letters(line.row)}" } else { "row {line.row + 1}" }
   Mention {
     by_cell: @cite(sheet, cell),
-    by_line: "{quoted(cell.text)} ({place}{@on_sheet(sheet)})",
-    row: Row { table: table.sheet, sheet, cell: areas.address(row, column), found: cell.text },
+    by_line: "{quoted(cell.text)} ({whole}{@on_sheet(sheet)})",
+    row: Row { ..row_for(table, sheet, cell), cell: areas.address(place.row, place.column) },
   }
 }
 
@@ -449,6 +449,6 @@ fn Review.check_answer(edit self, table: Table, entry: Entry, is_all_blank: Bool
   } else {
     name = "{table.items[entry.item].text}, {heading.text}"
     value = if entry.answer.value is some(text) { ": {quoted(text)}" } else { "" }
-    @questions.ask(topic, "{name}{value} ({@place(source.sheet, source.row, source.column)})")
+    @questions.ask(topic, "{name}{value} ({@address(source.sheet, source.row, source.column)})")
   }
 }

@@ -1,14 +1,15 @@
 // Applies a school's `yes` and `no` to the cells of its file.
-import ./fods { Cell, Sheet }
+import ./fods { Cell, Place, Sheet }
 import ./form { Form }
+import ./grid { Point }
 import ./labels { Label }
 import ./lines { Line }
 import ./replies { Refusal, Reply, Ruling }
 
 // The ruling's cell, or one that's merged over it, holds this text. Where there's none, it's empty.
 spec fn holds(sheet: Sheet, ruling: Ruling, text: Str) -> Bool {
-  (any cell in sheet.cells { cell.covers(ruling.row, ruling.column) and cell.text == text })
-    or (text == "" and every cell in sheet.cells { not cell.covers(ruling.row, ruling.column) })
+  (any cell in sheet.cells { cell.covers(ruling.place) and cell.text == text })
+    or (text == "" and every cell in sheet.cells { not cell.covers(ruling.place) })
 }
 
 // Returns each `yes` and `no` whose cell still holds what was found.
@@ -35,15 +36,15 @@ pub fn current(replied: [Reply], sheets: [Sheet]) -> List<Reply> {
 
 // A changed cell can only be confirmed for two items if it's merged.
 pub fn contradiction(current: [Reply], sheets: [Sheet]) -> Refusal? {
-  var first = Map<(Text, Int, Int), Size>()
+  var first = Map<(Text, Place), Size>()
   for index, reply in current {
     ruling = reply.ruling() else continue
     if not ruling.is_change() { continue }
-    earlier = current[first.get_or_insert((ruling.sheet, ruling.row, ruling.column), index)]
+    earlier = current[first.get_or_insert((ruling.sheet, ruling.place), index)]
     if earlier.row.item == reply.row.item { continue }
     is_merged = sheets.any(sheet => {
       sheet.name == ruling.sheet
-        and sheet.cells.any(cell => cell.is_merged() and cell.covers(ruling.row, ruling.column))
+        and sheet.cells.any(cell => cell.is_merged() and cell.covers(ruling.place))
     })
 
     if not is_merged { return reply.contradiction(earlier) }
@@ -52,15 +53,15 @@ pub fn contradiction(current: [Reply], sheets: [Sheet]) -> Refusal? {
   none
 }
 
-type Cells { by_place: Map<(Int, Int), Cell>, merged: List<Cell> }
+type Cells { by_place: Map<Place, Cell>, merged: List<Cell> }
 
 spec fn Cells.is_of(self, sheet: Sheet) -> Bool {
   (every place, cell in @by_place {
-    sheet.cells.has(cell) and place.0 == cell.row and place.1 == cell.column
+    sheet.cells.has(cell) and place.row == cell.row and place.column == cell.column
   })
     and (every cell in @merged { sheet.cells.has(cell) })
     and every cell in sheet.cells {
-      @by_place.has((cell.row, cell.column)) and (not cell.is_merged() or @merged.has(cell))
+      @by_place.has(cell.place()) and (not cell.is_merged() or @merged.has(cell))
     }
 }
 
@@ -68,14 +69,13 @@ fn Cells.of(sheet: Sheet) -> Cells {
   claim result.is_of(sheet)
 
   Cells {
-    by_place: Map.of(sheet.cells, cell => ((Int(cell.row), Int(cell.column)), cell)),
+    by_place: Map.of(sheet.cells, cell => (cell.place(), cell)),
     merged: sheet.cells.filter(cell => cell.is_merged()),
   }
 }
 
 fn Cells.at(self, ruling: Ruling) -> read Cell? {
-  @by_place.get((ruling.row, ruling.column))
-    else @merged.first_where(cell => cell.covers(ruling.row, ruling.column))
+  @by_place.get(ruling.place) else @merged.first_where(cell => cell.covers(ruling.place))
 }
 
 // The sheet as it would be if each confirmed cell held our words. It's only for finding the table,
@@ -90,8 +90,8 @@ pub fn reworded(form: Form, sheet: Sheet, confirmed: [Ruling]) -> Sheet {
       table.fields[ruling.field else panic("a yes names one or the other")]
     }
 
-    empty = Cell { row: ruling.row, column: ruling.column, kind: :words, text: "" }
-    edit cell = cells.get_or_insert((ruling.row, ruling.column), empty)
+    empty = Cell { row: ruling.place.row, column: ruling.place.column, kind: :words, text: "" }
+    edit cell = cells.get_or_insert(ruling.place, empty)
     cell = Cell { ..cell, kind: :words, text: ours.text, formula: "" }
   }
 
@@ -109,12 +109,10 @@ pub fn mark(edit lines: [Line], axis: Axis, all: [Ruling]) {
   }
 
   if all.is_empty() { return }
-  var by_place = Map<(Int, Int), List<Ruling>>()
+  var by_place = Map<Place, List<Ruling>>()
   for ruling in all {
     other_axis = if axis.is_items { ruling.field } else { ruling.item }
-    if other_axis is none {
-      by_place.get_or_insert((ruling.row, ruling.column), []).push(ruling)
-    }
+    if other_axis is none { by_place.get_or_insert(ruling.place, []).push(ruling) }
   }
 
   for edit line in lines {
@@ -126,12 +124,9 @@ pub fn mark(edit lines: [Line], axis: Axis, all: [Ruling]) {
 }
 
 // A line with no label is known by its first cell, or by the empty one where its label would be.
-fn places(line: Line, axis: Axis) -> Set<(Int, Int)> {
-  (down, across) = (line.row, axis.label_column)
-  Set.of([
-    line.place(axis.is_transposed),
-    if axis.is_transposed { (across, down) } else { (down, across) },
-  ])
+fn places(line: Line, axis: Axis) -> Set<Place> {
+  label = Point { row: line.row, column: axis.label_column }
+  Set.of([line.place(axis.is_transposed), label.in_file(axis.is_transposed)])
 }
 
 fn apply(edit line: Line, axis: Axis, ruling: Ruling) {

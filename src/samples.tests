@@ -81,10 +81,10 @@ fn turned_formula(formula: Str) -> Text {
   (before, some(rest)) = formula.cut('[') else return formula
   (reference, after) = rest.cut(']')
   corners = reference.split(':').map(corner => {
-    (row, column) = areas.parse_address(corner.trim_prefix(".")) else panic("it's on this sheet")
+    place = areas.parse_address(corner.trim_prefix(".")) else panic("it's on this sheet")
     across = if corner.starts_with(".$") { "$" } else { "" }
     down = if corner.trim_prefix(".$").contains("$") { "$" } else { "" }
-    ".{down}{areas.column_letters(row)}{across}{column + 1}"
+    ".{down}{areas.column_letters(place.row)}{across}{place.column + 1}"
   })
 
   "{before.replace("ROW", "COLUMN")}[{corners.join(":")}]{turned_formula(after else "")}"
