@@ -67,7 +67,7 @@ pub fn Table.has_label(self, label: Label) -> Bool {
     or @fields.any(field => labels.likeness(field, label).is_sure)
 }
 
-pub fn Table.fields_where(self, keep: fn(Size) -> Bool) -> List<Label> {
+fn Table.fields_where(self, keep: fn(Size) -> Bool) -> List<Label> {
   var kept = List<Label>()
   for index, field in @fields {
     if keep(index) { kept.push(field) }
@@ -75,6 +75,8 @@ pub fn Table.fields_where(self, keep: fn(Size) -> Bool) -> List<Label> {
 
   kept
 }
+
+pub fn Table.required_fields(self) -> List<Label> { @fields_where(field => @requires(field)) }
 
 pub fn Table.asked_fields(self) -> List<Label> {
   @fields_where(field => @slots.any(slots => slots[field].is_asked()))

@@ -213,3 +213,7 @@ pub fn Grid.reaching(self, column: Int) -> List<Spot> {
 
   found
 }
+
+pub fn distinct_texts(spots: [Spot]) -> List<Text> {
+  Set.of(spots.map(spot => spot.cell.text)).keys()
+}

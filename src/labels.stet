@@ -140,6 +140,18 @@ pub fn likeness(a: Label, b: Label) -> Likeness {
   }
 }
 
+// How much a text is like the nearest of these labels.
+pub fn best_likeness(wanted: [Label], text: Str) -> Likeness {
+  label = Label(text)
+  var best = Likeness.unlike
+  for each in wanted {
+    found = likeness(each, label)
+    if Int(found) > Int(best) { best = found }
+  }
+
+  best
+}
+
 fn has_near_word(label: Label, word: Str) -> Bool { label.words.any(each => is_near(each, word)) }
 
 // Whether the words are equal, one is cut short, or they're one slip of the keyboard apart.

@@ -3,23 +3,22 @@
 import ./areas { Area }
 import ./fods { Place, Sheet }
 import ./form { Form, Table }
-import ./grid { Grid, Point, Spot }
+import ./grid { Grid, Point, Spot, distinct_texts }
 import ./handouts
-import ./labels { Label, Likeness }
+import ./headings
+import ./labels { Label, Likeness, best_likeness }
 import ./lines { Line }
 import ./notes
 import ./prompts { Response }
+import ./readings { Reading }
 import ./replies { Ruling }
 import ./rulings
-import ./subtotals
 
 pub data Layout {
   table: Size,  // Which of the blank's tables this is.
   grid: Grid,   // Turned so that the items run down it.
   label_column: Int,
   heading_rows: List<Int>,  // A school may start again below, with its columns in another order.
-  item_score: Int,
-  heading_score: Int,
   has_required_field: Bool,
   responses: List<Response> = [],
   additions: List<Response> = [],  // Those that aren't read as rows or columns of the table.
@@ -121,46 +120,124 @@ fn locate_on(form: Form, sheet: Sheet) -> Layout? {
 
   upright = Grid.of(sheet)
   transposed = upright.transposed()
-  likenesses = form.tables.map(table => item_likenesses(table, sheet))
+  likenesses = form.tables.map(table => readings.item_likenesses(table, sheet))
   answers = notes.places(form, upright, transposed)
-  var layouts = List<Layout>()
-  for index, items in likenesses {
-    invariant every layout in layouts { layout.grid.original == sheet }
+  var candidates = List<Candidate>()
+  for index, item_likenesses in likenesses {
+    invariant every each in candidates { each.reading.grid.original == sheet }
 
     both_ways = [
-      find_layout(form, index, items, answers, upright, transposed),
-      find_layout(form, index, items, answers, transposed, upright),
+      find_candidate(form, index, item_likenesses, answers, upright, transposed),
+      find_candidate(form, index, item_likenesses, answers, transposed, upright),
     ]
 
     found = both_ways.filter_map(each => each)
-    if found.min_by(layout => -(layout.item_score + layout.heading_score)) is some(best) {
-      layouts.push(best)
+    if found.min_by(each => -(each.item_score + each.heading_score)) is some(best) {
+      candidates.push(best)
     }
   }
 
-  // Tables with much the same items, as for two terms, can only be told apart by the sheet's name.
-  best_score = try layouts.map(layout => layout.item_score).max()
-  is_named = layouts.any(layout => name_likeness(form, layout).is_sure)
-  layouts.retain(layout => {
-    is_close = 2 * layout.item_score > best_score
+  chosen = try choose(candidates)
+  reading = chosen.reading
+  var layout = Layout {
+    table: chosen.table,
+    grid: reading.grid,
+    label_column: reading.label_column,
+    heading_rows: headings.all_rows(reading, chosen.heading_row),
+    has_required_field: not headings.columns_like_required(reading, chosen.heading_row).is_empty(),
+  }
+
+  layout.responses = find_responses(form, reading.item_likenesses, layout, upright)
+  layout.additions = find_additions_above(form, layout, upright)
+    + find_stray_additions(form, reading.item_likenesses, layout)
+
+  // This comes last, or a worse reading of the same sheet would be taken instead.
+  if has_second_list(reading.table, reading.item_likenesses, layout) { none } else { layout }
+}
+
+// A reading that has enough of the table's items or headings to be worth comparing with others.
+data Candidate {
+  table: Size,
+  reading: Reading,
+  heading_row: Int,
+  item_score: Int,
+  heading_score: Int,
+}
+
+// `columns` is the grid the other way round. The words at `answers` are never taken for names.
+fn find_candidate(
+  form: Form,
+  index: Size,
+  item_likenesses: Map<Text, Likeness>,
+  answers: Set<Place>,
+  grid: Grid,
+  columns: Grid,
+) -> Candidate? {
+  claim if result is some(found) { found.reading.grid.original == grid.original }
+
+  label_column = try columns.rows.keys().min_by(column => {
+    -item_score(item_likenesses, names_among(columns.rows[column], item_likenesses, answers))
+  })
+
+  reading = Reading { form, table: form.tables[index], item_likenesses, grid, label_column }
+
+  // A title may have an item's name. It's alone in its row, above any of our headings.
+  top = grid.rows.keys().first_where(row => headings.score(reading, row) > 0)
+  alike = names_among(columns.rows[label_column], item_likenesses, answers).filter(spot => {
+    row = spot.column()
+    is_title = top is some(first) and row < first and reading.headings(row).is_empty()
+    not is_title
+  })
+
+  first_sure = alike.first_where(spot => reading.item_likeness(spot).is_sure)
+  first_item_row = try (first_sure?.column() else alike.first()?.column())
+  heading_row = try headings.best_row_above(reading, first_item_row)
+  heading_score = headings.score(reading, heading_row)
+  is_recognized =
+    (first_sure is not none and heading_score > 0) or 2 * alike.size >= reading.table.items.size
+  if not is_recognized { return none }
+
+  Candidate {
+    table: index,
+    reading,
+    heading_row,
+    item_score: item_score(item_likenesses, alike),
+    heading_score,
+  }
+}
+
+fn names_among(spots: [Spot], likenesses: Map<Text, Likeness>, answers: Set<Place>) -> List<Spot> {
+  spots.filter(spot => {
+    likenesses[spot.cell.text] is not :unlike and not answers.has(spot.cell.place())
+  })
+}
+
+fn item_score(likenesses: Map<Text, Likeness>, spots: [Spot]) -> Int {
+  distinct_texts(spots).sum(text => Int(likenesses[text]))
+}
+
+// Tables with much the same items, as for two terms, can only be told apart by the sheet's name.
+fn choose(take candidates: List<Candidate>) -> Candidate? {
+  best_score = try candidates.map(each => each.item_score).max()
+  is_named = candidates.any(each => each.name_likeness().is_sure)
+  candidates.retain(each => {
+    is_close = 2 * each.item_score > best_score
     if not is_named { return is_close }
 
     // However much a school adds to a sheet, it doesn't become another table.
-    full_score = form.tables[layout.table].items.size * Int(Likeness.same)
-    name_likeness(form, layout).is_sure and (is_close or 2 * layout.item_score > full_score)
+    full_score = each.reading.table.items.size * Int(Likeness.same)
+    each.name_likeness().is_sure and (is_close or 2 * each.item_score > full_score)
   })
 
-  best_name = try layouts.map(layout => Int(name_likeness(form, layout))).max()
-  layouts.retain(layout => Int(name_likeness(form, layout)) == best_name)
-  if layouts.size > 1 { return none }
+  best_name = try candidates.map(each => Int(each.name_likeness())).max()
+  candidates.retain(each => Int(each.name_likeness()) == best_name)
+  if candidates.size > 1 { none } else { candidates.pop() }
+}
 
-  // This comes last, or a worse reading of the same sheet would be taken instead.
-  var layout = try layouts.pop()
-  (table, items) = (form.tables[layout.table], likenesses[layout.table])
-  layout.responses = find_responses(form, items, layout, upright)
-  layout.additions =
-    find_additions_above(form, layout, upright) + find_stray_additions(form, items, layout)
-  if has_second_list(table, items, layout) { none } else { layout }
+// A shared word says nothing here: "High school" is no "Middle school".
+fn Candidate.name_likeness(self) -> Likeness {
+  likeness = labels.likeness(Label(@reading.table.sheet), Label(@reading.grid.sheet))
+  if likeness is :overlapping { :unlike } else { likeness }
 }
 
 // A school that turns the table may or may not turn "Other items:" with it.
@@ -246,112 +323,6 @@ fn are_prompts_turned(form: Form, layout: Layout, upright: Grid) -> Bool {
   })
 }
 
-// A shared word says nothing here: "High school" is no "Middle school".
-fn name_likeness(form: Form, layout: Layout) -> Likeness {
-  likeness = labels.likeness(Label(form.tables[layout.table].sheet), Label(layout.grid.sheet))
-  if likeness is :overlapping { :unlike } else { likeness }
-}
-
-// How much each text on the sheet is like one of the table's items.
-fn item_likenesses(table: Table, sheet: Sheet) -> Map<Text, Likeness> {
-  var found = Map.of(table.items, item => (item.text, Likeness.same))
-  for cell in sheet.cells {
-    if found.has(cell.text) { continue }
-    found[cell.text] = if cell.kind is :words {
-      best_likeness(table.items, cell.text)
-    } else {
-      :unlike
-    }
-  }
-
-  found
-}
-
-fn best_likeness(wanted: [Label], text: Str) -> Likeness {
-  label = Label(text)
-  var best = Likeness.unlike
-  for each in wanted {
-    likeness = labels.likeness(each, label)
-    if Int(likeness) > Int(best) { best = likeness }
-  }
-
-  best
-}
-
-fn find_layout(
-  form: Form,
-  index: Size,
-  items: Map<Text, Likeness>,
-  answers: Set<Place>,
-  grid: Grid,
-  columns: Grid,
-) -> Layout? {
-  claim if result is some(layout) { layout.grid.original == grid.original }
-
-  table = form.tables[index]
-  label_column = try columns.rows.keys().min_by(column => {
-    -item_score(items, names_among(columns.rows[column], items, answers))
-  })
-
-  // A title may have an item's name. It's alone in its row, above any of our headings.
-  top = grid.rows.keys()
-    .first_where(row => heading_score(table, grid.headings(row, label_column)) > 0)
-  alike = names_among(columns.rows[label_column], items, answers).filter(spot => {
-    row = spot.column()
-    is_title = top is some(first) and row < first and grid.headings(row, label_column).is_empty()
-    not is_title
-  })
-
-  first_sure = alike.first_where(spot => items[spot.cell.text].is_sure)
-  first_item_row = try (first_sure?.column() else alike.first()?.column())
-
-  // If every heading has been renamed, go by the fullest row of words above the items.
-  heading_row = try grid.rows.keys()
-    .filter(row => row < first_item_row and not grid.headings(row, label_column).is_empty())
-    .max_by(row => {
-      spots = grid.headings(row, label_column)
-      (heading_score(table, spots), spots.count(spot => spot.cell.kind is :words), row)
-    })
-
-  spots = grid.headings(heading_row, label_column)
-  score = heading_score(table, spots)
-  is_recognized = (first_sure is not none and score > 0) or 2 * alike.size >= table.items.size
-  if not is_recognized { return none }
-
-  Layout {
-    table: index,
-    grid,
-    label_column,
-    heading_rows: all_heading_rows(form, table, items, grid, label_column, heading_row),
-    item_score: item_score(items, alike),
-    heading_score: score,
-    has_required_field: not required_columns(table, spots).is_empty(),
-  }
-}
-
-fn names_among(spots: [Spot], items: Map<Text, Likeness>, answers: Set<Place>) -> List<Spot> {
-  spots.filter(spot => {
-    items[spot.cell.text] is not :unlike and not answers.has(spot.cell.place())
-  })
-}
-
-fn distinct_texts(spots: [Spot]) -> List<Text> { Set.of(spots.map(spot => spot.cell.text)).keys() }
-
-fn item_score(items: Map<Text, Likeness>, spots: [Spot]) -> Int {
-  distinct_texts(spots).sum(text => Int(items[text]))
-}
-
-fn heading_score(table: Table, spots: [Spot]) -> Int {
-  distinct_texts(spots).sum(text => Int(best_likeness(table.fields, text)))
-}
-
-fn required_columns(table: Table, spots: [Spot]) -> List<Int> {
-  required = table.fields_where(field => table.requires(field))
-  spots
-    .filter(spot => best_likeness(required, spot.cell.text) is not :unlike)
-    .map(spot => spot.column())
-}
-
 // With two lists side by side, a heading might belong to the other list's items.
 fn has_second_list(table: Table, items: Map<Text, Likeness>, layout: Layout) -> Bool {
   columns = layout.grid.transposed()
@@ -417,151 +388,4 @@ fn has_own_field(table: Table, layout: Layout, heading_row: Int, column: Int) ->
   is_apart
     and not fields.has(column)
     and fields.any(field => column < field and (names < column or field < names))
-}
-
-// Given one row of headings, returns those of all the table's parts.
-fn all_heading_rows(
-  form: Form,
-  table: Table,
-  items: Map<Text, Likeness>,
-  grid: Grid,
-  label_column: Int,
-  known: Int,
-) -> List<Int> {
-  after_gaps = grid.rows_after_gaps()
-  item_rows = grid.rows.keys()
-    .filter(row => grid.at(row, label_column) is some(name) and items[name.cell.text].is_sure)
-
-  // `above` is the latest row of headings that says where our answers go.
-  var found = List<Int>(), above = known, counts = List<Int>()
-  for row, spots in grid.rows {
-    if row < known and heading_score(table, grid.headings(row, label_column)) == 0 { continue }
-    is_new = row > known
-      and item_rows.last() is some(last)
-      and row < last
-      and heads_counts(items, grid, label_column, row, counts, after_gaps.has(row))
-      and not spots.all(spot => table.texts.has(spot.cell.text))
-      and form.prompt_in(spots[0].cell) is none
-    if row == known
-        or is_new
-        or repeats_headings(form, table, items, grid, label_column, above, row) {
-      found.push(row)
-      headings = grid.headings(row, label_column)
-      if required_columns(table, headings).is_empty() { continue }
-      above = row
-      counts = count_columns(table, grid, headings, item_rows)
-    }
-  }
-
-  // A key to the headings looks like a row of them, but has no item or number under it.
-  found.filter(top => {
-    bottom = found.first_where(next => next > top) else Int.max_value()
-    top == known or grid.rows.any((row, spots) => {
-      top < row < bottom and spots.any(spot => {
-        spot.cell.kind is :number
-          or (spot.column() == label_column and items[spot.cell.text] is not :unlike)
-      })
-    })
-  })
-}
-
-// The columns that best suit our required fields, less any that have only words beside our items.
-fn count_columns(table: Table, grid: Grid, headings: [Spot], item_rows: [Int]) -> List<Int> {
-  table
-    .fields_where(field => table.requires(field))
-    .filter_map(field => {
-      likenesses = headings.map(spot => labels.likeness(field, Label(spot.cell.text)))
-      best = try likenesses.find_max_by(likeness => Int(likeness))
-      if likenesses[best] is :unlike { none } else { headings[best].column() }
-    })
-    .filter(column => {
-      are_words = item_rows.filter_map(row => grid.at(row, column)?.is_words())
-      are_words.is_empty() or are_words.has(false)
-    })
-}
-
-// Whether a row is set off, and has words in each column of counts, as "Prices | Each | Case" has.
-fn heads_counts(
-  items: Map<Text, Likeness>,
-  grid: Grid,
-  label_column: Int,
-  row: Int,
-  counts: [Int],
-  is_after_gap: Bool,
-) -> Bool {
-  has_words = counts.all(column => grid.at(row, column) is some(spot) and spot.is_words())
-  if counts.is_empty() or not has_words { return false }
-  is_set_off = is_after_gap or counts.all(column => grid.at(row, column)?.cell.is_bold == true)
-  name = grid.at(row, label_column)?.cell else return is_set_off
-  (is_set_off or name.is_bold)
-    and not items[name.text].is_sure
-    and not subtotals.mentions_total(Label(name.text))
-}
-
-// Whether a row takes over from the headings in the row `above`.
-fn repeats_headings(
-  form: Form,
-  table: Table,
-  items: Map<Text, Likeness>,
-  grid: Grid,
-  label_column: Int,
-  above: Int,
-  row: Int,
-) -> Bool {
-  // A prompt, and what follows it, may begin the row or stand beside the table. It's no evidence,
-  // unless the response is two of our very headings.
-  begins_with_prompt = form.prompt_in(grid.rows[row][0].cell) is not none
-  prompt = grid.rows[row].first_where(spot => {
-    prompts.takes_response(form, spot.cell)
-      and (begins_with_prompt or grid.at(above, spot.column()) is none)
-  })
-
-  var spots = grid.headings(row, label_column)
-  if prompt is some(first) {
-    typed = spots.filter(spot => spot.is_words() and form.prompt_in(spot.cell) is none)
-    if sure_headings(table, typed) < 2 { spots.retain(spot => spot.column() < first.column()) }
-  }
-
-  if spots.is_empty() { return false }
-  name = grid.at(row, label_column)?.cell.text else ""
-  is_item = name != "" and items[name].is_sure
-  if not is_item and labels.likeness(table.corner, Label(name)).is_sure { return true }
-
-  // A count can happen to equal a heading such as the grade 3, so numbers are no evidence.
-  words = spots.filter(spot => spot.cell.kind is not :number)
-  sure_count = sure_headings(table, words)
-  if sure_count >= 2 and not is_item { return true }
-
-  // Beside an item or a number, words that echo their own column's heading are just answers, as
-  // "Art room" is under "Room".
-  is_bare = not is_item and words.size == spots.size
-  reworded = words.filter(spot => {
-    heading = Label(grid.at(above, spot.column())?.cell.text else "")
-    is_rewording(table.fields, spot) and (is_bare or not is_rewording([heading], spot))
-  })
-
-  // Even so they may be answers, such as "to order", unless they head what comes next.
-  (sure_count >= (if is_bare { 1 } else { 2 }) or distinct_texts(reworded).size >= 2)
-    and heads_next_answers(grid, row, required_columns(table, grid.headings(above, label_column)))
-}
-
-fn sure_headings(table: Table, spots: [Spot]) -> Int {
-  distinct_texts(spots).count(text => best_likeness(table.fields, text).is_sure)
-}
-
-fn is_rewording(wanted: [Label], spot: Spot) -> Bool {
-  Int(best_likeness(wanted, spot.cell.text)) >= Int(Likeness.containing)
-}
-
-// Whether there are more answers in these columns, and the row has a cell above each of the first.
-fn heads_next_answers(grid: Grid, row: Int, columns: [Int]) -> Bool {
-  for below, spots in grid.rows {
-    if below <= row { continue }
-    answers = spots.filter(spot => spot.is_filled() and columns.has(spot.column()))
-    if not answers.is_empty() {
-      return answers.all(spot => grid.at(row, spot.column()) is not none)
-    }
-  }
-
-  false
 }
