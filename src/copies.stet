@@ -190,7 +190,7 @@ fn rows_of(table: Table, layout: Layout, body: Area, inside: Area) -> List<Line>
 
   grid = layout.grid
   label_column = layout.label_column
-  var rows = lines.within(grid, body, label_column, layout.set_aside(), inside)
+  var rows = lines.within(grid, body, label_column, layout.set_aside.places(), inside)
   axis = Axis {
     wanted: table.items,
     is_items: true,
@@ -212,7 +212,7 @@ fn columns_of(table: Table, layout: Layout, transposed: Grid, body: Area) -> Lis
     transposed,
     Area { ..body, top: heading_row }.transposed(),
     heading_row,
-    layout.set_aside(),
+    layout.set_aside.places(),
   ).filter(column => column.row != layout.label_column)
 
   if could_be_subheadings(table, layout, body.top) { share_split_headings(edit columns, body.top) }

@@ -17,7 +17,7 @@ pub fn Handout.of(form: Form, sheet: Sheet) -> Handout {
 }
 
 fn contents_of(form: Form, sheet: Sheet) -> Contents {
-  skipped = prompts.places(prompts.responses(form, Grid.of(sheet), _ => false))
+  skipped = prompts.places(prompts.responses(form, Grid.of(sheet)))
   Set.of(
     sheet.cells
       .filter(cell => not skipped.has(cell.place()))

@@ -2,17 +2,17 @@
 // are.
 import ./areas { Area }
 import ./fods { Place, Sheet }
-import ./form { Form, Table }
+import ./form { Form }
 import ./grid { Grid, Point, Spot, distinct_texts }
 import ./handouts
 import ./headings
-import ./labels { Label, Likeness, best_likeness }
-import ./lines { Line }
+import ./labels { Label, Likeness }
 import ./notes
-import ./prompts { Response }
+import ./prompts { SetAside }
 import ./readings { Reading }
 import ./replies { Ruling }
 import ./rulings
+import ./second_lists { has_second_list }
 
 pub data Layout {
   table: Size,  // Which of the blank's tables this is.
@@ -20,9 +20,8 @@ pub data Layout {
   label_column: Int,
   heading_rows: List<Int>,  // A school may start again below, with its columns in another order.
   has_required_field: Bool,
-  responses: List<Response> = [],
-  additions: List<Response> = [],  // Those that aren't read as rows or columns of the table.
-  rulings: List<Ruling> = [],      // Those about this sheet and this table.
+  set_aside: SetAside,
+  rulings: List<Ruling> = [],  // Those about this sheet and this table.
 }
 
 // Returns the area that each row of headings applies to, which begins just below it.
@@ -35,13 +34,6 @@ pub fn Layout.bodies(self) -> List<Area> {
       below
     }
   })
-}
-
-// The places in the file that are no part of any of the table's rows or columns.
-pub fn Layout.set_aside(self) -> Set<Place> {
-  var places = prompts.places(@responses)
-  for each in @additions { _ = places.add(each.prompt.place()) }
-  places
 }
 
 // Returns a layout for each sheet, or none for one that can't be taken for one of the tables.
@@ -139,20 +131,18 @@ fn locate_on(form: Form, sheet: Sheet) -> Layout? {
 
   chosen = try choose(candidates)
   reading = chosen.reading
-  var layout = Layout {
+  heading_rows = headings.all_rows(reading, chosen.heading_row)
+  layout = Layout {
     table: chosen.table,
     grid: reading.grid,
     label_column: reading.label_column,
-    heading_rows: headings.all_rows(reading, chosen.heading_row),
+    heading_rows,
     has_required_field: not headings.columns_like_required(reading, chosen.heading_row).is_empty(),
+    set_aside: SetAside.around(reading, heading_rows, upright),
   }
 
-  layout.responses = find_responses(form, reading.item_likenesses, layout, upright)
-  layout.additions = find_additions_above(form, layout, upright)
-    + find_stray_additions(form, reading.item_likenesses, layout)
-
   // This comes last, or a worse reading of the same sheet would be taken instead.
-  if has_second_list(reading.table, reading.item_likenesses, layout) { none } else { layout }
+  if has_second_list(reading, layout.bodies(), layout.set_aside.places()) { none } else { layout }
 }
 
 // A reading that has enough of the table's items or headings to be worth comparing with others.
@@ -238,154 +228,4 @@ fn choose(take candidates: List<Candidate>) -> Candidate? {
 fn Candidate.name_likeness(self) -> Likeness {
   likeness = labels.likeness(Label(@reading.table.sheet), Label(@reading.grid.sheet))
   if likeness is :overlapping { :unlike } else { likeness }
-}
-
-// A school that turns the table may or may not turn "Other items:" with it.
-fn find_additions_above(form: Form, layout: Layout, upright: Grid) -> List<Response> {
-  top = layout.heading_rows[0]
-  var found = prompts.additions(form, layout.grid, spot => spot.row() >= top)
-  if not layout.grid.is_transposed { return found }
-
-  taken = prompts.places(layout.responses)
-  across = prompts.additions(form, upright, spot => {
-    (spot.column() >= top and spot.row() >= layout.label_column) or taken.has(spot.cell.place())
-  })
-
-  for response in across.filter(each => each.prompt.column < top) {
-    if edit found.first_where(each => each.prompt == response.prompt) is some(same) {
-      same.beside.extend(response.beside)
-    } else {
-      found.push(response)
-    }
-  }
-
-  found
-}
-
-// Further down, "Other items: glitter" is a row's or a column's label, unless it's off to one side.
-fn find_stray_additions(form: Form, items: Map<Text, Likeness>, layout: Layout) -> List<Response> {
-  grid = layout.grid
-  var found = List<Response>()
-  for row, spots in grid.rows {
-    if row < layout.heading_rows[0] or layout.heading_rows.has(row) { continue }
-    for spot in spots {
-      if spot.column() == layout.label_column or not prompts.holds_addition(form, spot.cell) {
-        continue
-      }
-
-      is_item = grid.at(row, layout.label_column) is some(name) and items[name.cell.text].is_sure
-      is_headed = layout.heading_rows.any(top => {
-        grid.at(top, spot.column()) is some(heading)
-          and not prompts.takes_response(form, heading.cell)
-      })
-
-      if not (is_item and is_headed) {
-        found.push(Response { sheet: grid.sheet, prompt: spot.cell, beside: [] })
-      }
-    }
-  }
-
-  found
-}
-
-fn find_responses(
-  form: Form,
-  items: Map<Text, Likeness>,
-  layout: Layout,
-  upright: Grid,
-) -> List<Response> {
-  if layout.grid.is_transposed and not are_prompts_turned(form, layout, upright) {
-    return prompts.responses(form, upright, _ => false)
-  }
-
-  prompts.responses(form, layout.grid, spot => {
-    (row, column) = (spot.row(), spot.column())
-    is_item =
-      layout.grid.at(row, layout.label_column) is some(name) and items[name.cell.text].is_sure
-    is_headed = layout.heading_rows.any(top => layout.grid.at(top, column) is not none)
-    layout.heading_rows.has(row) or (is_item and (is_headed or column == layout.label_column))
-  })
-}
-
-// A school may turn just the table, or the prompts with it. Those then share a row with our labels,
-// or else they're all below the table, with no response to their right.
-fn are_prompts_turned(form: Form, layout: Layout, upright: Grid) -> Bool {
-  table = form.tables[layout.table]
-  is_among_labels = upright.rows.any((_, spots) => {
-    others = spots.filter(spot => form.prompt_in(spot.cell) is none)
-    others.size < spots.size and others.any(spot => table.has_label(Label(spot.cell.text)))
-  })
-
-  is_among_labels or prompts.responses(form, upright, _ => false).all(response => {
-    response.prompt.row > layout.label_column
-      and response.beside.is_empty()
-      and form.prints(response.prompt)
-  })
-}
-
-// With two lists side by side, a heading might belong to the other list's items.
-fn has_second_list(table: Table, items: Map<Text, Likeness>, layout: Layout) -> Bool {
-  columns = layout.grid.transposed()
-  listed = Set.of(columns.rows[layout.label_column].map(spot => spot.cell.text))
-
-  // One of the district's own categories or units may have the name of an item.
-  printed = List
-    .filled_by(table.fields.size, field => table.printed_under(field).keys())
-    .flat_map(texts => texts.map(text => Label(text)))
-
-  skipped = layout.set_aside()
-  layout.bodies().any(body => {
-    rows = lines.within(layout.grid, body, layout.label_column, skipped)
-    headings = notes.answer_headings(table, layout.grid.headings(body.top - 1, layout.label_column))
-    items_beside = rows.flat_map(row => row.spots.filter(spot => {
-      is_item = spot.cell.kind is :words and items[spot.cell.text].is_sure
-      is_item
-        and not is_answer(row, spot, headings)
-        and not best_likeness(printed, spot.cell.text).is_sure
-    }))
-
-    if items_beside.any(spot => not listed.has(spot.cell.text)) { return true }
-
-    // The names may be repeated, so long as they agree row for row.
-    with_items = Set.of(items_beside.map(spot => spot.column()))
-    repeats = columns.rows.keys().filter(column => {
-      has_same_heading(layout, body.top - 1, column)
-        or (with_items.has(column) and has_own_field(table, layout, body.top - 1, column))
-    })
-
-    rows.any(row => row.spots.any(spot => {
-      repeats.has(spot.column()) and not labels.likeness(row.label, Label(spot.cell.text)).is_sure
-    }))
-  })
-}
-
-// In a row with no name, words with a stray number after them are a list that begins further down.
-fn is_answer(row: Line, spot: Spot, headings: [Spot]) -> Bool {
-  next = spot.area.right + 1
-  is_listed = row.heading is none
-    and row.covering(next)?.cell.is_number() == true
-    and not headings.any(heading => heading.area.has_column(next))
-  headings.any(heading => heading.area.has_column(spot.column())) and not is_listed
-}
-
-// Whether a column is headed just as the names are. "Item #" is too different from "Item".
-fn has_same_heading(layout: Layout, heading_row: Int, column: Int) -> Bool {
-  corner = layout.grid.at(heading_row, layout.label_column) else return false
-  heading = layout.grid.at(heading_row, column) else return false
-  heading.cell.text.equals_no_case_ascii(corner.cell.text)
-}
-
-// Whether a column stands apart from the names, and one of our fields could be read as going with
-// it.
-fn has_own_field(table: Table, layout: Layout, heading_row: Int, column: Int) -> Bool {
-  names = layout.label_column
-  all = layout.grid.headings(heading_row, names)
-  fields = all
-    .filter(spot => best_likeness(table.fields, spot.cell.text) is not :unlike)
-    .map(spot => spot.column())
-
-  is_apart = all.any(spot => min(column, names) < spot.column() < max(column, names))
-  is_apart
-    and not fields.has(column)
-    and fields.any(field => column < field and (names < column or field < names))
 }

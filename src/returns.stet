@@ -135,8 +135,8 @@ pub fn Return.of(form: Form, file: Str, sheets: [Sheet], replied: [Reply] = []) 
   standings = handouts.standings(form, sheets)
   for index, sheet in sheets {
     if layouts[index] is some(found) {
-      responses.extend(found.responses)
-      additions.append(found.additions.map(response => Addition {
+      responses.extend(found.set_aside.responses)
+      additions.append(found.set_aside.additions.map(response => Addition {
         table: found.table,
         response,
         is_dismissed: found.rulings.any(
@@ -144,7 +144,7 @@ pub fn Return.of(form: Form, file: Str, sheets: [Sheet], replied: [Reply] = []) 
         ),
       }))
     } else {
-      own = prompts.responses(form, Grid.of(sheet), _ => false)
+      own = prompts.responses(form, Grid.of(sheet))
       is_in_question = match standings[index] {
         :own => is_written_on(form, sheet, prompts.places(own))
         :unchanged_copy => false
