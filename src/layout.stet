@@ -1,17 +1,15 @@
-// Finds the blank's tables on a school's sheets: which way round they are, and where the labels
-// are.
+// Picks which of the blank's tables is on a school's sheet, which way round it is, and where its
+// names are.
 import ./areas { Area }
 import ./fods { Place, Sheet }
 import ./form { Form }
-import ./grid { Grid, Point, Spot, distinct_texts }
-import ./handouts
+import ./grid { Grid, Spot, distinct_texts }
 import ./headings
 import ./labels { Label, Likeness }
 import ./notes
 import ./prompts { SetAside }
 import ./readings { Reading }
 import ./replies { Ruling }
-import ./rulings
 import ./second_lists { has_second_list }
 
 pub data Layout {
@@ -36,78 +34,8 @@ pub fn Layout.bodies(self) -> List<Area> {
   })
 }
 
-// Returns a layout for each sheet, or none for one that can't be taken for one of the tables.
-pub fn locate(form: Form, sheets: [Sheet], ruled: [Ruling] = []) -> List<Layout?> {
-  claim every each in result {
-    if each is some(layout) {
-      sheets.has(layout.grid.original)
-        and every handout in form.handouts { handout.name != layout.grid.original.name }
-    }
-  }
-
-  standings = handouts.standings(form, sheets)
-  found = List.filled_by(sheets.size, index => {
-    if standings[index] is not :own { return none }
-    sheet = sheets[index]
-    locate_as_ruled(form, sheet, ruled.filter(ruling => ruling.sheet == sheet.name))
-  })
-
-  // A price list has the same items, but it's no rival to a sheet with the right headings.
-  answered = found.filter_map(each => {
-    if each is some(layout) and layout.has_required_field { layout.table } else { none }
-  })
-
-  found.map(each => {
-    layout = try each
-    if layout.has_required_field or not answered.has(layout.table) { layout } else { none }
-  })
-}
-
-fn locate_as_ruled(form: Form, sheet: Sheet, ruled: [Ruling]) -> Layout? {
-  claim if result is some(layout) { layout.grid.original == sheet }
-
-  written = locate_on(form, sheet)
-  confirmed = ruled.filter(ruling => {
-    ruling.is_yes
-      and not ruling.is_change()
-      and not (written is some(layout) and layout.has_stand_in(ruling))
-  })
-
-  var layout = if confirmed.is_empty() {
-    try written
-  } else if locate_on(form, rulings.reworded(form, sheet, confirmed)) is some(found) {
-    upright = Grid.of(sheet)
-    Layout { ..found, grid: if found.grid.is_transposed { upright.transposed() } else { upright } }
-  } else {
-    // If the names are repeated at the side, our words in just one copy look like a second list.
-    found = try written
-    if not confirmed.all(ruling => found.has_label(ruling)) { return none }
-    found
-  }
-
-  layout.rulings = ruled.filter(ruling => ruling.table == layout.table)
-  layout
-}
-
-fn Layout.has_label(self, ruling: Ruling) -> Bool {
-  Point { row, column } = Point.of(ruling.place, @grid.is_transposed)
-  column == @label_column or @heading_rows.has(row)
-}
-
-// A row or a column with no label of its own is named by its first cell, which is no label.
-fn Layout.has_stand_in(self, ruling: Ruling) -> Bool {
-  Point { row, column } = Point.of(ruling.place, @grid.is_transposed)
-  if ruling.item is not none {
-    return row > @heading_rows[0]
-      and column != @label_column
-      and @grid.at(row, @label_column)?.is_filled() != true
-  }
-
-  @heading_rows.has(row - 1)
-    and not @grid.rows[row - 1].any(spot => spot.is_filled() and spot.area.has_column(column))
-}
-
-fn locate_on(form: Form, sheet: Sheet) -> Layout? {
+// It's none if the sheet can't be taken for one of the tables.
+pub fn Layout.of(form: Form, sheet: Sheet) -> Layout? {
   claim if result is some(layout) { layout.grid.original == sheet }
 
   upright = Grid.of(sheet)

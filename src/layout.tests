@@ -1,13 +1,14 @@
 import server/scenarios
 import ./commands { summary_of, with_books }
+import ./locating
 import ./samples { sheet }
 
 const blank = "Item | On hand | To order\nPens\nGlue\nTape\nPaint"
 
 // Says where the table is on each sheet, counting from 0.
 fn outline(blanks: [Sheet], sheets: [Sheet]) -> List<Text> {
-  locate(Form.of(blanks), sheets).map(found => {
-    layout = found else return "nothing"
+  locating.locate(Form.of(blanks), sheets).map(found => {
+    layout = found.layout else return "nothing"
     way = if layout.grid.is_transposed { "transposed" } else { "upright" }
     "table {layout.table}, {way}, labels {layout.label_column}, headings {layout.heading_rows}"
   })

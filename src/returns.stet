@@ -4,8 +4,7 @@ import ./copies { TableCopy }
 import ./fods { Place, Sheet }
 import ./form { Form }
 import ./grid { Grid }
-import ./handouts
-import ./layout
+import ./locating
 import ./prompts { Response }
 import ./replies { Refusal, Reply, Typed }
 import ./rulings
@@ -124,17 +123,16 @@ pub fn Return.of(form: Form, file: Str, sheets: [Sheet], replied: [Reply] = []) 
   }
 
   current = rulings.current(replied, sheets)
-  layouts = layout.locate(form, sheets, current.filter_map(reply => reply.ruling()))
+  located = locating.locate(form, sheets, current.filter_map(reply => reply.ruling()))
   copies = List.filled_by(form.tables.size, table => {
-    own = layouts.filter_map(each => each).filter(each => each.table == table)
+    own = located.filter_map(each => each.layout).filter(each => each.table == table)
     TableCopy(form, form.tables[table], own)
   })
 
   var unread_sheets = List<Text>(), responses = List<Response>()
   var additions = List<Addition>()
-  standings = handouts.standings(form, sheets)
   for index, sheet in sheets {
-    if layouts[index] is some(found) {
+    if located[index].layout is some(found) {
       responses.extend(found.set_aside.responses)
       additions.append(found.set_aside.additions.map(response => Addition {
         table: found.table,
@@ -145,7 +143,7 @@ pub fn Return.of(form: Form, file: Str, sheets: [Sheet], replied: [Reply] = []) 
       }))
     } else {
       own = prompts.responses(form, Grid.of(sheet))
-      is_in_question = match standings[index] {
+      is_in_question = match located[index].standing {
         :own => is_written_on(form, sheet, prompts.places(own))
         :unchanged_copy => false
         :changed_copy => true

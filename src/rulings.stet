@@ -1,8 +1,9 @@
 // Applies a school's `yes` and `no` to the cells of its file.
 import ./fods { Cell, Place, Sheet }
 import ./form { Form }
-import ./grid { Point }
+import ./grid { Grid, Point }
 import ./labels { Label }
+import ./layout { Layout }
 import ./lines { Line }
 import ./replies { Refusal, Reply, Ruling }
 
@@ -78,9 +79,54 @@ fn Cells.at(self, ruling: Ruling) -> read Cell? {
   @by_place.get(ruling.place) else @merged.first_where(cell => cell.covers(ruling.place))
 }
 
+// Finds the table on a sheet, taking each label that got a `yes` for ours.
+pub fn layout_of(form: Form, sheet: Sheet, ruled: [Ruling]) -> Layout? {
+  claim if result is some(layout) { layout.grid.original == sheet }
+
+  written = Layout.of(form, sheet)
+  confirmed = ruled.filter(ruling => {
+    ruling.is_yes
+      and not ruling.is_change()
+      and not (written is some(layout) and is_on_stand_in(layout, ruling))
+  })
+
+  var layout = if confirmed.is_empty() {
+    try written
+  } else if Layout.of(form, reworded(form, sheet, confirmed)) is some(found) {
+    upright = Grid.of(sheet)
+    Layout { ..found, grid: if found.grid.is_transposed { upright.transposed() } else { upright } }
+  } else {
+    // If the names are repeated at the side, our words in just one copy look like a second list.
+    found = try written
+    if not confirmed.all(ruling => is_on_label(found, ruling)) { return none }
+    found
+  }
+
+  layout.rulings = ruled.filter(ruling => ruling.table == layout.table)
+  layout
+}
+
+fn is_on_label(layout: Layout, ruling: Ruling) -> Bool {
+  Point { row, column } = Point.of(ruling.place, layout.grid.is_transposed)
+  column == layout.label_column or layout.heading_rows.has(row)
+}
+
+// A row or a column with no label of its own is named by its first cell, which is no label.
+fn is_on_stand_in(layout: Layout, ruling: Ruling) -> Bool {
+  Point { row, column } = Point.of(ruling.place, layout.grid.is_transposed)
+  if ruling.item is not none {
+    return row > layout.heading_rows[0]
+      and column != layout.label_column
+      and layout.grid.at(row, layout.label_column)?.is_filled() != true
+  }
+
+  layout.heading_rows.has(row - 1)
+    and not layout.grid.rows[row - 1].any(spot => spot.is_filled() and spot.area.has_column(column))
+}
+
 // The sheet as it would be if each confirmed cell held our words. It's only for finding the table,
 // and no value is ever read from it.
-pub fn reworded(form: Form, sheet: Sheet, confirmed: [Ruling]) -> Sheet {
+fn reworded(form: Form, sheet: Sheet, confirmed: [Ruling]) -> Sheet {
   var cells = Cells.of(sheet).by_place
   for ruling in confirmed {
     table = form.tables[ruling.table]
