@@ -1,19 +1,16 @@
 // A school's copy of one of the blank's tables, lined up with it.
-import ./alignment { Alignment, Match }
-import ./answers { Answer, Crossing, Origin, Source }
+import ./alignment { Alignment }
 import ./areas { Area }
 import ./comparing { Comparison, Placed }
 import ./fods { Cell }
 import ./form { Form, Table }
-import ./grid { Grid, Point, Spot }
+import ./grid { Grid, Spot }
 import ./labels { Label }
 import ./layout { Layout }
 import ./lines { Line }
 import ./replies { Ruling }
 import ./rulings { Axis }
 import ./splits { Counted }
-import ./subtotals
-import ./formulas { Inputs }
 
 // One row of headings, and what's under it. A school may split a table into several.
 pub data Block {
@@ -21,6 +18,7 @@ pub data Block {
   columns: List<Line>,
   is_count: List<Bool>,  // For each column.
   fields: Alignment,
+  required: List<Counted>,
   beaten: Set<Size>,  // The columns that were up against one that got a `yes`.
   comparison: Comparison,
   accepted: List<Ruling>,  // The changes on its sheet that got a `yes`.
@@ -157,6 +155,7 @@ fn Block.of(table: Table, found: Part, placed: [Placed], printed: Set<Text>) -> 
       printed,
       each => comparing.echoes(table, each, placed),
     ),
+    required: splits.counted_columns(table, columns, fields),
     fields,
     accepted: found.accepted,
   }
@@ -310,88 +309,6 @@ pub fn TableCopy.has_filled_rival(self, item: Size, field: Size) -> Bool {
 
 pub fn TableCopy.block_of(self, row: Size) -> read Block { @blocks[@block_indexes[row]] }
 
-// The answer is for the place where the item's row crosses the field's column, if each has one.
-pub spec fn TableCopy.accounts_for(
-  self,
-  file: Str,
-  item: Size,
-  field: Size,
-  answer: Answer,
-) -> Bool {
-  opaque
-  row_match = @items.matches.get(item) else return false
-  row = row_match.line() else return has_no_cell(answer, row_match)
-  if row >= @rows.size { return false }
-  block = @blocks[@block_indexes[row]]
-  column_match = block.fields.matches.get(field) else return false
-  column = column_match.line() else return has_no_cell(answer, column_match)
-  if column >= block.columns.size { return false }
-
-  is_sure = row_match is :sure(_) and column_match is :sure(_) and @changes(item).is_empty()
-  answer.is_true_to(file, block.grid.original)
-    and is_cited(answer, @rows[row].row, block.columns[column].row, block.grid.is_transposed)
-    and answer.status is not :tied | :missing | :unreadable
-    and (answer.status is not :collected or is_sure)
-    and (answer.status is not :doubtful_match or not is_sure)
-    and (answer.value is none or not @is_subtotal(row))
-    and if block.grid.at(@rows[row].row, block.columns[column].row) is some(spot) {
-      is_typed = spot.cell.kind is :number and spot.is_filled() and spot.inputs == Inputs {}
-      if answer.status is :collected {
-        keeps_to_its_row(spot) and answer.is_number == spot.cell.is_number()
-      } else {
-        not (is_typed and is_sure) or @is_merged(row, spot) or @is_subtotal(row)
-      }
-    } else {
-      answer.status is :blank
-    }
-}
-
-// It has no formula, or one that draws on nothing but its own row.
-pub spec fn keeps_to_its_row(spot: Spot) -> Bool {
-  not spot.inputs.has_others
-    and every area in spot.inputs.areas { area.top == spot.row() and area.bottom == spot.row() }
-}
-
-spec fn has_no_cell(answer: Answer, found: Match) -> Bool {
-  answer.source is none
-    and answer.found == ""
-    and answer.status == if found is :tied(_) { :tied } else { :missing }
-}
-
-pub spec fn is_cited(answer: Answer, down: Int, across: Int, is_transposed: Bool) -> Bool {
-  source = answer.source else return false
-  if is_transposed {
-    source.row == across and source.column == down
-  } else {
-    source.row == down and source.column == across
-  }
-}
-
-pub fn TableCopy.answer(self, file: Str, item: Size, field: Size) -> Answer {
-  claim @accounts_for(file, item, field, result)
-
-  row_match = @items.matches[item]
-  row = row_match.line() else return unmatched(row_match)
-  block = @block_of(row)
-  column_match = block.fields.matches[field]
-  column = column_match.line() else return unmatched(column_match)
-
-  point = Point { row: @rows[row].row, column: block.columns[column].row }
-  place = point.in_file(block.grid.is_transposed)
-  spot = block.grid.at(point.row, point.column)
-  Answer.at(Crossing {
-    source: Source { file, sheet: block.grid.sheet, row: place.row, column: place.column },
-    cell: spot?.cell,
-    origin: if spot is some(found) { @origin(row, field, found) } else { :direct },
-    is_match_sure: row_match is :sure(_) and column_match is :sure(_) and @changes(item).is_empty(),
-    is_count: block.is_count[column] and @table.slots[item][field] is :required,
-  })
-}
-
-fn unmatched(found: Match) -> Answer {
-  if found is :tied(_) { Answer.tied() } else { Answer.missing() }
-}
-
 // Something that the district printed beside an item, such as its unit, and the school has altered.
 pub data Change { field: Size, printed: Text, cell: Cell }
 
@@ -429,106 +346,6 @@ fn TableCopy.is_accepted(self, row: Size, field: Size, printed: Str, spot: Spot)
   })
 }
 
-fn TableCopy.origin(self, row: Size, field: Size, spot: Spot) -> Origin {
-  claim if @is_subtotal(row) { result is :merged | :subtotal }
-  claim if result is :direct { keeps_to_its_row(spot) }
-  claim if spot.inputs == Inputs {} and not @is_merged(row, spot) and not @is_subtotal(row) {
-    result is :direct
-  }
-
-  block = @block_of(row)
-  if @is_merged(row, spot) { return :merged }
-  if @is_subtotal(row) { return :subtotal }
-
-  outside = spot.inputs.areas.filter(area => area.top != spot.row() or area.bottom != spot.row())
-  if outside.any(area => @takes_in_other_items(row, area)) { return :subtotal }
-  if spot.inputs.has_others or not outside.is_empty() { return :elsewhere }
-
-  var origin = Origin.direct
-  for area in spot.inputs.areas {
-    inputs = block.grid.rows[spot.row()].filter(
-      each => each.is_filled() and area.has_column(each.column())
-    )
-    has_blank = block.columns.any(column => {
-      area.has_column(column.row) and not inputs.any(input => input.area.has_column(column.row))
-    })
-
-    if inputs.is_empty() or has_blank { return :from_blank }
-    if inputs.any(input => input.cell.kind is not :number or not input.cell.formula.is_empty()) {
-      origin = :elsewhere
-    }
-  }
-
-  if @adds_up_other_fields(block, field, spot) { :elsewhere } else { origin }
-}
-
-// The blank may list its items across the top, so a sum along a row can be a subtotal too.
-fn TableCopy.adds_up_other_fields(self, block: Block, field: Size, spot: Spot) -> Bool {
-  is_sum = not spot.cell.formula.bytes.any(byte => byte is '-' | '*' | '/')
-  taken_in = block.fields.matches.count(each => {
-    each.line() is some(column)
-      and spot.inputs.areas.any(area => area.has_column(block.columns[column].row))
-  })
-
-  is_sum and taken_in >= 2 and not subtotals.mentions_total(@table.fields[field])
-}
-
-pub fn TableCopy.is_merged(self, row: Size, spot: Spot) -> Bool {
-  @rows.get(row + 1) is some(next)
-      and @is_on_same_sheet(row, row + 1)
-      and spot.area.has_row(next.row)
-    or @block_of(row).columns
-      .any(column => column.row != spot.column() and spot.area.has_column(column.row))
-}
-
-fn TableCopy.is_on_same_sheet(self, a: Size, b: Size) -> Bool {
+pub fn TableCopy.is_on_same_sheet(self, a: Size, b: Size) -> Bool {
   @block_of(a).grid.sheet == @block_of(b).grid.sheet
-}
-
-fn TableCopy.takes_in_other_items(self, row: Size, area: Area) -> Bool {
-  for other, line in @rows {
-    if other != row and area.has_row(line.row) and @is_on_same_sheet(row, other) {
-      if @is_item(other) or subtotals.is_declared(line) { return true }
-    }
-  }
-
-  false
-}
-
-fn TableCopy.is_item(self, row: Size) -> Bool { @items.matches.any(each => each.lines().has(row)) }
-
-// Whether a row that was matched to an item is really a subtotal.
-pub fn TableCopy.is_subtotal(self, row: Size) -> Bool {
-  @is_formula_subtotal(row) or @is_typed_subtotal(row)
-}
-
-// One formula gives the whole row away, even if the school added up its other columns by hand.
-fn TableCopy.is_formula_subtotal(self, row: Size) -> Bool {
-  @rows[row].spots.any(spot => {
-    subtotals.is_sum_in(@rows[row], spot)
-      and spot.inputs.areas.any(area => @takes_in_other_items(row, area))
-  })
-}
-
-// A school may use the name of an item, such as "Paper", for a subtotal. Small counts often add up
-// by chance, so the row has to look the part too: by its bold type, or by naming all it adds up.
-fn TableCopy.is_typed_subtotal(self, row: Size) -> Bool {
-  subtotals.all_possible_addends(@rows, row, @required_columns(@block_of(row)))
-    .any(addends => @looks_like_sum_of(row, addends))
-}
-
-fn TableCopy.looks_like_sum_of(self, row: Size, addends: [Size]) -> Bool {
-  line = @rows[row]
-  is_emphasized = line.is_bold() and not addends.any(other => @rows[other].is_bold())
-  names_them =
-    addends.all(other => labels.likeness(line.words(), @rows[other].words()) is :containing)
-
-  // A `yes` hides the school's own word for it, but doesn't make a total into an item.
-  says_total = subtotals.mentions_total(line.label) and not subtotals.mentions_total(line.words())
-  (is_emphasized or names_them or says_total) and addends.any(other => @is_item(other))
-}
-
-// Nobody adds up the prices or the item numbers beside these.
-fn TableCopy.required_columns(self, block: Block) -> List<Int> {
-  splits.counted_columns(@table, block.columns, block.fields).map(each => each.column)
 }

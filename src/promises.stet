@@ -3,10 +3,12 @@ import ./alignment { is_clear_winner, is_contender, looks_like_total }
 import ./asking
 import ./copies { TableCopy }
 import ./counts { Counts }
+import ./crossings { accounts_for }
 import ./fods { Sheet }
 import ./form { Form }
 import ./formulas { Inputs }
 import ./grid { Spot }
+import ./origins
 import ./questions { Questions }
 import ./replies { Reply }
 import ./returns { Entry, Return }
@@ -61,7 +63,7 @@ pub fn Outcome.of(
   proof stays_complete(form, returned.entries, report.entries)
 
   prove every index, entry in report.entries {
-    returned.copies[entry.table].accounts_for(file, entry.item, entry.field, entry.answer)
+    accounts_for(returned.copies[entry.table], file, entry.item, entry.field, entry.answer)
   } by {
     stays_accounted_for(returned.copies[entry.table], file, returned.entries[index], counts)
   }
@@ -87,9 +89,9 @@ proof fn stays_complete(form: Form, before: [Entry], after: [Entry]) {
 }
 
 proof fn stays_accounted_for(table_copy: TableCopy, file: Str, entry: Entry, counts: Counts) {
-  require table_copy.accounts_for(file, entry.item, entry.field, entry.answer)
+  require accounts_for(table_copy, file, entry.item, entry.field, entry.answer)
   claim if counts.settle(entry) returns settled {
-    table_copy.accounts_for(file, entry.item, entry.field, settled.answer)
+    accounts_for(table_copy, file, entry.item, entry.field, settled.answer)
   }
 }
 
@@ -129,7 +131,7 @@ pub proof fn cells_lie_under_their_labels(outcome: Outcome, entry: Entry, table_
       (down, across) = (table_copy.rows[row], block.columns[column])
       is_matched(table_copy, entry, row, column)
         and entry.answer.is_true_to(outcome.file, block.grid.original)
-        and copies.is_cited(entry.answer, down.row, across.row, block.grid.is_transposed)
+        and crossings.is_cited(entry.answer, down.row, across.row, block.grid.is_transposed)
         and block.has_row(down)
         and copies.is_column_of(block.grid, across)
     }
@@ -175,12 +177,12 @@ pub proof fn subtotals_give_no_value(
     block.columns[column].likeness_to(table.fields[entry.field]).is_sure
   }
 
-  claim if table_copy.is_subtotal(row) { entry.answer.value is none }
+  claim if origins.is_subtotal(table_copy, row) { entry.answer.value is none }
 
   // However it's labelled, a formula that reaches into another row is never collected.
   claim if entry.answer.status is :collected {
     block.grid.at(table_copy.rows[row].row, block.columns[column].row) is some(spot)
-      and copies.keeps_to_its_row(spot)
+      and origins.keeps_to_its_row(spot)
   }
 }
 
@@ -256,7 +258,7 @@ pub proof fn a_plain_number_is_collected(
   require block.grid.at(table_copy.rows[row].row, block.columns[column].row) == spot
   require spot.cell.kind is :number, spot.is_filled(), spot.inputs == Inputs {}
   require table_copy.changes(entry.item).is_empty()
-  require not table_copy.is_merged(row, spot), not table_copy.is_subtotal(row)
+  require not origins.is_merged(table_copy, row, spot), not origins.is_subtotal(table_copy, row)
 
   claim entry.answer.status is :collected
 }
@@ -286,7 +288,7 @@ proof fn unsettled_answers_are_asked_about(
   spec slot = table_copy.table.slots.get(entry.item)?.get(entry.field)
 
   require slot is some(:required | :optional)
-  require table_copy.accounts_for(file, entry.item, entry.field, entry.answer)
+  require accounts_for(table_copy, file, entry.item, entry.field, entry.answer)
   require asking.about_labels(questions, table_copy, settled), settled.spares(table_copy, entry)
   require asking.about_cell(questions, table_copy.table, entry)
 

@@ -1,6 +1,7 @@
 // Everything that's gathered from one school's file.
 import ./answers { Answer }
 import ./copies { TableCopy }
+import ./crossings
 import ./fods { Place, Sheet }
 import ./form { Form }
 import ./grid { Grid }
@@ -74,7 +75,7 @@ spec fn Entry.is_before(self, table: Int, item: Int, field: Int) -> Bool {
 pub spec fn Return.accounts_for(self, file: Str, entries: [Entry]) -> Bool {
   every entry in entries {
     entry.table < @copies.size
-      and @copies[entry.table].accounts_for(file, entry.item, entry.field, entry.answer)
+      and crossings.accounts_for(@copies[entry.table], file, entry.item, entry.field, entry.answer)
   }
 }
 
@@ -154,8 +155,10 @@ pub fn Return.of(form: Form, file: Str, sheets: [Sheet], replied: [Reply] = []) 
     }
   }
 
-  entries =
-    entries_for(form, replied, (table, item, field) => copies[table].answer(file, item, field))
+  entries = entries_for(form, replied, (table, item, field) => {
+    crossings.answer_for(copies[table], file, item, field)
+  })
+
   used = current + used_answers(replied, entries)
   settled = List.filled_by(copies.size, table => {
     Settled.of(copies[table], entries.filter(entry => entry.table == table))
