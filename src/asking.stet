@@ -2,7 +2,8 @@
 // out each case afresh, so that a slip in review.stet can't change both.
 import ./alignment { Match }
 import ./areas
-import ./copies { Block, TableCopy }
+import ./blocks { Block }
+import ./copies { TableCopy }
 import ./form { Table }
 import ./questions { Questions, Topic }
 import ./returns { Entry }

@@ -1,46 +1,15 @@
 // A school's copy of one of the blank's tables, lined up with it.
 import ./alignment { Alignment }
 import ./areas { Area }
-import ./comparing { Comparison, Placed }
+import ./blocks { Block, Draft, columns_of, is_column_of }
+import ./comparing { Placed }
 import ./fods { Cell }
 import ./form { Form, Table }
-import ./grid { Grid, Spot }
-import ./labels { Label }
+import ./grid { Spot }
 import ./layout { Layout }
 import ./lines { Line }
-import ./replies { Ruling }
 import ./rulings { Axis }
-import ./splits { Counted }
-
-// One row of headings, and what's under it. A school may split a table into several.
-pub data Block {
-  grid: Frozen<Grid>,
-  columns: List<Line>,
-  is_count: List<Bool>,  // For each column.
-  fields: Alignment,
-  required: List<Counted>,
-  beaten: Set<Size>,  // The columns that were up against one that got a `yes`.
-  comparison: Comparison,
-  accepted: List<Ruling>,  // The changes on its sheet that got a `yes`.
-}
-
-// A block whose columns haven't been matched yet, since that depends on the items beside them.
-data Part {
-  grid: Frozen<Grid>,
-  columns: List<Line>,
-  counted: List<Counted>,
-  accepted: List<Ruling>,
-}
-
-pub spec fn Block.has_row(self, line: Line) -> Bool {
-  line.lies_in(@grid.original, @grid.is_transposed) and line.is_named_on(@grid.original)
-}
-
-// Only a column with no heading cell of its own may be given another label.
-pub spec fn is_column_of(grid: Grid, line: Line) -> Bool {
-  line.lies_in(grid.original, not grid.is_transposed)
-    and (line.heading?.area.top != line.row or line.goes_by_heading())
-}
+import ./splits
 
 pub type TableCopy {
   pub readonly table: Table,
@@ -73,55 +42,52 @@ pub fn TableCopy.new(form: Form, table: Table, layouts: [Layout]) -> TableCopy {
   }
 
   printed = form.texts
-  var parts = List<Part>(), rows = List<Line>(), block_indexes = List<Size>()
+  var drafts = List<Draft>(), rows = List<Line>(), block_indexes = List<Size>()
   for layout in layouts {
-    invariant are_in_parts(rows, block_indexes, parts)
+    invariant are_in_drafts(rows, block_indexes, drafts)
 
     grid = Frozen.of(layout.grid)
     transposed = layout.grid.transposed()
-    accepted = layout.rulings.filter(ruling => ruling.is_change())
     for body in layout.bodies() {
-      invariant every each in parts {
+      invariant every each in drafts {
         (every column in each.columns { is_column_of(each.grid, column) })
           and any other in layouts { other.grid.original == each.grid.original }
       }
 
-      columns = columns_of(table, layout, transposed, body)
-      fields = alignment.align(table.fields, columns, printed, [])
-      rows.append(rows_of(table, layout, body, extent(body, layout.label_column, columns, fields)))
-      block_indexes.grow_to(rows.size, parts.size)
-      counted = splits.counted_columns(table, columns, fields)
-      parts.push(Part { grid, columns, counted, accepted })
+      draft = Draft.of(table, layout, grid, columns_of(table, layout, transposed, body), printed)
+      rows.append(rows_of(table, layout, body, draft.table_area))
+      block_indexes.grow_to(rows.size, drafts.size)
+      drafts.push(draft)
     }
   }
 
-  name_split_rows(edit rows, form, table, block_indexes, parts)
+  name_split_rows(edit rows, form, table, block_indexes, drafts)
   items = alignment.align(table.items, rows, printed, [])
-  blocks = List.filled_by(parts.size, index => {
-    Block.of(table, parts[index], placed_in(index, items, rows, block_indexes), printed)
+  blocks = List.filled_by(drafts.size, index => {
+    Block.of(table, drafts[index], placed_in(index, items, rows, block_indexes), printed)
   })
 
   beaten = alignment.beaten(table.items, rows, printed, _ => [])
   TableCopy { table, blocks, rows, block_indexes, items, beaten, printed: proof_only(printed) }
 }
 
-spec fn are_in_parts(rows: [Line], indexes: [Size], parts: [Part]) -> Bool {
+spec fn are_in_drafts(rows: [Line], indexes: [Size], drafts: [Draft]) -> Bool {
   indexes.size == rows.size and every row, index in indexes {
-    index < parts.size
-      and rows[row].lies_in(parts[index].grid.original, parts[index].grid.is_transposed)
-      and rows[row].is_named_on(parts[index].grid.original)
+    index < drafts.size
+      and rows[row].lies_in(drafts[index].grid.original, drafts[index].grid.is_transposed)
+      and rows[row].is_named_on(drafts[index].grid.original)
   }
 }
 
 // This waits for all the rows, since a nameless total may add up several blocks.
-fn name_split_rows(edit rows: [Line], form: Form, table: Table, indexes: [Size], parts: [Part]) {
-  proved require are_in_parts(rows, indexes, parts)
-  claim are_in_parts(rows, indexes, parts)
+fn name_split_rows(edit rows: [Line], form: Form, table: Table, indexes: [Size], drafts: [Draft]) {
+  proved require are_in_drafts(rows, indexes, drafts)
+  claim are_in_drafts(rows, indexes, drafts)
 
   for row in 1..rows.size {
     if rows[row].heading is none
         and indexes[row] == indexes[row - 1]
-        and splits.is_part(form, table, rows, row, parts[indexes[row]].counted) {
+        and splits.continues_item(form, table, rows, row, drafts[indexes[row]].required) {
       splits.join(rows[row - 1], edit rows[row])
     }
   }
@@ -135,51 +101,6 @@ fn placed_in(block: Size, items: Alignment, rows: [Line], block_indexes: [Size])
   }
 
   placed
-}
-
-fn Block.of(table: Table, found: Part, placed: [Placed], printed: Set<Text>) -> Block {
-  claim identical(result.grid, found.grid) and identical(result.columns, found.columns)
-  claim result.fields.is_fair(table.fields, result.columns, printed)
-
-  columns = found.columns
-  echoes = comparing.echoes(table, columns, placed)
-  fields = alignment.align(table.fields, columns, printed, echoes)
-  Block {
-    grid: found.grid,
-    columns,
-    is_count: columns.map(column => column.spots.any(spot => looks_counted(spot.cell))),
-    comparison: Comparison(table, columns, fields, placed, echoes),
-    beaten: alignment.beaten(
-      table.fields,
-      columns,
-      printed,
-      each => comparing.echoes(table, each, placed),
-    ),
-    required: splits.counted_columns(table, columns, fields),
-    fields,
-    accepted: found.accepted,
-  }
-}
-
-// The table has the names, our fields, and any headed columns that adjoin them.
-fn extent(body: Area, label_column: Int, columns: [Line], fields: Alignment) -> Area {
-  var left = label_column, right = label_column
-  for index in fields.matches.flat_map(found => found.lines()) {
-    left = min(left, columns[index].row)
-    right = max(right, columns[index].row)
-  }
-
-  // These are from the transposed grid.
-  headings = columns.filter_map(column => column.heading?.area)
-  for heading in headings {
-    if heading.top <= right + 1 { right = max(right, heading.bottom) }
-  }
-
-  for heading in reverse headings {
-    if heading.bottom >= left - 1 { left = min(left, heading.top) }
-  }
-
-  Area { ..body, left, right }
 }
 
 fn rows_of(table: Table, layout: Layout, body: Area, inside: Area) -> List<Line> {
@@ -199,87 +120,6 @@ fn rows_of(table: Table, layout: Layout, body: Area, inside: Area) -> List<Line>
 
   rulings.mark(edit rows, axis, layout.rulings)
   rows
-}
-
-fn columns_of(table: Table, layout: Layout, transposed: Grid, body: Area) -> List<Line> {
-  proved require transposed.original == layout.grid.original
-  proved require transposed.is_transposed != layout.grid.is_transposed
-  claim every column in result { is_column_of(layout.grid, column) }
-
-  heading_row = body.top - 1
-  var columns = lines.within(
-    transposed,
-    Area { ..body, top: heading_row }.transposed(),
-    heading_row,
-    layout.set_aside.places(),
-  ).filter(column => column.row != layout.label_column)
-
-  if could_be_subheadings(table, layout, body.top) { share_split_headings(edit columns, body.top) }
-
-  name_unheaded_columns(edit columns, table, layout.label_column)
-  axis = Axis {
-    wanted: table.fields,
-    is_items: false,
-    is_transposed: transposed.is_transposed,
-    label_column: heading_row,
-  }
-
-  rulings.mark(edit columns, axis, layout.rulings)
-  columns
-}
-
-// The row has no label, or else it has only words, beside a title that's like none of the items.
-fn could_be_subheadings(table: Table, layout: Layout, row: Int) -> Bool {
-  first = layout.grid.at(row, layout.label_column) else return true
-  title = Label(first.cell.text)
-  layout.grid.headings(row, layout.label_column).all(spot => spot.cell.kind is not :number)
-    and table.items.all(item => labels.likeness(item, title) is :unlike)
-}
-
-// Nothing has changed but the labels of columns that have no heading cell of their own.
-spec fn is_relabelled(before: [Line], after: [Line]) -> Bool {
-  after.size == before.size and every index, line in before {
-    after[index].row == line.row
-      and after[index].heading == line.heading
-      and (line.heading?.area.top != line.row or after[index].label == line.label)
-  }
-}
-
-// A school may split "On hand" into "New" and "Used" on the row below, without merging the heading
-// over both. It's then the heading of both, or the first would be taken for the whole count.
-fn share_split_headings(edit columns: [Line], row_below: Int) {
-  claim is_relabelled(old columns, columns)
-
-  for index in 1..columns.size {
-    is_adjacent = columns[index].row == columns[index - 1].row + 1
-    is_split = columns[index - 1..index + 1].all(column => {
-      column.spots.first() is some(top) and top.column() == row_below
-    })
-
-    if columns[index].heading is none and is_adjacent and is_split {
-      columns[index].label = columns[index - 1].label
-    }
-  }
-}
-
-// A column of categories that has no heading in the blank is known by what's in it.
-fn name_unheaded_columns(edit columns: [Line], table: Table, label_column: Int) {
-  claim is_relabelled(old columns, columns)
-
-  var unfound = copy table.unheaded
-  for edit column in columns {
-    if column.row > label_column or column.heading?.row() == column.row { continue }
-    at = unfound.find_where(field => {
-      printed = table.printed_under(field)
-      column.spots.any(spot => printed.has(spot.cell.text))
-    }) else continue
-
-    column.label = table.fields[unfound.remove(at)]
-  }
-}
-
-fn looks_counted(cell: Cell) -> Bool {
-  cell.kind is :number or (cell.kind is :words and cell.text[0].is_digit())
 }
 
 // Whether any of the school's columns for a field has numbers, even one that's in a tie.

@@ -2,7 +2,8 @@
 // or has a formula that can't be trusted.
 import ./answers { Origin }
 import ./areas { Area }
-import ./copies { Block, TableCopy }
+import ./blocks { Block }
+import ./copies { TableCopy }
 import ./formulas { Inputs }
 import ./grid { Spot }
 import ./labels { Label }

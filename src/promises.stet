@@ -1,6 +1,7 @@
 // The rules in NOTES.md, proved of a school's finished report. Nothing here runs.
 import ./alignment { is_clear_winner, is_contender, looks_like_total }
 import ./asking
+import ./blocks
 import ./copies { TableCopy }
 import ./counts { Counts }
 import ./crossings { accounts_for }
@@ -133,7 +134,7 @@ pub proof fn cells_lie_under_their_labels(outcome: Outcome, entry: Entry, table_
         and entry.answer.is_true_to(outcome.file, block.grid.original)
         and crossings.is_cited(entry.answer, down.row, across.row, block.grid.is_transposed)
         and block.has_row(down)
-        and copies.is_column_of(block.grid, across)
+        and blocks.is_column_of(block.grid, across)
     }
   }
 }

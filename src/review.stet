@@ -3,7 +3,8 @@ import ./alignment { Alignment, Match }
 import ./answers { Status }
 import ./areas
 import ./asking
-import ./copies { Block, TableCopy }
+import ./blocks { Block }
+import ./copies { TableCopy }
 import ./counts { Counts }
 import ./fods { Cell }
 import ./form { Form, Table }

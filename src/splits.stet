@@ -1,5 +1,6 @@
 // Recognizes a row with no name as more of the item above it, such as another room's pencils.
-import ./alignment { Alignment }
+import ./alignment
+import ./blocks { FieldColumn }
 import ./form { Form, Table }
 import ./formulas
 import ./grid { Spot }
@@ -7,26 +8,18 @@ import ./labels
 import ./lines { Line }
 import ./subtotals
 
-// A column of a school's grid that may be one of our required fields.
-pub data Counted { field: Size, column: Int }
-
-pub fn counted_columns(table: Table, columns: [Line], fields: Alignment) -> List<Counted> {
-  var found = List<Counted>()
-  for field, each in fields.matches {
-    if table.requires(field) {
-      found.append(each.lines().map(at => Counted { field, column: columns[at].row }))
-    }
-  }
-
-  found
-}
-
 // The row at `index` has no name. It and the one before it are under the same headings.
-pub fn is_part(form: Form, table: Table, rows: [Line], index: Size, counted: [Counted]) -> Bool {
+pub fn continues_item(
+  form: Form,
+  table: Table,
+  rows: [Line],
+  index: Size,
+  required: [FieldColumn],
+) -> Bool {
   (above, line) = (rows[index - 1], rows[index])
-  line.row == last_row(above, counted) + 1
-    and counted.any(
-      each => line.covering(each.column) is some(spot) and is_count(table, each, spot)
+  line.row == last_row(above, required) + 1
+    and required.any(
+      each => line.covering(each.column) is some(spot) and is_count(table, each.field, spot)
     )
     and form.prompt_in(line.first_cell()) is none
     and is_item(form, table, rows, index - 1)
@@ -35,13 +28,13 @@ pub fn is_part(form: Form, table: Table, rows: [Line], index: Size, counted: [Co
 }
 
 // Its name or its counts may be merged down.
-fn last_row(line: Line, counted: [Counted]) -> Int {
-  bottoms = counted.filter_map(each => line.covering(each.column)?.area.bottom)
+fn last_row(line: Line, required: [FieldColumn]) -> Int {
+  bottoms = required.filter_map(each => line.covering(each.column)?.area.bottom)
   max(line.heading?.area.bottom else line.row, bottoms.max() else line.row)
 }
 
-fn is_count(table: Table, counted: Counted, spot: Spot) -> Bool {
-  spot.cell.is_number() and not table.nameless.has((counted.field, formulas.as_entered(spot.cell)))
+fn is_count(table: Table, field: Size, spot: Spot) -> Bool {
+  spot.cell.is_number() and not table.nameless.has((field, formulas.as_entered(spot.cell)))
 }
 
 // It could be matched to one of our items by its words, whatever has since got a `no`.
