@@ -2,6 +2,7 @@
 import ./labels { Label }
 import ./lines { Line }
 import ./matching { Scores }
+import ./printing { Printed }
 import ./subtotals
 
 pub type Match = sure(Size) | doubtful(Size) | tied(List<Size>) | missing
@@ -58,13 +59,13 @@ pub spec fn looks_like_total(lines: [Line], line: Int) -> Bool {
 pub spec fn is_contender(
   wanted: [Label],
   lines: [Line],
-  printed: Set<Text>,
+  printed: Printed,
   label: Int,
   line: Int,
 ) -> Bool {
   if not (0 <= label < wanted.size and 0 <= line < lines.size) { return false }
   likeness = lines[line].likeness_to(wanted[label])
-  is_ordinary = not looks_like_total(lines, line) and not printed.has(lines[line].label.text)
+  is_ordinary = not looks_like_total(lines, line) and not printed.has_text(lines[line].label.text)
   (likeness.is_sure or (likeness is not :unlike and is_ordinary))
     and (every other in lines { Int(other.likeness_to(wanted[label])) <= Int(likeness) })
     and (every other in wanted { Int(lines[line].likeness_to(other)) <= Int(likeness) })
@@ -83,7 +84,7 @@ pub spec fn is_clear_winner(wanted: [Label], lines: [Line], label: Int, line: In
     })
 }
 
-pub spec fn Alignment.is_fair(self, wanted: [Label], lines: [Line], printed: Set<Text>) -> Bool {
+pub spec fn Alignment.is_fair(self, wanted: [Label], lines: [Line], printed: Printed) -> Bool {
   @matches.size == wanted.size and is_one_to_one(@matches) and every label, each in @matches {
     is_earned(each, wanted[label], lines) and every line in 0..lines.size {
       // No contender is passed over, so two of them are a tie. A clear winner is always taken.
@@ -112,12 +113,7 @@ spec fn is_earned(found: Match, label: Label, lines: [Line]) -> Bool {
 const position_score: u8 = 1
 
 // Each of the `hints` is a label, and a line that suits it by what's in it.
-pub fn align(
-  wanted: [Label],
-  lines: [Line],
-  printed: Set<Text>,
-  hints: [(Size, Size)],
-) -> Alignment {
+pub fn align(wanted: [Label], lines: [Line], printed: Printed, hints: [(Size, Size)]) -> Alignment {
   claim result.is_fair(wanted, lines, printed)
 
   roles = List.filled_by(lines.size, index => role(lines, index, printed))
@@ -167,7 +163,7 @@ pub fn align(
 pub fn beaten(
   wanted: [Label],
   lines: [Line],
-  printed: Set<Text>,
+  printed: Printed,
   hints: fn([Line]) -> List<(Size, Size)>,
 ) -> Set<Size> {
   var found = Set<Size>(), pending = List<(Size, Size)>()
@@ -202,14 +198,14 @@ spec fn is_far_ahead(scores: Scores, label: Int, line: Int) -> Bool {
     })
 }
 
-pub fn role(lines: [Line], index: Size, printed: Set<Text>) -> Role {
+pub fn role(lines: [Line], index: Size, printed: Printed) -> Role {
   claim (result is :total | :possible_total) == looks_like_total(lines, index)
   claim (result is :other)
-    == (not looks_like_total(lines, index) and not printed.has(lines[index].label.text))
+    == (not looks_like_total(lines, index) and not printed.has_text(lines[index].label.text))
 
   if subtotals.is_declared(lines[index]) { return :total }
   if subtotals.addends(lines, index) is not none { return :possible_total }
-  if printed.has(lines[index].label.text) { :printed } else { :other }
+  if printed.has_text(lines[index].label.text) { :printed } else { :other }
 }
 
 fn score(label: Label, line: Line, line_role: Role) -> u8 {

@@ -5,7 +5,8 @@ import ./samples
 
 fn aligned(wanted: Str, picture: Str) -> Alignment {
   found = lines.within(Grid.of(samples.sheet("Count", picture)), areas.whole_sheet, 0)
-  align(wanted.split(',').map(text => Label(text)), found, Set.of(["Paper goods"]), [])
+  printed = Printed.of(samples.one_sheet("Count", "Paper goods"), [])
+  align(wanted.split(',').map(text => Label(text)), found, printed, [])
 }
 
 test "lines are found in any order, around insertions" {

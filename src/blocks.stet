@@ -8,6 +8,7 @@ import ./grid { Grid }
 import ./labels { Label }
 import ./layout { Layout }
 import ./lines { Line }
+import ./printing { Printed }
 import ./replies { Ruling }
 import ./rulings { Axis }
 
@@ -54,7 +55,7 @@ pub fn Draft.of(
   layout: Layout,
   take grid: Frozen<Grid>,
   take columns: List<Line>,
-  printed: Set<Text>,
+  printed: Printed,
 ) -> Draft {
   claim identical(result.grid, old grid) and identical(result.columns, old columns)
 
@@ -68,7 +69,7 @@ pub fn Draft.of(
   }
 }
 
-pub fn Block.of(table: Table, draft: Draft, placed: [Placed], printed: Set<Text>) -> Block {
+pub fn Block.of(table: Table, draft: Draft, placed: [Placed], printed: Printed) -> Block {
   claim identical(result.grid, draft.grid) and identical(result.columns, draft.columns)
   claim result.fields.is_fair(table.fields, result.columns, printed)
 

@@ -8,6 +8,7 @@ import ./form { Form, Table }
 import ./grid { Spot }
 import ./layout { Layout }
 import ./lines { Line }
+import ./printing { Printed }
 import ./rulings { Axis }
 import ./splits
 
@@ -19,7 +20,7 @@ pub type TableCopy {
   pub readonly block_indexes: List<Size>,  // For each row.
   pub readonly items: Alignment,
   pub readonly beaten: Set<Size>,  // The rows that were up against one that got a `yes`.
-  pub readonly printed: ProofOnly<Set<Text>>,
+  pub readonly printed: ProofOnly<Printed>,
 }
   claim @items.is_fair(@table.items, @rows, @printed)
   claim every block in @blocks { block.fields.is_fair(@table.fields, block.columns, @printed) }
@@ -36,12 +37,12 @@ spec fn are_in_blocks(rows: [Line], indexes: [Size], blocks: [Block]) -> Bool {
 }
 
 pub fn TableCopy.new(form: Form, table: Table, layouts: [Layout]) -> TableCopy {
-  claim result.table == table and identical(result.printed, form.texts)
+  claim result.table == table and identical(result.printed, form.printed)
   claim every block in result.blocks {
     any layout in layouts { layout.grid.original == block.grid.original }
   }
 
-  printed = form.texts
+  printed = form.printed
   var drafts = List<Draft>(), rows = List<Line>(), block_indexes = List<Size>()
   for layout in layouts {
     invariant are_in_drafts(rows, block_indexes, drafts)

@@ -1,36 +1,25 @@
 // What the blank asks for: a table of items and fields on each sheet that has one.
 import ./areas { Area }
-import ./fods { Cell, Position, Sheet }
-import ./formulas
+import ./fods { Cell, Sheet }
 import ./grid { Grid, Spot }
 import ./handouts { Handout }
 import ./labels { Label }
 import ./lines { Line }
+import ./printing { Printed, PrintedInTable }
 import ./subtotals
 
 pub data Form {
   tables: List<Table>,
-  texts: Set<Text>,  // Everything that's printed on the blank, including its titles and notes.
-  typed: Set<(Position, Text)>,  // Those that aren't a formula's result, each with its column.
-  formulas: Set<(Position, Text)>,  // Those on its tables' sheets, as entered.
-  prompts: List<Text>,  // Its labels that end in a colon, and are outside its tables.
+  printed: Printed,
+  prompts: List<Text>,           // Its labels that end in a colon, and are outside its tables.
   handouts: List<Handout> = [],  // Its sheets that aren't empty, but have nothing to fill in.
 }
 
 // The prompt that a cell has. A school may type its response after it, in the same cell.
 pub fn Form.prompt_in(self, cell: Cell) -> read Text? {
   @prompts.first_where(prompt => {
-    cell.text == prompt or (cell.text.starts_with(prompt) and not @texts.has(cell.text))
+    cell.text == prompt or (cell.text.starts_with(prompt) and not @printed.has_text(cell.text))
   })
-}
-
-// Words are the district's wherever they've moved to. A number is too easily the school's own.
-pub fn Form.prints(self, cell: Cell) -> Bool {
-  if cell.kind is :words { @texts.has(cell.text) } else { @typed.has((cell.column, cell.text)) }
-}
-
-pub fn Form.calculates(self, cell: Cell) -> Bool {
-  @formulas.has((cell.column, formulas.as_entered(cell)))
 }
 
 pub data Table {
@@ -40,8 +29,7 @@ pub data Table {
   fields: List<Label>,
   unheaded: List<Size>,  // Fields of categories that have no heading, and so are named "column A".
   slots: List<List<Slot>>,  // By item, and then by field.
-  texts: Set<Text>,  // All that's printed between its first headings and its last item.
-  nameless: Set<(Size, Text)>,  // What's entered under each field, in rows that have no name.
+  printed: PrintedInTable,
 } where slots.size == items.size and every row in slots { row.size == fields.size }
 
 pub type Slot =
@@ -116,13 +104,12 @@ pub fn is_for_notes(heading: Label) -> Bool {
 }
 
 pub fn Form.of(sheets: [Sheet]) -> Form {
-  var tables = List<Table>(), prompts = Set<Text>(), calculated = List<Cell>()
+  var tables = List<Table>(), prompts = Set<Text>()
   for sheet in sheets {
     var outside = sheet.cells.map(cell => cell.text)
     if find_table(Grid.of(sheet)) is some(found) {
       tables.push(found.table)
       outside = found.outside
-      calculated.append(sheet.cells.filter(cell => not cell.formula.is_empty()))
     }
 
     prompts.extend(
@@ -137,14 +124,9 @@ pub fn Form.of(sheets: [Sheet]) -> Form {
     }
   }
 
-  cells = sheets.flat_map(sheet => sheet.cells)
   var form = Form {
+    printed: Printed.of(sheets, tables.map(table => table.sheet)),
     tables,
-    texts: Set.of(cells.map(cell => cell.text)),
-    typed: Set.of(
-      cells.filter(cell => cell.formula.is_empty()).map(cell => (cell.column, cell.text))
-    ),
-    formulas: Set.of(calculated.map(cell => (cell.column, formulas.as_entered(cell)))),
     prompts: prompts.keys(),
   }
 
@@ -212,6 +194,15 @@ fn find_table(grid: Grid) -> Found? {
     }
   }
 
+  texts = grid.rows.keys()
+    .filter(row => heading_row < row <= last_row)
+    .flat_map(row => grid.rows[row].map(spot => spot.cell.text))
+  nameless = body.filter(line => line.heading is none).flat_map(line => {
+    line.spots.filter_map(
+      spot => field_columns.find(spot.column()).map(at => (Size(at), spot.cell))
+    )
+  })
+
   table = Table {
     sheet: grid.sheet,
     corner: Label(grid.at(heading_row, label_column)?.cell.text else ""),
@@ -219,16 +210,7 @@ fn find_table(grid: Grid) -> Found? {
     fields,
     unheaded,
     slots,
-    nameless: Set.of(body.filter(line => line.heading is none).flat_map(line => {
-      line.spots.filter_map(spot => {
-        field_columns.find(spot.column()).map(field => (field, formulas.as_entered(spot.cell)))
-      })
-    })),
-    texts: Set.of(
-      grid.rows.keys()
-        .filter(row => heading_row < row <= last_row)
-        .flat_map(row => grid.rows[row].map(spot => spot.cell.text))
-    ),
+    printed: PrintedInTable.of(texts, nameless),
   }
 
   last_column = max(label_column, field_columns[field_columns.size - 1])

@@ -43,7 +43,7 @@ pub fn all_rows(reading: Reading, known: Int) -> List<Int> {
       and item_rows.last() is some(last)
       and row < last
       and heads_counts(reading, row, counts, after_gaps.has(row))
-      and not spots.all(spot => reading.table.texts.has(spot.cell.text))
+      and not spots.all(spot => reading.table.printed.has_text(spot.cell.text))
       and reading.form.prompt_in(spots[0].cell) is none
     if row == known or is_new or repeats_headings(reading, above, row) {
       found.push(row)

@@ -25,7 +25,7 @@ pub fn places(blank: Form, upright: Grid, transposed: Grid) -> Set<Place> {
 fn kind_of(blank: Form, fields: [Label], label: Label) -> Heading {
   if blank.tables.any(table => labels.likeness(table.corner, label).is_sure) { return :corner }
   if fields.any(field => labels.likeness(field, label).is_sure) { return :field }
-  if form.is_for_notes(label) and not blank.texts.has(label.text) { :notes } else { :other }
+  if form.is_for_notes(label) and not blank.printed.has_text(label.text) { :notes } else { :other }
 }
 
 // A row of headings has one of ours, and at least one more.

@@ -116,7 +116,7 @@ fn are_turned(reading: Reading, upright: Grid) -> Bool {
   is_among_labels or responses(form, upright).all(response => {
     response.prompt.row > reading.label_column
       and response.beside.is_empty()
-      and form.prints(response.prompt)
+      and form.printed.has_value_of(response.prompt)
   })
 }
 

@@ -179,7 +179,9 @@ pub fn Return.of(form: Form, file: Str, sheets: [Sheet], replied: [Reply] = []) 
 
 fn is_written_on(form: Form, sheet: Sheet, skipped: Set<Place>) -> Bool {
   sheet.cells.any(cell => {
-    cell.formula.is_empty() and not form.texts.has(cell.text) and not skipped.has(cell.place())
+    cell.formula.is_empty()
+      and not form.printed.has_text(cell.text)
+      and not skipped.has(cell.place())
   })
 }
 

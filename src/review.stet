@@ -165,9 +165,9 @@ fn Review.cite(self, sheet: Str, cell: Cell) -> Text {
 // It's none if the school added nothing to what the district printed.
 fn Review.cite_response(self, form: Form, response: Response) -> Text? {
   name = @cite(response.sheet, response.prompt)
-  typed = response.beside.filter(cell => not form.prints(cell))
+  typed = response.beside.filter(cell => not form.printed.has_value_of(cell))
   if not typed.is_empty() { return "{name}: {quote_values(typed)}" }
-  if form.prints(response.prompt) { none } else { name }
+  if form.printed.has_value_of(response.prompt) { none } else { name }
 }
 
 fn Review.check_addition(edit self, form: Form, addition: Addition) {
@@ -176,7 +176,7 @@ fn Review.check_addition(edit self, form: Form, addition: Addition) {
   response = addition.response
   case = @cite_response(form, response) else return
   is_typed = prompts.holds_addition(form, response.prompt)
-    or response.beside.any(cell => not form.prints(cell))
+    or response.beside.any(cell => not form.printed.has_value_of(cell))
   if addition.is_dismissed or not is_typed {
     @questions.passed_over.push(case)
   } else {
@@ -358,20 +358,23 @@ fn Review.check_leftovers(
       continue
     }
 
-    is_ours = line.heading is none or form.texts.has(line.label.text)
-    if is_ours and line.spots.all(spot => form.prints(spot.cell) or form.calculates(spot.cell)) {
-      continue
-    }
+    is_ours = (line.heading is none or form.printed.has_text(line.label.text))
+      and line.spots.all(spot => {
+        form.printed.has_value_of(spot.cell) or form.printed.has_formula_of(spot.cell)
+      })
+
+    if is_ours { continue }
 
     // "Other items: 2 easels in total" is neither a title nor a total.
     is_invited = line.heading is some(heading) and prompts.holds_addition(form, heading.cell)
     if role is :total and not is_invited {
-      if not form.texts.has(line.label.text) { @questions.passed_over.push(name) }
+      if not form.printed.has_text(line.label.text) { @questions.passed_over.push(name) }
     } else if line.spots.is_empty() and not is_invited {
       @questions.passed_over.push(name)
     } else {
-      cells =
-        line.spots.map(spot => spot.cell).filter(cell => not (is_invited and form.prints(cell)))
+      cells = line.spots
+        .map(spot => spot.cell)
+        .filter(cell => not (is_invited and form.printed.has_value_of(cell)))
       @questions.ask(
         if role is :possible_total { :sum } else { :addition },
         with_values(if line.heading is none { "no label" } else { name }, cells),

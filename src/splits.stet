@@ -2,7 +2,6 @@
 import ./alignment
 import ./blocks { FieldColumn }
 import ./form { Form, Table }
-import ./formulas
 import ./grid { Spot }
 import ./labels
 import ./lines { Line }
@@ -34,7 +33,7 @@ fn last_row(line: Line, required: [FieldColumn]) -> Int {
 }
 
 fn is_count(table: Table, field: Size, spot: Spot) -> Bool {
-  spot.cell.is_number() and not table.nameless.has((field, formulas.as_entered(spot.cell)))
+  spot.cell.is_number() and not table.printed.has_nameless(field, spot.cell)
 }
 
 // It could be matched to one of our items by its words, whatever has since got a `no`.
@@ -45,7 +44,7 @@ fn is_item(form: Form, table: Table, rows: [Line], index: Size) -> Bool {
   words = rows[index].words()
   table.items.any(item => labels.likeness(item, words).is_sure)
     or (table.items.any(item => labels.likeness(item, words) is not :unlike)
-      and alignment.role(rows, index, form.texts) is :other)
+      and alignment.role(rows, index, form.printed) is :other)
 }
 
 // The part is a rival for the item. A `yes` on the name beats it, unless it's only by that `yes`
