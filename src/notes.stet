@@ -1,4 +1,5 @@
 // Finds where a school answers in words. A note may name one of our items, and is no list of them.
+import ./fields { is_for_notes }
 import ./fods { Place }
 import ./form { Form, Table }
 import ./grid { Grid, Spot }
@@ -25,7 +26,7 @@ pub fn places(blank: Form, upright: Grid, transposed: Grid) -> Set<Place> {
 fn kind_of(blank: Form, fields: [Label], label: Label) -> Heading {
   if blank.tables.any(table => labels.likeness(table.corner, label).is_sure) { return :corner }
   if fields.any(field => labels.likeness(field, label).is_sure) { return :field }
-  if form.is_for_notes(label) and not blank.printed.has_text(label.text) { :notes } else { :other }
+  if is_for_notes(label) and not blank.printed.has_text(label.text) { :notes } else { :other }
 }
 
 // A row of headings has one of ours, and at least one more.
@@ -51,7 +52,7 @@ fn places_in(grid: Grid, kinds: Map<Text, Heading>) -> Set<Place> {
 // Of a table's headings, those that best suit one of our fields, or say that they're for notes.
 pub fn answer_headings(table: Table, headings: [Spot]) -> List<Spot> {
   texts = headings.map(spot => Label(spot.cell.text))
-  var are_answers = texts.map(label => form.is_for_notes(label))
+  var are_answers = texts.map(label => is_for_notes(label))
   for field in table.fields {
     scores = texts.map(label => Int(labels.likeness(field, label)))
     best = scores.max() else continue
