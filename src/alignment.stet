@@ -39,7 +39,7 @@ pub data Alignment {
   leftovers: List<(Size, Role)>,  // The lines that no label has a use for.
 }
 
-// No line is used for two labels.
+// Rule 5: no line is used for two labels.
 spec fn is_one_to_one(matches: [Match]) -> Bool {
   every a in 0..matches.size {
     every b in 0..a {

@@ -86,7 +86,8 @@ pub fn Counts.has(self, table: Size, field: Size) -> Bool { @by_table[table][fie
 
 fn Counts.has_field_of(self, entry: Entry) -> Bool { @has(entry.table, entry.field) }
 
-pub fn Counts.settle(self, entry: Entry) -> Entry {
+// The entry, once it's known whether its field is a count for every school.
+pub fn Counts.rejudge(self, entry: Entry) -> Entry {
   // Only numbers reach the column that's added up, and no number is kept from it.
   claim if @has_field_of(entry) and result.answer.status is :collected { entry.answer.is_number }
   claim if entry.answer.is_number or not @has_field_of(entry) { result == entry }

@@ -13,7 +13,7 @@ test "a field is a count in one table, and not in another that has the same head
   ])
 
   counts = Counts.of(form, [Review.of(form, oak), Review.of(form, elm)])
-  expect elm.entries.map(entry => counts.settle(entry).answer.status)
+  expect elm.entries.map(entry => counts.rejudge(entry).answer.status)
     == [:unclear, :missing, :collected, :missing]
 }
 

@@ -60,7 +60,7 @@ spec fn covers(
     }
 }
 
-// `by_school` has each school's entries, once they've been settled by the `counts`.
+// `by_school` has each school's entries, once they've been judged by the `counts`.
 pub fn collect(form: Form, counts: Counts, by_school: [List<Entry>]) -> List<Total> {
   claim covers(result, form, counts, form.tables.size, 0, 0)
 

@@ -6,8 +6,10 @@ import ./labels { Label, Likeness }
 
 pub data Line {
   row: Int,
-  label: Label,                // Empty if the line has none.
-  heading: Spot?,              // The cell that holds the label.
+  // Its heading's text, or empty, unless it's been given another: a nameless part takes its item's,
+  // half of a split column takes its neighbor's, and unheaded categories take their field's.
+  label: Label,
+  heading: Spot?,              // Its own cell for a label, if that's filled.
   spots: List<Spot>,           // The others that are filled.
   table_area: Area,            // A formula to the side of this, as in a budget, makes it no total.
   confirmed: Label? = none,    // The district's label that the school has said it is.

@@ -148,7 +148,7 @@ fn review_file(form: Form, file: cli.File, replied: [Reply]) -> Review {
 
 data Results { outputs: List<Output>, summary: List<Text>, used: List<Reply>, totals: List<Total> }
 
-// Each school's rows and letter are those of its own review, settled by the counts of them all.
+// Each school's rows and letter are those of its own review, judged by the counts of them all.
 fn gather(form: Form, names: [Text], take reviews: List<Review>) -> Results {
   claim Combined.add.calls.size == (old reviews).size
   claim before Combined.add(_, _, school, entries) {

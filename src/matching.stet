@@ -105,11 +105,6 @@ pub fn choose(scores: Scores, label: Size) -> Choice {
   }
 }
 
-pub proof fn no_line_is_counted_twice(scores: Scores, a: Size, b: Size) {
-  require a < b < scores.rows.size
-  claim if choose(scores, a) is :one(line) { choose(scores, b) != :one(line) }
-}
-
 // Two lines that no label can tell apart, such as two columns with the same heading.
 pub proof fn neither_twin_is_chosen(scores: Scores, label: Size, a: Size, b: Size) {
   require label < scores.rows.size, a != b, a < scores.line_count, b < scores.line_count

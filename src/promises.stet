@@ -91,8 +91,8 @@ proof fn stays_complete(form: Form, before: [Entry], after: [Entry]) {
 
 proof fn stays_accounted_for(table_copy: TableCopy, file: Str, entry: Entry, counts: Counts) {
   require accounts_for(table_copy, file, entry.item, entry.field, entry.answer)
-  claim if counts.settle(entry) returns settled {
-    accounts_for(table_copy, file, entry.item, entry.field, settled.answer)
+  claim if counts.rejudge(entry) returns judged {
+    accounts_for(table_copy, file, entry.item, entry.field, judged.answer)
   }
 }
 

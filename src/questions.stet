@@ -20,7 +20,9 @@ pub data Question { topic: Topic, case: Text }
 
 pub data Questions {
   asked: Set<Question> = Set(),
-  passed_over: List<Text> = [],  // Totals and titles, which need no answer.
+  // What's listed at the letter's foot, and needs no answer: totals, titles, responses to prompts,
+  // and whatever got a `no` or lost to a `yes`.
+  passed_over: List<Text> = [],
 }
 
 pub fn Questions.about_unreadable(reason: Str) -> Questions {

@@ -96,10 +96,10 @@ pub fn Review.of_unreadable(form: Form, reason: Str, replied: [Reply]) -> Review
   }
 }
 
-// Settles the school's answers by the whole run's counts, and asks about them.
+// Judges the school's answers again by the whole run's counts, and asks about them.
 pub fn Review.finish(take self, form: Form, counts: Counts) -> Report {
-  claim every entry in old @entries { counts.settle(entry) returns _ }
-  claim result.entries == (old @entries).map(entry => counts.settle(entry))
+  claim every entry in old @entries { counts.rejudge(entry) returns _ }
+  claim result.entries == (old @entries).map(entry => counts.rejudge(entry))
   claim result.questions.includes(old @questions)
   claim every entry in result.entries {
     if form.asks(entry.table, entry.item, entry.field) {
@@ -107,7 +107,7 @@ pub fn Review.finish(take self, form: Form, counts: Counts) -> Report {
     }
   }
 
-  entries = @entries.map(entry => counts.settle(entry))
+  entries = @entries.map(entry => counts.rejudge(entry))
   for index, table in form.tables {
     invariant every entry in entries {
       if entry.table < index and form.asks(entry.table, entry.item, entry.field) {
