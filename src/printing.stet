@@ -11,6 +11,11 @@ pub type Printed {
 }
 
 pub fn Printed.of(sheets: [Sheet], table_sheets: [Text]) -> Printed {
+  // The claims about ties rely on this.
+  claim every text: Text {
+    result.has_text(text) == sheets.any(sheet => sheet.cells.any(cell => cell.text == text))
+  }
+
   cells = sheets.flat_map(sheet => sheet.cells)
   typed = cells.filter(cell => cell.formula.is_empty())
   calculated = sheets
