@@ -101,6 +101,10 @@ test "schools whose files share a name are told apart by their folders" with sce
       "oak-count: 1 of 2 collected, 1 question",
       "Annex: 2 of 2 collected, 0 questions",
     ]
+
+    again = run_command("blank.fods elm/count.fods --out out")
+    expect again.exit_code == 2 and again.stdout == ""
+    expect again.stderr.starts_with("collect: can't make the new folder out: ")
   })
 }
 
